@@ -1,0 +1,117 @@
+// Shares out one garment among the singers who wear it. A garment is a design, and a piece is one
+// physical instance of it, so two singers who can't share need two pieces.
+import json { Json }
+import sql { Row }
+import ./fits {
+  Fit, Measure, Measurements, Sizing, fits_as_it_is, is_alteration, size_needed, within_limits,
+}
+
+pub data Piece {
+  is_new: Bool,
+  before: Fit,  // as it was in stock, or as it's cut if it's new
+  after: Fit?,  // as it's to be worn, or none if nobody wears it
+}
+
+pub type Work = keep | alter | remake | spare
+pub Work is Json
+pub Work is Row
+
+pub fn Piece.work(self) -> Work {
+  after = @after else return :spare
+  if @is_new { :remake } else if after == @before { :keep } else { :alter }
+}
+
+pub data Plan {
+  pieces: List<Piece>,  // those in stock, in order, and then the new ones
+  worn: List<Size?>,    // the position of each singer's piece
+}
+
+// `singer` is a position in the list of singers.
+pub data Unmeasured { singer: Size, measure: Measure }
+
+// The singer can wear the piece as it's planned, and it's altered just as they need.
+spec fn suits(piece: Piece, singer: Measurements) -> Bool {
+  within_limits(piece.before, singer)
+    and piece.after is some(after)
+    and is_alteration(piece.before, after, singer)
+    and fits_as_it_is(after, singer)
+}
+
+spec fn no_spare_for(pieces: [Piece], singer: Measurements) -> Bool {
+  every piece in pieces {
+    piece.after is not none or not within_limits(piece.before, singer)
+  }
+}
+
+// A singer can have a piece unless it's beyond its limits, or someone needs it another way.
+fn Piece.is_open_to(self, singer: Measurements) -> Bool {
+  needed = fits.altered_for(@before, singer) else return false
+  @after is none or @after == needed
+}
+
+pub fn plan(pattern: [Sizing], stock: [Fit], singers: [Measurements]) -> Plan {
+  // Each piece in stock is carried over once, and all the others are new.
+  claim if succeeds {
+    result.pieces.size >= stock.size and every at, piece in result.pieces {
+      if at < stock.size { not piece.is_new and piece.before == stock[at] } else { piece.is_new }
+    }
+  }
+
+  // Each singer has one piece. It's within its limits, and fits them once it's altered.
+  claim if succeeds {
+    result.worn.size == singers.size and every who, singer in singers {
+      result.worn[who] is some(at) and at < result.pieces.size and suits(result.pieces[at], singer)
+    }
+  }
+
+  // Two singers who share a piece need every measure of it at the same size.
+  claim if succeeds {
+    every a in 0..singers.size, b in 0..singers.size {
+      if result.worn[a] is some(at) and result.worn[b] == some(at) {
+        every sizing in result.pieces[at].before {
+          size_needed(sizing, singers[a]) == size_needed(sizing, singers[b])
+        }
+      }
+    }
+  }
+
+  // No piece is altered or made for nobody.
+  claim if succeeds {
+    every at, piece in result.pieces {
+      if piece.is_new or piece.after is not none { result.worn.has(some(at)) }
+    }
+  }
+
+  // Nothing is made for a singer who could have had a piece that's left spare.
+  claim if succeeds {
+    every who, singer in singers {
+      if result.worn[who] is some(at) and at >= stock.size { no_spare_for(result.pieces, singer) }
+    }
+  }
+
+  // It only fails for a measurement that hasn't been taken.
+  claim if singers.all(singer => pattern.all(sizing => singer.has(sizing.measure))) { succeeds }
+
+  var pieces = stock.map(fit => Piece { is_new: false, before: fit, after: none })
+  var worn = List<Size?>.filled(singers.size, none)
+
+  for who, singer in singers {
+    worn[who] = dress(edit pieces, pattern, singer) catch e {
+      fail Unmeasured { singer: who, measure: e.measure }
+    }
+  }
+
+  Plan { pieces, worn }
+}
+
+// Returns the position of the first piece that the singer can have, which is a new one if need be.
+fn dress(edit pieces: List<Piece>, pattern: [Sizing], singer: Measurements) -> Size {
+  if pieces.find_where(piece => piece.is_open_to(singer)) is some(at) {
+    pieces[at].after = fits.altered_for(pieces[at].before, singer)
+    return at
+  }
+
+  cut = fits.cut_for(pattern, singer)
+  pieces.push(Piece { is_new: true, before: cut, after: cut })
+  pieces.size - 1
+}
