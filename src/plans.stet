@@ -5,6 +5,7 @@ import sql { Row }
 import ./fits {
   Fit, Measure, Measurements, Sizing, fits_as_it_is, is_alteration, size_needed, within_limits,
 }
+import ./matching
 
 pub data Piece {
   is_new: Bool,
@@ -92,13 +93,44 @@ pub fn plan(pattern: [Sizing], stock: [Fit], singers: [Measurements]) -> Plan {
   // It only fails for a measurement that hasn't been taken.
   claim if singers.all(singer => pattern.all(sizing => singer.has(sizing.measure))) { succeeds }
 
-  var pieces = stock.map(fit => Piece { is_new: false, before: fit, after: none })
-  var worn = List<Size?>.filled(singers.size, none)
-
+  var planned = follow_proposals(stock, singers, matching.propose(stock, singers))
   for who, singer in singers {
-    worn[who] = dress(edit pieces, pattern, singer) catch e {
+    invariant planned.worn.size == singers.size and planned.pieces.size >= stock.size
+    invariant every at in stock.size..planned.pieces.size { planned.pieces[at].after is not none }
+    invariant every other in 0..who { planned.worn[other] is not none }
+    invariant every other in 0..singers.size {
+      if planned.worn[other] is some(at) {
+        at < planned.pieces.size
+          and suits(planned.pieces[at], singers[other])
+          and (at < stock.size or no_spare_for(planned.pieces, singers[other]))
+      }
+    }
+
+    if planned.worn[who] is not none { continue }
+    planned.worn[who] = dress(edit planned.pieces, pattern, singer) catch e {
       fail Unmeasured { singer: who, measure: e.measure }
     }
+  }
+
+  planned
+}
+
+// Gives each singer the piece from stock that's proposed for them, if they can have it.
+fn follow_proposals(stock: [Fit], singers: [Measurements], proposed: [Size?]) -> Plan {
+  claim result.pieces.size == stock.size and result.worn.size == singers.size
+  claim every at, piece in result.pieces { not piece.is_new and piece.before == stock[at] }
+  claim every at, piece in result.pieces { piece.after is none or result.worn.has(some(at)) }
+  claim every who, singer in singers {
+    if result.worn[who] is some(at) { at < stock.size and suits(result.pieces[at], singer) }
+  }
+
+  var pieces = stock.map(fit => Piece { is_new: false, before: fit, after: none })
+  var worn = List<Size?>.filled(singers.size, none)
+  for who, singer in singers {
+    at = proposed[who] else continue
+    if not pieces[at].is_open_to(singer) { continue }
+    pieces[at].after = fits.altered_for(pieces[at].before, singer)
+    worn[who] = at
   }
 
   Plan { pieces, worn }
@@ -106,6 +138,14 @@ pub fn plan(pattern: [Sizing], stock: [Fit], singers: [Measurements]) -> Plan {
 
 // Returns the position of the first piece that the singer can have, which is a new one if need be.
 fn dress(edit pieces: List<Piece>, pattern: [Sizing], singer: Measurements) -> Size {
+  claim if succeeds {
+    result < pieces.size and no_spare_for(pieces[..result], singer)
+  }
+
+  claim every other: Measurements {
+    if no_spare_for(old pieces, other) { no_spare_for(pieces, other) }
+  }
+
   if pieces.find_where(piece => piece.is_open_to(singer)) is some(at) {
     pieces[at].after = fits.altered_for(pieces[at].before, singer)
     return at

@@ -1,0 +1,88 @@
+// Chooses which singer should have which piece from stock. Taking the first that will do can use up
+// the only piece that a later singer could wear, and cost the house a new one.
+//
+// These are only proposals. plans.stet checks each, so a slip here can't put anyone in the wrong
+// garment.
+import ./fits { Fit, Measurements }
+
+// Singers who will share a piece. `needs` has an entry for each piece in stock, which is how they
+// all need it, or none if they can't share that one.
+data Group { singers: List<Size>, needs: List<Fit?>, needs_no_alteration: Bool }
+
+// Returns the position in `stock` of a piece for each singer, or none for those who get none.
+pub fn propose(stock: [Fit], singers: [Measurements]) -> List<Size?> {
+  groups = group_singers(stock, singers)
+  var holders = List<Size?>.filled(stock.size, none)
+
+  // A group that has a piece is never left without one, so those who fit as they are go first.
+  for goes_first in [true, false] {
+    for at, group in groups {
+      if group.needs_no_alteration != goes_first { continue }
+      var tried = List.filled(stock.size, false)
+      _ = find_piece(groups, at, edit holders, edit tried)
+    }
+  }
+
+  var proposed = List<Size?>.filled(singers.size, none)
+  for piece, holder in holders {
+    group = holder else continue
+    for who in groups[group].singers { proposed[who] = piece }
+  }
+
+  proposed
+}
+
+// Puts each singer in the first group that they could share a piece with.
+fn group_singers(stock: [Fit], singers: [Measurements]) -> List<Group> {
+  var groups = List<Group>()
+  for who, singer in singers {
+    alone = group_of_one(stock, who, singer)
+    if groups.find_where(group => group.can_share_with(alone)) is some(at) {
+      groups[at].merge(alone)
+    } else {
+      groups.push(alone)
+    }
+  }
+
+  groups
+}
+
+// A singer who fits a piece as it is won't have another altered.
+fn group_of_one(stock: [Fit], who: Size, singer: Measurements) -> Group {
+  needs = stock.map(fit => fits.altered_for(fit, singer))
+  unaltered = List<Fit?>.filled_by(stock.size, at => if needs[at] == stock[at] { needs[at] } else { none })
+  needs_no_alteration = unaltered.any(fit => fit is not none)
+  Group { singers: [who], needs: if needs_no_alteration { unaltered } else { needs }, needs_no_alteration }
+}
+
+fn Group.can_share_with(self, other: Group) -> Bool {
+  for at, needed in @needs {
+    if needed is not none and needed == other.needs[at] { return true }
+  }
+
+  false
+}
+
+fn Group.merge(edit self, other: Group) {
+  @singers.extend(other.singers)
+  for at, needed in other.needs {
+    if @needs[at] != needed { @needs[at] = none }
+  }
+}
+
+// Finds the group a piece, moving others to different ones if that frees it. This is the search for
+// an augmenting path in Kuhn's algorithm, so in the end as many groups have a piece as can.
+fn find_piece(groups: [Group], group: Size, edit holders: List<Size?>, edit tried: List<Bool>) -> Bool {
+  for piece, needed in groups[group].needs {
+    if needed is none or tried[piece] { continue }
+    tried[piece] = true
+    if holders[piece] is some(holder) and not find_piece(groups, holder, edit holders, edit tried) {
+      continue
+    }
+
+    holders[piece] = group
+    return true
+  }
+
+  false
+}
