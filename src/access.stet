@@ -5,7 +5,7 @@ import json { Json }
 import keys
 import sql { Row }
 import server/auth
-import server/http { Staff }
+import server/http { SignedIn, Staff }
 import server/tables
 
 // ## Callers
@@ -15,6 +15,7 @@ pub type Job = buyer | wardrobe | admin
 pub Job is Json
 pub Job is Row
 
+pub type Employee = SignedIn<Text>
 pub type Admin = Staff<Text>
 
 // The first migration adds this account.
@@ -50,3 +51,15 @@ Accounts is tables.OfMember {
 pub fn accounts(admin: Admin) -> sql.Writable<Accounts, sql.Everyone> {
   Accounts.whole().for_staff(admin)
 }
+
+// ## What every employee may reach
+
+pub type Table<T> = sql.Writable<T, sql.Everyone>
+
+pub type Suppliers {}
+Suppliers is tables.Shared { name = "supplier" }
+pub fn suppliers(_: Employee) -> Table<Suppliers> { Suppliers.rows() }
+
+pub type Fabrics {}
+Fabrics is tables.Shared { name = "fabric" }
+pub fn fabrics(_: Employee) -> Table<Fabrics> { Fabrics.rows() }

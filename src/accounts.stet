@@ -4,7 +4,6 @@ import sql { Row }
 import server/auth
 import server/db { Page, Tx }
 import server/http { Created }
-import server/row
 import server/verbs { Verbs }
 import ./access { Admin, Job }
 import ./api { Added, Name, Paging }
@@ -27,9 +26,9 @@ fn list_accounts(admin: Admin, paging: Paging) -> Page<Account> {
 data NewAccount is Json { name: Name, job: Job }
 
 fn add_account(admin: Admin, edit tx: Tx, new: NewAccount) -> Created<Added> {
-  Created(row.required(tx.execute_one<Added>("""
+  api.created(tx.execute_one<Added>("""
     insert into {access.accounts(admin)} (name, job) values ({new.name}, {new.job}) returning id
-    """)))
+    """))
 }
 
 // The account's last token stops working.

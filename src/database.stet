@@ -22,5 +22,18 @@ pub Migrations is db.Schema {
         insert into account (name, job) values ('admin', 'admin')
         """,
     ),
+    db.step(
+      "create_catalog",
+      """
+        create table supplier (
+          id bigserial primary key,
+          name text not null,
+          contact text not null);
+        create table fabric (
+          id bigserial primary key,
+          name text not null,
+          supplier_id bigint not null references supplier)
+        """,
+    ),
   ]
 }

@@ -55,3 +55,38 @@ test "a token stops working once it's replaced or revoked" {
     expect ann.get("/accounts").status() == 401 and bo.get("/accounts").status() == 401
   })
 }
+
+// ## Fabrics and suppliers
+
+fn add_supplier(client: TestClient, name: Str) -> Int {
+  added(
+    client.post("/suppliers", json.object().put("name", name).put("contact", "by post").finish())
+  )
+}
+
+fn fabric_json(name: Str, supplier_id: Int) -> Text {
+  json.object().put("name", name).put("supplier_id", supplier_id).finish()
+}
+
+test "a fabric can move to another supplier, but not to one that doesn't exist" {
+  with_server(() => {
+    buyer = hire(:buyer)
+    (lyon, como) = (add_supplier(buyer, "Lyon"), add_supplier(buyer, "Como"))
+    silk = added(buyer.post("/fabrics", fabric_json("silk", lyon)))
+    expect buyer.put("/fabrics/{silk}", fabric_json("silk", como)).status() == 204
+    expect buyer.put("/fabrics/{silk}", fabric_json("silk", 99)).status() == 422
+    expect buyer.post("/fabrics", fabric_json("wool", 99)).status() == 422
+    expect buyer.get("/fabrics").json_at("items") == `[{"id":1,"name":"silk","supplier_id":2}]`
+  })
+}
+
+test "a supplier's details can be changed" {
+  with_server(() => {
+    buyer = hire(:buyer)
+    lyon = add_supplier(buyer, "Lyon")
+    expect buyer.put("/suppliers/{lyon}", `{"name":"Lyon","contact":"by phone"}`).status() == 204
+    expect buyer.put("/suppliers/{lyon}", `{"name":" ","contact":""}`).status() == 400
+    expect buyer.put("/suppliers/99", `{"name":"Como","contact":""}`).status() == 404
+    expect buyer.get("/suppliers").text_at("items.0.contact") == "by phone"
+  })
+}

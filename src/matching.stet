@@ -50,9 +50,14 @@ fn group_singers(stock: [Fit], singers: [Measurements]) -> List<Group> {
 // A singer who fits a piece as it is won't have another altered.
 fn group_of_one(stock: [Fit], who: Size, singer: Measurements) -> Group {
   needs = stock.map(fit => fits.altered_for(fit, singer))
-  unaltered = List<Fit?>.filled_by(stock.size, at => if needs[at] == stock[at] { needs[at] } else { none })
+  unaltered =
+    List<Fit?>.filled_by(stock.size, at => if needs[at] == stock[at] { needs[at] } else { none })
   needs_no_alteration = unaltered.any(fit => fit is not none)
-  Group { singers: [who], needs: if needs_no_alteration { unaltered } else { needs }, needs_no_alteration }
+  Group {
+    singers: [who],
+    needs: if needs_no_alteration { unaltered } else { needs },
+    needs_no_alteration,
+  }
 }
 
 fn Group.can_share_with(self, other: Group) -> Bool {
@@ -72,7 +77,12 @@ fn Group.merge(edit self, other: Group) {
 
 // Finds the group a piece, moving others to different ones if that frees it. This is the search for
 // an augmenting path in Kuhn's algorithm, so in the end as many groups have a piece as can.
-fn find_piece(groups: [Group], group: Size, edit holders: List<Size?>, edit tried: List<Bool>) -> Bool {
+fn find_piece(
+  groups: [Group],
+  group: Size,
+  edit holders: List<Size?>,
+  edit tried: List<Bool>,
+) -> Bool {
   for piece, needed in groups[group].needs {
     if needed is none or tried[piece] { continue }
     tried[piece] = true
