@@ -7,6 +7,7 @@ import sql { Row }
 import server/auth
 import server/http { SignedIn, Staff }
 import server/tables
+import server/verbs
 
 // ## Callers
 
@@ -15,7 +16,11 @@ pub type Job = buyer | wardrobe | admin
 pub Job is Json
 pub Job is Row
 
+const wardrobe_rank = 1
+expect wardrobe_rank == Int(Job.wardrobe)
+
 pub type Employee = SignedIn<Text>
+pub type Wardrobe = verbs.HasRole<Text, wardrobe_rank>
 pub type Admin = Staff<Text>
 
 // The first migration adds this account.
@@ -63,3 +68,9 @@ pub fn suppliers(_: Employee) -> Table<Suppliers> { Suppliers.rows() }
 pub type Fabrics {}
 Fabrics is tables.Shared { name = "fabric" }
 pub fn fabrics(_: Employee) -> Table<Fabrics> { Fabrics.rows() }
+
+// ## What only wardrobe staff may reach
+
+pub type Singers {}
+Singers is tables.Shared { name = "singer" }
+pub fn singers(_: Wardrobe) -> Table<Singers> { Singers.rows() }

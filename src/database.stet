@@ -35,5 +35,14 @@ pub Migrations is db.Schema {
           supplier_id bigint not null references supplier)
         """,
     ),
+    db.step(
+      "create_singer",
+      """
+        create table singer (
+          id bigserial primary key,
+          name text not null,
+          measurements jsonb not null)
+        """,
+    ),
   ]
 }

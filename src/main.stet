@@ -13,10 +13,12 @@ import ./access { Job }
 import ./accounts
 import ./catalog
 import ./database
+import ./singers
 
 fn add_routes(edit router: http.Router<Text>) {
   accounts.add_routes(edit router)
   catalog.add_routes(edit router)
+  singers.add_routes(edit router)
   router.health("/healthz", () => true)
 }
 

@@ -90,3 +90,35 @@ test "a supplier's details can be changed" {
     expect buyer.get("/suppliers").text_at("items.0.contact") == "by phone"
   })
 }
+
+// ## Singers
+
+fn singer_json(name: Str, waist: Int) -> Text {
+  json.object().put("name", name).object("measurements", json.object().put("waist", waist)).finish()
+}
+
+fn add_singer(staff: TestClient, waist: Int, name: Str = "Maria") -> Int {
+  added(staff.post("/singers", singer_json(name, waist)))
+}
+
+test "wardrobe staff measure singers, and the buyer can't look" {
+  with_server(() => {
+    (staff, buyer) = (hire(:wardrobe), hire(:buyer, "bo"))
+    maria = add_singer(staff, 700)
+    expect staff.put("/singers/{maria}", singer_json("Maria", 710)).status() == 204
+    expect staff.get("/singers/{maria}").json_at("measurements") == `{"waist":710}`
+    expect staff.get("/singers").int_at("items.0.measurements.waist") == 710
+    expect buyer.get("/singers").status() == 403 and buyer.get("/singers/{maria}").status() == 403
+    expect staff.delete("/singers/{maria}").status() == 204
+    expect staff.get("/singers/{maria}").status() == 404
+  })
+}
+
+test "measurements have to be known, given once and in range" {
+  with_server(() => {
+    staff = hire(:wardrobe)
+    for bad in [`"waist":0`, `"waist":5001`, `"waist":70.5`, `"wasit":700`, `"waist":7,"waist":8`] {
+      expect staff.post("/singers", `{"name":"Maria","measurements":{` + bad + "}}").status() == 400
+    }
+  })
+}
