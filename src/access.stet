@@ -1,11 +1,14 @@
 // Who is calling, and which rows they may reach. A statement can't name a table. It takes each from
 // one of these functions, whose parameter says who may have it.
 
+import error
 import json { Json }
 import keys
 import sql { Row }
 import server/auth
+import server/db { Tx }
 import server/http { SignedIn, Staff }
+import server/row
 import server/tables
 import server/verbs
 
@@ -69,8 +72,56 @@ pub type Fabrics {}
 Fabrics is tables.Shared { name = "fabric" }
 pub fn fabrics(_: Employee) -> Table<Fabrics> { Fabrics.rows() }
 
+pub type Productions {}
+Productions is tables.Shared { name = "production" }
+pub fn productions(_: Employee) -> sql.Rows<Productions> { Productions.rows().read_only() }
+
 // ## What only wardrobe staff may reach
 
 pub type Singers {}
 Singers is tables.Shared { name = "singer" }
 pub fn singers(_: Wardrobe) -> Table<Singers> { Singers.rows() }
+
+// ## One production
+// A handler that takes a Viewing or an Editing is for wardrobe staff, and reaches only the rows of
+// the production in its path.
+
+data InProduction { production_id: Int }
+
+pub check Viewing { pub id: Int }
+
+pub Viewing is verbs.Caller<Text> {
+  role = wardrobe_rank
+  checks = ["wardrobe"]
+
+  fn admit(take by: Employee, given: InProduction, edit tx: Tx) -> Viewing {
+    id = given.production_id
+    Viewing { id: error.found(tx.one<Int>("select id from {productions(by)} where id = {id}")) }
+  }
+}
+
+pub check Editing { pub id: Int }
+
+pub Editing is verbs.Caller<Text> {
+  role = wardrobe_rank
+  checks = ["wardrobe"]
+
+  fn admit(take by: Employee, given: InProduction, edit tx: Tx) -> Editing {
+    id = given.production_id
+    Editing { id: error.found(tx.one<Int>("select id from {productions(by)} where id = {id}")) }
+  }
+}
+
+pub fn add_production(_: Wardrobe, edit tx: Tx, name: Str) -> Editing {
+  added =
+    tx.execute_one<Int>("insert into {Productions.rows()} (name) values ({name}) returning id")
+  Editing { id: row.required(added) }
+}
+
+pub fn Editing.row(self) -> Table<Productions> { Productions.rows().where("id = {@id}") }
+
+pub type Roles {}
+Roles is tables.Shared { name = "role" }
+pub fn Viewing.roles(self) -> sql.Rows<Roles> { roles_of(@id).read_only() }
+pub fn Editing.roles(self) -> Table<Roles> { roles_of(@id) }
+fn roles_of(id: Int) -> Table<Roles> { Roles.rows().restrict_to("production_id = {id}") }

@@ -44,5 +44,19 @@ pub Migrations is db.Schema {
           measurements jsonb not null)
         """,
     ),
+    db.step(
+      "create_production",
+      """
+        create table production (
+          id bigserial primary key,
+          name text not null);
+        create table role (
+          id bigserial primary key,
+          production_id bigint not null references production on delete cascade,
+          name text not null,
+          unique (production_id, id),
+          unique (production_id, name))
+        """,
+    ),
   ]
 }

@@ -13,12 +13,16 @@ import ./access { Job }
 import ./accounts
 import ./catalog
 import ./database
+import ./productions
+import ./roles
 import ./singers
 
 fn add_routes(edit router: http.Router<Text>) {
   accounts.add_routes(edit router)
   catalog.add_routes(edit router)
   singers.add_routes(edit router)
+  productions.add_routes(edit router)
+  roles.add_routes(edit router)
   router.health("/healthz", () => true)
 }
 

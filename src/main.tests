@@ -122,3 +122,49 @@ test "measurements have to be known, given once and in range" {
     }
   })
 }
+
+// ## Productions and roles
+
+// A production, as one of the wardrobe staff works on it.
+data Show { staff: TestClient, id: Int }
+
+fn named(name: Str) -> Text { json.object().put("name", name).finish() }
+
+fn add_show(staff: TestClient, name: Str = "Tosca") -> Show {
+  Show { staff, id: added(staff.post("/productions", named(name))) }
+}
+
+fn Show.path(self, rest: Str = "") -> Text { "/productions/{@id}{rest}" }
+fn Show.get(self, rest: Str) -> Reply { @staff.get(@path(rest)) }
+fn Show.post(self, rest: Str, body: Str) -> Reply { @staff.post(@path(rest), body) }
+fn Show.put(self, rest: Str, body: Str) -> Reply { @staff.put(@path(rest), body) }
+fn Show.delete(self, rest: Str = "") -> Reply { @staff.delete(@path(rest)) }
+
+fn Show.add_role(self, name: Str) -> Int { added(@post("/roles", named(name))) }
+
+test "the buyer can list productions, but not open or change one" {
+  with_server(() => {
+    (show, buyer) = (add_show(hire(:wardrobe)), hire(:buyer, "bo"))
+    expect show.put("", named("Tosca 1964")).status() == 204
+    expect buyer.get("/productions").text_at("items.0.name") == "Tosca 1964"
+    expect buyer.get(show.path("/roles")).status() == 403
+    expect buyer.delete(show.path()).status() == 403
+    expect show.delete().status() == 204 and show.get("/roles").status() == 404
+  })
+}
+
+test "a role belongs to one production, where its name is its own" {
+  with_server(() => {
+    staff = hire(:wardrobe)
+    (show, other) = (add_show(staff), add_show(staff, "Aida"))
+    (tosca, scarpia) = (show.add_role("Tosca"), show.add_role("Scarpai"))
+    expect show.post("/roles", named("Tosca")).status() == 409
+    expect show.put("/roles/{scarpia}", named("Tosca")).status() == 409
+    expect show.put("/roles/{scarpia}", named("Scarpia")).status() == 204
+    expect other.delete("/roles/{tosca}").status() == 404
+    expect show.delete("/roles/{tosca}").status() == 204
+    expect show.get("/roles").int_at("items.size") == 1
+    expect show.get("/roles").text_at("items.0.name") == "Scarpia"
+    expect other.get("/roles").int_at("items.size") == 0
+  })
+}

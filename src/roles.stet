@@ -1,0 +1,38 @@
+// The roles of a production.
+import json { Json }
+import sql { Row }
+import server/db { Page, Tx }
+import server/http { Created }
+import server/verbs { Verbs }
+import ./access { Editing, Viewing }
+import ./api { Added, Name, Paging }
+
+pub fn add_routes(edit router: http.Router<Text>) {
+  router.query("GET /productions/:production_id/roles", list_roles)
+  router.change("POST /productions/:production_id/roles", add_role)
+  router.change("PUT /productions/:production_id/roles/:id", rename_role)
+  router.change("DELETE /productions/:production_id/roles/:id", delete_role)
+}
+
+data Role is Json, Row { id: Int, name: Text }
+data NewRole is Json { name: Name }
+
+fn list_roles(production: Viewing, edit tx: Tx, paging: Paging) -> Page<Role> {
+  tx.page<Role>(production.roles(), "id", paging.page())
+}
+
+// A unique key refuses a name that's taken, with a 409.
+fn add_role(production: Editing, edit tx: Tx, new: NewRole) -> Created<Added> {
+  api.created(tx.execute_one<Added>("""
+    insert into {production.roles()} (production_id, name) values ({production.id}, {new.name})
+    returning id
+    """))
+}
+
+fn rename_role(production: Editing, edit tx: Tx, id: Int, new: NewRole) {
+  tx.must_change("update {production.roles()} set name = {new.name} where id = {id}")
+}
+
+fn delete_role(production: Editing, edit tx: Tx, id: Int) {
+  tx.must_change("delete from {production.roles()} where id = {id}")
+}
