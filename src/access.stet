@@ -100,7 +100,7 @@ pub Viewing is verbs.Caller<Text> {
   }
 }
 
-pub check Editing { pub id: Int }
+pub check Editing { pub id: Int, pub by: Employee }
 
 pub Editing is verbs.Caller<Text> {
   role = wardrobe_rank
@@ -108,14 +108,14 @@ pub Editing is verbs.Caller<Text> {
 
   fn admit(take by: Employee, given: InProduction, edit tx: Tx) -> Editing {
     id = given.production_id
-    Editing { id: error.found(tx.one<Int>("select id from {productions(by)} where id = {id}")) }
+    Editing { id: error.found(tx.one<Int>("select id from {productions(by)} where id = {id}")), by }
   }
 }
 
-pub fn add_production(_: Wardrobe, edit tx: Tx, name: Str) -> Editing {
+pub fn add_production(staff: Wardrobe, edit tx: Tx, name: Str) -> Editing {
   added =
     tx.execute_one<Int>("insert into {Productions.rows()} (name) values ({name}) returning id")
-  Editing { id: row.required(added) }
+  Editing { id: row.required(added), by: staff.caller }
 }
 
 pub fn Editing.row(self) -> Table<Productions> { Productions.rows().where("id = {@id}") }
@@ -125,3 +125,21 @@ Roles is tables.Shared { name = "role" }
 pub fn Viewing.roles(self) -> sql.Rows<Roles> { roles_of(@id).read_only() }
 pub fn Editing.roles(self) -> Table<Roles> { roles_of(@id) }
 fn roles_of(id: Int) -> Table<Roles> { Roles.rows().restrict_to("production_id = {id}") }
+
+pub type Garments {}
+Garments is tables.Shared { name = "garment" }
+pub fn Viewing.garments(self) -> sql.Rows<Garments> { garments_of(@id).read_only() }
+pub fn Editing.garments(self) -> Table<Garments> { garments_of(@id) }
+fn garments_of(id: Int) -> Table<Garments> { Garments.rows().restrict_to("production_id = {id}") }
+
+pub type Lengths {}
+Lengths is tables.Shared { name = "garment_fabric" }
+pub fn Viewing.lengths(self) -> sql.Rows<Lengths> { lengths_of(@id).read_only() }
+pub fn Editing.lengths(self) -> Table<Lengths> { lengths_of(@id) }
+fn lengths_of(id: Int) -> Table<Lengths> { Lengths.rows().restrict_to("production_id = {id}") }
+
+pub type Pieces {}
+Pieces is tables.Shared { name = "piece" }
+pub fn Viewing.pieces(self) -> sql.Rows<Pieces> { pieces_of(@id).read_only() }
+pub fn Editing.pieces(self) -> Table<Pieces> { pieces_of(@id) }
+fn pieces_of(id: Int) -> Table<Pieces> { Pieces.rows().restrict_to("production_id = {id}") }

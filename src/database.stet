@@ -1,4 +1,5 @@
-// The tables.
+// The tables. Each foreign key between a production's rows includes production_id, so that none
+// can lead into another production.
 import server/db
 import server/idempotency_sql
 
@@ -56,6 +57,37 @@ pub Migrations is db.Schema {
           name text not null,
           unique (production_id, id),
           unique (production_id, name))
+        """,
+    ),
+    db.step(
+      "create_garment",
+      """
+        create table garment (
+          id bigserial primary key,
+          production_id bigint not null references production on delete cascade,
+          name text not null,
+          pattern jsonb not null,
+          unique (production_id, id));
+        create table garment_fabric (
+          production_id bigint not null,
+          garment_id bigint not null,
+          fabric_id bigint not null references fabric,
+          length_cm bigint not null check (length_cm > 0),
+          primary key (production_id, garment_id, fabric_id),
+          foreign key (production_id, garment_id) references garment (production_id, id)
+            on delete cascade);
+        create table piece (
+          production_id bigint not null,
+          garment_id bigint not null,
+          number bigint not null,
+          work text not null check (work in ('keep', 'alter', 'remake', 'spare')),
+          stock_fit jsonb,
+          fit jsonb not null,
+          primary key (production_id, garment_id, number),
+          foreign key (production_id, garment_id) references garment (production_id, id)
+            on delete cascade,
+          constraint remade_unless_in_stock check ((work = 'remake') = (stock_fit is null)),
+          constraint altered_if_changed check ((work = 'alter') = (fit <> stock_fit)))
         """,
     ),
   ]

@@ -13,6 +13,7 @@ import ./access { Job }
 import ./accounts
 import ./catalog
 import ./database
+import ./garments
 import ./productions
 import ./roles
 import ./singers
@@ -23,6 +24,7 @@ fn add_routes(edit router: http.Router<Text>) {
   singers.add_routes(edit router)
   productions.add_routes(edit router)
   roles.add_routes(edit router)
+  garments.add_routes(edit router)
   router.health("/healthz", () => true)
 }
 

@@ -4,6 +4,8 @@ import keys { FakeKeys }
 import server/db { Schema }
 import server/scenarios { Reply, TestClient, anonymous, as_user }
 import server/test_db
+import ./fits { Fit }
+import ./helpers { skirt }
 
 with scenarios
 
@@ -166,5 +168,70 @@ test "a role belongs to one production, where its name is its own" {
     expect show.get("/roles").int_at("items.size") == 1
     expect show.get("/roles").text_at("items.0.name") == "Scarpia"
     expect other.get("/roles").int_at("items.size") == 0
+  })
+}
+
+// ## Garments
+
+// Sewn for a waist of 700, and can be altered for any from 660 to 760.
+const usual: Fit = skirt(700, 660, 760)
+
+// `fabrics` has each one's id and length.
+fn garment_json(name: Str, fabrics: [(Int, Int)] = [], stock: List<Fit>? = none) -> Text {
+  lengths =
+    fabrics.map(((id, cm)) => json.object().put("fabric_id", id).put("length_cm", cm).finish())
+  rest = if stock is some(fits) { `,"stock":` + json.encode(fits) } else { "" }
+  `{"name":"`
+    + name
+    + `","pattern":`
+    + json.encode(usual)
+    + `,"fabrics":[`
+    + lengths.join(",")
+    + "]{rest}}"
+}
+
+fn Show.add_garment(self, name: Str, fabrics: [(Int, Int)] = []) -> Int {
+  added(@post("/garments", garment_json(name, fabrics)))
+}
+
+fn add_fabric(client: TestClient, name: Str, supplier: Str = "Lyon") -> Int {
+  added(client.post("/fabrics", fabric_json(name, add_supplier(client, supplier))))
+}
+
+test "a garment keeps its fabrics and stock, until they're replaced" {
+  with_server(() => {
+    show = add_show(hire(:wardrobe))
+    (silk, wool) = (add_fabric(show.staff, "silk"), add_fabric(show.staff, "wool"))
+    gown = "/garments/{show.add_garment("gown", [(silk, 800)])}"
+    expect show.get(gown).json_at("fabrics") == `[{"fabric_id":1,"length_cm":800}]`
+    expect show.get(gown).json_at("stock") == json.encode([usual])
+
+    stock: List<Fit> = [skirt(800, 780, 820), usual]
+    expect show.put(gown, garment_json("gown", [(wool, 650)])).status() == 400
+    expect show.put(gown, garment_json("gown", [(wool, 650)], stock)).status() == 204
+    expect show.get(gown).json_at("fabrics") == `[{"fabric_id":2,"length_cm":650}]`
+    expect show.get("/garments").json_at("items.0.stock") == json.encode(stock)
+
+    expect add_show(show.staff).put(gown, garment_json("gown", [], stock)).status() == 404
+    expect show.delete(gown).status() == 204 and show.get(gown).status() == 404
+  })
+}
+
+test "a garment that makes no sense is refused" {
+  with_server(() => {
+    show = add_show(hire(:wardrobe))
+    silk = add_fabric(show.staff, "silk")
+    expect show.post("/garments", garment_json("gown", [(99, 800)])).status() == 422
+    for bad in [
+      garment_json("gown", [(silk, 0)]),
+      garment_json("gown", [(silk, 100), (silk, 200)]),
+      garment_json("gown", [], [Fit()]),
+      garment_json("gown").replace(`"min":660`, `"min":701`),
+      garment_json("gown").replace(json.encode(usual), json.encode(usual + usual)),
+    ] {
+      expect show.post("/garments", bad).status() == 400
+    }
+
+    expect show.get("/garments").int_at("items.size") == 0
   })
 }

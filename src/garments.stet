@@ -1,0 +1,130 @@
+// A production's garments, with their fabrics and alteration limits.
+import error
+import json { AsText, Json }
+import sql { Row }
+import server/db { Page, Tx }
+import server/http { Created }
+import server/row
+import server/verbs { Verbs }
+import ./access { Editing, Viewing }
+import ./api { Added, Name, Paging }
+import ./fits { Fit, Measure }
+import ./pieces
+
+pub fn add_routes(edit router: http.Router<Text>) {
+  router.query("GET /productions/:production_id/garments", list_garments)
+  router.query("GET /productions/:production_id/garments/:id", show_garment)
+  router.change("POST /productions/:production_id/garments", add_garment)
+  router.change("PUT /productions/:production_id/garments/:id", replace_garment)
+  router.change("DELETE /productions/:production_id/garments/:id", delete_garment)
+}
+
+type Centimetres = Int where 1 <= it <= 100_000
+
+// How much of a fabric it takes to make one piece.
+data Length is Json, Row { fabric_id: Int, length_cm: Centimetres }
+data StoredLength is Row { production_id: Int, garment_id: Int, length: Length }
+
+// ## Writing
+
+type Lengths = List<Length> where it.size <= 50, "can list up to 50 fabrics"
+
+data NewGarment is Json {
+  name: Name,
+  pattern: Fit,  // A replacement has these allowances, around its singer's measurements.
+  fabrics: Lengths,
+  stock: List<Fit>? = none,  // the pieces that the house has
+}
+
+// Unless it says otherwise, a new garment has one piece, which was cut to its pattern.
+fn add_garment(production: Editing, edit tx: Tx, new: NewGarment) -> Created<Added> {
+  id = row.required(tx.execute_one<Int>("""
+    insert into {production.garments()} (production_id, name, pattern)
+    values ({production.id}, {new.name}, {AsText(new.pattern)}) returning id
+    """))
+  save_parts(production, edit tx, id, new, new.stock else [new.pattern])
+  Created(Added { id })
+}
+
+// `stock` has no default here, since one would lose the pieces that earlier revivals made.
+fn replace_garment(production: Editing, edit tx: Tx, id: Int, new: NewGarment) {
+  stock = error.check_field("stock", new.stock, "is needed")
+  _ = error.found(tx.execute_one<Int>("""
+    update {production.garments()} set name = {new.name}, pattern = {AsText(new.pattern)}
+    where id = {id} returning id
+    """))
+  save_parts(production, edit tx, id, new, stock)
+}
+
+fn delete_garment(production: Editing, edit tx: Tx, id: Int) {
+  tx.must_change("delete from {production.garments()} where id = {id}")
+}
+
+fn save_parts(production: Editing, edit tx: Tx, id: Int, new: NewGarment, stock: [Fit]) {
+  check_measures(new.pattern, stock)
+
+  fabric_ids = new.fabrics.map(length => length.fabric_id)
+  error.check(Set.of(fabric_ids).size == fabric_ids.size, "a fabric is listed twice")
+  fabrics = access.fabrics(production.by)
+  api.check_found(
+    "fabric",
+    fabric_ids,
+    tx.all<Int>("select id from {fabrics} where id = any({fabric_ids})"),
+  )
+
+  rows =
+    new.fabrics.map(length => StoredLength { production_id: production.id, garment_id: id, length })
+  tx.execute("delete from {production.lengths()} where garment_id = {id}")
+  _ = tx.insert_all(production.lengths(), rows)
+  pieces.restock(production, edit tx, id, stock)
+}
+
+// A piece that left out one of the pattern's measures would be reused without a look at that.
+fn check_measures(pattern: Fit, stock: [Fit]) {
+  measures = sorted_measures(pattern)
+  error.check(Set.of(measures).size == measures.size, "the pattern lists a measure twice")
+  error.check(
+    stock.all(fit => sorted_measures(fit) == measures),
+    "each piece in stock needs the same measures as the pattern",
+  )
+}
+
+fn sorted_measures(fit: Fit) -> List<Measure> {
+  fit.map(sizing => sizing.measure).sorted_by(measure => Int(measure))
+}
+
+// ## Reading
+
+data StoredGarment is Row { id: Int, name: Text, pattern: AsText<Fit> }
+
+data Garment is Json { id: Int, name: Text, pattern: Fit, fabrics: List<Length>, stock: List<Fit> }
+
+fn list_garments(production: Viewing, edit tx: Tx, paging: Paging) -> Page<Garment> {
+  page = tx.page<StoredGarment>(production.garments(), "id", paging.page())
+  Page { items: with_parts(production, edit tx, page.items), next: page.next }
+}
+
+fn show_garment(production: Viewing, edit tx: Tx, id: Int) -> Garment {
+  stored = error.found(tx.find<StoredGarment>(production.garments(), id))
+  with_parts(production, edit tx, [stored])[0]
+}
+
+fn with_parts(production: Viewing, edit tx: Tx, garments: [StoredGarment]) -> List<Garment> {
+  ids = garments.map(garment => garment.id)
+  pieces_by_garment = pieces.of_garments(production, edit tx, ids)
+  lengths = tx.all<StoredLength>("""
+    select * from {production.lengths()} where garment_id = any({ids}) order by fabric_id
+    """)
+    .group_by(stored => stored.garment_id)
+
+  garments.map(garment => {
+    own_pieces = pieces_by_garment.get(garment.id) else []
+    Garment {
+      id: garment.id,
+      name: garment.name,
+      pattern: garment.pattern.value,
+      fabrics: (lengths.get(garment.id) else []).map(stored => stored.length),
+      stock: own_pieces.filter_map(piece => piece.stock_fit?.value),
+    }
+  })
+}
