@@ -143,3 +143,15 @@ Pieces is tables.Shared { name = "piece" }
 pub fn Viewing.pieces(self) -> sql.Rows<Pieces> { pieces_of(@id).read_only() }
 pub fn Editing.pieces(self) -> Table<Pieces> { pieces_of(@id) }
 fn pieces_of(id: Int) -> Table<Pieces> { Pieces.rows().restrict_to("production_id = {id}") }
+
+pub type Outfits {}
+Outfits is tables.Shared { name = "outfit" }
+pub fn Viewing.outfits(self) -> sql.Rows<Outfits> { outfits_of(@id).read_only() }
+pub fn Editing.outfits(self) -> Table<Outfits> { outfits_of(@id) }
+fn outfits_of(id: Int) -> Table<Outfits> { Outfits.rows().restrict_to("production_id = {id}") }
+
+pub type Links {}
+Links is tables.Shared { name = "outfit_garment" }
+pub fn Viewing.links(self) -> sql.Rows<Links> { links_of(@id).read_only() }
+pub fn Editing.links(self) -> Table<Links> { links_of(@id) }
+fn links_of(id: Int) -> Table<Links> { Links.rows().restrict_to("production_id = {id}") }

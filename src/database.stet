@@ -90,5 +90,29 @@ pub Migrations is db.Schema {
           constraint altered_if_changed check ((work = 'alter') = (fit <> stock_fit)))
         """,
     ),
+    db.step(
+      "create_outfit",
+      """
+        create table outfit (
+          id bigserial primary key,
+          production_id bigint not null,
+          role_id bigint not null,
+          scene text not null,
+          unique (production_id, id),
+          foreign key (production_id, role_id) references role (production_id, id)
+            on delete cascade);
+        create index on outfit (production_id, role_id);
+        create table outfit_garment (
+          production_id bigint not null,
+          outfit_id bigint not null,
+          garment_id bigint not null,
+          primary key (production_id, outfit_id, garment_id),
+          foreign key (production_id, outfit_id) references outfit (production_id, id)
+            on delete cascade,
+          foreign key (production_id, garment_id) references garment (production_id, id)
+            on delete cascade);
+        create index on outfit_garment (production_id, garment_id)
+        """,
+    ),
   ]
 }

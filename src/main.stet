@@ -14,6 +14,7 @@ import ./accounts
 import ./catalog
 import ./database
 import ./garments
+import ./outfits
 import ./productions
 import ./roles
 import ./singers
@@ -25,6 +26,7 @@ fn add_routes(edit router: http.Router<Text>) {
   productions.add_routes(edit router)
   roles.add_routes(edit router)
   garments.add_routes(edit router)
+  outfits.add_routes(edit router)
   router.health("/healthz", () => true)
 }
 

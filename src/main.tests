@@ -235,3 +235,43 @@ test "a garment that makes no sense is refused" {
     expect show.get("/garments").int_at("items.size") == 0
   })
 }
+
+// ## Outfits
+
+fn outfit_json(role_id: Int, scene: Str, garment_ids: List<Int>) -> Text {
+  json.object().put("role_id", role_id).put("scene", scene).put("garment_ids", garment_ids).finish()
+}
+
+fn Show.add_outfit(self, role_id: Int, scene: Str, garment_ids: List<Int>) -> Int {
+  added(@post("/outfits", outfit_json(role_id, scene, garment_ids)))
+}
+
+test "outfits link a role to garments, which several may share" {
+  with_server(() => {
+    show = add_show(hire(:wardrobe))
+    (tosca, gown, cloak) =
+      (show.add_role("Tosca"), show.add_garment("gown"), show.add_garment("cloak"))
+    (first, second) =
+      (show.add_outfit(tosca, "Act 1", [gown]), show.add_outfit(tosca, "Act 2", [gown]))
+    expect show.put("/outfits/{second}", outfit_json(tosca, "Act 3", [cloak, gown])).status() == 204
+    expect show.delete("/outfits/{first}").status() == 204
+    expect show.get("/outfits").json_at("items")
+      == `[{"id":2,"role_id":1,"scene":"Act 3","garment_ids":[1,2]}]`
+
+    expect show.delete("/garments/{gown}").status() == 204
+    expect show.get("/outfits").json_at("items.0.garment_ids") == "[{cloak}]"
+  })
+}
+
+test "an outfit can't reach into another production" {
+  with_server(() => {
+    staff = hire(:wardrobe)
+    (show, other) = (add_show(staff), add_show(staff, "Aida"))
+    (tosca, aida, robe) =
+      (show.add_role("Tosca"), other.add_role("Aida"), other.add_garment("robe"))
+    expect show.post("/outfits", outfit_json(tosca, "Act 1", [robe])).status() == 422
+    expect show.post("/outfits", outfit_json(aida, "Act 1", [])).status() == 422
+    outfit = other.add_outfit(aida, "Act 1", [robe])
+    expect show.put("/outfits/{outfit}", outfit_json(tosca, "Act 1", [])).status() == 404
+  })
+}

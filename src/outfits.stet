@@ -1,0 +1,73 @@
+// What each role wears in each scene. A garment may be in any number of outfits.
+import error
+import json { Json }
+import sql { Row }
+import server/db { Page, Tx }
+import server/http { Created }
+import server/row
+import server/verbs { Verbs }
+import ./access { Editing, Viewing }
+import ./api { Added, Name, Paging }
+
+pub fn add_routes(edit router: http.Router<Text>) {
+  router.query("GET /productions/:production_id/outfits", list_outfits)
+  router.change("POST /productions/:production_id/outfits", add_outfit)
+  router.change("PUT /productions/:production_id/outfits/:id", replace_outfit)
+  router.change("DELETE /productions/:production_id/outfits/:id", delete_outfit)
+}
+
+data Outfit is Json, Row { id: Int, role_id: Int, scene: Text, garment_ids: List<Int> }
+
+fn list_outfits(production: Viewing, edit tx: Tx, paging: Paging) -> Page<Outfit> {
+  outfits: sql.Rows<Outfit> = """
+    select id, role_id, scene, array(
+      select garment_id from {production.links()} where outfit_id = outfit.id order by garment_id
+    ) as garment_ids
+    from {production.outfits()}
+    """
+  tx.page<Outfit>(outfits, "id", paging.page())
+}
+
+type GarmentIds = Set<Int> where it.size <= 50, "can list up to 50 garments"
+data NewOutfit is Json { role_id: Int, scene: Name, garment_ids: GarmentIds }
+
+fn add_outfit(production: Editing, edit tx: Tx, new: NewOutfit) -> Created<Added> {
+  check_ids(production, edit tx, new)
+  id = row.required(tx.execute_one<Int>("""
+    insert into {production.outfits()} (production_id, role_id, scene)
+    values ({production.id}, {new.role_id}, {new.scene}) returning id
+    """))
+  link(production, edit tx, id, new.garment_ids.keys())
+  Created(Added { id })
+}
+
+fn replace_outfit(production: Editing, edit tx: Tx, id: Int, new: NewOutfit) {
+  check_ids(production, edit tx, new)
+  _ = error.found(tx.execute_one<Int>("""
+    update {production.outfits()} set role_id = {new.role_id}, scene = {new.scene}
+    where id = {id} returning id
+    """))
+  tx.execute("delete from {production.links()} where outfit_id = {id}")
+  link(production, edit tx, id, new.garment_ids.keys())
+}
+
+fn delete_outfit(production: Editing, edit tx: Tx, id: Int) {
+  tx.must_change("delete from {production.outfits()} where id = {id}")
+}
+
+fn check_ids(production: Editing, edit tx: Tx, new: NewOutfit) {
+  roles = tx.all<Int>("select id from {production.roles()} where id = {new.role_id}")
+  api.check_found("role", [new.role_id], roles)
+
+  wanted = new.garment_ids.keys()
+  garments = tx.all<Int>("select id from {production.garments()} where id = any({wanted})")
+  api.check_found("garment", wanted, garments)
+}
+
+data Link is Row { production_id: Int, outfit_id: Int, garment_id: Int }
+
+fn link(production: Editing, edit tx: Tx, outfit_id: Int, garment_ids: [Int]) {
+  links =
+    garment_ids.map(garment_id => Link { production_id: production.id, outfit_id, garment_id })
+  _ = tx.insert_all(production.links(), links)
+}
