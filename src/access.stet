@@ -119,6 +119,7 @@ pub fn add_production(staff: Wardrobe, edit tx: Tx, name: Str) -> Editing {
 }
 
 pub fn Editing.row(self) -> Table<Productions> { Productions.rows().where("id = {@id}") }
+pub fn Editing.singers(self) -> sql.Rows<Singers> { Singers.rows().read_only() }
 
 pub type Roles {}
 Roles is tables.Shared { name = "role" }
@@ -155,3 +156,9 @@ Links is tables.Shared { name = "outfit_garment" }
 pub fn Viewing.links(self) -> sql.Rows<Links> { links_of(@id).read_only() }
 pub fn Editing.links(self) -> Table<Links> { links_of(@id) }
 fn links_of(id: Int) -> Table<Links> { Links.rows().restrict_to("production_id = {id}") }
+
+pub type Castings {}
+Castings is tables.Shared { name = "casting" }
+pub fn Viewing.castings(self) -> sql.Rows<Castings> { castings_of(@id).read_only() }
+pub fn Editing.castings(self) -> Table<Castings> { castings_of(@id) }
+fn castings_of(id: Int) -> Table<Castings> { Castings.rows().restrict_to("production_id = {id}") }

@@ -114,5 +114,19 @@ pub Migrations is db.Schema {
         create index on outfit_garment (production_id, garment_id)
         """,
     ),
+    db.step(
+      "create_casting",
+      """
+        create table casting (
+          production_id bigint not null,
+          role_id bigint not null,
+          singer_id bigint not null references singer,
+          measurements jsonb not null,
+          primary key (production_id, role_id, singer_id),
+          foreign key (production_id, role_id) references role (production_id, id)
+            on delete cascade);
+        create index on casting (singer_id)
+        """,
+    ),
   ]
 }

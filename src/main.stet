@@ -11,6 +11,7 @@ import server/db { Db }
 import server/http
 import ./access { Job }
 import ./accounts
+import ./casts
 import ./catalog
 import ./database
 import ./garments
@@ -27,6 +28,7 @@ fn add_routes(edit router: http.Router<Text>) {
   roles.add_routes(edit router)
   garments.add_routes(edit router)
   outfits.add_routes(edit router)
+  casts.add_routes(edit router)
   router.health("/healthz", () => true)
 }
 

@@ -275,3 +275,28 @@ test "an outfit can't reach into another production" {
     expect show.put("/outfits/{outfit}", outfit_json(tosca, "Act 1", [])).status() == 404
   })
 }
+
+// ## Casts
+
+type Roles = [(Text, List<Int>)]
+
+fn cast_json(roles: Roles) -> Text { json.object().put("cast", Map.of_pairs(roles)).finish() }
+
+test "a cast has to fill every role, with singers who exist" {
+  with_server(() => {
+    show = add_show(hire(:wardrobe))
+    _ = (show.add_role("Tosca"), show.add_role("Scarpia"))
+    (maria, tito) = (add_singer(show.staff, 700), add_singer(show.staff, 900))
+    expect show.get("/cast").json_at("cast") == `{"Tosca":[],"Scarpia":[]}`
+    whole = cast_json([("Tosca", [maria]), ("Scarpia", [tito, maria])])
+    expect show.put("/cast", whole).status() == 204
+
+    uncast = show.put("/cast", cast_json([("Tosca", [maria])]))
+    expect uncast.status() == 422 and uncast.text_at("field") == "cast.Scarpia"
+    expect show.put("/cast", whole.replace("Scarpia", "Aida")).text_at("code") == "unknown_role"
+    expect show.put("/cast", cast_json([("Tosca", [maria]), ("Scarpia", [99])])).status() == 422
+    expect show.put("/cast", cast_json([("Tosca", [maria]), ("Scarpia", [])])).status() == 400
+    expect show.get("/cast").json_at("cast") == `{"Tosca":[1],"Scarpia":[1,2]}`
+    expect show.staff.delete("/singers/{tito}").status() == 409
+  })
+}

@@ -42,6 +42,7 @@ fn replace_singer(staff: Wardrobe, edit tx: Tx, id: Int, new: NewSinger) {
     """)
 }
 
+// A foreign key refuses this, with a 409, while the singer is in a cast.
 fn delete_singer(staff: Wardrobe, edit tx: Tx, id: Int) {
   tx.must_change("delete from {access.singers(staff)} where id = {id}")
 }
