@@ -118,6 +118,7 @@ pub fn add_production(staff: Wardrobe, edit tx: Tx, name: Str) -> Editing {
   Editing { id: row.required(added), by: staff.caller }
 }
 
+pub fn Editing.viewing(self) -> Viewing { Viewing { id: @id } }
 pub fn Editing.row(self) -> Table<Productions> { Productions.rows().where("id = {@id}") }
 pub fn Editing.singers(self) -> sql.Rows<Singers> { Singers.rows().read_only() }
 

@@ -8,6 +8,7 @@ import server/verbs { Verbs }
 import ./access { Editing, Viewing }
 import ./api { Name }
 import ./fits { Measurements }
+import ./pieces
 
 pub fn add_routes(edit router: http.Router<Text>) {
   router.query("GET /productions/:production_id/cast", show_cast)
@@ -79,6 +80,7 @@ pub fn set_cast(production: Editing, edit tx: Tx, cast: Cast) {
 
   tx.execute("delete from {production.castings()}")
   _ = tx.insert_all(production.castings(), castings)
+  pieces.replan_all(production, edit tx)
 }
 
 fn refusal(role_name: Str, reason: Literal, code: Literal) -> error.Error {

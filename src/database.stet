@@ -128,5 +128,13 @@ pub Migrations is db.Schema {
         create index on casting (singer_id)
         """,
     ),
+    db.step(
+      "add_wearers",
+      """
+        alter table piece
+          add singer_ids bigint[] not null default '\{}',
+          add constraint worn_unless_spare check ((work = 'spare') = (cardinality(singer_ids) = 0))
+        """,
+    ),
   ]
 }

@@ -9,7 +9,8 @@ import server/verbs { Verbs }
 import ./access { Editing, Viewing }
 import ./api { Added, Name, Paging }
 import ./fits { Fit, Measure }
-import ./pieces
+import ./pieces { StoredPiece }
+import ./plans { Work }
 
 pub fn add_routes(edit router: http.Router<Text>) {
   router.query("GET /productions/:production_id/garments", list_garments)
@@ -97,7 +98,25 @@ fn sorted_measures(fit: Fit) -> List<Measure> {
 
 data StoredGarment is Row { id: Int, name: Text, pattern: AsText<Fit> }
 
-data Garment is Json { id: Int, name: Text, pattern: Fit, fabrics: List<Length>, stock: List<Fit> }
+data Garment is Json {
+  id: Int,
+  name: Text,
+  pattern: Fit,
+  fabrics: List<Length>,
+  stock: List<Fit>,
+  pieces: List<Piece>,
+}
+
+// `fit` is what the piece measures once the sewing is done.
+data Piece {
+  number: Int,
+  work: Work,
+  singer_ids: List<Int>,
+  alterations: List<Alteration>,
+  fit: Fit,
+}
+
+data Alteration { measure: Measure, from: Int, to: Int }
 
 fn list_garments(production: Viewing, edit tx: Tx, paging: Paging) -> Page<Garment> {
   page = tx.page<StoredGarment>(production.garments(), "id", paging.page())
@@ -124,7 +143,21 @@ fn with_parts(production: Viewing, edit tx: Tx, garments: [StoredGarment]) -> Li
       name: garment.name,
       pattern: garment.pattern.value,
       fabrics: (lengths.get(garment.id) else []).map(stored => stored.length),
-      stock: own_pieces.filter_map(piece => piece.stock_fit?.value),
+      stock: pieces.stock_among(own_pieces),
+      pieces: own_pieces.map(piece => describe(piece)),
     }
   })
+}
+
+fn describe(piece: StoredPiece) -> Piece {
+  fit = piece.fit.value
+  var alterations = List<Alteration>()
+  if piece.stock_fit is some(stock_fit) {
+    for at, before in stock_fit.value {
+      if before.size == fit[at].size { continue }
+      alterations.push(Alteration { measure: before.measure, from: before.size, to: fit[at].size })
+    }
+  }
+
+  Piece { number: piece.number, work: piece.work, singer_ids: piece.singer_ids, alterations, fit }
 }

@@ -300,3 +300,65 @@ test "a cast has to fill every role, with singers who exist" {
     expect show.staff.delete("/singers/{tito}").status() == 409
   })
 }
+
+// ## Plans
+
+// Tosca wears one gown in two acts. It takes 8 m of silk.
+data Tosca { show: Show, role: Int, gown: Int, silk: Int }
+
+fn stage_tosca(staff: TestClient) -> Tosca {
+  (show, silk) = (add_show(staff), add_fabric(staff, "silk"))
+  (role, gown) = (show.add_role("Tosca"), show.add_garment("gown", [(silk, 800)]))
+  for scene in ["Act 1", "Act 2"] { _ = show.add_outfit(role, scene, [gown]) }
+  Tosca { show, role, gown, silk }
+}
+
+fn Show.cast(self, roles: Roles) { expect @put("/cast", cast_json(roles)).status() == 204 }
+
+data ShownPiece is json.Json { work: Text, singer_ids: List<Int>, fit: Fit }
+
+// Returns a line for each piece of a garment, with its work, its final waist and its singers.
+fn Show.pieces(self, position: Int = 0) -> List<Text> {
+  shown = json.decode<List<ShownPiece>>(@get("/garments").json_at("items.{position}.pieces"))
+  shown.map(piece => "{piece.work} {piece.fit[0].size} {piece.singer_ids}")
+}
+
+test "casting plans each garment from its stock" {
+  with_server(() => {
+    show = stage_tosca(hire(:wardrobe)).show
+    same = add_singer(show.staff, 700)
+    (near, far) = (add_singer(show.staff, 760), add_singer(show.staff, 761))
+    expect show.pieces() == ["spare 700 []"]
+    show.cast([("Tosca", [far])])
+    expect show.pieces() == ["spare 700 []", "remake 761 [{far}]"]
+    show.cast([("Tosca", [near])])
+    expect show.pieces() == ["alter 760 [{near}]"]
+    expect show.get("/garments").json_at("items.0.pieces.0.alterations")
+      == `[{"measure":"waist","from":700,"to":760}]`
+    show.cast([("Tosca", [same])])
+    expect show.pieces() == ["keep 700 [{same}]"]
+  })
+}
+
+test "a garment that two roles wear is planned for the singers of both" {
+  with_server(() => {
+    Tosca { show, gown, .. } = stage_tosca(hire(:wardrobe))
+    _ = show.add_outfit(show.add_role("Double"), "Act 3", [gown])
+    (maria, renata) = (add_singer(show.staff, 720), add_singer(show.staff, 730))
+    show.cast([("Tosca", [maria]), ("Double", [maria])])
+    expect show.pieces() == ["alter 720 [{maria}]"]
+    show.cast([("Tosca", [maria]), ("Double", [renata])])
+    expect show.pieces() == ["alter 720 [{maria}]", "remake 730 [{renata}]"]
+  })
+}
+
+test "a singer who hasn't been measured for a garment can't be cast" {
+  with_server(() => {
+    show = stage_tosca(hire(:wardrobe)).show
+    id = added(show.staff.post("/singers", `{"name":"Maria","measurements":{"chest":900}}`))
+    refused = show.put("/cast", cast_json([("Tosca", [id])]))
+    expect refused.status() == 422
+    expect refused.text_at("error") == "singer {id} was cast with no waist measurement"
+    expect show.get("/cast").json_at("cast") == `{"Tosca":[]}`
+  })
+}

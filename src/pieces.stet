@@ -1,10 +1,12 @@
-// The physical pieces of each garment, as they're stored.
+// The physical pieces of each garment, as they're stored: what has to be done to each, and who
+// wears it. plans.stet decides that, and this module feeds it and saves its answers.
+import error
 import json { AsText }
 import sql { Row }
 import server/db { Tx }
 import ./access { Editing, Viewing }
-import ./fits { Fit }
-import ./plans { Work }
+import ./fits { Fit, Measurements }
+import ./plans { Plan, Work }
 
 pub data StoredPiece is Row {
   production_id: Int,
@@ -13,6 +15,7 @@ pub data StoredPiece is Row {
   work: Work,
   stock_fit: AsText<Fit>?,  // as it came to this production, or none if it's made for it
   fit: AsText<Fit>,         // once the sewing is done
+  singer_ids: List<Int>,
 }
 
 // Returns each garment's pieces, in order. A garment that has none is left out.
@@ -23,20 +26,99 @@ pub fn of_garments(production: Viewing, edit tx: Tx, ids: [Int]) -> Map<Int, Lis
     .group_by(piece => piece.garment_id)
 }
 
+pub fn stock_among(pieces: [StoredPiece]) -> List<Fit> {
+  pieces.filter_map(piece => piece.stock_fit?.value)
+}
+
 // Replaces a garment's pieces with those that the house has.
 pub fn restock(production: Editing, edit tx: Tx, garment_id: Int, stock: [Fit]) {
+  spares = stock.map(fit => plans.Piece { is_new: false, before: fit, after: none })
+  rows = to_rows(production.id, garment_id, Plan { pieces: spares, worn: [] }, [])
+  replace_pieces(production, edit tx, [garment_id], rows)
+}
+
+// ## Planning
+
+// A large production is planned a part at a time, to bound the memory and let other requests run.
+const garments_per_batch = 10
+
+data CastSinger is Row { singer_id: Int, measurements: AsText<Measurements> }
+data WornGarment is Row { id: Int, pattern: AsText<Fit>, singer_ids: List<Int> }
+
+pub fn replan_all(production: Editing, edit tx: Tx) {
+  replan(production, edit tx, tx.all<Int>("select id from {production.garments()} order by id"))
+}
+
+// Plans these garments afresh, from their stock, as if nothing had been sewn for this production.
+pub fn replan(production: Editing, edit tx: Tx, garment_ids: [Int]) {
+  // A singer with several roles has the same measurements in each, since a cast is set as a whole.
+  singers = tx.all<CastSinger>("""
+    select distinct on (singer_id) singer_id, measurements from {production.castings()}
+    """)
+  cast = Map.of(singers, singer => (singer.singer_id, singer.measurements.value))
+
+  for batch in garment_ids.chunks(garments_per_batch) {
+    stored = of_garments(production.viewing(), edit tx, batch)
+    var rows = List<StoredPiece>()
+    for garment in with_wearers(production, edit tx, batch) {
+      plan = plan_garment(garment, stock_among(stored.get(garment.id) else []), cast)
+      rows.append(to_rows(production.id, garment.id, plan, garment.singer_ids))
+    }
+
+    replace_pieces(production, edit tx, batch, rows)
+  }
+}
+
+// Returns each garment once, with each of its singers once, however many outfits it's in.
+fn with_wearers(production: Editing, edit tx: Tx, ids: [Int]) -> List<WornGarment> {
+  tx.all<WornGarment>("""
+    select id, pattern, array(
+      select distinct singer_id from {production.castings()}
+      where role_id in (
+        select role_id from {production.outfits()}
+        where id in (select outfit_id from {production.links()} where garment_id = garment.id))
+      order by singer_id
+    ) as singer_ids
+    from {production.garments()} where id = any({ids}) order by id
+    """)
+}
+
+fn plan_garment(garment: WornGarment, stock: [Fit], cast: Map<Int, Measurements>) -> Plan {
+  singers = garment.singer_ids.map(id => cast.get(id) else panic("a wearer is in the cast"))
+  plans.plan(garment.pattern.value, stock, singers) catch e {
+    id = garment.singer_ids[e.singer]
+    fail error.new(422, "singer {id} was cast with no {e.measure} measurement", code: "unmeasured")
+  }
+}
+
+fn to_rows(
+  production_id: Int,
+  garment_id: Int,
+  plan: Plan,
+  singer_ids: [Int],
+) -> List<StoredPiece> {
   var rows = List<StoredPiece>()
-  for at, fit in stock {
+  for at, piece in plan.pieces {
+    var wearers = List<Int>()
+    for who, id in singer_ids {
+      if plan.worn[who] == at { wearers.push(id) }
+    }
+
     rows.push(StoredPiece {
-      production_id: production.id,
+      production_id,
       garment_id,
       number: at + 1,
-      work: :spare,
-      stock_fit: AsText(fit),
-      fit: AsText(fit),
+      work: piece.work(),
+      stock_fit: if piece.is_new { none } else { AsText(piece.before) },
+      fit: AsText(piece.after else piece.before),
+      singer_ids: wearers,
     })
   }
 
-  tx.execute("delete from {production.pieces()} where garment_id = {garment_id}")
+  rows
+}
+
+fn replace_pieces(production: Editing, edit tx: Tx, garment_ids: [Int], rows: [StoredPiece]) {
+  tx.execute("delete from {production.pieces()} where garment_id = any({garment_ids})")
   _ = tx.insert_all(production.pieces(), rows)
 }
