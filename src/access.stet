@@ -88,37 +88,59 @@ pub fn singers(_: Wardrobe) -> Table<Singers> { Singers.rows() }
 
 data InProduction { production_id: Int }
 
-pub check Viewing { pub id: Int }
+pub check Viewing { pub id: Int, by: Employee }
 
 pub Viewing is verbs.Caller<Text> {
   role = wardrobe_rank
   checks = ["wardrobe"]
 
   fn admit(take by: Employee, given: InProduction, edit tx: Tx) -> Viewing {
-    id = given.production_id
-    Viewing { id: error.found(tx.one<Int>("select id from {productions(by)} where id = {id}")) }
+    check_exists(edit tx, given.production_id)
+    Viewing { id: given.production_id, by }
   }
 }
 
+// A production that hasn't been revived. Once it has, its garments belong to the revival.
 pub check Editing { pub id: Int, pub by: Employee }
 
 pub Editing is verbs.Caller<Text> {
   role = wardrobe_rank
-  checks = ["wardrobe"]
+  checks = ["wardrobe", "not revived"]
 
   fn admit(take by: Employee, given: InProduction, edit tx: Tx) -> Editing {
-    id = given.production_id
-    Editing { id: error.found(tx.one<Int>("select id from {productions(by)} where id = {id}")), by }
+    check_exists(edit tx, given.production_id)
+    check_not_revived(edit tx, given.production_id)
+    Editing { id: given.production_id, by }
+  }
+}
+
+fn check_exists(edit tx: Tx, id: Int) {
+  _ = error.found(tx.one<Int>("select id from {Productions.rows()} where id = {id}"))
+}
+
+fn check_not_revived(edit tx: Tx, id: Int) {
+  if tx.one<Int>("select id from {Productions.rows()} where source_id = {id}") is some(revival) {
+    fail error.conflict("this production was revived as production {revival}", code: "revived")
   }
 }
 
 pub fn add_production(staff: Wardrobe, edit tx: Tx, name: Str) -> Editing {
-  added =
-    tx.execute_one<Int>("insert into {Productions.rows()} (name) values ({name}) returning id")
-  Editing { id: row.required(added), by: staff.caller }
+  Editing { id: insert_production(edit tx, name, source_id: none), by: staff.caller }
 }
 
-pub fn Editing.viewing(self) -> Viewing { Viewing { id: @id } }
+// Adds an empty production, as this one's revival.
+pub fn Viewing.add_revival(self, edit tx: Tx, name: Str) -> Editing {
+  check_not_revived(edit tx, @id)
+  Editing { id: insert_production(edit tx, name, source_id: @id), by: @by }
+}
+
+fn insert_production(edit tx: Tx, name: Str, source_id: Int?) -> Int {
+  row.required(tx.execute_one<Int>("""
+    insert into {Productions.rows()} (name, source_id) values ({name}, {source_id}) returning id
+    """))
+}
+
+pub fn Editing.viewing(self) -> Viewing { Viewing { id: @id, by: @by } }
 pub fn Editing.row(self) -> Table<Productions> { Productions.rows().where("id = {@id}") }
 pub fn Editing.singers(self) -> sql.Rows<Singers> { Singers.rows().read_only() }
 

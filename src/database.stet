@@ -1,5 +1,5 @@
 // The tables. Each foreign key between a production's rows includes production_id, so that none
-// can lead into another production.
+// but a source_id can lead into another production.
 import server/db
 import server/idempotency_sql
 
@@ -134,6 +134,16 @@ pub Migrations is db.Schema {
         alter table piece
           add singer_ids bigint[] not null default '\{}',
           add constraint worn_unless_spare check ((work = 'spare') = (cardinality(singer_ids) = 0))
+        """,
+    ),
+    // These name what a revival's row was copied from. Each is unique, so nothing is copied twice.
+    db.step(
+      "add_sources",
+      """
+        alter table production add source_id bigint unique references production;
+        alter table role add source_id bigint unique references role;
+        alter table outfit add source_id bigint unique references outfit;
+        alter table garment add source_id bigint unique references garment
         """,
     ),
   ]

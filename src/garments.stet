@@ -96,10 +96,11 @@ fn sorted_measures(fit: Fit) -> List<Measure> {
 
 // ## Reading
 
-data StoredGarment is Row { id: Int, name: Text, pattern: AsText<Fit> }
+data StoredGarment is Row { id: Int, source_id: Int?, name: Text, pattern: AsText<Fit> }
 
 data Garment is Json {
   id: Int,
+  source_id: Int?,
   name: Text,
   pattern: Fit,
   fabrics: List<Length>,
@@ -140,6 +141,7 @@ fn with_parts(production: Viewing, edit tx: Tx, garments: [StoredGarment]) -> Li
     own_pieces = pieces_by_garment.get(garment.id) else []
     Garment {
       id: garment.id,
+      source_id: garment.source_id,
       name: garment.name,
       pattern: garment.pattern.value,
       fabrics: (lengths.get(garment.id) else []).map(stored => stored.length),

@@ -17,6 +17,7 @@ import ./database
 import ./garments
 import ./outfits
 import ./productions
+import ./revivals
 import ./roles
 import ./singers
 
@@ -29,6 +30,7 @@ fn add_routes(edit router: http.Router<Text>) {
   garments.add_routes(edit router)
   outfits.add_routes(edit router)
   casts.add_routes(edit router)
+  revivals.add_routes(edit router)
   router.health("/healthz", () => true)
 }
 

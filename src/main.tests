@@ -1,6 +1,7 @@
 // These tests run the real server beside an empty database, on a simulated network and clock.
 import json
 import keys { FakeKeys }
+import tasks
 import server/db { Schema }
 import server/scenarios { Reply, TestClient, anonymous, as_user }
 import server/test_db
@@ -360,5 +361,113 @@ test "a singer who hasn't been measured for a garment can't be cast" {
     expect refused.status() == 422
     expect refused.text_at("error") == "singer {id} was cast with no waist measurement"
     expect show.get("/cast").json_at("cast") == `{"Tosca":[]}`
+  })
+}
+
+// ## Revivals
+
+fn Show.try_to_revive(self, roles: Roles) -> Reply {
+  @post("/revival", json.object().put("name", "Revival").put("cast", Map.of_pairs(roles)).finish())
+}
+
+fn Show.revive(self, roles: Roles) -> Show {
+  Show { staff: @staff, id: added(@try_to_revive(roles)) }
+}
+
+fn Show.contents(self) -> List<Text> {
+  ["/roles", "/outfits", "/garments", "/cast"].map(part => @get(part).body)
+}
+
+test "a garment worn in several scenes is copied and replaced once" {
+  with_server(() => {
+    Tosca { show, role, gown, .. } = stage_tosca(hire(:wardrobe))
+    _ = show.add_outfit(role, "Act 3", [gown, show.add_garment("cloak")])
+    before = show.contents()
+    maria = add_singer(show.staff, 900)
+    revival = show.revive([("Tosca", [maria])])
+
+    garments = revival.get("/garments")
+    expect garments.int_at("items.size") == 2 and garments.int_at("items.0.source_id") == gown
+    expect garments.json_at("items.0.fabrics") == `[{"fabric_id":1,"length_cm":800}]`
+    expect revival.pieces() == ["spare 700 []", "remake 900 [{maria}]"]
+    expect revival.get("/roles").json_at("items") == `[{"id":2,"name":"Tosca"}]`
+    expect revival.get("/outfits").json_at("items")
+      == `[{"id":4,"role_id":2,"scene":"Act 1","garment_ids":[3]},`
+        + `{"id":5,"role_id":2,"scene":"Act 2","garment_ids":[3]},`
+        + `{"id":6,"role_id":2,"scene":"Act 3","garment_ids":[3,4]}]`
+    expect show.contents() == before
+  })
+}
+
+test "two singers of a role share a garment only if they need the same alteration" {
+  with_server(() => {
+    show = stage_tosca(hire(:wardrobe)).show
+    ids = [720, 740, 720].map(waist => add_singer(show.staff, waist))
+    expect show.revive([("Tosca", ids)]).pieces() == ["alter 720 [1, 3]", "remake 740 [2]"]
+  })
+}
+
+test "each revival starts from the pieces as the last one left them" {
+  with_server(() => {
+    show = stage_tosca(hire(:wardrobe)).show
+    for waist in [760, 900, 761, 660] { _ = add_singer(show.staff, waist) }
+    first = show.revive([("Tosca", [1, 2])])
+    expect first.pieces() == ["alter 760 [1]", "remake 900 [2]"]
+
+    // The gown has been let out as far as it goes, and that hasn't moved its limit.
+    second = first.revive([("Tosca", [2, 3])])
+    expect second.pieces() == ["spare 760 []", "keep 900 [2]", "remake 761 [3]"]
+    expect second.revive([("Tosca", [4])]).pieces()
+      == ["alter 660 [4]", "spare 900 []", "spare 761 []"]
+  })
+}
+
+test "a revived production is fixed, until its revival is deleted" {
+  with_server(() => {
+    Tosca { show, role, gown, .. } = stage_tosca(hire(:wardrobe))
+    cast: List<(Text, List<Int>)> = [("Tosca", [add_singer(show.staff, 720)])]
+    revival = show.revive(cast)
+    for refused in [
+      show.try_to_revive(cast),
+      show.put("/cast", cast_json(cast)),
+      show.post("/outfits", outfit_json(role, "Act 3", [])),
+      show.delete("/garments/{gown}"),
+      show.delete(),
+    ] {
+      expect refused.status() == 409 and refused.text_at("code") == "revived"
+    }
+
+    expect revival.delete().status() == 204
+    expect show.revive(cast).pieces() == ["alter 720 [1]"]
+  })
+}
+
+test "a revival that's refused leaves nothing behind" {
+  with_server(() => {
+    show = stage_tosca(hire(:wardrobe)).show
+    expect show.try_to_revive([("Tosca", [99])]).status() == 422
+    expect show.staff.get("/productions").int_at("items.size") == 1
+    expect test_db.rows("select id from garment").size == 1
+  })
+}
+
+test "of two revivals at once, only one gets the garments" {
+  with_server(() => {
+    show = stage_tosca(hire(:wardrobe)).show
+    ids = [720, 740].map(waist => add_singer(show.staff, waist))
+    statuses = tasks.map_index(2, i => show.try_to_revive([("Tosca", [ids[i]])]).status())
+    expect statuses.sorted() == [201, 409]
+  })
+}
+
+test "whatever fails, a revival that's sent again is made once and in full" {
+  set_time_limit(5m)
+  with_server(() => {
+    tosca = stage_tosca(hire(:wardrobe)).show
+    maria = add_singer(tosca.staff, 900)
+    show = Show { staff: tosca.staff.with_header("idempotency-key", "k"), id: tosca.id }
+    _ = simulate(() => show.try_to_revive([("Tosca", [maria])]))
+    expect show.revive([("Tosca", [maria])]).pieces() == ["spare 700 []", "remake 900 [{maria}]"]
+    expect show.staff.get("/productions").int_at("items.size") == 2
   })
 }

@@ -14,7 +14,7 @@ pub fn add_routes(edit router: http.Router<Text>) {
   router.change("DELETE /productions/:production_id", delete_production)
 }
 
-data Production is Json, Row { id: Int, name: Text }
+data Production is Json, Row { id: Int, name: Text, source_id: Int? }
 data NewProduction is Json { name: Name }
 
 fn list_productions(employee: Employee, paging: Paging) -> Page<Production> {
@@ -29,7 +29,7 @@ fn rename_production(production: Editing, edit tx: Tx, new: NewProduction) {
   tx.must_change("update {production.row()} set name = {new.name}")
 }
 
-// All that's in it goes too.
+// All that's in it goes too. If it's a revival, its source can then be changed or revived again.
 fn delete_production(production: Editing, edit tx: Tx) {
   tx.must_change("delete from {production.row()}")
 }
