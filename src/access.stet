@@ -185,3 +185,37 @@ Castings is tables.Shared { name = "casting" }
 pub fn Viewing.castings(self) -> sql.Rows<Castings> { castings_of(@id).read_only() }
 pub fn Editing.castings(self) -> Table<Castings> { castings_of(@id) }
 fn castings_of(id: Int) -> Table<Castings> { Castings.rows().restrict_to("production_id = {id}") }
+
+// ## The buyer's view of a production
+// Any employee may have a Buying, so nothing that it gives may have a measurement, a size or a
+// singer in it.
+
+pub check Buying { id: Int, pub by: Employee }
+
+pub Buying is verbs.Caller<Text> {
+  checks = []
+
+  fn admit(take by: Employee, given: InProduction, edit tx: Tx) -> Buying {
+    check_exists(edit tx, given.production_id)
+    Buying { id: given.production_id, by }
+  }
+}
+
+// How many new pieces of a garment have to be made.
+pub data Remake is Json, Row { garment_id: Int, garment: Text, pieces: Int }
+
+pub fn Buying.remakes(self) -> sql.Rows<Remake> {
+  """
+    select garment_id, garment.name as garment, count(*) as pieces
+    from {pieces_of(@id)} join {garments_of(@id)} on garment.id = garment_id
+    where work = 'remake' group by garment_id, garment.name
+    """
+}
+
+pub fn Buying.lengths(self) -> sql.Rows<Lengths> { lengths_of(@id).read_only() }
+
+pub fn Buying.count_uncast_roles(self, edit tx: Tx) -> Int {
+  row.required(tx.one<Int>("""
+    select count(*) from {roles_of(@id)} where id not in (select role_id from {castings_of(@id)})
+    """))
+}

@@ -17,6 +17,7 @@ import ./database
 import ./garments
 import ./outfits
 import ./productions
+import ./purchases
 import ./revivals
 import ./roles
 import ./singers
@@ -31,6 +32,7 @@ fn add_routes(edit router: http.Router<Text>) {
   outfits.add_routes(edit router)
   casts.add_routes(edit router)
   revivals.add_routes(edit router)
+  purchases.add_routes(edit router)
   router.health("/healthz", () => true)
 }
 

@@ -5,6 +5,7 @@ import tasks
 import server/db { Schema }
 import server/scenarios { Reply, TestClient, anonymous, as_user }
 import server/test_db
+import server/two_worlds
 import ./fits { Fit }
 import ./helpers { skirt }
 
@@ -469,5 +470,73 @@ test "whatever fails, a revival that's sent again is made once and in full" {
     _ = simulate(() => show.try_to_revive([("Tosca", [maria])]))
     expect show.revive([("Tosca", [maria])]).pieces() == ["spare 700 []", "remake 900 [{maria}]"]
     expect show.staff.get("/productions").int_at("items.size") == 2
+  })
+}
+
+// ## Purchases
+
+test "the buyer gets the fabric for every new piece, and for nothing else" {
+  with_server(() => {
+    (staff, buyer) = (hire(:wardrobe), hire(:buyer, "bo"))
+    Tosca { show, role, silk, .. } = stage_tosca(staff)
+    (wool, lace) = (add_fabric(staff, "wool", "Leeds"), add_fabric(staff, "lace", "Calais"))
+    _ = show.add_outfit(role, "Act 3", [show.add_garment("cloak", [(silk, 150), (wool, 400)])])
+    _ = show.add_outfit(show.add_role("Scarpia"), "Act 2", [show.add_garment("coat", [(lace, 90)])])
+    _ = show.add_garment("unworn", [(lace, 500)])
+    expect buyer.get(show.path("/purchases")).body == `{"to_sew":[],"fabrics":[],"uncast_roles":2}`
+
+    // The first two share a new gown and a new cloak, the third has her own, and the coat is
+    // altered.
+    for waist in [800, 800, 900, 750] { _ = add_singer(staff, waist) }
+    list = buyer.get(show.revive([("Tosca", [1, 2, 3]), ("Scarpia", [4])]).path("/purchases"))
+    expect list.int_at("uncast_roles") == 0
+    expect list.json_at("to_sew")
+      == `[{"garment_id":5,"garment":"gown","pieces":2},{"garment_id":6,"garment":"cloak","pieces":2}]`
+    expect list.json_at("fabrics")
+      == `[{"fabric_id":1,"fabric":"silk","length_cm":1900,`
+        + `"supplier_id":1,"supplier":"Lyon","contact":"by post"},`
+        + `{"fabric_id":2,"fabric":"wool","length_cm":800,`
+        + `"supplier_id":2,"supplier":"Leeds","contact":"by post"}]`
+    expect buyer.get("/productions/99/purchases").status() == 404
+    expect anonymous().get(show.path("/purchases")).status() == 401
+  })
+}
+
+fn remeasure(staff: TestClient, first_waist: Int, second_waist: Int) -> Reply {
+  _ = staff.put("/singers/1", singer_json("Maria", first_waist))
+  staff.put("/singers/2", singer_json("Maria", second_waist))
+}
+
+// After the scene, this has the buyer call every route, including any that's added later.
+test "nothing that the buyer is sent depends on a singer's size, beyond what's to be sewn" {
+  set_time_limit(5m)
+  two_worlds.run(with_server, worlds => {
+    (staff, buyer) = (hire(:wardrobe), hire(:buyer, "bo"))
+    show = stage_tosca(staff).show
+    ids = [700, 700].map(waist => add_singer(staff, waist))
+
+    // The gown is kept for the first singer or altered, and either way it's remade for the second.
+    _ = worlds.secretly_either(
+      owner: staff,
+      outsiders: [buyer],
+      () => remeasure(staff, 700, 811),
+      () => remeasure(staff, 755, 1234),
+    )
+
+    as_buyer = Show { staff: buyer, id: show.revive([("Tosca", ids)]).id }
+    for refused in [
+      buyer.delete("/singers/1"),
+      as_buyer.put("", named("Aida")),
+      as_buyer.put("/cast", cast_json([("Tosca", ids)])),
+      as_buyer.put("/roles/2", named("Aida")),
+      as_buyer.put("/garments/2", garment_json("gown", [], [usual])),
+      as_buyer.put("/outfits/3", outfit_json(2, "Act 1", [])),
+      as_buyer.delete("/roles/2"),
+      as_buyer.delete("/garments/2"),
+      as_buyer.delete("/outfits/3"),
+      as_buyer.try_to_revive([("Tosca", ids)]),
+    ] {
+      expect refused.status() == 403
+    }
   })
 }
