@@ -540,3 +540,77 @@ test "nothing that the buyer is sent depends on a singer's size, beyond what's t
     }
   })
 }
+
+// ## Changes after casting
+
+test "the plan follows each change to a cast production" {
+  with_server(() => {
+    Tosca { show, role, gown, .. } = stage_tosca(hire(:wardrobe))
+    double = show.add_role("Double")
+    for waist in [720, 900] { _ = add_singer(show.staff, waist) }
+    show.cast([("Tosca", [1]), ("Double", [2])])
+    outfit = show.add_outfit(double, "Act 3", [gown])
+    expect show.pieces() == ["alter 720 [1]", "remake 900 [2]"]
+    expect show.put("/outfits/{outfit}", outfit_json(double, "Act 3", [])).status() == 204
+    expect show.pieces() == ["alter 720 [1]"]
+    expect show.put("/outfits/{outfit}", outfit_json(double, "Act 3", [gown])).status() == 204
+    expect show.delete("/roles/{role}").status() == 204
+    expect show.pieces() == ["spare 700 []", "remake 900 [2]"]
+
+    found: List<Fit> = [usual, skirt(880, 850, 910)]
+    expect show.put("/garments/{gown}", garment_json("gown", [], found)).status() == 204
+    expect show.pieces() == ["spare 700 []", "alter 900 [2]"]
+    expect show.delete("/outfits/{outfit}").status() == 204
+    expect show.pieces() == ["spare 700 []", "spare 880 []"]
+  })
+}
+
+test "new measurements count only once the singer is cast again" {
+  with_server(() => {
+    Tosca { show, role, gown, .. } = stage_tosca(hire(:wardrobe))
+    maria = add_singer(show.staff, 720)
+    show.cast([("Tosca", [maria])])
+    expect show.staff.put("/singers/{maria}", singer_json("Maria", 740)).status() == 204
+    _ = show.add_outfit(role, "Act 3", [gown])
+    expect show.pieces() == ["alter 720 [1]"]
+    show.cast([("Tosca", [maria])])
+    expect show.pieces() == ["alter 740 [1]"]
+  })
+}
+
+test "an outfit that's added while the cast changes is planned for the new cast" {
+  with_server(() => {
+    Tosca { show, role, .. } = stage_tosca(hire(:wardrobe))
+    (cloak, maria) = (show.add_garment("cloak"), add_singer(show.staff, 900))
+    simulate(only: [], () => {
+      _ = tasks.map_index(2, i => {
+        if i == 0 {
+          show.cast([("Tosca", [maria])])
+        } else {
+          _ = show.add_outfit(role, "Act 3", [cloak])
+        }
+      })
+    })
+
+    expect show.pieces(1) == ["spare 700 []", "remake 900 [{maria}]"]
+  })
+}
+
+test "an outfit that's added during a revival is either copied or refused" {
+  with_server(() => {
+    Tosca { show, role, gown, .. } = stage_tosca(hire(:wardrobe))
+    maria = add_singer(show.staff, 900)
+    replies = simulate(only: [], () => tasks.map_index(2, i => {
+      if i == 0 {
+        show.try_to_revive([("Tosca", [maria])])
+      } else {
+        show.post("/outfits", outfit_json(role, "Act 3", [gown]))
+      }
+    }))
+
+    revival = Show { staff: show.staff, id: added(replies[0]) }
+    outfits = revival.get("/outfits").int_at("items.size")
+    expect (replies[1].status(), outfits) is (201, 3) | (409, 2)
+    expect show.get("/outfits").int_at("items.size") == outfits
+  })
+}

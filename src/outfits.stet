@@ -1,4 +1,6 @@
 // What each role wears in each scene. A garment may be in any number of outfits.
+//
+// A change here can change who wears a garment, so it plans again each one that it touches.
 import error
 import json { Json }
 import sql { Row }
@@ -8,6 +10,7 @@ import server/row
 import server/verbs { Verbs }
 import ./access { Editing, Viewing }
 import ./api { Added, Name, Paging }
+import ./pieces
 
 pub fn add_routes(edit router: http.Router<Text>) {
   router.query("GET /productions/:production_id/outfits", list_outfits)
@@ -38,6 +41,7 @@ fn add_outfit(production: Editing, edit tx: Tx, new: NewOutfit) -> Created<Added
     values ({production.id}, {new.role_id}, {new.scene}) returning id
     """))
   link(production, edit tx, id, new.garment_ids.keys())
+  pieces.replan(production, edit tx, new.garment_ids.keys())
   Created(Added { id })
 }
 
@@ -47,12 +51,15 @@ fn replace_outfit(production: Editing, edit tx: Tx, id: Int, new: NewOutfit) {
     update {production.outfits()} set role_id = {new.role_id}, scene = {new.scene}
     where id = {id} returning id
     """))
-  tx.execute("delete from {production.links()} where outfit_id = {id}")
+  unlinked = unlink(production, edit tx, id)
   link(production, edit tx, id, new.garment_ids.keys())
+  pieces.replan(production, edit tx, Set.of(unlinked).union(new.garment_ids).keys())
 }
 
 fn delete_outfit(production: Editing, edit tx: Tx, id: Int) {
+  unlinked = unlink(production, edit tx, id)
   tx.must_change("delete from {production.outfits()} where id = {id}")
+  pieces.replan(production, edit tx, unlinked)
 }
 
 fn check_ids(production: Editing, edit tx: Tx, new: NewOutfit) {
@@ -70,4 +77,11 @@ fn link(production: Editing, edit tx: Tx, outfit_id: Int, garment_ids: [Int]) {
   links =
     garment_ids.map(garment_id => Link { production_id: production.id, outfit_id, garment_id })
   _ = tx.insert_all(production.links(), links)
+}
+
+// Returns the garments that were in the outfit.
+fn unlink(production: Editing, edit tx: Tx, outfit_id: Int) -> List<Int> {
+  tx.execute_all<Int>(
+    "delete from {production.links()} where outfit_id = {outfit_id} returning garment_id"
+  )
 }

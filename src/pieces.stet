@@ -30,11 +30,12 @@ pub fn stock_among(pieces: [StoredPiece]) -> List<Fit> {
   pieces.filter_map(piece => piece.stock_fit?.value)
 }
 
-// Replaces a garment's pieces with those that the house has.
+// Replaces a garment's pieces with those that the house has, and plans it again.
 pub fn restock(production: Editing, edit tx: Tx, garment_id: Int, stock: [Fit]) {
   spares = stock.map(fit => plans.Piece { is_new: false, before: fit, after: none })
   rows = to_rows(production.id, garment_id, Plan { pieces: spares, worn: [] }, [])
   replace_pieces(production, edit tx, [garment_id], rows)
+  replan(production, edit tx, [garment_id])
 }
 
 // ## Planning

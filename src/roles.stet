@@ -6,6 +6,7 @@ import server/http { Created }
 import server/verbs { Verbs }
 import ./access { Editing, Viewing }
 import ./api { Added, Name, Paging }
+import ./pieces
 
 pub fn add_routes(edit router: http.Router<Text>) {
   router.query("GET /productions/:production_id/roles", list_roles)
@@ -33,6 +34,12 @@ fn rename_role(production: Editing, edit tx: Tx, id: Int, new: NewRole) {
   tx.must_change("update {production.roles()} set name = {new.name} where id = {id}")
 }
 
+// Its outfits and its place in the cast go too, but its garments stay.
 fn delete_role(production: Editing, edit tx: Tx, id: Int) {
+  worn = tx.all<Int>("""
+    select distinct garment_id from {production.links()}
+    where outfit_id in (select id from {production.outfits()} where role_id = {id})
+    """)
   tx.must_change("delete from {production.roles()} where id = {id}")
+  pieces.replan(production, edit tx, worn)
 }
