@@ -4,13 +4,15 @@ import json { AsText, Json }
 import sql { Row }
 import server/db { Page, Tx }
 import server/http { Created }
+import server/owned
 import server/row
 import server/verbs { Verbs }
 import ./access { Editing, Viewing }
-import ./api { Added, Name, Paging }
+import ./api { Added, Name }
 import ./fits { Fit, Measure }
 import ./pieces { StoredPiece }
 import ./plans { Work }
+import ./quotas { Quota }
 
 pub fn add_routes(edit router: http.Router<Text>) {
   router.query("GET /productions/:production_id/garments", list_garments)
@@ -43,6 +45,7 @@ fn add_garment(production: Editing, edit tx: Tx, new: NewGarment) -> Created<Add
     insert into {production.garments()} (production_id, name, pattern)
     values ({production.id}, {new.name}, {AsText(new.pattern)}) returning id
     """))
+  Quota.garments_per_production.check_rows(edit tx, production.garments())
   save_parts(production, edit tx, id, new, new.stock else [new.pattern])
   Created(Added { id })
 }
@@ -119,7 +122,10 @@ data Piece {
 
 data Alteration { measure: Measure, from: Int, to: Int }
 
-fn list_garments(production: Viewing, edit tx: Tx, paging: Paging) -> Page<Garment> {
+// A garment can come to a third of a megabyte, so its pages are shorter than the others.
+type GarmentPaging = owned.Wanted<20>
+
+fn list_garments(production: Viewing, edit tx: Tx, paging: GarmentPaging) -> Page<Garment> {
   page = tx.page<StoredGarment>(production.garments(), "id", paging.page())
   Page { items: with_parts(production, edit tx, page.items), next: page.next }
 }

@@ -614,3 +614,18 @@ test "an outfit that's added during a revival is either copied or refused" {
     expect show.get("/outfits").int_at("items.size") == outfits
   })
 }
+
+// ## Quotas
+// test/largest.py tries those on a whole production.
+
+test "a garment has up to 100 pieces, counting those that would be made" {
+  with_server(() => {
+    Tosca { show, gown, .. } = stage_tosca(hire(:wardrobe))
+    path = "/garments/{gown}"
+    expect show.put(path, garment_json("gown", [], List.filled(100, usual))).status() == 204
+    expect show.put(path, garment_json("gown", [], List.filled(101, usual))).status() == 409
+    refused = show.try_to_revive([("Tosca", [add_singer(show.staff, 900)])])
+    expect refused.status() == 409 and refused.text_at("code") == "over_quota"
+    expect refused.text_at("error") == "the quota of pieces_per_garment is 100"
+  })
+}

@@ -11,6 +11,7 @@ import server/verbs { Verbs }
 import ./access { Editing, Viewing }
 import ./api { Added, Name, Paging }
 import ./pieces
+import ./quotas { Quota }
 
 pub fn add_routes(edit router: http.Router<Text>) {
   router.query("GET /productions/:production_id/outfits", list_outfits)
@@ -40,6 +41,7 @@ fn add_outfit(production: Editing, edit tx: Tx, new: NewOutfit) -> Created<Added
     insert into {production.outfits()} (production_id, role_id, scene)
     values ({production.id}, {new.role_id}, {new.scene}) returning id
     """))
+  Quota.outfits_per_production.check_rows(edit tx, production.outfits())
   link(production, edit tx, id, new.garment_ids.keys())
   pieces.replan(production, edit tx, new.garment_ids.keys())
   Created(Added { id })

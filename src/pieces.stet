@@ -7,6 +7,7 @@ import server/db { Tx }
 import ./access { Editing, Viewing }
 import ./fits { Fit, Measurements }
 import ./plans { Plan, Work }
+import ./quotas { Quota }
 
 pub data StoredPiece is Row {
   production_id: Int,
@@ -32,6 +33,7 @@ pub fn stock_among(pieces: [StoredPiece]) -> List<Fit> {
 
 // Replaces a garment's pieces with those that the house has, and plans it again.
 pub fn restock(production: Editing, edit tx: Tx, garment_id: Int, stock: [Fit]) {
+  Quota.pieces_per_garment.check(stock.size)
   spares = stock.map(fit => plans.Piece { is_new: false, before: fit, after: none })
   rows = to_rows(production.id, garment_id, Plan { pieces: spares, worn: [] }, [])
   replace_pieces(production, edit tx, [garment_id], rows)
@@ -58,16 +60,24 @@ pub fn replan(production: Editing, edit tx: Tx, garment_ids: [Int]) {
     """)
   cast = Map.of(singers, singer => (singer.singer_id, singer.measurements.value))
 
+  var planned = 0
   for batch in garment_ids.chunks(garments_per_batch) {
     stored = of_garments(production.viewing(), edit tx, batch)
     var rows = List<StoredPiece>()
     for garment in with_wearers(production, edit tx, batch) {
+      Quota.singers_per_garment.check(garment.singer_ids.size)
       plan = plan_garment(garment, stock_among(stored.get(garment.id) else []), cast)
+      Quota.pieces_per_garment.check(plan.pieces.size)
       rows.append(to_rows(production.id, garment.id, plan, garment.singer_ids))
     }
 
+    // This stops early where the count at the end is sure to fail.
+    planned += rows.size
+    Quota.pieces_per_production.check(planned)
     replace_pieces(production, edit tx, batch, rows)
   }
+
+  Quota.pieces_per_production.check_rows(edit tx, production.pieces())
 }
 
 // Returns each garment once, with each of its singers once, however many outfits it's in.

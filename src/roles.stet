@@ -7,6 +7,7 @@ import server/verbs { Verbs }
 import ./access { Editing, Viewing }
 import ./api { Added, Name, Paging }
 import ./pieces
+import ./quotas { Quota }
 
 pub fn add_routes(edit router: http.Router<Text>) {
   router.query("GET /productions/:production_id/roles", list_roles)
@@ -24,10 +25,12 @@ fn list_roles(production: Viewing, edit tx: Tx, paging: Paging) -> Page<Role> {
 
 // A unique key refuses a name that's taken, with a 409.
 fn add_role(production: Editing, edit tx: Tx, new: NewRole) -> Created<Added> {
-  api.created(tx.execute_one<Added>("""
+  added = tx.execute_one<Added>("""
     insert into {production.roles()} (production_id, name) values ({production.id}, {new.name})
     returning id
-    """))
+    """)
+  Quota.roles_per_production.check_rows(edit tx, production.roles())
+  api.created(added)
 }
 
 fn rename_role(production: Editing, edit tx: Tx, id: Int, new: NewRole) {
