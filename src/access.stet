@@ -204,12 +204,14 @@ pub Buying is verbs.Caller<Text> {
 // How many new pieces of a garment have to be made.
 pub data Remake is Json, Row { garment_id: Int, garment: Text, pieces: Int }
 
-pub fn Buying.remakes(self) -> sql.Rows<Remake> {
-  """
-    select garment_id, garment.name as garment, count(*) as pieces
-    from {pieces_of(@id)} join {garments_of(@id)} on garment.id = garment_id
-    where work = 'remake' group by garment_id, garment.name
-    """
+pub fn Buying.remakes(self, edit tx: Tx) -> List<Remake> {
+  garments = tx.all<Remake>("""
+    select id as garment_id, name as garment,
+      (select count(*) from {pieces_of(@id)} where garment_id = garment.id and work = 'remake')
+        as pieces
+    from {garments_of(@id)} order by id
+    """)
+  garments.filter(garment => garment.pieces > 0)
 }
 
 pub fn Buying.lengths(self) -> sql.Rows<Lengths> { lengths_of(@id).read_only() }

@@ -1,5 +1,9 @@
 // The tables. Each foreign key between a production's rows includes production_id, so that none
 // but a source_id can lead into another production.
+//
+// Postgres has no statistics on a production that's just been made, and takes it to have one row in
+// each table. It may then pick any index that begins with production_id, so a table has only one of
+// those. It may also join by comparing every pair of rows, so the large joins are done with Maps.
 import server/db
 import server/idempotency_sql
 
@@ -56,7 +60,7 @@ pub Migrations is db.Schema {
           production_id bigint not null references production on delete cascade,
           name text not null,
           unique (production_id, id),
-          unique (production_id, name))
+          unique (name, production_id))
         """,
     ),
     db.step(
@@ -101,17 +105,17 @@ pub Migrations is db.Schema {
           unique (production_id, id),
           foreign key (production_id, role_id) references role (production_id, id)
             on delete cascade);
-        create index on outfit (production_id, role_id);
+        create index on outfit (role_id);
         create table outfit_garment (
           production_id bigint not null,
           outfit_id bigint not null,
           garment_id bigint not null,
-          primary key (production_id, outfit_id, garment_id),
+          primary key (outfit_id, garment_id),
           foreign key (production_id, outfit_id) references outfit (production_id, id)
             on delete cascade,
           foreign key (production_id, garment_id) references garment (production_id, id)
             on delete cascade);
-        create index on outfit_garment (production_id, garment_id)
+        create index on outfit_garment (garment_id)
         """,
     ),
     db.step(

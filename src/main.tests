@@ -494,9 +494,9 @@ test "the buyer gets the fabric for every new piece, and for nothing else" {
       == `[{"garment_id":5,"garment":"gown","pieces":2},{"garment_id":6,"garment":"cloak","pieces":2}]`
     expect list.json_at("fabrics")
       == `[{"fabric_id":1,"fabric":"silk","length_cm":1900,`
-        + `"supplier_id":1,"supplier":"Lyon","contact":"by post"},`
+        + `"supplier":{"id":1,"name":"Lyon","contact":"by post"}},`
         + `{"fabric_id":2,"fabric":"wool","length_cm":800,`
-        + `"supplier_id":2,"supplier":"Leeds","contact":"by post"}]`
+        + `"supplier":{"id":2,"name":"Leeds","contact":"by post"}}]`
     expect buyer.get("/productions/99/purchases").status() == 404
     expect anonymous().get(show.path("/purchases")).status() == 401
   })
@@ -616,7 +616,7 @@ test "an outfit that's added during a revival is either copied or refused" {
 }
 
 // ## Quotas
-// test/largest.py tries those on a whole production.
+// The scripts in test/ try the others.
 
 test "a garment has up to 100 pieces, counting those that would be made" {
   with_server(() => {

@@ -20,16 +20,19 @@ pub fn add_routes(edit router: http.Router<Text>) {
   router.change("DELETE /productions/:production_id/outfits/:id", delete_outfit)
 }
 
-data Outfit is Json, Row { id: Int, role_id: Int, scene: Text, garment_ids: List<Int> }
+pub data Outfit is Json, Row { id: Int, role_id: Int, scene: Text, garment_ids: List<Int> }
 
 fn list_outfits(production: Viewing, edit tx: Tx, paging: Paging) -> Page<Outfit> {
-  outfits: sql.Rows<Outfit> = """
+  tx.page<Outfit>(with_garments(production), "id", paging.page())
+}
+
+pub fn with_garments(production: Viewing) -> sql.Rows<Outfit> {
+  """
     select id, role_id, scene, array(
       select garment_id from {production.links()} where outfit_id = outfit.id order by garment_id
     ) as garment_ids
     from {production.outfits()}
     """
-  tx.page<Outfit>(outfits, "id", paging.page())
 }
 
 type GarmentIds = Set<Int> where it.size <= 50, "can list up to 50 garments"
@@ -75,7 +78,7 @@ fn check_ids(production: Editing, edit tx: Tx, new: NewOutfit) {
 
 data Link is Row { production_id: Int, outfit_id: Int, garment_id: Int }
 
-fn link(production: Editing, edit tx: Tx, outfit_id: Int, garment_ids: [Int]) {
+pub fn link(production: Editing, edit tx: Tx, outfit_id: Int, garment_ids: [Int]) {
   links =
     garment_ids.map(garment_id => Link { production_id: production.id, outfit_id, garment_id })
   _ = tx.insert_all(production.links(), links)

@@ -5,9 +5,10 @@ import json { AsText }
 import sql { Row }
 import server/db { Tx }
 import ./access { Editing, Viewing }
-import ./fits { Fit, Measurements }
+import ./fits { Fit }
 import ./plans { Plan, Work }
 import ./quotas { Quota }
+import ./wearers { Wearers }
 
 pub data StoredPiece is Row {
   production_id: Int,
@@ -36,7 +37,7 @@ pub fn restock(production: Editing, edit tx: Tx, garment_id: Int, stock: [Fit]) 
   Quota.pieces_per_garment.check(stock.size)
   spares = stock.map(fit => plans.Piece { is_new: false, before: fit, after: none })
   rows = to_rows(production.id, garment_id, Plan { pieces: spares, worn: [] }, [])
-  replace_pieces(production, edit tx, [garment_id], rows)
+  replace_pieces(production, edit tx, garment_id, rows)
   replan(production, edit tx, [garment_id])
 }
 
@@ -45,8 +46,7 @@ pub fn restock(production: Editing, edit tx: Tx, garment_id: Int, stock: [Fit]) 
 // A large production is planned a part at a time, to bound the memory and let other requests run.
 const garments_per_batch = 10
 
-data CastSinger is Row { singer_id: Int, measurements: AsText<Measurements> }
-data WornGarment is Row { id: Int, pattern: AsText<Fit>, singer_ids: List<Int> }
+data Pattern is Row { id: Int, pattern: AsText<Fit> }
 
 pub fn replan_all(production: Editing, edit tx: Tx) {
   replan(production, edit tx, tx.all<Int>("select id from {production.garments()} order by id"))
@@ -54,52 +54,45 @@ pub fn replan_all(production: Editing, edit tx: Tx) {
 
 // Plans these garments afresh, from their stock, as if nothing had been sewn for this production.
 pub fn replan(production: Editing, edit tx: Tx, garment_ids: [Int]) {
-  // A singer with several roles has the same measurements in each, since a cast is set as a whole.
-  singers = tx.all<CastSinger>("""
-    select distinct on (singer_id) singer_id, measurements from {production.castings()}
-    """)
-  cast = Map.of(singers, singer => (singer.singer_id, singer.measurements.value))
+  if garment_ids.is_empty() { return }
 
+  cast = wearers.load(production.viewing(), edit tx)
   var planned = 0
   for batch in garment_ids.chunks(garments_per_batch) {
     stored = of_garments(production.viewing(), edit tx, batch)
-    var rows = List<StoredPiece>()
-    for garment in with_wearers(production, edit tx, batch) {
-      Quota.singers_per_garment.check(garment.singer_ids.size)
-      plan = plan_garment(garment, stock_among(stored.get(garment.id) else []), cast)
-      Quota.pieces_per_garment.check(plan.pieces.size)
-      rows.append(to_rows(production.id, garment.id, plan, garment.singer_ids))
-    }
+    singer_ids = cast.of_garments(production.viewing(), edit tx, batch)
+    for garment in tx.all<Pattern>(
+      "select * from {production.garments()} where id = any({batch})"
+    ) {
+      before = stored.get(garment.id) else []
+      ids = singer_ids.get(garment.id) else []
+      rows = to_rows(
+        production.id,
+        garment.id,
+        plan_garment(garment, stock_among(before), ids, cast),
+        ids,
+      )
 
-    // This stops early where the count at the end is sure to fail.
-    planned += rows.size
-    Quota.pieces_per_production.check(planned)
-    replace_pieces(production, edit tx, batch, rows)
+      // This stops early where the count at the end is sure to fail.
+      planned += rows.size
+      Quota.pieces_per_production.check(planned)
+      if rows != before { replace_pieces(production, edit tx, garment.id, rows) }
+    }
   }
 
   Quota.pieces_per_production.check_rows(edit tx, production.pieces())
 }
 
-// Returns each garment once, with each of its singers once, however many outfits it's in.
-fn with_wearers(production: Editing, edit tx: Tx, ids: [Int]) -> List<WornGarment> {
-  tx.all<WornGarment>("""
-    select id, pattern, array(
-      select distinct singer_id from {production.castings()}
-      where role_id in (
-        select role_id from {production.outfits()}
-        where id in (select outfit_id from {production.links()} where garment_id = garment.id))
-      order by singer_id
-    ) as singer_ids
-    from {production.garments()} where id = any({ids}) order by id
-    """)
-}
-
-fn plan_garment(garment: WornGarment, stock: [Fit], cast: Map<Int, Measurements>) -> Plan {
-  singers = garment.singer_ids.map(id => cast.get(id) else panic("a wearer is in the cast"))
-  plans.plan(garment.pattern.value, stock, singers) catch e {
-    id = garment.singer_ids[e.singer]
+fn plan_garment(garment: Pattern, stock: [Fit], singer_ids: [Int], cast: Wearers) -> Plan {
+  Quota.singers_per_garment.check(singer_ids.size)
+  singers = singer_ids.map(id => cast.measurements_of(id))
+  plan = plans.plan(garment.pattern.value, stock, singers) catch e {
+    id = singer_ids[e.singer]
     fail error.new(422, "singer {id} was cast with no {e.measure} measurement", code: "unmeasured")
   }
+
+  Quota.pieces_per_garment.check(plan.pieces.size)
+  plan
 }
 
 fn to_rows(
@@ -110,9 +103,9 @@ fn to_rows(
 ) -> List<StoredPiece> {
   var rows = List<StoredPiece>()
   for at, piece in plan.pieces {
-    var wearers = List<Int>()
+    var worn_by = List<Int>()
     for who, id in singer_ids {
-      if plan.worn[who] == at { wearers.push(id) }
+      if plan.worn[who] == at { worn_by.push(id) }
     }
 
     rows.push(StoredPiece {
@@ -122,14 +115,14 @@ fn to_rows(
       work: piece.work(),
       stock_fit: if piece.is_new { none } else { AsText(piece.before) },
       fit: AsText(piece.after else piece.before),
-      singer_ids: wearers,
+      singer_ids: worn_by,
     })
   }
 
   rows
 }
 
-fn replace_pieces(production: Editing, edit tx: Tx, garment_ids: [Int], rows: [StoredPiece]) {
-  tx.execute("delete from {production.pieces()} where garment_id = any({garment_ids})")
+fn replace_pieces(production: Editing, edit tx: Tx, garment_id: Int, rows: [StoredPiece]) {
+  tx.execute("delete from {production.pieces()} where garment_id = {garment_id}")
   _ = tx.insert_all(production.pieces(), rows)
 }

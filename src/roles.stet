@@ -41,7 +41,7 @@ fn rename_role(production: Editing, edit tx: Tx, id: Int, new: NewRole) {
 fn delete_role(production: Editing, edit tx: Tx, id: Int) {
   worn = tx.all<Int>("""
     select distinct garment_id from {production.links()}
-    where outfit_id in (select id from {production.outfits()} where role_id = {id})
+    where outfit_id = any(array(select id from {production.outfits()} where role_id = {id}))
     """)
   tx.must_change("delete from {production.roles()} where id = {id}")
   pieces.replan(production, edit tx, worn)

@@ -1,0 +1,120 @@
+"""Starts the built server for the scripts in this folder, calls it, and checks its plans."""
+import http.client
+import json
+import os
+import random
+import subprocess
+import time
+
+TOKEN = "a token that only this script uses"
+MEASURES = """height head neck shoulders chest underbust waist hips nape_to_waist sleeve upper_arm
+    wrist hand waist_to_floor inseam outseam thigh calf ankle foot""".split()
+rng = random.Random(1)
+connection = http.client.HTTPConnection("127.0.0.1", int(os.environ["PORT"]), timeout=150)
+slowest = {}
+
+
+def call(method, path, body=None, status=None):
+    began = time.monotonic()
+    headers = {"authorization": f"Bearer {TOKEN}", "content-type": "application/json"}
+    connection.request(method, path, None if body is None else json.dumps(body), headers)
+    reply = connection.getresponse()
+    text = reply.read()
+    wanted = status or {"GET": 200, "POST": 201, "PUT": 204, "DELETE": 204}[method]
+    assert reply.status == wanted, (method, path, reply.status, text[:300])
+    route = method + " " + "/".join(p for p in path.split("?")[0].split("/") if not p.isdigit())
+    slowest[route] = max(slowest.get(route, 0), time.monotonic() - began)
+    return json.loads(text) if text else None
+
+
+def add(path, **body):
+    return call("POST", path, body)["id"]
+
+
+def over_quota(path, **body):
+    assert call("POST", path, body, 409)["code"] == "over_quota"
+
+
+def items(path):
+    page = call("GET", path)
+    yield from page["items"]
+    while page.get("next"):
+        page = call("GET", f"{path}?after={page['next']}")
+        yield from page["items"]
+
+
+def fit(foot, allowance):
+    """Sizes differ only in the last measure, so that every comparison goes to the end."""
+    sizes = dict.fromkeys(MEASURES, 900) | {"foot": foot}
+    return [
+        {"measure": measure, "size": size, "min": size - allowance, "max": size + allowance}
+        for measure, size in sizes.items()
+    ]
+
+
+def add_singers(count):
+    singers = {}
+    for _ in range(count):
+        measurements = dict.fromkeys(MEASURES, 900) | {"foot": rng.randint(200, 300)}
+        singers[add("/singers", name="singer", measurements=measurements)] = measurements
+    return singers
+
+
+def check_plan(show, singers):
+    """Checks a production against the spec, using nothing but the server's replies."""
+    cast = call("GET", f"{show}/cast")["cast"]
+    role_singers = {role["id"]: cast[role["name"]] for role in items(f"{show}/roles")}
+    wearers = {}
+    for outfit in items(f"{show}/outfits"):
+        for garment_id in outfit["garment_ids"]:
+            wearers.setdefault(garment_id, set()).update(role_singers[outfit["role_id"]])
+
+    to_buy, sources = {}, []
+    for garment in items(f"{show}/garments"):
+        sources.append(garment["source_id"])
+        dressed = [singer for piece in garment["pieces"] for singer in piece["singer_ids"]]
+        assert sorted(dressed) == sorted(wearers.get(garment["id"], []))
+        for piece in garment["pieces"]:
+            if piece["work"] == "remake":
+                limits = piece["fit"]
+                for length in garment["fabrics"]:
+                    fabric = length["fabric_id"]
+                    to_buy[fabric] = to_buy.get(fabric, 0) + length["length_cm"]
+            else:
+                limits = garment["stock"][piece["number"] - 1]
+            for singer in piece["singer_ids"]:
+                body = singers[singer]
+                assert all(s["min"] <= body[s["measure"]] <= s["max"] for s in limits)
+                assert {s["measure"]: s["size"] for s in piece["fit"]} == body
+
+    assert len(set(sources)) == len(sources)
+    listed = call("GET", f"{show}/purchases")["fabrics"]
+    assert {fabric["fabric_id"]: fabric["length_cm"] for fabric in listed} == to_buy
+    return len(sources)
+
+
+def wait_for_server():
+    for _ in range(300):
+        try:
+            connection.request("GET", "/healthz")
+            return connection.getresponse().read()
+        except OSError:
+            connection.close()
+            time.sleep(0.1)
+    raise TimeoutError("the server didn't start")
+
+
+def run(scene):
+    """Calls scene with 160 singers and the lengths of 50 fabrics, and prints the slowest calls."""
+    server = subprocess.Popen([os.environ["PROGRAM"]], env=os.environ | {"ADMIN_TOKEN": TOKEN})
+    try:
+        wait_for_server()
+        supplier = add("/suppliers", name="Lyon", contact="")
+        fabrics = [add("/fabrics", name="silk", supplier_id=supplier) for _ in range(50)]
+        lengths = [{"fabric_id": fabric, "length_cm": 100_000 - fabric} for fabric in fabrics]
+        scene(add_singers(160), lengths)
+    finally:
+        for route, seconds in slowest.items():
+            print(f"{seconds:6.2f} s  {route}")
+        server.terminate()
+        server.wait()
