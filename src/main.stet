@@ -46,8 +46,8 @@ fn main() {
     fail config.invalid("ADMIN_TOKEN", "it's under 16 bytes, so it could be guessed")
   }
 
-  // Most routes of a production can read or plan a batch of garments. At the quotas, that takes
-  // about a tenth of this CPU time.
+  // Most routes of a production can read or plan a batch of garments. At the quotas, that comes
+  // close to the default limit on CPU time.
   http_config = http.Config { max_body: 1 << 20, cpu: 2s, staff_role: Int(Job.admin) }
 
   // Check the settings first, since a migration can't be undone.

@@ -2,7 +2,9 @@
 import json
 import keys { FakeKeys }
 import tasks
+import server/access_test { Customer }
 import server/db { Schema }
+import server/request_search
 import server/scenarios { Reply, TestClient, anonymous, as_user }
 import server/test_db
 import server/two_worlds
@@ -628,4 +630,28 @@ test "a garment has up to 100 pieces, counting those that would be made" {
     expect refused.status() == 409 and refused.text_at("code") == "over_quota"
     expect refused.text_at("error") == "the quota of pieces_per_garment is 100"
   })
+}
+
+// ## Generated requests
+
+fn set_up_house(name: Str) -> Customer {
+  staff = hire(:wardrobe, name)
+  show = stage_tosca(staff).show
+  ids = [720, 900].map(waist => add_singer(staff, waist, name))
+  revival = show.revive([("Tosca", ids)])
+  revival.cast([("Tosca", [ids[1]])])
+  (role, gown) = (revival.add_role("Scarpia"), revival.add_garment("coat"))
+  outfit = revival.add_outfit(role, "Act 2", [gown])
+  _ = revival.put("/outfits/{outfit}", outfit_json(role, "Act 1", [gown]))
+  _ = revival.put("/garments/{gown}", garment_json("coat", [], [usual, usual]))
+  Customer { people: [staff, hire(:buyer, "{name}'s buyer")] }
+}
+
+// Each search takes most of a minute, so all 128 seeds would take far too long.
+type FewSeeds = u8 where it < 3
+
+test "no sequence of requests gets a 500" (seed: FewSeeds) {
+  set_time_limit(10m)
+  for_admins = ["POST /accounts", "POST /accounts/:id/token", "DELETE /accounts/:id/token"]
+  request_search.run(with_server, seed, set_up_house, except: for_admins, requests: 100)
 }
