@@ -648,7 +648,7 @@ fn set_up_house(name: Str) -> Customer {
 }
 
 // Each search takes most of a minute, so all 128 seeds would take far too long.
-type FewSeeds = u8 where it < 3
+type FewSeeds = u8 where it < 4
 
 test "no sequence of requests gets a 500" (seed: FewSeeds) {
   set_time_limit(10m)

@@ -77,6 +77,7 @@ fn Group.merge(edit self, other: Group) {
 
 // Finds the group a piece, moving others to different ones if that frees it. This is the search for
 // an augmenting path in Kuhn's algorithm, so in the end as many groups have a piece as can.
+// allow(may-not-terminate): each level marks another piece as tried.
 fn find_piece(
   groups: [Group],
   group: Size,
