@@ -14,3 +14,16 @@
 5. The buyer is asked for all the fabric that the replacements take, and nothing is remade while a garment that could be used lies spare.
 6. The buyer never sees anyone's measurements, or a garment's sizes.
 7. Recasting leaves the earlier production as it was, and no garment is promised to two revivals.
+
+## Other rules
+- A revival takes it that its source's sewing was done. It inherits every piece, spare ones too, at the size that the source left it.
+- A production that's been revived can't be changed or deleted. Deleting the revival undoes that, as if none of its sewing was done.
+- Changing a production's cast, outfits, roles or garments plans the affected garments again, as if none of its sewing was done. So once it's sewn, revive it to bring in another singer.
+- A cast keeps its singers' measurements as they were. To use new ones, send the cast again.
+- A cast has to fill every role. A role that's added later has no singers until the cast is sent again, and the buyer's list counts it in `uncast_roles`.
+- A singer can't be deleted while any production's cast has them.
+- A garment in the outfits of two roles is handed from one to the other, so their singers share pieces by the same rule as one role's.
+- Where singers compete for a piece, one who fits it as it is comes first. Other ties go to the singer with the lower id.
+- An alteration takes no fabric, and the house's own store of fabric isn't counted.
+- Role names are unique within a production. Names have up to 200 characters.
+- A production has up to 500 roles, 2,000 outfits, 2,000 garments and 10,000 pieces. A garment has up to 100 pieces, 50 singers and 50 fabrics, of up to 1 km each. An outfit has up to 50 garments, and a role up to 10 singers.
