@@ -61,17 +61,12 @@ pub fn replan(production: Editing, edit tx: Tx, garment_ids: [Int]) {
   for batch in garment_ids.chunks(garments_per_batch) {
     stored = of_garments(production.viewing(), edit tx, batch)
     singer_ids = cast.of_garments(production.viewing(), edit tx, batch)
-    for garment in tx.all<Pattern>(
-      "select * from {production.garments()} where id = any({batch})"
-    ) {
+    garments = tx.all<Pattern>("select * from {production.garments()} where id = any({batch})")
+    for garment in garments {
       before = stored.get(garment.id) else []
       ids = singer_ids.get(garment.id) else []
-      rows = to_rows(
-        production.id,
-        garment.id,
-        plan_garment(garment, stock_among(before), ids, cast),
-        ids,
-      )
+      plan = plan_garment(garment, stock_among(before), ids, cast)
+      rows = to_rows(production.id, garment.id, plan, ids)
 
       // This stops early where the count at the end is sure to fail.
       planned += rows.size
