@@ -61,7 +61,7 @@ These are proved of the plan for one garment (src/fits.stet and src/plans.stet),
 
 - A piece is reused for a singer only if every measurement lies within its limits. An alteration never moves those limits.
 - Singers who share a piece need every measure of it at the same size.
-- Each singer gets one piece, which fits them once it's sewn.
+- Each singer gets one piece, which fits them once it's sewn. A new one is cut to all of the pattern's measures.
 - Each piece in stock is carried over once, and no piece is altered or made for nobody.
 - Nothing is made for a singer who could have had a piece that's left spare.
 - Planning is refused only if a singer lacks one of the pattern's measurements.

@@ -38,6 +38,10 @@ spec fn suits(piece: Piece, singer: Measurements) -> Bool {
     and fits_as_it_is(after, singer)
 }
 
+spec fn has_measures_of(pattern: [Sizing], fit: [Sizing]) -> Bool {
+  fit.size == pattern.size and every at in 0..fit.size { fit[at].measure == pattern[at].measure }
+}
+
 spec fn no_spare_for(pieces: [Piece], singer: Measurements) -> Bool {
   every piece in pieces {
     piece.after is not none or not within_limits(piece.before, singer)
@@ -63,6 +67,11 @@ pub fn plan(pattern: [Sizing], stock: [Fit], singers: [Measurements]) -> Plan {
     result.worn.size == singers.size and every who, singer in singers {
       result.worn[who] is some(at) and at < result.pieces.size and suits(result.pieces[at], singer)
     }
+  }
+
+  // A new piece has all of the pattern's measures, so it doesn't fit merely by leaving one out.
+  claim if succeeds {
+    every piece in result.pieces { not piece.is_new or has_measures_of(pattern, piece.before) }
   }
 
   // Two singers who share a piece need every measure of it at the same size.
