@@ -85,6 +85,19 @@ pub spec fn is_alteration(before: [Sizing], after: [Sizing], singer: Measurement
   }
 }
 
+// It has the pattern's measures, at the singer's sizes. There's as much to take in and let out as
+// the pattern has, short of where measurements end.
+pub spec fn is_cut_for(pattern: [Sizing], cut: [Sizing], singer: Measurements) -> Bool {
+  cut.size == pattern.size and every at, sizing in pattern {
+    singer.get(sizing.measure) is some(body)
+      and cut[at].measure == sizing.measure
+      and cut[at].size == body
+      and cut[at].ease == sizing.ease
+      and body - cut[at].min == min(sizing.size - sizing.min, body - 1)
+      and cut[at].max - body == min(sizing.max - sizing.size, 5000 - body)
+  }
+}
+
 // ## Reusing a garment
 
 // Returns the garment as the singer needs it, which is unchanged if it fits already. Returns none
@@ -112,13 +125,7 @@ pub data Unmeasured { measure: Measure }
 // Returns the pattern cut to the singer, with as much to take in and let out as the pattern has.
 pub fn cut_for(pattern: [Sizing], singer: Measurements) -> Fit {
   claim succeeds == pattern.all(sizing => singer.has(sizing.measure))
-  claim if succeeds {
-    fits_as_it_is(result, singer) and result.size == pattern.size
-  }
-
-  claim if succeeds {
-    every at in 0..pattern.size { result[at].measure == pattern[at].measure }
-  }
+  claim if succeeds { is_cut_for(pattern, result, singer) and fits_as_it_is(result, singer) }
 
   var cut = Fit()
   for sizing in pattern {
@@ -132,4 +139,24 @@ pub fn cut_for(pattern: [Sizing], singer: Measurements) -> Fit {
   }
 
   cut
+}
+
+// However it's altered in between, a replacement is never reused for someone who differs from its
+// first singer by more than the pattern can be taken in or let out.
+pub proof fn a_replacement_is_not_for_everyone(
+  pattern: [Sizing],
+  cut: [Sizing],
+  altered: [Sizing],
+  first: Measurements,
+  second: Measurements,
+  third: Measurements,
+) {
+  require is_cut_for(pattern, cut, first), is_alteration(cut, altered, second)
+  require within_limits(altered, third)
+
+  claim every sizing in pattern {
+    first.get(sizing.measure) is some(was)
+      and third.get(sizing.measure) is some(now)
+      and sizing.min - sizing.size <= now - was <= sizing.max - sizing.size
+  }
 }

@@ -3,7 +3,8 @@
 import json { Json }
 import sql { Row }
 import ./fits {
-  Fit, Measure, Measurements, Sizing, fits_as_it_is, is_alteration, size_needed, within_limits,
+  Fit, Measure, Measurements, Sizing, fits_as_it_is, is_alteration, is_cut_for, size_needed,
+  within_limits,
 }
 import ./matching
 
@@ -18,6 +19,16 @@ pub Work is Json
 pub Work is Row
 
 pub fn Piece.work(self) -> Work {
+  claim (result == :spare) == (@after is none)
+  claim (result == :remake) == (@is_new and @after is not none)
+
+  // A piece from stock is kept if its singer fits it as it is, and otherwise it's altered.
+  claim every singer: Measurements {
+    if not @is_new and suits(self, singer) {
+      result == if fits_as_it_is(@before, singer) { :keep } else { :alter }
+    }
+  }
+
   after = @after else return :spare
   if @is_new { :remake } else if after == @before { :keep } else { :alter }
 }
@@ -38,18 +49,20 @@ spec fn suits(piece: Piece, singer: Measurements) -> Bool {
     and fits_as_it_is(after, singer)
 }
 
-spec fn has_measures_of(pattern: [Sizing], fit: [Sizing]) -> Bool {
-  fit.size == pattern.size and every at in 0..fit.size { fit[at].measure == pattern[at].measure }
-}
-
 spec fn no_spare_for(pieces: [Piece], singer: Measurements) -> Bool {
   every piece in pieces {
     piece.after is not none or not within_limits(piece.before, singer)
   }
 }
 
+spec fn none_suits(pieces: [Piece], singer: Measurements) -> Bool {
+  every piece in pieces { not suits(piece, singer) }
+}
+
 // A singer can have a piece unless it's beyond its limits, or someone needs it another way.
 fn Piece.is_open_to(self, singer: Measurements) -> Bool {
+  claim if suits(self, singer) { result }
+
   needed = fits.altered_for(@before, singer) else return false
   @after is none or @after == needed
 }
@@ -69,9 +82,15 @@ pub fn plan(pattern: [Sizing], stock: [Fit], singers: [Measurements]) -> Plan {
     }
   }
 
-  // A new piece has all of the pattern's measures, so it doesn't fit merely by leaving one out.
+  // A new piece is cut to the pattern for one of the singers who wear it, and nobody alters it.
   claim if succeeds {
-    every piece in result.pieces { not piece.is_new or has_measures_of(pattern, piece.before) }
+    every at, piece in result.pieces {
+      if piece.is_new {
+        piece.after == piece.before and any who, singer in singers {
+          result.worn[who] == some(at) and is_cut_for(pattern, piece.before, singer)
+        }
+      }
+    }
   }
 
   // Two singers who share a piece need every measure of it at the same size.
@@ -99,6 +118,15 @@ pub fn plan(pattern: [Sizing], stock: [Fit], singers: [Measurements]) -> Plan {
     }
   }
 
+  // Nor is a garment made again for a singer who could have shared a piece that comes before it.
+  claim if succeeds {
+    every who, singer in singers {
+      if result.worn[who] is some(at) and at >= stock.size {
+        none_suits(result.pieces[..at], singer)
+      }
+    }
+  }
+
   // It only fails for a measurement that hasn't been taken.
   claim if singers.all(singer => pattern.all(sizing => singer.has(sizing.measure))) { succeeds }
 
@@ -112,6 +140,7 @@ pub fn plan(pattern: [Sizing], stock: [Fit], singers: [Measurements]) -> Plan {
         at < planned.pieces.size
           and suits(planned.pieces[at], singers[other])
           and (at < stock.size or no_spare_for(planned.pieces, singers[other]))
+          and (at < stock.size or none_suits(planned.pieces[..at], singers[other]))
       }
     }
 
@@ -148,7 +177,9 @@ fn follow_proposals(stock: [Fit], singers: [Measurements], proposed: [Size?]) ->
 // Returns the position of the first piece that the singer can have, which is a new one if need be.
 fn dress(edit pieces: List<Piece>, pattern: [Sizing], singer: Measurements) -> Size {
   claim if succeeds {
-    result < pieces.size and no_spare_for(pieces[..result], singer)
+    result < pieces.size
+      and no_spare_for(pieces[..result], singer)
+      and none_suits(pieces[..result], singer)
   }
 
   claim every other: Measurements {
