@@ -1,3 +1,4 @@
+import arrays
 import ./helpers { skirt, waist }
 
 const usual: Fit = skirt(700, 660, 760)
@@ -55,37 +56,82 @@ test "singers who can share a piece leave the other to a third" {
 }
 
 // ## Small worlds
-// With so few sizes, singers often tie and pieces often overlap.
+// With so few sizes, singers often tie and pieces often overlap. Each world is tried with a garment
+// of one, two and three measures, and each piece lists them in an order of its own.
 
 type Small = Int where 1 <= it <= 6
+type Tiny = Int where 1 <= it <= 2
 type Slack = Int where 0 <= it <= 2
-data SmallSkirt { size: Small, take_in: Slack, let_out: Slack, ease: Slack }
-type SmallStock = List<SmallSkirt> where it.size <= 4
-type SmallCast = List<Small> where it.size <= 5
+type Order = Int where 0 <= it < 6
 
-fn SmallSkirt.reaches(self, body: Int) -> Bool { @size - @take_in <= body <= @size + @let_out }
-fn SmallSkirt.fits(self, body: Int) -> Bool { @reaches(body) and (body - @size).abs() <= @ease }
+// The second and third measures vary less, or hardly anyone could wear a piece from stock.
+data SmallBody { waist: Small, chest: Tiny, hips: Tiny }
+data Allowance { take_in: Slack, let_out: Slack, ease: Slack }
+data SmallPiece { cut_for: SmallBody, allowances: [Allowance; 3], order: Order }
+type SmallStock = List<SmallPiece> where it.size <= 4
+type SmallCast = List<SmallBody> where it.size <= 5
 
-fn small_plan(stock: [SmallSkirt], cast: [Small]) -> Plan {
-  plan(
-    skirt(700, 660, 760),
-    stock.map(s => skirt(700 + s.size, 700 + s.size - s.take_in, 700 + s.size + s.let_out, s.ease)),
-    cast.map(body => waist(700 + body)),
-  )
+const measures: [Measure; 3] = [:waist, :chest, :hips]
+const orders = [[0, 1, 2], [0, 2, 1], [1, 0, 2], [1, 2, 0], [2, 0, 1], [2, 1, 0]]
+
+// Returns the first `count` measurements. They're far apart, so that no piece fits if two of them
+// are mixed up.
+fn SmallBody.sizes(self, count: Size) -> List<Int> {
+  copy [700 + @waist, 900 + @chest, 1100 + @hips][..count]
+}
+
+fn SmallBody.measurements(self) -> Measurements {
+  Map.of_pairs(List.filled_by(3, at => (measures[at], fits.Millimetres(@sizes(3)[at]))))
+}
+
+fn SmallPiece.fit(self, count: Size) -> Fit {
+  orders[@order].filter(at => at < count).map(at => {
+    (size, Allowance { take_in, let_out, ease }) = (@cut_for.sizes(3)[at], @allowances[at])
+    Sizing { measure: measures[at], size, min: size - take_in, max: size + let_out, ease }
+  })
+}
+
+fn SmallPiece.reaches(self, body: [Int]) -> Bool {
+  every at, size in @cut_for.sizes(body.size) {
+    size - @allowances[at].take_in <= body[at] <= size + @allowances[at].let_out
+  }
+}
+
+fn SmallPiece.fits(self, body: [Int]) -> Bool {
+  @reaches(body) and every at, size in @cut_for.sizes(body.size) {
+    (body[at] - size).abs() <= @allowances[at].ease
+  }
+}
+
+const small_pattern = SmallPiece {
+  cut_for: SmallBody { waist: 1, chest: 1, hips: 1 },
+  allowances: [Allowance { take_in: 1, let_out: 2, ease: 0 }; 3],
+  order: 0,
+}
+
+fn small_plan(
+  count: Size,
+  stock: [SmallPiece],
+  cast: [SmallBody],
+  pattern: SmallPiece = small_pattern,
+) -> Plan {
+  plan(pattern.fit(count), stock.map(piece => piece.fit(count)), cast.map(b => b.measurements()))
 }
 
 test "whoever fits a piece as it is wears one unaltered" (stock: SmallStock, cast: SmallCast) {
-  planned = small_plan(stock, cast)
-  for who, body in cast {
-    if stock.any(piece => piece.fits(body)) {
-      expect planned.worn[who] is some(at) and planned.pieces[at].work() == :keep
+  for count in 1..=3 {
+    planned = small_plan(count, stock, cast)
+    for who, body in cast {
+      if stock.any(piece => piece.fits(body.sizes(count))) {
+        expect planned.worn[who] is some(at) and planned.pieces[at].work() == :keep
+      }
     }
   }
 }
 
 // Tries every way of giving the free pieces to singers who all differ. One who fits a piece as it
 // is has to keep one, so it returns none if they can't.
-fn fewest_remakes(stock: [SmallSkirt], free: [Bool], bodies: [Small]) -> Int? {
+fn fewest_remakes(stock: [SmallPiece], free: [Bool], bodies: [List<Int>]) -> Int? {
   body = bodies.first() else return 0
   must_keep = stock.any(piece => piece.fits(body))
   var counts = List<Int>()
@@ -101,7 +147,38 @@ fn fewest_remakes(stock: [SmallSkirt], free: [Bool], bodies: [Small]) -> Int? {
 }
 
 test "without ease, no plan remakes fewer pieces" (loose: SmallStock, cast: SmallCast) {
-  stock = loose.map(piece => SmallSkirt { ..piece, ease: 0 })
-  fewest = fewest_remakes(stock, List.filled(stock.size, true), Set.of(cast).keys())
-  expect fewest == small_plan(stock, cast).works().count(work => work == :remake)
+  stock = loose.map(piece => SmallPiece {
+    ..piece,
+    allowances: arrays.map(piece.allowances, allowance => Allowance { ..allowance, ease: 0 }),
+  })
+
+  for count in 1..=3 {
+    bodies = Set.of(cast.map(body => body.sizes(count))).keys()
+    expect fewest_remakes(stock, List.filled(stock.size, true), bodies)
+      == small_plan(count, stock, cast).works().count(work => work == :remake)
+  }
+}
+
+test "the order of the measures makes no difference" (
+  pattern: SmallPiece,
+  stock: SmallStock,
+  cast: SmallCast,
+) {
+  shuffled = small_plan(3, stock, cast, pattern)
+  in_order = stock.map(piece => SmallPiece { ..piece, order: 0 })
+  planned = small_plan(3, in_order, cast, SmallPiece { ..pattern, order: 0 })
+  expect shuffled.worn == planned.worn and shuffled.works() == planned.works()
+}
+
+test "a revival with the same singers has nothing to sew" (
+  pattern: SmallPiece,
+  stock: SmallStock,
+  cast: SmallCast,
+) {
+  for count in 1..=3 {
+    sewn =
+      small_plan(count, stock, cast, pattern).pieces.map(piece => piece.after else piece.before)
+    again = plan(pattern.fit(count), sewn, cast.reversed().map(body => body.measurements()))
+    expect again.works().all(work => work is :keep | :spare)
+  }
 }
