@@ -125,7 +125,9 @@ pub data Unmeasured { measure: Measure }
 // Returns the pattern cut to the singer, with as much to take in and let out as the pattern has.
 pub fn cut_for(pattern: [Sizing], singer: Measurements) -> Fit {
   claim succeeds == pattern.all(sizing => singer.has(sizing.measure))
-  claim if succeeds { is_cut_for(pattern, result, singer) and fits_as_it_is(result, singer) }
+  claim if succeeds {
+    is_cut_for(pattern, result, singer) and fits_as_it_is(result, singer)
+  }
 
   var cut = Fit()
   for sizing in pattern {

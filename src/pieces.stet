@@ -60,11 +60,11 @@ pub fn replan(production: Editing, edit tx: Tx, garment_ids: [Int]) {
   var planned = 0
   for batch in garment_ids.chunks(garments_per_batch) {
     stored = of_garments(production.viewing(), edit tx, batch)
-    singer_ids = cast.of_garments(production.viewing(), edit tx, batch)
+    links = wearers.load_links(production.viewing(), edit tx, batch)
     garments = tx.all<Pattern>("select * from {production.garments()} where id = any({batch})")
     for garment in garments {
       before = stored.get(garment.id) else []
-      ids = singer_ids.get(garment.id) else []
+      ids = cast.of_garment(links, garment.id)
       plan = plan_garment(garment, stock_among(before), ids, cast)
       rows = to_rows(production.id, garment.id, plan, ids)
 
