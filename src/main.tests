@@ -639,19 +639,23 @@ fn set_up_house(name: Str) -> Customer {
   show = stage_tosca(staff).show
   ids = [720, 900].map(waist => add_singer(staff, waist, name))
   revival = show.revive([("Tosca", ids)])
-  revival.cast([("Tosca", [ids[1]])])
   (role, gown) = (revival.add_role("Scarpia"), revival.add_garment("coat"))
   outfit = revival.add_outfit(role, "Act 2", [gown])
   _ = revival.put("/outfits/{outfit}", outfit_json(role, "Act 1", [gown]))
   _ = revival.put("/garments/{gown}", garment_json("coat", [], [usual, usual]))
+  expect revival.delete("/outfits/{revival.add_outfit(role, "Act 3", [gown])}").status() == 204
+  expect revival.delete("/roles/{revival.add_role("Spoletta")}").status() == 204
+
+  // The search replays this once the set-up is done, so it has to name every role.
+  revival.cast([("Tosca", [ids[1]]), ("Scarpia", ids)])
   Customer { people: [staff, hire(:buyer, "{name}'s buyer")] }
 }
 
-// Each search takes most of a minute, so all 128 seeds would take far too long.
+// Each search takes minutes, so all 128 seeds would take far too long.
 type FewSeeds = u8 where it < 4
 
 test "no sequence of requests gets a 500" (seed: FewSeeds) {
-  set_time_limit(10m)
+  set_time_limit(20m)
   for_admins = ["POST /accounts", "POST /accounts/:id/token", "DELETE /accounts/:id/token"]
   request_search.run(with_server, seed, set_up_house, except: for_admins, requests: 100)
 }
