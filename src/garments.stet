@@ -10,7 +10,8 @@ import server/verbs { Verbs }
 import ./access { Editing, Viewing }
 import ./api { Added, Name }
 import ./fits { Fit, Measure }
-import ./pieces { StoredPiece }
+import ./piece_rows { StoredPiece }
+import ./pieces
 import ./plans { Work }
 import ./quotas { Quota }
 
@@ -80,7 +81,8 @@ fn save_parts(production: Editing, edit tx: Tx, id: Int, new: NewGarment, stock:
     new.fabrics.map(length => StoredLength { production_id: production.id, garment_id: id, length })
   tx.execute("delete from {production.lengths()} where garment_id = {id}")
   _ = tx.insert_all(production.lengths(), rows)
-  pieces.restock(production, edit tx, id, stock)
+  garment = piece_rows.Garment { production_id: production.id, id, pattern: AsText(new.pattern) }
+  pieces.restock(production, edit tx, garment, stock)
 }
 
 // A piece that left out one of the pattern's measures would be reused without a look at that.
@@ -151,7 +153,7 @@ fn with_parts(production: Viewing, edit tx: Tx, garments: [StoredGarment]) -> Li
       name: garment.name,
       pattern: garment.pattern.value,
       fabrics: (lengths.get(garment.id) else []).map(stored => stored.length),
-      stock: pieces.stock_among(own_pieces),
+      stock: piece_rows.stock_among(own_pieces),
       pieces: own_pieces.map(piece => describe(piece)),
     }
   })

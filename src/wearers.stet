@@ -65,7 +65,3 @@ pub fn Wearers.of_garment(self, links: [Link], garment_id: Int) -> List<Int> {
 
   singer_ids.keys().sorted()
 }
-
-pub fn Wearers.measurements_of(self, singer_id: Int) -> Measurements {
-  @measurements.get(singer_id) else panic("a wearer is in the cast")
-}

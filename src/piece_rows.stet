@@ -1,0 +1,193 @@
+// A garment's plan as it's stored: a row for each piece, which names its singers by their ids. The
+// claims here state the plan's rules again of those rows, since they're what staff and the buyer
+// see.
+import error
+import json { AsText }
+import sql { Row }
+import ./fits { Fit, Measurements, Sizing, fits_as_it_is, is_alteration, is_cut_for, within_limits }
+import ./plans { Plan, Work }
+
+pub data StoredPiece is Row {
+  production_id: Int,
+  garment_id: Int,
+  number: Int,
+  work: Work,
+  stock_fit: AsText<Fit>?,  // as it came to this production, or none if it's made for it
+  fit: AsText<Fit>,         // once the sewing is done
+  singer_ids: List<Int>,
+}
+
+pub data Garment is Row { production_id: Int, id: Int, pattern: AsText<Fit> }
+
+// Each singer's measurements, by their id.
+pub type Singers = Map<Int, Measurements>
+
+pub fn stock_among(pieces: [StoredPiece]) -> List<Fit> {
+  claim result.size == pieces.count(piece => piece.stock_fit is not none)
+  claim every piece in pieces {
+    if piece.stock_fit is some(fit) { result.has(fit.value) }
+  }
+
+  pieces.filter_map(piece => piece.stock_fit?.value)
+}
+
+// ## What the claims mean
+
+// The rows are the garment's. They start with each piece of its stock, once, and the rest are new.
+pub spec fn carries_over(rows: [StoredPiece], garment: Garment, stock: [Fit]) -> Bool {
+  rows.size >= stock.size and every at, row in rows {
+    row.production_id == garment.production_id
+      and row.garment_id == garment.id
+      and row.number == at + 1
+      and if at < stock.size {
+        row.stock_fit is some(before) and before.value == stock[at]
+      } else {
+        row.stock_fit is none
+      }
+  }
+}
+
+// Each of these singers is on one row, and nobody else is on any.
+spec fn gives_one_piece_each(rows: [StoredPiece], singer_ids: [Int]) -> Bool {
+  (every id in singer_ids {
+    any row in rows { row.singer_ids.has(id) }
+  })
+    and (every row in rows, id in row.singer_ids { singer_ids.has(id) })
+    and every b in 0..rows.size, a in 0..b, id in rows[a].singer_ids {
+      not rows[b].singer_ids.has(id)
+    }
+}
+
+// The piece fits the singer once it's sewn. One from stock is within its limits, and is altered
+// just as this singer needs, so any others who share it need the same.
+spec fn is_right_for(row: StoredPiece, singer: Measurements) -> Bool {
+  fits_as_it_is(row.fit.value, singer)
+    and if row.stock_fit is some(before) {
+      within_limits(before.value, singer)
+        and is_alteration(before.value, row.fit.value, singer)
+        and row.work == if fits_as_it_is(before.value, singer) { :keep } else { :alter }
+    } else {
+      row.work == :remake
+    }
+}
+
+spec fn fits_its_singers(row: StoredPiece, singers: Singers) -> Bool {
+  every id in row.singer_ids {
+    singers.get(id) is some(singer) and is_right_for(row, singer)
+  }
+}
+
+// A piece that nobody wears is from stock, and is left as it is.
+spec fn is_spare_if_unworn(row: StoredPiece) -> Bool {
+  not row.singer_ids.is_empty()
+    or (row.work == :spare and row.stock_fit is some(before) and before.value == row.fit.value)
+}
+
+// A new piece is cut to the pattern for one of its singers.
+spec fn is_cut_if_new(row: StoredPiece, pattern: [Sizing], singers: Singers) -> Bool {
+  row.stock_fit is not none or any id in row.singer_ids {
+    singers.get(id) is some(singer) and is_cut_for(pattern, row.fit.value, singer)
+  }
+}
+
+// The singer couldn't have had a spare piece, or shared one that comes before theirs.
+spec fn has_no_other_piece(rows: [StoredPiece], at: Int, singer: Measurements) -> Bool {
+  every other, row in rows {
+    if row.work == :spare {
+      not within_limits(row.fit.value, singer)
+    } else {
+      other >= at or not is_right_for(row, singer)
+    }
+  }
+}
+
+spec fn makes_only_what_is_needed(rows: [StoredPiece], singers: Singers) -> Bool {
+  every at, row in rows {
+    row.stock_fit is not none or every id in row.singer_ids {
+      singers.get(id) is some(singer) and has_no_other_piece(rows, at, singer)
+    }
+  }
+}
+
+pub spec fn is_plan(
+  rows: [StoredPiece],
+  garment: Garment,
+  stock: [Fit],
+  singer_ids: [Int],
+  singers: Singers,
+) -> Bool {
+  carries_over(rows, garment, stock)
+    and gives_one_piece_each(rows, singer_ids)
+    and (every row in rows { fits_its_singers(row, singers) and is_spare_if_unworn(row) })
+    and (every row in rows { is_cut_if_new(row, garment.pattern.value, singers) })
+    and makes_only_what_is_needed(rows, singers)
+}
+
+// ## Planning
+
+pub fn plan(
+  garment: Garment,
+  stock: [Fit],
+  singer_ids: [Int],
+  singers: Singers,
+) -> List<StoredPiece> {
+  proved require every b in 0..singer_ids.size, a in 0..b { singer_ids[a] < singer_ids[b] }
+  claim if succeeds { is_plan(result, garment, stock, singer_ids, singers) }
+
+  // It only fails for a measurement that hasn't been taken.
+  claim succeeds or any id in singer_ids, sizing in garment.pattern.value {
+    singers.get(id) is some(singer) and not singer.has(sizing.measure)
+  }
+
+  wearing = singer_ids.map(id => singers.get(id) else panic("a wearer is in the cast"))
+  planned = plans.plan(garment.pattern.value, stock, wearing) catch e {
+    id = singer_ids[e.singer]
+    fail error.new(422, "singer {id} was cast with no {e.measure} measurement", code: "unmeasured")
+  }
+
+  rows = to_rows(garment, planned, singer_ids)
+  prove carries_over(rows, garment, stock)
+  prove gives_one_piece_each(rows, singer_ids)
+  prove every row in rows { fits_its_singers(row, singers) }
+  prove every row in rows { is_spare_if_unworn(row) }
+  prove every row in rows { is_cut_if_new(row, garment.pattern.value, singers) }
+  prove makes_only_what_is_needed(rows, singers)
+  rows
+}
+
+fn to_rows(garment: Garment, planned: Plan, singer_ids: [Int]) -> List<StoredPiece> {
+  proved require planned.worn.size == singer_ids.size
+
+  var rows = List<StoredPiece>()
+  for at, piece in planned.pieces {
+    rows.push(StoredPiece {
+      production_id: garment.production_id,
+      garment_id: garment.id,
+      number: at + 1,
+      work: piece.work(),
+      stock_fit: if piece.is_new { none } else { AsText(piece.before) },
+      fit: AsText(piece.after else piece.before),
+      singer_ids: worn_by(planned, singer_ids, at),
+    })
+  }
+
+  rows
+}
+
+fn worn_by(planned: Plan, singer_ids: [Int], at: Size) -> List<Int> {
+  proved require planned.worn.size == singer_ids.size
+  claim every who, id in singer_ids {
+    if planned.worn[who] == some(at) { result.has(id) }
+  }
+
+  claim every id in result {
+    any who in 0..singer_ids.size { singer_ids[who] == id and planned.worn[who] == some(at) }
+  }
+
+  var ids = List<Int>()
+  for who, id in singer_ids {
+    if planned.worn[who] == at { ids.push(id) }
+  }
+
+  ids
+}
