@@ -8,7 +8,7 @@ import server/verbs { Verbs }
 import ./access { Editing, Viewing }
 import ./api { Name }
 import ./fits { Measurements }
-import ./pieces
+import ./pieces { is_all_replanned }
 
 pub fn add_routes(edit router: http.Router<Text>) {
   router.query("GET /productions/:production_id/cast", show_cast)
@@ -53,12 +53,16 @@ data Casting is Row {
 
 // Every role has to be cast, since one that's left out would be missing from the buyer's list.
 pub fn set_cast(production: Editing, edit tx: Tx, cast: Cast) {
+  claim if succeeds {
+    after Editing.castings returned _ { is_all_replanned(production.id) }
+  }
+
   singer_ids = cast.values().flat_map(ids => ids.keys())
   found = tx.all<Singer>("select * from {production.singers()} where id = any({singer_ids})")
   api.check_found("singer", singer_ids, found.map(singer => singer.id))
   singers = Map.of(found, singer => (singer.id, singer.measurements))
 
-  roles = tx.all<Role>("select * from {production.roles()} order by id")
+  roles = tx.all<Role>("select * from {production.viewing().roles()} order by id")
   role_names = Set.of(roles.map(role => role.name))
   for name, _ in cast {
     if not role_names.has(name) { fail refusal(name, "there's no such role", "unknown_role") }

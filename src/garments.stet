@@ -40,19 +40,36 @@ data NewGarment is Json {
   stock: List<Fit>? = none,  // the pieces that the house has
 }
 
+// Since the garment was saved, it's been given this stock and planned again.
+spec fn is_restocked(production_id: Int, garment_id: Int, stock: [Fit]) -> Bool {
+  after Editing.garments returned _ {
+    any pieces.restock(production, _, garment, given) returned _ {
+      production.id == production_id and garment.id == garment_id and given == stock
+    }
+  }
+}
+
 // Unless it says otherwise, a new garment has one piece, which was cut to its pattern.
 fn add_garment(production: Editing, edit tx: Tx, new: NewGarment) -> Created<Added> {
+  claim if succeeds {
+    is_restocked(production.id, result.value.id, new.stock else [new.pattern])
+  }
+
   id = row.required(tx.execute_one<Int>("""
     insert into {production.garments()} (production_id, name, pattern)
     values ({production.id}, {new.name}, {AsText(new.pattern)}) returning id
     """))
-  Quota.garments_per_production.check_rows(edit tx, production.garments())
+  Quota.garments_per_production.check_rows(edit tx, production.viewing().garments())
   save_parts(production, edit tx, id, new, new.stock else [new.pattern])
   Created(Added { id })
 }
 
 // `stock` has no default here, since one would lose the pieces that earlier revivals made.
 fn replace_garment(production: Editing, edit tx: Tx, id: Int, new: NewGarment) {
+  claim if succeeds {
+    new.stock is some(stock) and is_restocked(production.id, id, stock)
+  }
+
   stock = error.check_field("stock", new.stock, "is needed")
   _ = error.found(tx.execute_one<Int>("""
     update {production.garments()} set name = {new.name}, pattern = {AsText(new.pattern)}

@@ -9,18 +9,54 @@ import system
 import server/config
 import server/db { Db }
 import server/http
-import ./access { Job }
+import ./access { Editing, Job }
 import ./accounts
 import ./casts
 import ./catalog
 import ./database
 import ./garments
 import ./outfits
+import ./pieces
 import ./productions
 import ./purchases
 import ./revivals
 import ./roles
 import ./singers
+
+// Only these can change what a plan depends on. Each claims that it plans again whatever it has
+// changed, so one that's added here needs such a claim too. The exceptions are adding or renaming a
+// role, which changes nobody's outfits, and deleting a garment, which takes its pieces with it.
+claim never uses Editing.castings except [casts.set_cast]
+claim never uses Editing.links except [outfits.link, outfits.unlink]
+claim never uses outfits.link except [outfits.add_outfit, outfits.replace_outfit, revivals.revive]
+claim never uses outfits.unlink except [outfits.replace_outfit, outfits.delete_outfit]
+
+claim never uses Editing.outfits except [
+  outfits.add_outfit,
+  outfits.replace_outfit,
+  outfits.delete_outfit,
+  revivals.revive,
+]
+
+claim never uses Editing.roles except [
+  roles.add_role,
+  roles.rename_role,
+  roles.delete_role,
+  revivals.revive,
+]
+
+claim never uses Editing.garments except [
+  garments.add_garment,
+  garments.replace_garment,
+  garments.delete_garment,
+  revivals.revive,
+]
+
+// A piece is only saved as part of a plan, or as stock that's about to be planned.
+claim never uses Editing.pieces except [pieces.replace_pieces, revivals.copy_garments]
+claim never uses pieces.replace_pieces except [pieces.replan_garment, pieces.save_stock]
+claim never uses pieces.replan_garment except [pieces.replan]
+claim never uses pieces.save_stock except [pieces.restock]
 
 fn add_routes(edit router: http.Router<Text>) {
   accounts.add_routes(edit router)

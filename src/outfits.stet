@@ -10,7 +10,7 @@ import server/row
 import server/verbs { Verbs }
 import ./access { Editing, Viewing }
 import ./api { Added, Name, Paging }
-import ./pieces
+import ./pieces { is_replanned }
 import ./quotas { Quota }
 
 pub fn add_routes(edit router: http.Router<Text>) {
@@ -38,20 +38,40 @@ pub fn with_garments(production: Viewing) -> sql.Rows<Outfit> {
 type GarmentIds = Set<Int> where it.size <= 50, "can list up to 50 garments"
 data NewOutfit is Json { role_id: Int, scene: Name, garment_ids: GarmentIds }
 
+// Each garment that was put in an outfit has since been planned again.
+spec fn linked_are_replanned(production_id: Int) -> Bool {
+  after link(_, _, _, linked) returned _ { is_replanned(production_id, linked) }
+}
+
+spec fn unlinked_are_replanned(production_id: Int) -> Bool {
+  after unlink returned unlinked { is_replanned(production_id, unlinked) }
+}
+
 fn add_outfit(production: Editing, edit tx: Tx, new: NewOutfit) -> Created<Added> {
-  check_ids(production, edit tx, new)
+  claim before Editing.outfits(_) { pieces.replan never called }
+  claim if succeeds { linked_are_replanned(production.id) }
+
+  check_ids(production.viewing(), edit tx, new)
   id = row.required(tx.execute_one<Int>("""
     insert into {production.outfits()} (production_id, role_id, scene)
     values ({production.id}, {new.role_id}, {new.scene}) returning id
     """))
-  Quota.outfits_per_production.check_rows(edit tx, production.outfits())
+  Quota.outfits_per_production.check_rows(edit tx, production.viewing().outfits())
   link(production, edit tx, id, new.garment_ids.keys())
   pieces.replan(production, edit tx, new.garment_ids.keys())
   Created(Added { id })
 }
 
 fn replace_outfit(production: Editing, edit tx: Tx, id: Int, new: NewOutfit) {
-  check_ids(production, edit tx, new)
+  claim before Editing.outfits(_) { pieces.replan never called }
+  claim if succeeds { linked_are_replanned(production.id) }
+
+  // A new role changes who wears all of its garments, so those that stay are taken out too.
+  claim if succeeds {
+    unlink(outfit_id: id) returned _ and unlinked_are_replanned(production.id)
+  }
+
+  check_ids(production.viewing(), edit tx, new)
   _ = error.found(tx.execute_one<Int>("""
     update {production.outfits()} set role_id = {new.role_id}, scene = {new.scene}
     where id = {id} returning id
@@ -62,12 +82,19 @@ fn replace_outfit(production: Editing, edit tx: Tx, id: Int, new: NewOutfit) {
 }
 
 fn delete_outfit(production: Editing, edit tx: Tx, id: Int) {
+  // Deleting it first would take its garments with it, and none would be left to plan.
+  claim before Editing.outfits(_) {
+    unlink(outfit_id: id) returned _ and pieces.replan never called
+  }
+
+  claim if succeeds { unlinked_are_replanned(production.id) }
+
   unlinked = unlink(production, edit tx, id)
   tx.must_change("delete from {production.outfits()} where id = {id}")
   pieces.replan(production, edit tx, unlinked)
 }
 
-fn check_ids(production: Editing, edit tx: Tx, new: NewOutfit) {
+fn check_ids(production: Viewing, edit tx: Tx, new: NewOutfit) {
   roles = tx.all<Int>("select id from {production.roles()} where id = {new.role_id}")
   api.check_found("role", [new.role_id], roles)
 

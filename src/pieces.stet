@@ -3,9 +3,9 @@
 import server/db { Tx }
 import ./access { Editing, Viewing }
 import ./fits { Fit }
-import ./piece_rows { Garment, StoredPiece, stock_among }
+import ./piece_rows { Garment, StoredPiece, carries_over, stock_among }
 import ./quotas { Quota }
-import ./wearers
+import ./wearers { Link, Wearers }
 
 // Returns each garment's pieces, in order. A garment that has none is left out.
 pub fn of_garments(production: Viewing, edit tx: Tx, ids: [Int]) -> Map<Int, List<StoredPiece>> {
@@ -17,9 +17,31 @@ pub fn of_garments(production: Viewing, edit tx: Tx, ids: [Int]) -> Map<Int, Lis
 
 // Replaces a garment's pieces with those that the house has, and plans it again.
 pub fn restock(production: Editing, edit tx: Tx, garment: Garment, stock: [Fit]) {
+  claim before save_stock(saved_in, _, of, saved) {
+    saved_in.id == production.id and of == garment and saved == stock
+  }
+
+  claim if succeeds {
+    save_stock returned _
+      and after save_stock returned _ { is_replanned(production.id, [garment.id]) }
+  }
+
+  save_stock(production, edit tx, garment, stock)
+  replan(production, edit tx, [garment.id])
+}
+
+fn save_stock(production: Editing, edit tx: Tx, garment: Garment, stock: [Fit]) {
+  claim before replace_pieces(saved_in, _, id, rows) {
+    saved_in.id == production.id
+      and id == garment.id
+      and rows.size == stock.size
+      and carries_over(rows, garment, stock)
+  }
+
+  claim if succeeds { replace_pieces returned _ }
+
   Quota.pieces_per_garment.check(stock.size)
   replace_pieces(production, edit tx, garment.id, piece_rows.plan(garment, stock, [], Map()))
-  replan(production, edit tx, [garment.id])
 }
 
 // ## Planning
@@ -27,35 +49,114 @@ pub fn restock(production: Editing, edit tx: Tx, garment: Garment, stock: [Fit])
 // A large production is planned a part at a time, to bound the memory and let other requests run.
 const garments_per_batch = 10
 
+// What's stored of a few garments.
+data Batch { garments: Map<Int, Garment>, pieces: Map<Int, List<StoredPiece>>, links: List<Link> }
+
+fn load_batch(production: Viewing, edit tx: Tx, ids: [Int]) -> Batch {
+  garments = tx.all<Garment>("select * from {production.garments()} where id = any({ids})")
+  Batch {
+    garments: Map.of(garments, garment => (garment.id, garment)),
+    pieces: of_garments(production, edit tx, ids),
+    links: wearers.load_links(production, edit tx, ids),
+  }
+}
+
+// There's been a call that planned all of these garments again.
+pub spec fn is_replanned(production_id: Int, garment_ids: [Int]) -> Bool {
+  any replan(production, _, planned) returned _ {
+    production.id == production_id and every id in garment_ids { planned.has(id) }
+  }
+}
+
+pub spec fn is_all_replanned(production_id: Int) -> Bool {
+  any replan_all(production, _) returned _ { production.id == production_id }
+}
+
 pub fn replan_all(production: Editing, edit tx: Tx) {
-  replan(production, edit tx, tx.all<Int>("select id from {production.garments()} order by id"))
+  claim if succeeds {
+    any all_garments(of, _) returned ids { of.id == production.id and is_replanned(of.id, ids) }
+  }
+
+  replan(production, edit tx, all_garments(production.viewing(), edit tx))
+}
+
+pub fn all_garments(production: Viewing, edit tx: Tx) -> List<Int> {
+  tx.all<Int>("select id from {production.garments()} order by id")
 }
 
 // Plans these garments afresh, from their stock, as if nothing had been sewn for this production.
 pub fn replan(production: Editing, edit tx: Tx, garment_ids: [Int]) {
+  // None of them is left out.
+  claim if succeeds {
+    every id in garment_ids { replan_garment(id: id) returned _ }
+  }
+
+  // Each is planned from this production's cast, and from rows that were loaded for that garment.
+  claim before replan_garment(planned_in, _, cast, _, _) {
+    planned_in.id == production.id and any wearers.load(from, _) returned loaded {
+      from.id == production.id and identical(loaded, cast)
+    }
+  }
+
+  claim before replan_garment(_, _, _, batch, id) {
+    any load_batch(from, _, ids) returned loaded {
+      from.id == production.id and ids.has(id) and identical(loaded, batch)
+    }
+  }
+
   if garment_ids.is_empty() { return }
 
   cast = wearers.load(production.viewing(), edit tx)
   var planned = 0
-  for batch in garment_ids.chunks(garments_per_batch) {
-    stored = of_garments(production.viewing(), edit tx, batch)
-    links = wearers.load_links(production.viewing(), edit tx, batch)
-    garments = tx.all<Garment>("select * from {production.garments()} where id = any({batch})")
-    for garment in garments {
-      before = stored.get(garment.id) else []
-      ids = cast.of_garment(links, garment.id)
-      Quota.singers_per_garment.check(ids.size)
-      rows = piece_rows.plan(garment, stock_among(before), ids, cast.measurements)
-      Quota.pieces_per_garment.check(rows.size)
+  for ids in garment_ids.chunks(garments_per_batch) {
+    invariant every id in garment_ids {
+      replan_garment(id: id) returned _ or any later in _rest.remaining() { later.has(id) }
+    }
+
+    batch = load_batch(production.viewing(), edit tx, ids)
+    for at, id in ids {
+      invariant every done in ids[..at] { replan_garment(id: done) returned _ }
 
       // This stops early where the count at the end is sure to fail.
-      planned += rows.size
+      planned += replan_garment(production, edit tx, cast, batch, id)
       Quota.pieces_per_production.check(planned)
-      if rows != before { replace_pieces(production, edit tx, garment.id, rows) }
     }
   }
 
-  Quota.pieces_per_production.check_rows(edit tx, production.pieces())
+  Quota.pieces_per_production.check_rows(edit tx, production.viewing().pieces())
+}
+
+// The rows are a plan for the garment, from the stock that it had, for just those who wear it.
+spec fn is_plan_for(rows: [StoredPiece], cast: Wearers, batch: Batch, id: Int) -> Bool {
+  batch.garments.get(id) is some(garment)
+    and piece_rows.is_plan(
+      rows,
+      garment,
+      stock_among(batch.pieces.get(id) else []),
+      cast.of_garment(batch.links, id),
+      cast.measurements,
+    )
+}
+
+// Returns how many pieces the garment now has.
+fn replan_garment(production: Editing, edit tx: Tx, cast: Wearers, batch: Batch, id: Int) -> Size {
+  // Only its plan is saved, and that's skipped only if the stored rows are its plan already.
+  claim before replace_pieces(saved_in, _, garment_id, rows) {
+    saved_in.id == production.id and garment_id == id and is_plan_for(rows, cast, batch, id)
+  }
+
+  claim if succeeds {
+    replace_pieces returned _ or is_plan_for(batch.pieces.get(id) else [], cast, batch, id)
+  }
+
+  garment = batch.garments.get(id) else panic("a route only plans its production's garments")
+  stored = batch.pieces.get(id) else []
+  singer_ids = cast.of_garment(batch.links, id)
+  Quota.singers_per_garment.check(singer_ids.size)
+  rows = piece_rows.plan(garment, stock_among(stored), singer_ids, cast.measurements)
+  Quota.pieces_per_garment.check(rows.size)
+  if rows != stored { replace_pieces(production, edit tx, id, rows) }
+  rows.size
 }
 
 fn replace_pieces(production: Editing, edit tx: Tx, garment_id: Int, rows: [StoredPiece]) {

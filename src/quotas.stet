@@ -4,7 +4,6 @@ import error
 import sql
 import server/db { Tx }
 import server/row
-import ./access { Table }
 
 pub table Quota           | most: Int {
   roles_per_production    | 500
@@ -22,6 +21,6 @@ pub fn Quota.check(self, count: Int) {
   }
 }
 
-pub fn Quota.check_rows<T: sql.Named>(self, edit tx: Tx, rows: Table<T>) {
+pub fn Quota.check_rows<T: sql.Named>(self, edit tx: Tx, rows: sql.Rows<T>) {
   @check(row.required(tx.one<Int>("select count(*) from {rows}")))
 }

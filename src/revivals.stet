@@ -9,6 +9,7 @@ import ./access { Editing, Viewing }
 import ./api { Added, Name }
 import ./casts { Cast }
 import ./outfits { Outfit }
+import ./pieces
 
 pub fn add_routes(edit router: http.Router<Text>) {
   // A production at its quotas takes about 8 s, and a busy database can take several times that.
@@ -21,6 +22,12 @@ data NewRevival is Json { name: Name, cast: Cast }
 
 // The source is a Viewing, so nothing here can change it.
 fn revive(source: Viewing, edit tx: Tx, new: NewRevival) -> Created<Added> {
+  // Everything is copied before anything is planned.
+  claim before Editing.garments(_) { pieces.replan never called }
+  claim before Editing.outfits(_) { pieces.replan never called }
+  claim before Editing.links(_) { pieces.replan never called }
+  claim if succeeds { pieces.is_all_replanned(result.value.id) }
+
   revival = source.add_revival(edit tx, new.name)
   garments = copy_garments(source, revival, edit tx)
   roles = copy_roles(source, revival, edit tx)
