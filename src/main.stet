@@ -49,14 +49,18 @@ claim never uses Editing.garments except [
   garments.add_garment,
   garments.replace_garment,
   garments.delete_garment,
-  revivals.revive,
+  revivals.copy_garment,
 ]
 
+claim never uses revivals.copy_garment except [revivals.copy_garments]
+claim never uses revivals.copy_garments except [revivals.revive]
+
 // A piece is only saved as part of a plan, or as stock that's about to be planned.
-claim never uses Editing.pieces except [pieces.replace_pieces, revivals.copy_garments]
+claim never uses Editing.pieces except [pieces.replace_pieces, revivals.copy_parts]
 claim never uses pieces.replace_pieces except [pieces.replan_garment, pieces.save_stock]
 claim never uses pieces.replan_garment except [pieces.replan]
 claim never uses pieces.save_stock except [pieces.restock]
+claim never uses revivals.copy_parts except [revivals.copy_garments]
 
 fn add_routes(edit router: http.Router<Text>) {
   accounts.add_routes(edit router)
