@@ -23,8 +23,28 @@ const wardrobe_rank = 1
 expect wardrobe_rank == Int(Job.wardrobe)
 
 pub type Employee = SignedIn<Text>
-pub type Wardrobe = verbs.HasRole<Text, wardrobe_rank>
 pub type Admin = Staff<Text>
+
+// Someone who may see measurements.
+pub check Wardrobe { pub by: Employee }
+
+pub Wardrobe is verbs.Caller<Text> {
+  role = wardrobe_rank
+  checks = ["wardrobe"]
+
+  fn admit(take by: Employee, _given: (), edit _tx: verbs.NoDatabase) -> Wardrobe {
+    as_wardrobe(by)
+  }
+}
+
+// A route's `role` has refused a buyer already, but a proof can't see that, and a new caller type
+// could leave it out.
+fn as_wardrobe(take by: Employee) -> Wardrobe {
+  claim succeeds == (by.role >= Int(Job.wardrobe))
+
+  if by.role < wardrobe_rank { fail error.forbidden() }
+  Wardrobe { by }
+}
 
 // The first migration adds this account.
 const admin_id: Str = "1"
@@ -74,7 +94,8 @@ pub fn fabrics(_: Employee) -> Table<Fabrics> { Fabrics.rows() }
 
 pub type Productions {}
 Productions is tables.Shared { name = "production" }
-pub fn productions(_: Employee) -> sql.Rows<Productions> { Productions.rows().read_only() }
+fn all_productions() -> Table<Productions> { Productions.rows() }
+pub fn productions(_: Employee) -> sql.Rows<Productions> { all_productions().read_only() }
 
 // ## What only wardrobe staff may reach
 
@@ -88,7 +109,7 @@ pub fn singers(_: Wardrobe) -> Table<Singers> { Singers.rows() }
 
 data InProduction { production_id: Int }
 
-pub check Viewing { pub id: Int, by: Employee }
+pub check Viewing { pub id: Int, staff: Wardrobe }
 
 pub Viewing is verbs.Caller<Text> {
   role = wardrobe_rank
@@ -96,12 +117,12 @@ pub Viewing is verbs.Caller<Text> {
 
   fn admit(take by: Employee, given: InProduction, edit tx: Tx) -> Viewing {
     check_exists(edit tx, given.production_id)
-    Viewing { id: given.production_id, by }
+    Viewing { id: given.production_id, staff: as_wardrobe(by) }
   }
 }
 
 // A production that hasn't been revived. Once it has, its garments belong to the revival.
-pub check Editing { pub id: Int, pub by: Employee }
+pub check Editing { pub id: Int, pub staff: Wardrobe }
 
 pub Editing is verbs.Caller<Text> {
   role = wardrobe_rank
@@ -110,51 +131,56 @@ pub Editing is verbs.Caller<Text> {
   fn admit(take by: Employee, given: InProduction, edit tx: Tx) -> Editing {
     check_exists(edit tx, given.production_id)
     check_not_revived(edit tx, given.production_id)
-    Editing { id: given.production_id, by }
+    Editing { id: given.production_id, staff: as_wardrobe(by) }
   }
 }
 
 fn check_exists(edit tx: Tx, id: Int) {
-  _ = error.found(tx.one<Int>("select id from {Productions.rows()} where id = {id}"))
+  _ = error.found(tx.one<Int>("select id from {all_productions()} where id = {id}"))
 }
 
 fn check_not_revived(edit tx: Tx, id: Int) {
-  if tx.one<Int>("select id from {Productions.rows()} where source_id = {id}") is some(revival) {
+  if tx.one<Int>("select id from {all_productions()} where source_id = {id}") is some(revival) {
     fail error.conflict("this production was revived as production {revival}", code: "revived")
   }
 }
 
 pub fn add_production(staff: Wardrobe, edit tx: Tx, name: Str) -> Editing {
-  Editing { id: insert_production(edit tx, name, source_id: none), by: staff.caller }
+  Editing { id: insert_production(edit tx, name, source_id: none), staff }
 }
 
 // Adds an empty production, as this one's revival.
 pub fn Viewing.add_revival(self, edit tx: Tx, name: Str) -> Editing {
   check_not_revived(edit tx, @id)
-  Editing { id: insert_production(edit tx, name, source_id: @id), by: @by }
+  Editing { id: insert_production(edit tx, name, source_id: @id), staff: @staff }
 }
 
 fn insert_production(edit tx: Tx, name: Str, source_id: Int?) -> Int {
   row.required(tx.execute_one<Int>("""
-    insert into {Productions.rows()} (name, source_id) values ({name}, {source_id}) returning id
+    insert into {all_productions()} (name, source_id) values ({name}, {source_id}) returning id
     """))
 }
 
-pub fn Editing.viewing(self) -> Viewing { Viewing { id: @id, by: @by } }
-pub fn Editing.row(self) -> Table<Productions> { Productions.rows().where("id = {@id}") }
-pub fn Editing.singers(self) -> sql.Rows<Singers> { Singers.rows().read_only() }
+pub fn Editing.viewing(self) -> Viewing { Viewing { id: @id, staff: @staff } }
+pub fn Editing.row(self) -> Table<Productions> { all_productions().where("id = {@id}") }
 
 pub type Roles {}
 Roles is tables.Shared { name = "role" }
-pub fn Viewing.roles(self) -> sql.Rows<Roles> { roles_of(@id).read_only() }
-pub fn Editing.roles(self) -> Table<Roles> { roles_of(@id) }
-fn roles_of(id: Int) -> Table<Roles> { Roles.rows().restrict_to("production_id = {id}") }
+pub fn Viewing.roles(self) -> sql.Rows<Roles> { roles_of(@staff, @id).read_only() }
+pub fn Editing.roles(self) -> Table<Roles> { roles_of(@staff, @id) }
+
+fn roles_of(_: Wardrobe, id: Int) -> Table<Roles> {
+  Roles.rows().restrict_to("production_id = {id}")
+}
 
 pub type Garments {}
 Garments is tables.Shared { name = "garment" }
-pub fn Viewing.garments(self) -> sql.Rows<Garments> { garments_of(@id).read_only() }
-pub fn Editing.garments(self) -> Table<Garments> { garments_of(@id) }
-fn garments_of(id: Int) -> Table<Garments> { Garments.rows().restrict_to("production_id = {id}") }
+pub fn Viewing.garments(self) -> sql.Rows<Garments> { garments_of(@staff, @id).read_only() }
+pub fn Editing.garments(self) -> Table<Garments> { garments_of(@staff, @id) }
+
+fn garments_of(_: Wardrobe, id: Int) -> Table<Garments> {
+  Garments.rows().restrict_to("production_id = {id}")
+}
 
 pub type Lengths {}
 Lengths is tables.Shared { name = "garment_fabric" }
@@ -164,27 +190,39 @@ fn lengths_of(id: Int) -> Table<Lengths> { Lengths.rows().restrict_to("productio
 
 pub type Pieces {}
 Pieces is tables.Shared { name = "piece" }
-pub fn Viewing.pieces(self) -> sql.Rows<Pieces> { pieces_of(@id).read_only() }
-pub fn Editing.pieces(self) -> Table<Pieces> { pieces_of(@id) }
-fn pieces_of(id: Int) -> Table<Pieces> { Pieces.rows().restrict_to("production_id = {id}") }
+pub fn Viewing.pieces(self) -> sql.Rows<Pieces> { pieces_of(@staff, @id).read_only() }
+pub fn Editing.pieces(self) -> Table<Pieces> { pieces_of(@staff, @id) }
+
+fn pieces_of(_: Wardrobe, id: Int) -> Table<Pieces> {
+  Pieces.rows().restrict_to("production_id = {id}")
+}
 
 pub type Outfits {}
 Outfits is tables.Shared { name = "outfit" }
-pub fn Viewing.outfits(self) -> sql.Rows<Outfits> { outfits_of(@id).read_only() }
-pub fn Editing.outfits(self) -> Table<Outfits> { outfits_of(@id) }
-fn outfits_of(id: Int) -> Table<Outfits> { Outfits.rows().restrict_to("production_id = {id}") }
+pub fn Viewing.outfits(self) -> sql.Rows<Outfits> { outfits_of(@staff, @id).read_only() }
+pub fn Editing.outfits(self) -> Table<Outfits> { outfits_of(@staff, @id) }
+
+fn outfits_of(_: Wardrobe, id: Int) -> Table<Outfits> {
+  Outfits.rows().restrict_to("production_id = {id}")
+}
 
 pub type Links {}
 Links is tables.Shared { name = "outfit_garment" }
-pub fn Viewing.links(self) -> sql.Rows<Links> { links_of(@id).read_only() }
-pub fn Editing.links(self) -> Table<Links> { links_of(@id) }
-fn links_of(id: Int) -> Table<Links> { Links.rows().restrict_to("production_id = {id}") }
+pub fn Viewing.links(self) -> sql.Rows<Links> { links_of(@staff, @id).read_only() }
+pub fn Editing.links(self) -> Table<Links> { links_of(@staff, @id) }
+
+fn links_of(_: Wardrobe, id: Int) -> Table<Links> {
+  Links.rows().restrict_to("production_id = {id}")
+}
 
 pub type Castings {}
 Castings is tables.Shared { name = "casting" }
-pub fn Viewing.castings(self) -> sql.Rows<Castings> { castings_of(@id).read_only() }
-pub fn Editing.castings(self) -> Table<Castings> { castings_of(@id) }
-fn castings_of(id: Int) -> Table<Castings> { Castings.rows().restrict_to("production_id = {id}") }
+pub fn Viewing.castings(self) -> sql.Rows<Castings> { castings_of(@staff, @id).read_only() }
+pub fn Editing.castings(self) -> Table<Castings> { castings_of(@staff, @id) }
+
+fn castings_of(_: Wardrobe, id: Int) -> Table<Castings> {
+  Castings.rows().restrict_to("production_id = {id}")
+}
 
 // ## The buyer's view of a production
 // Any employee may have a Buying, so nothing that it gives may have a measurement, a size or a
@@ -201,23 +239,28 @@ pub Buying is verbs.Caller<Text> {
   }
 }
 
+pub fn Buying.lengths(self) -> sql.Rows<Lengths> { lengths_of(@id).read_only() }
+
+// The next two count rows that a buyer may not see. They only build a query, and have no Tx to run
+// it with, so all that can come of them is the columns that it selects.
+
 // How many new pieces of a garment have to be made.
 pub data Remake is Json, Row { garment_id: Int, garment: Text, pieces: Int }
 
-pub fn Buying.remakes(self, edit tx: Tx) -> List<Remake> {
-  garments = tx.all<Remake>("""
+pub fn Buying.remakes(self) -> sql.Rows<Remake> {
+  garments = Garments.rows().where("production_id = {@id}").read_only()
+  pieces = Pieces.rows().where("production_id = {@id}").read_only()
+  """
     select id as garment_id, name as garment,
-      (select count(*) from {pieces_of(@id)} where garment_id = garment.id and work = 'remake')
-        as pieces
-    from {garments_of(@id)} order by id
-    """)
-  garments.filter(garment => garment.pieces > 0)
+      (select count(*) from {pieces} where garment_id = garment.id and work = 'remake') as pieces
+    from {garments}
+    """
 }
 
-pub fn Buying.lengths(self) -> sql.Rows<Lengths> { lengths_of(@id).read_only() }
+pub data Uncast is Row { roles: Int }
 
-pub fn Buying.count_uncast_roles(self, edit tx: Tx) -> Int {
-  row.required(tx.one<Int>("""
-    select count(*) from {roles_of(@id)} where id not in (select role_id from {castings_of(@id)})
-    """))
+pub fn Buying.uncast(self) -> sql.Rows<Uncast> {
+  roles = Roles.rows().where("production_id = {@id}").read_only()
+  castings = Castings.rows().where("production_id = {@id}").read_only()
+  "select count(*) as roles from {roles} where id not in (select role_id from {castings})"
 }

@@ -87,7 +87,7 @@ fn save_parts(production: Editing, edit tx: Tx, id: Int, new: NewGarment, stock:
 
   fabric_ids = new.fabrics.map(length => length.fabric_id)
   error.check(Set.of(fabric_ids).size == fabric_ids.size, "a fabric is listed twice")
-  fabrics = access.fabrics(production.by)
+  fabrics = access.fabrics(production.staff.by)
   api.check_found(
     "fabric",
     fabric_ids,

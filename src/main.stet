@@ -9,6 +9,7 @@ import system
 import server/config
 import server/db { Db }
 import server/http
+import server/tables
 import ./access { Editing, Job }
 import ./accounts
 import ./casts
@@ -22,6 +23,37 @@ import ./purchases
 import ./revivals
 import ./roles
 import ./singers
+
+// ## The buyer sees no measurements
+
+// These four tables have measurements or sizes. A request gets one only after its caller has been
+// found to be wardrobe staff or an admin.
+claim before access.singers inside http.run_route { access.as_wardrobe returned _ }
+claim before access.castings_of inside http.run_route { access.as_wardrobe returned _ }
+claim before access.garments_of inside http.run_route { access.as_wardrobe returned _ }
+claim before access.pieces_of inside http.run_route { access.as_wardrobe returned _ }
+
+// There's no other way to a table. If you add one that has sizes, give it a claim above. The last
+// two count pieces and castings for the buyer, and what their SQL selects is only tested.
+claim never uses tables.Shared.whole
+
+claim never uses tables.Shared.rows except [
+  access.singers,
+  access.castings_of,
+  access.garments_of,
+  access.pieces_of,
+  access.suppliers,
+  access.fabrics,
+  access.all_productions,
+  access.roles_of,
+  access.outfits_of,
+  access.links_of,
+  access.lengths_of,
+  access.Buying.remakes,
+  access.Buying.uncast,
+]
+
+// ## The saved pieces follow the plan
 
 // Only these can change what a plan depends on. Each claims that it plans again whatever it has
 // changed, so one that's added here needs such a claim too. The exceptions are adding or renaming a
@@ -61,6 +93,8 @@ claim never uses pieces.replace_pieces except [pieces.replan_garment, pieces.sav
 claim never uses pieces.replan_garment except [pieces.replan]
 claim never uses pieces.save_stock except [pieces.restock]
 claim never uses revivals.copy_parts except [revivals.copy_garments]
+
+// ## The server
 
 fn add_routes(edit router: http.Router<Text>) {
   accounts.add_routes(edit router)

@@ -3,6 +3,7 @@ import json { Json }
 import sql { Row }
 import server/db { Tx }
 import server/http
+import server/row
 import server/verbs { Verbs }
 import ./access { Buying, Remake }
 import ./catalog { Supplier }
@@ -57,17 +58,26 @@ spec fn is_order_for(lines: [FabricToBuy], to_sew: [Remake], lengths: [Length]) 
 
 fn list_purchases(production: Buying, edit tx: Tx) -> Purchases {
   claim if succeeds {
-    any Buying.remakes returned to_sew { result.to_sew == to_sew }
+    any load_remakes returned to_sew { result.to_sew == to_sew }
   }
 
   claim if succeeds {
     any load_lengths returned lengths { is_order_for(result.fabrics, result.to_sew, lengths) }
   }
 
-  to_sew = production.remakes(edit tx)
+  to_sew = load_remakes(production, edit tx)
   totals = total_lengths(to_sew, load_lengths(production, edit tx))
   fabrics = order(totals, load_fabrics(production, edit tx, totals.keys()))
-  Purchases { to_sew, fabrics, uncast_roles: production.count_uncast_roles(edit tx) }
+  Purchases { to_sew, fabrics, uncast_roles: count_uncast_roles(production, edit tx) }
+}
+
+fn load_remakes(production: Buying, edit tx: Tx) -> List<Remake> {
+  tx.all<Remake>("select * from {production.remakes()} remake order by garment_id")
+    .filter(remake => remake.pieces > 0)
+}
+
+fn count_uncast_roles(production: Buying, edit tx: Tx) -> Int {
+  row.required(tx.one<Int>("select roles from {production.uncast()} uncast"))
 }
 
 fn load_lengths(production: Buying, edit tx: Tx) -> List<Length> {
