@@ -1,4 +1,3 @@
-import arrays
 import ./helpers { skirt, waist }
 
 const usual: Fit = skirt(700, 660, 760)
@@ -147,10 +146,10 @@ fn fewest_remakes(stock: [SmallPiece], free: [Bool], bodies: [List<Int>]) -> Int
 }
 
 test "without ease, no plan remakes fewer pieces" (loose: SmallStock, cast: SmallCast) {
-  stock = loose.map(piece => SmallPiece {
-    ..piece,
-    allowances: arrays.map(piece.allowances, allowance => Allowance { ..allowance, ease: 0 }),
-  })
+  var stock = copy loose
+  for edit piece in stock {
+    for edit allowance in piece.allowances { allowance.ease = 0 }
+  }
 
   for count in 1..=3 {
     bodies = Set.of(cast.map(body => body.sizes(count))).keys()
