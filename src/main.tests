@@ -1,6 +1,7 @@
 // These tests run the real server beside an empty database, on a simulated network and clock.
 import json
 import keys { FakeKeys }
+import sql
 import tasks
 import server/access_test { Customer }
 import server/db { Schema }
@@ -10,6 +11,7 @@ import server/test_db
 import server/two_worlds
 import ./fits { Fit }
 import ./helpers { skirt }
+import ./row_rules
 
 with scenarios
 
@@ -632,6 +634,44 @@ test "a garment has up to 100 pieces, counting those that would be made" {
   })
 }
 
+// ## Rules about the stored rows
+
+fn with_row_rules(scene: fn()) {
+  test_db.run(main, database.Migrations.steps + row_rules.steps, scene)
+}
+
+fn expect_broken(rule: Str, statement: sql.Statement) {
+  with db.Pool = db.new_pool(), db.Db = test_db.of_scene() {
+    db.transaction(tx => tx.execute(statement)) catch e {
+      expect "{e}".contains(rule)
+      return
+    }
+  }
+
+  panic("the write was allowed")
+}
+
+test "each of the row rules refuses a bad write" {
+  with_row_rules(() => {
+    show = stage_tosca(hire(:wardrobe)).show
+    _ = show.revive([("Tosca", [add_singer(show.staff, 720)])])
+    expect_broken("garment_has_its_singers", "delete from casting")
+    expect_broken(
+      "piece_fits_its_singers",
+      "update casting set measurements = jsonb_build_object('waist', 721)",
+    )
+    expect_broken(
+      "revival_copies_each_garment_once",
+      "insert into production (name, source_id) values ('Empty', 2)",
+    )
+    expect_broken("revived_loses_no_piece", "delete from piece where production_id = 1")
+    expect_broken(
+      "revived_gains_no_piece",
+      "insert into piece values (1, 1, 2, 'spare', '[]', '[]')",
+    )
+  })
+}
+
 // ## Generated requests
 
 fn set_up_house(name: Str) -> Customer {
@@ -654,8 +694,8 @@ fn set_up_house(name: Str) -> Customer {
 // Each search takes minutes, so all 128 seeds would take far too long.
 type FewSeeds = u8 where it < 4
 
-test "no sequence of requests gets a 500" (seed: FewSeeds) {
+test "no sequence of requests gets a 500, or breaks a row rule" (seed: FewSeeds) {
   set_time_limit(20m)
   for_admins = ["POST /accounts", "POST /accounts/:id/token", "DELETE /accounts/:id/token"]
-  request_search.run(with_server, seed, set_up_house, except: for_admins, requests: 100)
+  request_search.run(with_row_rules, seed, set_up_house, except: for_admins, requests: 100)
 }
