@@ -12,6 +12,7 @@ import server/two_worlds
 import ./fits { Fit }
 import ./helpers { skirt }
 import ./row_rules
+import ./stories { Story }
 
 with scenarios
 
@@ -673,6 +674,11 @@ test "each of the row rules refuses a bad write" {
 }
 
 // ## Generated requests
+
+test "a chain of revivals and edits agrees with a plain model" (story: Story) {
+  set_time_limit(5m)
+  with_row_rules(() => stories.play(hire(:wardrobe), hire(:buyer, "bo"), story))
+}
 
 fn set_up_house(name: Str) -> Customer {
   staff = hire(:wardrobe, name)

@@ -1,4 +1,4 @@
-import ./helpers { skirt, waist }
+import ./helpers { Allowance, SmallBody, SmallPiece, skirt, waist }
 
 const usual: Fit = skirt(700, 660, 760)
 
@@ -55,40 +55,10 @@ test "singers who can share a piece leave the other to a third" {
 }
 
 // ## Small worlds
-// With so few sizes, singers often tie and pieces often overlap. Each world is tried with a garment
-// of one, two and three measures, and each piece lists them in an order of its own.
+// Each is tried with a garment of one, two and three measures.
 
-type Small = Int where 1 <= it <= 6
-type Tiny = Int where 1 <= it <= 2
-type Slack = Int where 0 <= it <= 2
-type Order = Int where 0 <= it < 6
-
-// The second and third measures vary less, or hardly anyone could wear a piece from stock.
-data SmallBody { waist: Small, chest: Tiny, hips: Tiny }
-data Allowance { take_in: Slack, let_out: Slack, ease: Slack }
-data SmallPiece { cut_for: SmallBody, allowances: [Allowance; 3], order: Order }
 type SmallStock = List<SmallPiece> where it.size <= 4
 type SmallCast = List<SmallBody> where it.size <= 5
-
-const measures: [Measure; 3] = [:waist, :chest, :hips]
-const orders = [[0, 1, 2], [0, 2, 1], [1, 0, 2], [1, 2, 0], [2, 0, 1], [2, 1, 0]]
-
-// Returns the first `count` measurements. They're far apart, so that no piece fits if two of them
-// are mixed up.
-fn SmallBody.sizes(self, count: Size) -> List<Int> {
-  copy [700 + @waist, 900 + @chest, 1100 + @hips][..count]
-}
-
-fn SmallBody.measurements(self) -> Measurements {
-  Map.of_pairs(List.filled_by(3, at => (measures[at], fits.Millimetres(@sizes(3)[at]))))
-}
-
-fn SmallPiece.fit(self, count: Size) -> Fit {
-  orders[@order].filter(at => at < count).map(at => {
-    (size, Allowance { take_in, let_out, ease }) = (@cut_for.sizes(3)[at], @allowances[at])
-    Sizing { measure: measures[at], size, min: size - take_in, max: size + let_out, ease }
-  })
-}
 
 fn SmallPiece.reaches(self, body: [Int]) -> Bool {
   every at, size in @cut_for.sizes(body.size) {

@@ -1,0 +1,325 @@
+// Plays a drawn story of edits and revivals on the server, and on a plain model of the house. After
+// each step, staff and the buyer have to be shown just what the model has.
+//
+// The model works out each garment's singers and stock from nothing, every time. It shares only
+// plans.plan with the server, which has proofs and tests of its own.
+import json { Json }
+import server/scenarios { Reply, TestClient }
+import ./fits { Fit, Measurements }
+import ./helpers { SmallBody, SmallPiece }
+import ./plans { Work }
+
+// ## Stories
+
+type Pick = Int where 0 <= it < 4      // a position in a list, counting round if it's shorter
+type Choice = Int where 0 <= it < 16   // a bit for each of a list's first four items
+type Singers = Int where 1 <= it < 16  // the same, with at least one
+type Cast = [Singers; 3]               // for each role in turn
+
+type MeasureCount = Int where 1 <= it <= 3
+type Stock = List<SmallPiece> where it.size <= 3
+type Centimetres = Int where 0 <= it <= 900  // 0 if the garment has none of that fabric
+data Design { measures: MeasureCount, pattern: SmallPiece, stock: Stock, lengths: [Centimetres; 2] }
+
+type Edit =
+  | measure(Pick, SmallBody)
+  | cast(Cast)
+  | add_role
+  | delete_role(Pick)
+  | add_garment(Design)
+  | replace_garment(Pick, Design)
+  | delete_garment(Pick)
+  | add_outfit(Pick, Choice)
+  | replace_outfit(Pick, Pick, Choice)
+  | delete_outfit(Pick)
+  | delete_revival
+
+// Each season revives the latest production, and then edits that.
+data Season { cast: Cast, edits: [Edit; 4] }
+
+pub data Story { singers: [SmallBody; 4], designs: [Design; 2], seasons: [Season; 3] }
+
+fn chosen<T: Copy>(items: [T], choice: Int) -> List<T> {
+  var found = List<T>()
+  for at, item in items.first_items(4) {
+    if ((choice >> at) & 1) == 1 { found.push(item) }
+  }
+
+  found
+}
+
+// ## The model
+// Names are unique, and a revival keeps them, so the model needs no ids but the singers'.
+
+data Length is Json { fabric_id: Int, length_cm: Int }
+data Garment is Json { name: Text, pattern: Fit, fabrics: List<Length>, stock: List<Fit> }
+data Outfit { role: Text, garments: List<Text> }
+data Piece is Json { work: Work, singer_ids: List<Int>, fit: Fit }
+
+data Production {
+  id: Int,
+  cast: Map<Text, List<Int>> = Map(),     // every role, in order
+  measurements: List<Measurements> = [],  // of each singer, when the cast was sent
+  garments: List<Garment> = [],
+  outfits: List<Outfit> = [],
+}
+
+const singer_ids: List<Int> = [1, 2, 3, 4]
+
+fn Design.garment(self, name: Text) -> Garment {
+  lengths = [1, 2].map(id => Length { fabric_id: id, length_cm: @lengths[id - 1] })
+  Garment {
+    name,
+    pattern: @pattern.fit(@measures),
+    fabrics: lengths.filter(length => length.length_cm > 0),
+    stock: @stock.map(piece => piece.fit(@measures)),
+  }
+}
+
+fn Production.pieces(self, garment: Garment) -> List<Piece> {
+  ids = singer_ids.filter(id => @outfits.any(outfit => {
+    outfit.garments.has(garment.name) and @cast.get(outfit.role) is some(cast) and cast.has(id)
+  }))
+
+  plan = plans.plan(garment.pattern, garment.stock, ids.map(id => @measurements[id - 1]))
+  List.filled_by(plan.pieces.size, at => Piece {
+    work: plan.pieces[at].work(),
+    singer_ids: ids.filter(id => ids.find(id) is some(who) and plan.worn[who] == at),
+    fit: plan.pieces[at].after else plan.pieces[at].before,
+  })
+}
+
+fn Production.recast(edit self, cast: Cast, singers: [Measurements]) {
+  for at, role in @cast.keys() { @cast[role] = chosen(singer_ids, cast[at % cast.size]) }
+  @measurements = copy singers
+}
+
+fn Production.revived(self) -> Production {
+  Production {
+    ..self,
+    garments: @garments.map(garment => Garment {
+      ..garment,
+      stock: @pieces(garment).map(piece => piece.fit),
+    }),
+  }
+}
+
+// ## What the server shows
+
+data Named is Json { id: Int, name: Text }
+data ShownOutfit is Json { id: Int, role_id: Int, garment_ids: List<Int> }
+data ShownPieces is Json { pieces: List<Piece> }
+data Ids { roles: List<Named>, garments: List<Named>, outfits: List<ShownOutfit> }
+
+fn items<T: Json + Owned>(reply: Reply) -> List<T> { json.decode<List<T>>(reply.json_at("items")) }
+
+fn name_of(rows: [Named], id: Int) -> Text {
+  rows.first_where(row => row.id == id)?.name else panic("{id} isn't in this production")
+}
+
+// Fabric 1 is from supplier 2, and fabric 2 from supplier 1.
+data Purchases is Json { to_sew: List<Remake>, fabrics: List<Line>, uncast_roles: Int }
+data Remake { garment_id: Int, garment: Text, pieces: Int }
+data Line { fabric_id: Int, fabric: Text, length_cm: Int, supplier: Supplier }
+data Supplier { id: Int, name: Text, contact: Text }
+
+// This has nothing in it but counts and names, so it's also a test that the buyer is sent no more.
+fn Production.purchases(self, garment_ids: [Named]) -> Purchases {
+  var to_sew = List<Remake>(), cloth = List<Length>()
+  for at, garment in @garments {
+    new = @pieces(garment).filter(piece => piece.work == :remake)
+    for _ in new { cloth.extend(garment.fabrics) }
+    if new.is_empty() { continue }
+    to_sew.push(Remake { garment_id: garment_ids[at].id, garment: garment.name, pieces: new.size })
+  }
+
+  lines = [2, 1].map(id => Line {
+    fabric_id: id,
+    fabric: "fabric {id}",
+    length_cm: cloth.filter(length => length.fabric_id == id).sum(length => length.length_cm),
+    supplier: Supplier { id: 3 - id, name: "supplier {3 - id}", contact: "" },
+  })
+
+  Purchases {
+    to_sew,
+    fabrics: lines.filter(line => line.length_cm > 0),
+    uncast_roles: @cast.count((_, ids) => ids.is_empty()),
+  }
+}
+
+// ## Playing
+
+type House {
+  staff: TestClient,
+  buyer: TestClient,
+  singers: List<Measurements>,
+  latest: Production,
+  earlier: List<Production> = [],
+  names_used: Int = 0,
+}
+
+// Checks all that's shown of a production, and returns the ids of its rows.
+fn House.check(self, model: Production) -> Ids {
+  path = "/productions/{model.id}"
+  garments = @staff.get("{path}/garments")
+  ids = Ids {
+    roles: items<Named>(@staff.get("{path}/roles")),
+    garments: items<Named>(garments),
+    outfits: items<ShownOutfit>(@staff.get("{path}/outfits")),
+  }
+
+  expect @staff.get("{path}/cast").json_at("cast") == json.encode(model.cast)
+  expect items<Garment>(garments) == model.garments
+  expect items<ShownPieces>(garments).map(shown => shown.pieces)
+    == model.garments.map(garment => model.pieces(garment))
+  expect model.outfits == ids.outfits.map(outfit => Outfit {
+    role: name_of(ids.roles, outfit.role_id),
+    garments: outfit.garment_ids.map(id => name_of(ids.garments, id)),
+  })
+
+  expect @buyer.get("{path}/purchases").body == json.encode(model.purchases(ids.garments))
+  ids
+}
+
+fn House.send(self, method: Str, path: Str, body: Str = "") -> Reply {
+  reply = @staff.call(method, path, body)
+  expect reply.status() == if method == "POST" { 201 } else { 204 }
+  reply
+}
+
+fn House.change(self, method: Str, rest: Str, body: Str = "") {
+  _ = @send(method, "/productions/{@latest.id}{rest}", body)
+}
+
+fn House.new_name(edit self) -> Text {
+  @names_used += 1
+  "name {@names_used}"
+}
+
+fn singer_json(measurements: Measurements) -> Text {
+  json.object().put("name", "Maria").put("measurements", measurements).finish()
+}
+
+// Returns the outfit for the model, and for the server.
+fn Ids.outfit(self, role: Pick, choice: Choice) -> (Outfit, Text)? {
+  Named { id, name } = try @roles.get(try picked(role, @roles.size))
+  garments = chosen(@garments, choice)
+  body = json.object()
+    .put("role_id", id)
+    .put("scene", "Act 1")
+    .put("garment_ids", garments.map(garment => garment.id))
+  (Outfit { role: name, garments: garments.map(garment => garment.name) }, body.finish())
+}
+
+fn picked(pick: Pick, count: Size) -> Size? {
+  if count == 0 { none } else { pick % count }
+}
+
+// An edit of something that the production has none of is skipped.
+fn House.edit(edit self, change: Edit) {
+  ids = @check(@latest)
+  match change {
+    :measure(who, body) => {
+      @singers[who] = body.measurements()
+      _ = @send("PUT", "/singers/{who + 1}", singer_json(@singers[who]))
+    }
+    :cast(cast) => {
+      @latest.recast(cast, @singers)
+      @change("PUT", "/cast", json.object().put("cast", @latest.cast).finish())
+    }
+    :add_role => {
+      name = @new_name()
+      @latest.cast[name] = []
+      @change("POST", "/roles", json.object().put("name", name).finish())
+    }
+    :delete_role(pick) => {
+      role = ids.roles[picked(pick, ids.roles.size) else return]
+      @latest.cast.retain((name, _) => name != role.name)
+      @latest.outfits.retain(outfit => outfit.role != role.name)
+      @change("DELETE", "/roles/{role.id}")
+    }
+    :add_garment(design) => {
+      garment = design.garment(@new_name())
+      @latest.garments.push(garment)
+      @change("POST", "/garments", json.encode(garment))
+    }
+    :replace_garment(pick, design) => {
+      at = picked(pick, ids.garments.size) else return
+      @latest.garments[at] = design.garment(ids.garments[at].name)
+      @change("PUT", "/garments/{ids.garments[at].id}", json.encode(@latest.garments[at]))
+    }
+    :delete_garment(pick) => {
+      at = picked(pick, ids.garments.size) else return
+      gone = @latest.garments.remove(at)
+      for edit outfit in @latest.outfits { outfit.garments.retain(name => name != gone.name) }
+      @change("DELETE", "/garments/{ids.garments[at].id}")
+    }
+    :add_outfit(role, choice) => {
+      (outfit, body) = ids.outfit(role, choice) else return
+      @latest.outfits.push(outfit)
+      @change("POST", "/outfits", body)
+    }
+    :replace_outfit(pick, role, choice) => {
+      at = picked(pick, ids.outfits.size) else return
+      (outfit, body) = ids.outfit(role, choice) else return
+      @latest.outfits[at] = outfit
+      @change("PUT", "/outfits/{ids.outfits[at].id}", body)
+    }
+    :delete_outfit(pick) => {
+      at = picked(pick, ids.outfits.size) else return
+      _ = @latest.outfits.remove(at)
+      @change("DELETE", "/outfits/{ids.outfits[at].id}")
+    }
+    :delete_revival => {
+      source = @earlier.pop() else return
+      @change("DELETE", "")
+      @latest = source
+    }
+  }
+}
+
+fn House.revive(edit self, cast: Cast) {
+  _ = @check(@latest)
+  var revival = @latest.revived()
+  revival.recast(cast, @singers)
+  body = json.object().put("name", "Revival").put("cast", revival.cast).finish()
+  revival.id = @send("POST", "/productions/{@latest.id}/revival", body).int_at("id")
+  @earlier.push(replace(edit @latest, revival))
+}
+
+// The database has to be empty, but for these two accounts.
+pub fn play(staff: TestClient, buyer: TestClient, story: Story) {
+  singers = story.singers.map(body => body.measurements())
+  var house = House { staff, buyer, singers, latest: Production { id: 1 } }
+  for id in [1, 2] {
+    supplier = json.object().put("name", "supplier {id}").put("contact", "")
+    _ = house.send("POST", "/suppliers", supplier.finish())
+  }
+
+  for id in [1, 2] {
+    fabric = json.object().put("name", "fabric {id}").put("supplier_id", 3 - id)
+    _ = house.send("POST", "/fabrics", fabric.finish())
+  }
+
+  for singer in singers { _ = house.send("POST", "/singers", singer_json(singer)) }
+  _ = house.send("POST", "/productions", `{"name":"Tosca"}`)
+
+  // The first role wears the first garment in two scenes, and both roles wear the second.
+  for design in story.designs { house.edit(:add_garment(design)) }
+  opening: List<Edit> = [
+    :add_role,
+    :add_role,
+    :add_outfit(0, 0b01),
+    :add_outfit(0, 0b11),
+    :add_outfit(1, 0b10),
+  ]
+  for change in opening { house.edit(change) }
+
+  for season in story.seasons {
+    house.revive(season.cast)
+    for change in season.edits { house.edit(change) }
+  }
+
+  // Nothing that came later has changed an earlier production.
+  for production in house.earlier + [house.latest] { _ = house.check(production) }
+}
