@@ -9,7 +9,7 @@ import server/request_search
 import server/scenarios { Reply, TestClient, anonymous, as_user }
 import server/test_db
 import server/two_worlds
-import ./fits { Fit }
+import ./fits { Fit, Measure, Measurements, Sizing }
 import ./helpers { skirt }
 import ./row_rules
 import ./stories { Story }
@@ -512,6 +512,28 @@ fn remeasure(staff: TestClient, first_waist: Int, second_waist: Int) -> Reply {
   staff.put("/singers/2", singer_json("Maria", second_waist))
 }
 
+// two_worlds can't make up these requests by itself.
+fn try_to_edit(buyer: TestClient, show: Show, cast: Roles) {
+  role = show.get("/roles").int_at("items.0.id")
+  garment = show.get("/garments").int_at("items.0.id")
+  outfit = show.get("/outfits").int_at("items.0.id")
+  as_buyer = Show { staff: buyer, id: show.id }
+  for refused in [
+    buyer.delete("/singers/1"),
+    as_buyer.put("", named("Aida")),
+    as_buyer.put("/cast", cast_json(cast)),
+    as_buyer.put("/roles/{role}", named("Aida")),
+    as_buyer.put("/garments/{garment}", garment_json("gown", [], [usual])),
+    as_buyer.put("/outfits/{outfit}", outfit_json(role, "Act 1", [])),
+    as_buyer.delete("/roles/{role}"),
+    as_buyer.delete("/garments/{garment}"),
+    as_buyer.delete("/outfits/{outfit}"),
+    as_buyer.try_to_revive(cast),
+  ] {
+    expect refused.status() == 403
+  }
+}
+
 // After the scene, this has the buyer call every route, including any that's added later.
 test "nothing that the buyer is sent depends on a singer's size, beyond what's to be sewn" {
   set_time_limit(5m)
@@ -528,21 +550,91 @@ test "nothing that the buyer is sent depends on a singer's size, beyond what's t
       () => remeasure(staff, 755, 1234),
     )
 
-    as_buyer = Show { staff: buyer, id: show.revive([("Tosca", ids)]).id }
-    for refused in [
-      buyer.delete("/singers/1"),
-      as_buyer.put("", named("Aida")),
-      as_buyer.put("/cast", cast_json([("Tosca", ids)])),
-      as_buyer.put("/roles/2", named("Aida")),
-      as_buyer.put("/garments/2", garment_json("gown", [], [usual])),
-      as_buyer.put("/outfits/3", outfit_json(2, "Act 1", [])),
-      as_buyer.delete("/roles/2"),
-      as_buyer.delete("/garments/2"),
-      as_buyer.delete("/outfits/3"),
-      as_buyer.try_to_revive([("Tosca", ids)]),
-    ] {
-      expect refused.status() == 403
+    cast: List<(Text, List<Int>)> = [("Tosca", ids)]
+    try_to_edit(buyer, show.revive(cast), cast)
+  })
+}
+
+// All that differs between two houses that have the same garments to sew.
+data Sizes {
+  measures: List<Measure>,
+  base: Int,
+  allowance: Int,
+  spares: Int,
+  alteration: Int,       // for the singer who wears the pieces from stock
+  in_stock_singer: Int,  // 1 or 2, and the other is too large in the first measure
+}
+
+fn Sizes.fit(self, larger_by: Int) -> Fit {
+  size = @base + larger_by
+  @measures.map(measure => Sizing { measure, size, min: size - @allowance, max: size + @allowance })
+}
+
+fn Sizes.body(self, larger_by: Int) -> Measurements {
+  Map.of(@fit(larger_by), sizing => (sizing.measure, sizing.size))
+}
+
+// Measures singers 1 to 4 again, and replaces garments 1 to 3.
+fn Show.resize(self, sizes: Sizes) -> Reply {
+  var large = sizes.body(0)
+  large[sizes.measures[0]] += 400
+  var bodies = [sizes.body(sizes.alteration), large, sizes.body(800), sizes.body(1200)]
+  bodies.swap(0, sizes.in_stock_singer - 1)
+  for at, body in bodies {
+    singer = json.object().put("name", "Maria").put("measurements", body).finish()
+    expect @staff.put("/singers/{at + 1}", singer).status() == 204
+  }
+
+  stock = List.filled(sizes.spares, sizes.fit(2000)) + [sizes.fit(0)]
+  for id in 1..=3 {
+    garment = garment_json("garment {id}", [(1, 100 * id)], stock)
+    sized = garment.replace(json.encode(usual), json.encode(sizes.fit(0)))
+    expect @put("/garments/{id}", sized).status() == 204
+  }
+
+  @get("/garments/1")
+}
+
+test "what the buyer is sent doesn't depend on patterns, stock, alterations or who is too large" {
+  set_time_limit(10m)
+  two_worlds.run(with_server, worlds => {
+    (staff, buyer) = (hire(:wardrobe), hire(:buyer, "bo"))
+    Tosca { show, role, .. } = stage_tosca(staff)
+    (cloak, coat) = (show.add_garment("cloak"), show.add_garment("coat"))
+    _ = show.add_outfit(role, "Act 3", [cloak])
+    _ = show.add_outfit(show.add_role("Scarpia"), "Act 2", [cloak, coat])
+    for _ in 0..4 { _ = add_singer(staff, 700) }
+
+    _ = worlds.secretly_either(
+      owner: staff,
+      outsiders: [buyer],
+      () => show.resize(Sizes {
+        measures: [:waist, :chest],
+        base: 500,
+        allowance: 20,
+        spares: 0,
+        alteration: 0,
+        in_stock_singer: 1,
+      }),
+      () => show.resize(Sizes {
+        measures: [:foot, :waist, :hips],
+        base: 813,
+        allowance: 75,
+        spares: 2,
+        alteration: 31,
+        in_stock_singer: 2,
+      }),
+    )
+
+    first = show.revive([("Tosca", [1, 2]), ("Scarpia", [3])])
+    second = first.revive([("Tosca", [1, 2, 4]), ("Scarpia", [3])])
+    for (production, to_sew) in [(first, "[1, 2, 1]"), (second, "[1, 1]")] {
+      list = buyer.get(production.path("/purchases"))
+      counts = List.filled_by(list.int_at("to_sew.size"), at => list.int_at("to_sew.{at}.pieces"))
+      expect "{counts}" == to_sew
     }
+
+    try_to_edit(buyer, second, [("Tosca", [1]), ("Scarpia", [2])])
   })
 }
 
