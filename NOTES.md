@@ -24,6 +24,7 @@
 - A singer can't be deleted while any production's cast has them.
 - A garment in the outfits of two roles is handed from one to the other, so their singers share pieces by the same rule as one role's.
 - Where singers compete for a piece, one who fits it as it is comes first. Other ties go to the singer with the lower id.
+- A replacement can be taken in and let out as much as its pattern can, from the size of the singer it's cut for.
 - An alteration takes no fabric, and the house's own store of fabric isn't counted.
 - Role names are unique within a production. Names have up to 200 characters.
 - A production has up to 500 roles, 2,000 outfits, 2,000 garments and 10,000 pieces. A garment has up to 100 pieces, 50 singers and 50 fabrics, of up to 1 km each. An outfit has up to 50 garments, and a role up to 10 singers.

@@ -57,21 +57,42 @@ Each request needs a bearer token. An account's `job` is `buyer`, `wardrobe` or 
 
 ## What's proved, and what's tested
 
-These are proved of the plan for one garment (src/fits.stet and src/plans.stet), for any stock and singers:
+A proof sees which statements are sent and with what, but not what Postgres does with them. So each of these stops at the SQL, and trusts that a statement reads or writes the rows that it asks for.
+
+### Proved
+
+**The pieces that are saved for a garment** (src/fits.stet, plans.stet, piece_rows.stet and wearers.stet), for any stock and singers:
 
 - A piece is reused for a singer only if every measurement lies within its limits. An alteration never moves those limits.
 - Singers who share a piece need every measure of it at the same size.
-- Each singer gets one piece, which fits them once it's sewn. A new one is cut to all of the pattern's measures.
-- Each piece in stock is carried over once, and no piece is altered or made for nobody.
-- Nothing is made for a singer who could have had a piece that's left spare.
-- Planning is refused only if a singer lacks one of the pattern's measurements.
+- Each singer who wears the garment gets one piece, however many scenes they wear it in, and it fits them once it's sewn. Nobody else gets one.
+- Each piece in stock is carried over once. It's `spare`, and left as it is, if nobody wears it. It's `keep` if its singers fit it as it is, and otherwise `alter`. Every other piece is `remake`, and has a singer.
+- A replacement has the pattern's measures, ease and allowances, around one of its singers. So it's never reused for someone further from that singer than the pattern allows.
+- Nothing is made for a singer who could have had a piece that's left spare, or shared one that's listed before theirs.
+- Planning fails only if a singer lacks one of the pattern's measurements. The quotas can refuse it too.
 
-The rest is only tested:
+**The routes that change a production** (the claims in src/main.stet and src/pieces.stet, and on each handler):
 
-- Finding each garment's singers and stock, labelling and saving the plan, and adding up the fabric.
-- That a piece that fits is kept in preference to an alteration, and that a replacement has the pattern's allowances.
-- That as few pieces are remade as can be, after keeping those that fit. This is compared with an exhaustive search, for garments with no ease. With ease, singers are grouped in turn, which can now and then miss a saving.
-- That a garment in several scenes is copied once, and that a production has one revival and is unchanged by it, even with races and crashes. On every write, unique keys also refuse a second copy.
-- That the buyer sees no measurements. src/access.stet gives a buyer no rows that have any, and a test compares the buyer's replies in two houses whose singers differ only in size. The buyer does learn which garments are remade.
+- One that changes the cast, an outfit or a garment, deletes a role or makes a revival then plans again each garment that it changed, or found in that outfit or role. A new cast or a revival plans all of them.
+- Each of those garments ends with pieces that follow the rules above, for the stock, outfits and cast that were just read. Pieces are written nowhere else, except as stock that's then planned.
+- No other code can write the tables that a plan depends on, apart from adding or renaming a role, and deleting a garment or a production.
 
-The scripts in test/ and slow/ run the built server on productions at their quotas, where a revival takes up to about 8 s.
+**A revival** (src/revivals.stet) sends one copy of each garment that it finds in its source, and never a second. Each outfit that it copies is given the copies of its own garments.
+
+**The buyer's list** (src/purchases.stet) has each fabric that a new piece takes, once, and no other. Its length is the sum of what those pieces take. That starts from each garment's count of new pieces, which SQL works out.
+
+**A buyer's request never gets a table that has measurements or sizes** (src/main.stet and src/access.stet), so it can't send one, or refuse because of one. The exceptions are two queries, which count each garment's new pieces and the uncast roles. The proof trusts sign-in to give the right job.
+
+### Checked by the database on every write
+
+Unique keys refuse a second revival of a production, and a second copy of a garment, role or outfit. Constraints refuse a piece whose label disagrees with its stock, sizes or singers.
+
+### Only tested
+
+- **The SQL, and turning its rows into replies.** Drawn stories of three revivals, with edits between them, are compared with a plain model after every step (src/stories.tests). Those and a search over generated requests also check rules about the stored rows at each commit (src/row_rules.tests). The real database doesn't have those rules, which are too slow for a large revival.
+- That a revival's stock is its source's pieces as they were sewn, that it has all of its source's roles and outfits, and that the source is unchanged. Scenes also try races and crashes.
+- That the buyer's two counts give away no more, and that no size is copied to where a buyer can read it. Two tests compare all of a buyer's replies in houses that differ in their sizes, and the model gives the exact text of the list. The buyer does learn how many pieces of each garment are remade.
+- That a piece that fits is kept in preference to an alteration, so reviving with the same singers sews nothing.
+- That as few pieces are remade as can be, after keeping those that fit. This is compared with an exhaustive search, for garments of up to three measures with no ease. With ease, singers are grouped in turn, which can now and then miss a saving.
+
+The scripts in test/ and slow/ run the built server on productions at their quotas, where a revival takes up to about 15 s.

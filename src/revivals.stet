@@ -12,7 +12,7 @@ import ./outfits { Outfit }
 import ./pieces
 
 pub fn add_routes(edit router: http.Router<Text>) {
-  // A production at its quotas takes about 8 s, and a busy database can take several times that.
+  // A production at its quotas takes up to 15 s, and a busy database can take several times that.
   router.with(http.Options { time_limit: 2m }, group => {
     group.change("POST /productions/:production_id/revival", revive)
   })
