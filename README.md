@@ -75,7 +75,7 @@ A proof sees which statements are sent and with what, but not what Postgres does
 
 - One that changes the cast, an outfit or a garment, deletes a role or makes a revival then plans again each garment that it changed, or found in that outfit or role. A new cast or a revival plans all of them.
 - Each of those garments ends with pieces that follow the rules above, for the stock, outfits and cast that were just read. Pieces are written nowhere else, except as stock that's then planned.
-- No other code can write the tables that a plan depends on, apart from adding or renaming a role, and deleting a garment or a production.
+- src/access.stet gives no other code a way to write the tables that a plan depends on, apart from adding or renaming a role, and deleting a garment or a production.
 
 **A revival** (src/revivals.stet) sends one copy of each garment that it finds in its source, and never a second. Each outfit that it copies is given the copies of its own garments.
 
