@@ -54,6 +54,15 @@ test "singers who can share a piece leave the other to a third" {
   expect plan_for(stock, [708, 700, 770]).worn == [0, 0, 1]
 }
 
+test "singers who could share a piece take spare ones, if a third can wear no other" {
+  stock = [
+    skirt(700, 660, 760, ease: 10),
+    skirt(685, 665, 705, ease: 10),
+    skirt(715, 695, 735, ease: 10),
+  ]
+  expect plan_for(stock, [692, 708, 750]).works() == [:alter, :keep, :keep]
+}
+
 // ## Small worlds
 // Each is tried with a garment of one, two and three measures.
 
