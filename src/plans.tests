@@ -137,6 +137,50 @@ test "without ease, no plan remakes fewer pieces" (loose: SmallStock, cast: Smal
   }
 }
 
+// Returns the sizes that the piece has to be sewn at for this body.
+fn SmallPiece.sewn_for(self, body: [Int]) -> List<Int> {
+  var sizes = @cut_for.sizes(body.size)
+  for at, size in body {
+    if (size - sizes[at]).abs() > @allowances[at].ease { sizes[at] = size }
+  }
+
+  sizes
+}
+
+// Tries every way of giving each body a piece from stock. `sewn` has the sizes of those that are
+// taken, by position.
+fn can_all_wear(stock: [SmallPiece], sewn: Map<Int, List<Int>>, bodies: [List<Int>]) -> Bool {
+  body = bodies.first() else return true
+  must_keep = stock.any(piece => piece.fits(body))
+  for at, piece in stock {
+    if not piece.reaches(body) or (must_keep and not piece.fits(body)) { continue }
+    var with_this = copy sewn
+    if with_this.get_or_insert(at, piece.sewn_for(body)) != piece.sewn_for(body) { continue }
+    if can_all_wear(stock, with_this, bodies[1..]) { return true }
+  }
+
+  false
+}
+
+// However the others were moved about, the stock couldn't dress a new piece's singers as well.
+fn expect_no_needless_remake(count: Size, stock: [SmallPiece], cast: [SmallBody]) {
+  planned = small_plan(count, stock, cast)
+  var bodies = List.filled(planned.pieces.size, List<List<Int>>())
+  for who, body in cast {
+    bodies[planned.worn[who] else panic("everyone has a piece")].push(body.sizes(count))
+  }
+
+  in_stock = bodies[..stock.size].flat_map(wearers => wearers)
+  for remade in bodies[stock.size..] { expect not can_all_wear(stock, Map(), in_stock + remade) }
+}
+
+test "nothing is remade that another sharing of the stock would save" (
+  stock: SmallStock,
+  cast: SmallCast,
+) {
+  for count in 1..=3 { expect_no_needless_remake(count, stock, cast) }
+}
+
 test "the order of the measures makes no difference" (
   pattern: SmallPiece,
   stock: SmallStock,
