@@ -2,6 +2,9 @@
 
 ## Open questions about the spec
 - **When does a garment "fit"?** The spec gives alteration limits, but no line between fitting and needing work. Here each measure of a garment has an `ease`, which is 0 unless staff set it. The garment fits as it is if the singer is within that of its size.
+- **May two singers share an alteration that's close enough for both?** Here they can't, since each is taken to need their exact size. With a gown of 700 and an ease of 10, it's let out for a waist of 720 and remade for one of 725, though the first would fit both. Allowing it would save fabric, but reads "altered differently" more loosely.
+- **Should new pieces be cut so that the most singers share them?** Here each is cut for the first singer who needs one. With an ease of 10, waists of 890, 900 and 910 get two gowns, but only one if the 900 has the lowest id. Nor is the stock given out with an eye to who could share a new piece.
+- **Is keeping a piece worth a remake?** Here a singer who fits a piece as it is always keeps one. So another who could only wear that piece gets a new one, even if a spare could be altered for the first.
 - **Does a larger singer need more cloth?** Here a replacement takes the lengths that staff gave for the garment, whoever it's for. Lengths that followed a singer's size would tell the buyer that size.
 - **Can a production be recast twice?** Here it can't, because two revivals would alter the same garments in different ways. Recast the latest revival instead, or delete it and start again.
 - **Are a role's singers ever on stage together?** Here they sing on different nights, so they may share a garment. Each member of a chorus needs a role and garments of their own.

@@ -93,6 +93,6 @@ Unique keys refuse a second revival of a production, and a second copy of a garm
 - That a revival's stock is its source's pieces as they were sewn, that it has all of its source's roles and outfits, and that the source is unchanged. Scenes also try races and crashes.
 - That the buyer's two counts give away no more, and that no size is copied to where a buyer can read it. Two tests compare all of a buyer's replies in houses that differ in their sizes, and the model gives the exact text of the list. The buyer does learn how many pieces of each garment are remade.
 - That a piece that fits is kept in preference to an alteration, so reviving with the same singers sews nothing.
-- That as few pieces are remade as can be, after keeping those that fit. This is compared with an exhaustive search, for garments of up to three measures with no ease. With ease, singers are grouped in turn, which can now and then miss a saving.
+- That the stock is shared out well, after keeping the pieces that fit. Small plans are compared with exhaustive searches. Without ease, as few pieces are remade as can be. With ease, no new piece could be saved by moving its singers and others about the stock, though that search can give up on a garment with five or more pieces in stock. NOTES.md asks about two other savings that are missed.
 
 The scripts in test/ and slow/ run the built server on productions at their quotas, where a revival takes up to about 15 s.

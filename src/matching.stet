@@ -5,9 +5,11 @@
 // garment.
 import ./fits { Fit, Measurements }
 
-// Singers who will share a piece. `needs` has an entry for each piece in stock, which is how they
-// all need it, or none if they can't share that one.
-data Group { singers: List<Size>, needs: List<Fit?>, needs_no_alteration: Bool }
+// How each piece in stock is needed, or none for one that can't be had.
+pub type Needs = List<Fit?>
+
+// Singers who will share a piece. They can only have one that they all need the same way.
+data Group { singers: List<Size>, needs: Needs, needs_no_alteration: Bool }
 
 // Returns the position in `stock` of a piece for each singer, or none for those who get none.
 pub fn propose(stock: [Fit], singers: [Measurements]) -> List<Size?> {
@@ -47,17 +49,18 @@ fn group_singers(stock: [Fit], singers: [Measurements]) -> List<Group> {
   groups
 }
 
-// A singer who fits a piece as it is won't have another altered.
 fn group_of_one(stock: [Fit], who: Size, singer: Measurements) -> Group {
+  needs = needs_of(stock, singer)
+  needs_no_alteration = any at, fit in stock { needs[at] == fit }
+  Group { singers: [who], needs, needs_no_alteration }
+}
+
+// A singer who fits a piece as it is won't have another altered.
+pub fn needs_of(stock: [Fit], singer: Measurements) -> Needs {
   needs = stock.map(fit => fits.altered_for(fit, singer))
   unaltered =
-    List<Fit?>.filled_by(stock.size, at => if needs[at] == stock[at] { needs[at] } else { none })
-  needs_no_alteration = unaltered.any(fit => fit is not none)
-  Group {
-    singers: [who],
-    needs: if needs_no_alteration { unaltered } else { needs },
-    needs_no_alteration,
-  }
+    Needs.filled_by(stock.size, at => if needs[at] == stock[at] { needs[at] } else { none })
+  if unaltered.any(fit => fit is not none) { unaltered } else { needs }
 }
 
 fn Group.can_share_with(self, other: Group) -> Bool {

@@ -7,6 +7,7 @@ import ./fits {
   within_limits,
 }
 import ./matching
+import ./reshuffles
 
 pub data Piece {
   is_new: Bool,
@@ -59,6 +60,22 @@ spec fn none_suits(pieces: [Piece], singer: Measurements) -> Bool {
   every piece in pieces { not suits(piece, singer) }
 }
 
+spec fn new_pieces_are_cut(planned: Plan, pattern: [Sizing], singers: [Measurements]) -> Bool {
+  every at, piece in planned.pieces {
+    if piece.is_new {
+      piece.after == piece.before and any who, singer in singers {
+        planned.worn[who] == some(at) and is_cut_for(pattern, piece.before, singer)
+      }
+    }
+  }
+}
+
+spec fn sewn_pieces_are_worn(planned: Plan) -> Bool {
+  every at, piece in planned.pieces {
+    if piece.is_new or piece.after is not none { planned.worn.has(some(at)) }
+  }
+}
+
 // A singer can have a piece unless it's beyond its limits, or someone needs it another way.
 fn Piece.is_open_to(self, singer: Measurements) -> Bool {
   claim if suits(self, singer) { result }
@@ -83,15 +100,7 @@ pub fn plan(pattern: [Sizing], stock: [Fit], singers: [Measurements]) -> Plan {
   }
 
   // A new piece is cut to the pattern for one of the singers who wear it, and nobody alters it.
-  claim if succeeds {
-    every at, piece in result.pieces {
-      if piece.is_new {
-        piece.after == piece.before and any who, singer in singers {
-          result.worn[who] == some(at) and is_cut_for(pattern, piece.before, singer)
-        }
-      }
-    }
-  }
+  claim if succeeds { new_pieces_are_cut(result, pattern, singers) }
 
   // Two singers who share a piece need every measure of it at the same size.
   claim if succeeds {
@@ -105,11 +114,7 @@ pub fn plan(pattern: [Sizing], stock: [Fit], singers: [Measurements]) -> Plan {
   }
 
   // No piece is altered or made for nobody.
-  claim if succeeds {
-    every at, piece in result.pieces {
-      if piece.is_new or piece.after is not none { result.worn.has(some(at)) }
-    }
-  }
+  claim if succeeds { sewn_pieces_are_worn(result) }
 
   // Nothing is made for a singer who could have had a piece that's left spare.
   claim if succeeds {
@@ -130,7 +135,17 @@ pub fn plan(pattern: [Sizing], stock: [Fit], singers: [Measurements]) -> Plan {
   // It only fails for a measurement that hasn't been taken.
   claim if singers.all(singer => pattern.all(sizing => singer.has(sizing.measure))) { succeeds }
 
-  var planned = follow_proposals(stock, singers, matching.propose(stock, singers))
+  first = complete(pattern, stock, singers, matching.propose(stock, singers))
+  proposed = reshuffles.propose(stock, singers, first.worn) else return first
+  complete(pattern, stock, singers, proposed)
+}
+
+// Follows the proposals, and then finds or makes a piece for each singer who still has none.
+fn complete(pattern: [Sizing], stock: [Fit], singers: [Measurements], proposed: [Size?]) -> Plan {
+  claim if succeeds { new_pieces_are_cut(result, pattern, singers) }
+  claim if succeeds { sewn_pieces_are_worn(result) }
+
+  var planned = follow_proposals(stock, singers, proposed)
   for who, singer in singers {
     invariant planned.worn.size == singers.size and planned.pieces.size >= stock.size
     invariant every at in stock.size..planned.pieces.size { planned.pieces[at].after is not none }

@@ -63,6 +63,11 @@ test "singers who could share a piece take spare ones, if a third can wear no ot
   expect plan_for(stock, [692, 708, 750]).works() == [:alter, :keep, :keep]
 }
 
+test "the search for a better sharing ends, however many there are to try" {
+  planned = plan_for(List.filled(40, usual), List.filled_by(50, who => fits.Millimetres(701 + who)))
+  expect planned.works().count(work => work == :remake) == 10
+}
+
 // ## Small worlds
 // Each is tried with a garment of one, two and three measures.
 
