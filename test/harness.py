@@ -1,20 +1,29 @@
 """Starts the built server for the scripts in this folder, calls it, and checks its plans."""
+import concurrent.futures
+import contextlib
 import http.client
 import json
 import os
 import random
 import subprocess
+import threading
 import time
 
 TOKEN = "a token that only this script uses"
 MEASURES = """height head neck shoulders chest underbust waist hips nape_to_waist sleeve upper_arm
     wrist hand waist_to_floor inseam outseam thigh calf ankle foot""".split()
 rng = random.Random(1)
-connection = http.client.HTTPConnection("127.0.0.1", int(os.environ["PORT"]), timeout=150)
 slowest = {}
 
 
-def call(method, path, body=None, status=None):
+def connect():
+    return http.client.HTTPConnection("127.0.0.1", int(os.environ["PORT"]), timeout=150)
+
+
+connection = connect()
+
+
+def call(method, path, body=None, status=None, connection=connection):
     began = time.monotonic()
     headers = {"authorization": f"Bearer {TOKEN}", "content-type": "application/json"}
     connection.request(method, path, None if body is None else json.dumps(body), headers)
@@ -58,6 +67,27 @@ def add_singers(count):
         measurements = dict.fromkeys(MEASURES, 900) | {"foot": rng.randint(200, 300)}
         singers[add("/singers", name="singer", measurements=measurements)] = measurements
     return singers
+
+
+@contextlib.contextmanager
+def busy_colleague():
+    """Until the block ends, someone adds a garment to another production five times a second."""
+    path = f"/productions/{add('/productions', name='another')}/garments"
+    garment = {"name": "hat", "pattern": fit(250, 10), "fabrics": []}
+    done = threading.Event()
+
+    def work():
+        own = connect()
+        while not done.wait(0.2):
+            call("POST", path, garment, connection=own)
+
+    with concurrent.futures.ThreadPoolExecutor() as pool:
+        colleague = pool.submit(work)
+        try:
+            yield
+        finally:
+            done.set()
+        colleague.result()
 
 
 def check_plan(show, singers):

@@ -5,7 +5,7 @@ Three outfits in four are left empty, unless it's given --full, which takes over
 """
 import sys
 
-from harness import add, call, check_plan, fit, items, over_quota, run
+from harness import add, busy_colleague, call, check_plan, fit, items, over_quota, run
 
 
 def widest(singers, lengths):
@@ -26,7 +26,8 @@ def widest(singers, lengths):
     over_quota(f"{show}/roles", name="one more")
     over_quota(f"{show}/outfits", **outfit)
 
-    revival = f"/productions/{add(f'{show}/revival', name='revival', cast=cast)}"
+    with busy_colleague():
+        revival = f"/productions/{add(f'{show}/revival', name='revival', cast=cast)}"
     assert check_plan(revival, singers) == 2000
     call("PUT", f"{revival}/cast", {"cast": cast})
     call("DELETE", f"{revival}/roles/{next(items(f'{revival}/roles'))['id']}")
