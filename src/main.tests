@@ -6,6 +6,7 @@ import tasks
 import server/access_test { Customer }
 import server/db { Schema }
 import server/request_search
+import server/row
 import server/scenarios { Reply, TestClient, anonymous, as_user }
 import server/test_db
 import server/two_worlds
@@ -709,6 +710,140 @@ test "an outfit that's added during a revival is either copied or refused" {
     outfits = revival.get("/outfits").int_at("items.size")
     expect (replies[1].status(), outfits) is (201, 3) | (409, 2)
     expect show.get("/outfits").int_at("items.size") == outfits
+  })
+}
+
+// ## Two writes at once
+
+// There's a case for each route that writes a production. All but `revive` succeed if they're sent
+// in this order.
+type Write =
+  | rename
+  | cast
+  | add_outfit
+  | replace_outfit
+  | add_garment
+  | replace_garment
+  | add_role
+  | rename_role
+  | delete_outfit
+  | delete_garment
+  | delete_role
+  | revive
+  | delete
+
+// A cast production, in which Tosca wears a gown and her double wears a cloak.
+data Staged { show: Show, double: Int, gown: Int, cloak: Int, outfit: Int }
+
+fn hire_with_singers() -> TestClient {
+  staff = hire(:wardrobe)
+  for waist in [720, 900, 1000] { _ = add_singer(staff, waist) }
+  _ = add_fabric(staff, "silk")
+  staff
+}
+
+fn stage_with_double(staff: TestClient) -> Staged {
+  show = add_show(staff)
+  (tosca, double) = (show.add_role("Tosca"), show.add_role("Double"))
+  (gown, cloak) = (show.add_garment("gown", [(1, 800)]), show.add_garment("cloak", [(1, 300)]))
+  _ = show.add_outfit(tosca, "Act 1", [gown])
+  show.cast([("Tosca", [1]), ("Double", [2])])
+  Staged { show, double, gown, cloak, outfit: show.add_outfit(double, "Act 1", [cloak]) }
+}
+
+// Any two of these touch the same garment or role, as far as they can.
+fn Staged.send(self, write: Write) -> Reply {
+  cast: List<(Text, List<Int>)> = [("Tosca", [3]), ("Double", [1, 2])]
+  stock: List<Fit> = [skirt(880, 850, 910)]
+  match write {
+    :rename => @show.put("", named("Aida"))
+    :cast => @show.put("/cast", cast_json(cast))
+    :add_outfit => @show.post("/outfits", outfit_json(@double, "Act 2", [@gown]))
+    :replace_outfit => @show.put("/outfits/{@outfit}", outfit_json(@double, "Act 1", [@gown]))
+    :add_garment => @show.post("/garments", garment_json("coat"))
+    :replace_garment => @show.put("/garments/{@gown}", garment_json("gown", [(1, 500)], stock))
+    :add_role => @show.post("/roles", named("Scarpia"))
+    :rename_role => @show.put("/roles/{@double}", named("Cover"))
+    :delete_outfit => @show.delete("/outfits/{@outfit}")
+    :delete_garment => @show.delete("/garments/{@gown}")
+    :delete_role => @show.delete("/roles/{@double}")
+    :revive => @show.try_to_revive(cast)
+    :delete => @show.delete()
+  }
+}
+
+// A transaction that's rolled back doesn't give back the ids that it took.
+fn ids_taken() -> Int {
+  with db.Pool = db.new_pool(), db.Db = test_db.of_scene() {
+    row.required(db.one<Int>("select coalesce(sum(last_value), 0)::bigint from pg_sequences"))
+  }
+}
+
+fn work_through_every_write(staff: TestClient) {
+  staged = stage_with_double(staff)
+  expect staged.send(:revive).status() == 201
+  edited = stage_with_double(staff)
+  for write in Write.all.filter(write => write != :revive) {
+    expect edited.send(write).status() is 201 | 204
+  }
+}
+
+// Work that's thrown away and done again may never get through, if there's a lot of it.
+test "work on one production never makes work on another start over" {
+  set_time_limit(5m)
+  with_server(() => {
+    staff = hire_with_singers()
+    start = ids_taken()
+    work_through_every_write(staff)
+    alone = ids_taken() - start
+    _ = tasks.map_index(3, _ => work_through_every_write(staff))
+    expect ids_taken() - start == 4 * alone
+  })
+}
+
+// What's in a production, leaving out the ids of its rows.
+fn Show.summary(self) -> Text {
+  cast = @get("/cast")
+  if cast.status() == 404 { return "deleted" }
+  (garments, outfits) = (@get("/garments"), @get("/outfits"))
+  pieces =
+    List.filled_by(garments.int_at("items.size"), at => garments.json_at("items.{at}.pieces"))
+  worn = List.filled_by(
+    outfits.int_at("items.size"),
+    at => outfits.int_at("items.{at}.garment_ids.size"),
+  )
+  "{cast.body} {pieces} {worn} {@get("/purchases").json_at("fabrics")}"
+}
+
+// How each write was answered, and what's left of the production and of any revival.
+fn Staged.outcome(self, writes: [Write], replies: [Reply]) -> List<Text> {
+  var lines: List<Text> = [@show.summary()]
+  for at, write in writes {
+    status = replies[at].status()
+    lines.push("{write} {status}")
+    if write == :revive and status == 201 {
+      lines.push(Show { staff: @show.staff, id: added(replies[at]) }.summary())
+    }
+  }
+
+  lines.sorted()
+}
+
+test "two writes to one production end as if one had come after the other" {
+  set_time_limit(5m)
+  first = each(Write.all)
+  with_server(() => {
+    staff = hire_with_singers()
+    for second in Write.all[Int(first)..] {
+      in_turn = [[first, second], [second, first]].map(writes => {
+        staged = stage_with_double(staff)
+        staged.outcome(writes, writes.map(write => staged.send(write)))
+      })
+
+      (staged, writes) = (stage_with_double(staff), [first, second])
+      replies = tasks.map_index(2, at => staged.send(writes[at]))
+      expect in_turn.has(staged.outcome(writes, replies))
+    }
   })
 }
 
