@@ -22,6 +22,7 @@
 - A revival takes it that its source's sewing was done. It inherits every piece, spare ones too, at the size that the source left it.
 - A production that's been revived can't be changed or deleted. Deleting the revival undoes that, as if none of its sewing was done.
 - Changing a production's cast, outfits, roles or garments plans the affected garments again, as if none of its sewing was done. So once it's sewn, revive it to bring in another singer.
+- Changes to one production take turns, so one that's sent during its revival waits, and is then refused. Work on other productions carries on.
 - A cast keeps its singers' measurements as they were. To use new ones, send the cast again.
 - A cast has to fill every role. A role that's added later has no singers until the cast is sent again, and the buyer's list counts it in `uncast_roles`.
 - A singer can't be deleted while any production's cast has them.

@@ -90,7 +90,8 @@ Unique keys refuse a second revival of a production, and a second copy of a garm
 ### Only tested
 
 - **The SQL, and turning its rows into replies.** Drawn stories of three revivals, with edits between them, are compared with a plain model after every step (src/stories.tests). Those and a search over generated requests also check rules about the stored rows at each commit (src/row_rules.tests). The real database doesn't have those rules, which are too slow for a large revival.
-- That a revival's stock is its source's pieces as they were sewn, that it has all of its source's roles and outfits, and that the source is unchanged. Scenes also try races and crashes.
+- That a revival's stock is its source's pieces as they were sewn, that it has all of its source's roles and outfits, and that the source is unchanged. Scenes also try crashes.
+- That two changes to a production at once end as if they'd taken turns, and that work on one production never makes work on another start over.
 - That the buyer's two counts give away no more, and that no size is copied to where a buyer can read it. Two tests compare all of a buyer's replies in houses that differ in their sizes, and the model gives the exact text of the list. The buyer does learn how many pieces of each garment are remade.
 - That a piece that fits is kept in preference to an alteration, so reviving with the same singers sews nothing.
 - That the stock is shared out well, after keeping the pieces that fit. Small plans are compared with exhaustive searches. Without ease, as few pieces are remade as can be. With ease, no new piece could be saved by moving its singers and others about the stock, though that search can give up on a garment with five or more pieces in stock. NOTES.md asks about two other savings that are missed.

@@ -121,7 +121,8 @@ pub Viewing is verbs.Caller<Text> {
   }
 }
 
-// A production that hasn't been revived. Once it has, its garments belong to the revival.
+// A production that hasn't been revived. Once it has, its garments belong to the revival. Nobody
+// else can change or revive it until this transaction ends, since it's either locked or new.
 pub check Editing { pub id: Int, pub staff: Wardrobe }
 
 pub Editing is verbs.Caller<Text> {
@@ -129,8 +130,7 @@ pub Editing is verbs.Caller<Text> {
   checks = ["wardrobe", "not revived"]
 
   fn admit(take by: Employee, given: InProduction, edit tx: Tx) -> Editing {
-    check_exists(edit tx, given.production_id)
-    check_not_revived(edit tx, given.production_id)
+    lock_unrevived(edit tx, given.production_id)
     Editing { id: given.production_id, staff: as_wardrobe(by) }
   }
 }
@@ -139,7 +139,9 @@ fn check_exists(edit tx: Tx, id: Int) {
   _ = error.found(tx.one<Int>("select id from {all_productions()} where id = {id}"))
 }
 
-fn check_not_revived(edit tx: Tx, id: Int) {
+// Waits for the production's other writers, so that each later statement sees all that they saved.
+fn lock_unrevived(edit tx: Tx, id: Int) {
+  _ = error.found(tx.one<Int>("select id from {all_productions()} where id = {id} for update"))
   if tx.one<Int>("select id from {all_productions()} where source_id = {id}") is some(revival) {
     fail error.conflict("this production was revived as production {revival}", code: "revived")
   }
@@ -149,9 +151,9 @@ pub fn add_production(staff: Wardrobe, edit tx: Tx, name: Str) -> Editing {
   Editing { id: insert_production(edit tx, name, source_id: none), staff }
 }
 
-// Adds an empty production, as this one's revival.
+// Locks this production, and adds an empty one as its revival.
 pub fn Viewing.add_revival(self, edit tx: Tx, name: Str) -> Editing {
-  check_not_revived(edit tx, @id)
+  lock_unrevived(edit tx, @id)
   Editing { id: insert_production(edit tx, name, source_id: @id), staff: @staff }
 }
 

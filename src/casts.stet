@@ -58,8 +58,11 @@ pub fn set_cast(production: Editing, edit tx: Tx, cast: Cast) {
   }
 
   singer_ids = cast.values().flat_map(ids => ids.keys())
-  found =
-    tx.all<Singer>("select * from {access.singers(production.staff)} where id = any({singer_ids})")
+
+  // The lock keeps them from being deleted, but not from being measured again.
+  found = tx.all<Singer>("""
+    select * from {access.singers(production.staff)} where id = any({singer_ids}) for key share
+    """)
   api.check_found("singer", singer_ids, found.map(singer => singer.id))
   singers = Map.of(found, singer => (singer.id, singer.measurements))
 

@@ -847,6 +847,22 @@ test "two writes to one production end as if one had come after the other" {
   })
 }
 
+test "a singer who's deleted while they're being cast is either cast or gone" {
+  with_server(() => {
+    show = stage_tosca(hire(:wardrobe)).show
+    maria = add_singer(show.staff, 900)
+    replies = simulate(only: [], () => tasks.map_index(2, i => {
+      if i == 0 {
+        show.put("/cast", cast_json([("Tosca", [maria])]))
+      } else {
+        show.staff.delete("/singers/{maria}")
+      }
+    }))
+
+    expect (replies[0].status(), replies[1].status()) is (204, 409) | (422, 204)
+  })
+}
+
 // ## Quotas
 // The scripts in test/ try the others.
 

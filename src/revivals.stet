@@ -28,6 +28,14 @@ spec fn all_are_copied(production_id: Int) -> Bool {
 
 // The source is a Viewing, so nothing here can change it.
 fn revive(source: Viewing, edit tx: Tx, new: NewRevival) -> Created<Added> {
+  // Nothing is read from the source until it's locked, or the copy could miss a late change.
+  claim before Viewing.roles(_) { Viewing.add_revival returned _ }
+  claim before Viewing.garments(_) { Viewing.add_revival returned _ }
+  claim before Viewing.lengths(_) { Viewing.add_revival returned _ }
+  claim before Viewing.pieces(_) { Viewing.add_revival returned _ }
+  claim before Viewing.outfits(_) { Viewing.add_revival returned _ }
+  claim before Viewing.links(_) { Viewing.add_revival returned _ }
+
   // Each of the source's garments is copied, and none of them twice.
   claim before copy_garment(_, _, _, id) { copy_garment(source_id: id) never called }
   claim if succeeds { all_are_copied(source.id) }
