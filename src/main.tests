@@ -66,6 +66,14 @@ test "a token stops working once it's replaced or revoked" {
   })
 }
 
+test "the token that's a setting can't be replaced or revoked by a request" {
+  with_server(() => {
+    expect admin().delete("/accounts/1/token").status() == 409
+    expect admin().post("/accounts/1/token", "").status() == 409
+    expect admin().get("/accounts").status() == 200
+  })
+}
+
 // ## Fabrics and suppliers
 
 fn add_supplier(client: TestClient, name: Str) -> Int {
