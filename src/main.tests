@@ -74,6 +74,35 @@ test "the token that's a setting can't be replaced or revoked by a request" {
   })
 }
 
+type AccountId = Int where 1 <= it <= 3
+data TokenChange { account: AccountId, is_revoked: Bool }
+data Token { account: AccountId, client: TestClient, has_ended: Bool = false }
+
+test "a token works until a change to it is acknowledged, and never after" (
+  changes: [TokenChange; 4],
+) {
+  with_server(() => {
+    first = [admin(), hire(:wardrobe), hire(:buyer, "bo")]
+    var tokens = List.filled_by(3, at => Token { account: at + 1, client: first[at] })
+    boss = hire(:admin, "cy")
+    for TokenChange { account, is_revoked } in changes {
+      path = "/accounts/{account}/token"
+      reply = if is_revoked { boss.delete(path) } else { boss.post(path, "") }
+      for edit token in tokens {
+        if token.account == account and reply.status() < 300 { token.has_ended = true }
+      }
+
+      if reply.status() == 201 {
+        tokens.push(Token { account, client: with_token("new", reply.text_at("token")) })
+      }
+
+      for token in tokens {
+        expect token.client.get("/productions").status() == if token.has_ended { 401 } else { 200 }
+      }
+    }
+  })
+}
+
 // ## Fabrics and suppliers
 
 fn add_supplier(client: TestClient, name: Str) -> Int {
