@@ -36,7 +36,7 @@ Each request needs a bearer token. An account's `job` is `buyer`, `wardrobe` or 
 | Route | Least job | Body, or reply |
 |-|-|-|
 | GET, POST `/accounts` | admin | `name`, `job` |
-| POST, DELETE `/accounts/:id/token` | admin | Replies with a new `token`, or revokes it |
+| POST, DELETE `/accounts/:id/token` | admin | Replies with a new `token`, or revokes it. Account 1 gets 409, since its token is ADMIN_TOKEN |
 | GET, POST `/suppliers`; PUT `/suppliers/:id` | buyer | `name`, `contact` |
 | GET, POST `/fabrics`; PUT `/fabrics/:id` | buyer | `name`, `supplier_id` |
 | GET `/productions` | buyer | Lists `name`, and a revival's `source_id` |

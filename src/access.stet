@@ -47,7 +47,7 @@ fn as_wardrobe(take by: Employee) -> Wardrobe {
 }
 
 // The first migration adds this account.
-const admin_id: Str = "1"
+pub const admin_id = 1
 
 data TokenOwner is Row { id: Int, job: Job }
 
@@ -58,7 +58,7 @@ pub fn sign_in(request: http.SignInRequest, admin_token: keys.Key) -> auth.SignI
   }
 
   if proof is not none {
-    return auth.by_proof_lookup(proof, _ => :found(copy admin_id, Int(Job.admin)))
+    return auth.by_proof_lookup(proof, _ => :found("{admin_id}", Int(Job.admin)))
   }
 
   auth.by_hash(request.bearer(), hash => {

@@ -150,5 +150,7 @@ pub Migrations is db.Schema {
         alter table garment add source_id bigint unique references garment
         """,
     ),
+    // This account's token is a setting. No request could revoke a stored one beside it.
+    db.step("clear_admin_token", "update account set token_hash = null where id = 1"),
   ]
 }
