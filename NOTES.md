@@ -8,6 +8,8 @@
 - **Does a larger singer need more cloth?** Here a replacement takes the lengths that staff gave for the garment, whoever it's for. Lengths that followed a singer's size would tell the buyer that size.
 - **Can a production be recast twice?** Here it can't, because two revivals would alter the same garments in different ways. Recast the latest revival instead, or delete it and start again.
 - **Are a role's singers ever on stage together?** Here they sing on different nights, so they may share a garment. Each member of a chorus needs a role and garments of their own.
+- **What if two roles wear one garment in the same scene?** Here their singers may be given the same piece, with no warning, so the buyer isn't asked for a second. A scene's name is only a label. The service could refuse such an outfit, or give each singer a piece.
+- **Should staff be told when a cast's measurements are out of date?** Here they aren't. If a waist is corrected from 700 to 900, the plan still keeps the gown and the buyer's list stays empty, until the cast is sent again.
 
 ## Rules that must always hold
 1. A garment is reused only if every measurement lies within its alteration limits.

@@ -53,7 +53,7 @@ Each request needs a bearer token. An account's `job` is `buyer`, `wardrobe` or 
 - A `pattern` lists the measures that matter for a garment. It's sewn for a body of `size`, can be altered for any from `min` to `max`, and needs no work within `ease` of its size.
 - `stock` lists the pieces that the house has, each written like the pattern. A POST that leaves it out gets one piece, cut to the pattern. A PUT has to give it.
 - A list has `items`, and a `next` to send as `?after=`. A POST replies with the new `id`, and is safe to repeat with an `Idempotency-Key` header.
-- A malformed body gets 400. An unknown id in a body, an uncast role or a missing measurement gets 422. A change to a production that's been revived, or one over a quota, gets 409.
+- A malformed body gets 400, as does a list of singers, garments or fabrics that's too long, or a role with an empty one. An unknown id in a body, a role that a cast leaves out or a missing measurement gets 422. A change to a production that's been revived, or one over a quota, gets 409.
 
 ## What's proved, and what's tested
 
@@ -61,14 +61,14 @@ A proof sees which statements are sent and with what, but not what Postgres does
 
 ### Proved
 
-**The pieces that are saved for a garment** (src/fits.stet, plans.stet, piece_rows.stet and wearers.stet), for any stock and singers:
+**The pieces that are saved for a garment** (src/fits.stet, plans.stet, piece_rows.stet and wearers.stet), for any stock, and for singers as they were measured when the cast was sent:
 
 - A piece is reused for a singer only if every measurement lies within its limits. An alteration never moves those limits.
-- Singers who share a piece need every measure of it at the same size.
+- Singers who share a piece need every measure of it at the same size. One who's within the ease needs no change.
 - Each singer who wears the garment gets one piece, however many scenes they wear it in, and it fits them once it's sewn. Nobody else gets one.
 - Each piece in stock is carried over once. It's `spare`, and left as it is, if nobody wears it. It's `keep` if its singers fit it as it is, and otherwise `alter`. Every other piece is `remake`, and has a singer.
 - A replacement has the pattern's measures, ease and allowances, around one of its singers. So it's never reused for someone further from that singer than the pattern allows.
-- Nothing is made for a singer who could have had a piece that's left spare, or shared one that's listed before theirs.
+- Nothing is made for a singer who could have had a piece that's left spare, or who needs one that's listed before theirs sewn just as it will be. Whether moving other singers would save a piece is only tested.
 - Planning fails only if a singer lacks one of the pattern's measurements. The quotas can refuse it too.
 
 **The routes that change a production** (the claims in src/main.stet and src/pieces.stet, and on each handler):
@@ -77,7 +77,7 @@ A proof sees which statements are sent and with what, but not what Postgres does
 - Each of those garments ends with pieces that follow the rules above, for the stock, outfits and cast that were just read. Pieces are written nowhere else, except as stock that's then planned.
 - src/access.stet gives no other code a way to write the tables that a plan depends on, apart from adding or renaming a role, and deleting a garment or a production.
 
-**A revival** (src/revivals.stet) sends one copy of each garment that it finds in its source, and never a second. Each outfit that it copies is given the copies of its own garments.
+**A revival** (src/revivals.stet) sends one copy of each garment that it finds in its source, and never a second. Each outfit that it copies is given the copies of its own garments. It asks for its source's lock before it reads what's in it.
 
 **The buyer's list** (src/purchases.stet) has each fabric that a new piece takes, once, and no other. Its length is the sum of what those pieces take. That starts from each garment's count of new pieces, which SQL works out.
 
