@@ -7,7 +7,7 @@ import ./matching { Needs }
 type Worn = List<Size?>
 
 // A full search can take exponential time. With four pieces in stock it takes up to 64 tries, so
-// this is enough for 15 new ones. It comes to about a second for a production at its quotas.
+// this is enough for 15 new ones. It adds up to 3 s to the revival of a production at its quotas.
 const tries_per_garment = 1000
 
 // A piece is settled once the search has given it to someone, and they aren't moved again.
