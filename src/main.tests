@@ -750,6 +750,58 @@ test "an outfit that's added during a revival is either copied or refused" {
   })
 }
 
+// ## Singers on stage together
+
+const tunic: Fit = skirt(700, 660, 760, ease: 10)
+
+// Both guards wear the tunic in Act 1. It takes 8 m of wool.
+data Guards { show: Show, buyer: TestClient, second_role: Int, second_outfit: Int, tunic: Int }
+
+// Adds a singer for each waist, but casts nobody.
+fn stage_guards(waists: [Int], stock: List<Fit> = [tunic]) -> Guards {
+  show = add_show(hire(:wardrobe))
+  for waist in waists { _ = add_singer(show.staff, waist) }
+  garment = garment_json("tunic", [(add_fabric(show.staff, "wool"), 800)], stock)
+  id = added(show.post("/garments", garment.replace(json.encode(usual), json.encode(tunic))))
+  _ = show.add_outfit(show.add_role("Guard 1"), "Act 1", [id])
+  second_role = show.add_role("Guard 2")
+  second_outfit = show.add_outfit(second_role, "Act 1", [id])
+  Guards { show, buyer: hire(:buyer, "bo"), second_role, second_outfit, tunic: id }
+}
+
+fn Guards.cast(self, first: List<Int>, second: List<Int>) {
+  @show.cast([("Guard 1", first), ("Guard 2", second)])
+}
+
+fn Guards.move_second_to(self, scene: Str) {
+  outfit = outfit_json(@second_role, scene, [@tunic])
+  expect @show.put("/outfits/{@second_outfit}", outfit).status() == 204
+}
+
+// Returns the length of each fabric on the buyer's list.
+fn Show.to_buy(self, buyer: TestClient) -> List<Int> {
+  list = buyer.get(@path("/purchases"))
+  List.filled_by(list.int_at("fabrics.size"), at => list.int_at("fabrics.{at}.length_cm"))
+}
+
+fn Guards.to_buy(self) -> List<Int> { @show.to_buy(@buyer) }
+
+test "two guards in one scene get a tunic each" {
+  with_server(() => {
+    guards = stage_guards([700, 705])
+    guards.cast([1], [2])
+    expect guards.show.pieces() == ["keep 700 [1]", "remake 705 [2]"]
+    expect guards.show.get("/garments").json_at("items.0.pieces.1.fit")
+      == json.encode(skirt(705, 665, 765, ease: 10))
+    expect guards.to_buy() == [800]
+
+    guards.move_second_to("act 1")
+    expect guards.show.pieces() == ["keep 700 [1, 2]"] and guards.to_buy() == []
+    guards.move_second_to("Act 1")
+    expect guards.show.pieces() == ["keep 700 [1]", "remake 705 [2]"] and guards.to_buy() == [800]
+  })
+}
+
 // ## Two writes at once
 
 // There's a case for each route that writes a production. All but `revive` succeed if they're sent
