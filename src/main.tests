@@ -1005,6 +1005,15 @@ test "each of the row rules refuses a bad write" {
   })
 }
 
+test "the row rules refuse a change of scene that puts one piece on two singers" {
+  with_row_rules(() => {
+    guards = stage_guards([700, 705])
+    guards.move_second_to("Act 2")
+    guards.cast([1], [2])
+    expect_broken("piece_is_in_one_place", "update outfit set scene = 'Act 1'")
+  })
+}
+
 // ## Generated requests
 
 test "a chain of revivals and edits agrees with a plain model" (story: Story) {

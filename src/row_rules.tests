@@ -41,6 +41,20 @@ pub const steps: List<db.Step> = [
                 between -(sewn.value ->> 'ease')::int and (sewn.value ->> 'ease')::int))
       """,
   ),
+  // In no scene is a piece needed by two singers, in two roles.
+  db_rules.always(
+    "piece_is_in_one_place",
+    "piece",
+    """
+      not exists (
+        select from outfit_garment link
+        join outfit on outfit.id = link.outfit_id
+        join casting on casting.role_id = outfit.role_id
+        where link.garment_id = piece.garment_id and casting.singer_id = any(piece.singer_ids)
+        group by outfit.scene
+        having count(distinct casting.singer_id) > 1 and count(distinct casting.role_id) > 1)
+      """,
+  ),
   // A new revival has one copy of each of its source's garments. The copy is in the same scenes,
   // takes the same fabrics, and has the source's pieces as its stock.
   db_rules.on_insert(

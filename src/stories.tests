@@ -16,6 +16,13 @@ type Choice = Int where 0 <= it < 16   // a bit for each of a list's first four 
 type Singers = Int where 1 <= it < 16  // the same, with at least one
 type Cast = [Singers; 3]               // for each role in turn
 
+// Two of these differ only in their case, which is enough to make them different scenes.
+table Scene | title: Str {
+  first     | "Act 1"
+  second    | "Act 2"
+  lookalike | "act 1"
+}
+
 type MeasureCount = Int where 1 <= it <= 3
 type Stock = List<SmallPiece> where it.size <= 3
 type Centimetres = Int where 0 <= it <= 900  // 0 if the garment has none of that fabric
@@ -29,15 +36,15 @@ type Edit =
   | add_garment(Design)
   | replace_garment(Pick, Design)
   | delete_garment(Pick)
-  | add_outfit(Pick, Choice)
-  | replace_outfit(Pick, Pick, Choice)
+  | add_outfit(Pick, Scene, Choice)
+  | replace_outfit(Pick, Pick, Scene, Choice)
   | delete_outfit(Pick)
   | delete_revival
 
 // Each season revives the latest production, and then edits that.
 data Season { cast: Cast, edits: [Edit; 4] }
 
-pub data Story { singers: [SmallBody; 4], designs: [Design; 2], seasons: [Season; 3] }
+pub data Story { singers: [SmallBody; 4], designs: [Design; 2], scene: Scene, seasons: [Season; 3] }
 
 fn chosen<T: Copy>(items: [T], choice: Int) -> List<T> {
   var found = List<T>()
@@ -53,7 +60,7 @@ fn chosen<T: Copy>(items: [T], choice: Int) -> List<T> {
 
 data Length is Json { fabric_id: Int, length_cm: Int }
 data Garment is Json { name: Text, pattern: Fit, fabrics: List<Length>, stock: List<Fit> }
-data Outfit { role: Text, garments: List<Text> }
+data Outfit { role: Text, scene: Text, garments: List<Text> }
 data Piece is Json { work: Work, singer_ids: List<Int>, fit: Fit }
 
 data Production {
@@ -107,7 +114,7 @@ fn Production.revived(self) -> Production {
 // ## What the server shows
 
 data Named is Json { id: Int, name: Text }
-data ShownOutfit is Json { id: Int, role_id: Int, garment_ids: List<Int> }
+data ShownOutfit is Json { id: Int, role_id: Int, scene: Text, garment_ids: List<Int> }
 data ShownPieces is Json { pieces: List<Piece> }
 data Ids { roles: List<Named>, garments: List<Named>, outfits: List<ShownOutfit> }
 
@@ -174,6 +181,7 @@ fn House.check(self, model: Production) -> Ids {
     == model.garments.map(garment => model.pieces(garment))
   expect model.outfits == ids.outfits.map(outfit => Outfit {
     role: name_of(ids.roles, outfit.role_id),
+    scene: outfit.scene,
     garments: outfit.garment_ids.map(id => name_of(ids.garments, id)),
   })
 
@@ -201,14 +209,15 @@ fn singer_json(measurements: Measurements) -> Text {
 }
 
 // Returns the outfit for the model, and for the server.
-fn Ids.outfit(self, role: Pick, choice: Choice) -> (Outfit, Text)? {
+fn Ids.outfit(self, role: Pick, scene: Scene, choice: Choice) -> (Outfit, Text)? {
   Named { id, name } = try @roles.get(try picked(role, @roles.size))
   garments = chosen(@garments, choice)
   body = json.object()
     .put("role_id", id)
-    .put("scene", "Act 1")
+    .put("scene", scene.title)
     .put("garment_ids", garments.map(garment => garment.id))
-  (Outfit { role: name, garments: garments.map(garment => garment.name) }, body.finish())
+  names = garments.map(garment => garment.name)
+  (Outfit { role: name, scene: scene.title, garments: names }, body.finish())
 }
 
 fn picked(pick: Pick, count: Size) -> Size? {
@@ -254,14 +263,14 @@ fn House.edit(edit self, change: Edit) {
       for edit outfit in @latest.outfits { outfit.garments.retain(name => name != gone.name) }
       @change("DELETE", "/garments/{ids.garments[at].id}")
     }
-    :add_outfit(role, choice) => {
-      (outfit, body) = ids.outfit(role, choice) else return
+    :add_outfit(role, scene, choice) => {
+      (outfit, body) = ids.outfit(role, scene, choice) else return
       @latest.outfits.push(outfit)
       @change("POST", "/outfits", body)
     }
-    :replace_outfit(pick, role, choice) => {
+    :replace_outfit(pick, role, scene, choice) => {
       at = picked(pick, ids.outfits.size) else return
-      (outfit, body) = ids.outfit(role, choice) else return
+      (outfit, body) = ids.outfit(role, scene, choice) else return
       @latest.outfits[at] = outfit
       @change("PUT", "/outfits/{ids.outfits[at].id}", body)
     }
@@ -304,14 +313,15 @@ pub fn play(staff: TestClient, buyer: TestClient, story: Story) {
   for singer in singers { _ = house.send("POST", "/singers", singer_json(singer)) }
   _ = house.send("POST", "/productions", `{"name":"Tosca"}`)
 
-  // The first role wears the first garment in two scenes, and both roles wear the second.
+  // The first role wears the first garment in two scenes, and both roles wear the second, which
+  // may be in the same scene.
   for design in story.designs { house.edit(:add_garment(design)) }
   opening: List<Edit> = [
     :add_role,
     :add_role,
-    :add_outfit(0, 0b01),
-    :add_outfit(0, 0b11),
-    :add_outfit(1, 0b10),
+    :add_outfit(0, :second, 0b01),
+    :add_outfit(0, :first, 0b11),
+    :add_outfit(1, story.scene, 0b10),
   ]
   for change in opening { house.edit(change) }
 
