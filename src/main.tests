@@ -362,10 +362,18 @@ fn Show.cast(self, roles: Roles) { expect @put("/cast", cast_json(roles)).status
 
 data ShownPiece is json.Json { work: Text, singer_ids: List<Int>, fit: Fit }
 
+fn Show.shown_pieces(self, position: Int) -> List<ShownPiece> {
+  json.decode<List<ShownPiece>>(@get("/garments").json_at("items.{position}.pieces"))
+}
+
 // Returns a line for each piece of a garment, with its work, its final waist and its singers.
 fn Show.pieces(self, position: Int = 0) -> List<Text> {
-  shown = json.decode<List<ShownPiece>>(@get("/garments").json_at("items.{position}.pieces"))
-  shown.map(piece => "{piece.work} {piece.fit[0].size} {piece.singer_ids}")
+  @shown_pieces(position).map(piece => "{piece.work} {piece.fit[0].size} {piece.singer_ids}")
+}
+
+// The same, for a first garment that has no measures.
+fn Show.works(self) -> List<Text> {
+  @shown_pieces(0).map(piece => "{piece.work} {piece.singer_ids}")
 }
 
 test "casting plans each garment from its stock" {
@@ -799,6 +807,52 @@ test "two guards in one scene get a tunic each" {
     expect guards.show.pieces() == ["keep 700 [1, 2]"] and guards.to_buy() == []
     guards.move_second_to("Act 1")
     expect guards.show.pieces() == ["keep 700 [1]", "remake 705 [2]"] and guards.to_buy() == [800]
+  })
+}
+
+test "each member of a chorus gets a cloak, and keeps it in a revival" {
+  with_server(() => {
+    (show, buyer) = (add_show(hire(:wardrobe)), hire(:buyer, "bo"))
+    garment = garment_json("cloak", [(add_fabric(show.staff, "wool"), 300)])
+    cloak = added(show.post("/garments", garment.replace(json.encode(usual), "[]")))
+    var cast = List<(Text, List<Int>)>()
+    for number in 1..=24 {
+      _ = show.add_outfit(show.add_role("Chorus {number}"), "Act 3", [cloak])
+      cast.push(("Chorus {number}", [add_singer(show.staff, 700)]))
+    }
+
+    show.cast(cast)
+    expect show.works() == ["keep [1]"] + List.filled_by(23, at => "remake [{at + 2}]")
+    expect show.to_buy(buyer) == [6900]
+
+    revival = show.revive(cast)
+    expect revival.works() == List.filled_by(24, at => "keep [{at + 1}]")
+    expect revival.to_buy(buyer) == []
+  })
+}
+
+test "singers of one role still share, unless they're also cast opposite each other" {
+  with_server(() => {
+    guards = stage_guards([700, 700, 700, 700])
+    guards.cast([1, 2], [3, 4])
+    expect guards.show.pieces() == ["keep 700 [1, 2]", "remake 700 [3, 4]"]
+    guards.cast([1], [1])
+    expect guards.show.pieces() == ["keep 700 [1]"]
+    guards.cast([1, 2], [1, 2])
+    expect guards.show.pieces() == ["keep 700 [1]", "remake 700 [2]"]
+  })
+}
+
+test "singers who never meet share a piece, though each meets a third" {
+  with_server(() => {
+    guards = stage_guards([700, 700, 700])
+    show = guards.show
+    for role in [guards.second_role, show.add_role("Guard 3")] {
+      _ = show.add_outfit(role, "Act 2", [guards.tunic])
+    }
+
+    show.cast([("Guard 1", [1]), ("Guard 2", [2]), ("Guard 3", [3])])
+    expect show.pieces() == ["keep 700 [1, 3]", "remake 700 [2]"] and guards.to_buy() == [800]
   })
 }
 

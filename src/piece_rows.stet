@@ -5,6 +5,7 @@ import error
 import json { AsText }
 import sql { Row }
 import ./fits { Fit, Measurements, Sizing, fits_as_it_is, is_alteration, is_cut_for, within_limits }
+import ./pairs { Pairs }
 import ./plans { Plan, Work }
 
 pub data StoredPiece is Row {
@@ -58,6 +59,11 @@ spec fn gives_one_piece_each(rows: [StoredPiece], singer_ids: [Int]) -> Bool {
     }
 }
 
+// No two singers who are together are on the same row.
+spec fn keeps_apart(rows: [StoredPiece], together: Pairs) -> Bool {
+  every row in rows, a in row.singer_ids, b in row.singer_ids { a == b or not together.has(a, b) }
+}
+
 // The piece fits the singer once it's sewn. One from stock is within its limits, and is altered
 // just as this singer needs, so any others who share it need the same.
 spec fn is_right_for(row: StoredPiece, singer: Measurements) -> Bool {
@@ -91,20 +97,28 @@ spec fn is_cut_if_new(row: StoredPiece, pattern: [Sizing], singers: Singers) -> 
 }
 
 // The singer couldn't have had a spare piece, or shared one that comes before theirs.
-spec fn has_no_other_piece(rows: [StoredPiece], at: Int, singer: Measurements) -> Bool {
+spec fn has_no_other_piece(
+  rows: [StoredPiece],
+  at: Int,
+  id: Int,
+  singer: Measurements,
+  together: Pairs,
+) -> Bool {
   every other, row in rows {
     if row.work == :spare {
       not within_limits(row.fit.value, singer)
     } else {
-      other >= at or not is_right_for(row, singer)
+      other >= at
+        or not is_right_for(row, singer)
+        or any wearer in row.singer_ids { together.has(id, wearer) }
     }
   }
 }
 
-spec fn makes_only_what_is_needed(rows: [StoredPiece], singers: Singers) -> Bool {
+spec fn makes_only_what_is_needed(rows: [StoredPiece], singers: Singers, together: Pairs) -> Bool {
   every at, row in rows {
     row.stock_fit is not none or every id in row.singer_ids {
-      singers.get(id) is some(singer) and has_no_other_piece(rows, at, singer)
+      singers.get(id) is some(singer) and has_no_other_piece(rows, at, id, singer, together)
     }
   }
 }
@@ -115,12 +129,14 @@ pub spec fn is_plan(
   stock: [Fit],
   singer_ids: [Int],
   singers: Singers,
+  together: Pairs,
 ) -> Bool {
   carries_over(rows, garment, stock)
     and gives_one_piece_each(rows, singer_ids)
+    and keeps_apart(rows, together)
     and (every row in rows { fits_its_singers(row, singers) and is_spare_if_unworn(row) })
     and (every row in rows { is_cut_if_new(row, garment.pattern.value, singers) })
-    and makes_only_what_is_needed(rows, singers)
+    and makes_only_what_is_needed(rows, singers, together)
 }
 
 // ## Planning
@@ -130,9 +146,12 @@ pub fn plan(
   stock: [Fit],
   singer_ids: [Int],
   singers: Singers,
+  together: Pairs,
 ) -> List<StoredPiece> {
   proved require every b in 0..singer_ids.size, a in 0..b { singer_ids[a] < singer_ids[b] }
-  claim if succeeds { is_plan(result, garment, stock, singer_ids, singers) }
+  claim if succeeds {
+    is_plan(result, garment, stock, singer_ids, singers, together)
+  }
 
   // It only fails for a measurement that hasn't been taken.
   claim succeeds or any id in singer_ids, sizing in garment.pattern.value {
@@ -140,7 +159,8 @@ pub fn plan(
   }
 
   wearing = singer_ids.map(id => singers.get(id) else panic("a wearer is in the cast"))
-  planned = plans.plan(garment.pattern.value, stock, wearing) catch e {
+  positions = together.by_position(singer_ids)
+  planned = plans.plan(garment.pattern.value, stock, wearing, positions) catch e {
     id = singer_ids[e.singer]
     fail error.new(422, "singer {id} was cast with no {e.measure} measurement", code: "unmeasured")
   }
@@ -151,7 +171,7 @@ pub fn plan(
   prove every row in rows { fits_its_singers(row, singers) }
   prove every row in rows { is_spare_if_unworn(row) }
   prove every row in rows { is_cut_if_new(row, garment.pattern.value, singers) }
-  prove makes_only_what_is_needed(rows, singers)
+  prove makes_only_what_is_needed(rows, singers, together)
   rows
 }
 

@@ -3,6 +3,7 @@
 import server/db { Tx }
 import ./access { Editing, Viewing }
 import ./fits { Fit }
+import ./pairs { Pairs }
 import ./piece_rows { Garment, StoredPiece, carries_over, stock_among }
 import ./quotas { Quota }
 import ./wearers { Link, Wearers }
@@ -41,7 +42,8 @@ fn save_stock(production: Editing, edit tx: Tx, garment: Garment, stock: [Fit]) 
   claim if succeeds { replace_pieces returned _ }
 
   Quota.pieces_per_garment.check(stock.size)
-  replace_pieces(production, edit tx, garment.id, piece_rows.plan(garment, stock, [], Map()))
+  rows = piece_rows.plan(garment, stock, [], Map(), Pairs())
+  replace_pieces(production, edit tx, garment.id, rows)
 }
 
 // ## Planning
@@ -135,6 +137,7 @@ spec fn is_plan_for(rows: [StoredPiece], cast: Wearers, batch: Batch, id: Int) -
       stock_among(batch.pieces.get(id) else []),
       cast.of_garment(batch.links, id),
       cast.measurements,
+      cast.together_in(batch.links, id),
     )
 }
 
@@ -153,7 +156,8 @@ fn replan_garment(production: Editing, edit tx: Tx, cast: Wearers, batch: Batch,
   stored = batch.pieces.get(id) else []
   singer_ids = cast.of_garment(batch.links, id)
   Quota.singers_per_garment.check(singer_ids.size)
-  rows = piece_rows.plan(garment, stock_among(stored), singer_ids, cast.measurements)
+  together = cast.together_in(batch.links, id)
+  rows = piece_rows.plan(garment, stock_among(stored), singer_ids, cast.measurements, together)
   Quota.pieces_per_garment.check(rows.size)
   if rows != stored { replace_pieces(production, edit tx, id, rows) }
   rows.size

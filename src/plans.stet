@@ -7,6 +7,7 @@ import ./fits {
   within_limits,
 }
 import ./matching
+import ./pairs { Pairs }
 import ./reshuffles
 
 pub data Piece {
@@ -56,8 +57,28 @@ spec fn no_spare_for(pieces: [Piece], singer: Measurements) -> Bool {
   }
 }
 
-spec fn none_suits(pieces: [Piece], singer: Measurements) -> Bool {
-  every piece in pieces { not suits(piece, singer) }
+// Someone who's together with this singer wears the piece.
+spec fn is_taken(worn: [Size?], together: Pairs, who: Int, at: Int) -> Bool {
+  any other in 0..worn.size { worn[other] == some(at) and together.has(who, other) }
+}
+
+// Each piece before this one is either wrong for the singer, or taken.
+spec fn none_to_share(
+  planned: Plan,
+  together: Pairs,
+  who: Int,
+  singer: Measurements,
+  end: Int,
+) -> Bool {
+  every at, piece in planned.pieces {
+    if at < end and suits(piece, singer) { is_taken(planned.worn, together, who, at) }
+  }
+}
+
+spec fn keeps_apart(worn: [Size?], together: Pairs) -> Bool {
+  every a in 0..worn.size, b in 0..worn.size {
+    if a != b and together.has(a, b) { worn[a] is none or worn[a] != worn[b] }
+  }
 }
 
 spec fn new_pieces_are_cut(planned: Plan, pattern: [Sizing], singers: [Measurements]) -> Bool {
@@ -84,7 +105,20 @@ fn Piece.is_open_to(self, singer: Measurements) -> Bool {
   @after is none or @after == needed
 }
 
-pub fn plan(pattern: [Sizing], stock: [Fit], singers: [Measurements]) -> Plan {
+// Returns the pieces that are worn by those who are together with this singer.
+fn taken_from(worn: [Size?], together: Pairs, who: Size) -> List<Size> {
+  claim every at: Size { result.has(at) == is_taken(worn, together, who, at) }
+
+  var taken = List<Size>()
+  for other, theirs in worn {
+    if theirs is some(at) and together.has(who, other) { taken.push(at) }
+  }
+
+  taken
+}
+
+// `together` has the positions of singers who wear the garment at the same time.
+pub fn plan(pattern: [Sizing], stock: [Fit], singers: [Measurements], together: Pairs) -> Plan {
   // Each piece in stock is carried over once, and all the others are new.
   claim if succeeds {
     result.pieces.size >= stock.size and every at, piece in result.pieces {
@@ -113,6 +147,9 @@ pub fn plan(pattern: [Sizing], stock: [Fit], singers: [Measurements]) -> Plan {
     }
   }
 
+  // Two singers who are together never share one.
+  claim if succeeds { keeps_apart(result.worn, together) }
+
   // No piece is altered or made for nobody.
   claim if succeeds { sewn_pieces_are_worn(result) }
 
@@ -127,7 +164,7 @@ pub fn plan(pattern: [Sizing], stock: [Fit], singers: [Measurements]) -> Plan {
   claim if succeeds {
     every who, singer in singers {
       if result.worn[who] is some(at) and at >= stock.size {
-        none_suits(result.pieces[..at], singer)
+        none_to_share(result, together, who, singer, at)
       }
     }
   }
@@ -135,32 +172,40 @@ pub fn plan(pattern: [Sizing], stock: [Fit], singers: [Measurements]) -> Plan {
   // It only fails for a measurement that hasn't been taken.
   claim if singers.all(singer => pattern.all(sizing => singer.has(sizing.measure))) { succeeds }
 
-  first = complete(pattern, stock, singers, matching.propose(stock, singers))
+  first = complete(pattern, stock, singers, together, matching.propose(stock, singers))
   proposed = reshuffles.propose(stock, singers, first.worn) else return first
-  complete(pattern, stock, singers, proposed)
+  complete(pattern, stock, singers, together, proposed)
 }
 
 // Follows the proposals, and then finds or makes a piece for each singer who still has none.
-fn complete(pattern: [Sizing], stock: [Fit], singers: [Measurements], proposed: [Size?]) -> Plan {
+fn complete(
+  pattern: [Sizing],
+  stock: [Fit],
+  singers: [Measurements],
+  together: Pairs,
+  proposed: [Size?],
+) -> Plan {
   claim if succeeds { new_pieces_are_cut(result, pattern, singers) }
   claim if succeeds { sewn_pieces_are_worn(result) }
 
-  var planned = follow_proposals(stock, singers, proposed)
+  var planned = follow_proposals(stock, singers, together, proposed)
   for who, singer in singers {
     invariant planned.worn.size == singers.size and planned.pieces.size >= stock.size
     invariant every at in stock.size..planned.pieces.size { planned.pieces[at].after is not none }
+    invariant keeps_apart(planned.worn, together)
     invariant every other in 0..who { planned.worn[other] is not none }
     invariant every other in 0..singers.size {
       if planned.worn[other] is some(at) {
         at < planned.pieces.size
           and suits(planned.pieces[at], singers[other])
           and (at < stock.size or no_spare_for(planned.pieces, singers[other]))
-          and (at < stock.size or none_suits(planned.pieces[..at], singers[other]))
+          and (at < stock.size or none_to_share(planned, together, other, singers[other], at))
       }
     }
 
     if planned.worn[who] is not none { continue }
-    planned.worn[who] = dress(edit planned.pieces, pattern, singer) catch e {
+    taken = taken_from(planned.worn, together, who)
+    planned.worn[who] = dress(edit planned.pieces, pattern, singer, taken) catch e {
       fail Unmeasured { singer: who, measure: e.measure }
     }
   }
@@ -169,10 +214,16 @@ fn complete(pattern: [Sizing], stock: [Fit], singers: [Measurements], proposed: 
 }
 
 // Gives each singer the piece from stock that's proposed for them, if they can have it.
-fn follow_proposals(stock: [Fit], singers: [Measurements], proposed: [Size?]) -> Plan {
+fn follow_proposals(
+  stock: [Fit],
+  singers: [Measurements],
+  together: Pairs,
+  proposed: [Size?],
+) -> Plan {
   claim result.pieces.size == stock.size and result.worn.size == singers.size
   claim every at, piece in result.pieces { not piece.is_new and piece.before == stock[at] }
   claim every at, piece in result.pieces { piece.after is none or result.worn.has(some(at)) }
+  claim keeps_apart(result.worn, together)
   claim every who, singer in singers {
     if result.worn[who] is some(at) { at < stock.size and suits(result.pieces[at], singer) }
   }
@@ -181,7 +232,7 @@ fn follow_proposals(stock: [Fit], singers: [Measurements], proposed: [Size?]) ->
   var worn = List<Size?>.filled(singers.size, none)
   for who, singer in singers {
     at = proposed[who] else continue
-    if not pieces[at].is_open_to(singer) { continue }
+    if not pieces[at].is_open_to(singer) or taken_from(worn, together, who).has(at) { continue }
     pieces[at].after = fits.altered_for(pieces[at].before, singer)
     worn[who] = at
   }
@@ -190,18 +241,19 @@ fn follow_proposals(stock: [Fit], singers: [Measurements], proposed: [Size?]) ->
 }
 
 // Returns the position of the first piece that the singer can have, which is a new one if need be.
-fn dress(edit pieces: List<Piece>, pattern: [Sizing], singer: Measurements) -> Size {
+fn dress(edit pieces: List<Piece>, pattern: [Sizing], singer: Measurements, taken: [Size]) -> Size {
   claim if succeeds {
     result < pieces.size
       and no_spare_for(pieces[..result], singer)
-      and none_suits(pieces[..result], singer)
+      and every at in 0..result { taken.has(at) or not suits(pieces[at], singer) }
   }
 
   claim every other: Measurements {
     if no_spare_for(old pieces, other) { no_spare_for(pieces, other) }
   }
 
-  if pieces.find_where(piece => piece.is_open_to(singer)) is some(at) {
+  for at in 0..pieces.size {
+    if taken.has(at) or not pieces[at].is_open_to(singer) { continue }
     pieces[at].after = fits.altered_for(pieces[at].before, singer)
     return at
   }

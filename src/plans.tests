@@ -3,7 +3,7 @@ import ./helpers { Allowance, SmallBody, SmallPiece, skirt, waist }
 const usual: Fit = skirt(700, 660, 760)
 
 fn plan_for(stock: [Fit], waists: [fits.Millimetres]) -> Plan {
-  plan(usual, stock, waists.map(size => waist(size)))
+  plan(usual, stock, waists.map(size => waist(size)), Pairs())
 }
 
 fn Plan.works(self) -> List<Work> { @pieces.map(piece => piece.work()) }
@@ -28,7 +28,7 @@ test "singers share a piece that's loose enough for both" {
 test "measurements that the garment doesn't depend on don't stop singers from sharing" {
   var tall = waist(720)
   tall[:height] = 1900
-  expect plan(usual, [usual], [waist(720), tall]).works() == [:alter]
+  expect plan(usual, [usual], [waist(720), tall], Pairs()).works() == [:alter]
 }
 
 test "with no singers nothing is sewn, and with no stock everything is" {
@@ -37,7 +37,10 @@ test "with no singers nothing is sewn, and with no stock everything is" {
 }
 
 test "a missing measurement is reported" {
-  expect plan(usual, [usual], [waist(700), Map()]) fails Unmeasured { singer: 1, measure: :waist }
+  expect plan(usual, [usual], [waist(700), Map()], Pairs()) fails Unmeasured {
+    singer: 1,
+    measure: :waist,
+  }
 }
 
 test "a piece that fits is kept, whoever is listed first" {
@@ -98,7 +101,12 @@ fn small_plan(
   cast: [SmallBody],
   pattern: SmallPiece = small_pattern,
 ) -> Plan {
-  plan(pattern.fit(count), stock.map(piece => piece.fit(count)), cast.map(b => b.measurements()))
+  plan(
+    pattern.fit(count),
+    stock.map(piece => piece.fit(count)),
+    cast.map(b => b.measurements()),
+    Pairs(),
+  )
 }
 
 test "whoever fits a piece as it is wears one unaltered" (stock: SmallStock, cast: SmallCast) {
@@ -205,7 +213,8 @@ test "a revival with the same singers has nothing to sew" (
   for count in 1..=3 {
     sewn =
       small_plan(count, stock, cast, pattern).pieces.map(piece => piece.after else piece.before)
-    again = plan(pattern.fit(count), sewn, cast.reversed().map(body => body.measurements()))
+    again =
+      plan(pattern.fit(count), sewn, cast.reversed().map(body => body.measurements()), Pairs())
     expect again.works().all(work => work is :keep | :spare)
   }
 }

@@ -7,6 +7,7 @@ import json { Json }
 import server/scenarios { Reply, TestClient }
 import ./fits { Fit, Measurements }
 import ./helpers { SmallBody, SmallPiece }
+import ./pairs { Pairs }
 import ./plans { Work }
 
 // ## Stories
@@ -83,12 +84,30 @@ fn Design.garment(self, name: Text) -> Garment {
   }
 }
 
-fn Production.pieces(self, garment: Garment) -> List<Piece> {
-  ids = singer_ids.filter(id => @outfits.any(outfit => {
+// Returns the outfits in which the singer wears the garment.
+fn Production.outfits_for(self, id: Int, garment: Garment) -> List<Outfit> {
+  @outfits.filter(outfit => {
     outfit.garments.has(garment.name) and @cast.get(outfit.role) is some(cast) and cast.has(id)
-  }))
+  })
+}
 
-  plan = plans.plan(garment.pattern, garment.stock, ids.map(id => @measurements[id - 1]))
+fn Production.are_together(self, a: Int, b: Int, garment: Garment) -> Bool {
+  a != b and @outfits_for(a, garment).any(one => {
+    @outfits_for(b, garment).any(other => one.role != other.role and one.scene == other.scene)
+  })
+}
+
+fn Production.pieces(self, garment: Garment) -> List<Piece> {
+  ids = singer_ids.filter(id => not @outfits_for(id, garment).is_empty())
+  var together = Pairs()
+  for first, a in ids {
+    for second, b in ids {
+      if @are_together(a, b, garment) { together.add(first, second) }
+    }
+  }
+
+  bodies = ids.map(id => @measurements[id - 1])
+  plan = plans.plan(garment.pattern, garment.stock, bodies, together)
   List.filled_by(plan.pieces.size, at => Piece {
     work: plan.pieces[at].work(),
     singer_ids: ids.filter(id => ids.find(id) is some(who) and plan.worn[who] == at),
