@@ -810,6 +810,24 @@ test "two guards in one scene get a tunic each" {
   })
 }
 
+test "a guard who loses a tunic has another altered" {
+  with_server(() => {
+    guards = stage_guards([700, 705], [tunic, skirt(740, 700, 800, ease: 10)])
+    guards.cast([1], [2])
+    expect guards.show.pieces() == ["keep 700 [1]", "alter 705 [2]"] and guards.to_buy() == []
+    expect guards.show.get("/garments").json_at("items.0.pieces.1.alterations")
+      == `[{"measure":"waist","from":740,"to":705}]`
+  })
+}
+
+test "a guard who fits two tunics leaves one to a guard who fits only that" {
+  with_server(() => {
+    guards = stage_guards([708, 700], [tunic, skirt(715, 675, 775, ease: 10)])
+    guards.cast([1], [2])
+    expect guards.show.pieces() == ["keep 700 [2]", "keep 715 [1]"] and guards.to_buy() == []
+  })
+}
+
 test "each member of a chorus gets a cloak, and keeps it in a revival" {
   with_server(() => {
     (show, buyer) = (add_show(hire(:wardrobe)), hire(:buyer, "bo"))

@@ -8,11 +8,14 @@ import ./fits { Fit, Measurements }
 // How each piece in stock is needed, or none for one that can't be had.
 pub type Needs = List<Fit?>
 
+// The position of each singer's piece, or none if they have none.
+pub type Worn = List<Size?>
+
 // Singers who will share a piece. They can only have one that they all need the same way.
 data Group { singers: List<Size>, needs: Needs, needs_no_alteration: Bool }
 
 // Returns the position in `stock` of a piece for each singer, or none for those who get none.
-pub fn propose(stock: [Fit], singers: [Measurements]) -> List<Size?> {
+pub fn propose(stock: [Fit], singers: [Measurements]) -> Worn {
   groups = group_singers(stock, singers)
   var holders = List<Size?>.filled(stock.size, none)
 
@@ -58,9 +61,13 @@ fn group_of_one(stock: [Fit], who: Size, singer: Measurements) -> Group {
 // A singer who fits a piece as it is won't have another altered.
 pub fn needs_of(stock: [Fit], singer: Measurements) -> Needs {
   needs = stock.map(fit => fits.altered_for(fit, singer))
-  unaltered =
-    Needs.filled_by(stock.size, at => if needs[at] == stock[at] { needs[at] } else { none })
-  if unaltered.any(fit => fit is not none) { unaltered } else { needs }
+  kept = unaltered(stock, needs)
+  if kept.any(fit => fit is not none) { kept } else { needs }
+}
+
+// Leaves only the pieces that are needed just as they are.
+pub fn unaltered(stock: [Fit], needs: Needs) -> Needs {
+  Needs.filled_by(stock.size, at => if needs[at] == stock[at] { needs[at] } else { none })
 }
 
 fn Group.can_share_with(self, other: Group) -> Bool {

@@ -9,6 +9,7 @@ import ./fits {
 import ./matching
 import ./pairs { Pairs }
 import ./reshuffles
+import ./turns
 
 pub data Piece {
   is_new: Bool,
@@ -172,7 +173,13 @@ pub fn plan(pattern: [Sizing], stock: [Fit], singers: [Measurements], together: 
   // It only fails for a measurement that hasn't been taken.
   claim if singers.all(singer => pattern.all(sizing => singer.has(sizing.measure))) { succeeds }
 
-  first = complete(pattern, stock, singers, together, matching.propose(stock, singers))
+  usual = matching.propose(stock, singers)
+  if not together.is_empty() {
+    in_turn = turns.propose(stock, singers, together, usual)
+    return complete(pattern, stock, singers, together, in_turn)
+  }
+
+  first = complete(pattern, stock, singers, together, usual)
   proposed = reshuffles.propose(stock, singers, first.worn) else return first
   complete(pattern, stock, singers, together, proposed)
 }

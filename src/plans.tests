@@ -71,6 +71,46 @@ test "the search for a better sharing ends, however many there are to try" {
   expect planned.works().count(work => work == :remake) == 10
 }
 
+// ## Singers who are together
+
+fn plan_with(stock: [Fit], waists: [fits.Millimetres], together: [(Int, Int)]) -> Plan {
+  var pairs = Pairs()
+  for (a, b) in together { pairs.add(a, b) }
+  plan(usual, stock, waists.map(size => waist(size)), pairs)
+}
+
+fn all_pairs(count: Size) -> List<(Int, Int)> {
+  List.filled_by(count, b => List.filled_by(b, a => (a, b))).flat_map(pairs => pairs)
+}
+
+test "of two who are together, one who fits comes first, and then the one who's listed first" {
+  expect plan_with([usual], [720, 700], [(0, 1)]).worn == [1, 0]
+  expect plan_with([usual], [each(700, 720); 2], [(0, 1)]).worn == [0, 1]
+}
+
+test "one who loses a piece has another altered, ahead of a later singer" {
+  stock = [usual, skirt(740, 700, 800)]
+  expect plan_with(stock, [700, 700, 780], [(0, 1)]).worn == [0, 1, 2]
+  expect plan_with(stock, [780, 700, 700], [(1, 2)]).worn == [1, 0, 2]
+}
+
+test "a pair who are together doesn't change how the others share" {
+  stock = [skirt(715, 675, 775, ease: 10), skirt(700, 660, 760, ease: 10)]
+  expect plan_for(stock, [708, 700]).worn == [1, 1]
+  expect plan_with(stock, [708, 700, 900, 900], [(2, 3)]).worn == [1, 1, 2, 3]
+}
+
+test "the largest chorus keeps every piece that it can, after the search has been cut short" {
+  // The first 13 compete for 12 pieces. The last fits only the piece that starts a chain, in which
+  // each of the others has to move up by one.
+  chain = List.filled_by(37, at => fits.Millimetres(1000 + 10 * at))
+  stock = List.filled(12, usual) + chain.map(size => skirt(size, size - 5, size + 5, ease: 5))
+  waists = List.filled(13, fits.Millimetres(700))
+    + chain[..36].map(size => fits.Millimetres(size + 5))
+    + [995]
+  expect plan_with(stock, waists, all_pairs(50)).works() == List.filled(49, Work.keep) + [:remake]
+}
+
 // ## Small worlds
 // Each is tried with a garment of one, two and three measures.
 
@@ -100,12 +140,13 @@ fn small_plan(
   stock: [SmallPiece],
   cast: [SmallBody],
   pattern: SmallPiece = small_pattern,
+  together: Pairs = Pairs(),
 ) -> Plan {
   plan(
     pattern.fit(count),
     stock.map(piece => piece.fit(count)),
     cast.map(b => b.measurements()),
-    Pairs(),
+    together,
   )
 }
 
@@ -215,6 +256,79 @@ test "a revival with the same singers has nothing to sew" (
       small_plan(count, stock, cast, pattern).pieces.map(piece => piece.after else piece.before)
     again =
       plan(pattern.fit(count), sewn, cast.reversed().map(body => body.measurements()), Pairs())
+    expect again.works().all(work => work is :keep | :spare)
+  }
+}
+
+// ## Small worlds with singers together
+
+// For each pair of up to five singers, whether they're together. The first two always are.
+type Meetings = [Bool; 9]
+
+fn together_among(count: Size, meetings: Meetings) -> Pairs {
+  var together = Pairs()
+  for at, (a, b) in all_pairs(count) {
+    if at == 0 or meetings[at - 1] { together.add(a, b) }
+  }
+
+  together
+}
+
+data Turn { who: Size, body: List<Int>, must_keep: Bool }
+
+// Tries every way of giving a piece from stock to each turn. `given` has those of the first few.
+fn can_all_win(stock: [SmallPiece], together: Pairs, taken: [Turn], given: List<Int>) -> Bool {
+  turn = taken.get(given.size) else return true
+  for at, piece in stock {
+    if not piece.reaches(turn.body) or (turn.must_keep and not piece.fits(turn.body)) { continue }
+    can_share = every earlier, theirs in given {
+      theirs != at
+        or (not together.has(turn.who, taken[earlier].who)
+          and piece.sewn_for(turn.body) == piece.sewn_for(taken[earlier].body))
+    }
+
+    if can_share and can_all_win(stock, together, taken, given + [at]) { return true }
+  }
+
+  false
+}
+
+test "a singer goes without only for one who fits better, or who's listed first" (
+  stock: SmallStock,
+  cast: [SmallBody; 5],
+  meetings: Meetings,
+) {
+  together = together_among(cast.size, meetings)
+  for count in 1..=3 {
+    var won = List<Turn>(), expected = List.filled(cast.size, Work.remake)
+    for must_keep in [true, false] {
+      for who, body in cast {
+        turn = Turn { who, body: body.sizes(count), must_keep }
+        if expected[who] != :remake or not can_all_win(stock, together, won + [turn], []) {
+          continue
+        }
+
+        won.push(turn)
+        expected[who] = if must_keep { :keep } else { :alter }
+      }
+    }
+
+    planned = small_plan(count, stock, cast, together: together)
+    expect planned.worn.filter_map(at => at).map(at => planned.pieces[at].work()) == expected
+  }
+}
+
+test "a revival with the same singers has nothing to sew, whoever is together" (
+  pattern: SmallPiece,
+  stock: SmallStock,
+  cast: [SmallBody; 5],
+  meetings: Meetings,
+) {
+  together = together_among(cast.size, meetings)
+  for count in 1..=3 {
+    first = small_plan(count, stock, cast, pattern, together)
+    sewn = first.pieces.map(piece => piece.after else piece.before)
+    again = plan(pattern.fit(count), sewn, cast.map(body => body.measurements()), together)
     expect again.works().all(work => work is :keep | :spare)
   }
 }

@@ -1,10 +1,7 @@
 // Saves new pieces by finding room in the stock for their singers. That may part singers who share
 // a piece, which matching.stet never does. Like its proposals, these are checked by plans.stet.
 import ./fits { Fit, Measurements }
-import ./matching { Needs }
-
-// The position of each singer's piece, or none if they have none.
-type Worn = List<Size?>
+import ./matching { Needs, Worn }
 
 // A full search can take exponential time. With four pieces in stock it takes up to 64 tries, so
 // this is enough for 15 new ones. It adds up to 3 s to the revival of a production at its quotas.
