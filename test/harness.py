@@ -90,14 +90,22 @@ def busy_colleague():
         colleague.result()
 
 
+def check_one_wearer(piece, roles):
+    """`roles` has the singers of each role that wears the piece's garment in one scene."""
+    wearing = [ids for role in roles if (ids := set(role).intersection(piece["singer_ids"]))]
+    assert len(wearing) <= 1 or len(set().union(*wearing)) == 1, piece
+
+
 def check_plan(show, singers):
     """Checks a production against the spec, using nothing but the server's replies."""
     cast = call("GET", f"{show}/cast")["cast"]
     role_singers = {role["id"]: cast[role["name"]] for role in items(f"{show}/roles")}
-    wearers = {}
+    wearers, scenes = {}, {}
     for outfit in items(f"{show}/outfits"):
         for garment_id in outfit["garment_ids"]:
             wearers.setdefault(garment_id, set()).update(role_singers[outfit["role_id"]])
+            roles = scenes.setdefault(garment_id, {}).setdefault(outfit["scene"], set())
+            roles.add(outfit["role_id"])
 
     to_buy, sources = {}, []
     for garment in items(f"{show}/garments"):
@@ -105,6 +113,8 @@ def check_plan(show, singers):
         dressed = [singer for piece in garment["pieces"] for singer in piece["singer_ids"]]
         assert sorted(dressed) == sorted(wearers.get(garment["id"], []))
         for piece in garment["pieces"]:
+            for roles in scenes.get(garment["id"], {}).values():
+                check_one_wearer(piece, [role_singers[role] for role in roles])
             if piece["work"] == "remake":
                 limits = piece["fit"]
                 for length in garment["fabrics"]:

@@ -14,12 +14,14 @@ def widest(singers, lengths):
     garments = [add(f"{show}/garments", **garment) for _ in range(2000)]
     over_quota(f"{show}/garments", **garment)
 
-    # Each set of 50 garments is worn by the same four singers, in about a dozen roles.
+    # Each set of 50 garments is worn by the same four singers, in about a dozen roles. Each role has
+    # its own scene, so that this tries the planner for singers who are never together.
     cast, ids = {}, list(singers)
     for number in range(500):
         role, group = add(f"{show}/roles", name=f"role {number}"), number % 40
         cast[f"role {number}"] = ids[group * 4 : group * 4 + 4]
-        outfit = {"role_id": role, "scene": "a", "garment_ids": garments[group * 50 :][:50]}
+        worn = garments[group * 50 :][:50]
+        outfit = {"role_id": role, "scene": f"scene {number}", "garment_ids": worn}
         add(f"{show}/outfits", **outfit)
         for _ in range(3):
             add(f"{show}/outfits", **outfit | ({} if "--full" in sys.argv else {"garment_ids": []}))
