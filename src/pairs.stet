@@ -15,7 +15,19 @@ pub fn Pairs.by_position(self, ids: [Int]) -> Pairs {
 
   var positions = Pairs()
   for a in 0..ids.size {
+    invariant every x: Int, y: Int {
+      positions.has(x, y) == (0 <= min(x, y) < a and max(x, y) < ids.size and @has(ids[x], ids[y]))
+    }
+
     for b in a..ids.size {
+      invariant every x: Int, y: Int {
+        positions.has(x, y)
+          == (0 <= min(x, y)
+            and max(x, y) < ids.size
+            and (min(x, y) < a or (min(x, y) == a and max(x, y) < b))
+            and @has(ids[x], ids[y]))
+      }
+
       if @has(ids[a], ids[b]) { positions.add(a, b) }
     }
   }

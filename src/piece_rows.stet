@@ -171,6 +171,12 @@ pub fn plan(
   prove every row in rows { fits_its_singers(row, singers) }
   prove every row in rows { is_spare_if_unworn(row) }
   prove every row in rows { is_cut_if_new(row, garment.pattern.value, singers) }
+  prove every who, id in singer_ids, at, row in rows {
+    if plans.is_taken(planned.worn, positions, who, at) {
+      any wearer in row.singer_ids { together.has(id, wearer) }
+    }
+  }
+
   prove makes_only_what_is_needed(rows, singers, together)
   rows
 }

@@ -59,7 +59,7 @@ spec fn no_spare_for(pieces: [Piece], singer: Measurements) -> Bool {
 }
 
 // Someone who's together with this singer wears the piece.
-spec fn is_taken(worn: [Size?], together: Pairs, who: Int, at: Int) -> Bool {
+pub spec fn is_taken(worn: [Size?], together: Pairs, who: Int, at: Int) -> Bool {
   any other in 0..worn.size { worn[other] == some(at) and together.has(who, other) }
 }
 
@@ -174,13 +174,13 @@ pub fn plan(pattern: [Sizing], stock: [Fit], singers: [Measurements], together: 
   claim if singers.all(singer => pattern.all(sizing => singer.has(sizing.measure))) { succeeds }
 
   usual = matching.propose(stock, singers)
-  if not together.is_empty() {
-    in_turn = turns.propose(stock, singers, together, usual)
-    return complete(pattern, stock, singers, together, in_turn)
+  proposed = if together.is_empty() {
+    first = complete(pattern, stock, singers, together, usual)
+    reshuffles.propose(stock, singers, first.worn) else return first
+  } else {
+    turns.propose(stock, singers, together, usual)
   }
 
-  first = complete(pattern, stock, singers, together, usual)
-  proposed = reshuffles.propose(stock, singers, first.worn) else return first
   complete(pattern, stock, singers, together, proposed)
 }
 
@@ -249,6 +249,7 @@ fn follow_proposals(
 
 // Returns the position of the first piece that the singer can have, which is a new one if need be.
 fn dress(edit pieces: List<Piece>, pattern: [Sizing], singer: Measurements, taken: [Size]) -> Size {
+  proved require every at in taken { at < pieces.size and pieces[at].after is not none }
   claim if succeeds {
     result < pieces.size
       and no_spare_for(pieces[..result], singer)

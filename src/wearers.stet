@@ -83,20 +83,70 @@ spec fn Wearers.are_together(self, links: [Link], garment_id: Int, a: Int, b: In
   }
 }
 
+// The singer is cast in this role, whose outfit lists the garment in this scene.
+spec fn Wearers.wears_as(
+  self,
+  links: [Link],
+  garment_id: Int,
+  scene: Text,
+  id: Int,
+  role: Int,
+) -> Bool {
+  any link in links {
+    link.garment_id == garment_id
+      and @outfits.get(link.outfit_id) is some(outfit)
+      and outfit.scene == scene
+      and outfit.role_id == role
+      and outfit.singer_ids.has(id)
+  }
+}
+
 // The roles in which each singer wears a garment in one scene, by the singer's id.
 type Scene = Map<Int, Set<Int>>
+
+spec fn plays(scene: Scene, id: Int, role: Int) -> Bool {
+  scene.get(id) is some(roles) and roles.has(role)
+}
+
+spec fn meet(scene: Scene, a: Int, b: Int) -> Bool {
+  a != b
+    and scene.get(a) is some(roles)
+    and scene.get(b) is some(others)
+    and any role in roles, other in others { role != other }
+}
 
 // Returns the ids of the singers who are together in a garment. It compares each scene's singers,
 // which are few, and not its outfits, of which there may be thousands.
 pub fn Wearers.together_in(self, links: [Link], garment_id: Int) -> Pairs {
   claim every a: Int, b: Int { result.has(a, b) == @are_together(links, garment_id, a, b) }
 
+  scenes = @scenes_of(links, garment_id)
   var together = Pairs()
-  for _, scene in @scenes_of(links, garment_id) {
-    for a, roles in scene {
-      for b, others in scene {
-        if a < b and roles.any(role => others.any(other => other != role)) { together.add(a, b) }
-      }
+  for _, scene in scenes {
+    invariant every a: Int, b: Int {
+      together.has(a, b) == any name, done in scenes { not _rest.has(name) and meet(done, a, b) }
+    }
+
+    add_meetings(edit together, scene)
+  }
+
+  prove every a: Int, b: Int, name: Text {
+    if scenes.get(name) is some(scene) and meet(scene, a, b) {
+      @are_together(links, garment_id, a, b)
+    }
+  }
+
+  prove every link in links, id: Int {
+    if link.garment_id == garment_id
+        and @outfits.get(link.outfit_id) is some(outfit)
+        and outfit.singer_ids.has(id) {
+      scenes.get(outfit.scene) is some(scene) and plays(scene, id, outfit.role_id)
+    }
+  }
+
+  prove every a: Int, b: Int {
+    if @are_together(links, garment_id, a, b) {
+      any _, scene in scenes { meet(scene, a, b) }
     }
   }
 
@@ -104,13 +154,55 @@ pub fn Wearers.together_in(self, links: [Link], garment_id: Int) -> Pairs {
 }
 
 fn Wearers.scenes_of(self, links: [Link], garment_id: Int) -> Map<Text, Scene> {
+  claim every name: Text, id: Int, role: Int {
+    (result.get(name) is some(scene) and plays(scene, id, role))
+      == @wears_as(links, garment_id, name, id, role)
+  }
+
   var scenes = Map<Text, Scene>()
-  for link in links {
+  for at, link in links {
+    invariant every name: Text, id: Int, role: Int {
+      (scenes.get(name) is some(scene) and plays(scene, id, role))
+        == @wears_as(links[..at], garment_id, name, id, role)
+    }
+
     if link.garment_id != garment_id { continue }
     outfit = @outfit_of(link)
-    edit scene = scenes.get_or_insert(outfit.scene, Scene())
-    for id in outfit.singer_ids { scene.get_or_insert(id, Set()).add(outfit.role_id) }
+    add_role(edit scenes.get_or_insert(outfit.scene, Scene()), outfit)
   }
 
   scenes
+}
+
+fn add_role(edit scene: Scene, outfit: Outfit) {
+  claim every id: Int, role: Int {
+    plays(scene, id, role)
+      == (plays(old scene, id, role) or (role == outfit.role_id and outfit.singer_ids.has(id)))
+  }
+
+  for id in outfit.singer_ids { scene.get_or_insert(id, Set()).add(outfit.role_id) }
+}
+
+fn add_meetings(edit together: Pairs, scene: Scene) {
+  claim every a: Int, b: Int {
+    together.has(a, b) == ((old together).has(a, b) or meet(scene, a, b))
+  }
+
+  for a, roles in scene {
+    invariant every x: Int, y: Int {
+      together.has(x, y)
+        == ((old together).has(x, y) or (meet(scene, x, y) and not _rest.has(min(x, y))))
+    }
+
+    spec before = together
+    for b, others in scene {
+      invariant every x: Int, y: Int {
+        together.has(x, y)
+          == (before.has(x, y)
+            or (meet(scene, x, y) and min(x, y) == a and not _rest.has(max(x, y))))
+      }
+
+      if a < b and roles.any(role => others.any(other => other != role)) { together.add(a, b) }
+    }
+  }
 }
