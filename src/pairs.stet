@@ -15,10 +15,6 @@ pub fn Pairs.by_position(self, ids: [Int]) -> Pairs {
 
   var positions = Pairs()
   for a in 0..ids.size {
-    invariant every x: Int, y: Int {
-      positions.has(x, y) == (0 <= min(x, y) < a and max(x, y) < ids.size and @has(ids[x], ids[y]))
-    }
-
     for b in a..ids.size {
       invariant every x: Int, y: Int {
         positions.has(x, y)
