@@ -226,6 +226,23 @@ fn castings_of(_: Wardrobe, id: Int) -> Table<Castings> {
   Castings.rows().restrict_to("production_id = {id}")
 }
 
+pub data Remeasured is Row { singer_id: Int }
+
+pub fn Viewing.remeasured(self) -> sql.Rows<Remeasured> {
+  remeasured_among(@castings(), singers(@staff).read_only())
+}
+
+// The singers who no longer have every measurement that their casting kept, at the same value.
+fn remeasured_among(
+  castings: sql.Rows<Castings>,
+  measured: sql.Rows<Singers>,
+) -> sql.Rows<Remeasured> {
+  """
+    select distinct singer_id from {castings}
+    where not measurements <@ (select measurements from {measured} where id = casting.singer_id)
+    """
+}
+
 // ## The buyer's view of a production
 // Any employee may have a Buying, so nothing that it gives may have a measurement, a size or a
 // singer in it.

@@ -20,7 +20,11 @@ type SingerIds = Set<Int> where 1 <= it.size <= 10, "needs 1 to 10 singers"
 // A cast goes by the roles' names, which a revival shares with its source.
 pub type Cast = Map<Name, SingerIds>
 
-data CurrentCast is Json { cast: Map<Text, List<Int>> }
+data CurrentCast is Json {
+  cast: Map<Text, List<Int>>,
+  remeasured: List<Int>,  // If there are any, the plan is out of date until the cast is sent again.
+}
+
 data CastRole is Row { name: Text, singer_ids: List<Int> }
 
 fn show_cast(production: Viewing, edit tx: Tx) -> CurrentCast {
@@ -30,10 +34,12 @@ fn show_cast(production: Viewing, edit tx: Tx) -> CurrentCast {
     ) as singer_ids
     from {production.roles()} order by id
     """)
-  CurrentCast { cast: Map.of(roles, role => (role.name, role.singer_ids)) }
+  remeasured = tx.all<Int>("select singer_id from {production.remeasured()} remeasured order by 1")
+  CurrentCast { cast: Map.of(roles, role => (role.name, role.singer_ids)), remeasured }
 }
 
-data NewCast is Json { cast: Cast }
+// `remeasured` is ignored. It's only here so that a CurrentCast can be sent back as it is.
+data NewCast is Json { cast: Cast, remeasured: json.RawJson? = none }
 
 fn replace_cast(production: Editing, edit tx: Tx, new: NewCast) {
   set_cast(production, edit tx, new.cast)

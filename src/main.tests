@@ -874,6 +874,89 @@ test "singers who never meet share a piece, though each meets a third" {
   })
 }
 
+// ## Plans that are out of date
+
+fn Show.measure(self, id: Int, measurements: Str, name: Str = "Maria") {
+  body = `{"name":"` + name + `","measurements":` + measurements + "}"
+  expect @staff.put("/singers/{id}", body).status() == 204
+}
+
+fn Show.remeasured(self) -> Text { @get("/cast").json_at("remeasured") }
+
+test "a corrected singer is listed once, until the cast is sent back" {
+  with_server(() => {
+    guards = stage_guards([700])
+    show = guards.show
+    guards.cast([1], [1])
+    show.measure(1, `{"waist":900}`)
+    expect show.remeasured() == "[1]"
+    expect show.pieces() == ["keep 700 [1]"] and guards.to_buy() == []
+
+    expect show.put("/cast", show.get("/cast").body).status() == 204
+    expect show.remeasured() == "[]"
+    expect show.pieces() == ["spare 700 []", "remake 900 [1]"] and guards.to_buy() == [800]
+  })
+}
+
+test "a singer is remeasured only while a measurement that was kept differs, or is gone" {
+  with_server(() => {
+    guards = stage_guards([700, 700])
+    show = guards.show
+    guards.cast([1], [1])
+    for (id, measurements, remeasured) in [
+      (1, `{"waist":700}`, "[]"),
+      (1, `{"hips":950,"waist":700}`, "[]"),
+      (1, `{"waist":900}`, "[1]"),
+      (1, `{"waist":700}`, "[]"),
+      (2, `{"waist":900}`, "[]"),
+      (1, `{"hips":700}`, "[1]"),
+      (1, "\{}", "[1]"),
+    ] {
+      show.measure(id, measurements, name: "Renata")
+      expect show.remeasured() == remeasured
+    }
+  })
+}
+
+test "a revived production still lists its remeasured singers, and its revival doesn't" {
+  with_server(() => {
+    guards = stage_guards([700, 700, 700])
+    show = guards.show
+    guards.cast([3], [2, 1])
+    for id in [3, 1] { show.measure(id, `{"waist":740}`) }
+    revival = show.revive([("Guard 1", [3]), ("Guard 2", [1])])
+    expect show.remeasured() == "[1,3]" and revival.remeasured() == "[]"
+  })
+}
+
+test "a cast's remeasured field is ignored whatever it holds, and no other field is" {
+  with_server(() => {
+    guards = stage_guards([700])
+    start = `{"cast":{"Guard 1":[1],"Guard 2":[1]},`
+    for value in ["[1,99]", "null", `"anyone"`] {
+      expect guards.show.put("/cast", start + `"remeasured":` + value + "}").status() == 204
+      expect guards.show.remeasured() == "[]"
+    }
+
+    expect guards.show.put("/cast", start + `"measured":[]}`).status() == 400
+  })
+}
+
+test "a correction that's saved while the cast is being sent is either planned for or listed" {
+  with_server(() => {
+    guards = stage_guards([700])
+    show = guards.show
+    simulate(only: [], () => {
+      _ = tasks.map_index(2, i => {
+        if i == 0 { guards.cast([1], [1]) } else { show.measure(1, `{"waist":740}`) }
+      })
+    })
+
+    expect show.pieces()
+      == [if show.remeasured() == "[1]" { "keep 700 [1]" } else { "alter 740 [1]" }]
+  })
+}
+
 // ## Two writes at once
 
 // There's a case for each route that writes a production. All but `revive` succeed if they're sent

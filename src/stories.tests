@@ -24,13 +24,14 @@ table Scene | title: Str {
   lookalike | "act 1"
 }
 
+type Height = Int where 1700 <= it <= 1701
 type MeasureCount = Int where 1 <= it <= 3
 type Stock = List<SmallPiece> where it.size <= 3
 type Centimetres = Int where 0 <= it <= 900  // 0 if the garment has none of that fabric
 data Design { measures: MeasureCount, pattern: SmallPiece, stock: Stock, lengths: [Centimetres; 2] }
 
 type Edit =
-  | measure(Pick, SmallBody)
+  | measure(Pick, SmallBody, Height?)  // No garment needs a height, so it can come and go.
   | cast(Cast)
   | add_role
   | delete_role(Pick)
@@ -120,6 +121,13 @@ fn Production.recast(edit self, cast: Cast, singers: [Measurements]) {
   @measurements = copy singers
 }
 
+fn Production.remeasured(self, singers: [Measurements]) -> List<Int> {
+  singer_ids.filter(id => {
+    @cast.any((_, ids) => ids.has(id))
+      and @measurements[id - 1].any((measure, kept) => singers[id - 1].get(measure) != kept)
+  })
+}
+
 fn Production.revived(self) -> Production {
   Production {
     ..self,
@@ -194,7 +202,9 @@ fn House.check(self, model: Production) -> Ids {
     outfits: items<ShownOutfit>(@staff.get("{path}/outfits")),
   }
 
-  expect @staff.get("{path}/cast").json_at("cast") == json.encode(model.cast)
+  cast = @staff.get("{path}/cast")
+  expect cast.json_at("cast") == json.encode(model.cast)
+  expect cast.json_at("remeasured") == json.encode(model.remeasured(@singers))
   expect items<Garment>(garments) == model.garments
   expect items<ShownPieces>(garments).map(shown => shown.pieces)
     == model.garments.map(garment => model.pieces(garment))
@@ -247,8 +257,9 @@ fn picked(pick: Pick, count: Size) -> Size? {
 fn House.edit(edit self, change: Edit) {
   ids = @check(@latest)
   match change {
-    :measure(who, body) => {
+    :measure(who, body, height) => {
       @singers[who] = body.measurements()
+      if height is some(millimetres) { @singers[who][:height] = millimetres }
       _ = @send("PUT", "/singers/{who + 1}", singer_json(@singers[who]))
     }
     :cast(cast) => {
