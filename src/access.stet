@@ -260,8 +260,8 @@ pub Buying is verbs.Caller<Text> {
 
 pub fn Buying.lengths(self) -> sql.Rows<Lengths> { lengths_of(@id).read_only() }
 
-// The next two count rows that a buyer may not see. They only build a query, and have no Tx to run
-// it with, so all that can come of them is the columns that it selects.
+// The next three look at rows that a buyer may not see. They only build a query, and have no Tx to
+// run it with, so all that can come of them is the columns that it selects.
 
 // How many new pieces of a garment have to be made.
 pub data Remake is Json, Row { garment_id: Int, garment: Text, pieces: Int }
@@ -282,4 +282,12 @@ pub fn Buying.uncast(self) -> sql.Rows<Uncast> {
   roles = Roles.rows().where("production_id = {@id}").read_only()
   castings = Castings.rows().where("production_id = {@id}").read_only()
   "select count(*) as roles from {roles} where id not in (select role_id from {castings})"
+}
+
+pub data Staleness is Row { is_out_of_date: Bool }
+
+pub fn Buying.staleness(self) -> sql.Rows<Staleness> {
+  castings = Castings.rows().where("production_id = {@id}").read_only()
+  remeasured = remeasured_among(castings, Singers.rows().read_only())
+  "select exists (select from {remeasured} remeasured) as is_out_of_date"
 }

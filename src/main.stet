@@ -34,7 +34,7 @@ claim before access.garments_of inside http.run_route { access.as_wardrobe retur
 claim before access.pieces_of inside http.run_route { access.as_wardrobe returned _ }
 
 // There's no other way to a table. If you add one that has sizes, give it a claim above. The last
-// two count pieces and castings for the buyer, and what their SQL selects is only tested.
+// three give the buyer two counts and a yes or no, and what their SQL selects is only tested.
 claim never uses tables.Shared.whole
 
 claim never uses tables.Shared.rows except [
@@ -51,6 +51,7 @@ claim never uses tables.Shared.rows except [
   access.lengths_of,
   access.Buying.remakes,
   access.Buying.uncast,
+  access.Buying.staleness,
 ]
 
 // ## The saved pieces follow the plan

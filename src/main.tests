@@ -534,7 +534,8 @@ test "the buyer gets the fabric for every new piece, and for nothing else" {
     _ = show.add_outfit(role, "Act 3", [show.add_garment("cloak", [(silk, 150), (wool, 400)])])
     _ = show.add_outfit(show.add_role("Scarpia"), "Act 2", [show.add_garment("coat", [(lace, 90)])])
     _ = show.add_garment("unworn", [(lace, 500)])
-    expect buyer.get(show.path("/purchases")).body == `{"to_sew":[],"fabrics":[],"uncast_roles":2}`
+    expect buyer.get(show.path("/purchases")).body
+      == `{"to_sew":[],"fabrics":[],"uncast_roles":2,"is_out_of_date":false}`
 
     // The first two share a new gown and a new cloak, the third has her own, and the coat is
     // altered.
@@ -881,7 +882,13 @@ fn Show.measure(self, id: Int, measurements: Str, name: Str = "Maria") {
   expect @staff.put("/singers/{id}", body).status() == 204
 }
 
-fn Show.remeasured(self) -> Text { @get("/cast").json_at("remeasured") }
+// Returns who the wardrobe is told has been remeasured, and what the buyer is told.
+fn Show.warnings(self, buyer: TestClient) -> Text {
+  is_out_of_date = buyer.get(@path("/purchases")).json_at("is_out_of_date")
+  "{@get("/cast").json_at("remeasured")} {is_out_of_date}"
+}
+
+fn Guards.warnings(self) -> Text { @show.warnings(@buyer) }
 
 test "a corrected singer is listed once, until the cast is sent back" {
   with_server(() => {
@@ -889,11 +896,16 @@ test "a corrected singer is listed once, until the cast is sent back" {
     show = guards.show
     guards.cast([1], [1])
     show.measure(1, `{"waist":900}`)
-    expect show.remeasured() == "[1]"
+    expect guards.warnings() == "[1] true"
     expect show.pieces() == ["keep 700 [1]"] and guards.to_buy() == []
 
+    list = guards.buyer.get(show.path("/purchases")).body
+    show.measure(1, `{"waist":701}`)
+    expect guards.buyer.get(show.path("/purchases")).body == list
+
+    show.measure(1, `{"waist":900}`)
     expect show.put("/cast", show.get("/cast").body).status() == 204
-    expect show.remeasured() == "[]"
+    expect guards.warnings() == "[] false"
     expect show.pieces() == ["spare 700 []", "remake 900 [1]"] and guards.to_buy() == [800]
   })
 }
@@ -903,17 +915,17 @@ test "a singer is remeasured only while a measurement that was kept differs, or 
     guards = stage_guards([700, 700])
     show = guards.show
     guards.cast([1], [1])
-    for (id, measurements, remeasured) in [
-      (1, `{"waist":700}`, "[]"),
-      (1, `{"hips":950,"waist":700}`, "[]"),
-      (1, `{"waist":900}`, "[1]"),
-      (1, `{"waist":700}`, "[]"),
-      (2, `{"waist":900}`, "[]"),
-      (1, `{"hips":700}`, "[1]"),
-      (1, "\{}", "[1]"),
+    for (id, measurements, warnings) in [
+      (1, `{"waist":700}`, "[] false"),
+      (1, `{"hips":950,"waist":700}`, "[] false"),
+      (1, `{"waist":900}`, "[1] true"),
+      (1, `{"waist":700}`, "[] false"),
+      (2, `{"waist":900}`, "[] false"),
+      (1, `{"hips":700}`, "[1] true"),
+      (1, "\{}", "[1] true"),
     ] {
       show.measure(id, measurements, name: "Renata")
-      expect show.remeasured() == remeasured
+      expect guards.warnings() == warnings
     }
   })
 }
@@ -925,7 +937,24 @@ test "a revived production still lists its remeasured singers, and its revival d
     guards.cast([3], [2, 1])
     for id in [3, 1] { show.measure(id, `{"waist":740}`) }
     revival = show.revive([("Guard 1", [3]), ("Guard 2", [1])])
-    expect show.remeasured() == "[1,3]" and revival.remeasured() == "[]"
+    expect guards.warnings() == "[1,3] true" and revival.warnings(guards.buyer) == "[] false"
+  })
+}
+
+test "the buyer can't tell who was remeasured, or by how much" {
+  set_time_limit(5m)
+  two_worlds.run(with_server, worlds => {
+    guards = stage_guards([700, 700])
+    guards.cast([1, 2], [1])
+    _ = worlds.secretly_either(
+      owner: guards.show.staff,
+      outsiders: [guards.buyer],
+      () => remeasure(guards.show.staff, 900, 700),
+      () => remeasure(guards.show.staff, 700, 701),
+    )
+
+    expect guards.buyer.get(guards.show.path("/purchases")).json_at("is_out_of_date") == "true"
+    try_to_edit(guards.buyer, guards.show, [("Guard 1", [1]), ("Guard 2", [2])])
   })
 }
 
@@ -935,7 +964,7 @@ test "a cast's remeasured field is ignored whatever it holds, and no other field
     start = `{"cast":{"Guard 1":[1],"Guard 2":[1]},`
     for value in ["[1,99]", "null", `"anyone"`] {
       expect guards.show.put("/cast", start + `"remeasured":` + value + "}").status() == 204
-      expect guards.show.remeasured() == "[]"
+      expect guards.warnings() == "[] false"
     }
 
     expect guards.show.put("/cast", start + `"measured":[]}`).status() == 400
@@ -952,8 +981,8 @@ test "a correction that's saved while the cast is being sent is either planned f
       })
     })
 
-    expect show.pieces()
-      == [if show.remeasured() == "[1]" { "keep 700 [1]" } else { "alter 740 [1]" }]
+    expect (show.pieces().join(", "), guards.warnings()) is ("keep 700 [1]", "[1] true")
+      | ("alter 740 [1]", "[] false")
   })
 }
 

@@ -15,7 +15,8 @@ pub fn add_routes(edit router: http.Router<Text>) {
 data Purchases is Json {
   to_sew: List<Remake>,
   fabrics: List<FabricToBuy>,
-  uncast_roles: Int,  // If there are any, the lists may yet grow.
+  uncast_roles: Int,     // If there are any, the lists may yet grow.
+  is_out_of_date: Bool,  // Someone has been remeasured, so they may change.
 }
 
 data FabricToBuy { fabric_id: Int, fabric: Text, length_cm: Int, supplier: Supplier }
@@ -68,7 +69,12 @@ fn list_purchases(production: Buying, edit tx: Tx) -> Purchases {
   to_sew = load_remakes(production, edit tx)
   totals = total_lengths(to_sew, load_lengths(production, edit tx))
   fabrics = order(totals, load_fabrics(production, edit tx, totals.keys()))
-  Purchases { to_sew, fabrics, uncast_roles: count_uncast_roles(production, edit tx) }
+  Purchases {
+    to_sew,
+    fabrics,
+    uncast_roles: count_uncast_roles(production, edit tx),
+    is_out_of_date: is_out_of_date(production, edit tx),
+  }
 }
 
 fn load_remakes(production: Buying, edit tx: Tx) -> List<Remake> {
@@ -78,6 +84,10 @@ fn load_remakes(production: Buying, edit tx: Tx) -> List<Remake> {
 
 fn count_uncast_roles(production: Buying, edit tx: Tx) -> Int {
   row.required(tx.one<Int>("select roles from {production.uncast()} uncast"))
+}
+
+fn is_out_of_date(production: Buying, edit tx: Tx) -> Bool {
+  row.required(tx.one<Bool>("select is_out_of_date from {production.staleness()} staleness"))
 }
 
 fn load_lengths(production: Buying, edit tx: Tx) -> List<Length> {

@@ -152,13 +152,19 @@ fn name_of(rows: [Named], id: Int) -> Text {
 }
 
 // Fabric 1 is from supplier 2, and fabric 2 from supplier 1.
-data Purchases is Json { to_sew: List<Remake>, fabrics: List<Line>, uncast_roles: Int }
+data Purchases is Json {
+  to_sew: List<Remake>,
+  fabrics: List<Line>,
+  uncast_roles: Int,
+  is_out_of_date: Bool,
+}
+
 data Remake { garment_id: Int, garment: Text, pieces: Int }
 data Line { fabric_id: Int, fabric: Text, length_cm: Int, supplier: Supplier }
 data Supplier { id: Int, name: Text, contact: Text }
 
-// This has nothing in it but counts and names, so it's also a test that the buyer is sent no more.
-fn Production.purchases(self, garment_ids: [Named]) -> Purchases {
+// This has only counts, names and a flag, so it's also a test that the buyer is sent no more.
+fn Production.purchases(self, garment_ids: [Named], singers: [Measurements]) -> Purchases {
   var to_sew = List<Remake>(), cloth = List<Length>()
   for at, garment in @garments {
     new = @pieces(garment).filter(piece => piece.work == :remake)
@@ -178,6 +184,7 @@ fn Production.purchases(self, garment_ids: [Named]) -> Purchases {
     to_sew,
     fabrics: lines.filter(line => line.length_cm > 0),
     uncast_roles: @cast.count((_, ids) => ids.is_empty()),
+    is_out_of_date: not @remeasured(singers).is_empty(),
   }
 }
 
@@ -214,7 +221,7 @@ fn House.check(self, model: Production) -> Ids {
     garments: outfit.garment_ids.map(id => name_of(ids.garments, id)),
   })
 
-  expect @buyer.get("{path}/purchases").body == json.encode(model.purchases(ids.garments))
+  expect @buyer.get("{path}/purchases").body == json.encode(model.purchases(ids.garments, @singers))
   ids
 }
 

@@ -33,5 +33,10 @@ def chorus(_, lengths):
     to_sew = call("GET", f"{revival}/purchases")["to_sew"]
     assert [garment["pieces"] for garment in to_sew] == [ROLES - STOCK] * GARMENTS
 
+    for singer in ids:
+        call("PUT", f"/singers/{singer}", {"name": "singer", "measurements": body | {"foot": 251}})
+    assert call("GET", f"{revival}/cast")["remeasured"] == ids
+    assert call("GET", f"{revival}/purchases")["is_out_of_date"]
+
 
 run(chorus)
