@@ -96,7 +96,8 @@ spec fn is_cut_if_new(row: StoredPiece, pattern: [Sizing], singers: Singers) -> 
   }
 }
 
-// The singer couldn't have had a spare piece, or shared one that comes before theirs.
+// The singer couldn't have had a spare piece, or shared one that comes before theirs, unless
+// someone they're together with wears that.
 spec fn has_no_other_piece(
   rows: [StoredPiece],
   at: Int,

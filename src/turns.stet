@@ -22,7 +22,7 @@ type Search {
   undos_left: Size = undos_per_garment,
 }
 
-// `usual` has the piece that each singer would get if nobody were together.
+// `usual` has matching.stet's proposals, which are followed where nothing is in the way.
 pub fn propose(stock: [Fit], singers: [Measurements], together: Pairs, usual: [Size?]) -> Worn {
   altered = singers.map(singer => stock.map(fit => fits.altered_for(fit, singer)))
   var search = Search {

@@ -14,8 +14,8 @@ def widest(singers, lengths):
     garments = [add(f"{show}/garments", **garment) for _ in range(2000)]
     over_quota(f"{show}/garments", **garment)
 
-    # Each set of 50 garments is worn by the same four singers, in about a dozen roles. Each role has
-    # its own scene, so that this tries the planner for singers who are never together.
+    # Each set of 50 garments is worn by the same four singers, in about a dozen roles. Each role
+    # has its own scene, so that this tries the planner for singers who are never together.
     cast, ids = {}, list(singers)
     for number in range(500):
         role, group = add(f"{show}/roles", name=f"role {number}"), number % 40
