@@ -1,18 +1,20 @@
 # Notes
 
 ## Open questions about the spec
-None.
+- Should correcting a mistake give its fabric back? A remake that's recorded by mistake stays in `used_cm` once the stock is corrected, as the ticket's case 7 has it, so the buyer is asked for that length twice. For now, an order of that length makes up for it.
 
 ## Rules that must always hold
 1. A garment is reused only if every measurement lies within its alteration limits.
 2. Two singers never share a garment that they need altered differently.
 3. A garment worn in several scenes is copied or replaced exactly once.
 4. Every singer has each garment of their outfits, and it fits them once the sewing is done.
-5. The buyer is asked for all the fabric that the replacements take, and nothing is remade while a garment that could be used lies spare.
+5. Nothing is remade for a singer while a garment that they could use lies spare.
 6. The buyer never sees anyone's measurements, or a garment's sizes.
 7. Recasting leaves the earlier production as it was, and no garment is promised to two revivals.
 8. Two singers who wear a garment in the same scene, in different roles, never get the same piece.
 9. A plan that rests on a measurement that has since changed always says so, to the wardrobe and to the buyer.
+10. A piece that's recorded as sewn is never forgotten, unless staff change that garment's stock or delete the garment.
+11. The buyer is asked for all the fabric that's needed or used and isn't yet ordered, and for no more. Recording sewing never changes that amount.
 
 ## Other rules
 - A garment fits as it is if the singer is within the `ease` of each measure's size. That's 0 unless staff set it.
@@ -25,10 +27,11 @@ None.
 - Two singers are *together* in a garment if they're cast in different roles whose outfits list it in the same scene. That includes two who are both cast in both roles.
 - Scenes are the same only if their names are exactly equal. Staff who hand a cloak over within a scene can name its halves differently.
 - A singer has one piece of a garment for all of their scenes and roles.
-- A revival takes it that its source's sewing was done. It inherits every piece, spare ones too, at the size that the source left it.
-- A production that's been revived can't be changed or deleted. Deleting the revival undoes that, as if none of its sewing was done.
-- Changing a production's cast, outfits, roles or garments plans the affected garments again, as if none of its sewing was done. So once it's sewn, revive it to bring in another singer.
-- Changes to one production take turns, so one that's sent during its revival waits, and is then refused. Work on other productions carries on.
+- A revival takes it that its source's sewing was done. It inherits every piece, spare ones too, at the size that the source left it. It starts with no sewing or orders recorded.
+- A production that's been revived can't be changed or deleted, until its revival is. Its sewing can still be recorded, and its orders added or deleted, which doesn't change the revival.
+- A production that has a sewn piece or an order can't be deleted. Used fabric alone doesn't stop that.
+- Changing a production's cast, outfits, roles or garments plans the affected garments again, from their stock. That includes the sewing that's been recorded, and no other.
+- Changes to one production take turns, so one that's sent during its revival waits, and is then refused, unless it's sewing or an order. Work on other productions carries on.
 - A cast keeps its singers' measurements as they were. To use new ones, send the cast again.
 - A singer is *remeasured* in a production if any measurement that its cast kept for them now has another value, or has been removed, whether or not a garment uses it. One that's been added since doesn't count. The wardrobe is told who, and the buyer only that someone is. That goes for a production that's been revived too.
 - A cast has to fill every role. A role that's added later has no singers until the cast is sent again, and the buyer's list counts it in `uncast_roles`.
@@ -36,6 +39,15 @@ None.
 - A garment in the outfits of two roles is handed from one to the other, so singers who aren't together in it share pieces by the same rule as one role's.
 - Where singers compete for a piece, one who fits it as it is comes first. Other ties go to the singer with the lower id. Where singers are together, one who loses a piece has another kept or altered, if there's one that they can have, before anything is remade.
 - A replacement can be taken in and let out as much as its pattern can, from the size of the singer it's cut for.
-- An alteration takes no fabric, and the house's own store of fabric isn't counted.
+- Recording a piece as sewn makes it `keep` for all of its singers, and puts it in stock at that fit. An altered piece keeps its place and its limits. A new one joins the end of the stock, and the other remakes follow it in their order. Nobody's piece and no other work changes, until the garment is next planned.
+- Recording a piece that's already `keep` changes nothing, not even `was_sewn`. Recording for a singer who has no piece with that fit, or who doesn't exist, gets `plan_changed`.
+- A piece's `was_sewn` stays true in that production, whatever work it's later given.
+- A singer who's keeping a sewn piece *holds* it, even if it was sewn for someone else. They go on keeping it, ahead of anyone else, while they wear the garment and fit it as it is. That's so even where moving them would save a remake. A hold that has ended doesn't come back by itself.
+- Of two holders of a piece who come to be together, the lower id keeps it. One who has lost it takes it from nobody else.
+- Others can share a piece that's held, if they fit it as it is. One that nobody holds is ordinary stock.
+- When a garment is given a `stock`, a piece stays sewn, and held, just when its place and its fit are the same. If `stock` is left out, the pattern has to keep its measures, unless nothing is in stock.
+- Two fits are the same whatever order they list their measures in.
+- Recording a remake adds the lengths that its garment has at that moment to `used_cm`, for good. An alteration takes no fabric.
+- `to_order_cm` is `length_cm` plus `used_cm` less `ordered_cm`, and never below 0. A fabric is listed if any of those is above 0. The house's own store of fabric counts only once it's entered as an order.
 - Role names are unique within a production. Names have up to 200 characters.
 - A production has up to 500 roles, 2,000 outfits, 2,000 garments and 10,000 pieces. A garment has up to 100 pieces, 50 singers and 50 fabrics, of up to 1 km each. An outfit has up to 50 garments, and a role up to 10 singers.
