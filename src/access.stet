@@ -140,8 +140,12 @@ fn check_exists(edit tx: Tx, id: Int) {
 }
 
 // Waits for the production's other writers, so that each later statement sees all that they saved.
-fn lock_unrevived(edit tx: Tx, id: Int) {
+fn lock(edit tx: Tx, id: Int) {
   _ = error.found(tx.one<Int>("select id from {all_productions()} where id = {id} for update"))
+}
+
+fn lock_unrevived(edit tx: Tx, id: Int) {
+  lock(edit tx, id)
   if tx.one<Int>("select id from {all_productions()} where source_id = {id}") is some(revival) {
     fail error.conflict("this production was revived as production {revival}", code: "revived")
   }
@@ -259,6 +263,25 @@ pub Buying is verbs.Caller<Text> {
 }
 
 pub fn Buying.lengths(self) -> sql.Rows<Lengths> { lengths_of(@id).read_only() }
+
+// Any employee may change a production's orders, even once it's been revived. This holds its lock.
+pub check Ordering { pub id: Int, pub by: Employee }
+
+pub Ordering is verbs.Caller<Text> {
+  checks = []
+
+  fn admit(take by: Employee, given: InProduction, edit tx: Tx) -> Ordering {
+    lock(edit tx, given.production_id)
+    Ordering { id: given.production_id, by }
+  }
+}
+
+pub type Orders {}
+Orders is tables.Shared { name = "fabric_order" }
+pub fn Viewing.orders(self) -> sql.Rows<Orders> { orders_of(@id).read_only() }
+pub fn Buying.orders(self) -> sql.Rows<Orders> { orders_of(@id).read_only() }
+pub fn Ordering.orders(self) -> Table<Orders> { orders_of(@id) }
+fn orders_of(id: Int) -> Table<Orders> { Orders.rows().restrict_to("production_id = {id}") }
 
 // The next three look at rows that a buyer may not see. They only build a query, and have no Tx to
 // run it with, so all that can come of them is the columns that it selects.

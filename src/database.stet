@@ -152,5 +152,16 @@ pub Migrations is db.Schema {
     ),
     // This account's token is a setting. No request could revoke a stored one beside it.
     db.step("clear_admin_token", "update account set token_hash = null where id = 1"),
+    db.step(
+      "create_order",
+      """
+        create table fabric_order (
+          id bigserial primary key,
+          production_id bigint not null references production,
+          fabric_id bigint not null references fabric,
+          length_cm bigint not null check (length_cm > 0),
+          unique (production_id, id))
+        """,
+    ),
   ]
 }

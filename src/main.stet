@@ -16,6 +16,7 @@ import ./casts
 import ./catalog
 import ./database
 import ./garments
+import ./orders
 import ./outfits
 import ./pieces
 import ./productions
@@ -49,6 +50,7 @@ claim never uses tables.Shared.rows except [
   access.outfits_of,
   access.links_of,
   access.lengths_of,
+  access.orders_of,
   access.Buying.remakes,
   access.Buying.uncast,
   access.Buying.staleness,
@@ -108,6 +110,7 @@ fn add_routes(edit router: http.Router<Text>) {
   casts.add_routes(edit router)
   revivals.add_routes(edit router)
   purchases.add_routes(edit router)
+  orders.add_routes(edit router)
   router.health("/healthz", () => true)
 }
 

@@ -986,12 +986,65 @@ test "a correction that's saved while the cast is being sent is either planned f
   })
 }
 
+// ## Orders
+
+fn order_json(fabric_id: Int, length_cm: Int) -> Text {
+  json.object().put("fabric_id", fabric_id).put("length_cm", length_cm).finish()
+}
+
+fn Show.order(self, length_cm: Int, fabric_id: Int = 1) -> Int {
+  added(@post("/orders", order_json(fabric_id, length_cm)))
+}
+
+test "any job keeps a production's orders, which stop it from being deleted" {
+  with_server(() => {
+    Tosca { show, silk, .. } = stage_tosca(hire(:wardrobe))
+    buying = Show { staff: hire(each(Job.all), "bo"), id: show.id }
+    for length_cm in [0, -1, 1_000_000_001] {
+      expect buying.post("/orders", order_json(silk, length_cm)).status() == 400
+    }
+
+    expect buying.post("/orders", order_json(99, 600)).status() == 422
+    expect buying.staff.post("/productions/99/orders", order_json(silk, 600)).status() == 404
+    expect anonymous().post(show.path("/orders"), order_json(silk, 600)).status() == 401
+
+    ids = [1_000_000_000, 1].map(length_cm => buying.order(length_cm))
+    expect buying.get("/orders").json_at("items")
+      == `[{"id":1,"fabric_id":1,"length_cm":1000000000},{"id":2,"fabric_id":1,"length_cm":1}]`
+    other = add_show(show.staff, "Aida")
+    expect other.get("/orders").json_at("items") == "[]"
+    expect other.delete("/orders/{ids[0]}").status() == 404
+
+    for id in ids {
+      refused = show.delete()
+      expect refused.status() == 409 and refused.text_at("code") == "has_orders"
+      expect buying.delete("/orders/{id}").status() == 204
+    }
+
+    expect show.delete().status() == 204
+  })
+}
+
+test "a revival starts with no orders, and its source's can still be changed" {
+  with_server(() => {
+    show = stage_tosca(hire(:wardrobe)).show
+    first = show.order(600)
+    revival = show.revive([("Tosca", [add_singer(show.staff, 700)])])
+    _ = show.order(400)
+    expect show.delete("/orders/{first}").status() == 204
+    expect show.get("/orders").json_at("items") == `[{"id":2,"fabric_id":1,"length_cm":400}]`
+    expect revival.get("/orders").json_at("items") == "[]"
+  })
+}
+
 // ## Two writes at once
 
 // There's a case for each route that writes a production. All but `revive` succeed if they're sent
 // in this order.
 type Write =
   | rename
+  | add_order
+  | delete_order
   | cast
   | add_outfit
   | replace_outfit
@@ -1024,12 +1077,27 @@ fn stage_with_double(staff: TestClient) -> Staged {
   Staged { show, double, gown, cloak, outfit: show.add_outfit(double, "Act 1", [cloak]) }
 }
 
+// An order would stop the production from being deleted, so it only has one if a write needs it.
+fn stage_for(staff: TestClient, writes: [Write]) -> Staged {
+  staged = stage_with_double(staff)
+  if writes.has(:delete_order) { _ = staged.show.order(100) }
+  staged
+}
+
+// Returns an id that no order has if there are none.
+fn Show.oldest_order(self) -> Int {
+  orders = @get("/orders")
+  if orders.contains("fabric_id") { orders.int_at("items.0.id") } else { 0 }
+}
+
 // Any two of these touch the same garment or role, as far as they can.
 fn Staged.send(self, write: Write) -> Reply {
   cast: List<(Text, List<Int>)> = [("Tosca", [3]), ("Double", [1, 2])]
   stock: List<Fit> = [skirt(880, 850, 910)]
   match write {
     :rename => @show.put("", named("Aida"))
+    :add_order => @show.post("/orders", order_json(1, 500))
+    :delete_order => @show.delete("/orders/{@show.oldest_order()}")
     :cast => @show.put("/cast", cast_json(cast))
     :add_outfit => @show.post("/outfits", outfit_json(@double, "Act 2", [@gown]))
     :replace_outfit => @show.put("/outfits/{@outfit}", outfit_json(@double, "Act 1", [@gown]))
@@ -1109,11 +1177,12 @@ test "two writes to one production end as if one had come after the other" {
     staff = hire_with_singers()
     for second in Write.all[Int(first)..] {
       in_turn = [[first, second], [second, first]].map(writes => {
-        staged = stage_with_double(staff)
+        staged = stage_for(staff, writes)
         staged.outcome(writes, writes.map(write => staged.send(write)))
       })
 
-      (staged, writes) = (stage_with_double(staff), [first, second])
+      writes = [first, second]
+      staged = stage_for(staff, writes)
       replies = tasks.map_index(2, at => staged.send(writes[at]))
       expect in_turn.has(staged.outcome(writes, replies))
     }
@@ -1216,6 +1285,7 @@ fn set_up_house(name: Str) -> Customer {
   _ = revival.put("/garments/{gown}", garment_json("coat", [], [usual, usual]))
   expect revival.delete("/outfits/{revival.add_outfit(role, "Act 3", [gown])}").status() == 204
   expect revival.delete("/roles/{revival.add_role("Spoletta")}").status() == 204
+  expect revival.delete("/orders/{revival.order(800)}").status() == 204
 
   // The search replays this once the set-up is done, so it has to name every role.
   revival.cast([("Tosca", [ids[1]]), ("Scarpia", ids)])

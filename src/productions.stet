@@ -1,4 +1,5 @@
 // Productions. Every employee may list them, but only wardrobe staff see what's in one.
+import error
 import json { Json }
 import sql { Row }
 import server/db { Page, Tx }
@@ -31,5 +32,9 @@ fn rename_production(production: Editing, edit tx: Tx, new: NewProduction) {
 
 // All that's in it goes too. If it's a revival, its source can then be changed or revived again.
 fn delete_production(production: Editing, edit tx: Tx) {
+  if tx.one<Int>("select id from {production.viewing().orders()} limit 1") is not none {
+    fail error.conflict("this production has orders", code: "has_orders")
+  }
+
   tx.must_change("delete from {production.row()}")
 }
