@@ -545,9 +545,9 @@ test "the buyer gets the fabric for every new piece, and for nothing else" {
     expect list.json_at("to_sew")
       == `[{"garment_id":5,"garment":"gown","pieces":2},{"garment_id":6,"garment":"cloak","pieces":2}]`
     expect list.json_at("fabrics")
-      == `[{"fabric_id":1,"fabric":"silk","length_cm":1900,`
+      == `[{"fabric_id":1,"fabric":"silk","length_cm":1900,"ordered_cm":0,"to_order_cm":1900,`
         + `"supplier":{"id":1,"name":"Lyon","contact":"by post"}},`
-        + `{"fabric_id":2,"fabric":"wool","length_cm":800,`
+        + `{"fabric_id":2,"fabric":"wool","length_cm":800,"ordered_cm":0,"to_order_cm":800,`
         + `"supplier":{"id":2,"name":"Leeds","contact":"by post"}}]`
     expect buyer.get("/productions/99/purchases").status() == 404
     expect anonymous().get(show.path("/purchases")).status() == 401
@@ -1025,6 +1025,32 @@ test "any job keeps a production's orders, which stop it from being deleted" {
   })
 }
 
+data Line is json.Json { length_cm: Int, ordered_cm: Int, to_order_cm: Int }
+
+// Returns the figures of each fabric on the buyer's list.
+fn Show.figures(self) -> Text {
+  json.decode<List<Line>>(@get("/purchases").json_at("fabrics"))
+    .map(line => "{line.length_cm} {line.ordered_cm} {line.to_order_cm}")
+    .join(", ")
+}
+
+test "the buyer is asked for what isn't yet ordered, and shown an order that nothing needs" {
+  with_server(() => {
+    wool = add_fabric(admin(), "wool")
+    Tosca { show, silk, .. } = stage_tosca(hire(:wardrobe))
+    show.cast([("Tosca", [add_singer(show.staff, 820)])])
+    _ = add_show(show.staff, "Aida").order(50, silk)
+    expect show.figures() == "800 0 800"
+    _ = show.order(600, silk)
+    expect show.figures() == "800 600 200"
+    _ = show.order(400, silk)
+    expect show.figures() == "800 1000 0"
+
+    for _ in 0..3 { _ = show.order(1_000_000_000, wool) }
+    expect show.figures() == "0 3000000000 0, 800 1000 0"
+  })
+}
+
 test "a revival starts with no orders, and its source's can still be changed" {
   with_server(() => {
     show = stage_tosca(hire(:wardrobe)).show
@@ -1284,7 +1310,9 @@ fn set_up_house(name: Str) -> Customer {
   _ = revival.put("/outfits/{outfit}", outfit_json(role, "Act 1", [gown]))
   _ = revival.put("/garments/{gown}", garment_json("coat", [], [usual, usual]))
   expect revival.delete("/outfits/{revival.add_outfit(role, "Act 3", [gown])}").status() == 204
-  expect revival.delete("/roles/{revival.add_role("Spoletta")}").status() == 204
+  spoletta = revival.add_role("Spoleta")
+  expect revival.put("/roles/{spoletta}", named("Spoletta")).status() == 204
+  expect revival.delete("/roles/{spoletta}").status() == 204
   expect revival.delete("/orders/{revival.order(800)}").status() == 204
 
   // The search replays this once the set-up is done, so it has to name every role.

@@ -1,4 +1,5 @@
-// What the buyer is told: which garments have to be sewn, and what fabric that takes.
+// What the buyer is told: which garments have to be sewn, what fabric that takes, and how much of
+// it is still to be ordered.
 import json { Json }
 import sql { Row }
 import server/db { Tx }
@@ -19,7 +20,19 @@ data Purchases is Json {
   is_out_of_date: Bool,  // Someone has been remeasured, so they may change.
 }
 
-data FabricToBuy { fabric_id: Int, fabric: Text, length_cm: Int, supplier: Supplier }
+data FabricToBuy {
+  fabric_id: Int,
+  fabric: Text,
+  length_cm: Int,  // for the pieces that are still to be made
+  ordered_cm: Int,
+  to_order_cm: Int,
+  supplier: Supplier,
+}
+
+// Centimetres, by the fabric's id. A fabric that has none is left out.
+type Totals = Map<Int, Int>
+
+data Total is Row { fabric_id: Int, length_cm: Int }
 
 data Length is Row { garment_id: Int, fabric_id: Int, length_cm: Int }
 data Fabric is Row { fabric_id: Int, fabric: Text, supplier: Supplier }
@@ -46,13 +59,29 @@ spec fn is_needed(to_sew: [Remake], lengths: [Length], fabric_id: Int) -> Bool {
   }
 }
 
-// It lists each fabric that a new piece takes, once and with its total, and no other.
-spec fn is_order_for(lines: [FabricToBuy], to_sew: [Remake], lengths: [Length]) -> Bool {
+// It lists each fabric that a new piece takes or that's been ordered, once and with its totals, and
+// no other.
+spec fn is_list_for(
+  lines: [FabricToBuy],
+  to_sew: [Remake],
+  lengths: [Length],
+  ordered: Totals,
+) -> Bool {
   (every id: Int {
-    is_needed(to_sew, lengths, id) == any line in lines { line.fabric_id == id }
+    (is_needed(to_sew, lengths, id) or ordered.has(id))
+      == any line in lines { line.fabric_id == id }
   })
     and lines.all_distinct(line => line.fabric_id)
-    and every line in lines { line.length_cm == needed_cm(to_sew, lengths, line.fabric_id) }
+    and every line in lines {
+      line.length_cm == needed_cm(to_sew, lengths, line.fabric_id)
+        and line.ordered_cm == (ordered.get(line.fabric_id) else 0)
+    }
+}
+
+// A buyer who orders what's asked for then has enough, and has bought nothing that's left over.
+spec fn asks_for_the_shortfall(line: FabricToBuy) -> Bool {
+  left_over = line.ordered_cm + line.to_order_cm - line.length_cm
+  line.to_order_cm >= 0 and left_over >= 0 and (line.to_order_cm == 0 or left_over == 0)
 }
 
 // ## The list
@@ -63,12 +92,22 @@ fn list_purchases(production: Buying, edit tx: Tx) -> Purchases {
   }
 
   claim if succeeds {
-    any load_lengths returned lengths { is_order_for(result.fabrics, result.to_sew, lengths) }
+    any load_lengths returned lengths {
+      any load_ordered returned ordered {
+        is_list_for(result.fabrics, result.to_sew, lengths, ordered)
+      }
+    }
+  }
+
+  claim if succeeds {
+    every line in result.fabrics { asks_for_the_shortfall(line) }
   }
 
   to_sew = load_remakes(production, edit tx)
-  totals = total_lengths(to_sew, load_lengths(production, edit tx))
-  fabrics = order(totals, load_fabrics(production, edit tx, totals.keys()))
+  needed = total_lengths(to_sew, load_lengths(production, edit tx))
+  ordered = load_ordered(production, edit tx)
+  ids = Set.of(needed.keys() + ordered.keys())
+  fabrics = lines_for(ids, load_fabrics(production, edit tx, ids.keys()), needed, ordered)
   Purchases {
     to_sew,
     fabrics,
@@ -94,6 +133,14 @@ fn load_lengths(production: Buying, edit tx: Tx) -> List<Length> {
   tx.all<Length>("select * from {production.lengths()}")
 }
 
+fn load_ordered(production: Buying, edit tx: Tx) -> Totals {
+  totals = tx.all<Total>("""
+    select fabric_id, sum(length_cm)::bigint as length_cm from {production.orders()}
+    group by fabric_id
+    """)
+  Map.of(totals, total => (total.fabric_id, total.length_cm))
+}
+
 fn load_fabrics(production: Buying, edit tx: Tx, ids: [Int]) -> List<Fabric> {
   tx.all<Fabric>("""
     select fabric.id as fabric_id, fabric.name as fabric, supplier.*
@@ -103,8 +150,7 @@ fn load_fabrics(production: Buying, edit tx: Tx, ids: [Int]) -> List<Fabric> {
     """)
 }
 
-// Returns the centimetres that are needed, by the fabric's id.
-fn total_lengths(to_sew: [Remake], lengths: [Length]) -> Map<Int, Int> {
+fn total_lengths(to_sew: [Remake], lengths: [Length]) -> Totals {
   claim every id: Int { result.has(id) == is_needed(to_sew, lengths, id) }
   claim every id: Int { (result.get(id) else 0) == needed_cm(to_sew, lengths, id) }
 
@@ -140,14 +186,23 @@ fn pieces_by_garment(to_sew: [Remake]) -> Map<Int, Int> {
   pieces
 }
 
-// Returns a line for each total, with each supplier's together.
-fn order(totals: Map<Int, Int>, fabrics: [Fabric]) -> List<FabricToBuy> {
+// Returns a line for each id, with each supplier's together.
+fn lines_for(
+  ids: Set<Int>,
+  fabrics: [Fabric],
+  needed: Totals,
+  ordered: Totals,
+) -> List<FabricToBuy> {
   claim every id: Int {
-    totals.has(id) == any line in result { line.fabric_id == id }
+    ids.has(id) == any line in result { line.fabric_id == id }
   }
 
   claim result.all_distinct(line => line.fabric_id)
-  claim every line in result { totals.get(line.fabric_id) == line.length_cm }
+  claim every line in result {
+    line.length_cm == (needed.get(line.fabric_id) else 0)
+      and line.ordered_cm == (ordered.get(line.fabric_id) else 0)
+      and asks_for_the_shortfall(line)
+  }
 
   // Each is named, and bought from its own supplier.
   claim every line in result {
@@ -160,9 +215,18 @@ fn order(totals: Map<Int, Int>, fabrics: [Fabric]) -> List<FabricToBuy> {
 
   by_id = Map.of(fabrics, found => (found.fabric_id, found))
   var lines = List<FabricToBuy>()
-  for fabric_id, length_cm in totals {
+  for fabric_id in ids {
     found = by_id.get(fabric_id) else panic("a foreign key keeps a fabric that's in use")
-    lines.push(FabricToBuy { fabric_id, fabric: found.fabric, length_cm, supplier: found.supplier })
+    length_cm = needed.get(fabric_id) else 0
+    ordered_cm = ordered.get(fabric_id) else 0
+    lines.push(FabricToBuy {
+      fabric_id,
+      fabric: found.fabric,
+      length_cm,
+      ordered_cm,
+      to_order_cm: max(length_cm - ordered_cm, 0),
+      supplier: found.supplier,
+    })
   }
 
   lines.sorted_by(line => (line.supplier.id, line.fabric_id))

@@ -30,6 +30,9 @@ type Stock = List<SmallPiece> where it.size <= 3
 type Centimetres = Int where 0 <= it <= 900  // 0 if the garment has none of that fabric
 data Design { measures: MeasureCount, pattern: SmallPiece, stock: Stock, lengths: [Centimetres; 2] }
 
+type FabricId = Int where 1 <= it <= 2
+type OrderLength = Int where 1 <= it <= 2000
+
 type Edit =
   | measure(Pick, SmallBody, Height?)  // No garment needs a height, so it can come and go.
   | cast(Cast)
@@ -41,6 +44,8 @@ type Edit =
   | add_outfit(Pick, Scene, Choice)
   | replace_outfit(Pick, Pick, Scene, Choice)
   | delete_outfit(Pick)
+  | order(FabricId, OrderLength)
+  | delete_order(Pick)
   | delete_revival
 
 // Each season revives the latest production, and then edits that.
@@ -71,6 +76,7 @@ data Production {
   measurements: List<Measurements> = [],  // of each singer, when the cast was sent
   garments: List<Garment> = [],
   outfits: List<Outfit> = [],
+  orders: List<Length> = [],
 }
 
 const singer_ids: List<Int> = [1, 2, 3, 4]
@@ -135,6 +141,7 @@ fn Production.revived(self) -> Production {
       ..garment,
       stock: @pieces(garment).map(piece => piece.fit),
     }),
+    orders: [],
   }
 }
 
@@ -142,8 +149,15 @@ fn Production.revived(self) -> Production {
 
 data Named is Json { id: Int, name: Text }
 data ShownOutfit is Json { id: Int, role_id: Int, scene: Text, garment_ids: List<Int> }
+data ShownOrder is Json { id: Int }
 data ShownPieces is Json { pieces: List<Piece> }
-data Ids { roles: List<Named>, garments: List<Named>, outfits: List<ShownOutfit> }
+
+data Ids {
+  roles: List<Named>,
+  garments: List<Named>,
+  outfits: List<ShownOutfit>,
+  orders: List<ShownOrder>,
+}
 
 fn items<T: Json + Owned>(reply: Reply) -> List<T> { json.decode<List<T>>(reply.json_at("items")) }
 
@@ -160,8 +174,21 @@ data Purchases is Json {
 }
 
 data Remake { garment_id: Int, garment: Text, pieces: Int }
-data Line { fabric_id: Int, fabric: Text, length_cm: Int, supplier: Supplier }
+
+data Line {
+  fabric_id: Int,
+  fabric: Text,
+  length_cm: Int,
+  ordered_cm: Int,
+  to_order_cm: Int,
+  supplier: Supplier,
+}
+
 data Supplier { id: Int, name: Text, contact: Text }
+
+fn total(lengths: [Length], fabric_id: Int) -> Int {
+  lengths.filter(length => length.fabric_id == fabric_id).sum(length => length.length_cm)
+}
 
 // This has only counts, names and a flag, so it's also a test that the buyer is sent no more.
 fn Production.purchases(self, garment_ids: [Named], singers: [Measurements]) -> Purchases {
@@ -176,13 +203,15 @@ fn Production.purchases(self, garment_ids: [Named], singers: [Measurements]) -> 
   lines = [2, 1].map(id => Line {
     fabric_id: id,
     fabric: "fabric {id}",
-    length_cm: cloth.filter(length => length.fabric_id == id).sum(length => length.length_cm),
+    length_cm: total(cloth, id),
+    ordered_cm: total(@orders, id),
+    to_order_cm: max(total(cloth, id) - total(@orders, id), 0),
     supplier: Supplier { id: 3 - id, name: "supplier {3 - id}", contact: "" },
   })
 
   Purchases {
     to_sew,
-    fabrics: lines.filter(line => line.length_cm > 0),
+    fabrics: lines.filter(line => line.length_cm > 0 or line.ordered_cm > 0),
     uncast_roles: @cast.count((_, ids) => ids.is_empty()),
     is_out_of_date: not @remeasured(singers).is_empty(),
   }
@@ -203,10 +232,12 @@ type House {
 fn House.check(self, model: Production) -> Ids {
   path = "/productions/{model.id}"
   garments = @staff.get("{path}/garments")
+  orders = @buyer.get("{path}/orders")
   ids = Ids {
     roles: items<Named>(@staff.get("{path}/roles")),
     garments: items<Named>(garments),
     outfits: items<ShownOutfit>(@staff.get("{path}/outfits")),
+    orders: items<ShownOrder>(orders),
   }
 
   cast = @staff.get("{path}/cast")
@@ -221,6 +252,7 @@ fn House.check(self, model: Production) -> Ids {
     garments: outfit.garment_ids.map(id => name_of(ids.garments, id)),
   })
 
+  expect items<Length>(orders) == model.orders
   expect @buyer.get("{path}/purchases").body == json.encode(model.purchases(ids.garments, @singers))
   ids
 }
@@ -316,7 +348,21 @@ fn House.edit(edit self, change: Edit) {
       _ = @latest.outfits.remove(at)
       @change("DELETE", "/outfits/{ids.outfits[at].id}")
     }
+    :order(fabric_id, length_cm) => {
+      @latest.orders.push(Length { fabric_id, length_cm })
+      @change("POST", "/orders", json.encode(Length { fabric_id, length_cm }))
+    }
+    :delete_order(pick) => {
+      at = picked(pick, ids.orders.size) else return
+      _ = @latest.orders.remove(at)
+      @change("DELETE", "/orders/{ids.orders[at].id}")
+    }
     :delete_revival => {
+      if not @latest.orders.is_empty() {
+        expect @staff.delete("/productions/{@latest.id}").status() == 409
+        return
+      }
+
       source = @earlier.pop() else return
       @change("DELETE", "")
       @latest = source
