@@ -131,7 +131,7 @@ data Garment is Json {
 }
 
 // `fit` is what the piece measures once the sewing is done.
-data Piece {
+pub data Piece {
   number: Int,
   work: Work,
   singer_ids: List<Int>,
@@ -139,10 +139,10 @@ data Piece {
   fit: Fit,
 }
 
-data Alteration { measure: Measure, from: Int, to: Int }
+pub data Alteration { measure: Measure, from: Int, to: Int }
 
 // A garment can come to a third of a megabyte, so its pages are shorter than the others.
-type GarmentPaging = owned.Wanted<20>
+pub type GarmentPaging = owned.Wanted<20>
 
 fn list_garments(production: Viewing, edit tx: Tx, paging: GarmentPaging) -> Page<Garment> {
   page = tx.page<StoredGarment>(production.garments(), "id", paging.page())
@@ -176,7 +176,7 @@ fn with_parts(production: Viewing, edit tx: Tx, garments: [StoredGarment]) -> Li
   })
 }
 
-fn describe(piece: StoredPiece) -> Piece {
+pub fn describe(piece: StoredPiece) -> Piece {
   fit = piece.fit.value
   var alterations = List<Alteration>()
   if piece.stock_fit is some(stock_fit) {

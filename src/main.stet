@@ -23,6 +23,7 @@ import ./productions
 import ./purchases
 import ./revivals
 import ./roles
+import ./sewing
 import ./singers
 
 // ## The buyer sees no measurements
@@ -109,6 +110,7 @@ fn add_routes(edit router: http.Router<Text>) {
   outfits.add_routes(edit router)
   casts.add_routes(edit router)
   revivals.add_routes(edit router)
+  sewing.add_routes(edit router)
   purchases.add_routes(edit router)
   orders.add_routes(edit router)
   router.health("/healthz", () => true)

@@ -1063,6 +1063,28 @@ test "a revival starts with no orders, and its source's can still be changed" {
   })
 }
 
+// ## Sewing
+
+test "the workroom's list has just the pieces to alter or remake, a page at a time" {
+  with_server(() => {
+    show = stage_tosca(hire(:wardrobe)).show
+    (_, cloak) = (show.add_garment("unworn"), show.add_garment("cloak"))
+    _ = show.add_outfit(show.add_role("Scarpia"), "Act 2", [cloak])
+    for waist in [700, 820, 740] { _ = add_singer(show.staff, waist) }
+    show.cast([("Tosca", [1, 2]), ("Scarpia", [3])])
+
+    (first, garments) = (show.get("/work?limit=1"), show.get("/garments"))
+    expect first.json_at("items")
+      == `[{"id":1,"name":"gown","pieces":[` + garments.json_at("items.0.pieces.1") + "]}]"
+    expect show.get("/work?after={first.text_at("next")}").json_at("items")
+      == `[{"id":3,"name":"cloak","pieces":` + garments.json_at("items.2.pieces") + "}]"
+    expect hire(:buyer, "bo").get(show.path("/work")).status() == 403
+
+    show.cast([("Tosca", [1]), ("Scarpia", [1])])
+    expect show.get("/work").json_at("items") == "[]"
+  })
+}
+
 // ## Two writes at once
 
 // There's a case for each route that writes a production. All but `revive` succeed if they're sent

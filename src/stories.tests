@@ -69,6 +69,7 @@ data Length is Json { fabric_id: Int, length_cm: Int }
 data Garment is Json { name: Text, pattern: Fit, fabrics: List<Length>, stock: List<Fit> }
 data Outfit { role: Text, scene: Text, garments: List<Text> }
 data Piece is Json { work: Work, singer_ids: List<Int>, fit: Fit }
+data ToSew is Json { name: Text, pieces: List<Piece> }
 
 data Production {
   id: Int,
@@ -143,6 +144,15 @@ fn Production.revived(self) -> Production {
     }),
     orders: [],
   }
+}
+
+fn Production.work(self) -> List<ToSew> {
+  @garments
+    .map(garment => ToSew {
+      name: garment.name,
+      pieces: @pieces(garment).filter(piece => piece.work != :keep and piece.work != :spare),
+    })
+    .filter(garment => not garment.pieces.is_empty())
 }
 
 // ## What the server shows
@@ -246,6 +256,7 @@ fn House.check(self, model: Production) -> Ids {
   expect items<Garment>(garments) == model.garments
   expect items<ShownPieces>(garments).map(shown => shown.pieces)
     == model.garments.map(garment => model.pieces(garment))
+  expect items<ToSew>(@staff.get("{path}/work")) == model.work()
   expect model.outfits == ids.outfits.map(outfit => Outfit {
     role: name_of(ids.roles, outfit.role_id),
     scene: outfit.scene,
