@@ -64,13 +64,22 @@ fn add_garment(production: Editing, edit tx: Tx, new: NewGarment) -> Created<Add
   Created(Added { id })
 }
 
-// `stock` has no default here, since one would lose the pieces that earlier revivals made.
+// Unless it says otherwise, the garment keeps the stock that it has.
 fn replace_garment(production: Editing, edit tx: Tx, id: Int, new: NewGarment) {
   claim if succeeds {
-    new.stock is some(stock) and is_restocked(production.id, id, stock)
+    if new.stock is some(stock) {
+      is_restocked(production.id, id, stock)
+    } else {
+      any pieces.of_garment(from, _, garment_id) returned stored {
+        from.id == production.id
+          and garment_id == id
+          and is_restocked(production.id, id, piece_rows.stock_among(stored))
+      }
+    }
   }
 
-  stock = error.check_field("stock", new.stock, "is needed")
+  stock =
+    new.stock else piece_rows.stock_among(pieces.of_garment(production.viewing(), edit tx, id))
   _ = error.found(tx.execute_one<Int>("""
     update {production.garments()} set name = {new.name}, pattern = {AsText(new.pattern)}
     where id = {id} returning id

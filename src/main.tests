@@ -252,13 +252,25 @@ test "a garment keeps its fabrics and stock, until they're replaced" {
     expect show.get(gown).json_at("stock") == json.encode([usual])
 
     stock: List<Fit> = [skirt(800, 780, 820), usual]
-    expect show.put(gown, garment_json("gown", [(wool, 650)])).status() == 400
     expect show.put(gown, garment_json("gown", [(wool, 650)], stock)).status() == 204
     expect show.get(gown).json_at("fabrics") == `[{"fabric_id":2,"length_cm":650}]`
     expect show.get("/garments").json_at("items.0.stock") == json.encode(stock)
 
     expect add_show(show.staff).put(gown, garment_json("gown", [], stock)).status() == 404
     expect show.delete(gown).status() == 204 and show.get(gown).status() == 404
+  })
+}
+
+test "a PUT that leaves out the stock keeps it, so long as it suits the pattern" {
+  with_server(() => {
+    show = add_show(hire(:wardrobe))
+    stock: List<Fit> = [skirt(800, 780, 820), usual]
+    gown = "/garments/{added(show.post("/garments", garment_json("gown", [], stock)))}"
+    expect show.put(gown, garment_json("robe")).status() == 204
+    expect show.put(gown, garment_json("robe").replace("waist", "chest")).status() == 400
+    expect show.put("/garments/99", garment_json("robe")).status() == 404
+    expect show.get(gown).text_at("name") == "robe"
+    expect show.get(gown).json_at("stock") == json.encode(stock)
   })
 }
 

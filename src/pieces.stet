@@ -16,6 +16,10 @@ pub fn of_garments(production: Viewing, edit tx: Tx, ids: [Int]) -> Map<Int, Lis
     .group_by(piece => piece.garment_id)
 }
 
+pub fn of_garment(production: Viewing, edit tx: Tx, id: Int) -> List<StoredPiece> {
+  tx.all<StoredPiece>("select * from {production.pieces()} where garment_id = {id} order by number")
+}
+
 // Replaces a garment's pieces with those that the house has, and plans it again.
 pub fn restock(production: Editing, edit tx: Tx, garment: Garment, stock: [Fit]) {
   claim before save_stock(saved_in, _, of, saved) {

@@ -40,6 +40,7 @@ type Edit =
   | delete_role(Pick)
   | add_garment(Design)
   | replace_garment(Pick, Design)
+  | replace_lengths(Pick, [Centimetres; 2])  // and leave out the stock
   | delete_garment(Pick)
   | add_outfit(Pick, Scene, Choice)
   | replace_outfit(Pick, Pick, Scene, Choice)
@@ -82,12 +83,17 @@ data Production {
 
 const singer_ids: List<Int> = [1, 2, 3, 4]
 
+fn fabrics_of(lengths: [Centimetres; 2]) -> List<Length> {
+  [1, 2]
+    .map(id => Length { fabric_id: id, length_cm: lengths[id - 1] })
+    .filter(length => length.length_cm > 0)
+}
+
 fn Design.garment(self, name: Text) -> Garment {
-  lengths = [1, 2].map(id => Length { fabric_id: id, length_cm: @lengths[id - 1] })
   Garment {
     name,
     pattern: @pattern.fit(@measures),
-    fabrics: lengths.filter(length => length.length_cm > 0),
+    fabrics: fabrics_of(@lengths),
     stock: @stock.map(piece => piece.fit(@measures)),
   }
 }
@@ -336,6 +342,13 @@ fn House.edit(edit self, change: Edit) {
       at = picked(pick, ids.garments.size) else return
       @latest.garments[at] = design.garment(ids.garments[at].name)
       @change("PUT", "/garments/{ids.garments[at].id}", json.encode(@latest.garments[at]))
+    }
+    :replace_lengths(pick, lengths) => {
+      at = picked(pick, ids.garments.size) else return
+      @latest.garments[at].fabrics = fabrics_of(lengths)
+      Garment { name, pattern, fabrics, .. } = @latest.garments[at]
+      body = json.object().put("name", name).put("pattern", pattern).put("fabrics", fabrics)
+      @change("PUT", "/garments/{ids.garments[at].id}", body.finish())
     }
     :delete_garment(pick) => {
       at = picked(pick, ids.garments.size) else return
