@@ -3,7 +3,7 @@
 //
 // These are only proposals. plans.stet checks each, so a slip here can't put anyone in the wrong
 // garment.
-import ./fits { Fit, Measurements }
+import ./fits { Fit }
 
 // How each piece in stock is needed, or none for one that can't be had.
 pub type Needs = List<Fit?>
@@ -14,9 +14,10 @@ pub type Worn = List<Size?>
 // Singers who will share a piece. They can only have one that they all need the same way.
 data Group { singers: List<Size>, needs: Needs, needs_no_alteration: Bool }
 
-// Returns the position in `stock` of a piece for each singer, or none for those who get none.
-pub fn propose(stock: [Fit], singers: [Measurements]) -> Worn {
-  groups = group_singers(stock, singers)
+// `options` has every piece that each singer could have. Returns the position in `stock` of a piece
+// for each, or none for those who get none.
+pub fn propose(stock: [Fit], options: [Needs]) -> Worn {
+  groups = group_singers(stock, options)
   var holders = List<Size?>.filled(stock.size, none)
 
   // A group that has a piece is never left without one, so those who fit as they are go first.
@@ -28,7 +29,7 @@ pub fn propose(stock: [Fit], singers: [Measurements]) -> Worn {
     }
   }
 
-  var proposed = List<Size?>.filled(singers.size, none)
+  var proposed = List<Size?>.filled(options.size, none)
   for piece, holder in holders {
     group = holder else continue
     for who in groups[group].singers { proposed[who] = piece }
@@ -38,10 +39,10 @@ pub fn propose(stock: [Fit], singers: [Measurements]) -> Worn {
 }
 
 // Puts each singer in the first group that they could share a piece with.
-fn group_singers(stock: [Fit], singers: [Measurements]) -> List<Group> {
+fn group_singers(stock: [Fit], options: [Needs]) -> List<Group> {
   var groups = List<Group>()
-  for who, singer in singers {
-    alone = group_of_one(stock, who, singer)
+  for who, open in options {
+    alone = group_of_one(stock, who, open)
     if groups.find_where(group => group.can_share_with(alone)) is some(at) {
       groups[at].merge(alone)
     } else {
@@ -52,17 +53,16 @@ fn group_singers(stock: [Fit], singers: [Measurements]) -> List<Group> {
   groups
 }
 
-fn group_of_one(stock: [Fit], who: Size, singer: Measurements) -> Group {
-  needs = needs_of(stock, singer)
+fn group_of_one(stock: [Fit], who: Size, open: Needs) -> Group {
+  needs = needs_of(stock, open)
   needs_no_alteration = any at, fit in stock { needs[at] == fit }
   Group { singers: [who], needs, needs_no_alteration }
 }
 
 // A singer who fits a piece as it is won't have another altered.
-pub fn needs_of(stock: [Fit], singer: Measurements) -> Needs {
-  needs = stock.map(fit => fits.altered_for(fit, singer))
-  kept = unaltered(stock, needs)
-  if kept.any(fit => fit is not none) { kept } else { needs }
+pub fn needs_of(stock: [Fit], open: Needs) -> Needs {
+  kept = unaltered(stock, open)
+  if kept.any(fit => fit is not none) { kept } else { open }
 }
 
 // Leaves only the pieces that are needed just as they are.

@@ -173,12 +173,13 @@ pub fn plan(pattern: [Sizing], stock: [Fit], singers: [Measurements], together: 
   // It only fails for a measurement that hasn't been taken.
   claim if singers.all(singer => pattern.all(sizing => singer.has(sizing.measure))) { succeeds }
 
-  usual = matching.propose(stock, singers)
+  options = singers.map(singer => stock.map(fit => fits.altered_for(fit, singer)))
+  usual = matching.propose(stock, options)
   proposed = if together.is_empty() {
     first = complete(pattern, stock, singers, together, usual)
-    reshuffles.propose(stock, singers, first.worn) else return first
+    reshuffles.propose(stock, options, first.worn) else return first
   } else {
-    turns.propose(stock, singers, together, usual)
+    turns.propose(stock, options, together, usual)
   }
 
   complete(pattern, stock, singers, together, proposed)

@@ -1,6 +1,6 @@
 // Saves new pieces by finding room in the stock for their singers. That may part singers who share
 // a piece, which matching.stet never does. Like its proposals, these are checked by plans.stet.
-import ./fits { Fit, Measurements }
+import ./fits { Fit }
 import ./matching { Needs, Worn }
 
 // A full search can take exponential time. With four pieces in stock it takes up to 64 tries, so
@@ -12,11 +12,11 @@ type Search { is_settled: List<Bool>, tries_left: Size = tries_per_garment }
 
 // `planned` has the position of each singer's piece, where the new ones come after the stock.
 // Returns positions in the stock alone, or none if no new piece can be saved.
-pub fn propose(stock: [Fit], singers: [Measurements], planned: [Size?]) -> Worn? {
+pub fn propose(stock: [Fit], options: [Needs], planned: [Size?]) -> Worn? {
   new_pieces = Set.of(planned.filter_map(at => at).filter(at => at >= stock.size))
   if new_pieces.is_empty() { return none }
 
-  needs = singers.map(singer => matching.needs_of(stock, singer))
+  needs = options.map(open => matching.needs_of(stock, open))
   before = planned.map(at => if at is some(piece) and piece < stock.size { at } else { none })
   var worn = before, search = Search { is_settled: List.filled(stock.size, false) }
   for piece in new_pieces {

@@ -3,7 +3,7 @@
 // turn, earlier singers may be moved to other pieces, but none loses what their own turn won.
 //
 // Like those of matching.stet, these are only proposals, which plans.stet checks.
-import ./fits { Fit, Measurements }
+import ./fits { Fit }
 import ./matching { Needs, Worn }
 import ./pairs { Pairs }
 
@@ -23,18 +23,17 @@ type Search {
 }
 
 // `usual` has matching.stet's proposals, which are followed where nothing is in the way.
-pub fn propose(stock: [Fit], singers: [Measurements], together: Pairs, usual: [Size?]) -> Worn {
-  altered = singers.map(singer => stock.map(fit => fits.altered_for(fit, singer)))
+pub fn propose(stock: [Fit], take options: List<Needs>, together: Pairs, usual: [Size?]) -> Worn {
   var search = Search {
     together,
     usual,
-    needs: altered.map(needs => matching.unaltered(stock, needs)),
-    worn: List.filled(singers.size, none),
-    is_settled: List.filled(singers.size, false),
+    needs: options.map(needs => matching.unaltered(stock, needs)),
+    worn: List.filled(options.size, none),
+    is_settled: List.filled(options.size, false),
   }
 
-  for who in 0..singers.size { search.take_turn(who) }
-  for who, needs in take altered {
+  for who in 0..options.size { search.take_turn(who) }
+  for who, needs in take options {
     if search.worn[who] is not none { continue }
     search.needs[who] = needs
     search.take_turn(who)
