@@ -161,7 +161,8 @@ pub fn plan(
 
   wearing = singer_ids.map(id => singers.get(id) else panic("a wearer is in the cast"))
   positions = together.by_position(singer_ids)
-  planned = plans.plan(garment.pattern.value, stock, wearing, positions) catch e {
+  keeping = List<Size?>.filled(wearing.size, none)
+  planned = plans.plan(garment.pattern.value, stock, wearing, positions, keeping) catch e {
     id = singer_ids[e.singer]
     fail error.new(422, "singer {id} was cast with no {e.measure} measurement", code: "unmeasured")
   }

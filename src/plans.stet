@@ -6,6 +6,7 @@ import ./fits {
   Fit, Measure, Measurements, Sizing, fits_as_it_is, is_alteration, is_cut_for, size_needed,
   within_limits,
 }
+import ./holds
 import ./matching
 import ./pairs { Pairs }
 import ./reshuffles
@@ -118,8 +119,20 @@ fn taken_from(worn: [Size?], together: Pairs, who: Size) -> List<Size> {
   taken
 }
 
-// `together` has the positions of singers who wear the garment at the same time.
-pub fn plan(pattern: [Sizing], stock: [Fit], singers: [Measurements], together: Pairs) -> Plan {
+// `together` has the positions of singers who wear the garment at the same time. `keeping` has the
+// position of the sewn piece that each was keeping, if any.
+pub fn plan(
+  pattern: [Sizing],
+  stock: [Fit],
+  singers: [Measurements],
+  together: Pairs,
+  keeping: [Size?],
+) -> Plan {
+  proved require keeping.size == singers.size
+  proved require every hold in keeping {
+    if hold is some(at) { at < stock.size }
+  }
+
   // Each piece in stock is carried over once, and all the others are new.
   claim if succeeds {
     result.pieces.size >= stock.size and every at, piece in result.pieces {
@@ -151,6 +164,11 @@ pub fn plan(pattern: [Sizing], stock: [Fit], singers: [Measurements], together: 
   // Two singers who are together never share one.
   claim if succeeds { keeps_apart(result.worn, together) }
 
+  // A singer goes on keeping a sewn piece, ahead of anyone else.
+  claim if succeeds {
+    holds.are_honoured(keeping, result.worn, stock, singers, together)
+  }
+
   // No piece is altered or made for nobody.
   claim if succeeds { sewn_pieces_are_worn(result) }
 
@@ -173,16 +191,17 @@ pub fn plan(pattern: [Sizing], stock: [Fit], singers: [Measurements], together: 
   // It only fails for a measurement that hasn't been taken.
   claim if singers.all(singer => pattern.all(sizing => singer.has(sizing.measure))) { succeeds }
 
-  options = singers.map(singer => stock.map(fit => fits.altered_for(fit, singer)))
+  held = holds.standing(keeping, stock, singers, together)
+  options = holds.options(held, stock, singers, together)
   usual = matching.propose(stock, options)
   proposed = if together.is_empty() {
-    first = complete(pattern, stock, singers, together, usual)
+    first = complete(pattern, stock, singers, together, held, usual)
     reshuffles.propose(stock, options, first.worn) else return first
   } else {
     turns.propose(stock, options, together, usual)
   }
 
-  complete(pattern, stock, singers, together, proposed)
+  complete(pattern, stock, singers, together, held, proposed)
 }
 
 // Follows the proposals, and then finds or makes a piece for each singer who still has none.
@@ -191,12 +210,13 @@ fn complete(
   stock: [Fit],
   singers: [Measurements],
   together: Pairs,
+  held: [Size?],
   proposed: [Size?],
 ) -> Plan {
   claim if succeeds { new_pieces_are_cut(result, pattern, singers) }
   claim if succeeds { sewn_pieces_are_worn(result) }
 
-  var planned = follow_proposals(stock, singers, together, proposed)
+  var planned = follow_proposals(stock, singers, together, held, proposed)
   for who, singer in singers {
     invariant planned.worn.size == singers.size and planned.pieces.size >= stock.size
     invariant every at in stock.size..planned.pieces.size { planned.pieces[at].after is not none }
@@ -221,11 +241,13 @@ fn complete(
   planned
 }
 
-// Gives each singer the piece from stock that's proposed for them, if they can have it.
+// Gives holders their pieces, and then each other singer the piece from stock that's proposed for
+// them, if they can have it.
 fn follow_proposals(
   stock: [Fit],
   singers: [Measurements],
   together: Pairs,
+  held: [Size?],
   proposed: [Size?],
 ) -> Plan {
   claim result.pieces.size == stock.size and result.worn.size == singers.size
@@ -236,9 +258,15 @@ fn follow_proposals(
     if result.worn[who] is some(at) { at < stock.size and suits(result.pieces[at], singer) }
   }
 
-  var pieces = stock.map(fit => Piece { is_new: false, before: fit, after: none })
-  var worn = List<Size?>.filled(singers.size, none)
+  var pieces = List.filled_by(stock.size, at => Piece {
+    is_new: false,
+    before: stock[at],
+    after: if held.has(at) { stock[at] } else { none },
+  })
+
+  var worn = copy held
   for who, singer in singers {
+    if worn[who] is not none { continue }
     at = proposed[who] else continue
     if not pieces[at].is_open_to(singer) or taken_from(worn, together, who).has(at) { continue }
     pieces[at].after = fits.altered_for(pieces[at].before, singer)

@@ -2,8 +2,13 @@ import ./helpers { Allowance, SmallBody, SmallPiece, skirt, waist }
 
 const usual: Fit = skirt(700, 660, 760)
 
+// Nothing has been sewn yet, so nobody holds a piece.
+fn first_plan(pattern: [Sizing], stock: [Fit], singers: [Measurements], together: Pairs) -> Plan {
+  plan(pattern, stock, singers, together, List.filled(singers.size, none))
+}
+
 fn plan_for(stock: [Fit], waists: [fits.Millimetres]) -> Plan {
-  plan(usual, stock, waists.map(size => waist(size)), Pairs())
+  first_plan(usual, stock, waists.map(size => waist(size)), Pairs())
 }
 
 fn Plan.works(self) -> List<Work> { @pieces.map(piece => piece.work()) }
@@ -28,7 +33,7 @@ test "singers share a piece that's loose enough for both" {
 test "measurements that the garment doesn't depend on don't stop singers from sharing" {
   var tall = waist(720)
   tall[:height] = 1900
-  expect plan(usual, [usual], [waist(720), tall], Pairs()).works() == [:alter]
+  expect first_plan(usual, [usual], [waist(720), tall], Pairs()).works() == [:alter]
 }
 
 test "with no singers nothing is sewn, and with no stock everything is" {
@@ -37,7 +42,7 @@ test "with no singers nothing is sewn, and with no stock everything is" {
 }
 
 test "a missing measurement is reported" {
-  expect plan(usual, [usual], [waist(700), Map()], Pairs()) fails Unmeasured {
+  expect first_plan(usual, [usual], [waist(700), Map()], Pairs()) fails Unmeasured {
     singer: 1,
     measure: :waist,
   }
@@ -73,10 +78,14 @@ test "the search for a better sharing ends, however many there are to try" {
 
 // ## Singers who are together
 
-fn plan_with(stock: [Fit], waists: [fits.Millimetres], together: [(Int, Int)]) -> Plan {
+fn pairs_of(together: [(Int, Int)]) -> Pairs {
   var pairs = Pairs()
   for (a, b) in together { pairs.add(a, b) }
-  plan(usual, stock, waists.map(size => waist(size)), pairs)
+  pairs
+}
+
+fn plan_with(stock: [Fit], waists: [fits.Millimetres], together: [(Int, Int)]) -> Plan {
+  first_plan(usual, stock, waists.map(size => waist(size)), pairs_of(together))
 }
 
 fn all_pairs(count: Size) -> List<(Int, Int)> {
@@ -142,7 +151,7 @@ fn small_plan(
   pattern: SmallPiece = small_pattern,
   together: Pairs = Pairs(),
 ) -> Plan {
-  plan(
+  first_plan(
     pattern.fit(count),
     stock.map(piece => piece.fit(count)),
     cast.map(b => b.measurements()),
@@ -217,22 +226,30 @@ fn can_all_wear(stock: [SmallPiece], sewn: Map<Int, List<Int>>, bodies: [List<In
 }
 
 // However the others were moved about, the stock couldn't dress a new piece's singers as well.
-fn expect_no_needless_remake(count: Size, stock: [SmallPiece], cast: [SmallBody]) {
-  planned = small_plan(count, stock, cast)
+// `held` has the sizes of the pieces that can't be altered, by position.
+fn expect_no_needless_remake(
+  count: Size,
+  stock: [SmallPiece],
+  cast: [SmallBody],
+  planned: Plan,
+  held: Map<Int, List<Int>> = Map(),
+) {
   var bodies = List.filled(planned.pieces.size, List<List<Int>>())
   for who, body in cast {
     bodies[planned.worn[who] else panic("everyone has a piece")].push(body.sizes(count))
   }
 
   in_stock = bodies[..stock.size].flat_map(wearers => wearers)
-  for remade in bodies[stock.size..] { expect not can_all_wear(stock, Map(), in_stock + remade) }
+  for remade in bodies[stock.size..] { expect not can_all_wear(stock, held, in_stock + remade) }
 }
 
 test "nothing is remade that another sharing of the stock would save" (
   stock: SmallStock,
   cast: SmallCast,
 ) {
-  for count in 1..=3 { expect_no_needless_remake(count, stock, cast) }
+  for count in 1..=3 {
+    expect_no_needless_remake(count, stock, cast, small_plan(count, stock, cast))
+  }
 }
 
 test "the order of the measures makes no difference" (
@@ -254,8 +271,12 @@ test "a revival with the same singers has nothing to sew" (
   for count in 1..=3 {
     sewn =
       small_plan(count, stock, cast, pattern).pieces.map(piece => piece.after else piece.before)
-    again =
-      plan(pattern.fit(count), sewn, cast.reversed().map(body => body.measurements()), Pairs())
+    again = first_plan(
+      pattern.fit(count),
+      sewn,
+      cast.reversed().map(body => body.measurements()),
+      Pairs(),
+    )
     expect again.works().all(work => work is :keep | :spare)
   }
 }
@@ -328,7 +349,124 @@ test "a revival with the same singers has nothing to sew, whoever is together" (
   for count in 1..=3 {
     first = small_plan(count, stock, cast, pattern, together)
     sewn = first.pieces.map(piece => piece.after else piece.before)
-    again = plan(pattern.fit(count), sewn, cast.map(body => body.measurements()), together)
+    again = first_plan(pattern.fit(count), sewn, cast.map(body => body.measurements()), together)
     expect again.works().all(work => work is :keep | :spare)
+  }
+}
+
+// ## Holds on sewn pieces
+
+const tunic: Fit = skirt(700, 660, 760, ease: 10)
+
+// Each singer has a waist, and may be keeping a piece.
+fn replan(stock: [Fit], singers: [(fits.Millimetres, Size?)], together: [(Int, Int)] = []) -> Plan {
+  bodies = singers.map(singer => waist(singer.0))
+  plan(usual, stock, bodies, pairs_of(together), singers.map(singer => singer.1))
+}
+
+test "a holder keeps a piece ahead of an earlier singer, who has another altered" {
+  expect replan([tunic], [(700, none), (705, 0)], [(0, 1)]).worn == [1, 0]
+  expect replan([tunic, skirt(740, 700, 800)], [(700, none), (705, 0)], [(0, 1)]).works()
+    == [:keep, :alter]
+}
+
+test "a holder isn't moved, either to share a piece or to save a remake" {
+  expect replan([tunic, tunic], [(700, 1), (700, 0)]).worn == [1, 0]
+  expect replan([tunic, skirt(700, 690, 710)], [(700, 0), (750, none)]).works()
+    == [:keep, :spare, :remake]
+}
+
+test "a piece that's held can be shared, and one that no longer fits is ordinary stock" {
+  expect replan([tunic], [(705, none), (700, 0)]).worn == [0, 0]
+  expect replan([tunic], [(720, 0)]).works() == [:alter]
+  expect replan([tunic], [(720, 0), (700, none)]).worn == [1, 0]
+}
+
+test "of holders who are together the first keeps the piece, and the loser takes it from nobody" {
+  expect replan([tunic], [(700, 0); 3], [(0, 1), (1, 2)]).worn == [0, 1, 0]
+  expect replan([tunic], [(900, 0), (700, 0)], [(0, 1)]).worn == [1, 0]
+}
+
+// A singer may hold any piece, and is the size that it was cut for unless they're remeasured.
+type Place = Int where 0 <= it < 4
+data Hold { place: Place, is_remeasured: Bool }
+data Recast { cast: List<SmallBody>, keeping: List<Size?> }
+
+fn recast(stock: [SmallPiece], bodies: [SmallBody], drawn: [Hold?]) -> Recast {
+  var cast = copy bodies, keeping = List<Size?>.filled(bodies.size, none)
+  for who, hold in drawn {
+    Hold { place, is_remeasured } = hold else continue
+    if place >= stock.size { continue }
+    keeping[who] = place
+    if not is_remeasured { cast[who] = stock[place].cut_for }
+  }
+
+  Recast { cast, keeping }
+}
+
+fn Recast.planned(self, count: Size, stock: [SmallPiece], together: Pairs) -> Plan {
+  bodies = @cast.map(body => body.measurements())
+  plan(small_pattern.fit(count), stock.map(piece => piece.fit(count)), bodies, together, @keeping)
+}
+
+// Returns a turn for each singer whose hold stands.
+fn Recast.holders(self, count: Size, stock: [SmallPiece], together: Pairs) -> List<Turn> {
+  var holders = List<Turn>()
+  for who, body in @cast {
+    at = @keeping[who] else continue
+    is_lost = holders.any(other => @keeping[other.who] == at and together.has(who, other.who))
+    if is_lost or not stock[at].fits(body.sizes(count)) { continue }
+    holders.push(Turn { who, body: body.sizes(count), must_keep: true })
+  }
+
+  holders
+}
+
+test "holders come first, and the others take their turns at what's left" (
+  stock: SmallStock,
+  bodies: [SmallBody; 5],
+  drawn: [Hold?; 5],
+  meetings: Meetings,
+) {
+  (singers, together) = (recast(stock, bodies, drawn), together_among(bodies.size, meetings))
+  for count in 1..=3 {
+    var won = singers.holders(count, stock, together)
+    var expected = List.filled(bodies.size, Work.remake)
+    for holder in won { expected[holder.who] = :keep }
+    given = won.map(holder => Int(singers.keeping[holder.who] else panic("it's a holder")))
+    for must_keep in [true, false] {
+      for who, body in singers.cast {
+        turn = Turn { who, body: body.sizes(count), must_keep }
+        if expected[who] != :remake or not can_all_win(stock, together, won + [turn], given) {
+          continue
+        }
+
+        won.push(turn)
+        expected[who] = if must_keep { :keep } else { :alter }
+      }
+    }
+
+    planned = singers.planned(count, stock, together)
+    expect planned.worn.filter_map(at => at).map(at => planned.pieces[at].work()) == expected
+    for at, place in given { expect planned.worn[won[at].who] == place }
+  }
+}
+
+test "nothing is remade that another sharing would save, without moving a holder" (
+  stock: SmallStock,
+  bodies: [SmallBody; 5],
+  drawn: [Hold?; 5],
+) {
+  singers = recast(stock, bodies, drawn)
+  for count in 1..=3 {
+    planned = singers.planned(count, stock, Pairs())
+    var held = Map<Int, List<Int>>()
+    for holder in singers.holders(count, stock, Pairs()) {
+      at = singers.keeping[holder.who] else panic("it's a holder")
+      expect planned.worn[holder.who] == at
+      held[at] = stock[at].cut_for.sizes(count)
+    }
+
+    expect_no_needless_remake(count, stock, singers.cast, planned, held)
   }
 }

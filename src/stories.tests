@@ -121,7 +121,7 @@ fn Production.pieces(self, garment: Garment) -> List<Piece> {
   }
 
   bodies = ids.map(id => @measurements[id - 1])
-  plan = plans.plan(garment.pattern, garment.stock, bodies, together)
+  plan = plans.plan(garment.pattern, garment.stock, bodies, together, List.filled(ids.size, none))
   List.filled_by(plan.pieces.size, at => Piece {
     work: plan.pieces[at].work(),
     singer_ids: ids.filter(id => ids.find(id) is some(who) and plan.worn[who] == at),

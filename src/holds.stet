@@ -1,0 +1,59 @@
+// A singer who's keeping a piece that was sewn for this production has a hold on it, so that a
+// later plan doesn't hand it to someone else, or have it altered.
+import ./fits { Fit, Measurements, fits_as_it_is }
+import ./matching { Needs, Worn }
+import ./pairs { Pairs }
+
+// Each singer who still fits the piece that they hold wears it, unless an earlier holder does, and
+// they're together.
+pub spec fn are_honoured(
+  holds: [Size?],
+  worn: [Size?],
+  stock: [Fit],
+  singers: [Measurements],
+  together: Pairs,
+) -> Bool {
+  every who, singer in singers {
+    if holds[who] is some(at) and fits_as_it_is(stock[at], singer) {
+      worn[who] == some(at) or any earlier in 0..who {
+        holds[earlier] == some(at) and worn[earlier] == some(at) and together.has(who, earlier)
+      }
+    }
+  }
+}
+
+// `holds` has the position of the piece that each singer held. Returns the holds that still stand.
+pub fn standing(holds: [Size?], stock: [Fit], singers: [Measurements], together: Pairs) -> Worn {
+  var held = Worn()
+  for who, singer in singers {
+    is_kept = holds[who] is some(at)
+      and fits.altered_for(stock[at], singer) == stock[at]
+      and not any earlier, theirs in held { theirs == at and together.has(who, earlier) }
+    held.push(if is_kept { holds[who] } else { none })
+  }
+
+  held
+}
+
+// Returns how each singer needs each piece that they could have. A holder can only have their own,
+// and others can only share it, so no search has a reason to move them.
+pub fn options(
+  held: [Size?],
+  stock: [Fit],
+  singers: [Measurements],
+  together: Pairs,
+) -> List<Needs> {
+  List.filled_by(singers.size, who => {
+    if held[who] is some(own) {
+      return Needs.filled_by(stock.size, at => if at == own { stock[at] } else { none })
+    }
+
+    var needs = stock.map(fit => fits.altered_for(fit, singers[who]))
+    for holder, theirs in held {
+      at = theirs else continue
+      if needs[at] != stock[at] or together.has(who, holder) { needs[at] = none }
+    }
+
+    needs
+  })
+}
