@@ -163,5 +163,13 @@ pub Migrations is db.Schema {
           unique (production_id, id))
         """,
     ),
+    db.step(
+      "add_was_sewn",
+      """
+        alter table piece
+          add was_sewn boolean not null default false,
+          add constraint in_stock_if_sewn check (stock_fit is not null or not was_sewn)
+        """,
+    ),
   ]
 }

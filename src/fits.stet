@@ -57,6 +57,11 @@ pub Sizing is Json
 // The measures that matter for a garment. One that has none, such as a shawl, fits anyone.
 pub type Fit = List<Sizing>
 
+// The order of the measures makes no difference.
+pub fn is_same(a: [Sizing], b: [Sizing]) -> Bool {
+  a.size == b.size and a.all(sizing => b.has(sizing)) and b.all(sizing => a.has(sizing))
+}
+
 // ## What the claims mean
 
 pub spec fn within_limits(fit: [Sizing], singer: Measurements) -> Bool {

@@ -14,6 +14,7 @@ import ./piece_rows { StoredPiece }
 import ./pieces
 import ./plans { Work }
 import ./quotas { Quota }
+import ./stocks { Stocked }
 
 pub fn add_routes(edit router: http.Router<Text>) {
   router.query("GET /productions/:production_id/garments", list_garments)
@@ -40,11 +41,23 @@ data NewGarment is Json {
   stock: List<Fit>? = none,  // the pieces that the house has
 }
 
-// Since the garment was saved, it's been given this stock and planned again.
-spec fn is_restocked(production_id: Int, garment_id: Int, stock: [Fit]) -> Bool {
+// Since the garment was saved, it's been restocked and planned again. Its stock is as it was,
+// unless it was given another.
+spec fn is_restocked(
+  production_id: Int,
+  garment_id: Int,
+  before: [Stocked],
+  given: List<Fit>?,
+) -> Bool {
   after Editing.garments returned _ {
-    any pieces.restock(production, _, garment, given) returned _ {
-      production.id == production_id and garment.id == garment_id and given == stock
+    any pieces.restock(production, _, garment, stock) returned _ {
+      production.id == production_id
+        and garment.id == garment_id
+        and if given is some(fits) {
+          stocks.is_replaced(before, fits, stock)
+        } else {
+          stock == before
+        }
     }
   }
 }
@@ -52,7 +65,7 @@ spec fn is_restocked(production_id: Int, garment_id: Int, stock: [Fit]) -> Bool 
 // Unless it says otherwise, a new garment has one piece, which was cut to its pattern.
 fn add_garment(production: Editing, edit tx: Tx, new: NewGarment) -> Created<Added> {
   claim if succeeds {
-    is_restocked(production.id, result.value.id, new.stock else [new.pattern])
+    is_restocked(production.id, result.value.id, [], new.stock else [new.pattern])
   }
 
   id = row.required(tx.execute_one<Int>("""
@@ -60,26 +73,22 @@ fn add_garment(production: Editing, edit tx: Tx, new: NewGarment) -> Created<Add
     values ({production.id}, {new.name}, {AsText(new.pattern)}) returning id
     """))
   Quota.garments_per_production.check_rows(edit tx, production.viewing().garments())
-  save_parts(production, edit tx, id, new, new.stock else [new.pattern])
+  save_parts(production, edit tx, id, new, stocks.replaced([], new.stock else [new.pattern]))
   Created(Added { id })
 }
 
 // Unless it says otherwise, the garment keeps the stock that it has.
 fn replace_garment(production: Editing, edit tx: Tx, id: Int, new: NewGarment) {
   claim if succeeds {
-    if new.stock is some(stock) {
-      is_restocked(production.id, id, stock)
-    } else {
-      any pieces.of_garment(from, _, garment_id) returned stored {
-        from.id == production.id
-          and garment_id == id
-          and is_restocked(production.id, id, piece_rows.stock_among(stored))
-      }
+    any pieces.of_garment(from, _, garment_id) returned stored {
+      from.id == production.id
+        and garment_id == id
+        and is_restocked(production.id, id, piece_rows.stock_among(stored), new.stock)
     }
   }
 
-  stock =
-    new.stock else piece_rows.stock_among(pieces.of_garment(production.viewing(), edit tx, id))
+  before = piece_rows.stock_among(pieces.of_garment(production.viewing(), edit tx, id))
+  stock = if new.stock is some(given) { stocks.replaced(before, given) } else { before }
   _ = error.found(tx.execute_one<Int>("""
     update {production.garments()} set name = {new.name}, pattern = {AsText(new.pattern)}
     where id = {id} returning id
@@ -91,7 +100,7 @@ fn delete_garment(production: Editing, edit tx: Tx, id: Int) {
   tx.must_change("delete from {production.garments()} where id = {id}")
 }
 
-fn save_parts(production: Editing, edit tx: Tx, id: Int, new: NewGarment, stock: [Fit]) {
+fn save_parts(production: Editing, edit tx: Tx, id: Int, new: NewGarment, stock: [Stocked]) {
   check_measures(new.pattern, stock)
 
   fabric_ids = new.fabrics.map(length => length.fabric_id)
@@ -112,11 +121,11 @@ fn save_parts(production: Editing, edit tx: Tx, id: Int, new: NewGarment, stock:
 }
 
 // A piece that left out one of the pattern's measures would be reused without a look at that.
-fn check_measures(pattern: Fit, stock: [Fit]) {
+fn check_measures(pattern: Fit, stock: [Stocked]) {
   measures = sorted_measures(pattern)
   error.check(Set.of(measures).size == measures.size, "the pattern lists a measure twice")
   error.check(
-    stock.all(fit => sorted_measures(fit) == measures),
+    stock.all(piece => sorted_measures(piece.fit) == measures),
     "each piece in stock needs the same measures as the pattern",
   )
 }
@@ -143,6 +152,7 @@ data Garment is Json {
 pub data Piece {
   number: Int,
   work: Work,
+  was_sewn: Bool,
   singer_ids: List<Int>,
   alterations: List<Alteration>,
   fit: Fit,
@@ -179,7 +189,7 @@ fn with_parts(production: Viewing, edit tx: Tx, garments: [StoredGarment]) -> Li
       name: garment.name,
       pattern: garment.pattern.value,
       fabrics: (lengths.get(garment.id) else []).map(stored => stored.length),
-      stock: piece_rows.stock_among(own_pieces),
+      stock: stocks.fits_of(piece_rows.stock_among(own_pieces)),
       pieces: own_pieces.map(piece => describe(piece)),
     }
   })
@@ -195,5 +205,12 @@ pub fn describe(piece: StoredPiece) -> Piece {
     }
   }
 
-  Piece { number: piece.number, work: piece.work, singer_ids: piece.singer_ids, alterations, fit }
+  Piece {
+    number: piece.number,
+    work: piece.work,
+    was_sewn: piece.was_sewn,
+    singer_ids: piece.singer_ids,
+    alterations,
+    fit,
+  }
 }

@@ -7,15 +7,17 @@ import sql { Row }
 import ./fits { Fit, Measurements, Sizing, fits_as_it_is, is_alteration, is_cut_for, within_limits }
 import ./pairs { Pairs }
 import ./plans { Plan, Work }
+import ./stocks { Stocked }
 
 pub data StoredPiece is Row {
   production_id: Int,
   garment_id: Int,
   number: Int,
   work: Work,
-  stock_fit: AsText<Fit>?,  // as it came to this production, or none if it's made for it
+  stock_fit: AsText<Fit>?,  // as it is now, or none if it's still to be made
   fit: AsText<Fit>,         // once the sewing is done
   singer_ids: List<Int>,
+  was_sewn: Bool,  // Some sewing on it has been recorded in this production.
 }
 
 pub data Garment is Row { production_id: Int, id: Int, pattern: AsText<Fit> }
@@ -23,27 +25,67 @@ pub data Garment is Row { production_id: Int, id: Int, pattern: AsText<Fit> }
 // Each singer's measurements, by their id.
 pub type Singers = Map<Int, Measurements>
 
-pub fn stock_among(pieces: [StoredPiece]) -> List<Fit> {
+pub fn stock_among(pieces: [StoredPiece]) -> List<Stocked> {
   claim result.size == pieces.count(piece => piece.stock_fit is not none)
   claim every piece in pieces {
-    if piece.stock_fit is some(fit) { result.has(fit.value) }
+    if piece.stock_fit is some(fit) {
+      any found in result {
+        found.fit == fit.value
+          and found.was_sewn == piece.was_sewn
+          and if piece.was_sewn and piece.work == :keep {
+            found.holder_ids == piece.singer_ids
+          } else {
+            found.holder_ids.is_empty()
+          }
+      }
+    }
   }
 
-  pieces.filter_map(piece => piece.stock_fit?.value)
+  pieces.filter_map(piece => piece.stocked())
+}
+
+fn StoredPiece.stocked(self) -> Stocked? {
+  is_held = @was_sewn and @work == :keep
+  Stocked {
+    fit: (try @stock_fit).value,
+    was_sewn: @was_sewn,
+    holder_ids: if is_held { @singer_ids } else { [] },
+  }
+}
+
+// Returns rows for a stock that's about to be planned. Only its holders wear anything.
+pub fn unplanned(garment: Garment, stock: [Stocked]) -> List<StoredPiece> {
+  claim result.size == stock.size and carries_over(result, garment, stock)
+  claim every at, row in result {
+    row.singer_ids == stock[at].holder_ids and (row.work == :keep or row.singer_ids.is_empty())
+  }
+
+  List.filled_by(stock.size, at => StoredPiece {
+    production_id: garment.production_id,
+    garment_id: garment.id,
+    number: at + 1,
+    work: if stock[at].holder_ids.is_empty() { :spare } else { :keep },
+    stock_fit: AsText(stock[at].fit),
+    fit: AsText(stock[at].fit),
+    singer_ids: stock[at].holder_ids,
+    was_sewn: stock[at].was_sewn,
+  })
 }
 
 // ## What the claims mean
 
 // The rows are the garment's. They start with each piece of its stock, once, and the rest are new.
-pub spec fn carries_over(rows: [StoredPiece], garment: Garment, stock: [Fit]) -> Bool {
+pub spec fn carries_over(rows: [StoredPiece], garment: Garment, stock: [Stocked]) -> Bool {
   rows.size >= stock.size and every at, row in rows {
     row.production_id == garment.production_id
       and row.garment_id == garment.id
       and row.number == at + 1
       and if at < stock.size {
-        row.stock_fit is some(before) and before.value == stock[at]
+        row.stock_fit is some(before)
+          and before.value == stock[at].fit
+          and row.was_sewn == stock[at].was_sewn
       } else {
-        row.stock_fit is none
+        row.stock_fit is none and not row.was_sewn
       }
   }
 }
@@ -124,10 +166,35 @@ spec fn makes_only_what_is_needed(rows: [StoredPiece], singers: Singers, togethe
   }
 }
 
+// A singer is only ever saved on one piece. Were they on several, the first would count.
+spec fn holds(stock: [Stocked], id: Int, at: Int) -> Bool {
+  stock[at].holder_ids.has(id) and every earlier in 0..at { not stock[earlier].holder_ids.has(id) }
+}
+
+// A singer who holds a piece, and still fits it as it is, keeps it. They only lose it to another of
+// its holders, who has a lower id and is together with them.
+spec fn honours_holds(
+  rows: [StoredPiece],
+  stock: [Stocked],
+  singer_ids: [Int],
+  singers: Singers,
+  together: Pairs,
+) -> Bool {
+  every id in singer_ids, at, piece in stock {
+    if holds(stock, id, at)
+        and singers.get(id) is some(singer)
+        and fits_as_it_is(piece.fit, singer) {
+      rows[at].singer_ids.has(id) or any other in rows[at].singer_ids {
+        other < id and piece.holder_ids.has(other) and together.has(id, other)
+      }
+    }
+  }
+}
+
 pub spec fn is_plan(
   rows: [StoredPiece],
   garment: Garment,
-  stock: [Fit],
+  stock: [Stocked],
   singer_ids: [Int],
   singers: Singers,
   together: Pairs,
@@ -138,13 +205,14 @@ pub spec fn is_plan(
     and (every row in rows { fits_its_singers(row, singers) and is_spare_if_unworn(row) })
     and (every row in rows { is_cut_if_new(row, garment.pattern.value, singers) })
     and makes_only_what_is_needed(rows, singers, together)
+    and honours_holds(rows, stock, singer_ids, singers, together)
 }
 
 // ## Planning
 
 pub fn plan(
   garment: Garment,
-  stock: [Fit],
+  stock: [Stocked],
   singer_ids: [Int],
   singers: Singers,
   together: Pairs,
@@ -161,13 +229,19 @@ pub fn plan(
 
   wearing = singer_ids.map(id => singers.get(id) else panic("a wearer is in the cast"))
   positions = together.by_position(singer_ids)
-  keeping = List<Size?>.filled(wearing.size, none)
-  planned = plans.plan(garment.pattern.value, stock, wearing, positions, keeping) catch e {
+  keeping = singer_ids.map(id => held_by(stock, id))
+  planned = plans.plan(
+    garment.pattern.value,
+    stocks.fits_of(stock),
+    wearing,
+    positions,
+    keeping,
+  ) catch e {
     id = singer_ids[e.singer]
     fail error.new(422, "singer {id} was cast with no {e.measure} measurement", code: "unmeasured")
   }
 
-  rows = to_rows(garment, planned, singer_ids)
+  rows = to_rows(garment, stock, planned, singer_ids)
   prove carries_over(rows, garment, stock)
   prove gives_one_piece_each(rows, singer_ids)
   prove every row in rows { fits_its_singers(row, singers) }
@@ -183,7 +257,18 @@ pub fn plan(
   rows
 }
 
-fn to_rows(garment: Garment, planned: Plan, singer_ids: [Int]) -> List<StoredPiece> {
+fn held_by(stock: [Stocked], id: Int) -> Size? {
+  claim every at in 0..stock.size { (result == some(at)) == holds(stock, id, at) }
+
+  try stock.find_where(piece => piece.holder_ids.has(id))
+}
+
+fn to_rows(
+  garment: Garment,
+  stock: [Stocked],
+  planned: Plan,
+  singer_ids: [Int],
+) -> List<StoredPiece> {
   proved require planned.worn.size == singer_ids.size
 
   var rows = List<StoredPiece>()
@@ -196,6 +281,7 @@ fn to_rows(garment: Garment, planned: Plan, singer_ids: [Int]) -> List<StoredPie
       stock_fit: if piece.is_new { none } else { AsText(piece.before) },
       fit: AsText(piece.after else piece.before),
       singer_ids: worn_by(planned, singer_ids, at),
+      was_sewn: at < stock.size and stock[at].was_sewn,
     })
   }
 

@@ -2,10 +2,9 @@
 // wears it. piece_rows.stet decides that, and this module feeds it and saves its answers.
 import server/db { Tx }
 import ./access { Editing, Viewing }
-import ./fits { Fit }
-import ./pairs { Pairs }
 import ./piece_rows { Garment, StoredPiece, carries_over, stock_among }
 import ./quotas { Quota }
+import ./stocks { Stocked }
 import ./wearers { Link, Wearers }
 
 // Returns each garment's pieces, in order. A garment that has none is left out.
@@ -21,7 +20,7 @@ pub fn of_garment(production: Viewing, edit tx: Tx, id: Int) -> List<StoredPiece
 }
 
 // Replaces a garment's pieces with those that the house has, and plans it again.
-pub fn restock(production: Editing, edit tx: Tx, garment: Garment, stock: [Fit]) {
+pub fn restock(production: Editing, edit tx: Tx, garment: Garment, stock: [Stocked]) {
   claim before save_stock(saved_in, _, of, saved) {
     saved_in.id == production.id and of == garment and saved == stock
   }
@@ -35,19 +34,19 @@ pub fn restock(production: Editing, edit tx: Tx, garment: Garment, stock: [Fit])
   replan(production, edit tx, [garment.id])
 }
 
-fn save_stock(production: Editing, edit tx: Tx, garment: Garment, stock: [Fit]) {
+fn save_stock(production: Editing, edit tx: Tx, garment: Garment, stock: [Stocked]) {
   claim before replace_pieces(saved_in, _, id, rows) {
     saved_in.id == production.id
       and id == garment.id
       and rows.size == stock.size
       and carries_over(rows, garment, stock)
+      and rows == piece_rows.unplanned(garment, stock)
   }
 
   claim if succeeds { replace_pieces returned _ }
 
   Quota.pieces_per_garment.check(stock.size)
-  rows = piece_rows.plan(garment, stock, [], Map(), Pairs())
-  replace_pieces(production, edit tx, garment.id, rows)
+  replace_pieces(production, edit tx, garment.id, piece_rows.unplanned(garment, stock))
 }
 
 // ## Planning
@@ -90,7 +89,7 @@ pub fn all_garments(production: Viewing, edit tx: Tx) -> List<Int> {
   tx.all<Int>("select id from {production.garments()} order by id")
 }
 
-// Plans these garments afresh, from their stock, as if nothing had been sewn for this production.
+// Plans these garments afresh, from their stock, which has the sewing that's been recorded.
 pub fn replan(production: Editing, edit tx: Tx, garment_ids: [Int]) {
   // None of them is left out.
   claim if succeeds {
