@@ -104,8 +104,8 @@ Singers is tables.Shared { name = "singer" }
 pub fn singers(_: Wardrobe) -> Table<Singers> { Singers.rows() }
 
 // ## One production
-// A handler that takes a Viewing or an Editing is for wardrobe staff, and reaches only the rows of
-// the production in its path.
+// A handler that takes a Viewing, an Editing or a Recording is for wardrobe staff, and reaches only
+// the rows of the production in its path.
 
 data InProduction { production_id: Int }
 
@@ -132,6 +132,20 @@ pub Editing is verbs.Caller<Text> {
   fn admit(take by: Employee, given: InProduction, edit tx: Tx) -> Editing {
     lock_unrevived(edit tx, given.production_id)
     Editing { id: given.production_id, staff: as_wardrobe(by) }
+  }
+}
+
+// A production whose sewing is being recorded, which goes on after it's been revived. Like an
+// Editing, it's locked until this transaction ends.
+pub check Recording { pub id: Int, staff: Wardrobe }
+
+pub Recording is verbs.Caller<Text> {
+  role = wardrobe_rank
+  checks = ["wardrobe"]
+
+  fn admit(take by: Employee, given: InProduction, edit tx: Tx) -> Recording {
+    lock(edit tx, given.production_id)
+    Recording { id: given.production_id, staff: as_wardrobe(by) }
   }
 }
 
@@ -168,6 +182,7 @@ fn insert_production(edit tx: Tx, name: Str, source_id: Int?) -> Int {
 }
 
 pub fn Editing.viewing(self) -> Viewing { Viewing { id: @id, staff: @staff } }
+pub fn Recording.viewing(self) -> Viewing { Viewing { id: @id, staff: @staff } }
 pub fn Editing.row(self) -> Table<Productions> { all_productions().where("id = {@id}") }
 
 pub type Roles {}
@@ -194,10 +209,16 @@ pub fn Viewing.lengths(self) -> sql.Rows<Lengths> { lengths_of(@id).read_only() 
 pub fn Editing.lengths(self) -> Table<Lengths> { lengths_of(@id) }
 fn lengths_of(id: Int) -> Table<Lengths> { Lengths.rows().restrict_to("production_id = {id}") }
 
+pub type Used {}
+Used is tables.Shared { name = "used_fabric" }
+pub fn Recording.used(self) -> Table<Used> { used_by(@id) }
+fn used_by(id: Int) -> Table<Used> { Used.rows().restrict_to("production_id = {id}") }
+
 pub type Pieces {}
 Pieces is tables.Shared { name = "piece" }
 pub fn Viewing.pieces(self) -> sql.Rows<Pieces> { pieces_of(@staff, @id).read_only() }
 pub fn Editing.pieces(self) -> Table<Pieces> { pieces_of(@staff, @id) }
+pub fn Recording.pieces(self) -> Table<Pieces> { pieces_of(@staff, @id) }
 
 fn pieces_of(_: Wardrobe, id: Int) -> Table<Pieces> {
   Pieces.rows().restrict_to("production_id = {id}")
@@ -263,6 +284,7 @@ pub Buying is verbs.Caller<Text> {
 }
 
 pub fn Buying.lengths(self) -> sql.Rows<Lengths> { lengths_of(@id).read_only() }
+pub fn Buying.used(self) -> sql.Rows<Used> { used_by(@id).read_only() }
 
 // Any employee may change a production's orders, even once it's been revived. This holds its lock.
 pub check Ordering { pub id: Int, pub by: Employee }

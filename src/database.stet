@@ -171,5 +171,16 @@ pub Migrations is db.Schema {
           add constraint in_stock_if_sewn check (stock_fit is not null or not was_sewn)
         """,
     ),
+    // This doesn't name the garments, since what they used outlasts them.
+    db.step(
+      "create_used_fabric",
+      """
+        create table used_fabric (
+          production_id bigint not null references production on delete cascade,
+          fabric_id bigint not null references fabric,
+          length_cm bigint not null check (length_cm > 0),
+          primary key (production_id, fabric_id))
+        """,
+    ),
   ]
 }

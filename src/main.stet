@@ -10,7 +10,7 @@ import server/config
 import server/db { Db }
 import server/http
 import server/tables
-import ./access { Editing, Job }
+import ./access { Editing, Job, Recording }
 import ./accounts
 import ./casts
 import ./catalog
@@ -51,6 +51,7 @@ claim never uses tables.Shared.rows except [
   access.outfits_of,
   access.links_of,
   access.lengths_of,
+  access.used_by,
   access.orders_of,
   access.Buying.remakes,
   access.Buying.uncast,
@@ -91,12 +92,19 @@ claim never uses Editing.garments except [
 claim never uses revivals.copy_garment except [revivals.copy_garments]
 claim never uses revivals.copy_garments except [revivals.revive]
 
-// A piece is only saved as part of a plan, or as stock that's about to be planned.
+// A piece is only saved as part of a plan, as stock that's about to be planned, or to record
+// sewing.
 claim never uses Editing.pieces except [pieces.replace_pieces, revivals.copy_parts]
 claim never uses pieces.replace_pieces except [pieces.replan_garment, pieces.save_stock]
 claim never uses pieces.replan_garment except [pieces.replan]
 claim never uses pieces.save_stock except [pieces.restock]
 claim never uses revivals.copy_parts except [revivals.copy_garments]
+claim never uses Recording.pieces except [sewing.save_pieces]
+claim never uses sewing.save_pieces except [sewing.record_sewn]
+
+// Only recording sewing adds to the fabric that's been used.
+claim never uses Recording.used except [sewing.use_fabric]
+claim never uses sewing.use_fabric except [sewing.record_sewn]
 
 // ## The server
 

@@ -372,15 +372,19 @@ fn stage_tosca(staff: TestClient) -> Tosca {
 
 fn Show.cast(self, roles: Roles) { expect @put("/cast", cast_json(roles)).status() == 204 }
 
-data ShownPiece is json.Json { work: Text, singer_ids: List<Int>, fit: Fit }
+data ShownPiece is json.Json { work: Text, was_sewn: Bool, singer_ids: List<Int>, fit: Fit }
 
 fn Show.shown_pieces(self, position: Int) -> List<ShownPiece> {
   json.decode<List<ShownPiece>>(@get("/garments").json_at("items.{position}.pieces"))
 }
 
-// Returns a line for each piece of a garment, with its work, its final waist and its singers.
+// Returns a line for each piece of a garment, with its work, its final waist, its singers and
+// whether it was sewn.
 fn Show.pieces(self, position: Int = 0) -> List<Text> {
-  @shown_pieces(position).map(piece => "{piece.work} {piece.fit[0].size} {piece.singer_ids}")
+  @shown_pieces(position).map(piece => {
+    line = "{piece.work} {piece.fit[0].size} {piece.singer_ids}"
+    if piece.was_sewn { "{line} sewn" } else { line }
+  })
 }
 
 // The same, for a first garment that has no measures.
@@ -557,9 +561,9 @@ test "the buyer gets the fabric for every new piece, and for nothing else" {
     expect list.json_at("to_sew")
       == `[{"garment_id":5,"garment":"gown","pieces":2},{"garment_id":6,"garment":"cloak","pieces":2}]`
     expect list.json_at("fabrics")
-      == `[{"fabric_id":1,"fabric":"silk","length_cm":1900,"ordered_cm":0,"to_order_cm":1900,`
+      == `[{"fabric_id":1,"fabric":"silk","length_cm":1900,"used_cm":0,"ordered_cm":0,"to_order_cm":1900,`
         + `"supplier":{"id":1,"name":"Lyon","contact":"by post"}},`
-        + `{"fabric_id":2,"fabric":"wool","length_cm":800,"ordered_cm":0,"to_order_cm":800,`
+        + `{"fabric_id":2,"fabric":"wool","length_cm":800,"used_cm":0,"ordered_cm":0,"to_order_cm":800,`
         + `"supplier":{"id":2,"name":"Leeds","contact":"by post"}}]`
     expect buyer.get("/productions/99/purchases").status() == 404
     expect anonymous().get(show.path("/purchases")).status() == 401
@@ -587,6 +591,7 @@ fn try_to_edit(buyer: TestClient, show: Show, cast: Roles) {
     as_buyer.delete("/roles/{role}"),
     as_buyer.delete("/garments/{garment}"),
     as_buyer.delete("/outfits/{outfit}"),
+    as_buyer.try_to_record(1, usual, garment),
     as_buyer.try_to_revive(cast),
   ] {
     expect refused.status() == 403
@@ -1037,12 +1042,12 @@ test "any job keeps a production's orders, which stop it from being deleted" {
   })
 }
 
-data Line is json.Json { length_cm: Int, ordered_cm: Int, to_order_cm: Int }
+data Line is json.Json { length_cm: Int, used_cm: Int, ordered_cm: Int, to_order_cm: Int }
 
 // Returns the figures of each fabric on the buyer's list.
 fn Show.figures(self) -> Text {
   json.decode<List<Line>>(@get("/purchases").json_at("fabrics"))
-    .map(line => "{line.length_cm} {line.ordered_cm} {line.to_order_cm}")
+    .map(line => "{line.length_cm} {line.used_cm} {line.ordered_cm} {line.to_order_cm}")
     .join(", ")
 }
 
@@ -1052,14 +1057,14 @@ test "the buyer is asked for what isn't yet ordered, and shown an order that not
     Tosca { show, silk, .. } = stage_tosca(hire(:wardrobe))
     show.cast([("Tosca", [add_singer(show.staff, 820)])])
     _ = add_show(show.staff, "Aida").order(50, silk)
-    expect show.figures() == "800 0 800"
+    expect show.figures() == "800 0 0 800"
     _ = show.order(600, silk)
-    expect show.figures() == "800 600 200"
+    expect show.figures() == "800 0 600 200"
     _ = show.order(400, silk)
-    expect show.figures() == "800 1000 0"
+    expect show.figures() == "800 0 1000 0"
 
     for _ in 0..3 { _ = show.order(1_000_000_000, wool) }
-    expect show.figures() == "0 3000000000 0, 800 1000 0"
+    expect show.figures() == "0 0 3000000000 0, 800 0 1000 0"
   })
 }
 
@@ -1097,12 +1102,110 @@ test "the workroom's list has just the pieces to alter or remake, a page at a ti
   })
 }
 
+// The gown's pattern, cut for this waist.
+fn cut(waist: Int) -> Fit { skirt(waist, waist - 40, waist + 60, ease: 10) }
+
+// The first gown, altered for this waist.
+fn altered(waist: Int) -> Fit { skirt(waist, 660, 760, ease: 10) }
+
+fn gown_json(length_cm: Int, stock: List<Fit>? = none) -> Text {
+  garment_json("gown", [(1, length_cm)], stock).replace(json.encode(usual), json.encode(cut(700)))
+}
+
+// Tosca wears garment 1 in Act 1. This adds a singer for each waist, and casts the first.
+fn stage_gown(waists: [Int]) -> Show {
+  show = add_show(hire(:wardrobe))
+  for waist in waists { _ = add_singer(show.staff, waist) }
+  _ = add_fabric(show.staff, "silk")
+  gown = added(show.post("/garments", gown_json(800)))
+  _ = show.add_outfit(show.add_role("Tosca"), "Act 1", [gown])
+  show.cast([("Tosca", [1])])
+  show
+}
+
+fn Show.try_to_record(self, singer_id: Int, fit: Fit, garment: Int = 1) -> Reply {
+  body = json.object().put("singer_id", singer_id).put("fit", fit)
+  @post("/garments/{garment}/sewn", body.finish())
+}
+
+fn Show.record(self, singer_id: Int, fit: Fit, garment: Int = 1) {
+  expect @try_to_record(singer_id, fit, garment).status() == 204
+}
+
+fn Show.everything(self) -> List<Text> {
+  @contents() + ["/work", "/purchases", "/orders"].map(part => @get(part).body)
+}
+
+test "a remake that's recorded joins the stock, and its fabric is used once" {
+  with_server(() => {
+    show = stage_gown([820])
+    work = show.get("/work")
+    expect work.int_at("items.size") == 1 and work.int_at("items.0.pieces.size") == 1
+    expect work.int_at("items.0.pieces.0.number") == 2 and show.figures() == "800 0 0 800"
+    _ = Show { staff: hire(:buyer, "bo"), id: show.id }.order(800)
+    expect show.figures() == "800 0 800 0"
+
+    show.record(1, cut(820))
+    expect show.pieces() == ["spare 700 []", "keep 820 [1] sewn"]
+    expect show.get("/garments/1").json_at("stock")
+      == json.encode([cut(700), skirt(820, 780, 880, ease: 10)])
+    expect show.get("/work").json_at("items") == "[]"
+    expect show.get("/purchases").json_at("to_sew") == "[]" and show.figures() == "0 800 800 0"
+
+    before = show.everything()
+    show.record(1, cut(820))
+    expect show.everything() == before
+  })
+}
+
+test "a piece that the plan doesn't have can't be recorded, and nor can a buyer record one" {
+  with_server(() => {
+    show = stage_gown([820, 830])
+    show.measure(1, `{"waist":830}`)
+    show.cast([("Tosca", [1])])
+    before = show.everything()
+    for (singer, fit) in [(1, cut(820)), (2, cut(830)), (99, cut(830)), (1, cut(700)), (1, Fit())] {
+      refused = show.try_to_record(singer, fit)
+      expect refused.status() == 409 and refused.text_at("code") == "plan_changed"
+    }
+
+    buying = Show { staff: hire(:buyer, "bo"), id: show.id }
+    expect buying.try_to_record(1, cut(830)).status() == 403 and buying.get("/work").status() == 403
+    expect show.try_to_record(1, cut(830), garment: 99).status() == 404
+    expect add_show(show.staff, "Aida").try_to_record(1, cut(830)).status() == 404
+    expect show.everything() == before
+
+    _ = (buying.order(600), buying.order(400))
+    expect show.figures() == "800 0 1000 0"
+  })
+}
+
+test "sewing can be recorded once a production is revived, and that leaves the revival alone" {
+  with_server(() => {
+    show = stage_gown([820, 740])
+    revival = show.revive([("Tosca", [1])])
+    expect revival.pieces() == ["spare 700 []", "keep 820 [1]"] and revival.figures() == ""
+
+    before = revival.everything()
+    _ = show.order(800)
+    show.record(1, cut(820))
+    revival.record(1, cut(820), garment: 2)
+    expect show.figures() == "0 800 800 0" and revival.everything() == before
+
+    revival.cast([("Tosca", [2])])
+    revival.record(2, altered(740), garment: 2)
+    refused = revival.delete()
+    expect refused.status() == 409 and refused.text_at("code") == "has_sewing"
+  })
+}
+
 // ## Two writes at once
 
 // There's a case for each route that writes a production. All but `revive` succeed if they're sent
 // in this order.
 type Write =
   | rename
+  | record_sewn
   | add_order
   | delete_order
   | cast
@@ -1156,6 +1259,7 @@ fn Staged.send(self, write: Write) -> Reply {
   stock: List<Fit> = [skirt(880, 850, 910)]
   match write {
     :rename => @show.put("", named("Aida"))
+    :record_sewn => @show.try_to_record(1, skirt(720, 660, 760), @gown)
     :add_order => @show.post("/orders", order_json(1, 500))
     :delete_order => @show.delete("/orders/{@show.oldest_order()}")
     :cast => @show.put("/cast", cast_json(cast))
@@ -1348,6 +1452,8 @@ fn set_up_house(name: Str) -> Customer {
   expect revival.put("/roles/{spoletta}", named("Spoletta")).status() == 204
   expect revival.delete("/roles/{spoletta}").status() == 204
   expect revival.delete("/orders/{revival.order(800)}").status() == 204
+
+  revival.record(ids[1], skirt(900, 860, 960), revival.get("/garments").int_at("items.0.id"))
 
   // The search replays this once the set-up is done, so it has to name every role.
   revival.cast([("Tosca", [ids[1]]), ("Scarpia", ids)])

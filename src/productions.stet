@@ -32,6 +32,11 @@ fn rename_production(production: Editing, edit tx: Tx, new: NewProduction) {
 
 // All that's in it goes too. If it's a revival, its source can then be changed or revived again.
 fn delete_production(production: Editing, edit tx: Tx) {
+  sewn = production.viewing().pieces().where("was_sewn")
+  if tx.one<Int>("select number from {sewn} limit 1") is not none {
+    fail error.conflict("this production has sewn pieces", code: "has_sewing")
+  }
+
   if tx.one<Int>("select id from {production.viewing().orders()} limit 1") is not none {
     fail error.conflict("this production has orders", code: "has_orders")
   }

@@ -24,6 +24,7 @@ data FabricToBuy {
   fabric_id: Int,
   fabric: Text,
   length_cm: Int,  // for the pieces that are still to be made
+  used_cm: Int,    // by those that were recorded as sewn
   ordered_cm: Int,
   to_order_cm: Int,
   supplier: Supplier,
@@ -59,28 +60,30 @@ spec fn is_needed(to_sew: [Remake], lengths: [Length], fabric_id: Int) -> Bool {
   }
 }
 
-// It lists each fabric that a new piece takes or that's been ordered, once and with its totals, and
-// no other.
+// It lists each fabric that a new piece takes or that's been used or ordered, once and with its
+// totals, and no other.
 spec fn is_list_for(
   lines: [FabricToBuy],
   to_sew: [Remake],
   lengths: [Length],
+  used: Totals,
   ordered: Totals,
 ) -> Bool {
   (every id: Int {
-    (is_needed(to_sew, lengths, id) or ordered.has(id))
+    (is_needed(to_sew, lengths, id) or used.has(id) or ordered.has(id))
       == any line in lines { line.fabric_id == id }
   })
     and lines.all_distinct(line => line.fabric_id)
     and every line in lines {
       line.length_cm == needed_cm(to_sew, lengths, line.fabric_id)
+        and line.used_cm == (used.get(line.fabric_id) else 0)
         and line.ordered_cm == (ordered.get(line.fabric_id) else 0)
     }
 }
 
 // A buyer who orders what's asked for then has enough, and has bought nothing that's left over.
 spec fn asks_for_the_shortfall(line: FabricToBuy) -> Bool {
-  left_over = line.ordered_cm + line.to_order_cm - line.length_cm
+  left_over = line.ordered_cm + line.to_order_cm - line.length_cm - line.used_cm
   line.to_order_cm >= 0 and left_over >= 0 and (line.to_order_cm == 0 or left_over == 0)
 }
 
@@ -93,8 +96,10 @@ fn list_purchases(production: Buying, edit tx: Tx) -> Purchases {
 
   claim if succeeds {
     any load_lengths returned lengths {
-      any load_ordered returned ordered {
-        is_list_for(result.fabrics, result.to_sew, lengths, ordered)
+      any load_used returned used {
+        any load_ordered returned ordered {
+          is_list_for(result.fabrics, result.to_sew, lengths, used, ordered)
+        }
       }
     }
   }
@@ -105,9 +110,10 @@ fn list_purchases(production: Buying, edit tx: Tx) -> Purchases {
 
   to_sew = load_remakes(production, edit tx)
   needed = total_lengths(to_sew, load_lengths(production, edit tx))
+  used = load_used(production, edit tx)
   ordered = load_ordered(production, edit tx)
-  ids = Set.of(needed.keys() + ordered.keys())
-  fabrics = lines_for(ids, load_fabrics(production, edit tx, ids.keys()), needed, ordered)
+  ids = Set.of(needed.keys() + used.keys() + ordered.keys())
+  fabrics = lines_for(ids, load_fabrics(production, edit tx, ids.keys()), needed, used, ordered)
   Purchases {
     to_sew,
     fabrics,
@@ -131,6 +137,11 @@ fn is_out_of_date(production: Buying, edit tx: Tx) -> Bool {
 
 fn load_lengths(production: Buying, edit tx: Tx) -> List<Length> {
   tx.all<Length>("select * from {production.lengths()}")
+}
+
+fn load_used(production: Buying, edit tx: Tx) -> Totals {
+  totals = tx.all<Total>("select * from {production.used()}")
+  Map.of(totals, total => (total.fabric_id, total.length_cm))
 }
 
 fn load_ordered(production: Buying, edit tx: Tx) -> Totals {
@@ -191,6 +202,7 @@ fn lines_for(
   ids: Set<Int>,
   fabrics: [Fabric],
   needed: Totals,
+  used: Totals,
   ordered: Totals,
 ) -> List<FabricToBuy> {
   claim every id: Int {
@@ -200,6 +212,7 @@ fn lines_for(
   claim result.all_distinct(line => line.fabric_id)
   claim every line in result {
     line.length_cm == (needed.get(line.fabric_id) else 0)
+      and line.used_cm == (used.get(line.fabric_id) else 0)
       and line.ordered_cm == (ordered.get(line.fabric_id) else 0)
       and asks_for_the_shortfall(line)
   }
@@ -218,13 +231,15 @@ fn lines_for(
   for fabric_id in ids {
     found = by_id.get(fabric_id) else panic("a foreign key keeps a fabric that's in use")
     length_cm = needed.get(fabric_id) else 0
+    used_cm = used.get(fabric_id) else 0
     ordered_cm = ordered.get(fabric_id) else 0
     lines.push(FabricToBuy {
       fabric_id,
       fabric: found.fabric,
       length_cm,
+      used_cm,
       ordered_cm,
-      to_order_cm: max(length_cm - ordered_cm, 0),
+      to_order_cm: max(length_cm + used_cm - ordered_cm, 0),
       supplier: found.supplier,
     })
   }

@@ -195,6 +195,7 @@ data Line {
   fabric_id: Int,
   fabric: Text,
   length_cm: Int,
+  used_cm: Int = 0,
   ordered_cm: Int,
   to_order_cm: Int,
   supplier: Supplier,
