@@ -1199,6 +1199,170 @@ test "sewing can be recorded once a production is revived, and that leaves the r
   })
 }
 
+test "a piece that's recorded twice at once, beside another, uses its fabric once" {
+  with_server(() => {
+    show = stage_gown([820, 900, 1000])
+    show.cast([("Tosca", [1, 2, 3])])
+    simulate(only: [], () => {
+      _ = tasks.map_index(3, i => if i == 0 {
+        show.record(2, cut(900))
+      } else {
+        show.record(3, cut(1000))
+      })
+    })
+
+    expect show.pieces()[1..3].sorted() == ["keep 1000 [3] sewn", "keep 900 [2] sewn"]
+    expect show.pieces()[3] == "remake 820 [1]" and show.figures() == "800 1600 0 2400"
+  })
+}
+
+test "whatever fails, recording leaves the amount to order alone, and can be sent again" {
+  set_time_limit(5m)
+  with_server(() => {
+    show = stage_gown([820])
+    _ = simulate(() => show.try_to_record(1, cut(820)))
+    expect show.figures() is "800 0 0 800" | "0 800 0 800"
+    show.record(1, cut(820))
+    expect show.pieces() == ["spare 700 []", "keep 820 [1] sewn"]
+    expect show.figures() == "0 800 0 800"
+  })
+}
+
+fn Show.cast_and_record(self, waist: Int) -> Reply {
+  @measure(1, "\{\"waist\":{waist}}")
+  @cast([("Tosca", [1])])
+  @try_to_record(1, if waist > 760 { cut(waist) } else { altered(waist) })
+}
+
+test "the buyer can't tell what size was sewn, or whether anything was altered" {
+  set_time_limit(5m)
+  two_worlds.run(with_server, worlds => {
+    (show, buyer) = (stage_gown([700]), hire(:buyer, "bo"))
+    _ = show.order(500)
+    _ = worlds.secretly_either(
+      owner: show.staff,
+      outsiders: [buyer],
+      () => [show.cast_and_record(700), show.cast_and_record(820)][1],
+      () => [show.cast_and_record(740), show.cast_and_record(1234)][1],
+    )
+
+    expect show.figures() == "0 800 500 300"
+    try_to_edit(buyer, show, [("Tosca", [1])])
+  })
+}
+
+// ## Plans that start from what's been sewn
+
+// The first singer has a waist of 820. Her gown has been ordered and sewn.
+fn stage_sewn_gown(others: [Int] = []) -> Show {
+  show = stage_gown([820] + others)
+  _ = show.order(800)
+  show.record(1, cut(820))
+  show
+}
+
+test "a sewn gown is let out for the next singer, within the limits that it was cut with" {
+  with_server(() => {
+    show = stage_sewn_gown([840, 890])
+    show.cast([("Tosca", [2])])
+    expect show.pieces() == ["spare 700 []", "alter 840 [2] sewn"]
+    expect show.get("/work").json_at("items.0.pieces.0.alterations")
+      == `[{"measure":"waist","from":820,"to":840}]`
+    expect show.figures() == "0 800 800 0"
+
+    let_out = skirt(840, 780, 880, ease: 10)
+    show.record(2, let_out)
+    expect show.pieces() == ["spare 700 []", "keep 840 [2] sewn"]
+    expect show.get("/garments/1").json_at("stock") == json.encode([cut(700), let_out])
+    expect show.figures() == "0 800 800 0"
+
+    show.cast([("Tosca", [3])])
+    expect show.pieces() == ["spare 700 []", "spare 840 [] sewn", "remake 890 [3]"]
+    expect show.figures() == "800 800 800 800"
+  })
+}
+
+test "recording changes no other work, and the next plan shares a piece unless each holds her own" {
+  are_both_recorded = each(false, true)
+  with_server(() => {
+    show = stage_gown([720, 725])
+    show.cast([("Tosca", [1, 2])])
+    expect show.pieces() == ["alter 720 [1]", "remake 725 [2]"]
+    show.record(1, altered(720))
+    expect show.pieces() == ["keep 720 [1] sewn", "remake 725 [2]"]
+
+    if are_both_recorded { show.record(2, cut(725)) }
+    show.cast([("Tosca", [1, 2])])
+    if are_both_recorded {
+      expect show.pieces() == ["keep 720 [1] sewn", "keep 725 [2] sewn"]
+      expect show.figures() == "0 800 0 800"
+    } else {
+      expect show.pieces() == ["keep 720 [1, 2] sewn"] and show.figures() == ""
+    }
+  })
+}
+
+test "a new piece goes ahead of the other remakes, and stays with its singer" {
+  with_server(() => {
+    guards = stage_guards([705, 700], stock: [])
+    show = guards.show
+    guards.cast([1], [2])
+    show.record(2, cut(700))
+    expect show.pieces() == ["keep 700 [2] sewn", "remake 705 [1]"]
+    expect show.figures() == "800 800 0 1600"
+
+    before = show.everything()
+    guards.cast([1], [2])
+    expect show.everything() == before
+
+    // Nor does her hold end with a PUT, whether it leaves out the stock or gives the same.
+    for garment in [gown_json(800), gown_json(800, [cut(700)])] {
+      expect show.put("/garments/1", garment.replace("gown", "tunic")).status() == 204
+      expect show.everything() == before
+    }
+  })
+}
+
+test "a shared piece is sewn for both singers, and the lower id keeps it once they're together" {
+  with_server(() => {
+    guards = stage_guards([700, 700], stock: [])
+    show = guards.show
+    guards.move_second_to("Act 2")
+    guards.cast([1], [2])
+    expect show.pieces() == ["remake 700 [1, 2]"]
+    show.record(2, cut(700))
+    expect show.pieces() == ["keep 700 [1, 2] sewn"] and show.figures() == "0 800 0 800"
+
+    guards.move_second_to("Act 1")
+    expect show.pieces() == ["keep 700 [1] sewn", "remake 700 [2]"]
+    expect show.figures() == "800 800 0 1600"
+  })
+}
+
+test "a sewn piece is forgotten only with its stock, and its fabric never is" {
+  with_server(() => {
+    show = stage_sewn_gown()
+    expect show.put("/garments/1", gown_json(900)).status() == 204
+    expect show.pieces() == ["spare 700 []", "keep 820 [1] sewn"]
+    expect show.figures() == "0 800 800 0"
+
+    expect show.put("/garments/1", gown_json(900, [cut(700)])).status() == 204
+    expect show.pieces() == ["spare 700 []", "remake 820 [1]"]
+    expect show.figures() == "900 800 800 900"
+
+    expect show.delete("/garments/1").status() == 204 and show.figures() == "0 800 800 0"
+    expect show.delete("/orders/1").status() == 204 and show.delete().status() == 204
+  })
+}
+
+test "a sewn piece that's moved in the stock is no longer sewn" {
+  with_server(() => {
+    show = stage_sewn_gown()
+    expect show.put("/garments/1", gown_json(800, [cut(820), cut(700)])).status() == 204
+    expect show.pieces() == ["keep 820 [1]", "spare 700 []"]
+  })
+}
+
 // ## Two writes at once
 
 // There's a case for each route that writes a production. All but `revive` succeed if they're sent
