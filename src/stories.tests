@@ -1,8 +1,8 @@
 // Plays a drawn story of edits and revivals on the server, and on a plain model of the house. After
 // each step, staff and the buyer have to be shown just what the model has.
 //
-// The model works out each garment's singers and stock from nothing, every time. It shares only
-// plans.plan with the server, which has proofs and tests of its own.
+// The model works out each garment's pieces from nothing, every time, until some sewing on it is
+// recorded. It shares only plans.plan with the server, which has proofs and tests of its own.
 import json { Json }
 import server/scenarios { Reply, TestClient }
 import ./fits { Fit, Measurements }
@@ -33,6 +33,8 @@ data Design { measures: MeasureCount, pattern: SmallPiece, stock: Stock, lengths
 type FabricId = Int where 1 <= it <= 2
 type OrderLength = Int where 1 <= it <= 2000
 
+data Sewing { garment: Pick, singer: Pick }
+
 type Edit =
   | measure(Pick, SmallBody, Height?)  // No garment needs a height, so it can come and go.
   | cast(Cast)
@@ -41,16 +43,19 @@ type Edit =
   | add_garment(Design)
   | replace_garment(Pick, Design)
   | replace_lengths(Pick, [Centimetres; 2])  // and leave out the stock
+  | cut_stock(Pick, Choice)                  // to these of its pieces
   | delete_garment(Pick)
   | add_outfit(Pick, Scene, Choice)
   | replace_outfit(Pick, Pick, Scene, Choice)
   | delete_outfit(Pick)
+  | record(Sewing)
+  | record_in_source(Sewing)
   | order(FabricId, OrderLength)
   | delete_order(Pick)
   | delete_revival
 
-// Each season revives the latest production, and then edits that.
-data Season { cast: Cast, edits: [Edit; 4] }
+// Each season revives the latest production, may record some of its sewing, and then edits it.
+data Season { cast: Cast, sewing: [Sewing; 2]?, edits: [Edit; 4] }
 
 pub data Story { singers: [SmallBody; 4], designs: [Design; 2], scene: Scene, seasons: [Season; 3] }
 
@@ -69,7 +74,7 @@ fn chosen<T: Copy>(items: [T], choice: Int) -> List<T> {
 data Length is Json { fabric_id: Int, length_cm: Int }
 data Garment is Json { name: Text, pattern: Fit, fabrics: List<Length>, stock: List<Fit> }
 data Outfit { role: Text, scene: Text, garments: List<Text> }
-data Piece is Json { work: Work, singer_ids: List<Int>, fit: Fit }
+data Piece is Json { work: Work, was_sewn: Bool, singer_ids: List<Int>, fit: Fit }
 data ToSew is Json { name: Text, pieces: List<Piece> }
 
 data Production {
@@ -79,6 +84,9 @@ data Production {
   garments: List<Garment> = [],
   outfits: List<Outfit> = [],
   orders: List<Length> = [],
+  used: List<Length> = [],
+  // the pieces of each garment that's had sewing recorded
+  recorded: Map<Text, List<Piece>> = Map(),
 }
 
 const singer_ids: List<Int> = [1, 2, 3, 4]
@@ -112,6 +120,16 @@ fn Production.are_together(self, a: Int, b: Int, garment: Garment) -> Bool {
 }
 
 fn Production.pieces(self, garment: Garment) -> List<Piece> {
+  @recorded.get(garment.name) else @plan(garment, [])
+}
+
+fn sewn_piece_kept_by(pieces: [Piece], id: Int) -> Size? {
+  try pieces.find_where(
+    piece => piece.was_sewn and piece.work == :keep and piece.singer_ids.has(id)
+  )
+}
+
+fn Production.plan(self, garment: Garment, before: [Piece]) -> List<Piece> {
   ids = singer_ids.filter(id => not @outfits_for(id, garment).is_empty())
   var together = Pairs()
   for first, a in ids {
@@ -121,17 +139,66 @@ fn Production.pieces(self, garment: Garment) -> List<Piece> {
   }
 
   bodies = ids.map(id => @measurements[id - 1])
-  plan = plans.plan(garment.pattern, garment.stock, bodies, together, List.filled(ids.size, none))
+  keeping = ids.map(id => sewn_piece_kept_by(before, id))
+  plan = plans.plan(garment.pattern, garment.stock, bodies, together, keeping)
   List.filled_by(plan.pieces.size, at => Piece {
     work: plan.pieces[at].work(),
+    was_sewn: at < before.size and before[at].was_sewn,
     singer_ids: ids.filter(id => ids.find(id) is some(who) and plan.worn[who] == at),
     fit: plan.pieces[at].after else plan.pieces[at].before,
   })
 }
 
+fn Production.replan(edit self, names: [Text]) {
+  for garment in copy @garments {
+    before = @recorded.get(garment.name) else continue
+    if names.has(garment.name) { @recorded[garment.name] = @plan(garment, before) }
+  }
+}
+
+fn in_order(fit: Fit) -> Fit { fit.sorted_by(sizing => sizing.measure.name) }
+
+fn Production.replace_garment(edit self, at: Size, new: Garment) {
+  was = replace(edit @garments[at], new)
+  edit pieces = @recorded.get(new.name) else return
+  for place, fit in was.stock {
+    if new.stock.get(place).map(given => in_order(given)) != in_order(fit) {
+      pieces[place].was_sewn = false
+    }
+  }
+
+  @replan([new.name])
+}
+
+// Returns the fit that was sewn, or none if the singer doesn't wear the garment.
+fn Production.record(edit self, at: Size, id: Int) -> Fit? {
+  before = @pieces(@garments[at])
+  place = try before.find_where(piece => piece.singer_ids.has(id))
+  done = Piece { ..before[place], work: :keep, was_sewn: true }
+  var after = copy before
+  if before[place].work == :keep { return done.fit }
+  if before[place].work == :alter {
+    after[place] = done
+    @garments[at].stock[place] = done.fit
+  } else {
+    others = before.filter(piece => piece.work == :remake and not piece.singer_ids.has(id))
+    after = before.filter(piece => piece.work != :remake) + [done] + others
+    @garments[at].stock.push(done.fit)
+    @used.extend(@garments[at].fabrics)
+  }
+
+  @recorded[@garments[at].name] = after
+  done.fit
+}
+
+fn Production.has_records(self) -> Bool {
+  not @orders.is_empty() or @garments.any(garment => @pieces(garment).any(piece => piece.was_sewn))
+}
+
 fn Production.recast(edit self, cast: Cast, singers: [Measurements]) {
   for at, role in @cast.keys() { @cast[role] = chosen(singer_ids, cast[at % cast.size]) }
   @measurements = copy singers
+  @replan(@garments.map(garment => garment.name))
 }
 
 fn Production.remeasured(self, singers: [Measurements]) -> List<Int> {
@@ -149,6 +216,8 @@ fn Production.revived(self) -> Production {
       stock: @pieces(garment).map(piece => piece.fit),
     }),
     orders: [],
+    used: [],
+    recorded: Map(),
   }
 }
 
@@ -195,7 +264,7 @@ data Line {
   fabric_id: Int,
   fabric: Text,
   length_cm: Int,
-  used_cm: Int = 0,
+  used_cm: Int,
   ordered_cm: Int,
   to_order_cm: Int,
   supplier: Supplier,
@@ -221,14 +290,15 @@ fn Production.purchases(self, garment_ids: [Named], singers: [Measurements]) -> 
     fabric_id: id,
     fabric: "fabric {id}",
     length_cm: total(cloth, id),
+    used_cm: total(@used, id),
     ordered_cm: total(@orders, id),
-    to_order_cm: max(total(cloth, id) - total(@orders, id), 0),
+    to_order_cm: max(total(cloth + @used, id) - total(@orders, id), 0),
     supplier: Supplier { id: 3 - id, name: "supplier {3 - id}", contact: "" },
   })
 
   Purchases {
     to_sew,
-    fabrics: lines.filter(line => line.length_cm > 0 or line.ordered_cm > 0),
+    fabrics: lines.filter(line => line.length_cm + line.used_cm + line.ordered_cm > 0),
     uncast_roles: @cast.count((_, ids) => ids.is_empty()),
     is_out_of_date: not @remeasured(singers).is_empty(),
   }
@@ -310,6 +380,31 @@ fn picked(pick: Pick, count: Size) -> Size? {
   if count == 0 { none } else { pick % count }
 }
 
+// Returns the production as it then is.
+fn House.record(self, take model: Production, ids: Ids, sewing: Sewing) -> Production {
+  at = picked(sewing.garment, ids.garments.size) else return model
+  (path, id) = ("/productions/{model.id}", singer_ids[sewing.singer])
+  fit = model.record(at, id)
+  body =
+    json.object().put("singer_id", id).put("fit", in_order(fit else model.garments[at].pattern))
+
+  before = @to_order(path)
+  reply = @staff.post("{path}/garments/{ids.garments[at].id}/sewn", body.finish())
+  expect reply.status() == if fit is none { 409 } else { 204 }
+  expect @to_order(path) == before
+  model
+}
+
+fn House.to_order(self, path: Str) -> List<(Int, Int)> {
+  list = json.decode<Purchases>(@buyer.get("{path}/purchases").body)
+  list.fabrics.map(line => (line.fabric_id, line.to_order_cm))
+}
+
+fn House.put_garment(edit self, ids: Ids, at: Size, garment: Garment) {
+  @latest.replace_garment(at, garment)
+  @change("PUT", "/garments/{ids.garments[at].id}", json.encode(garment))
+}
+
 // An edit of something that the production has none of is skipped.
 fn House.edit(edit self, change: Edit) {
   ids = @check(@latest)
@@ -331,7 +426,9 @@ fn House.edit(edit self, change: Edit) {
     :delete_role(pick) => {
       role = ids.roles[picked(pick, ids.roles.size) else return]
       @latest.cast.retain((name, _) => name != role.name)
+      gone = @latest.outfits.filter(outfit => outfit.role == role.name)
       @latest.outfits.retain(outfit => outfit.role != role.name)
+      @latest.replan(gone.flat_map(outfit => outfit.garments))
       @change("DELETE", "/roles/{role.id}")
     }
     :add_garment(design) => {
@@ -341,13 +438,19 @@ fn House.edit(edit self, change: Edit) {
     }
     :replace_garment(pick, design) => {
       at = picked(pick, ids.garments.size) else return
-      @latest.garments[at] = design.garment(ids.garments[at].name)
-      @change("PUT", "/garments/{ids.garments[at].id}", json.encode(@latest.garments[at]))
+      @put_garment(ids, at, design.garment(ids.garments[at].name))
+    }
+    :cut_stock(pick, choice) => {
+      at = picked(pick, ids.garments.size) else return
+      garment = @latest.garments[at]
+      stock = chosen(garment.stock, choice).map(fit => in_order(fit))
+      @put_garment(ids, at, Garment { ..garment, stock })
     }
     :replace_lengths(pick, lengths) => {
       at = picked(pick, ids.garments.size) else return
       @latest.garments[at].fabrics = fabrics_of(lengths)
-      Garment { name, pattern, fabrics, .. } = @latest.garments[at]
+      Garment { name, pattern, fabrics, .. } = copy @latest.garments[at]
+      @latest.replan([name])
       body = json.object().put("name", name).put("pattern", pattern).put("fabrics", fabrics)
       @change("PUT", "/garments/{ids.garments[at].id}", body.finish())
     }
@@ -360,18 +463,26 @@ fn House.edit(edit self, change: Edit) {
     :add_outfit(role, scene, choice) => {
       (outfit, body) = ids.outfit(role, scene, choice) else return
       @latest.outfits.push(outfit)
+      @latest.replan(outfit.garments)
       @change("POST", "/outfits", body)
     }
     :replace_outfit(pick, role, scene, choice) => {
       at = picked(pick, ids.outfits.size) else return
       (outfit, body) = ids.outfit(role, scene, choice) else return
-      @latest.outfits[at] = outfit
+      was = replace(edit @latest.outfits[at], outfit)
+      @latest.replan(was.garments + outfit.garments)
       @change("PUT", "/outfits/{ids.outfits[at].id}", body)
     }
     :delete_outfit(pick) => {
       at = picked(pick, ids.outfits.size) else return
-      _ = @latest.outfits.remove(at)
+      gone = @latest.outfits.remove(at)
+      @latest.replan(gone.garments)
       @change("DELETE", "/outfits/{ids.outfits[at].id}")
+    }
+    :record(sewing) => @latest = @record(@latest, ids, sewing)
+    :record_in_source(sewing) => {
+      source = @earlier.pop() else return
+      @earlier.push(@record(source, @check(source), sewing))
     }
     :order(fabric_id, length_cm) => {
       @latest.orders.push(Length { fabric_id, length_cm })
@@ -383,7 +494,7 @@ fn House.edit(edit self, change: Edit) {
       @change("DELETE", "/orders/{ids.orders[at].id}")
     }
     :delete_revival => {
-      if not @latest.orders.is_empty() {
+      if @latest.has_records() {
         expect @staff.delete("/productions/{@latest.id}").status() == 409
         return
       }
@@ -435,9 +546,13 @@ pub fn play(staff: TestClient, buyer: TestClient, story: Story) {
 
   for season in story.seasons {
     house.revive(season.cast)
+    if season.sewing is some(done) {
+      for sewing in done { house.edit(:record(sewing)) }
+    }
+
     for change in season.edits { house.edit(change) }
   }
 
-  // Nothing that came later has changed an earlier production.
+  // Nothing that came later has changed an earlier production, but for its own sewing.
   for production in house.earlier + [house.latest] { _ = house.check(production) }
 }
