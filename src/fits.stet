@@ -59,6 +59,8 @@ pub type Fit = List<Sizing>
 
 // The order of the measures makes no difference.
 pub fn is_same(a: [Sizing], b: [Sizing]) -> Bool {
+  claim result == (a.size == b.size and every sizing: Sizing { a.has(sizing) == b.has(sizing) })
+
   a.size == b.size and a.all(sizing => b.has(sizing)) and b.all(sizing => a.has(sizing))
 }
 

@@ -22,10 +22,38 @@ pub spec fn are_honoured(
   }
 }
 
+// Each of these singers fits their piece as it is, and isn't together with another who has it.
+pub spec fn can_all_keep(
+  held: [Size?],
+  stock: [Fit],
+  singers: [Measurements],
+  together: Pairs,
+) -> Bool {
+  held.size == singers.size and every who, hold in held {
+    if hold is some(at) {
+      at < stock.size
+        and fits_as_it_is(stock[at], singers[who])
+        and every earlier in 0..who { held[earlier] != hold or not together.has(who, earlier) }
+    }
+  }
+}
+
 // `holds` has the position of the piece that each singer held. Returns the holds that still stand.
 pub fn standing(holds: [Size?], stock: [Fit], singers: [Measurements], together: Pairs) -> Worn {
+  proved require holds.size == singers.size
+  proved require every hold in holds {
+    if hold is some(at) { at < stock.size }
+  }
+
+  claim can_all_keep(result, stock, singers, together)
+  claim are_honoured(holds, result, stock, singers, together)
+
   var held = Worn()
   for who, singer in singers {
+    invariant can_all_keep(held, stock, singers[..who], together)
+    invariant every other in 0..who { held[other] is none or held[other] == holds[other] }
+    invariant are_honoured(holds, held, stock, singers[..who], together)
+
     is_kept = holds[who] is some(at)
       and fits.altered_for(stock[at], singer) == stock[at]
       and not any earlier, theirs in held { theirs == at and together.has(who, earlier) }

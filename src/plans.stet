@@ -83,6 +83,10 @@ spec fn keeps_apart(worn: [Size?], together: Pairs) -> Bool {
   }
 }
 
+spec fn leaves_holders(worn: [Size?], held: [Size?]) -> Bool {
+  worn.size == held.size and every who, hold in held { hold is none or worn[who] == hold }
+}
+
 spec fn new_pieces_are_cut(planned: Plan, pattern: [Sizing], singers: [Measurements]) -> Bool {
   every at, piece in planned.pieces {
     if piece.is_new {
@@ -213,14 +217,16 @@ fn complete(
   held: [Size?],
   proposed: [Size?],
 ) -> Plan {
+  proved require holds.can_all_keep(held, stock, singers, together)
   claim if succeeds { new_pieces_are_cut(result, pattern, singers) }
   claim if succeeds { sewn_pieces_are_worn(result) }
+  claim if succeeds { leaves_holders(result.worn, held) }
 
   var planned = follow_proposals(stock, singers, together, held, proposed)
   for who, singer in singers {
     invariant planned.worn.size == singers.size and planned.pieces.size >= stock.size
     invariant every at in stock.size..planned.pieces.size { planned.pieces[at].after is not none }
-    invariant keeps_apart(planned.worn, together)
+    invariant keeps_apart(planned.worn, together) and leaves_holders(planned.worn, held)
     invariant every other in 0..who { planned.worn[other] is not none }
     invariant every other in 0..singers.size {
       if planned.worn[other] is some(at) {
@@ -250,10 +256,11 @@ fn follow_proposals(
   held: [Size?],
   proposed: [Size?],
 ) -> Plan {
+  proved require holds.can_all_keep(held, stock, singers, together)
   claim result.pieces.size == stock.size and result.worn.size == singers.size
   claim every at, piece in result.pieces { not piece.is_new and piece.before == stock[at] }
   claim every at, piece in result.pieces { piece.after is none or result.worn.has(some(at)) }
-  claim keeps_apart(result.worn, together)
+  claim keeps_apart(result.worn, together) and leaves_holders(result.worn, held)
   claim every who, singer in singers {
     if result.worn[who] is some(at) { at < stock.size and suits(result.pieces[at], singer) }
   }

@@ -109,11 +109,13 @@ fn list_purchases(production: Buying, edit tx: Tx) -> Purchases {
   }
 
   to_sew = load_remakes(production, edit tx)
-  needed = total_lengths(to_sew, load_lengths(production, edit tx))
+  lengths = load_lengths(production, edit tx)
+  needed = total_lengths(to_sew, lengths)
   used = load_used(production, edit tx)
   ordered = load_ordered(production, edit tx)
-  ids = Set.of(needed.keys() + used.keys() + ordered.keys())
+  ids = fabrics_in(needed, used, ordered)
   fabrics = lines_for(ids, load_fabrics(production, edit tx, ids.keys()), needed, used, ordered)
+  prove is_list_for(fabrics, to_sew, lengths, used, ordered)
   Purchases {
     to_sew,
     fabrics,
@@ -195,6 +197,14 @@ fn pieces_by_garment(to_sew: [Remake]) -> Map<Int, Int> {
   }
 
   pieces
+}
+
+fn fabrics_in(needed: Totals, used: Totals, ordered: Totals) -> Set<Int> {
+  claim every id: Int {
+    result.has(id) == (needed.has(id) or used.has(id) or ordered.has(id))
+  }
+
+  Set.of(needed.keys()).union(Set.of(used.keys())).union(Set.of(ordered.keys()))
 }
 
 // Returns a line for each id, with each supplier's together.

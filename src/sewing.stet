@@ -47,8 +47,74 @@ fn list_work(production: Viewing, edit tx: Tx, paging: GarmentPaging) -> Page<Ga
 // The fit is there to show that the plan is still the one that the workroom followed.
 data Sewn is Json { singer_id: Int, fit: Fit }
 
+spec fn Sewn.is_about(self, row: StoredPiece) -> Bool {
+  row.singer_ids.has(@singer_id) and fits.is_same(row.fit.value, @fit)
+}
+
+spec fn remakes(rows: [StoredPiece]) -> Int { rows.count(row => row.work == :remake) }
+
+// Only its number may differ.
+spec fn is_same_piece(a: StoredPiece, b: StoredPiece) -> Bool {
+  a == StoredPiece { ..b, number: a.number }
+}
+
+// The piece at `from` is now at `to`, and is in stock at its fit, sewn and kept for its singers. It
+// has passed just the remakes that were ahead of it. The others are as they were, in their order.
+spec fn is_recorded(before: [StoredPiece], after: [StoredPiece], from: Int, to: Int) -> Bool {
+  after.size == before.size
+    and 0 <= to <= from < before.size
+    and (every at in 0..to { before[at].work != :remake })
+    and (to == from or before[to].work == :remake)
+    and (every at, row in after { row.number == at + 1 })
+    and is_same_piece(after[to], StoredPiece {
+      ..before[from],
+      work: :keep,
+      stock_fit: before[from].fit,
+      was_sewn: true,
+    })
+    and every at, row in after {
+      at == to or is_same_piece(row, before[if to < at <= from { at - 1 } else { at }])
+    }
+}
+
 // This doesn't plan the garment again, since the workroom may have begun on its other pieces.
 fn record_sewn(production: Recording, edit tx: Tx, id: Int, sewn: Sewn) {
+  claim pieces.of_garment.calls.size <= 1 and save_pieces.calls.size <= 1
+  claim before pieces.of_garment(from, _, garment_id) {
+    from.id == production.id and garment_id == id
+  }
+
+  // All that's saved is that the singer's piece with that fit is done, and only if it wasn't.
+  claim before save_pieces(saved_in, _, before, after) {
+    saved_in.id == production.id
+      and (any pieces.of_garment returned stored { stored == before })
+      and any from, row in before {
+        sewn.is_about(row)
+          and row.work != :keep
+          and any to in 0..=from { is_recorded(before, after, from, to) }
+      }
+  }
+
+  // It only succeeds without saving if their piece is kept already.
+  claim if succeeds {
+    save_pieces returned _ or any pieces.of_garment returned stored {
+      any row in stored { sewn.is_about(row) and row.work == :keep }
+    }
+  }
+
+  // The garment's fabric is counted as used once for each remake that leaves the buyer's list.
+  claim before use_fabric(used_in, _, garment_id) {
+    used_in.id == production.id and garment_id == id
+  }
+
+  claim if succeeds { use_fabric never called or save_pieces returned _ }
+
+  claim before save_pieces(_, _, before, after) {
+    remakes(before) == remakes(after) + use_fabric.calls.size
+  }
+
+  claim before use_fabric { save_pieces never called }
+
   _ = error.found(tx.one<Int>("select id from {production.viewing().garments()} where id = {id}"))
   stored = pieces.of_garment(production.viewing(), edit tx, id)
   at = sewn.find_in(stored) else fail error.conflict(
@@ -67,6 +133,10 @@ fn Sewn.find_in(self, rows: [StoredPiece]) -> Size? {
 
 // Returns a garment's pieces once the one at this position has been altered or made.
 fn after_sewing(stored: [StoredPiece], at: Size) -> List<StoredPiece> {
+  proved require at < stored.size
+  claim any to in 0..=at { is_recorded(stored, result, at, to) }
+  claim remakes(result) == remakes(stored) - if stored[at].work == :remake { 1 } else { 0 }
+
   // The stock comes first, so a new piece joins its end by going ahead of the other remakes.
   place = stored[..at].find_where(row => row.work == :remake) else at
   var rows = copy stored
