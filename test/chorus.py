@@ -5,7 +5,7 @@ With --full, which takes over a minute, five roles of ten wear 2,000 garments in
 """
 import sys
 
-from harness import MEASURES, add, call, check_plan, fit, run
+from harness import MEASURES, add, call, check_plan, check_sewing, fit, run
 
 GARMENTS, STOCK, ROLES, SCENES = (2000, 4, 5, 10) if "--full" in sys.argv else (200, 30, 50, 1)
 
@@ -32,6 +32,7 @@ def chorus(_, lengths):
     call("PUT", f"{revival}/cast", {"cast": cast})
     to_sew = call("GET", f"{revival}/purchases")["to_sew"]
     assert [garment["pieces"] for garment in to_sew] == [ROLES - STOCK] * GARMENTS
+    check_sewing(revival, cast, GARMENTS if "--full" in sys.argv else 20)
 
     for singer in ids:
         call("PUT", f"/singers/{singer}", {"name": "singer", "measurements": body | {"foot": 251}})

@@ -1,6 +1,6 @@
 #!/usr/bin/env python3
 """Revives 100 garments of 100 pieces, each worn by 50 singers who could have almost any piece."""
-from harness import add, check_plan, fit, over_quota, run
+from harness import add, call, check_plan, check_sewing, fit, items, over_quota, run
 
 
 def deepest(singers, lengths):
@@ -21,6 +21,14 @@ def deepest(singers, lengths):
     cast["role 5"] = ids[:10]
     revival = f"/productions/{add(f'{show}/revival', name='revival', cast=cast)}"
     assert check_plan(revival, singers) == 100
+
+    check_sewing(revival, cast, 10)
+    before = next(items(f"{revival}/garments"))
+    path = f"{revival}/garments/{before['id']}"
+    for fields in ["name", "pattern", "fabrics"], ["name", "pattern", "fabrics", "stock"]:
+        call("PUT", path, {field: before[field] for field in fields})
+        assert call("GET", path) == before
+    assert call("DELETE", revival, status=409)["code"] == "has_sewing"
 
 
 run(deepest)

@@ -133,6 +133,33 @@ def check_plan(show, singers):
     return len(sources)
 
 
+def record(show, garment, piece):
+    sewn = {"singer_id": piece["singer_ids"][0], "fit": piece["fit"]}
+    call("POST", f"{show}/garments/{garment['id']}/sewn", sewn, 204)
+
+
+def check_sewing(show, cast, count):
+    """Records all of the work on the first `count` garments, and then sends the cast again."""
+
+    def to_order():
+        return [line["to_order_cm"] for line in call("GET", f"{show}/purchases")["fabrics"]]
+
+    def sewn():
+        pieces = (piece for garment in items(f"{show}/garments") for piece in garment["pieces"])
+        return [(piece["fit"], set(piece["singer_ids"])) for piece in pieces if piece["was_sewn"]]
+
+    work, before = list(items(f"{show}/work")), to_order()
+    for garment in work[:count]:
+        for piece in reversed(garment["pieces"]):  # so that each renumbers all the other remakes
+            record(show, garment, piece)
+    assert list(items(f"{show}/work")) == work[count:] and to_order() == before
+
+    held = sewn()
+    assert len(held) == sum(len(garment["pieces"]) for garment in work[:count]) > 0
+    call("PUT", f"{show}/cast", {"cast": cast})
+    assert sewn() == held
+
+
 def wait_for_server():
     for _ in range(300):
         try:

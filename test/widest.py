@@ -31,6 +31,15 @@ def widest(singers, lengths):
     with busy_colleague():
         revival = f"/productions/{add(f'{show}/revival', name='revival', cast=cast)}"
     assert check_plan(revival, singers) == 2000
+    assert len(list(items(f"{revival}/work"))) == 2000
+    assert call("GET", f"{show}/work")["items"] == []
+
+    for length in lengths * 20:
+        add(f"{show}/orders", fabric_id=length["fabric_id"], length_cm=10**9)
+    assert len(list(items(f"{show}/orders"))) == 1000
+    listed = call("GET", f"{show}/purchases")["fabrics"]
+    assert [line["ordered_cm"] for line in listed] == [20 * 10**9] * 50
+
     call("PUT", f"{revival}/cast", {"cast": cast})
     call("DELETE", f"{revival}/roles/{next(items(f'{revival}/roles'))['id']}")
     call("DELETE", revival)
