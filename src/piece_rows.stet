@@ -254,6 +254,7 @@ pub fn plan(
   }
 
   prove makes_only_what_is_needed(rows, singers, together)
+  prove honours_holds(rows, stock, singer_ids, singers, together)
   rows
 }
 
