@@ -1,10 +1,12 @@
 # Recasting an opera wardrobe
 
-An HTTP service on Postgres that copies a production for a new cast. It decides which garments are kept, altered or remade, and tells the buyer what fabric that takes, without showing anyone's measurements. SPEC.md is the brief, and NOTES.md has the rules.
+An HTTP service on Postgres that copies a production for a new cast. It decides which garments are kept, altered or remade, and tells the buyer what fabric that takes, without showing anyone's measurements. It keeps track of what's been sewn and ordered. SPEC.md is the brief, and NOTES.md has the rules.
 
 A *garment* is a design, such as Tosca's gown. A *piece* is one physical instance of it. Each piece of a cast production is marked `keep`, `alter`, `remake`, or `spare` if nobody wears it. Singers who wear a garment in the same scene, in different roles, are *together*, and never share a piece of it.
 
-A saved plan stays as it is until it's next planned, and **sending the cast again** plans every garment. GET `/p/cast`, and PUT the reply back as it is. Do that:
+The workroom **records each piece as it's sewn**, by sending back one of its singers and its `fit` from GET `/p/work`. The piece joins the stock that later plans start from, and those who keep it *hold* it, ahead of anyone else. To correct a mistake, PUT the garment with the right `stock`. The fabric still counts as used.
+
+A saved plan isn't worked out again when sewing is recorded, so it may have a remake that a new plan would save. Otherwise it stays as it is until it's next planned, and **sending the cast again** plans every garment. GET `/p/cast`, and PUT the reply back as it is. Do that:
 
 - When the cast lists singers as `remeasured`, which the buyer sees as `is_out_of_date`.
 - Once for each production that was planned by a version that didn't look at scenes. Its plan may still give one piece to singers who are together, and nothing warns of that.
@@ -35,6 +37,10 @@ On an empty database, this stages a production, revives it with two Toscas, and 
     api /productions/1/revival '{"name": "Tosca 2027", "cast": {"Tosca": [1, 2]}}'
     api /productions/2/garments    # The gown is let out for Maria, and remade for Renata.
     api /productions/2/purchases   # 800 cm of red silk, from Lyon Silks
+    api /productions/2/orders '{"fabric_id": 1, "length_cm": 800}'
+    api /productions/2/garments/2/sewn '{"singer_id": 2,
+      "fit": [{"measure": "waist", "size": 820, "min": 780, "max": 880, "ease": 10}]}'
+    api /productions/2/work        # Only Maria's alteration is left.
 
 ## Routes
 
@@ -48,19 +54,23 @@ Each request needs a bearer token. An account's `job` is `buyer`, `wardrobe` or 
 | GET, POST `/fabrics`; PUT `/fabrics/:id` | buyer | `name`, `supplier_id` |
 | GET `/productions` | buyer | Lists `name`, and a revival's `source_id` |
 | GET `/p/purchases` | buyer | Replies with `to_sew`, `fabrics`, a count of `uncast_roles`, and `is_out_of_date` |
+| GET, POST `/p/orders`; DELETE `/p/orders/:id` | buyer | `fabric_id`, `length_cm` from 1 to 1,000,000,000 |
 | GET, POST `/singers`; GET, PUT, DELETE `/singers/:id` | wardrobe | `name`, `measurements` |
 | POST `/productions`; PUT, DELETE `/p` | wardrobe | `name` |
 | GET, POST `/p/roles`; PUT, DELETE `/p/roles/:id` | wardrobe | `name` |
-| GET, POST `/p/garments`; GET, PUT, DELETE `/p/garments/:id` | wardrobe | `name`, `pattern`, `fabrics`, `stock`. A reply has its `pieces` too |
+| GET, POST `/p/garments`; GET, PUT, DELETE `/p/garments/:id` | wardrobe | `name`, `pattern`, `fabrics`, `stock`. A reply has its `pieces` too, each with `was_sewn` |
+| GET `/p/work` | wardrobe | Lists each garment that has pieces to alter or remake, with `name` and just those `pieces` |
+| POST `/p/garments/:id/sewn` | wardrobe | `singer_id`, `fit`. Replies 204, or 409 with `plan_changed` if they have no piece with that fit. It's safe to repeat |
 | GET, POST `/p/outfits`; PUT, DELETE `/p/outfits/:id` | wardrobe | `role_id`, `scene`, `garment_ids` |
 | GET, PUT `/p/cast` | wardrobe | `cast`, from each role's name to its singers' ids. A reply has the ids of those who are `remeasured` too, which a PUT ignores |
 | POST `/p/revival` | wardrobe | `name`, `cast` |
 
 - Measurements and sizes are whole millimetres, from 1 to 5000. The measures are `height`, `head`, `neck`, `shoulders`, `chest`, `underbust`, `waist`, `hips`, `nape_to_waist`, `sleeve`, `upper_arm`, `wrist`, `hand`, `waist_to_floor`, `inseam`, `outseam`, `thigh`, `calf`, `ankle` and `foot`.
 - A `pattern` lists the measures that matter for a garment. It's sewn for a body of `size`, can be altered for any from `min` to `max`, and needs no work within `ease` of its size.
-- `stock` lists the pieces that the house has, each written like the pattern. A POST that leaves it out gets one piece, cut to the pattern. A PUT has to give it.
-- A list has `items`, and a `next` to send as `?after=`. A POST replies with the new `id`, and is safe to repeat with an `Idempotency-Key` header.
-- A malformed body gets 400, as does a list of singers, garments or fabrics that's too long, or a role with an empty one. An unknown id in a body, a role that a cast leaves out or a missing measurement gets 422. A change to a production that's been revived, or one over a quota, gets 409.
+- `stock` lists the pieces that the house has, each written like the pattern. A POST that leaves it out gets one piece, cut to the pattern. A PUT that leaves it out keeps the stock as it is.
+- Each of the buyer's `fabrics` has `length_cm` for the pieces still to be made, `used_cm` for those recorded as sewn, `ordered_cm`, and `to_order_cm` for what the orders don't cover.
+- A list has `items`, and a `next` to send as `?after=`. A POST that adds something replies with the new `id`, and is safe to repeat with an `Idempotency-Key` header.
+- A malformed body gets 400, as does a list of singers, garments or fabrics that's too long, or a role with an empty one. An unknown id in a body, a role that a cast leaves out or a missing measurement gets 422. A change over a quota gets 409, as does one to a production that's been revived, unless it's sewing or an order. So does deleting a production that has a sewn piece (`has_sewing`) or an order (`has_orders`).
 
 ## What's proved, and what's tested
 
@@ -68,13 +78,14 @@ A proof sees which statements are sent and with what, but not what Postgres does
 
 ### Proved
 
-**The pieces that are saved for a garment** (src/fits.stet, plans.stet, piece_rows.stet and wearers.stet), for any stock, and for singers as they were measured when the cast was sent:
+**The pieces that are saved when a garment is planned** (src/fits.stet, holds.stet, plans.stet, piece_rows.stet and wearers.stet), for any stock, and for singers as they were measured when the cast was sent:
 
 - A piece is reused for a singer only if every measurement lies within its limits. An alteration never moves those limits.
 - Singers who share a piece need every measure of it at the same size. One who's within the ease needs no change.
 - Each singer who wears the garment gets one piece, however many scenes they wear it in, and it fits them once it's sewn. Nobody else gets one.
 - Two singers who are together never get the same piece, from stock or new. Singers count as together just when they're cast in different roles whose outfits list the garment in scenes of exactly the same name.
 - Each piece in stock is carried over once. It's `spare`, and left as it is, if nobody wears it. It's `keep` if its singers fit it as it is, and otherwise `alter`. Every other piece is `remake`, and has a singer.
+- A piece that was sewn is still marked as sewn, and no other is. A singer who was keeping it still keeps it, if they wear the garment and fit it as it is. They lose it only to someone who was keeping it too, has a lower id and is together with them.
 - A replacement has the pattern's measures, ease and allowances, around one of its singers. So it's never reused for someone further from that singer than the pattern allows.
 - Nothing is made for a singer who could have had a piece that's left spare, or who needs one that's listed before theirs sewn just as it will be, unless someone they're together with wears that one. Whether moving other singers would save a piece is only tested.
 - Planning fails only if a singer lacks one of the pattern's measurements. The quotas can refuse it too.
@@ -82,27 +93,32 @@ A proof sees which statements are sent and with what, but not what Postgres does
 **The routes that change a production** (the claims in src/main.stet and src/pieces.stet, and on each handler):
 
 - One that changes the cast, an outfit or a garment, deletes a role or makes a revival then plans again each garment that it changed, or found in that outfit or role. A new cast or a revival plans all of them.
-- Each of those garments ends with pieces that follow the rules above, for the stock, outfits and cast that were just read. Pieces are written nowhere else, except as stock that's then planned.
+- Each of those garments ends with pieces that follow the rules above, for the stock, outfits and cast that were just read. Pieces are written nowhere else, except as stock that's then planned, or to record sewing.
+- A PUT of a garment that leaves out `stock` keeps it, with what's sewn and held. One that gives it keeps those just where a piece's place and fit are the same.
 - src/access.stet gives no other code a way to write the tables that a plan depends on, apart from adding or renaming a role, and deleting a garment or a production.
+
+**Recording a piece** (src/sewing.stet) saves only that the singer's piece with that fit is now kept, sewn and in stock. It moves ahead of any remakes, and every other piece keeps its singers, fit and work, and its order. It succeeds without saving only if that piece is `keep` already. The garment's lengths are added to the used fabric once if a remake is gone, and otherwise not at all, and no other route writes that. Updating the rows that differ is only tested.
 
 **A revival** (src/revivals.stet) sends one copy of each garment that it finds in its source, and never a second. Each outfit that it copies is given the copies of its own garments. It asks for its source's lock before it reads what's in it.
 
-**The buyer's list** (src/purchases.stet) has each fabric that a new piece takes, once, and no other. Its length is the sum of what those pieces take. That starts from each garment's count of new pieces, which SQL works out.
+**The buyer's list** (src/purchases.stet) has each fabric that a new piece takes or that's been used or ordered, once, and no other. Its length is the sum of what those pieces take. Its `to_order_cm` is just what the orders lack to cover that and what's been used. That starts from each garment's count of new pieces and the totals used and ordered, which SQL works out.
 
 **A buyer's request never gets a table that has measurements or sizes** (src/main.stet and src/access.stet), so it can't send one, or refuse because of one. The exceptions are three queries, which count each garment's new pieces and the uncast roles, and ask whether anyone is remeasured. The proof trusts sign-in to give the right job.
 
 ### Checked by the database on every write
 
-Unique keys refuse a second revival of a production, and a second copy of a garment, role or outfit. Constraints refuse a piece whose label disagrees with its stock, sizes or singers.
+Unique keys refuse a second revival of a production, and a second copy of a garment, role or outfit. Constraints refuse a piece whose label disagrees with its stock, sizes or singers, and a sewn piece that isn't in stock.
 
 ### Only tested
 
-- **The SQL, and turning its rows into replies.** Drawn stories of three revivals, with edits between them, are compared with a plain model after every step (src/stories.tests). Those and a search over generated requests also check rules about the stored rows at each commit (src/row_rules.tests). The real database doesn't have those rules, which are too slow for a large revival.
+- **The SQL, and turning its rows into replies.** Drawn stories of three revivals, with edits, sewing and orders between them, are compared with a plain model after every step (src/stories.tests). Those and a search over generated requests also check rules about the stored rows at each commit (src/row_rules.tests). The real database doesn't have those rules, which are too slow for a large revival.
 - That a revival's stock is its source's pieces as they were sewn, that it has all of its source's roles and outfits, and that the source is unchanged. Scenes also try crashes.
+- That recording leaves `to_order_cm` as it was, since SQL does the adding, and that it's refused only when the singer has no such piece. Scenes also try it with crashes, and twice at once.
+- That `/p/work` has just the unfinished pieces, that a revival starts with no sewing or orders, and that a production that has either can't be deleted.
 - That two changes to a production at once end as if they'd taken turns, and that work on one production never makes work on another start over.
 - That `remeasured` and `is_out_of_date` are right, since SQL works them out. The stories check both after every step.
-- That the buyer's two counts and `is_out_of_date` give away no more, and that no size is copied to where a buyer can read it. Three tests compare all of a buyer's replies in houses that differ in their sizes, and the model gives the exact text of the list. The buyer does learn how many pieces of each garment are remade, and whether anyone in the cast is remeasured.
-- That a piece that fits is kept in preference to an alteration, so reviving with the same singers sews nothing, short of the limit above on tangled plans.
-- That the stock is shared out well, after keeping the pieces that fit. Small plans are compared with exhaustive searches. If nobody is together and there's no ease, as few pieces are remade as can be. With ease, no new piece could be saved by moving its singers and others about the stock, though that search can give up on a garment with five or more pieces in stock. Where singers are together, one goes without a piece from stock only for one who fits it as it is, or has a lower id. That search can give up too, but not for a chorus whose singers are all together.
+- That the buyer's two counts, `used_cm` and `is_out_of_date` give away no more, and that no size is copied to where a buyer can read it. Four tests compare all of a buyer's replies in houses that differ in their sizes, and the model gives the exact text of the list. The buyer does learn how many pieces of each garment are remade, when they're sewn, and whether anyone in the cast is remeasured.
+- That a piece that fits is kept in preference to an alteration, if it can be had, so reviving with the same singers sews nothing, short of the limit above on tangled plans.
+- That the stock is shared out well, after honouring holds and keeping the pieces that fit. Small plans are compared with exhaustive searches. If nobody is together or holds a piece, and there's no ease, as few pieces are remade as can be. With ease or holds, no new piece could be saved by moving its singers and others who hold nothing about the stock, though that search can give up on a garment with five or more pieces in stock. Where singers are together, one goes without a piece from stock only for one who holds it, fits it as it is, or has a lower id. That search can give up too, but not for a chorus whose singers are all together.
 
 The scripts in test/ and slow/ run the built server on productions at their quotas, where a revival takes up to about 15 s.
