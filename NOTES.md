@@ -1,7 +1,7 @@
 # Notes
 
 ## Open questions about the spec
-- Should correcting a mistake give its fabric back? A remake that's recorded by mistake stays in `used_cm` once the stock is corrected, as the ticket's case 7 has it, so the buyer is asked for that length twice. For now, an order of that length makes up for it.
+- Should a rename be refused if it puts two singers who share a piece on stage together? Say that two guards share a tunic, one in "Atc 1" and one in "Act 1". Once the spelling is put right, the pieces can't stay as they were without breaking rule 8. For now the rename goes through and the tunic is planned again, so the workroom and the buyer may get a second one, and the 204 doesn't say so.
 
 ## Rules that must always hold
 1. A garment is reused only if every measurement lies within its alteration limits.
@@ -15,6 +15,8 @@
 9. A plan that rests on a measurement that has since changed always says so, to the wardrobe and to the buyer.
 10. A piece that's recorded as sewn is never forgotten, unless staff change that garment's stock or delete the garment.
 11. The buyer is asked for all the fabric that's needed or used and isn't yet ordered, and for no more. Recording sewing never changes that amount.
+12. A scene is renamed in all of its outfits, or in none.
+13. Renaming a scene changes no other production.
 
 ## Other rules
 - A garment fits as it is if the singer is within the `ease` of each measure's size. That's 0 unless staff set it.
@@ -31,6 +33,8 @@
 - A production that's been revived can't be changed or deleted, until its revival is. Its sewing can still be recorded, and its orders added or deleted, which doesn't change the revival.
 - A production that has a sewn piece or an order can't be deleted. Used fabric alone doesn't stop that.
 - Changing a production's cast, outfits, roles or garments plans the affected garments again, from their stock. That includes the sewing that's been recorded, and no other.
+- Renaming a scene is the exception, and leaves the pieces, their work and the buyer's list as they were. Renaming it to a name that's in use joins the two scenes. If that puts singers who share a piece together, their garment is planned again, and no other is. The whole rename is refused if that plan would go over a quota.
+- Renaming a scene doesn't send the cast again, so anyone who's remeasured still is.
 - Changes to one production take turns, so one that's sent during its revival waits, and is then refused, unless it's sewing or an order. Work on other productions carries on.
 - A cast keeps its singers' measurements as they were. To use new ones, send the cast again.
 - A singer is *remeasured* in a production if any measurement that its cast kept for them now has another value, or has been removed, whether or not a garment uses it. One that's been added since doesn't count. The wardrobe is told who, and the buyer only that someone is. That goes for a production that's been revived too.
@@ -48,6 +52,7 @@
 - When a garment is given a `stock`, a piece stays sewn, and held, just when its place and its fit are the same. If `stock` is left out, the pattern has to keep its measures, unless nothing is in stock.
 - Two fits are the same whatever order they list their measures in.
 - Recording a remake adds the lengths that its garment has at that moment to `used_cm`, for good. An alteration takes no fabric.
+- Correcting a piece that was recorded by mistake doesn't give its fabric back, since one that was never sewn can't be told from one that was spoiled. Fabric that's still on the shelf is entered as an order, like any from the house's own store.
 - `to_order_cm` is `length_cm` plus `used_cm` less `ordered_cm`, and never below 0. A fabric is listed if any of those is above 0. The house's own store of fabric counts only once it's entered as an order.
 - Role names are unique within a production. Names have up to 200 characters.
 - A production has up to 500 roles, 2,000 outfits, 2,000 garments and 10,000 pieces. A garment has up to 100 pieces, 50 singers and 50 fabrics, of up to 1 km each. An outfit has up to 50 garments, and a role up to 10 singers.

@@ -4,7 +4,7 @@ An HTTP service on Postgres that copies a production for a new cast. It decides 
 
 A *garment* is a design, such as Tosca's gown. A *piece* is one physical instance of it. Each piece of a cast production is marked `keep`, `alter`, `remake`, or `spare` if nobody wears it. Singers who wear a garment in the same scene, in different roles, are *together*, and never share a piece of it.
 
-The workroom **records each piece as it's sewn**, by sending back one of its singers and its `fit` from GET `/p/work`. The piece joins the stock that later plans start from, and those who keep it *hold* it, ahead of anyone else. To correct a mistake, PUT the garment with the right `stock`. The fabric still counts as used.
+The workroom **records each piece as it's sewn**, by sending back one of its singers and its `fit` from GET `/p/work`. The piece joins the stock that later plans start from, and those who keep it *hold* it, ahead of anyone else. To correct a mistake, PUT the garment with the right `stock`. That doesn't give its fabric back, since the program can't tell a piece that was never sewn from one that was spoiled. If the fabric is still on the shelf, enter it as an order, like any from the house's own store.
 
 A saved plan isn't worked out again when sewing is recorded, so it may have a remake that a new plan would save. Otherwise it stays as it is until it's next planned, and **sending the cast again** plans every garment. GET `/p/cast`, and PUT the reply back as it is. Do that:
 
