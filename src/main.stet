@@ -72,6 +72,7 @@ claim never uses Editing.outfits except [
   outfits.add_outfit,
   outfits.replace_outfit,
   outfits.delete_outfit,
+  outfits.rename_scene,
   revivals.revive,
 ]
 

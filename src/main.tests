@@ -592,6 +592,7 @@ fn try_to_edit(buyer: TestClient, show: Show, cast: Roles) {
     as_buyer.delete("/garments/{garment}"),
     as_buyer.delete("/outfits/{outfit}"),
     as_buyer.try_to_record(1, usual, garment),
+    as_buyer.try_to_rename("Act 1", "Act 2"),
     as_buyer.try_to_revive(cast),
   ] {
     expect refused.status() == 403
@@ -1363,6 +1364,170 @@ test "a sewn piece that's moved in the stock is no longer sewn" {
   })
 }
 
+// ## Renaming a scene
+
+fn Show.try_to_rename(self, from: Str, to: Str) -> Reply {
+  @post("/scenes/rename", json.object().put("from", from).put("to", to).finish())
+}
+
+fn Show.rename(self, from: Str, to: Str) { expect @try_to_rename(from, to).status() == 204 }
+
+fn Show.scenes(self) -> List<Text> {
+  outfits = @get("/outfits")
+  List.filled_by(outfits.int_at("items.size"), at => outfits.text_at("items.{at}.scene"))
+}
+
+// Returns all that's shown of the production, as it would be with only the spelling changed.
+fn Show.respelled(self) -> List<Text> { @everything().map(body => body.replace("Atc 1", "Act 1")) }
+
+// Each of the roles wears garment 1 in "Atc 1". This adds a singer for each waist, but casts
+// nobody.
+fn stage_misspelled(roles: [Str], waists: [Int]) -> Show {
+  show = add_show(hire(:wardrobe))
+  for waist in waists { _ = add_singer(show.staff, waist) }
+  _ = add_fabric(show.staff, "wool")
+  garment = added(show.post("/garments", gown_json(800)))
+  for role in roles { _ = show.add_outfit(show.add_role(role), "Atc 1", [garment]) }
+  show
+}
+
+test "a scene is renamed in all of its outfits, and nothing else changes" {
+  with_server(() => {
+    show = stage_misspelled(["Guard 1", "Guard 2"], [700, 705])
+    show.cast([("Guard 1", [1]), ("Guard 2", [2])])
+    wanted = show.respelled()
+    show.rename("Atc 1", "Act 1")
+    expect show.scenes() == ["Act 1", "Act 1"] and show.everything() == wanted
+    expect show.pieces() == ["keep 700 [1]", "remake 705 [2]"] and show.figures() == "800 0 0 800"
+
+    again = show.try_to_rename("Atc 1", "Act 1")
+    expect again.status() == 422 and again.text_at("code") == "unknown_scene"
+  })
+}
+
+test "renaming a scene leaves other scenes and other productions alone" {
+  with_server(() => {
+    show = stage_misspelled(["Guard"], [])
+    for scene in ["Atc 1", "atc 1", "Act 2"] { _ = show.add_outfit(1, scene, []) }
+    other = add_show(show.staff, "Aida")
+    _ = other.add_outfit(other.add_role("Aida"), "Atc 1", [])
+    show.rename("Atc 1", "Act 1")
+    expect show.scenes() == ["Act 1", "Act 1", "atc 1", "Act 2"] and other.scenes() == ["Atc 1"]
+    expect show.try_to_rename("Atc 1", "Act 1").status() == 422
+  })
+}
+
+test "renaming a scene keeps a remake that a new plan would save" {
+  is_name_in_use = each(false, true)
+  with_server(() => {
+    show = stage_misspelled(["Guard"], [720, 725])
+    if is_name_in_use { _ = show.add_outfit(1, "Act 1", [1]) }
+    show.cast([("Guard", [1, 2])])
+    show.record(1, altered(720))
+    wanted = show.respelled()
+    show.rename("Atc 1", "Act 1")
+    expect show.everything() == wanted
+    expect show.pieces() == ["keep 720 [1] sewn", "remake 725 [2]"]
+    expect show.get("/work").int_at("items.0.pieces.0.number") == 2
+    expect show.figures() == "800 0 0 800"
+  })
+}
+
+test "a singer who's remeasured still is once her scene is renamed" {
+  with_server(() => {
+    show = stage_misspelled(["Guard"], [700])
+    show.cast([("Guard", [1])])
+    show.measure(1, `{"waist":900}`)
+    show.rename("Atc 1", "Act 1")
+    expect show.pieces() == ["keep 700 [1]"] and show.warnings(hire(:buyer, "bo")) == "[1] true"
+  })
+}
+
+test "a rename that's refused, or is to the same name, changes nothing" {
+  with_server(() => {
+    show = stage_gown([820])
+    before = show.everything()
+    show.rename("Act 1", "Act 1")
+    for unknown in ["Act 9", "Act 1 ", "Act %"] {
+      refused = show.try_to_rename(unknown, unknown)
+      expect refused.status() == 422 and refused.text_at("code") == "unknown_scene"
+    }
+
+    for bad in ["", " ", "é".repeat(201)] {
+      expect show.try_to_rename("Act 1", bad).status() == 400
+      expect show.try_to_rename(bad, "Act 1").status() == 400
+    }
+
+    for body in [`{"from":"Act 1"}`, `{"to":"Act 1"}`] {
+      expect show.post("/scenes/rename", body).status() == 400
+    }
+
+    buying = Show { staff: hire(:buyer, "bo"), id: show.id }
+    expect buying.try_to_rename("Act 1", "Act 2").status() == 403
+    expect Show { staff: show.staff, id: 99 }.try_to_rename("Act 1", "Act 2").status() == 404
+    expect show.everything() == before
+
+    show.rename("Act 1", "é".repeat(200))
+    expect show.scenes() == ["é".repeat(200)]
+  })
+}
+
+test "a scene can be renamed in a revival, but not in its source" {
+  with_server(() => {
+    show = stage_misspelled(["Guard"], [700])
+    revival = show.revive([("Guard", [1])])
+    before = show.everything()
+    refused = show.try_to_rename("Atc 1", "Act 1")
+    expect refused.status() == 409 and refused.text_at("code") == "revived"
+    revival.rename("Atc 1", "Act 1")
+    expect revival.scenes() == ["Act 1"] and show.scenes() == ["Atc 1"]
+    expect show.everything() == before
+  })
+}
+
+test "guards who share a tunic get one each when a rename puts them in one scene" {
+  with_server(() => {
+    guards = stage_guards([700, 705])
+    show = guards.show
+    guards.move_second_to("Atc 1")
+    guards.cast([1], [2])
+    show.measure(2, `{"waist":900}`)
+    expect show.pieces() == ["keep 700 [1, 2]"]
+    show.rename("Atc 1", "Act 1")
+    expect show.scenes() == ["Act 1", "Act 1"]
+    expect show.pieces() == ["keep 700 [1]", "remake 705 [2]"] and guards.to_buy() == [800]
+    expect guards.warnings() == "[2] true"
+  })
+}
+
+test "joining two scenes plans only the garments that would be on stage twice" {
+  with_server(() => {
+    show = stage_misspelled(["Guard 1"], [720, 725, 900])
+    cloak = added(show.post("/garments", garment_json("cloak").replace(json.encode(usual), "[]")))
+    _ = show.add_outfit(1, "Atc 1", [cloak])
+    _ = show.add_outfit(show.add_role("Guard 2"), "Act 1", [1, cloak])
+    show.cast([("Guard 1", [1, 2]), ("Guard 2", [3])])
+    show.record(1, altered(720))
+
+    // The third singer comes to be together with the others in both, but only shares the cloak.
+    show.rename("Atc 1", "Act 1")
+    expect show.pieces() == ["keep 720 [1] sewn", "remake 725 [2]", "remake 900 [3]"]
+    expect show.shown_pieces(1).map(piece => piece.singer_ids) == [[1, 2], [3]]
+  })
+}
+
+test "a rename whose new plan would be over a quota renames no outfit" {
+  with_server(() => {
+    guards = stage_guards([700, 705], [tunic] + List.filled(99, cut(2000)))
+    guards.move_second_to("Atc 1")
+    guards.cast([1], [2])
+    before = guards.show.everything()
+    refused = guards.show.try_to_rename("Atc 1", "Act 1")
+    expect refused.status() == 409 and refused.text_at("code") == "over_quota"
+    expect guards.show.everything() == before
+  })
+}
+
 // ## Two writes at once
 
 // There's a case for each route that writes a production. All but `revive` succeed if they're sent
@@ -1619,7 +1784,11 @@ fn set_up_house(name: Str) -> Customer {
 
   revival.record(ids[1], skirt(900, 860, 960), revival.get("/garments").int_at("items.0.id"))
 
-  // The search replays this once the set-up is done, so it has to name every role.
+  // The search replays this once the set-up is done, so the scene has to be there again.
+  revival.rename("Act 2", "Act 3")
+  _ = revival.add_outfit(role, "Act 2", [gown])
+
+  // It replays this too, so it has to name every role.
   revival.cast([("Tosca", [ids[1]]), ("Scarpia", ids)])
   Customer { people: [staff, hire(:buyer, "{name}'s buyer")] }
 }

@@ -1,6 +1,7 @@
 // What each role wears in each scene. A garment may be in any number of outfits.
 //
 // A change here can change who wears a garment, so it plans again each one that it touches.
+// Renaming a scene can't, and plans only what it has to.
 import error
 import json { Json }
 import sql { Row }
@@ -18,6 +19,7 @@ pub fn add_routes(edit router: http.Router<Text>) {
   router.change("POST /productions/:production_id/outfits", add_outfit)
   router.change("PUT /productions/:production_id/outfits/:id", replace_outfit)
   router.change("DELETE /productions/:production_id/outfits/:id", delete_outfit)
+  router.change("POST /productions/:production_id/scenes/rename", rename_scene)
 }
 
 pub data Outfit is Json, Row { id: Int, role_id: Int, scene: Text, garment_ids: List<Int> }
@@ -92,6 +94,36 @@ fn delete_outfit(production: Editing, edit tx: Tx, id: Int) {
   unlinked = unlink(production, edit tx, id)
   tx.must_change("delete from {production.outfits()} where id = {id}")
   pieces.replan(production, edit tx, unlinked)
+}
+
+data Renaming is Json { from: Name, to: Name }
+
+// The workroom may have begun on the pieces, so they're left alone, unless joining two scenes would
+// put one piece on stage twice. That can only happen to a garment that's worn in both.
+fn rename_scene(production: Editing, edit tx: Tx, names: Renaming) {
+  in_both = worn_in_both(production.viewing(), edit tx, names)
+  renamed = tx.execute_all<Int>(
+    "update {production.outfits()} set scene = {names.to} where scene = {names.from} returning id"
+  )
+  if renamed.is_empty() {
+    fail error.new(422, "no outfit has that scene", code: "unknown_scene")
+  }
+
+  if names.from == names.to { return }
+
+  pieces.replan(production, edit tx, pieces.clashing(production.viewing(), edit tx, in_both))
+}
+
+fn worn_in_both(production: Viewing, edit tx: Tx, names: Renaming) -> List<Int> {
+  in_from = worn_in(production, edit tx, names.from)
+  in_from.intersection(worn_in(production, edit tx, names.to)).keys()
+}
+
+fn worn_in(production: Viewing, edit tx: Tx, scene: Str) -> Set<Int> {
+  Set.of(tx.all<Int>("""
+    select distinct garment_id from {production.links()}
+    where outfit_id = any(array(select id from {production.outfits()} where scene = {scene}))
+    """))
 }
 
 fn check_ids(production: Viewing, edit tx: Tx, new: NewOutfit) {

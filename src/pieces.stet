@@ -170,3 +170,27 @@ fn replace_pieces(production: Editing, edit tx: Tx, garment_id: Int, rows: [Stor
   tx.execute("delete from {production.pieces()} where garment_id = {garment_id}")
   _ = tx.insert_all(production.pieces(), rows)
 }
+
+// ## Plans that no longer keep singers apart
+
+// Returns those of these garments in which singers who share a piece are now together.
+pub fn clashing(production: Viewing, edit tx: Tx, garment_ids: [Int]) -> List<Int> {
+  if garment_ids.is_empty() { return [] }
+
+  cast = wearers.load(production, edit tx)
+  var found = List<Int>()
+  for ids in garment_ids.chunks(garments_per_batch) {
+    batch = load_batch(production, edit tx, ids)
+    for id in ids {
+      if has_clash(cast, batch, id) { found.push(id) }
+    }
+  }
+
+  found
+}
+
+fn has_clash(cast: Wearers, batch: Batch, id: Int) -> Bool {
+  together = cast.together_in(batch.links, id)
+  stored = batch.pieces.get(id) else []
+  stored.any(row => row.singer_ids.any(a => row.singer_ids.any(b => together.has(a, b))))
+}
