@@ -1528,6 +1528,40 @@ test "a rename whose new plan would be over a quota renames no outfit" {
   })
 }
 
+test "guards who are cast while a rename puts them in one scene get a tunic each" {
+  with_server(() => {
+    guards = stage_guards([700, 705])
+    guards.move_second_to("Atc 1")
+    simulate(only: [], () => {
+      _ = tasks.map_index(2, i => {
+        if i == 0 { guards.cast([1], [2]) } else { guards.show.rename("Atc 1", "Act 1") }
+      })
+    })
+
+    expect guards.show.pieces() == ["keep 700 [1]", "remake 705 [2]"]
+  })
+}
+
+test "whatever fails, a scene is renamed with its new plan, or not at all" {
+  set_time_limit(5m)
+  with_server(() => {
+    guards = stage_guards([700, 705])
+    show = guards.show
+    guards.move_second_to("Atc 1")
+    _ = show.add_outfit(guards.second_role, "Atc 1", [])
+    guards.cast([1], [2])
+    reply = simulate(() => show.try_to_rename("Atc 1", "Act 1"))
+
+    is_renamed = reply.end is :status(204) or show.scenes() != ["Act 1", "Atc 1", "Atc 1"]
+    if is_renamed {
+      expect show.scenes() == ["Act 1", "Act 1", "Act 1"]
+      expect show.pieces() == ["keep 700 [1]", "remake 705 [2]"]
+    } else {
+      expect show.pieces() == ["keep 700 [1, 2]"]
+    }
+  })
+}
+
 // ## Two writes at once
 
 // There's a case for each route that writes a production. All but `revive` succeed if they're sent
@@ -1540,6 +1574,7 @@ type Write =
   | cast
   | add_outfit
   | replace_outfit
+  | rename_scene
   | add_garment
   | replace_garment
   | add_role
@@ -1594,6 +1629,7 @@ fn Staged.send(self, write: Write) -> Reply {
     :cast => @show.put("/cast", cast_json(cast))
     :add_outfit => @show.post("/outfits", outfit_json(@double, "Act 2", [@gown]))
     :replace_outfit => @show.put("/outfits/{@outfit}", outfit_json(@double, "Act 1", [@gown]))
+    :rename_scene => @show.try_to_rename("Act 1", "Act 2")
     :add_garment => @show.post("/garments", garment_json("coat"))
     :replace_garment => @show.put("/garments/{@gown}", garment_json("gown", [(1, 500)], stock))
     :add_role => @show.post("/roles", named("Scarpia"))
@@ -1646,7 +1682,7 @@ fn Show.summary(self) -> Text {
     outfits.int_at("items.size"),
     at => outfits.int_at("items.{at}.garment_ids.size"),
   )
-  "{cast.body} {pieces} {worn} {@get("/purchases").json_at("fabrics")}"
+  "{cast.body} {pieces} {worn} {@scenes()} {@get("/purchases").json_at("fabrics")}"
 }
 
 // How each write was answered, and what's left of the production and of any revival.

@@ -2,7 +2,8 @@
 // each step, staff and the buyer have to be shown just what the model has.
 //
 // The model works out each garment's pieces from nothing, every time, until some sewing on it is
-// recorded. It shares only plans.plan with the server, which has proofs and tests of its own.
+// recorded, or a rename leaves it with other pieces than that would give. It shares only plans.plan
+// with the server, which has proofs and tests of its own.
 import json { Json }
 import server/scenarios { Reply, TestClient }
 import ./fits { Fit, Measurements }
@@ -48,14 +49,16 @@ type Edit =
   | add_outfit(Pick, Scene, Choice)
   | replace_outfit(Pick, Pick, Scene, Choice)
   | delete_outfit(Pick)
+  | rename_scene(Scene, Scene)
   | record(Sewing)
   | record_in_source(Sewing)
   | order(FabricId, OrderLength)
   | delete_order(Pick)
   | delete_revival
 
-// Each season revives the latest production, may record some of its sewing, and then edits it.
-data Season { cast: Cast, sewing: [Sewing; 2]?, edits: [Edit; 4] }
+// Each season revives the latest production, may record some of its sewing and rename a scene, and
+// then edits it.
+data Season { cast: Cast, sewing: [Sewing; 2]?, renaming: (Scene, Scene)?, edits: [Edit; 4] }
 
 pub data Story { singers: [SmallBody; 4], designs: [Design; 2], scene: Scene, seasons: [Season; 3] }
 
@@ -85,7 +88,7 @@ data Production {
   outfits: List<Outfit> = [],
   orders: List<Length> = [],
   used: List<Length> = [],
-  // the pieces of each garment that's had sewing recorded
+  // the pieces of each garment that can't be worked out from nothing
   recorded: Map<Text, List<Piece>> = Map(),
 }
 
@@ -189,6 +192,26 @@ fn Production.record(edit self, at: Size, id: Int) -> Fit? {
 
   @recorded[@garments[at].name] = after
   done.fit
+}
+
+// Every garment keeps its pieces, unless one of them would then be on two singers at once.
+fn Production.rename_scene(edit self, from: Str, to: Str) {
+  before = @garments.map(garment => @pieces(garment))
+  for edit outfit in @outfits {
+    if outfit.scene == from { outfit.scene = to }
+  }
+
+  for at, garment in copy @garments {
+    if before[at].any(piece => @is_needed_twice(piece, garment)) {
+      @replan([garment.name])
+    } else if @pieces(garment) != before[at] {
+      @recorded[garment.name] = before[at]
+    }
+  }
+}
+
+fn Production.is_needed_twice(self, piece: Piece, garment: Garment) -> Bool {
+  piece.singer_ids.any(a => piece.singer_ids.any(b => @are_together(a, b, garment)))
 }
 
 fn Production.has_records(self) -> Bool {
@@ -479,6 +502,13 @@ fn House.edit(edit self, change: Edit) {
       @latest.replan(gone.garments)
       @change("DELETE", "/outfits/{ids.outfits[at].id}")
     }
+    :rename_scene(from, to) => {
+      is_known = @latest.outfits.any(outfit => outfit.scene == from.title)
+      @latest.rename_scene(from.title, to.title)
+      body = json.object().put("from", from.title).put("to", to.title)
+      reply = @staff.post("/productions/{@latest.id}/scenes/rename", body.finish())
+      expect reply.status() == if is_known { 204 } else { 422 }
+    }
     :record(sewing) => @latest = @record(@latest, ids, sewing)
     :record_in_source(sewing) => {
       source = @earlier.pop() else return
@@ -550,6 +580,7 @@ pub fn play(staff: TestClient, buyer: TestClient, story: Story) {
       for sewing in done { house.edit(:record(sewing)) }
     }
 
+    if season.renaming is some((from, to)) { house.edit(:rename_scene(from, to)) }
     for change in season.edits { house.edit(change) }
   }
 
