@@ -63,6 +63,7 @@ claim never uses tables.Shared.rows except [
 // Only these can change what a plan depends on. Each claims that it plans again whatever it has
 // changed, so one that's added here needs such a claim too. The exceptions are adding or renaming a
 // role, which changes nobody's outfits, and deleting a garment, which takes its pieces with it.
+// Renaming a scene claims that it plans only where a piece would be on stage twice.
 claim never uses Editing.castings except [casts.set_cast]
 claim never uses Editing.links except [outfits.link, outfits.unlink]
 claim never uses outfits.link except [outfits.add_outfit, outfits.replace_outfit, revivals.revive]

@@ -101,6 +101,25 @@ data Renaming is Json { from: Name, to: Name }
 // The workroom may have begun on the pieces, so they're left alone, unless joining two scenes would
 // put one piece on stage twice. That can only happen to a garment that's worn in both.
 fn rename_scene(production: Editing, edit tx: Tx, names: Renaming) {
+  // The garments that are in both scenes are found before the outfits change, and checked after.
+  claim before Editing.outfits(_) { worn_in_both returned _ and pieces.clashing never called }
+  claim before pieces.clashing(checked_in, _, ids) {
+    checked_in.id == production.id and any worn_in_both(from, _, asked) returned in_both {
+      from.id == production.id and asked == names and in_both == ids
+    }
+  }
+
+  // Those that clash are planned again, and no others are.
+  claim if succeeds and names.from != names.to {
+    any pieces.clashing returned found { is_replanned(production.id, found) }
+  }
+
+  claim before pieces.replan(planned_in, _, ids) {
+    planned_in.id == production.id and any pieces.clashing returned found { found == ids }
+  }
+
+  claim if names.from == names.to { pieces.replan never called }
+
   in_both = worn_in_both(production.viewing(), edit tx, names)
   renamed = tx.execute_all<Int>(
     "update {production.outfits()} set scene = {names.to} where scene = {names.from} returning id"

@@ -102,7 +102,7 @@ spec fn gives_one_piece_each(rows: [StoredPiece], singer_ids: [Int]) -> Bool {
 }
 
 // No two singers who are together are on the same row.
-spec fn keeps_apart(rows: [StoredPiece], together: Pairs) -> Bool {
+pub spec fn keeps_apart(rows: [StoredPiece], together: Pairs) -> Bool {
   every row in rows, a in row.singer_ids, b in row.singer_ids { a == b or not together.has(a, b) }
 }
 

@@ -175,13 +175,45 @@ fn replace_pieces(production: Editing, edit tx: Tx, garment_id: Int, rows: [Stor
 
 // Returns those of these garments in which singers who share a piece are now together.
 pub fn clashing(production: Viewing, edit tx: Tx, garment_ids: [Int]) -> List<Int> {
+  // None with a clash is left out, and no other is returned.
+  claim if succeeds {
+    every id in garment_ids { result.has(id) or has_clash(id: id) returned false }
+  }
+
+  claim if succeeds {
+    every id in result { garment_ids.has(id) and has_clash(id: id) returned true }
+  }
+
+  // Each is judged by this production's cast, and by rows that were loaded for that garment.
+  claim before has_clash(cast, _, _) {
+    any wearers.load(from, _) returned loaded {
+      from.id == production.id and identical(loaded, cast)
+    }
+  }
+
+  claim before has_clash(_, batch, id) {
+    any load_batch(from, _, ids) returned loaded {
+      from.id == production.id and ids.has(id) and identical(loaded, batch)
+    }
+  }
+
   if garment_ids.is_empty() { return [] }
 
   cast = wearers.load(production, edit tx)
   var found = List<Int>()
   for ids in garment_ids.chunks(garments_per_batch) {
+    invariant every id in garment_ids {
+      found.has(id)
+        or has_clash(id: id) returned false
+        or any later in _rest.remaining() { later.has(id) }
+    }
+
     batch = load_batch(production, edit tx, ids)
-    for id in ids {
+    spec earlier = found
+    for at, id in ids {
+      invariant every done in earlier { found.has(done) }
+      invariant every done in ids[..at] { found.has(done) or has_clash(id: done) returned false }
+
       if has_clash(cast, batch, id) { found.push(id) }
     }
   }
@@ -190,6 +222,9 @@ pub fn clashing(production: Viewing, edit tx: Tx, garment_ids: [Int]) -> List<In
 }
 
 fn has_clash(cast: Wearers, batch: Batch, id: Int) -> Bool {
+  claim result
+    != piece_rows.keeps_apart(batch.pieces.get(id) else [], cast.together_in(batch.links, id))
+
   together = cast.together_in(batch.links, id)
   stored = batch.pieces.get(id) else []
   stored.any(row => row.singer_ids.any(a => row.singer_ids.any(b => together.has(a, b))))
