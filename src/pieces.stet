@@ -91,10 +91,12 @@ pub fn all_garments(production: Viewing, edit tx: Tx) -> List<Int> {
 
 // Plans these garments afresh, from their stock, which has the sewing that's been recorded.
 pub fn replan(production: Editing, edit tx: Tx, garment_ids: [Int]) {
-  // None of them is left out.
+  // None of them is left out, and no other is planned.
   claim if succeeds {
     every id in garment_ids { replan_garment(id: id) returned _ }
   }
+
+  claim before replan_garment(_, _, _, _, id) { garment_ids.has(id) }
 
   // Each is planned from this production's cast, and from rows that were loaded for that garment.
   claim before replan_garment(planned_in, _, cast, _, _) {
