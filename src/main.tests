@@ -1356,6 +1356,16 @@ test "a sewn piece is forgotten only with its stock, and its fabric never is" {
   })
 }
 
+test "a remake that's recorded by mistake keeps its fabric, until that's entered as an order" {
+  with_server(() => {
+    show = stage_sewn_gown()
+    expect show.put("/garments/1", gown_json(800, [cut(700)])).status() == 204
+    expect show.figures() == "800 800 800 800"
+    _ = show.order(800)
+    expect show.figures() == "800 800 1600 0"
+  })
+}
+
 test "a sewn piece that's moved in the stock is no longer sewn" {
   with_server(() => {
     show = stage_sewn_gown()
@@ -1458,7 +1468,7 @@ test "a rename that's refused, or is to the same name, changes nothing" {
       expect show.try_to_rename(bad, "Act 1").status() == 400
     }
 
-    for body in [`{"from":"Act 1"}`, `{"to":"Act 1"}`] {
+    for body in [`{"from":"Act 1"}`, `{"to":"Act 1"}`, `{"from":"Act 1","to":"a\u0000"}`] {
       expect show.post("/scenes/rename", body).status() == 400
     }
 
