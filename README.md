@@ -11,6 +11,8 @@ A saved plan isn't worked out again when sewing is recorded, so it may have a re
 - When the cast lists singers as `remeasured`, which the buyer sees as `is_out_of_date`.
 - Once for each production that was planned by a version that didn't look at scenes. Its plan may still give one piece to singers who are together, and nothing warns of that.
 
+**Renaming a scene** leaves the pieces, their work and the buyer's list as they were, with one exception. If the new name is in use, the two scenes become one, and singers who share a piece may come to be together. Just those garments are planned again, so look at `/p/work` afterwards. If that would go over a quota, nothing is renamed.
+
 Where singers are together, a tangled plan may not use the fewest pieces possible. The stock is given out by who fits and then by id, and not by what saves the most, and the search for room in it can give up. So reviving a large chorus with two singers in each role can sew a piece even if the cast is the same.
 
 ## Running it
@@ -62,6 +64,7 @@ Each request needs a bearer token. An account's `job` is `buyer`, `wardrobe` or 
 | GET `/p/work` | wardrobe | Lists each garment that has pieces to alter or remake, with `name` and just those `pieces` |
 | POST `/p/garments/:id/sewn` | wardrobe | `singer_id`, `fit`. Replies 204, or 409 with `plan_changed` if they have no piece with that fit. It's safe to repeat |
 | GET, POST `/p/outfits`; PUT, DELETE `/p/outfits/:id` | wardrobe | `role_id`, `scene`, `garment_ids` |
+| POST `/p/scenes/rename` | wardrobe | `from`, `to`. Renames the scene in every outfit that has exactly that name. Replies 204, or 422 with `unknown_scene` if none has |
 | GET, PUT `/p/cast` | wardrobe | `cast`, from each role's name to its singers' ids. A reply has the ids of those who are `remeasured` too, which a PUT ignores |
 | POST `/p/revival` | wardrobe | `name`, `cast` |
 
@@ -92,12 +95,14 @@ A proof sees which statements are sent and with what, but not what Postgres does
 
 **The routes that change a production** (the claims in src/main.stet and src/pieces.stet, and on each handler):
 
-- One that changes the cast, an outfit or a garment, deletes a role or makes a revival then plans again each garment that it changed, or found in that outfit or role. A new cast or a revival plans all of them.
+- One that changes the cast, an outfit or a garment, deletes a role or makes a revival then plans again each garment that it changed, or found in that outfit or role. A new cast or a revival plans all of them. Renaming a scene has its own rule, below.
 - Each of those garments ends with pieces that follow the rules above, for the stock, outfits and cast that were just read. Pieces are written nowhere else, except as stock that's then planned, or to record sewing.
 - A PUT of a garment that leaves out `stock` keeps it, with what's sewn and held. One that gives it keeps those just where a piece's place and fit are the same.
 - src/access.stet gives no other code a way to write the tables that a plan depends on, apart from adding or renaming a role, and deleting a garment or a production.
 
 **Recording a piece** (src/sewing.stet) saves only that the singer's piece with that fit is now kept, sewn and in stock. It moves ahead of any remakes, and every other piece keeps its singers, fit and work, and its order. It succeeds without saving only if that piece is `keep` already. The garment's lengths are added to the used fabric once if a remake is gone, and otherwise not at all, and no other route writes that. Updating the rows that differ is only tested.
+
+**Renaming a scene** (src/outfits.stet and pieces.stet) to another name checks each garment that it found in both scenes, once the outfits have changed. It plans one again just when singers who share a piece of it are then together, and writes no other's pieces. Finding the garments that are in both scenes is only tested.
 
 **A revival** (src/revivals.stet) sends one copy of each garment that it finds in its source, and never a second. Each outfit that it copies is given the copies of its own garments. It asks for its source's lock before it reads what's in it.
 
@@ -115,10 +120,11 @@ Unique keys refuse a second revival of a production, and a second copy of a garm
 - That a revival's stock is its source's pieces as they were sewn, that it has all of its source's roles and outfits, and that the source is unchanged. Scenes also try crashes.
 - That recording leaves `to_order_cm` as it was, since SQL does the adding, and that it's refused only when the singer has no such piece. Scenes also try it with crashes, and twice at once.
 - That `/p/work` has just the unfinished pieces, that a revival starts with no sewing or orders, and that a production that has either can't be deleted.
+- That a rename changes just the outfits of that scene, in that production, and all of them or none. Scenes also try it with crashes, and while the cast is being sent.
 - That two changes to a production at once end as if they'd taken turns, and that work on one production never makes work on another start over.
 - That `remeasured` and `is_out_of_date` are right, since SQL works them out. The stories check both after every step.
 - That the buyer's two counts, `used_cm` and `is_out_of_date` give away no more, and that no size is copied to where a buyer can read it. Four tests compare all of a buyer's replies in houses that differ in their sizes, and the model gives the exact text of the list. The buyer does learn how many pieces of each garment are remade, when they're sewn, and whether anyone in the cast is remeasured.
 - That a piece that fits is kept in preference to an alteration, if it can be had, so reviving with the same singers sews nothing, short of the limit above on tangled plans.
 - That the stock is shared out well, after honouring holds and keeping the pieces that fit. Small plans are compared with exhaustive searches. If nobody is together or holds a piece, and there's no ease, as few pieces are remade as can be. With ease or holds, no new piece could be saved by moving its singers and others who hold nothing about the stock, though that search can give up on a garment with five or more pieces in stock. Where singers are together, one goes without a piece from stock only for one who holds it, fits it as it is, or has a lower id. That search can give up too, but not for a chorus whose singers are all together.
 
-The scripts in test/ and slow/ run the built server on productions at their quotas, where a revival takes up to about 15 s.
+The scripts in test/ and slow/ run the built server on productions at their quotas, where a revival takes up to about 15 s, and a rename that has to plan every garment about 10 s.
