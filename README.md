@@ -77,36 +77,36 @@ Each request needs a bearer token. An account's `job` is `buyer`, `wardrobe` or 
 
 ## What's proved, and what's tested
 
-A proof sees which statements are sent and with what, but not what Postgres does with them. So each of these stops at the SQL, and trusts that a statement reads or writes the rows that it asks for.
+A proof sees which statements are sent and with what, but not what Postgres does with them. So each of these stops at the SQL, and trusts that a statement reads or writes the rows that it asks for. The proofs also start from the stock, outfits, cast and totals as they were loaded. That those are saved as they were sent, and loaded as they were saved, is only tested.
 
 ### Proved
 
-**The pieces that are saved when a garment is planned** (src/fits.stet, holds.stet, plans.stet, piece_rows.stet and wearers.stet), for any stock, and for singers as they were measured when the cast was sent:
+**The pieces that are saved when a garment is planned** (src/fits.stet, holds.stet, plans.stet, piece_rows.stet and wearers.stet), for any stock and any singers:
 
-- A piece is reused for a singer only if every measurement lies within its limits. An alteration never moves those limits.
+- A piece is reused for a singer only if every measurement lies within that piece's own limits, which may differ from the pattern's. An alteration never moves them. That a piece in stock has limits for all of the pattern's measures is only tested.
 - Singers who share a piece need every measure of it at the same size. One who's within the ease needs no change.
 - Each singer who wears the garment gets one piece, however many scenes they wear it in, and it fits them once it's sewn. Nobody else gets one.
 - Two singers who are together never get the same piece, from stock or new. Singers count as together just when they're cast in different roles whose outfits list the garment in scenes of exactly the same name.
 - Each piece in stock is carried over once. It's `spare`, and left as it is, if nobody wears it. It's `keep` if its singers fit it as it is, and otherwise `alter`. Every other piece is `remake`, and has a singer.
 - A piece that was sewn is still marked as sewn, and no other is. A singer who was keeping it still keeps it, if they wear the garment and fit it as it is. They lose it only to someone who was keeping it too, has a lower id and is together with them.
 - A replacement has the pattern's measures, ease and allowances, around one of its singers. So it's never reused for someone further from that singer than the pattern allows.
-- Nothing is made for a singer who could have had a piece that's left spare, or who needs one that's listed before theirs sewn just as it will be, unless someone they're together with wears that one. Whether moving other singers would save a piece is only tested.
-- Planning fails only if a singer lacks one of the pattern's measurements. The quotas can refuse it too.
+- Nothing is made for a singer who could have had a spare piece. Nor is it if they could share a piece that's listed before theirs, just as that's planned, with singers they're never together with. It isn't proved that as few pieces are made as could be, or that a singer stays in a piece that they fit but don't hold.
+- A plan is refused only if a singer lacks one of the pattern's measurements, or it's over a quota. That planning finishes, without a crash, is only tested.
 
 **The routes that change a production** (the claims in src/main.stet and src/pieces.stet, and on each handler):
 
 - One that changes the cast, an outfit or a garment, deletes a role or makes a revival then plans again each garment that it changed, or found in that outfit or role. A new cast or a revival plans all of them. Renaming a scene has its own rule, below.
 - Each of those garments ends with pieces that follow the rules above, for the stock, outfits and cast that were just read. Pieces are written nowhere else, except as stock that's then planned, or to record sewing.
 - A PUT of a garment that leaves out `stock` keeps it, with what's sewn and held. One that gives it keeps those just where a piece's place and fit are the same.
-- src/access.stet gives no other code a way to write the tables that a plan depends on, apart from adding or renaming a role, and deleting a garment or a production.
+- No other route writes what a plan depends on, apart from adding or renaming a role, and deleting a garment or a production. This trusts that the other ways to those tables in src/access.stet are read-only.
 
-**Recording a piece** (src/sewing.stet) saves only that the singer's piece with that fit is now kept, sewn and in stock. It moves ahead of any remakes, and every other piece keeps its singers, fit and work, and its order. It succeeds without saving only if that piece is `keep` already. The garment's lengths are added to the used fabric once if a remake is gone, and otherwise not at all, and no other route writes that. Updating the rows that differ is only tested.
+**Recording a piece** (src/sewing.stet) marks the singer's piece with that fit as kept, sewn and in stock, and moves it ahead of any remakes. The other pieces keep their singers, fit, work and order. It succeeds without saving only if that piece is `keep` already. Recording a remake adds the garment's lengths to the used fabric once, and nothing else adds to that. Updating the rows that differ is only tested.
 
 **Renaming a scene** (src/outfits.stet and pieces.stet) to another name checks each garment that it found in both scenes, once the outfits have changed. It plans one again just when singers who share a piece of it are then together, and writes no other's pieces. Finding the garments that are in both scenes is only tested.
 
-**A revival** (src/revivals.stet) sends one copy of each garment that it finds in its source, and never a second. Each outfit that it copies is given the copies of its own garments. It asks for its source's lock before it reads what's in it.
+**A revival** (src/revivals.stet) sends one copy of each garment that it finds in its source, and never a second. Each outfit that it copies is given a copy for each of its garments. That each copy is matched to the right garment or role is only tested, and so is locking the source while it's copied.
 
-**The buyer's list** (src/purchases.stet) has each fabric that a new piece takes or that's been used or ordered, once, and no other. Its length is the sum of what those pieces take. Its `to_order_cm` is just what the orders lack to cover that and what's been used. That starts from each garment's count of new pieces and the totals used and ordered, which SQL works out.
+**The buyer's list** (src/purchases.stet) has each fabric that a new piece takes or that's been used or ordered, once, and no other. Its length is the sum of what those pieces take. Its `to_order_cm` is just what the orders lack to cover that and what's been used. Finding the garments that have new pieces, counting those pieces, and adding up what's been used and ordered are only tested.
 
 **A buyer's request never gets a table that has measurements or sizes** (src/main.stet and src/access.stet), so it can't send one, or refuse because of one. The exceptions are three queries, which count each garment's new pieces and the uncast roles, and ask whether anyone is remeasured. The proof trusts sign-in to give the right job.
 
