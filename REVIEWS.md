@@ -40,3 +40,56 @@ README.md or NOTES.md allows each of these, but each could hurt. The garment is 
 5. **Edits change the work list without saying so.** A role has singers of 720 and 725, and the first's alteration is recorded. A PUT that only corrects the garment's name then removes the second's remake, and the buyer's 800 cm. A rename that joins two scenes can add a remake, or give one to another singer at another size, which is NOTES.md's open question.
 6. **A plan can sew more than it needs to.** Four singers of 700 wear the garment in scenes A, C, A and B, and B and C, in the order of their ids. With no stock they get three new pieces, where two would do.
 7. **Writes that wait for one production can hold up the others.** With 20 orders waiting for a revival that took 9 s, another production's buyer's list took 8 s. All were answered in the end. NOTES.md says that work on other productions carries on.
+
+## 2027-01-07, at 35136af
+
+This looked where the review above didn't, again on the built server, over HTTP, on Postgres. The code hasn't changed, so that review's bug and gaps still stand.
+
+- 108,000 drawn plans of a garment, with one or two measures, over three casts in turn. Each cast was sent twice, and then again once some of its sewing was recorded.
+- 24 callers on two servers that shared a database, editing, recording, reviving and deleting the same productions. That came to 390,000 requests, and for nearly half of them the database's connections kept being cut. Then each production's pieces were checked against its cast, its outfits and the buyer's list.
+- A database that was written by 13a7108, before scenes, sewing and orders, and then opened by this version.
+- Productions near their quotas, in a database that Postgres had statistics on, from when it was small or large, and five of them revived at once. The slowest call took about 5 s.
+- Recording sewing from a work list that had since changed, and oversized or badly encoded bodies.
+
+There were two bugs, both in how the stock is shared out. Nothing got a 500, and the races and the upgrade left nothing broken.
+
+The *gown* below takes 800 cm. Its pattern has a waist of 700 and a chest of 900, each with limits of 40 below and 60 above, and an ease of 10. Its singers are given as waist/chest, in the order of their ids.
+
+### Bug: sending the same cast twice gives two different plans
+
+It happens once a garment has a sewn piece that's passed to another singer.
+
+**The buyer is asked for more.** One role wears the gown, with the default stock. Cast a singer of 770/950, and record her remake. Then PUT a cast of four new singers: 750/950, 720/900, 750/945 and 770/950. PUT exactly that again.
+
+- Right: the second PUT changes nothing.
+- Seen: after the first, piece 1 is altered for the second singer, the first and third share one remake, and `to_order_cm` is 1,600. After the second, piece 1 is altered for the first singer, the second and third have a remake each, and `to_order_cm` is 2,400.
+
+**The workroom's alterations change.** Three roles wear a tunic in one scene. Its stock has waists of 680, 700 and 740, all with limits of 660 to 760 and an ease of 10. Cast singers of 760, 700 and 740, and record the alteration of piece 1. Then PUT a cast of three new singers, of 720, 760 and 760, twice.
+
+- Right: the second PUT changes nothing.
+- Seen: the first work list has piece 2 from 700 to 720, and piece 3 from 740 to 760. The second has piece 2 from 700 to 760, and piece 3 from 740 to 720.
+- Say that the workroom has let out piece 2 from the first list, and now records it. That gets 204, and marks piece 3 as sewn (gap 1 below). The stock is then saved as 760, 700 and 720, though the house has 760, 720 and 740.
+
+**Why it's wrong.** Nobody changed anything between the two requests, and a client that has lost a reply will repeat a PUT. README.md warns that a new plan may differ after sewing is recorded, but none was recorded in between. Nor is it the earlier review's bug, or README.md's limit on tangled plans. Nobody is together in the first case, and the second has three singers and no remake.
+
+Of the 72,000 drawn plans that came after some sewing in their production, about 700 had other work after the second PUT. Nine of those had more remakes, and two had fewer.
+
+### Bug: a piece goes to the higher id, and the house sews one more for it
+
+One role wears the gown. Its stock is the pattern, and a piece of 770/950 with the same allowances and ease. Nothing has been sewn. Cast singers of 750/940, 720/900, 725/900, 750/960 and 770/950, or revive it with them.
+
+- Right: the last singer keeps piece 2. The other four could each have piece 1 altered, and none fits it as it is, so it goes to the first. The second and third share a remake, the fourth has another, and the buyer is asked for 1,600 cm.
+- Seen: piece 1 is altered for the second singer. The first, third and fourth have a remake each, and the buyer is asked for 2,400 cm.
+
+**Why it's wrong.** NOTES.md says that where singers compete for a piece, one who fits it as it is comes first, and "other ties go to the singer with the lower id". Without the fourth singer, the first does get piece 1, and the buyer is asked for 800 cm. So adding one singer costs two gowns.
+
+### Gaps for the owner to decide
+
+README.md or NOTES.md allows each of these, but each could hurt. The garment has only a waist, of 700, with limits of 660 to 760 and an ease of 10, and takes 800 cm.
+
+1. **Sewing can be recorded against the wrong piece, with a 204.** The stock is 700 and 750, both with limits of 660 to 760. The workroom lets out piece 1 for a singer of 720. Before that's recorded, a singer of 700 joins her role, so the plan keeps piece 1 for him and takes in piece 2 for her. Recording her fit then marks piece 2, and the work list is empty. He has nothing that fits, since the house really has 720 and 750.
+2. **A late repeat can record a piece that was never made.** With no stock, two singers of 700 in different scenes share a remake, which is recorded by the second's id. A rename joins the scenes, and gives her a remake of her own. The same recording, sent again with no `Idempotency-Key`, gets 204 and takes that off the work list. README.md says that it's safe to repeat.
+3. **A mistake that's recorded in a revived production can't be corrected.** Recording gets 204 there, but the PUT that README.md gives as the cure gets 409, for as long as the revival exists.
+4. **The workroom's list doesn't say that it's out of date.** A singer is cast at 900, and corrected to 700. `/p/work` still asks for a remake at 900, with no warning, and recording it gets 204. Only `/p/cast` and the buyer's list tell.
+5. **Sending the cast again can undo a colleague's recasting.** One person GETs the cast, another replaces its singer of 700 with one of 900, and the first PUTs their copy back, as README.md tells them to. That gets 204, the old singer is back, and the buyer's 800 cm is gone.
+6. **A piece in stock can cost more fabric than having none.** One role has singers of 760, 770 and 750. With no stock they share one remake, of 800 cm. With the default stock, piece 1 is let out for the first, and the others take 1,600 cm. README.md only warns of extra pieces where singers are together.
