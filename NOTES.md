@@ -1,7 +1,7 @@
 # Notes
 
 ## Open questions about the spec
-- Should a rename be refused if it puts two singers who share a piece on stage together? Say that two guards share a tunic, one in "Atc 1" and one in "Act 1". Once the spelling is put right, the pieces can't stay as they were without breaking rule 8. For now the rename goes through and the tunic is planned again, so the workroom and the buyer may get a second one, and the 204 doesn't say so.
+None.
 
 ## Rules that must always hold
 1. A garment is reused only if every measurement lies within its alteration limits.
@@ -33,7 +33,7 @@
 - A production that's been revived can't be changed or deleted, until its revival is. Its sewing can still be recorded, and its orders added or deleted, which doesn't change the revival.
 - A production that has a sewn piece or an order can't be deleted. Used fabric alone doesn't stop that.
 - Changing a production's cast, outfits, roles or garments plans the affected garments again, from their stock. That includes the sewing that's been recorded, and no other.
-- Renaming a scene is the exception, and leaves the pieces, their work and the buyer's list as they were. Renaming it to a name that's in use joins the two scenes. If that puts singers who share a piece together, their garment is planned again, and no other is. The whole rename is refused if that plan would go over a quota.
+- Renaming a scene is the exception, and leaves the pieces, their work and the buyer's list as they were. Renaming it to a name that's in use joins the two scenes. If that puts singers who share a piece together, it isn't refused. Their garment is planned again, and no other is. The whole rename is refused if that plan would go over a quota.
 - Renaming a scene doesn't send the cast again, so anyone who's remeasured still is.
 - Changes to one production take turns, so one that's sent during its revival waits, and is then refused, unless it's sewing or an order. Work on other productions carries on.
 - A cast keeps its singers' measurements as they were. To use new ones, send the cast again.
