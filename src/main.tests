@@ -1252,6 +1252,80 @@ test "the buyer can't tell what size was sewn, or whether anything was altered" 
   })
 }
 
+// ## Recording an alteration by its number
+
+fn design_json(pattern: Fit, stock: List<Fit>? = none, name: Str = "tunic") -> Text {
+  garment_json(name, [(1, 800)], stock)
+    .replace(`"pattern":` + json.encode(usual), `"pattern":` + json.encode(pattern))
+}
+
+// Roles "1", "2" and so on wear garment 1 in one scene. It takes 8 m of wool.
+fn stage_roles(count: Int, pattern: Fit, stock: List<Fit>? = none) -> Show {
+  show = add_show(hire(:wardrobe))
+  _ = add_fabric(show.staff, "wool")
+  garment = added(show.post("/garments", design_json(pattern, stock)))
+  for role in 1..=count {
+    _ = show.add_outfit(show.add_role("{role}"), "Act 1", [garment])
+  }
+
+  show
+}
+
+// Adds singers with these waists, role by role, and returns their cast.
+fn Show.engage(self, waists: [List<Int>]) -> List<(Text, List<Int>)> {
+  List.filled_by(waists.size, at => ("{at + 1}", waists[at].map(size => add_singer(@staff, size))))
+}
+
+fn Show.try_to_record_number(self, singer_id: Int, fit: Fit, number: Int) -> Reply {
+  body = json.object().put("singer_id", singer_id).put("fit", fit).put("altered_number", number)
+  @post("/garments/1/sewn", body.finish())
+}
+
+test "an alteration isn't recorded against a piece that its singer has been given since" {
+  with_server(() => {
+    show = stage_roles(1, tunic, [altered(700), altered(750)])
+    show.cast(show.engage([[720]]))
+    expect show.pieces() == ["alter 720 [1]", "spare 750 []"]
+    show.cast([("1", [1, add_singer(show.staff, 700)])])
+    expect show.pieces() == ["keep 700 [2]", "alter 720 [1]"]
+
+    before = show.everything()
+    refused = show.try_to_record_number(1, altered(720), 1)
+    expect refused.status() == 409 and refused.text_at("code") == "plan_changed"
+    expect show.everything() == before
+
+    expect show.put("/garments/1", design_json(tunic, [altered(720), altered(750)])).status() == 204
+    expect show.pieces() == ["keep 720 [1]", "alter 700 [2]"]
+    expect show.try_to_record_number(2, altered(700), 2).status() == 204
+    expect show.pieces() == ["keep 720 [1]", "keep 700 [2] sewn"]
+
+    after = show.everything()
+    expect show.try_to_record_number(2, altered(700), 2).status() == 204
+    expect show.everything() == after
+  })
+}
+
+test "a remake can't be recorded as an alteration, and no piece has a number below 1" {
+  with_server(() => {
+    show = stage_roles(1, tunic)
+    show.cast(show.engage([[900]]))
+    before = show.everything()
+    for number in [1, 2, 101, Int.max_value()] {
+      refused = show.try_to_record_number(1, cut(900), number)
+      expect refused.status() == 409 and refused.text_at("code") == "plan_changed"
+    }
+
+    for number in [0, -1] {
+      expect show.try_to_record_number(1, cut(900), number).status() == 400
+    }
+
+    expect show.everything() == before
+
+    show.record(1, cut(900))
+    expect show.figures() == "0 800 0 800"
+  })
+}
+
 // ## Plans that start from what's been sewn
 
 // The first singer has a waist of 820. Her gown has been ordered and sewn.
