@@ -44,11 +44,16 @@ fn list_work(production: Viewing, edit tx: Tx, paging: GarmentPaging) -> Page<Ga
 
 // ## Recording a piece
 
-// The fit is there to show that the plan is still the one that the workroom followed.
-data Sewn is Json { singer_id: Int, fit: Fit }
+type PieceNumber = Int where it >= 1
+
+// The fit is there to show that the plan is still the one that the workroom followed. Pieces with
+// the same limits have the same fit once they're altered, so only a number tells those apart.
+data Sewn is Json { singer_id: Int, fit: Fit, altered_number: PieceNumber? = none }
 
 spec fn Sewn.is_about(self, row: StoredPiece) -> Bool {
-  row.singer_ids.has(@singer_id) and fits.is_same(row.fit.value, @fit)
+  row.singer_ids.has(@singer_id)
+    and fits.is_same(row.fit.value, @fit)
+    and if @altered_number is some(number) { row.number == number and row.work != :remake }
 }
 
 spec fn remakes(rows: [StoredPiece]) -> Int { rows.count(row => row.work == :remake) }
@@ -84,7 +89,7 @@ fn record_sewn(production: Recording, edit tx: Tx, id: Int, sewn: Sewn) {
     from.id == production.id and garment_id == id
   }
 
-  // All that's saved is that the singer's piece with that fit is done, and only if it wasn't.
+  // All that's saved is that the piece which was named is done, and only if it wasn't.
   claim before save_pieces(saved_in, _, before, after) {
     saved_in.id == production.id
       and (any pieces.of_garment returned stored { stored == before })
@@ -114,6 +119,9 @@ fn record_sewn(production: Recording, edit tx: Tx, id: Int, sewn: Sewn) {
   }
 
   claim before use_fabric { save_pieces never called }
+
+  // An alteration that's recorded with its number never costs the buyer anything.
+  claim if sewn.altered_number is not none { use_fabric never called }
 
   _ = error.found(tx.one<Int>("select id from {production.viewing().garments()} where id = {id}"))
   stored = pieces.of_garment(production.viewing(), edit tx, id)

@@ -34,7 +34,8 @@ data Design { measures: MeasureCount, pattern: SmallPiece, stock: Stock, lengths
 type FabricId = Int where 1 <= it <= 2
 type OrderLength = Int where 1 <= it <= 2000
 
-data Sewing { garment: Pick, singer: Pick }
+type Number = Int where 1 <= it <= 3
+data Sewing { garment: Pick, singer: Pick, altered_number: Number? }
 
 type Edit =
   | measure(Pick, SmallBody, Height?)  // No garment needs a height, so it can come and go.
@@ -173,13 +174,17 @@ fn Production.replace_garment(edit self, at: Size, new: Garment) {
   @replan([new.name])
 }
 
-// Returns the fit that was sewn, or none if the singer doesn't wear the garment.
-fn Production.record(edit self, at: Size, id: Int) -> Fit? {
+// Returns false if the singer doesn't wear the garment, or has another piece than the one named.
+fn Production.record(edit self, at: Size, id: Int, altered_number: Number?) -> Bool {
   before = @pieces(@garments[at])
-  place = try before.find_where(piece => piece.singer_ids.has(id))
+  place = before.find_where(piece => piece.singer_ids.has(id)) else return false
+  if altered_number is some(number) and (number != place + 1 or number > @garments[at].stock.size) {
+    return false
+  }
+
   done = Piece { ..before[place], work: :keep, was_sewn: true }
   var after = copy before
-  if before[place].work == :keep { return done.fit }
+  if before[place].work == :keep { return true }
   if before[place].work == :alter {
     after[place] = done
     @garments[at].stock[place] = done.fit
@@ -191,7 +196,7 @@ fn Production.record(edit self, at: Size, id: Int) -> Fit? {
   }
 
   @recorded[@garments[at].name] = after
-  done.fit
+  true
 }
 
 // Every garment keeps its pieces, unless one of them would then be on two singers at once.
@@ -403,19 +408,22 @@ fn picked(pick: Pick, count: Size) -> Size? {
   if count == 0 { none } else { pick % count }
 }
 
-// Returns the production as it then is.
+// Returns the production as it then is. If a number is refused, it's sent again without one.
 fn House.record(self, take model: Production, ids: Ids, sewing: Sewing) -> Production {
   at = picked(sewing.garment, ids.garments.size) else return model
   (path, id) = ("/productions/{model.id}", singer_ids[sewing.singer])
-  fit = model.record(at, id)
-  body =
-    json.object().put("singer_id", id).put("fit", in_order(fit else model.garments[at].pattern))
+  theirs = model.pieces(model.garments[at]).first_where(piece => piece.singer_ids.has(id))
+  fit = in_order(theirs?.fit else model.garments[at].pattern)
+  var body = json.object().put("singer_id", id).put("fit", fit)
+  if sewing.altered_number is some(number) { body = body.put("altered_number", number) }
+  is_recorded = model.record(at, id, sewing.altered_number)
 
   before = @to_order(path)
   reply = @staff.post("{path}/garments/{ids.garments[at].id}/sewn", body.finish())
-  expect reply.status() == if fit is none { 409 } else { 204 }
+  expect reply.status() == if is_recorded { 204 } else { 409 }
   expect @to_order(path) == before
-  model
+  if is_recorded or sewing.altered_number is none { return model }
+  @record(model, @check(model), Sewing { ..sewing, altered_number: none })
 }
 
 fn House.to_order(self, path: Str) -> List<(Int, Int)> {
