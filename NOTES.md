@@ -17,6 +17,7 @@ None.
 11. The buyer is asked for all the fabric that's needed or used and isn't yet ordered, and for no more. Recording sewing never changes that amount.
 12. A scene is renamed in all of its outfits, or in none.
 13. Renaming a scene changes no other production.
+14. An alteration that's recorded with its number marks that piece, or none.
 
 ## Other rules
 - A garment fits as it is if the singer is within the `ease` of each measure's size. That's 0 unless staff set it.
@@ -44,7 +45,7 @@ None.
 - Where singers compete for a piece, one who fits it as it is comes first. Other ties go to the singer with the lower id. Where singers are together, one who loses a piece has another kept or altered, if there's one that they can have, before anything is remade.
 - A replacement can be taken in and let out as much as its pattern can, from the size of the singer it's cut for.
 - Recording a piece as sewn makes it `keep` for all of its singers, and puts it in stock at that fit. An altered piece keeps its place and its limits. A new one joins the end of the stock, and the other remakes follow it in their order. Nobody's piece and no other work changes, until the garment is next planned.
-- Recording a piece that's already `keep` changes nothing, not even `was_sewn`. Recording for a singer who has no piece with that fit, or who doesn't exist, gets `plan_changed`.
+- Recording a piece that's already `keep` changes nothing, not even `was_sewn`. Recording for a singer who has no piece with that fit, or who doesn't exist, gets `plan_changed`. So does an `altered_number` that isn't that piece's, even if it's `keep`, and any number for a remake. A null counts as none.
 - A piece's `was_sewn` stays true in that production, whatever work it's later given.
 - A singer who's keeping a sewn piece *holds* it, even if it was sewn for someone else. They go on keeping it, ahead of anyone else, while they wear the garment and fit it as it is. That's so even where moving them would save a remake. A hold that has ended doesn't come back by itself.
 - Of two holders of a piece who come to be together, the lower id keeps it. One who has lost it takes it from nobody else.

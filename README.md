@@ -4,7 +4,9 @@ An HTTP service on Postgres that copies a production for a new cast. It decides 
 
 A *garment* is a design, such as Tosca's gown. A *piece* is one physical instance of it. Each piece of a cast production is marked `keep`, `alter`, `remake`, or `spare` if nobody wears it. Singers who wear a garment in the same scene, in different roles, are *together*, and never share a piece of it.
 
-The workroom **records each piece as it's sewn**, by sending back one of its singers and its `fit` from GET `/p/work`. The piece joins the stock that later plans start from, and those who keep it *hold* it, ahead of anyone else. To correct a mistake, PUT the garment with the right `stock`. That doesn't give its fabric back, since the program can't tell a piece that was never sewn from one that was spoiled. If the fabric is still on the shelf, enter it as an order, like any from the house's own store.
+The workroom **records each piece as it's sewn**, by sending back one of its singers and its `fit` from GET `/p/work`. For an alteration, send its `number` too, as `altered_number`. Once the garment has been planned again, a recording without that can mark the wrong piece, and so can a late repeat without an `Idempotency-Key`.
+
+A recorded piece joins the stock that later plans start from, and those who keep it *hold* it, ahead of anyone else. To correct a mistake, PUT the garment with the right `stock`. That doesn't give its fabric back, since the program can't tell a piece that was never sewn from one that was spoiled. If the fabric is still on the shelf, enter it as an order, like any from the house's own store.
 
 A saved plan isn't worked out again when sewing is recorded, so it may have a remake that a new plan would save. Otherwise it stays as it is until it's next planned, and **sending the cast again** plans every garment. GET `/p/cast`, and PUT the reply back as it is. Do that:
 
@@ -62,7 +64,7 @@ Each request needs a bearer token. An account's `job` is `buyer`, `wardrobe` or 
 | GET, POST `/p/roles`; PUT, DELETE `/p/roles/:id` | wardrobe | `name` |
 | GET, POST `/p/garments`; GET, PUT, DELETE `/p/garments/:id` | wardrobe | `name`, `pattern`, `fabrics`, `stock`. A reply has its `pieces` too, each with `was_sewn` |
 | GET `/p/work` | wardrobe | Lists each garment that has pieces to alter or remake, with `name` and just those `pieces` |
-| POST `/p/garments/:id/sewn` | wardrobe | `singer_id`, `fit`. Replies 204, or 409 with `plan_changed` if they have no piece with that fit. It's safe to repeat |
+| POST `/p/garments/:id/sewn` | wardrobe | `singer_id`, `fit`, and for an alteration `altered_number`, from 1. Replies 204, or 409 with `plan_changed` if they have no piece with that fit, or a number is given and it isn't that piece in stock. It's safe to repeat until the garment is planned again |
 | GET, POST `/p/outfits`; PUT, DELETE `/p/outfits/:id` | wardrobe | `role_id`, `scene`, `garment_ids` |
 | POST `/p/scenes/rename` | wardrobe | `from`, `to`. Renames the scene in every outfit that has exactly that name. Replies 204, or 422 with `unknown_scene` if none has |
 | GET, PUT `/p/cast` | wardrobe | `cast`, from each role's name to its singers' ids. A reply has the ids of those who are `remeasured` too, which a PUT ignores |
@@ -100,7 +102,7 @@ A proof sees which statements are sent and with what, but not what Postgres does
 - A PUT of a garment that leaves out `stock` keeps it, with what's sewn and held. One that gives it keeps those just where a piece's place and fit are the same.
 - No other route writes what a plan depends on, apart from adding or renaming a role, and deleting a garment or a production. This trusts that the other ways to those tables in src/access.stet are read-only.
 
-**Recording a piece** (src/sewing.stet) marks the singer's piece with that fit as kept, sewn and in stock, and moves it ahead of any remakes. The other pieces keep their singers, fit, work and order. It succeeds without saving only if that piece is `keep` already. Recording a remake adds the garment's lengths to the used fabric once, and nothing else adds to that. Updating the rows that differ is only tested.
+**Recording a piece** (src/sewing.stet) marks the singer's piece with that fit as kept, sewn and in stock, and moves it ahead of any remakes. Given an `altered_number`, it only succeeds if that piece has that number and isn't a remake, and it uses no fabric. The other pieces keep their singers, fit, work and order. It succeeds without saving only if that piece is `keep` already. Recording a remake adds the garment's lengths to the used fabric once, and nothing else adds to that. Updating the rows that differ is only tested.
 
 **Renaming a scene** (src/outfits.stet and pieces.stet) to another name checks each garment that it found in both scenes, once the outfits have changed. It plans one again just when singers who share a piece of it are then together, and writes no other's pieces. Finding the garments that are in both scenes is only tested.
 

@@ -130,6 +130,14 @@ fn record_sewn(production: Recording, edit tx: Tx, id: Int, sewn: Sewn) {
     code: "plan_changed",
   )
 
+  if sewn.altered_number is some(number)
+      and (stored[at].number != number or stored[at].work == :remake) {
+    fail error.conflict(
+      "singer {sewn.singer_id} doesn't have piece {number} from stock",
+      code: "plan_changed",
+    )
+  }
+
   if stored[at].work == :keep { return }
   if stored[at].work == :remake { use_fabric(production, edit tx, id) }
   save_pieces(production, edit tx, stored, after_sewing(stored, at))

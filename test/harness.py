@@ -135,6 +135,8 @@ def check_plan(show, singers):
 
 def record(show, garment, piece):
     sewn = {"singer_id": piece["singer_ids"][0], "fit": piece["fit"]}
+    if piece["work"] == "alter":
+        sewn["altered_number"] = piece["number"]
     call("POST", f"{show}/garments/{garment['id']}/sewn", sewn, 204)
 
 
