@@ -1326,6 +1326,46 @@ test "a remake can't be recorded as an alteration, and no piece has a number bel
   })
 }
 
+// ## Correcting a pattern
+
+// The pattern that has a chest too, cut for this waist and chest.
+fn gown_for(waist: Int, chest: Int) -> Fit {
+  cut(waist) + [Sizing { ..cut(chest)[0], measure: :chest }]
+}
+
+test "a pattern isn't changed without a word about the pieces in stock" {
+  with_server(() => {
+    show = stage_roles(1, tunic)
+    show.cast(show.engage([[750]]))
+    (before, tighter) = (show.everything(), skirt(700, 660, 720, ease: 10))
+    for pattern in [tighter, altered(710), skirt(700, 660, 760, ease: 20), gown_for(700, 900)] {
+      refused = show.put("/garments/1", design_json(pattern))
+      expect refused.status() == 400 and refused.text_at("error").contains("send `stock`")
+    }
+
+    expect show.everything() == before
+    expect show.put("/garments/1", design_json(tunic, name: "smock")).status() == 204
+    expect show.pieces() == ["alter 750 [1]"]
+
+    expect show.put("/garments/1", design_json(tighter, [tighter])).status() == 204
+    expect show.pieces() == ["spare 700 []", "remake 750 [1]"] and show.figures() == "800 0 0 800"
+    expect show.shown_pieces(0)[1].fit == skirt(750, 710, 770, ease: 10)
+  })
+}
+
+test "a pattern needs no stock if there's none, or if its measures are only in another order" {
+  with_server(() => {
+    show = stage_roles(1, tunic, [])
+    show.cast(show.engage([[750]]))
+    expect show.put("/garments/1", design_json(skirt(700, 660, 720, ease: 10))).status() == 204
+    expect show.shown_pieces(0).map(piece => piece.fit) == [skirt(750, 710, 770, ease: 10)]
+
+    gown = "/garments/{added(show.post("/garments", design_json(gown_for(700, 900))))}"
+    expect show.put(gown, design_json(gown_for(700, 900).reversed())).status() == 204
+    expect show.get(gown).json_at("pattern") == json.encode(gown_for(700, 900).reversed())
+  })
+}
+
 // ## Plans that start from what's been sewn
 
 // The first singer has a waist of 820. Her gown has been ordered and sewn.
