@@ -6,7 +6,7 @@
 // with the server, which has proofs and tests of its own.
 import json { Json }
 import server/scenarios { Reply, TestClient }
-import ./fits { Fit, Measurements }
+import ./fits { Fit, Measurements, Sizing }
 import ./helpers { SmallBody, SmallPiece }
 import ./pairs { Pairs }
 import ./plans { Work }
@@ -37,6 +37,9 @@ type OrderLength = Int where 1 <= it <= 2000
 type Number = Int where 1 <= it <= 3
 data Sewing { garment: Pick, singer: Pick, altered_number: Number? }
 
+// Each lists a pattern's measures in another order, and all but the first change it in one way.
+type Correction = order | size | min | max | ease | measure
+
 type Edit =
   | measure(Pick, SmallBody, Height?)  // No garment needs a height, so it can come and go.
   | cast(Cast)
@@ -45,6 +48,7 @@ type Edit =
   | add_garment(Design)
   | replace_garment(Pick, Design)
   | replace_lengths(Pick, [Centimetres; 2])  // and leave out the stock
+  | correct_pattern(Pick, Correction)        // and leave out the stock
   | cut_stock(Pick, Choice)                  // to these of its pieces
   | delete_garment(Pick)
   | add_outfit(Pick, Scene, Choice)
@@ -107,6 +111,19 @@ fn Design.garment(self, name: Text) -> Garment {
     pattern: @pattern.fit(@measures),
     fabrics: fabrics_of(@lengths),
     stock: @stock.map(piece => piece.fit(@measures)),
+  }
+}
+
+fn Correction.of(self, pattern: Fit) -> Fit {
+  var corrected = pattern.reversed()
+  was = corrected.pop() else return [Sizing { measure: :waist, size: 703, min: 701, max: 705 }]
+  match self {
+    :order => corrected + [was]
+    :size => corrected + [Sizing { ..was, size: was.size + 1, max: max(was.max, was.size + 1) }]
+    :min => corrected + [Sizing { ..was, min: was.min - 1 }]
+    :max => corrected + [Sizing { ..was, max: was.max + 1 }]
+    :ease => corrected + [Sizing { ..was, ease: was.ease + 1 }]
+    :measure => corrected
   }
 }
 
@@ -431,6 +448,10 @@ fn House.to_order(self, path: Str) -> List<(Int, Int)> {
   list.fabrics.map(line => (line.fabric_id, line.to_order_cm))
 }
 
+fn Garment.without_stock(self) -> Text {
+  json.object().put("name", @name).put("pattern", @pattern).put("fabrics", @fabrics).finish()
+}
+
 fn House.put_garment(edit self, ids: Ids, at: Size, garment: Garment) {
   @latest.replace_garment(at, garment)
   @change("PUT", "/garments/{ids.garments[at].id}", json.encode(garment))
@@ -480,10 +501,17 @@ fn House.edit(edit self, change: Edit) {
     :replace_lengths(pick, lengths) => {
       at = picked(pick, ids.garments.size) else return
       @latest.garments[at].fabrics = fabrics_of(lengths)
-      Garment { name, pattern, fabrics, .. } = copy @latest.garments[at]
-      @latest.replan([name])
-      body = json.object().put("name", name).put("pattern", pattern).put("fabrics", fabrics)
-      @change("PUT", "/garments/{ids.garments[at].id}", body.finish())
+      @latest.replan([ids.garments[at].name])
+      @change("PUT", "/garments/{ids.garments[at].id}", @latest.garments[at].without_stock())
+    }
+    :correct_pattern(pick, correction) => {
+      at = picked(pick, ids.garments.size) else return
+      was = copy @latest.garments[at]
+      new = Garment { ..was, pattern: correction.of(was.pattern) }
+      is_allowed = was.stock.is_empty() or in_order(new.pattern) == in_order(was.pattern)
+      if is_allowed { @latest.replace_garment(at, new) }
+      path = "/productions/{@latest.id}/garments/{ids.garments[at].id}"
+      expect @staff.put(path, new.without_stock()).status() == if is_allowed { 204 } else { 400 }
     }
     :delete_garment(pick) => {
       at = picked(pick, ids.garments.size) else return
