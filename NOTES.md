@@ -50,8 +50,8 @@ None.
 - A singer who's keeping a sewn piece *holds* it, even if it was sewn for someone else. They go on keeping it, ahead of anyone else, while they wear the garment and fit it as it is. That's so even where moving them would save a remake. A hold that has ended doesn't come back by itself.
 - Of two holders of a piece who come to be together, the lower id keeps it. One who has lost it takes it from nobody else.
 - Others can share a piece that's held, if they fit it as it is. One that nobody holds is ordinary stock.
-- When a garment is given a `stock`, a piece stays sewn, and held, just when its place and its fit are the same. If `stock` is left out, the pattern has to keep its measures, unless nothing is in stock.
-- Two fits are the same whatever order they list their measures in.
+- When a garment is given a `stock`, a piece stays sewn, and held, just when its place and its fit are the same. If `stock` is left out, the pattern can't change in any way, unless nothing is in stock.
+- Two fits, or two patterns, are the same whatever order they list their measures in.
 - Recording a remake adds the lengths that its garment has at that moment to `used_cm`, for good. An alteration takes no fabric.
 - Correcting a piece that was recorded by mistake doesn't give its fabric back, since one that was never sewn can't be told from one that was spoiled. Fabric that's still on the shelf is entered as an order, like any from the house's own store.
 - `to_order_cm` is `length_cm` plus `used_cm` less `ordered_cm`, and never below 0. A fabric is listed if any of those is above 0. The house's own store of fabric counts only once it's entered as an order.

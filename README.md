@@ -72,7 +72,7 @@ Each request needs a bearer token. An account's `job` is `buyer`, `wardrobe` or 
 
 - Measurements and sizes are whole millimetres, from 1 to 5000. The measures are `height`, `head`, `neck`, `shoulders`, `chest`, `underbust`, `waist`, `hips`, `nape_to_waist`, `sleeve`, `upper_arm`, `wrist`, `hand`, `waist_to_floor`, `inseam`, `outseam`, `thigh`, `calf`, `ankle` and `foot`.
 - A `pattern` lists the measures that matter for a garment. It's sewn for a body of `size`, can be altered for any from `min` to `max`, and needs no work within `ease` of its size.
-- `stock` lists the pieces that the house has, each written like the pattern. A POST that leaves it out gets one piece, cut to the pattern. A PUT that leaves it out keeps the stock as it is.
+- `stock` lists the pieces that the house has, each written like the pattern. A POST that leaves it out gets one piece, cut to the pattern. A PUT that leaves it out keeps the stock as it is, and gets 400 if it changes the pattern, unless nothing is in stock.
 - Each of the buyer's `fabrics` has `length_cm` for the pieces still to be made, `used_cm` for those recorded as sewn, `ordered_cm`, and `to_order_cm` for what the orders don't cover.
 - A list has `items`, and a `next` to send as `?after=`. A POST that adds something replies with the new `id`, and is safe to repeat with an `Idempotency-Key` header.
 - A malformed body gets 400, as does a list of singers, garments or fabrics that's too long, or a role with an empty one. An unknown id in a body, a role that a cast leaves out or a missing measurement gets 422. A change over a quota gets 409, as does one to a production that's been revived, unless it's sewing or an order. So does deleting a production that has a sewn piece (`has_sewing`) or an order (`has_orders`).
@@ -99,7 +99,7 @@ A proof sees which statements are sent and with what, but not what Postgres does
 
 - One that changes the cast, an outfit or a garment, deletes a role or makes a revival then plans again each garment that it changed, or found in that outfit or role. A new cast or a revival plans all of them. Renaming a scene has its own rule, below.
 - Each of those garments ends with pieces that follow the rules above, for the stock, outfits and cast that were just read. Pieces are written nowhere else, except as stock that's then planned, or to record sewing.
-- A PUT of a garment that leaves out `stock` keeps it, with what's sewn and held. One that gives it keeps those just where a piece's place and fit are the same.
+- A PUT of a garment that leaves out `stock` keeps it, with what's sewn and held, and only succeeds if the pattern is the same or nothing is in stock. One that gives it keeps those just where a piece's place and fit are the same.
 - No other route writes what a plan depends on, apart from adding or renaming a role, and deleting a garment or a production. This trusts that the other ways to those tables in src/access.stet are read-only.
 
 **Recording a piece** (src/sewing.stet) marks the singer's piece with that fit as kept, sewn and in stock, and moves it ahead of any remakes. Given an `altered_number`, it only succeeds if that piece has that number and isn't a remake, and it uses no fabric. The other pieces keep their singers, fit, work and order. It succeeds without saving only if that piece is `keep` already. Recording a remake adds the garment's lengths to the used fabric once, and nothing else adds to that. Updating the rows that differ is only tested.

@@ -87,13 +87,34 @@ fn replace_garment(production: Editing, edit tx: Tx, id: Int, new: NewGarment) {
     }
   }
 
+  // Pieces are never left as they are under another pattern, which may be a correction to them too.
+  claim before pattern_of(from, _, garment_id) {
+    from.id == production.id and garment_id == id and Editing.garments never called
+  }
+
+  claim if succeeds and new.stock is none {
+    (any pieces.of_garment returned stored { piece_rows.stock_among(stored).is_empty() })
+      or any pattern_of returned was { fits.is_same(was, new.pattern) }
+  }
+
   before = piece_rows.stock_among(pieces.of_garment(production.viewing(), edit tx, id))
+  if new.stock is none and not before.is_empty() {
+    error.check(
+      fits.is_same(pattern_of(production.viewing(), edit tx, id), new.pattern),
+      "the pattern has changed, so send `stock` to say what its pieces measure",
+    )
+  }
+
   stock = if new.stock is some(given) { stocks.replaced(before, given) } else { before }
   _ = error.found(tx.execute_one<Int>("""
     update {production.garments()} set name = {new.name}, pattern = {AsText(new.pattern)}
     where id = {id} returning id
     """))
   save_parts(production, edit tx, id, new, stock)
+}
+
+fn pattern_of(production: Viewing, edit tx: Tx, id: Int) -> Fit {
+  error.found(tx.find<StoredGarment>(production.garments(), id)).pattern.value
 }
 
 fn delete_garment(production: Editing, edit tx: Tx, id: Int) {
