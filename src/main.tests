@@ -1488,6 +1488,49 @@ test "a sewn piece that's moved in the stock is no longer sewn" {
   })
 }
 
+// ## Planning again when nothing has changed
+
+fn coat(waist: Int) -> Fit { skirt(waist, waist - 40, waist + 60, ease: 20) }
+
+fn Show.record_all(self) {
+  for piece in @shown_pieces(0) { @record(piece.singer_ids.first() else continue, piece.fit) }
+}
+
+test "a cast that's fully dressed gets no work, however its garment comes to be planned again" {
+  with_server(() => {
+    show = stage_roles(7, coat(700), [730, 720, 750, 750, 750, 750, 720].map(size => coat(size)))
+    show.cast(show.engage([[730], [730, 720], [740, 710], [740, 710], [730, 720], [700], [750]]))
+    show.record_all()
+    (dressed, stock) = (show.pieces(), show.shown_pieces(0).map(piece => piece.fit))
+    expect show.get("/work").json_at("items") == "[]" and show.figures() == "0 1600 0 1600"
+
+    for (path, body) in [
+      ("/cast", show.get("/cast").body),
+      ("/garments/1", design_json(coat(700), name: "coat")),
+      ("/garments/1", design_json(coat(700), stock)),
+      ("/outfits/1", outfit_json(1, "Act 1", [1])),
+    ] {
+      expect show.put(path, body).status() == 204
+      expect show.pieces() == dressed and show.figures() == "0 1600 0 1600"
+    }
+
+    _ = show.add_outfit(1, "Act 2", [1])
+    expect show.pieces() == dressed
+  })
+}
+
+test "a revival with the same tangled cast sews nothing, whether or not its source's was recorded" {
+  is_recorded = each(false, true)
+  with_server(() => {
+    show = stage_roles(7, coat(700))
+    cast = show.engage([[750, 700], [720], [720], [720], [710], [730, 720], [750]])
+    show.cast(cast)
+    if is_recorded { show.record_all() }
+    revival = show.revive(cast)
+    expect revival.get("/work").json_at("items") == "[]" and revival.figures() == ""
+  })
+}
+
 // ## Renaming a scene
 
 fn Show.try_to_rename(self, from: Str, to: Str) -> Reply {
