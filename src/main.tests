@@ -1,6 +1,7 @@
 // These tests run the real server beside an empty database, on a simulated network and clock.
 import json
 import keys { FakeKeys }
+import random { Rng }
 import sql
 import tasks
 import server/access_test { Customer }
@@ -1528,6 +1529,85 @@ test "a revival with the same tangled cast sews nothing, whether or not its sour
     if is_recorded { show.record_all() }
     revival = show.revive(cast)
     expect revival.get("/work").json_at("items") == "[]" and revival.figures() == ""
+  })
+}
+
+// A chorus has 6 to 12 roles in one scene, of one or two singers each. Their sizes are so close
+// that the search for a sharing often gives up.
+fn draw_fit(edit rng: Rng) -> Fit {
+  coat(700 + 10 * rng.below(6)) + [Sizing { ..coat(900)[0], measure: :chest }]
+}
+
+fn stage_chorus(edit rng: Rng) -> Show {
+  roles = 6 + rng.below(7)
+  stage_roles(roles, draw_fit(edit rng), List.filled_by(rng.below(roles), _ => draw_fit(edit rng)))
+}
+
+fn Show.engage_chorus(self, edit rng: Rng) -> List<(Text, List<Int>)> {
+  List.filled_by(@get("/roles").int_at("items.size"), at => {
+    bodies = List.filled_by(1 + rng.below(2), _ => (700 + 10 * rng.below(6), 900))
+    ("{at + 1}", bodies.map(((waist, chest)) => add_body(@staff, waist, chest)))
+  })
+}
+
+fn add_body(staff: TestClient, waist: Int, chest: Int) -> Int {
+  measurements = json.object().put("waist", waist).put("chest", chest)
+  added(
+    staff.post(
+      "/singers",
+      json.object().put("name", "Maria").object("measurements", measurements).finish(),
+    )
+  )
+}
+
+fn Show.record_some(self, edit rng: Rng) {
+  for piece in @shown_pieces(0) {
+    if piece.work is "alter" | "remake" and rng.below(3) > 0 {
+      @record(piece.singer_ids[0], piece.fit)
+    }
+  }
+}
+
+data ShownDesign is json.Json { pattern: Fit, stock: List<Fit> }
+
+// These plan garment 1 again, and change nothing that its plan depends on.
+type Prod = cast | name | order_of_measures | outfit | solo_scene
+
+fn Show.prod(self, how: Prod) {
+  ShownDesign { pattern, stock } = json.decode<ShownDesign>(@get("/garments/1").body)
+  reversed = design_json(pattern.reversed(), stock.map(fit => fit.reversed()))
+  reply = match how {
+    :cast => @put("/cast", @get("/cast").body)
+    :name => @put("/garments/1", design_json(pattern, name: "coat"))
+    :order_of_measures => @put("/garments/1", reversed)
+    :outfit => @put("/outfits/1", outfit_json(1, "Act 1", [1]))
+    :solo_scene => @delete("/outfits/{@add_outfit(1, "Act 2", [1])}")
+  }
+
+  expect reply.status() == 204
+}
+
+fn Show.count(self, work: Str) -> Int { @shown_pieces(0).count(piece => piece.work == work) }
+
+test "however tangled a chorus is, planning it again adds no remake, and reviving it sews nothing" (
+  seed: u32,
+  prods: [Prod; 4],
+) {
+  set_time_limit(5m)
+  with_row_rules(() => {
+    var rng = random.new(seed)
+    show = stage_chorus(edit rng)
+    cast = show.engage_chorus(edit rng)
+    show.cast(cast)
+    for how in prods {
+      show.record_some(edit rng)
+      (remakes, alterations) = (show.count("remake"), show.count("alter"))
+      show.prod(how)
+      expect show.count("remake") <= remakes
+      if remakes + alterations == 0 { expect show.count("alter") == 0 }
+    }
+
+    expect show.revive(cast).get("/work").json_at("items") == "[]"
   })
 }
 
