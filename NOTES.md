@@ -18,12 +18,13 @@ None.
 12. A scene is renamed in all of its outfits, or in none.
 13. Renaming a scene changes no other production.
 14. An alteration that's recorded with its number marks that piece, or none.
+15. If nothing about a garment or its singers has changed, planning it again never asks for more fabric, and a revival sews none of it.
 
 ## Other rules
 - A garment fits as it is if the singer is within the `ease` of each measure's size. That's 0 unless staff set it.
 - An alteration is shared only by singers who need exactly the same one. A gown of 700 with an ease of 10 is let out for a waist of 720, and remade for one of 725.
 - A new piece is cut for the first singer who needs it, in the order of their ids. Later ones share it if they fit it as it is.
-- Keeping a piece that fits comes before saving a remake.
+- Keeping a piece that fits comes before saving a remake, except in a garment that's unchanged.
 - Lengths don't follow a singer's size. A replacement takes those that staff gave for the garment.
 - A production is revived once. To recast it again, revive the latest revival, or delete that and start again.
 - A role's singers sing on different nights, so they may share a piece. Each member of a chorus needs a role, but they can all list one garment.
@@ -34,6 +35,8 @@ None.
 - A production that's been revived can't be changed or deleted, until its revival is. Its sewing can still be recorded, and its orders added or deleted, which doesn't change the revival.
 - A production that has a sewn piece or an order can't be deleted. Used fabric alone doesn't stop that.
 - Changing a production's cast, outfits, roles or garments plans the affected garments again, from their stock. That includes the sewing that's been recorded, and no other.
+- A garment is *unchanged* if its pattern, stock, singers, their measurements and who's together are as when it was last planned, apart from recorded sewing. Only the pattern's measures count, in any order. Its new plan is used unless that has more remakes, or has work where there was none. Then the old one stays, whatever the rules on ties and on keeping a piece that fits.
+- A plan that an earlier version saved counts as unchanged if it still suits just the garment's singers. So does a revival's source's, once its sewing is done.
 - Renaming a scene is the exception, and leaves the pieces, their work and the buyer's list as they were. Renaming it to a name that's in use joins the two scenes. If that puts singers who share a piece together, it isn't refused. Their garment is planned again, and no other is. The whole rename is refused if that plan would go over a quota.
 - Renaming a scene doesn't send the cast again, so anyone who's remeasured still is.
 - Changes to one production take turns, so one that's sent during its revival waits, and is then refused, unless it's sewing or an order. Work on other productions carries on.

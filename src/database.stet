@@ -182,5 +182,6 @@ pub Migrations is db.Schema {
           primary key (production_id, fabric_id))
         """,
     ),
+    db.step("add_planned_for", "alter table piece add planned_for bigint"),
   ]
 }

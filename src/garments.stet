@@ -50,7 +50,7 @@ spec fn is_restocked(
   given: List<Fit>?,
 ) -> Bool {
   after Editing.garments returned _ {
-    any pieces.restock(production, _, garment, stock) returned _ {
+    any pieces.restock(production, _, garment, stock, _) returned _ {
       production.id == production_id
         and garment.id == garment_id
         and if given is some(fits) {
@@ -73,7 +73,7 @@ fn add_garment(production: Editing, edit tx: Tx, new: NewGarment) -> Created<Add
     values ({production.id}, {new.name}, {AsText(new.pattern)}) returning id
     """))
   Quota.garments_per_production.check_rows(edit tx, production.viewing().garments())
-  save_parts(production, edit tx, id, new, stocks.replaced([], new.stock else [new.pattern]))
+  save_parts(production, edit tx, id, new, stocks.replaced([], new.stock else [new.pattern]), [])
   Created(Added { id })
 }
 
@@ -97,7 +97,8 @@ fn replace_garment(production: Editing, edit tx: Tx, id: Int, new: NewGarment) {
       or any pattern_of returned was { fits.is_same(was, new.pattern) }
   }
 
-  before = piece_rows.stock_among(pieces.of_garment(production.viewing(), edit tx, id))
+  stored = pieces.of_garment(production.viewing(), edit tx, id)
+  before = piece_rows.stock_among(stored)
   if new.stock is none and not before.is_empty() {
     error.check(
       fits.is_same(pattern_of(production.viewing(), edit tx, id), new.pattern),
@@ -110,7 +111,7 @@ fn replace_garment(production: Editing, edit tx: Tx, id: Int, new: NewGarment) {
     update {production.garments()} set name = {new.name}, pattern = {AsText(new.pattern)}
     where id = {id} returning id
     """))
-  save_parts(production, edit tx, id, new, stock)
+  save_parts(production, edit tx, id, new, stock, stored)
 }
 
 fn pattern_of(production: Viewing, edit tx: Tx, id: Int) -> Fit {
@@ -121,7 +122,14 @@ fn delete_garment(production: Editing, edit tx: Tx, id: Int) {
   tx.must_change("delete from {production.garments()} where id = {id}")
 }
 
-fn save_parts(production: Editing, edit tx: Tx, id: Int, new: NewGarment, stock: [Stocked]) {
+fn save_parts(
+  production: Editing,
+  edit tx: Tx,
+  id: Int,
+  new: NewGarment,
+  stock: [Stocked],
+  stored: [StoredPiece],
+) {
   check_measures(new.pattern, stock)
 
   fabric_ids = new.fabrics.map(length => length.fabric_id)
@@ -138,7 +146,7 @@ fn save_parts(production: Editing, edit tx: Tx, id: Int, new: NewGarment, stock:
   tx.execute("delete from {production.lengths()} where garment_id = {id}")
   _ = tx.insert_all(production.lengths(), rows)
   garment = piece_rows.Garment { production_id: production.id, id, pattern: AsText(new.pattern) }
-  pieces.restock(production, edit tx, garment, stock)
+  pieces.restock(production, edit tx, garment, stock, stored)
 }
 
 // A piece that left out one of the pattern's measures would be reused without a look at that.

@@ -383,7 +383,8 @@ fn Show.shown_pieces(self, position: Int) -> List<ShownPiece> {
 // whether it was sewn.
 fn Show.pieces(self, position: Int = 0) -> List<Text> {
   @shown_pieces(position).map(piece => {
-    line = "{piece.work} {piece.fit[0].size} {piece.singer_ids}"
+    waist = piece.fit.first_where(sizing => sizing.measure == :waist) else panic("it has a waist")
+    line = "{piece.work} {waist.size} {piece.singer_ids}"
     if piece.was_sewn { "{line} sewn" } else { line }
   })
 }
@@ -1529,6 +1530,80 @@ test "a revival with the same tangled cast sews nothing, whether or not its sour
     if is_recorded { show.record_all() }
     revival = show.revive(cast)
     expect revival.get("/work").json_at("items") == "[]" and revival.figures() == ""
+  })
+}
+
+// Adds singers with these waists and chests, and returns a cast in which they all share role 1.
+fn Show.engage_for_gown(self, bodies: [(Int, Int)]) -> List<(Text, List<Int>)> {
+  [("1", bodies.map(((waist, chest)) => add_body(@staff, waist, chest)))]
+}
+
+fn change_rows(statement: sql.Statement) {
+  with db.Pool = db.new_pool(), db.Db = test_db.of_scene() {
+    db.transaction(tx => tx.execute(statement))
+  }
+}
+
+// The second singer fits the first's gown once it's let out. The last two only share a remake if
+// it's cut for her, so a new plan would make two.
+fn stage_shared_remake() -> Show {
+  show = stage_roles(1, gown_for(700, 900))
+  show.cast(show.engage_for_gown([(760, 960), (750, 950), (740, 960), (760, 940)]))
+  show.record(1, show.shown_pieces(0)[0].fit)
+  expect show.pieces() == ["keep 760 [1] sewn", "remake 750 [2, 3, 4]"]
+  show
+}
+
+test "a singer isn't moved to a sewn piece that she fits, if that would add a remake" {
+  (how, is_from_earlier_version) = (each(Prod.all), each(false, true))
+  with_server(() => {
+    show = stage_shared_remake()
+    if is_from_earlier_version { change_rows("update piece set planned_for = null") }
+
+    show.measure(4, `{"waist":760,"chest":940,"height":1700}`)
+    show.prod(how)
+    expect show.pieces() == ["keep 760 [1] sewn", "remake 750 [2, 3, 4]"]
+    expect show.figures() == "800 0 0 800"
+  })
+}
+
+type SmallChange = measurement | pattern | stock | together
+
+test "after a change, keeping a piece that fits comes first again, though the old plan would do" {
+  change = each(SmallChange.all)
+  with_server(() => {
+    show = stage_shared_remake()
+    (pattern, sewn) = (gown_for(700, 900), show.shown_pieces(0)[0].fit)
+    match change {
+      :measurement => {
+        show.measure(4, `{"waist":759,"chest":940}`)
+        show.prod(:cast)
+      }
+      :pattern =>
+        expect show.put("/garments/1", design_json(gown_for(710, 900), [sewn])).status() == 204
+      :stock => {
+        stock: List<Fit> = [sewn, gown_for(2000, 2000)]
+        expect show.put("/garments/1", design_json(pattern, stock)).status() == 204
+      }
+      :together => {
+        for role in ["2", "3"] { _ = show.add_outfit(show.add_role(role), "Act 2", [1]) }
+        show.cast([("1", [1, 2, 3, 4]), ("2", [1]), ("3", [3])])
+      }
+    }
+
+    expect show.pieces()[0] == "keep 760 [1, 2] sewn" and show.figures() == "1600 0 0 1600"
+  })
+}
+
+test "a plan that an earlier version gave to singers who are together isn't kept" {
+  with_server(() => {
+    guards = stage_guards([700, 705])
+    guards.move_second_to("Act 2")
+    guards.cast([1], [2])
+    change_rows("update piece set planned_for = null")
+    change_rows("update outfit set scene = 'Act 1'")
+    guards.cast([1], [2])
+    expect guards.show.pieces() == ["keep 700 [1]", "remake 705 [2]"]
   })
 }
 

@@ -17,7 +17,8 @@ pub data StoredPiece is Row {
   stock_fit: AsText<Fit>?,  // as it is now, or none if it's still to be made
   fit: AsText<Fit>,         // once the sewing is done
   singer_ids: List<Int>,
-  was_sewn: Bool,  // Some sewing on it has been recorded in this production.
+  was_sewn: Bool,     // Some sewing on it has been recorded in this production.
+  planned_for: Int?,  // a fingerprint of what it was planned for, which replans.stet explains
 }
 
 pub data Garment is Row { production_id: Int, id: Int, pattern: AsText<Fit> }
@@ -41,6 +42,13 @@ pub fn stock_among(pieces: [StoredPiece]) -> List<Stocked> {
     }
   }
 
+  // The stock comes first in a plan, so each piece has the same place in both.
+  claim every at, piece in pieces {
+    if every earlier in 0..=at { pieces[earlier].stock_fit is not none } {
+      at < result.size and result[at] == piece.stocked()
+    }
+  }
+
   pieces.filter_map(piece => piece.stocked())
 }
 
@@ -53,7 +61,30 @@ fn StoredPiece.stocked(self) -> Stocked? {
   }
 }
 
-// Returns rows for a stock that's about to be planned. Only its holders wear anything.
+// Returns rows for a stock that's about to be planned. If that's the stock that the garment had,
+// they keep their plan, and only the order of their measures follows the new lists.
+pub fn restocked(stored: [StoredPiece], garment: Garment, stock: [Stocked]) -> List<StoredPiece> {
+  claim stock_among(result) == stock or result == unplanned(garment, stock)
+
+  relisted = List.filled_by(stored.size, at => {
+    order = if at < stock.size { stock[at].fit } else { garment.pattern.value }
+    StoredPiece {
+      ..stored[at],
+      stock_fit: stored[at].stock_fit.map(fit => in_order_of(order, fit.value)),
+      fit: in_order_of(order, stored[at].fit.value),
+    }
+  })
+
+  if stock_among(relisted) == stock { relisted } else { unplanned(garment, stock) }
+}
+
+// Any measures that `order` doesn't have come last.
+fn in_order_of(order: [Sizing], fit: [Sizing]) -> AsText<Fit> {
+  measures = order.map(sizing => sizing.measure)
+  AsText(fit.sorted_by(sizing => measures.find(sizing.measure) else measures.size))
+}
+
+// Only the stock's holders wear anything.
 pub fn unplanned(garment: Garment, stock: [Stocked]) -> List<StoredPiece> {
   claim result.size == stock.size and carries_over(result, garment, stock)
   claim every at, row in result {
@@ -69,10 +100,13 @@ pub fn unplanned(garment: Garment, stock: [Stocked]) -> List<StoredPiece> {
     fit: AsText(stock[at].fit),
     singer_ids: stock[at].holder_ids,
     was_sewn: stock[at].was_sewn,
+    planned_for: none,
   })
 }
 
 // ## What the claims mean
+
+pub spec fn remakes(rows: [StoredPiece]) -> Int { rows.count(row => row.work == :remake) }
 
 // The rows are the garment's. They start with each piece of its stock, once, and the rest are new.
 pub spec fn carries_over(rows: [StoredPiece], garment: Garment, stock: [Stocked]) -> Bool {
@@ -138,6 +172,15 @@ spec fn is_cut_if_new(row: StoredPiece, pattern: [Sizing], singers: Singers) -> 
   }
 }
 
+// Nothing is made for a singer who could have had a spare piece.
+spec fn overlooks_no_spare(rows: [StoredPiece], singers: Singers) -> Bool {
+  every row in rows, id in row.singer_ids, spare in rows {
+    if row.stock_fit is none and spare.work == :spare {
+      singers.get(id) is some(singer) and not within_limits(spare.fit.value, singer)
+    }
+  }
+}
+
 // The singer couldn't have had a spare piece, or shared one that comes before theirs, unless
 // someone they're together with wears that.
 spec fn has_no_other_piece(
@@ -191,7 +234,8 @@ spec fn honours_holds(
   }
 }
 
-pub spec fn is_plan(
+// These hold of a plan for as long as it's kept.
+pub spec fn is_sound(
   rows: [StoredPiece],
   garment: Garment,
   stock: [Stocked],
@@ -204,8 +248,77 @@ pub spec fn is_plan(
     and keeps_apart(rows, together)
     and (every row in rows { fits_its_singers(row, singers) and is_spare_if_unworn(row) })
     and (every row in rows { is_cut_if_new(row, garment.pattern.value, singers) })
-    and makes_only_what_is_needed(rows, singers, together)
+    and overlooks_no_spare(rows, singers)
     and honours_holds(rows, stock, singer_ids, singers, together)
+}
+
+// A new plan misses no sharing either, though recording its sewing may open some.
+pub spec fn is_plan(
+  rows: [StoredPiece],
+  garment: Garment,
+  stock: [Stocked],
+  singer_ids: [Int],
+  singers: Singers,
+  together: Pairs,
+) -> Bool {
+  is_sound(rows, garment, stock, singer_ids, singers, together)
+    and makes_only_what_is_needed(rows, singers, together)
+}
+
+// ## Checking a stored plan
+
+pub fn still_serves(
+  rows: [StoredPiece],
+  garment: Garment,
+  singer_ids: [Int],
+  singers: Singers,
+  together: Pairs,
+) -> Bool {
+  claim result == is_sound(rows, garment, stock_among(rows), singer_ids, singers, together)
+
+  in_stock = rows.count(row => row.stock_fit is not none)
+  is_listed = every at, row in rows {
+    (row.production_id, row.garment_id, row.number) == (garment.production_id, garment.id, at + 1)
+      and if at < in_stock {
+        row.stock_fit is not none
+      } else {
+        row.stock_fit is none and not row.was_sewn
+      }
+  }
+
+  is_listed
+    and singer_ids.all(id => rows.count(row => row.singer_ids.has(id)) == 1)
+    and rows.all(row => row.singer_ids.all(id => singer_ids.has(id)))
+    and rows.all(
+      row => row.singer_ids.all(a => row.singer_ids.all(b => a == b or not together.has(a, b)))
+    )
+    and rows.all(row => if row.stock_fit is some(before) {
+      row.serves_from_stock(before.value, singers)
+    } else {
+      row.serves_as_new(garment.pattern.value, singers, rows)
+    })
+}
+
+fn StoredPiece.serves_from_stock(self, before: Fit, singers: Singers) -> Bool {
+  if @singer_ids.is_empty() { return @work == :spare and @fit.value == before }
+
+  @work == (if @fit.value == before { :keep } else { :alter })
+    and @singer_ids.all(
+      id => singers.get(id) is some(singer) and fits.altered_for(before, singer) == @fit.value
+    )
+}
+
+fn StoredPiece.serves_as_new(self, pattern: Fit, singers: Singers, rows: [StoredPiece]) -> Bool {
+  @work == :remake
+    and @singer_ids.any(
+      id => singers.get(id) is some(singer)
+        and (fits.cut_for(pattern, singer) catch _ { return false }) == @fit.value
+    )
+    and @singer_ids.all(id => {
+      singers.get(id) is some(singer)
+        and fits.altered_for(@fit.value, singer) == @fit.value
+        and rows.all(row => row.work != :spare or fits.altered_for(row.fit.value, singer) is none)
+    })
 }
 
 // ## Planning
@@ -283,6 +396,7 @@ fn to_rows(
       fit: AsText(piece.after else piece.before),
       singer_ids: worn_by(planned, singer_ids, at),
       was_sewn: at < stock.size and stock[at].was_sewn,
+      planned_for: none,
     })
   }
 

@@ -1,9 +1,10 @@
 // The physical pieces of each garment, as they're stored: what has to be done to each, and who
-// wears it. piece_rows.stet decides that, and this module feeds it and saves its answers.
+// wears it. replans.stet decides that, and this module feeds it and saves its answers.
 import server/db { Tx }
 import ./access { Editing, Viewing }
 import ./piece_rows { Garment, StoredPiece, carries_over, stock_among }
 import ./quotas { Quota }
+import ./replans
 import ./stocks { Stocked }
 import ./wearers { Link, Wearers }
 
@@ -19,10 +20,16 @@ pub fn of_garment(production: Viewing, edit tx: Tx, id: Int) -> List<StoredPiece
   tx.all<StoredPiece>("select * from {production.pieces()} where garment_id = {id} order by number")
 }
 
-// Replaces a garment's pieces with those that the house has, and plans it again.
-pub fn restock(production: Editing, edit tx: Tx, garment: Garment, stock: [Stocked]) {
-  claim before save_stock(saved_in, _, of, saved) {
-    saved_in.id == production.id and of == garment and saved == stock
+// Replaces a garment's stored pieces with those that the house has, and plans it again.
+pub fn restock(
+  production: Editing,
+  edit tx: Tx,
+  garment: Garment,
+  stock: [Stocked],
+  stored: [StoredPiece],
+) {
+  claim before save_stock(saved_in, _, of, saved, was) {
+    saved_in.id == production.id and of == garment and saved == stock and was == stored
   }
 
   claim if succeeds {
@@ -30,23 +37,29 @@ pub fn restock(production: Editing, edit tx: Tx, garment: Garment, stock: [Stock
       and after save_stock returned _ { is_replanned(production.id, [garment.id]) }
   }
 
-  save_stock(production, edit tx, garment, stock)
+  save_stock(production, edit tx, garment, stock, stored)
   replan(production, edit tx, [garment.id])
 }
 
-fn save_stock(production: Editing, edit tx: Tx, garment: Garment, stock: [Stocked]) {
+fn save_stock(
+  production: Editing,
+  edit tx: Tx,
+  garment: Garment,
+  stock: [Stocked],
+  stored: [StoredPiece],
+) {
   claim before replace_pieces(saved_in, _, id, rows) {
     saved_in.id == production.id
       and id == garment.id
-      and rows.size == stock.size
-      and carries_over(rows, garment, stock)
-      and rows == piece_rows.unplanned(garment, stock)
+      and rows == piece_rows.restocked(stored, garment, stock)
+      and (stock_among(rows) == stock
+        or (rows.size == stock.size and carries_over(rows, garment, stock)))
   }
 
   claim if succeeds { replace_pieces returned _ }
 
   Quota.pieces_per_garment.check(stock.size)
-  replace_pieces(production, edit tx, garment.id, piece_rows.unplanned(garment, stock))
+  replace_pieces(production, edit tx, garment.id, piece_rows.restocked(stored, garment, stock))
 }
 
 // ## Planning
@@ -89,7 +102,7 @@ pub fn all_garments(production: Viewing, edit tx: Tx) -> List<Int> {
   tx.all<Int>("select id from {production.garments()} order by id")
 }
 
-// Plans these garments afresh, from their stock, which has the sewing that's been recorded.
+// Plans these garments again, from their stock, which has the sewing that's been recorded.
 pub fn replan(production: Editing, edit tx: Tx, garment_ids: [Int]) {
   // None of them is left out, and no other is planned.
   claim if succeeds {
@@ -136,10 +149,10 @@ pub fn replan(production: Editing, edit tx: Tx, garment_ids: [Int]) {
 // The rows are a plan for the garment, from the stock that it had, for just those who wear it.
 spec fn is_plan_for(rows: [StoredPiece], cast: Wearers, batch: Batch, id: Int) -> Bool {
   batch.garments.get(id) is some(garment)
-    and piece_rows.is_plan(
+    and replans.is_replan(
       rows,
+      batch.pieces.get(id) else [],
       garment,
-      stock_among(batch.pieces.get(id) else []),
       cast.of_garment(batch.links, id),
       cast.measurements,
       cast.together_in(batch.links, id),
@@ -162,7 +175,7 @@ fn replan_garment(production: Editing, edit tx: Tx, cast: Wearers, batch: Batch,
   singer_ids = cast.of_garment(batch.links, id)
   Quota.singers_per_garment.check(singer_ids.size)
   together = cast.together_in(batch.links, id)
-  rows = piece_rows.plan(garment, stock_among(stored), singer_ids, cast.measurements, together)
+  rows = replans.plan(stored, garment, singer_ids, cast.measurements, together)
   Quota.pieces_per_garment.check(rows.size)
   if rows != stored { replace_pieces(production, edit tx, id, rows) }
   rows.size

@@ -119,9 +119,12 @@ fn copy_parts(source: Viewing, revival: Editing, edit tx: Tx, source_id: Int, id
     """)
 
   // The revival's stock is every piece of the source, as it is once the source's sewing is done.
+  // Their singers are keeping them, which is the plan to beat if the cast is the same.
   tx.execute("""
-    insert into {revival.pieces()} (production_id, garment_id, number, work, stock_fit, fit)
-    select {revival.id}, {id}, number, 'spare', fit, fit
+    insert into {revival.pieces()}
+      (production_id, garment_id, number, work, stock_fit, fit, singer_ids)
+    select {revival.id}, {id}, number, case work when 'spare' then 'spare' else 'keep' end,
+      fit, fit, singer_ids
     from {source.pieces()} where garment_id = {source_id}
     """)
 }

@@ -8,7 +8,7 @@ import server/verbs { Verbs }
 import ./access { Recording, Viewing }
 import ./fits { Fit }
 import ./garments { GarmentPaging, Piece }
-import ./piece_rows { StoredPiece }
+import ./piece_rows { StoredPiece, remakes }
 import ./pieces
 
 pub fn add_routes(edit router: http.Router<Text>) {
@@ -55,8 +55,6 @@ spec fn Sewn.is_about(self, row: StoredPiece) -> Bool {
     and fits.is_same(row.fit.value, @fit)
     and if @altered_number is some(number) { row.number == number and row.work != :remake }
 }
-
-spec fn remakes(rows: [StoredPiece]) -> Int { rows.count(row => row.work == :remake) }
 
 // Only its number may differ.
 spec fn is_same_piece(a: StoredPiece, b: StoredPiece) -> Bool {
@@ -168,7 +166,8 @@ fn save_pieces(production: Recording, edit tx: Tx, before: [StoredPiece], after:
     tx.must_change("""
       update {production.pieces()}
       set work = {row.work}, stock_fit = {row.stock_fit}, fit = {row.fit},
-        singer_ids = {row.singer_ids}::int8[], was_sewn = {row.was_sewn}
+        singer_ids = {row.singer_ids}::int8[], was_sewn = {row.was_sewn},
+        planned_for = {row.planned_for}
       where garment_id = {row.garment_id} and number = {row.number}
       """)
   }

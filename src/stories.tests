@@ -6,7 +6,7 @@
 // with the server, which has proofs and tests of its own.
 import json { Json }
 import server/scenarios { Reply, TestClient }
-import ./fits { Fit, Measurements, Sizing }
+import ./fits { Fit, Measurements, Millimetres, Sizing }
 import ./helpers { SmallBody, SmallPiece }
 import ./pairs { Pairs }
 import ./plans { Work }
@@ -95,6 +95,15 @@ data Production {
   used: List<Length> = [],
   // the pieces of each garment that can't be worked out from nothing
   recorded: Map<Text, List<Piece>> = Map(),
+  last_planned: Map<Text, Basis> = Map(),
+}
+
+// What a garment is planned for. Each list of measures is in one order.
+data Basis {
+  pattern: Fit,
+  stock: List<Fit>,
+  bodies: Map<Int, List<Millimetres?>>,
+  together: List<(Int, Int)>,
 }
 
 const singer_ids: List<Int> = [1, 2, 3, 4]
@@ -170,10 +179,43 @@ fn Production.plan(self, garment: Garment, before: [Piece]) -> List<Piece> {
   })
 }
 
+fn Production.basis(self, garment: Garment) -> Basis {
+  ids = singer_ids.filter(id => not @outfits_for(id, garment).is_empty())
+  pattern = in_order(garment.pattern)
+  Basis {
+    pattern,
+    stock: garment.stock.map(fit => in_order(fit)),
+    bodies: Map.of(
+      ids,
+      id => (id, pattern.map(sizing => @measurements[id - 1].get(sizing.measure))),
+    ),
+    together: ids.flat_map(a => ids.filter(b => @are_together(a, b, garment)).map(b => (a, b))),
+  }
+}
+
+fn count_of(pieces: [Piece], work: Work) -> Int { pieces.count(piece => piece.work == work) }
+
+// Returns the same pieces, with their measures in the order that the garment now lists them.
+fn Garment.relisted(self, pieces: [Piece]) -> List<Piece> {
+  List.filled_by(pieces.size, at => Piece {
+    ..pieces[at],
+    fit: (@stock.get(at) else @pattern).flat_map(listed => {
+      pieces[at].fit.filter(sizing => sizing.measure == listed.measure)
+    }),
+  })
+}
+
 fn Production.replan(edit self, names: [Text]) {
   for garment in copy @garments {
+    if not names.has(garment.name) { continue }
+    is_unchanged = @last_planned.get(garment.name) == @basis(garment)
+    @last_planned[garment.name] = @basis(garment)
     before = @recorded.get(garment.name) else continue
-    if names.has(garment.name) { @recorded[garment.name] = @plan(garment, before) }
+    new = @plan(garment, before)
+    had_work = count_of(before, :remake) + count_of(before, :alter) > 0
+    is_worse = count_of(new, :remake) > count_of(before, :remake)
+      or (count_of(new, :alter) > 0 and not had_work)
+    @recorded[garment.name] = if is_unchanged and is_worse { garment.relisted(before) } else { new }
   }
 }
 
@@ -181,8 +223,8 @@ fn in_order(fit: Fit) -> Fit { fit.sorted_by(sizing => sizing.measure.name) }
 
 fn Production.replace_garment(edit self, at: Size, new: Garment) {
   was = replace(edit @garments[at], new)
-  edit pieces = @recorded.get(new.name) else return
   for place, fit in was.stock {
+    edit pieces = @recorded.get(new.name) else break
     if new.stock.get(place).map(given => in_order(given)) != in_order(fit) {
       pieces[place].was_sewn = false
     }
@@ -213,6 +255,10 @@ fn Production.record(edit self, at: Size, id: Int, altered_number: Number?) -> B
   }
 
   @recorded[@garments[at].name] = after
+  if edit @last_planned.get(@garments[at].name) is some(basis) {
+    basis.stock = @garments[at].stock.map(fit => in_order(fit))
+  }
+
   true
 }
 
@@ -263,6 +309,7 @@ fn Production.revived(self) -> Production {
     orders: [],
     used: [],
     recorded: Map(),
+    last_planned: Map(),
   }
 }
 
