@@ -1686,6 +1686,33 @@ test "however tangled a chorus is, planning it again adds no remake, and revivin
   })
 }
 
+// ## Sending a cast twice
+
+fn Show.cast_twice(self, roles: Roles) {
+  @cast(roles)
+  once = @everything()
+  @cast(roles)
+  expect @everything() == once
+}
+
+test "a cast that's sent again doesn't swap two singers' alterations" {
+  with_server(() => {
+    show = stage_roles(3, tunic, [680, 700, 740].map(size => altered(size)))
+    show.cast(show.engage([[760], [700], [740]]))
+    show.record(1, altered(760))
+    show.cast_twice(show.engage([[720], [760], [760]]))
+  })
+}
+
+test "a cast that's sent again doesn't change what the buyer is asked for" {
+  with_server(() => {
+    show = stage_roles(1, gown_for(700, 900))
+    show.cast(show.engage_for_gown([(770, 950)]))
+    show.record(1, gown_for(770, 950))
+    show.cast_twice(show.engage_for_gown([(750, 950), (720, 900), (750, 945), (770, 950)]))
+  })
+}
+
 // ## Renaming a scene
 
 fn Show.try_to_rename(self, from: Str, to: Str) -> Reply {
