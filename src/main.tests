@@ -1713,6 +1713,26 @@ test "a cast that's sent again doesn't change what the buyer is asked for" {
   })
 }
 
+test "whatever has been sewn, a chorus's plan stays as it is until something happens" (
+  seed: u32,
+  prods: [Prod; 3],
+) {
+  set_time_limit(5m)
+  with_server(() => {
+    var rng = random.new(seed)
+    show = stage_chorus(edit rng)
+    for how in prods {
+      cast = show.engage_chorus(edit rng)
+      show.cast_twice(cast)
+      show.record_some(edit rng)
+      show.cast_twice(cast)
+      planned = show.pieces()
+      show.prod(how)
+      expect show.pieces() == planned
+    }
+  })
+}
+
 // ## Renaming a scene
 
 fn Show.try_to_rename(self, from: Str, to: Str) -> Reply {
