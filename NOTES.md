@@ -19,6 +19,7 @@ None.
 13. Renaming a scene changes no other production.
 14. An alteration that's recorded with its number marks that piece, or none.
 15. If nothing about a garment or its singers has changed, planning it again never asks for more fabric, and a revival sews none of it.
+16. Sending a cast twice is the same as sending it once.
 
 ## Other rules
 - A garment fits as it is if the singer is within the `ease` of each measure's size. That's 0 unless staff set it.
@@ -35,8 +36,8 @@ None.
 - A production that's been revived can't be changed or deleted, until its revival is. Its sewing can still be recorded, and its orders added or deleted, which doesn't change the revival.
 - A production that has a sewn piece or an order can't be deleted. Used fabric alone doesn't stop that.
 - Changing a production's cast, outfits, roles or garments plans the affected garments again, from their stock. That includes the sewing that's been recorded, and no other.
-- A garment is *unchanged* if its pattern, stock, singers, their measurements and who's together are as when it was last planned, apart from recorded sewing. Only the pattern's measures count, in any order. Its new plan is used unless that has more remakes, or has work where there was none. Then the old one stays, whatever the rules on ties and on keeping a piece that fits.
-- A plan that an earlier version saved counts as unchanged if it still suits just the garment's singers. So does a revival's source's, once its sewing is done.
+- A garment is *unchanged* if its pattern, stock, singers, their measurements and who's together are as when it was last planned, apart from recorded sewing. Only the pattern's measures count, in any order. Its plan stays as it is, unless sewing has been recorded since. Even then it stays if a new plan would have more remakes, or work where there was none, whatever the rules on ties and on keeping a piece that fits.
+- A plan that an earlier version saved counts as unchanged, with sewing since, if it still suits just the garment's singers. So does a revival's source's, as it is once its sewing is done.
 - Renaming a scene is the exception, and leaves the pieces, their work and the buyer's list as they were. Renaming it to a name that's in use joins the two scenes. If that puts singers who share a piece together, it isn't refused. Their garment is planned again, and no other is. The whole rename is refused if that plan would go over a quota.
 - Renaming a scene doesn't send the cast again, so anyone who's remeasured still is.
 - Changes to one production take turns, so one that's sent during its revival waits, and is then refused, unless it's sewing or an order. Work on other productions carries on.

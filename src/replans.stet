@@ -1,10 +1,9 @@
-// Chooses between a garment's stored plan and a new one. A new plan starts again from the stock,
-// and can come out worse, so it mustn't replace one that was made for the same singers and needs
-// less.
+// Chooses between a garment's stored plan and a new one. A new plan starts again from the stock, so
+// it can come out different, or worse, though nothing has changed.
 //
-// Each row has a fingerprint of the pattern and the singers that it was planned for. A revival's
-// copy of a row has none, and nor does one from an earlier version. A fingerprint only shows that
-// something has changed, so a plan is also checked before it's kept.
+// Each row has a fingerprint of the pattern and the singers that it was planned for. It has none if
+// its sewing has been recorded since, or if it's a revival's copy or from an earlier version. So a
+// plan is also checked before it's kept.
 import json { Json }
 import xxh
 import ./fits { Fit, Millimetres }
@@ -95,7 +94,14 @@ pub fn plan(
     singers.get(id) is some(singer) and not singer.has(sizing.measure)
   }
 
+  // Even a plan that's no worse would differ for no reason, since the stored one has made new
+  // holds.
   basis = fingerprint(garment, singer_ids, singers, together)
+  if stored.all(row => row.planned_for == basis)
+      and piece_rows.still_serves(stored, garment, singer_ids, singers, together) {
+    return stored
+  }
+
   new = piece_rows.plan(garment, stock_among(stored), singer_ids, singers, together)
   stands = adds_work(new, stored)
     and stored.all(row => row.planned_for is none or row.planned_for == basis)

@@ -74,6 +74,7 @@ spec fn is_recorded(before: [StoredPiece], after: [StoredPiece], from: Int, to: 
       work: :keep,
       stock_fit: before[from].fit,
       was_sewn: true,
+      planned_for: none,
     })
     and every at, row in after {
       at == to or is_same_piece(row, before[if to < at <= from { at - 1 } else { at }])
@@ -155,7 +156,14 @@ fn after_sewing(stored: [StoredPiece], at: Size) -> List<StoredPiece> {
   place = stored[..at].find_where(row => row.work == :remake) else at
   var rows = copy stored
   piece = rows.remove(at)
-  rows.insert(place, StoredPiece { ..piece, work: :keep, stock_fit: piece.fit, was_sewn: true })
+  rows.insert(place, StoredPiece {
+    ..piece,
+    work: :keep,
+    stock_fit: piece.fit,
+    was_sewn: true,
+    planned_for: none,
+  })
+
   List.filled_by(rows.size, position => StoredPiece { ..rows[position], number: position + 1 })
 }
 

@@ -96,6 +96,7 @@ data Production {
   // the pieces of each garment that can't be worked out from nothing
   recorded: Map<Text, List<Piece>> = Map(),
   last_planned: Map<Text, Basis> = Map(),
+  sewn_since: List<Text> = [],  // the garments with sewing that was recorded after their last plan
 }
 
 // What a garment is planned for. Each list of measures is in one order.
@@ -209,13 +210,16 @@ fn Production.replan(edit self, names: [Text]) {
   for garment in copy @garments {
     if not names.has(garment.name) { continue }
     is_unchanged = @last_planned.get(garment.name) == @basis(garment)
+    is_untouched = not @sewn_since.has(garment.name)
     @last_planned[garment.name] = @basis(garment)
+    @sewn_since.retain(name => name != garment.name)
     before = @recorded.get(garment.name) else continue
     new = @plan(garment, before)
     had_work = count_of(before, :remake) + count_of(before, :alter) > 0
     is_worse = count_of(new, :remake) > count_of(before, :remake)
       or (count_of(new, :alter) > 0 and not had_work)
-    @recorded[garment.name] = if is_unchanged and is_worse { garment.relisted(before) } else { new }
+    stays = is_unchanged and (is_untouched or is_worse)
+    @recorded[garment.name] = if stays { garment.relisted(before) } else { new }
   }
 }
 
@@ -255,6 +259,7 @@ fn Production.record(edit self, at: Size, id: Int, altered_number: Number?) -> B
   }
 
   @recorded[@garments[at].name] = after
+  @sewn_since.push(@garments[at].name)
   if edit @last_planned.get(@garments[at].name) is some(basis) {
     basis.stock = @garments[at].stock.map(fit => in_order(fit))
   }

@@ -161,6 +161,10 @@ def check_sewing(show, cast, count):
     call("PUT", f"{show}/cast", {"cast": cast})
     assert sewn() == held
 
+    once = list(items(f"{show}/garments"))
+    call("PUT", f"{show}/cast", {"cast": cast})
+    assert list(items(f"{show}/garments")) == once
+
 
 def wait_for_server():
     for _ in range(300):
