@@ -1710,6 +1710,9 @@ test "a cast that's sent again doesn't change what the buyer is asked for" {
     show.cast(show.engage_for_gown([(770, 950)]))
     show.record(1, gown_for(770, 950))
     show.cast_twice(show.engage_for_gown([(750, 950), (720, 900), (750, 945), (770, 950)]))
+    expect show.pieces()
+      == ["alter 750 [2]", "keep 770 [5] sewn", "remake 720 [3]", "remake 750 [4]"]
+    expect show.figures() == "1600 800 0 2400"
   })
 }
 
@@ -1730,6 +1733,21 @@ test "whatever has been sewn, a chorus's plan stays as it is until something hap
       show.prod(how)
       expect show.pieces() == planned
     }
+  })
+}
+
+// ## Ties
+
+test "a piece that several singers could have altered goes to the first of them" {
+  is_revival = each(false, true)
+  with_server(() => {
+    var show = stage_roles(1, gown_for(700, 900), [gown_for(700, 900), gown_for(770, 950)])
+    cast = show.engage_for_gown([(750, 940), (720, 900), (725, 900), (750, 960), (770, 950)])
+    if is_revival { show = show.revive(cast) } else { show.cast(cast) }
+    expect show.pieces() == ["alter 750 [1]", "keep 770 [5]", "remake 720 [2, 3]", "remake 750 [4]"]
+    expect show.shown_pieces(0)[2..].map(piece => piece.fit)
+      == [gown_for(720, 900), gown_for(750, 960)]
+    expect show.figures() == "1600 0 0 1600"
   })
 }
 
