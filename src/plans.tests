@@ -1,3 +1,5 @@
+import arrays
+import random
 import ./helpers { Allowance, SmallBody, SmallPiece, skirt, waist }
 
 const usual: Fit = skirt(700, 660, 760)
@@ -314,12 +316,7 @@ fn can_all_win(stock: [SmallPiece], together: Pairs, taken: [Turn], given: List<
   false
 }
 
-test "a singer goes without only for one who fits better, or who's listed first" (
-  stock: SmallStock,
-  cast: [SmallBody; 5],
-  meetings: Meetings,
-) {
-  together = together_among(cast.size, meetings)
+fn expect_turns(stock: [SmallPiece], cast: [SmallBody], together: Pairs) {
   for count in 1..=3 {
     var won = List<Turn>(), expected = List.filled(cast.size, Work.remake)
     for must_keep in [true, false] {
@@ -337,6 +334,32 @@ test "a singer goes without only for one who fits better, or who's listed first"
     planned = small_plan(count, stock, cast, together: together)
     expect planned.worn.filter_map(at => at).map(at => planned.pieces[at].work()) == expected
   }
+}
+
+test "a singer goes without only for one who fits better, or who's listed first" (
+  stock: SmallStock,
+  cast: [SmallBody; 5],
+  meetings: Meetings,
+) {
+  expect_turns(stock, cast, together_among(cast.size, meetings))
+}
+
+// Ties that matter are rare here, so each run draws many worlds, with pieces that reach far.
+test "ties go the same way when nobody is together" (seed: u32) {
+  var rng = random.new(seed)
+  for _ in 0..20 {
+    stock = List.filled_by(1 + rng.below(4), _ => SmallPiece {
+      cut_for: draw_body(edit rng),
+      allowances: arrays.map([0; 3], _ => Allowance { take_in: 2, let_out: 2, ease: rng.below(2) }),
+      order: 0,
+    })
+
+    expect_turns(stock, List.filled_by(6, _ => draw_body(edit rng)), Pairs())
+  }
+}
+
+fn draw_body(edit rng: random.Rng) -> SmallBody {
+  SmallBody { waist: 1 + rng.below(6), chest: 1 + rng.below(2), hips: 1 + rng.below(2) }
 }
 
 test "a revival with the same singers has nothing to sew, whoever is together" (
@@ -428,7 +451,8 @@ test "holders come first, and the others take their turns at what's left" (
   drawn: [Hold?; 5],
   meetings: Meetings,
 ) {
-  (singers, together) = (recast(stock, bodies, drawn), together_among(bodies.size, meetings))
+  singers = recast(stock, bodies, drawn)
+  together = each(together_among(bodies.size, meetings), Pairs())
   for count in 1..=3 {
     var won = singers.holders(count, stock, together)
     var expected = List.filled(bodies.size, Work.remake)
