@@ -46,7 +46,7 @@ None.
 - A cast has to fill every role. A role that's added later has no singers until the cast is sent again, and the buyer's list counts it in `uncast_roles`.
 - A singer can't be deleted while any production's cast has them.
 - A garment in the outfits of two roles is handed from one to the other, so singers who aren't together in it share pieces by the same rule as one role's.
-- Where singers compete for a piece, one who fits it as it is comes first. Other ties go to the singer with the lower id. Where singers are together, one who loses a piece has another kept or altered, if there's one that they can have, before anything is remade.
+- Where singers compete for a piece, one who fits it as it is comes first. Other ties go to the singer with the lower id, even if that takes more fabric. One who loses a piece has another kept or altered, if there's one that they can have, before anything is remade.
 - A replacement can be taken in and let out as much as its pattern can, from the size of the singer it's cut for.
 - Recording a piece as sewn makes it `keep` for all of its singers, and puts it in stock at that fit. An altered piece keeps its place and its limits. A new one joins the end of the stock, and the other remakes follow it in their order. Nobody's piece and no other work changes, until the garment is next planned.
 - Recording a piece that's already `keep` changes nothing, not even `was_sewn`. Recording for a singer who has no piece with that fit, or who doesn't exist, gets `plan_changed`. So does an `altered_number` that isn't that piece's, even if it's `keep`, and any number for a remake. A null counts as none.

@@ -1,6 +1,7 @@
 // Chooses which singer should have which piece from stock. Taking the first that will do can use up
 // the only piece that a later singer could wear, and cost the house a new one.
 //
+// It's quick, but it can settle a tie wrongly, so turns.stet takes over if anyone goes without.
 // These are only proposals. plans.stet checks each, so a slip here can't put anyone in the wrong
 // garment.
 import ./fits { Fit }
@@ -60,7 +61,7 @@ fn group_of_one(stock: [Fit], who: Size, open: Needs) -> Group {
 }
 
 // A singer who fits a piece as it is won't have another altered.
-pub fn needs_of(stock: [Fit], open: Needs) -> Needs {
+fn needs_of(stock: [Fit], open: Needs) -> Needs {
   kept = unaltered(stock, open)
   if kept.any(fit => fit is not none) { kept } else { open }
 }

@@ -9,7 +9,6 @@ import ./fits {
 import ./holds
 import ./matching
 import ./pairs { Pairs }
-import ./reshuffles
 import ./turns
 
 pub data Piece {
@@ -198,13 +197,13 @@ pub fn plan(
   held = holds.standing(keeping, stock, singers, together)
   options = holds.options(held, stock, singers, together)
   usual = matching.propose(stock, options)
-  proposed = if together.is_empty() {
+  if together.is_empty() {
+    // If the stock dresses everyone, there's no tie to settle.
     first = complete(pattern, stock, singers, together, held, usual)
-    reshuffles.propose(stock, options, first.worn) else return first
-  } else {
-    turns.propose(stock, options, together, usual)
+    if first.pieces.size == stock.size { return first }
   }
 
+  proposed = turns.propose(stock, options, together, usual)
   complete(pattern, stock, singers, together, held, proposed)
 }
 

@@ -1,5 +1,5 @@
-// Shares out the stock of a garment in which some singers are together. Those who fit a piece as it
-// is take a turn at keeping one, and then all who are left take a turn at having one altered. On a
+// Shares out the stock of a garment whose singers compete for it. Those who fit a piece as it is
+// take a turn at keeping one, and then all who are left take a turn at having one altered. On a
 // turn, earlier singers may be moved to other pieces, but none loses what their own turn won.
 //
 // Like those of matching.stet, these are only proposals, which plans.stet checks.
