@@ -276,49 +276,99 @@ pub fn still_serves(
 ) -> Bool {
   claim result == is_sound(rows, garment, stock_among(rows), singer_ids, singers, together)
 
-  in_stock = rows.count(row => row.stock_fit is not none)
-  is_listed = every at, row in rows {
-    (row.production_id, row.garment_id, row.number) == (garment.production_id, garment.id, at + 1)
-      and if at < in_stock {
-        row.stock_fit is not none
-      } else {
-        row.stock_fit is none and not row.was_sewn
-      }
+  // A plan that's just been made always passes.
+  claim every stock: List<Stocked> {
+    if is_sound(rows, garment, stock, singer_ids, singers, together) { result }
   }
 
-  is_listed
-    and singer_ids.all(id => rows.count(row => row.singer_ids.has(id)) == 1)
+  is_in_order(rows, garment)
+    and lists_each_once(rows, singer_ids)
+    and not rows.any(
+      row => row.singer_ids.any(a => row.singer_ids.any(b => a != b and together.has(a, b)))
+    )
+    and rows.all(row => row.suits(garment.pattern.value, singers))
+    and not wastes_a_spare(rows, singers)
+}
+
+// They're the garment's own, and are numbered from 1, with the stock first.
+fn is_in_order(rows: [StoredPiece], garment: Garment) -> Bool {
+  claim result == carries_over(rows, garment, stock_among(rows))
+  claim every stock: List<Stocked> {
+    if carries_over(rows, garment, stock) { result }
+  }
+
+  claim if result {
+    every at, piece in stock_among(rows), id in piece.holder_ids { rows[at].singer_ids.has(id) }
+  }
+
+  in_stock = rows.find_where(row => row.stock_fit is none) else rows.size
+  proof stock_comes_first(rows, in_stock)
+  rows[in_stock..].all(row => row.stock_fit is none and not row.was_sewn)
+    and every at, row in rows {
+      row.production_id == garment.production_id
+        and row.garment_id == garment.id
+        and row.number == at + 1
+    }
+}
+
+proof fn stock_comes_first(rows: [StoredPiece], count: Int) {
+  require 0 <= count <= rows.size, every at in 0..count { rows[at].stock_fit is not none }
+  claim if every at in count..rows.size { rows[at].stock_fit is none } {
+    rows.count(row => row.stock_fit is not none) == count
+  }
+}
+
+fn lists_each_once(rows: [StoredPiece], singer_ids: [Int]) -> Bool {
+  claim result == gives_one_piece_each(rows, singer_ids)
+
+  singer_ids.all(id => rows.count(row => row.singer_ids.has(id)) == 1)
     and rows.all(row => row.singer_ids.all(id => singer_ids.has(id)))
-    and rows.all(
-      row => row.singer_ids.all(a => row.singer_ids.all(b => a == b or not together.has(a, b)))
-    )
-    and rows.all(row => if row.stock_fit is some(before) {
-      row.serves_from_stock(before.value, singers)
-    } else {
-      row.serves_as_new(garment.pattern.value, singers, rows)
-    })
 }
 
-fn StoredPiece.serves_from_stock(self, before: Fit, singers: Singers) -> Bool {
-  if @singer_ids.is_empty() { return @work == :spare and @fit.value == before }
+fn StoredPiece.suits(self, pattern: Fit, singers: Singers) -> Bool {
+  claim result
+    == (fits_its_singers(self, singers)
+      and is_spare_if_unworn(self)
+      and is_cut_if_new(self, pattern, singers))
 
-  @work == (if @fit.value == before { :keep } else { :alter })
+  if @singer_ids.is_empty() {
+    return @work == :spare and @stock_fit is some(before) and before.value == @fit.value
+  }
+
+  before = @stock_fit else @fit
+  work: Work = if @stock_fit is none {
+    :remake
+  } else if before.value == @fit.value {
+    :keep
+  } else {
+    :alter
+  }
+
+  @work == work
     and @singer_ids.all(
-      id => singers.get(id) is some(singer) and fits.altered_for(before, singer) == @fit.value
+      id => singers.get(id) is some(singer) and fits.altered_for(before.value, singer) == @fit.value
     )
+    and (@stock_fit is not none
+      or @singer_ids.any(id => singers.get(id) is some(singer) and @is_cut(pattern, singer)))
 }
 
-fn StoredPiece.serves_as_new(self, pattern: Fit, singers: Singers, rows: [StoredPiece]) -> Bool {
-  @work == :remake
-    and @singer_ids.any(
-      id => singers.get(id) is some(singer)
-        and (fits.cut_for(pattern, singer) catch _ { return false }) == @fit.value
-    )
-    and @singer_ids.all(id => {
-      singers.get(id) is some(singer)
-        and fits.altered_for(@fit.value, singer) == @fit.value
-        and rows.all(row => row.work != :spare or fits.altered_for(row.fit.value, singer) is none)
-    })
+fn StoredPiece.is_cut(self, pattern: Fit, singer: Measurements) -> Bool {
+  claim result == is_cut_for(pattern, @fit.value, singer)
+
+  cut = fits.cut_for(pattern, singer) catch _ { return false }
+  cut == @fit.value
+}
+
+fn wastes_a_spare(rows: [StoredPiece], singers: Singers) -> Bool {
+  claim result != overlooks_no_spare(rows, singers)
+
+  rows.any(
+    row => row.stock_fit is none and row.singer_ids.any(id => rows.any(spare => {
+      spare.work == :spare
+        and not (singers.get(id) is some(singer)
+          and fits.altered_for(spare.fit.value, singer) is none)
+    }))
+  )
 }
 
 // ## Planning

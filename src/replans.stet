@@ -9,6 +9,7 @@ import xxh
 import ./fits { Fit, Millimetres }
 import ./pairs { Pairs }
 import ./piece_rows { Garment, Singers, StoredPiece, is_plan, is_sound, remakes, stock_among }
+import ./stocks { Stocked }
 
 // All that a plan depends on, apart from the stock.
 data Basis is Json { pattern: Fit, wearers: List<Wearer> }
@@ -65,6 +66,9 @@ pub spec fn is_replan(
   together: Pairs,
 ) -> Bool {
   is_sound(rows, garment, stock_among(stored), singer_ids, singers, together)
+    and (every row in rows {
+      row.planned_for == fingerprint(garment, singer_ids, singers, together)
+    })
     and if is_unchanged(stored, garment, singer_ids, singers, together) {
       remakes(rows) <= remakes(stored)
         and (has_no_work(rows) or not has_no_work(stored))
@@ -106,15 +110,65 @@ pub fn plan(
   stands = adds_work(new, stored)
     and stored.all(row => row.planned_for is none or row.planned_for == basis)
     and piece_rows.still_serves(stored, garment, singer_ids, singers, together)
-  marked(if stands { stored } else { new }, basis)
+  chosen = if stands { stored } else { new }
+  rows = marked(chosen, basis)
+  proof only_the_pieces_count(
+    rows,
+    chosen,
+    garment,
+    stock_among(stored),
+    singer_ids,
+    singers,
+    together,
+  )
+  rows
+}
+
+// With nothing in between, planning a garment again leaves every row as the first plan did.
+pub fn twice_is_once(
+  stored: [StoredPiece],
+  garment: Garment,
+  singer_ids: [Int],
+  singers: Singers,
+  together: Pairs,
+) -> Bool {
+  proved require every b in 0..singer_ids.size, a in 0..b { singer_ids[a] < singer_ids[b] }
+  claim succeeds and result
+
+  once = plan(stored, garment, singer_ids, singers, together) catch _ { return true }
+  plan(once, garment, singer_ids, singers, together) == once
 }
 
 fn adds_work(new: [StoredPiece], stored: [StoredPiece]) -> Bool {
+  claim result == (remakes(new) > remakes(stored) or (has_no_work(stored) and not has_no_work(new)))
+
   new.count(row => row.work == :remake) > stored.count(row => row.work == :remake)
     or (new.any(row => row.work is :alter | :remake)
       and not stored.any(row => row.work is :alter | :remake))
 }
 
+proof fn only_the_pieces_count(
+  a: [StoredPiece],
+  b: [StoredPiece],
+  garment: Garment,
+  stock: [Stocked],
+  singer_ids: [Int],
+  singers: Singers,
+  together: Pairs,
+) {
+  require has_same_pieces(a, b)
+  claim remakes(a) == remakes(b) and has_no_work(a) == has_no_work(b)
+  claim if is_sound(b, garment, stock, singer_ids, singers, together) {
+    is_sound(a, garment, stock, singer_ids, singers, together)
+  }
+
+  claim if is_plan(b, garment, stock, singer_ids, singers, together) {
+    is_plan(a, garment, stock, singer_ids, singers, together)
+  }
+}
+
 fn marked(rows: [StoredPiece], basis: Int) -> List<StoredPiece> {
+  claim has_same_pieces(result, rows) and every row in result { row.planned_for == basis }
+
   rows.map(row => StoredPiece { ..row, planned_for: basis })
 }
