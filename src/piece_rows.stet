@@ -125,7 +125,7 @@ pub spec fn carries_over(rows: [StoredPiece], garment: Garment, stock: [Stocked]
 }
 
 // Each of these singers is on one row, and nobody else is on any.
-spec fn gives_one_piece_each(rows: [StoredPiece], singer_ids: [Int]) -> Bool {
+pub spec fn gives_one_piece_each(rows: [StoredPiece], singer_ids: [Int]) -> Bool {
   (every id in singer_ids {
     any row in rows { row.singer_ids.has(id) }
   })
@@ -153,27 +153,27 @@ spec fn is_right_for(row: StoredPiece, singer: Measurements) -> Bool {
     }
 }
 
-spec fn fits_its_singers(row: StoredPiece, singers: Singers) -> Bool {
+pub spec fn fits_its_singers(row: StoredPiece, singers: Singers) -> Bool {
   every id in row.singer_ids {
     singers.get(id) is some(singer) and is_right_for(row, singer)
   }
 }
 
 // A piece that nobody wears is from stock, and is left as it is.
-spec fn is_spare_if_unworn(row: StoredPiece) -> Bool {
+pub spec fn is_spare_if_unworn(row: StoredPiece) -> Bool {
   not row.singer_ids.is_empty()
     or (row.work == :spare and row.stock_fit is some(before) and before.value == row.fit.value)
 }
 
 // A new piece is cut to the pattern for one of its singers.
-spec fn is_cut_if_new(row: StoredPiece, pattern: [Sizing], singers: Singers) -> Bool {
+pub spec fn is_cut_if_new(row: StoredPiece, pattern: [Sizing], singers: Singers) -> Bool {
   row.stock_fit is not none or any id in row.singer_ids {
     singers.get(id) is some(singer) and is_cut_for(pattern, row.fit.value, singer)
   }
 }
 
 // Nothing is made for a singer who could have had a spare piece.
-spec fn overlooks_no_spare(rows: [StoredPiece], singers: Singers) -> Bool {
+pub spec fn overlooks_no_spare(rows: [StoredPiece], singers: Singers) -> Bool {
   every row in rows, id in row.singer_ids, spare in rows {
     if row.stock_fit is none and spare.work == :spare {
       singers.get(id) is some(singer) and not within_limits(spare.fit.value, singer)
@@ -216,7 +216,7 @@ spec fn holds(stock: [Stocked], id: Int, at: Int) -> Bool {
 
 // A singer who holds a piece, and still fits it as it is, keeps it. They only lose it to another of
 // its holders, who has a lower id and is together with them.
-spec fn honours_holds(
+pub spec fn honours_holds(
   rows: [StoredPiece],
   stock: [Stocked],
   singer_ids: [Int],
@@ -311,7 +311,7 @@ fn is_in_order(rows: [StoredPiece], garment: Garment) -> Bool {
     }
 }
 
-proof fn stock_comes_first(rows: [StoredPiece], count: Int) {
+pub proof fn stock_comes_first(rows: [StoredPiece], count: Int) {
   require 0 <= count <= rows.size, every at in 0..count { rows[at].stock_fit is not none }
   claim if every at in count..rows.size { rows[at].stock_fit is none } {
     rows.count(row => row.stock_fit is not none) == count

@@ -37,7 +37,7 @@ spec fn has_no_work(rows: [StoredPiece]) -> Bool {
 }
 
 // The rows were last planned for this pattern and these singers, as far as they show.
-spec fn is_unchanged(
+pub spec fn is_unchanged(
   stored: [StoredPiece],
   garment: Garment,
   singer_ids: [Int],

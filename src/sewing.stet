@@ -8,8 +8,10 @@ import server/verbs { Verbs }
 import ./access { Recording, Viewing }
 import ./fits { Fit }
 import ./garments { GarmentPaging, Piece }
-import ./piece_rows { StoredPiece, remakes }
+import ./pairs { Pairs }
+import ./piece_rows { Garment, Singers, StoredPiece, remakes, stock_among }
 import ./pieces
+import ./replans
 
 pub fn add_routes(edit router: http.Router<Text>) {
   router.query("GET /productions/:production_id/work", list_work)
@@ -165,6 +167,59 @@ fn after_sewing(stored: [StoredPiece], at: Size) -> List<StoredPiece> {
   })
 
   List.filled_by(rows.size, position => StoredPiece { ..rows[position], number: position + 1 })
+}
+
+// A garment whose plan was unchanged still is once a piece is recorded, so its next plan can't add
+// a remake.
+pub proof fn recording_is_no_change(
+  before: [StoredPiece],
+  after: [StoredPiece],
+  from: Int,
+  to: Int,
+  garment: Garment,
+  singer_ids: [Int],
+  singers: Singers,
+  together: Pairs,
+) {
+  require is_recorded(before, after, from, to), not before[from].singer_ids.is_empty()
+  require replans.is_unchanged(before, garment, singer_ids, singers, together)
+  claim replans.is_unchanged(after, garment, singer_ids, singers, together)
+
+  spec had = stock_among(before).size
+  spec has = if from < had { had } else { had + 1 }
+  prove every at, row in before { (row.work == :remake) == (at >= had) }
+  prove to == min(from, had)
+  prove every at, row in after { (row.stock_fit is not none) == (at < has) }
+  piece_rows.stock_comes_first(after, has)
+  prove stock_among(after).size == has
+  prove every at in 0..has { stock_among(after)[at].was_sewn == after[at].was_sewn }
+  prove piece_rows.carries_over(after, garment, stock_among(after))
+  prove every at, row in after {
+    row.singer_ids
+      == before[if at == to { from } else if to < at <= from { at - 1 } else { at }].singer_ids
+  }
+
+  prove every at, row in before {
+    row.singer_ids
+      == after[if at == from { to } else if to <= at < from { at + 1 } else { at }].singer_ids
+  }
+
+  prove piece_rows.gives_one_piece_each(after, singer_ids)
+  prove piece_rows.keeps_apart(after, together)
+  prove piece_rows.fits_its_singers(after[to], singers)
+  prove every row in after { piece_rows.fits_its_singers(row, singers) }
+  prove every row in after { piece_rows.is_spare_if_unworn(row) }
+  prove every row in after {
+    piece_rows.is_cut_if_new(row, garment.pattern.value, singers)
+  }
+
+  prove piece_rows.overlooks_no_spare(after, singers)
+  prove every at, piece in stock_among(after), id in piece.holder_ids {
+    after[at].singer_ids.has(id)
+  }
+
+  prove piece_rows.honours_holds(after, stock_among(after), singer_ids, singers, together)
+  prove piece_rows.is_sound(after, garment, stock_among(after), singer_ids, singers, together)
 }
 
 // The rows are changed where they are, since a revived production may neither gain nor lose one.
