@@ -160,20 +160,20 @@ pub spec fn fits_its_singers(row: StoredPiece, singers: Singers) -> Bool {
 }
 
 // A piece that nobody wears is from stock, and is left as it is.
-pub spec fn is_spare_if_unworn(row: StoredPiece) -> Bool {
+spec fn is_spare_if_unworn(row: StoredPiece) -> Bool {
   not row.singer_ids.is_empty()
     or (row.work == :spare and row.stock_fit is some(before) and before.value == row.fit.value)
 }
 
 // A new piece is cut to the pattern for one of its singers.
-pub spec fn is_cut_if_new(row: StoredPiece, pattern: [Sizing], singers: Singers) -> Bool {
+spec fn is_cut_if_new(row: StoredPiece, pattern: [Sizing], singers: Singers) -> Bool {
   row.stock_fit is not none or any id in row.singer_ids {
     singers.get(id) is some(singer) and is_cut_for(pattern, row.fit.value, singer)
   }
 }
 
 // Nothing is made for a singer who could have had a spare piece.
-pub spec fn overlooks_no_spare(rows: [StoredPiece], singers: Singers) -> Bool {
+spec fn overlooks_no_spare(rows: [StoredPiece], singers: Singers) -> Bool {
   every row in rows, id in row.singer_ids, spare in rows {
     if row.stock_fit is none and spare.work == :spare {
       singers.get(id) is some(singer) and not within_limits(spare.fit.value, singer)
@@ -216,7 +216,7 @@ spec fn holds(stock: [Stocked], id: Int, at: Int) -> Bool {
 
 // A singer who holds a piece, and still fits it as it is, keeps it. They only lose it to another of
 // its holders, who has a lower id and is together with them.
-pub spec fn honours_holds(
+spec fn honours_holds(
   rows: [StoredPiece],
   stock: [Stocked],
   singer_ids: [Int],
@@ -417,6 +417,7 @@ pub fn plan(
   }
 
   prove makes_only_what_is_needed(rows, singers, together)
+  prove overlooks_no_spare(rows, singers)  // Without this step, the proof takes a long search.
   prove honours_holds(rows, stock, singer_ids, singers, together)
   rows
 }

@@ -185,15 +185,16 @@ pub proof fn recording_is_no_change(
   require replans.is_unchanged(before, garment, singer_ids, singers, together)
   claim replans.is_unchanged(after, garment, singer_ids, singers, together)
 
+  // The stock still comes first.
   spec had = stock_among(before).size
   spec has = if from < had { had } else { had + 1 }
   prove every at, row in before { (row.work == :remake) == (at >= had) }
   prove to == min(from, had)
   prove every at, row in after { (row.stock_fit is not none) == (at < has) }
   piece_rows.stock_comes_first(after, has)
-  prove stock_among(after).size == has
-  prove every at in 0..has { stock_among(after)[at].was_sewn == after[at].was_sewn }
   prove piece_rows.carries_over(after, garment, stock_among(after))
+
+  // The rows have the same singers, in another order.
   prove every at, row in after {
     row.singer_ids
       == before[if at == to { from } else if to < at <= from { at - 1 } else { at }].singer_ids
@@ -205,21 +206,8 @@ pub proof fn recording_is_no_change(
   }
 
   prove piece_rows.gives_one_piece_each(after, singer_ids)
-  prove piece_rows.keeps_apart(after, together)
   prove piece_rows.fits_its_singers(after[to], singers)
   prove every row in after { piece_rows.fits_its_singers(row, singers) }
-  prove every row in after { piece_rows.is_spare_if_unworn(row) }
-  prove every row in after {
-    piece_rows.is_cut_if_new(row, garment.pattern.value, singers)
-  }
-
-  prove piece_rows.overlooks_no_spare(after, singers)
-  prove every at, piece in stock_among(after), id in piece.holder_ids {
-    after[at].singer_ids.has(id)
-  }
-
-  prove piece_rows.honours_holds(after, stock_among(after), singer_ids, singers, together)
-  prove piece_rows.is_sound(after, garment, stock_among(after), singer_ids, singers, together)
 }
 
 // The rows are changed where they are, since a revived production may neither gain nor lose one.
