@@ -96,8 +96,14 @@ claim never uses revivals.copy_garments except [revivals.revive]
 
 // A piece is only saved as part of a plan, as stock that's about to be planned, or to record
 // sewing.
-claim never uses Editing.pieces except [pieces.replace_pieces, revivals.copy_parts]
+claim never uses Editing.pieces except [
+  pieces.replace_pieces,
+  pieces.mark_pieces,
+  revivals.copy_parts,
+]
+
 claim never uses pieces.replace_pieces except [pieces.replan_garment, pieces.save_stock]
+claim never uses pieces.mark_pieces except [pieces.replan_garment]
 claim never uses pieces.replan_garment except [pieces.replan]
 claim never uses pieces.save_stock except [pieces.restock]
 claim never uses revivals.copy_parts except [revivals.copy_garments]

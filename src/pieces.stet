@@ -166,8 +166,16 @@ fn replan_garment(production: Editing, edit tx: Tx, cast: Wearers, batch: Batch,
     saved_in.id == production.id and garment_id == id and is_plan_for(rows, cast, batch, id)
   }
 
+  claim before mark_pieces(saved_in, _, garment_id, basis) {
+    saved_in.id == production.id
+      and garment_id == id
+      and is_plan_for(replans.marked(batch.pieces.get(id) else [], basis), cast, batch, id)
+  }
+
   claim if succeeds {
-    replace_pieces returned _ or is_plan_for(batch.pieces.get(id) else [], cast, batch, id)
+    replace_pieces returned _
+      or mark_pieces returned _
+      or is_plan_for(batch.pieces.get(id) else [], cast, batch, id)
   }
 
   garment = batch.garments.get(id) else panic("a route only plans its production's garments")
@@ -177,8 +185,22 @@ fn replan_garment(production: Editing, edit tx: Tx, cast: Wearers, batch: Batch,
   together = cast.together_in(batch.links, id)
   rows = replans.plan(stored, garment, singer_ids, cast.measurements, together)
   Quota.pieces_per_garment.check(rows.size)
-  if rows != stored { replace_pieces(production, edit tx, id, rows) }
+  if rows == stored { return rows.size }
+
+  if rows.first()?.planned_for is some(basis) and rows == replans.marked(stored, basis) {
+    mark_pieces(production, edit tx, id, basis)
+  } else {
+    replace_pieces(production, edit tx, id, rows)
+  }
+
   rows.size
+}
+
+// This is several times quicker than writing their fits again.
+fn mark_pieces(production: Editing, edit tx: Tx, garment_id: Int, basis: Int) {
+  tx.execute(
+    "update {production.pieces()} set planned_for = {basis} where garment_id = {garment_id}"
+  )
 }
 
 fn replace_pieces(production: Editing, edit tx: Tx, garment_id: Int, rows: [StoredPiece]) {

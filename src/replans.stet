@@ -167,7 +167,7 @@ proof fn only_the_pieces_count(
   }
 }
 
-fn marked(rows: [StoredPiece], basis: Int) -> List<StoredPiece> {
+pub fn marked(rows: [StoredPiece], basis: Int) -> List<StoredPiece> {
   claim has_same_pieces(result, rows) and every row in result { row.planned_for == basis }
 
   rows.map(row => StoredPiece { ..row, planned_for: basis })
