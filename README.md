@@ -8,14 +8,16 @@ The workroom **records each piece as it's sewn**, by sending back one of its sin
 
 A recorded piece joins the stock that later plans start from, and those who keep it *hold* it, ahead of anyone else. To correct a mistake, PUT the garment with the right `stock`. That doesn't give its fabric back, since the program can't tell a piece that was never sewn from one that was spoiled. If the fabric is still on the shelf, enter it as an order, like any from the house's own store.
 
-A saved plan isn't worked out again when sewing is recorded, so it may have a remake that a new plan would save. Otherwise it stays as it is until it's next planned, and **sending the cast again** plans every garment. GET `/p/cast`, and PUT the reply back as it is. Do that:
+A saved plan isn't worked out again when sewing is recorded, so it may have a remake that a new plan would save. It stays as it is until it's next planned, and **sending the cast again** plans every garment. GET `/p/cast`, and PUT the reply back as it is. Do that:
 
 - When the cast lists singers as `remeasured`, which the buyer sees as `is_out_of_date`.
 - Once for each production that was planned by a version that didn't look at scenes. Its plan may still give one piece to singers who are together, and nothing warns of that.
 
+A garment is **unchanged** if its pattern, stock, singers, their measurements and who's together are as when it was last planned, apart from recorded sewing. Planning it again may save work, but never adds a remake, and gives it no work if it had none. With no sewing in between, it changes nothing, so a cast is safe to send twice. In a revival, such a garment has no work at all.
+
 **Renaming a scene** leaves the pieces, their work and the buyer's list as they were, with one exception. If the new name is in use, the two scenes become one, and singers who share a piece may come to be together. Just those garments are planned again, so look at `/p/work` afterwards. If that would go over a quota, nothing is renamed.
 
-Where singers are together, a tangled plan may not use the fewest pieces possible. The stock is given out by who fits and then by id, and not by what saves the most, and the search for room in it can give up. So reviving a large chorus with two singers in each role can sew a piece even if the cast is the same.
+A new plan may not use the fewest pieces possible. The stock is given out by who fits and then by id, and not by what saves the most, and the search for room in it can give up on a tangled cast. So even a small change to a chorus with two singers in each role can cost a piece that isn't needed.
 
 ## Running it
 
@@ -83,7 +85,7 @@ A proof sees which statements are sent and with what, but not what Postgres does
 
 ### Proved
 
-**The pieces that are saved when a garment is planned** (src/fits.stet, holds.stet, plans.stet, piece_rows.stet and wearers.stet), for any stock and any singers:
+**The pieces that are saved when a garment is planned** (src/fits.stet, holds.stet, plans.stet, piece_rows.stet, replans.stet and wearers.stet), for any stock and any singers:
 
 - A piece is reused for a singer only if every measurement lies within that piece's own limits, which may differ from the pattern's. An alteration never moves them. That a piece in stock has limits for all of the pattern's measures is only tested.
 - Singers who share a piece need every measure of it at the same size. One who's within the ease needs no change.
@@ -92,13 +94,14 @@ A proof sees which statements are sent and with what, but not what Postgres does
 - Each piece in stock is carried over once. It's `spare`, and left as it is, if nobody wears it. It's `keep` if its singers fit it as it is, and otherwise `alter`. Every other piece is `remake`, and has a singer.
 - A piece that was sewn is still marked as sewn, and no other is. A singer who was keeping it still keeps it, if they wear the garment and fit it as it is. They lose it only to someone who was keeping it too, has a lower id and is together with them.
 - A replacement has the pattern's measures, ease and allowances, around one of its singers. So it's never reused for someone further from that singer than the pattern allows.
-- Nothing is made for a singer who could have had a spare piece. Nor is it if they could share a piece that's listed before theirs, just as that's planned, with singers they're never together with. It isn't proved that as few pieces are made as could be, or that a singer stays in a piece that they fit but don't hold.
+- Nothing is made for a singer who could have had a spare piece. Nor is it if they could share a piece that's listed before theirs, just as that's planned, with singers they're never together with, unless the garment is unchanged and keeps its plan. It isn't proved that as few pieces are made as could be, or that a singer stays in a piece that they fit but don't hold.
+- An unchanged garment gets no more remakes than it had, and no work if it had none. Planning one twice in a row leaves just the rows that planning it once does, and recording a piece doesn't stop it from being unchanged. Here that means that its rows still follow the rules above, which is checked on every call, and that none has the fingerprint of another pattern or other singers. What the fingerprint covers is only tested, and so is that a PUT with the same stock keeps the rows' plan.
 - A plan is refused only if a singer lacks one of the pattern's measurements, or it's over a quota. That planning finishes, without a crash, is only tested.
 
 **The routes that change a production** (the claims in src/main.stet and src/pieces.stet, and on each handler):
 
 - One that changes the cast, an outfit or a garment, deletes a role or makes a revival then plans again each garment that it changed, or found in that outfit or role. A new cast or a revival plans all of them. Renaming a scene has its own rule, below.
-- Each of those garments ends with pieces that follow the rules above, for the stock, outfits and cast that were just read. Pieces are written nowhere else, except as stock that's then planned, or to record sewing.
+- Each of those garments ends with pieces that follow the rules above, for the stock, outfits and cast that were just read. Pieces are written nowhere else, except just before they're planned, or to record sewing.
 - A PUT of a garment that leaves out `stock` keeps it, with what's sewn and held, and only succeeds if the pattern is the same or nothing is in stock. One that gives it keeps those just where a piece's place and fit are the same.
 - No other route writes what a plan depends on, apart from adding or renaming a role, and deleting a garment or a production. This trusts that the other ways to those tables in src/access.stet are read-only.
 
@@ -119,14 +122,14 @@ Unique keys refuse a second revival of a production, and a second copy of a garm
 ### Only tested
 
 - **The SQL, and turning its rows into replies.** Drawn stories of three revivals, with edits, sewing and orders between them, are compared with a plain model after every step (src/stories.tests). Those and a search over generated requests also check rules about the stored rows at each commit (src/row_rules.tests). The real database doesn't have those rules, which are too slow for a large revival.
-- That a revival's stock is its source's pieces as they were sewn, that it has all of its source's roles and outfits, and that the source is unchanged. Scenes also try crashes.
-- That recording leaves `to_order_cm` as it was, since SQL does the adding, and that it's refused only when the singer has no such piece. Scenes also try it with crashes, and twice at once.
+- That a revival's stock is its source's pieces as they were sewn, that it has all of its source's roles and outfits, and that the source is left as it was. Scenes also try crashes.
+- That recording leaves `to_order_cm` as it was, since SQL does the adding, and that it's refused only when the singer has no such piece, or it has another number. Scenes also try it with crashes, and twice at once.
 - That `/p/work` has just the unfinished pieces, that a revival starts with no sewing or orders, and that a production that has either can't be deleted.
 - That a rename changes just the outfits of that scene, in that production, and all of them or none. Scenes also try it with crashes, and while the cast is being sent.
 - That two changes to a production at once end as if they'd taken turns, and that work on one production never makes work on another start over.
 - That `remeasured` and `is_out_of_date` are right, since SQL works them out. The stories check both after every step.
 - That the buyer's two counts, `used_cm` and `is_out_of_date` give away no more, and that no size is copied to where a buyer can read it. Four tests compare all of a buyer's replies in houses that differ in their sizes, and the model gives the exact text of the list. The buyer does learn how many pieces of each garment are remade, when they're sewn, and whether anyone in the cast is remeasured.
-- That a piece that fits is kept in preference to an alteration, if it can be had, so reviving with the same singers sews nothing, short of the limit above on tangled plans.
-- That the stock is shared out well, after honouring holds and keeping the pieces that fit. Small plans are compared with exhaustive searches. If nobody is together or holds a piece, and there's no ease, as few pieces are remade as can be. With ease or holds, no new piece could be saved by moving its singers and others who hold nothing about the stock, though that search can give up on a garment with five or more pieces in stock. Where singers are together, one goes without a piece from stock only for one who holds it, fits it as it is, or has a lower id. That search can give up too, but not for a chorus whose singers are all together.
+- That reviving with the same singers sews nothing, and that an unchanged garment takes a new plan that saves work. Drawn choruses are planned again by a cast, a garment and an outfit, between recordings, and then revived.
+- That the stock is shared out well, after honouring holds and keeping the pieces that fit. Small plans are compared with exhaustive searches. If nobody is together or holds a piece, and there's no ease, as few pieces are remade as can be. With ease or holds, no new piece could be saved by moving its singers and others who hold nothing about the stock. Together or not, a singer goes without a piece from stock only for one who holds it, fits it as it is, or has a lower id, and one who fits a piece keeps it in preference to an alteration, if it can be had. That search can give up, but not for a chorus whose singers are all together.
 
 The scripts in test/ and slow/ run the built server on productions at their quotas, where a revival takes up to about 15 s, and a rename that has to plan every garment about 10 s.
