@@ -1,4 +1,3 @@
-import arrays
 import random
 import ./helpers { Allowance, SmallBody, SmallPiece, skirt, waist }
 
@@ -350,12 +349,16 @@ test "ties go the same way when nobody is together" (seed: u32) {
   for _ in 0..20 {
     stock = List.filled_by(1 + rng.below(4), _ => SmallPiece {
       cut_for: draw_body(edit rng),
-      allowances: arrays.map([0; 3], _ => Allowance { take_in: 2, let_out: 2, ease: rng.below(2) }),
+      allowances: [draw_allowance(edit rng), draw_allowance(edit rng), draw_allowance(edit rng)],
       order: 0,
     })
 
     expect_turns(stock, List.filled_by(6, _ => draw_body(edit rng)), Pairs())
   }
+}
+
+fn draw_allowance(edit rng: random.Rng) -> Allowance {
+  Allowance { take_in: 2, let_out: 2, ease: rng.below(2) }
 }
 
 fn draw_body(edit rng: random.Rng) -> SmallBody {
