@@ -36,10 +36,10 @@ None.
 - A production that's been revived can't be changed or deleted, until its revival is. Its sewing can still be recorded, and its orders added or deleted, which doesn't change the revival.
 - A production that has a sewn piece or an order can't be deleted. Used fabric alone doesn't stop that.
 - Changing a production's cast, outfits, roles or garments plans the affected garments again, from their stock. That includes the sewing that's been recorded, and no other.
-- A garment is *unchanged* if its pattern, stock, singers, their measurements and who's together are as when it was last planned, apart from recorded sewing. Only the pattern's measures count, in any order. Its plan stays as it is, unless sewing has been recorded since. Even then it stays if a new plan would have more remakes, or work where there was none, whatever the rules on ties and on keeping a piece that fits.
-- A plan that an earlier version saved counts as unchanged, with sewing since, if it still suits just the garment's singers. So does a revival's source's, as it is once its sewing is done.
 - Renaming a scene is the exception, and leaves the pieces, their work and the buyer's list as they were. Renaming it to a name that's in use joins the two scenes. If that puts singers who share a piece together, it isn't refused. Their garment is planned again, and no other is. The whole rename is refused if that plan would go over a quota.
 - Renaming a scene doesn't send the cast again, so anyone who's remeasured still is.
+- A garment is *unchanged* if its pattern, stock, singers, their measurements and who's together are as when it was last planned, apart from recorded sewing. Only the pattern's measures count, in any order. Its plan stays as it is, unless sewing has been recorded since. Even then it stays if a new plan would have more remakes, or work where there was none, whatever the rules on ties and on keeping a piece that fits.
+- A plan that an earlier version saved counts as unchanged, with sewing since, if it still suits just the garment's singers. So does a revival's source's, as it is once its sewing is done.
 - Changes to one production take turns, so one that's sent during its revival waits, and is then refused, unless it's sewing or an order. Work on other productions carries on.
 - A cast keeps its singers' measurements as they were. To use new ones, send the cast again.
 - A singer is *remeasured* in a production if any measurement that its cast kept for them now has another value, or has been removed, whether or not a garment uses it. One that's been added since doesn't count. The wardrobe is told who, and the buyer only that someone is. That goes for a production that's been revived too.
