@@ -417,8 +417,11 @@ pub fn plan(
   }
 
   prove makes_only_what_is_needed(rows, singers, together)
-  prove overlooks_no_spare(rows, singers)  // Without this step, the proof takes a long search.
   prove honours_holds(rows, stock, singer_ids, singers, together)
+
+  // Without these two steps, the proof takes a long search.
+  prove overlooks_no_spare(rows, singers)
+  prove keeps_apart(rows, together)
   rows
 }
 
