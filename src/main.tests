@@ -219,25 +219,44 @@ test "a role belongs to one production, where its name is its own" {
 
 // ## Garments
 
-// Sewn for a waist of 700, and can be altered for any from 660 to 760.
-const usual: Fit = skirt(700, 660, 760)
+// The usual pattern, cut for this waist. It can be taken in by 40, and let out by 60.
+fn cut(size: Int, ease: Int = 10) -> Fit { skirt(size, size - 40, size + 60, ease) }
 
-// `fabrics` has each one's id and length.
-fn garment_json(name: Str, fabrics: [(Int, Int)] = [], stock: List<Fit>? = none) -> Text {
-  lengths =
-    fabrics.map(((id, cm)) => json.object().put("fabric_id", id).put("length_cm", cm).finish())
-  rest = if stock is some(fits) { `,"stock":` + json.encode(fits) } else { "" }
-  `{"name":"`
-    + name
-    + `","pattern":`
-    + json.encode(usual)
-    + `,"fabrics":[`
-    + lengths.join(",")
-    + "]{rest}}"
+// A piece that was cut for 700, and has been altered for this waist.
+fn altered(size: Int) -> Fit { skirt(size, 660, 760, ease: 10) }
+
+// The usual pattern, with a chest too.
+fn gown_for(waist: Int, chest: Int, ease: Int = 10) -> Fit {
+  cut(waist, ease) + [Sizing { ..cut(chest, ease)[0], measure: :chest }]
 }
 
-fn Show.add_garment(self, name: Str, fabrics: [(Int, Int)] = []) -> Int {
-  added(@post("/garments", garment_json(name, fabrics)))
+// A garment, as staff send it. `fabrics` has each one's id and length.
+data Design {
+  name: Text,
+  pattern: Fit = cut(700),
+  fabrics: List<(Int, Int)> = [],
+  stock: List<Fit>? = none,
+}
+
+const tunic = Design { name: "tunic", fabrics: [(1, 800)] }
+
+data Length is json.Json { fabric_id: Int, length_cm: Int }
+
+fn Design.json(self) -> Text {
+  lengths = @fabrics.map(((fabric_id, length_cm)) => Length { fabric_id, length_cm })
+  var body = json.object().put("name", @name).put("pattern", @pattern).put("fabrics", lengths)
+  if @stock is some(stock) { body = body.put("stock", stock) }
+  body.finish()
+}
+
+fn Show.add_garment(self, design: Design) -> Int { added(@post("/garments", design.json())) }
+
+fn Show.try_to_redesign(self, design: Design, garment: Int = 1) -> Reply {
+  @put("/garments/{garment}", design.json())
+}
+
+fn Show.redesign(self, design: Design, garment: Int = 1) {
+  expect @try_to_redesign(design, garment).status() == 204
 }
 
 fn add_fabric(client: TestClient, name: Str, supplier: Str = "Lyon") -> Int {
@@ -247,31 +266,33 @@ fn add_fabric(client: TestClient, name: Str, supplier: Str = "Lyon") -> Int {
 test "a garment keeps its fabrics and stock, until they're replaced" {
   with_server(() => {
     show = add_show(hire(:wardrobe))
-    (silk, wool) = (add_fabric(show.staff, "silk"), add_fabric(show.staff, "wool"))
-    gown = "/garments/{show.add_garment("gown", [(silk, 800)])}"
-    expect show.get(gown).json_at("fabrics") == `[{"fabric_id":1,"length_cm":800}]`
-    expect show.get(gown).json_at("stock") == json.encode([usual])
+    for name in ["silk", "wool"] { _ = add_fabric(show.staff, name) }
+    path = "/garments/{show.add_garment(tunic)}"
+    expect show.get(path).json_at("fabrics") == `[{"fabric_id":1,"length_cm":800}]`
+    expect show.get(path).json_at("stock") == json.encode([cut(700)])
 
-    stock: List<Fit> = [skirt(800, 780, 820), usual]
-    expect show.put(gown, garment_json("gown", [(wool, 650)], stock)).status() == 204
-    expect show.get(gown).json_at("fabrics") == `[{"fabric_id":2,"length_cm":650}]`
+    stock: List<Fit> = [skirt(800, 780, 820), cut(700)]
+    show.redesign(Design { ..tunic, fabrics: [(2, 650)], stock })
+    expect show.get(path).json_at("fabrics") == `[{"fabric_id":2,"length_cm":650}]`
     expect show.get("/garments").json_at("items.0.stock") == json.encode(stock)
 
-    expect add_show(show.staff).put(gown, garment_json("gown", [], stock)).status() == 404
-    expect show.delete(gown).status() == 204 and show.get(gown).status() == 404
+    expect add_show(show.staff).try_to_redesign(Design { name: "tunic", stock }).status() == 404
+    expect show.delete(path).status() == 204 and show.get(path).status() == 404
   })
 }
 
 test "a PUT that leaves out the stock keeps it, so long as it suits the pattern" {
   with_server(() => {
     show = add_show(hire(:wardrobe))
-    stock: List<Fit> = [skirt(800, 780, 820), usual]
-    gown = "/garments/{added(show.post("/garments", garment_json("gown", [], stock)))}"
-    expect show.put(gown, garment_json("robe")).status() == 204
-    expect show.put(gown, garment_json("robe").replace("waist", "chest")).status() == 400
-    expect show.put("/garments/99", garment_json("robe")).status() == 404
-    expect show.get(gown).text_at("name") == "robe"
-    expect show.get(gown).json_at("stock") == json.encode(stock)
+    stock: List<Fit> = [skirt(800, 780, 820), cut(700)]
+    path = "/garments/{show.add_garment(Design { name: "gown", stock })}"
+    robe = Design { name: "robe" }
+    show.redesign(robe)
+    by_chest: Fit = [Sizing { ..cut(700)[0], measure: :chest }]
+    expect show.try_to_redesign(Design { ..robe, pattern: by_chest }).status() == 400
+    expect show.try_to_redesign(robe, garment: 99).status() == 404
+    expect show.get(path).text_at("name") == "robe"
+    expect show.get(path).json_at("stock") == json.encode(stock)
   })
 }
 
@@ -279,13 +300,13 @@ test "a garment that makes no sense is refused" {
   with_server(() => {
     show = add_show(hire(:wardrobe))
     silk = add_fabric(show.staff, "silk")
-    expect show.post("/garments", garment_json("gown", [(99, 800)])).status() == 422
+    expect show.post("/garments", Design { ..tunic, fabrics: [(99, 800)] }.json()).status() == 422
     for bad in [
-      garment_json("gown", [(silk, 0)]),
-      garment_json("gown", [(silk, 100), (silk, 200)]),
-      garment_json("gown", [], [Fit()]),
-      garment_json("gown").replace(`"min":660`, `"min":701`),
-      garment_json("gown").replace(json.encode(usual), json.encode(usual + usual)),
+      Design { ..tunic, fabrics: [(silk, 0)] }.json(),
+      Design { ..tunic, fabrics: [(silk, 100), (silk, 200)] }.json(),
+      Design { ..tunic, stock: [Fit()] }.json(),
+      Design { ..tunic, pattern: cut(700) + cut(700) }.json(),
+      tunic.json().replace(`"min":660`, `"min":701`),  // No Fit can hold this.
     ] {
       expect show.post("/garments", bad).status() == 400
     }
@@ -307,8 +328,9 @@ fn Show.add_outfit(self, role_id: Int, scene: Str, garment_ids: List<Int>) -> In
 test "outfits link a role to garments, which several may share" {
   with_server(() => {
     show = add_show(hire(:wardrobe))
-    (tosca, gown, cloak) =
-      (show.add_role("Tosca"), show.add_garment("gown"), show.add_garment("cloak"))
+    tosca = show.add_role("Tosca")
+    gown = show.add_garment(Design { name: "gown" })
+    cloak = show.add_garment(Design { name: "cloak" })
     (first, second) =
       (show.add_outfit(tosca, "Act 1", [gown]), show.add_outfit(tosca, "Act 2", [gown]))
     expect show.put("/outfits/{second}", outfit_json(tosca, "Act 3", [cloak, gown])).status() == 204
@@ -325,8 +347,8 @@ test "an outfit can't reach into another production" {
   with_server(() => {
     staff = hire(:wardrobe)
     (show, other) = (add_show(staff), add_show(staff, "Aida"))
-    (tosca, aida, robe) =
-      (show.add_role("Tosca"), other.add_role("Aida"), other.add_garment("robe"))
+    (tosca, aida) = (show.add_role("Tosca"), other.add_role("Aida"))
+    robe = other.add_garment(Design { name: "robe" })
     expect show.post("/outfits", outfit_json(tosca, "Act 1", [robe])).status() == 422
     expect show.post("/outfits", outfit_json(aida, "Act 1", [])).status() == 422
     outfit = other.add_outfit(aida, "Act 1", [robe])
@@ -366,7 +388,8 @@ data Tosca { show: Show, role: Int, gown: Int, silk: Int }
 
 fn stage_tosca(staff: TestClient) -> Tosca {
   (show, silk) = (add_show(staff), add_fabric(staff, "silk"))
-  (role, gown) = (show.add_role("Tosca"), show.add_garment("gown", [(silk, 800)]))
+  (role, gown) =
+    (show.add_role("Tosca"), show.add_garment(Design { name: "gown", fabrics: [(silk, 800)] }))
   for scene in ["Act 1", "Act 2"] { _ = show.add_outfit(role, scene, [gown]) }
   Tosca { show, role, gown, silk }
 }
@@ -451,7 +474,7 @@ fn Show.contents(self) -> List<Text> {
 test "a garment worn in several scenes is copied and replaced once" {
   with_server(() => {
     Tosca { show, role, gown, .. } = stage_tosca(hire(:wardrobe))
-    _ = show.add_outfit(role, "Act 3", [gown, show.add_garment("cloak")])
+    _ = show.add_outfit(role, "Act 3", [gown, show.add_garment(Design { name: "cloak" })])
     before = show.contents()
     maria = add_singer(show.staff, 900)
     revival = show.revive([("Tosca", [maria])])
@@ -549,9 +572,11 @@ test "the buyer gets the fabric for every new piece, and for nothing else" {
     (staff, buyer) = (hire(:wardrobe), hire(:buyer, "bo"))
     Tosca { show, role, silk, .. } = stage_tosca(staff)
     (wool, lace) = (add_fabric(staff, "wool", "Leeds"), add_fabric(staff, "lace", "Calais"))
-    _ = show.add_outfit(role, "Act 3", [show.add_garment("cloak", [(silk, 150), (wool, 400)])])
-    _ = show.add_outfit(show.add_role("Scarpia"), "Act 2", [show.add_garment("coat", [(lace, 90)])])
-    _ = show.add_garment("unworn", [(lace, 500)])
+    cloak = show.add_garment(Design { name: "cloak", fabrics: [(silk, 150), (wool, 400)] })
+    coat = show.add_garment(Design { name: "coat", fabrics: [(lace, 90)] })
+    _ = show.add_outfit(role, "Act 3", [cloak])
+    _ = show.add_outfit(show.add_role("Scarpia"), "Act 2", [coat])
+    _ = show.add_garment(Design { name: "unworn", fabrics: [(lace, 500)] })
     expect buyer.get(show.path("/purchases")).body
       == `{"to_sew":[],"fabrics":[],"uncast_roles":2,"is_out_of_date":false}`
 
@@ -588,12 +613,12 @@ fn try_to_edit(buyer: TestClient, show: Show, cast: Roles) {
     as_buyer.put("", named("Aida")),
     as_buyer.put("/cast", cast_json(cast)),
     as_buyer.put("/roles/{role}", named("Aida")),
-    as_buyer.put("/garments/{garment}", garment_json("gown", [], [usual])),
+    as_buyer.try_to_redesign(Design { ..tunic, stock: [cut(700)] }, garment),
     as_buyer.put("/outfits/{outfit}", outfit_json(role, "Act 1", [])),
     as_buyer.delete("/roles/{role}"),
     as_buyer.delete("/garments/{garment}"),
     as_buyer.delete("/outfits/{outfit}"),
-    as_buyer.try_to_record(1, usual, garment),
+    as_buyer.try_to_record(1, cut(700), garment),
     as_buyer.try_to_rename("Act 1", "Act 2"),
     as_buyer.try_to_revive(cast),
   ] {
@@ -654,9 +679,8 @@ fn Show.resize(self, sizes: Sizes) -> Reply {
 
   stock = List.filled(sizes.spares, sizes.fit(2000)) + [sizes.fit(0)]
   for id in 1..=3 {
-    garment = garment_json("garment {id}", [(1, 100 * id)], stock)
-    sized = garment.replace(json.encode(usual), json.encode(sizes.fit(0)))
-    expect @put("/garments/{id}", sized).status() == 204
+    design = Design { name: "garment {id}", pattern: sizes.fit(0), fabrics: [(1, 100 * id)], stock }
+    @redesign(design, id)
   }
 
   @get("/garments/1")
@@ -667,7 +691,8 @@ test "what the buyer is sent doesn't depend on patterns, stock, alterations or w
   two_worlds.run(with_server, worlds => {
     (staff, buyer) = (hire(:wardrobe), hire(:buyer, "bo"))
     Tosca { show, role, .. } = stage_tosca(staff)
-    (cloak, coat) = (show.add_garment("cloak"), show.add_garment("coat"))
+    cloak = show.add_garment(Design { name: "cloak" })
+    coat = show.add_garment(Design { name: "coat" })
     _ = show.add_outfit(role, "Act 3", [cloak])
     _ = show.add_outfit(show.add_role("Scarpia"), "Act 2", [cloak, coat])
     for _ in 0..4 { _ = add_singer(staff, 700) }
@@ -721,8 +746,7 @@ test "the plan follows each change to a cast production" {
     expect show.delete("/roles/{role}").status() == 204
     expect show.pieces() == ["spare 700 []", "remake 900 [2]"]
 
-    found: List<Fit> = [usual, skirt(880, 850, 910)]
-    expect show.put("/garments/{gown}", garment_json("gown", [], found)).status() == 204
+    show.redesign(Design { ..tunic, stock: [cut(700), skirt(880, 850, 910)] })
     expect show.pieces() == ["spare 700 []", "alter 900 [2]"]
     expect show.delete("/outfits/{outfit}").status() == 204
     expect show.pieces() == ["spare 700 []", "spare 880 []"]
@@ -745,7 +769,7 @@ test "new measurements count only once the singer is cast again" {
 test "an outfit that's added while the cast changes is planned for the new cast" {
   with_server(() => {
     Tosca { show, role, .. } = stage_tosca(hire(:wardrobe))
-    (cloak, maria) = (show.add_garment("cloak"), add_singer(show.staff, 900))
+    (cloak, maria) = (show.add_garment(Design { name: "cloak" }), add_singer(show.staff, 900))
     simulate(only: [], () => {
       _ = tasks.map_index(2, i => {
         if i == 0 {
@@ -781,17 +805,15 @@ test "an outfit that's added during a revival is either copied or refused" {
 
 // ## Singers on stage together
 
-const tunic: Fit = skirt(700, 660, 760, ease: 10)
-
 // Both guards wear the tunic in Act 1. It takes 8 m of wool.
 data Guards { show: Show, buyer: TestClient, second_role: Int, second_outfit: Int, tunic: Int }
 
 // Adds a singer for each waist, but casts nobody.
-fn stage_guards(waists: [Int], stock: List<Fit> = [tunic]) -> Guards {
+fn stage_guards(waists: [Int], stock: List<Fit> = [cut(700)]) -> Guards {
   show = add_show(hire(:wardrobe))
   for waist in waists { _ = add_singer(show.staff, waist) }
-  garment = garment_json("tunic", [(add_fabric(show.staff, "wool"), 800)], stock)
-  id = added(show.post("/garments", garment.replace(json.encode(usual), json.encode(tunic))))
+  _ = add_fabric(show.staff, "wool")
+  id = show.add_garment(Design { ..tunic, stock })
   _ = show.add_outfit(show.add_role("Guard 1"), "Act 1", [id])
   second_role = show.add_role("Guard 2")
   second_outfit = show.add_outfit(second_role, "Act 1", [id])
@@ -833,7 +855,7 @@ test "two guards in one scene get a tunic each" {
 
 test "a guard who loses a tunic has another altered" {
   with_server(() => {
-    guards = stage_guards([700, 705], [tunic, skirt(740, 700, 800, ease: 10)])
+    guards = stage_guards([700, 705], [cut(700), skirt(740, 700, 800, ease: 10)])
     guards.cast([1], [2])
     expect guards.show.pieces() == ["keep 700 [1]", "alter 705 [2]"] and guards.to_buy() == []
     expect guards.show.get("/garments").json_at("items.0.pieces.1.alterations")
@@ -843,7 +865,7 @@ test "a guard who loses a tunic has another altered" {
 
 test "a guard who fits two tunics leaves one to a guard who fits only that" {
   with_server(() => {
-    guards = stage_guards([708, 700], [tunic, skirt(715, 675, 775, ease: 10)])
+    guards = stage_guards([708, 700], [cut(700), skirt(715, 675, 775, ease: 10)])
     guards.cast([1], [2])
     expect guards.show.pieces() == ["keep 700 [2]", "keep 715 [1]"] and guards.to_buy() == []
   })
@@ -852,8 +874,8 @@ test "a guard who fits two tunics leaves one to a guard who fits only that" {
 test "each member of a chorus gets a cloak, and keeps it in a revival" {
   with_server(() => {
     (show, buyer) = (add_show(hire(:wardrobe)), hire(:buyer, "bo"))
-    garment = garment_json("cloak", [(add_fabric(show.staff, "wool"), 300)])
-    cloak = added(show.post("/garments", garment.replace(json.encode(usual), "[]")))
+    wool = add_fabric(show.staff, "wool")
+    cloak = show.add_garment(Design { name: "cloak", pattern: [], fabrics: [(wool, 300)] })
     var cast = List<(Text, List<Int>)>()
     for number in 1..=24 {
       _ = show.add_outfit(show.add_role("Chorus {number}"), "Act 3", [cloak])
@@ -1088,7 +1110,8 @@ test "a revival starts with no orders, and its source's can still be changed" {
 test "the workroom's list has just the pieces to alter or remake, a page at a time" {
   with_server(() => {
     show = stage_tosca(hire(:wardrobe)).show
-    (_, cloak) = (show.add_garment("unworn"), show.add_garment("cloak"))
+    _ = show.add_garment(Design { name: "unworn" })
+    cloak = show.add_garment(Design { name: "cloak" })
     _ = show.add_outfit(show.add_role("Scarpia"), "Act 2", [cloak])
     for waist in [700, 820, 740] { _ = add_singer(show.staff, waist) }
     show.cast([("Tosca", [1, 2]), ("Scarpia", [3])])
@@ -1105,22 +1128,12 @@ test "the workroom's list has just the pieces to alter or remake, a page at a ti
   })
 }
 
-// The gown's pattern, cut for this waist.
-fn cut(waist: Int) -> Fit { skirt(waist, waist - 40, waist + 60, ease: 10) }
-
-// The first gown, altered for this waist.
-fn altered(waist: Int) -> Fit { skirt(waist, 660, 760, ease: 10) }
-
-fn gown_json(length_cm: Int, stock: List<Fit>? = none) -> Text {
-  garment_json("gown", [(1, length_cm)], stock).replace(json.encode(usual), json.encode(cut(700)))
-}
-
 // Tosca wears garment 1 in Act 1. This adds a singer for each waist, and casts the first.
 fn stage_gown(waists: [Int]) -> Show {
   show = add_show(hire(:wardrobe))
   for waist in waists { _ = add_singer(show.staff, waist) }
   _ = add_fabric(show.staff, "silk")
-  gown = added(show.post("/garments", gown_json(800)))
+  gown = show.add_garment(tunic)
   _ = show.add_outfit(show.add_role("Tosca"), "Act 1", [gown])
   show.cast([("Tosca", [1])])
   show
@@ -1256,16 +1269,11 @@ test "the buyer can't tell what size was sewn, or whether anything was altered" 
 
 // ## Recording an alteration by its number
 
-fn design_json(pattern: Fit, stock: List<Fit>? = none, name: Str = "tunic") -> Text {
-  garment_json(name, [(1, 800)], stock)
-    .replace(`"pattern":` + json.encode(usual), `"pattern":` + json.encode(pattern))
-}
-
 // Roles "1", "2" and so on wear garment 1 in one scene. It takes 8 m of wool.
 fn stage_roles(count: Int, pattern: Fit, stock: List<Fit>? = none) -> Show {
   show = add_show(hire(:wardrobe))
   _ = add_fabric(show.staff, "wool")
-  garment = added(show.post("/garments", design_json(pattern, stock)))
+  garment = show.add_garment(Design { ..tunic, pattern, stock })
   for role in 1..=count {
     _ = show.add_outfit(show.add_role("{role}"), "Act 1", [garment])
   }
@@ -1285,7 +1293,7 @@ fn Show.try_to_record_number(self, singer_id: Int, fit: Fit, number: Int) -> Rep
 
 test "an alteration isn't recorded against a piece that its singer has been given since" {
   with_server(() => {
-    show = stage_roles(1, tunic, [altered(700), altered(750)])
+    show = stage_roles(1, cut(700), [altered(700), altered(750)])
     show.cast(show.engage([[720]]))
     expect show.pieces() == ["alter 720 [1]", "spare 750 []"]
     show.cast([("1", [1, add_singer(show.staff, 700)])])
@@ -1296,7 +1304,7 @@ test "an alteration isn't recorded against a piece that its singer has been give
     expect refused.status() == 409 and refused.text_at("code") == "plan_changed"
     expect show.everything() == before
 
-    expect show.put("/garments/1", design_json(tunic, [altered(720), altered(750)])).status() == 204
+    show.redesign(Design { ..tunic, stock: [altered(720), altered(750)] })
     expect show.pieces() == ["keep 720 [1]", "alter 700 [2]"]
     expect show.try_to_record_number(2, altered(700), 2).status() == 204
     expect show.pieces() == ["keep 720 [1]", "keep 700 [2] sewn"]
@@ -1309,7 +1317,7 @@ test "an alteration isn't recorded against a piece that its singer has been give
 
 test "a remake can't be recorded as an alteration, and no piece has a number below 1" {
   with_server(() => {
-    show = stage_roles(1, tunic)
+    show = stage_roles(1, cut(700))
     show.cast(show.engage([[900]]))
     before = show.everything()
     for number in [1, 2, 101, Int.max_value()] {
@@ -1330,26 +1338,21 @@ test "a remake can't be recorded as an alteration, and no piece has a number bel
 
 // ## Correcting a pattern
 
-// The pattern that has a chest too, cut for this waist and chest.
-fn gown_for(waist: Int, chest: Int) -> Fit {
-  cut(waist) + [Sizing { ..cut(chest)[0], measure: :chest }]
-}
-
 test "a pattern isn't changed without a word about the pieces in stock" {
   with_server(() => {
-    show = stage_roles(1, tunic)
+    show = stage_roles(1, cut(700))
     show.cast(show.engage([[750]]))
     (before, tighter) = (show.everything(), skirt(700, 660, 720, ease: 10))
-    for pattern in [tighter, altered(710), skirt(700, 660, 760, ease: 20), gown_for(700, 900)] {
-      refused = show.put("/garments/1", design_json(pattern))
+    for pattern in [tighter, altered(710), cut(700, ease: 20), gown_for(700, 900)] {
+      refused = show.try_to_redesign(Design { ..tunic, pattern })
       expect refused.status() == 400 and refused.text_at("error").contains("send `stock`")
     }
 
     expect show.everything() == before
-    expect show.put("/garments/1", design_json(tunic, name: "smock")).status() == 204
+    show.redesign(Design { ..tunic, name: "smock" })
     expect show.pieces() == ["alter 750 [1]"]
 
-    expect show.put("/garments/1", design_json(tighter, [tighter])).status() == 204
+    show.redesign(Design { ..tunic, pattern: tighter, stock: [tighter] })
     expect show.pieces() == ["spare 700 []", "remake 750 [1]"] and show.figures() == "800 0 0 800"
     expect show.shown_pieces(0)[1].fit == skirt(750, 710, 770, ease: 10)
   })
@@ -1357,14 +1360,15 @@ test "a pattern isn't changed without a word about the pieces in stock" {
 
 test "a pattern needs no stock if there's none, or if its measures are only in another order" {
   with_server(() => {
-    show = stage_roles(1, tunic, [])
+    show = stage_roles(1, cut(700), [])
     show.cast(show.engage([[750]]))
-    expect show.put("/garments/1", design_json(skirt(700, 660, 720, ease: 10))).status() == 204
+    show.redesign(Design { ..tunic, pattern: skirt(700, 660, 720, ease: 10) })
     expect show.shown_pieces(0).map(piece => piece.fit) == [skirt(750, 710, 770, ease: 10)]
 
-    gown = "/garments/{added(show.post("/garments", design_json(gown_for(700, 900))))}"
-    expect show.put(gown, design_json(gown_for(700, 900).reversed())).status() == 204
-    expect show.get(gown).json_at("pattern") == json.encode(gown_for(700, 900).reversed())
+    pattern = gown_for(700, 900)
+    gown = show.add_garment(Design { ..tunic, pattern })
+    show.redesign(Design { ..tunic, pattern: pattern.reversed() }, gown)
+    expect show.get("/garments/{gown}").json_at("pattern") == json.encode(pattern.reversed())
   })
 }
 
@@ -1433,8 +1437,8 @@ test "a new piece goes ahead of the other remakes, and stays with its singer" {
     expect show.everything() == before
 
     // Nor does her hold end with a PUT, whether it leaves out the stock or gives the same.
-    for garment in [gown_json(800), gown_json(800, [cut(700)])] {
-      expect show.put("/garments/1", garment.replace("gown", "tunic")).status() == 204
+    for design in [tunic, Design { ..tunic, stock: [cut(700)] }] {
+      show.redesign(design)
       expect show.everything() == before
     }
   })
@@ -1459,11 +1463,11 @@ test "a shared piece is sewn for both singers, and the lower id keeps it once th
 test "a sewn piece is forgotten only with its stock, and its fabric never is" {
   with_server(() => {
     show = stage_sewn_gown()
-    expect show.put("/garments/1", gown_json(900)).status() == 204
+    show.redesign(Design { ..tunic, fabrics: [(1, 900)] })
     expect show.pieces() == ["spare 700 []", "keep 820 [1] sewn"]
     expect show.figures() == "0 800 800 0"
 
-    expect show.put("/garments/1", gown_json(900, [cut(700)])).status() == 204
+    show.redesign(Design { ..tunic, fabrics: [(1, 900)], stock: [cut(700)] })
     expect show.pieces() == ["spare 700 []", "remake 820 [1]"]
     expect show.figures() == "900 800 800 900"
 
@@ -1475,7 +1479,7 @@ test "a sewn piece is forgotten only with its stock, and its fabric never is" {
 test "a remake that's recorded by mistake keeps its fabric, until that's entered as an order" {
   with_server(() => {
     show = stage_sewn_gown()
-    expect show.put("/garments/1", gown_json(800, [cut(700)])).status() == 204
+    show.redesign(Design { ..tunic, stock: [cut(700)] })
     expect show.figures() == "800 800 800 800"
     _ = show.order(800)
     expect show.figures() == "800 800 1600 0"
@@ -1485,14 +1489,14 @@ test "a remake that's recorded by mistake keeps its fabric, until that's entered
 test "a sewn piece that's moved in the stock is no longer sewn" {
   with_server(() => {
     show = stage_sewn_gown()
-    expect show.put("/garments/1", gown_json(800, [cut(820), cut(700)])).status() == 204
+    show.redesign(Design { ..tunic, stock: [cut(820), cut(700)] })
     expect show.pieces() == ["keep 820 [1]", "spare 700 []"]
   })
 }
 
 // ## Planning again when nothing has changed
 
-fn coat(waist: Int) -> Fit { skirt(waist, waist - 40, waist + 60, ease: 20) }
+const loose = Design { ..tunic, pattern: cut(700, ease: 20) }
 
 fn Show.record_all(self) {
   for piece in @shown_pieces(0) { @record(piece.singer_ids.first() else continue, piece.fit) }
@@ -1500,7 +1504,8 @@ fn Show.record_all(self) {
 
 test "a cast that's fully dressed gets no work, however its garment comes to be planned again" {
   with_server(() => {
-    show = stage_roles(7, coat(700), [730, 720, 750, 750, 750, 750, 720].map(size => coat(size)))
+    sizes = [730, 720, 750, 750, 750, 750, 720]
+    show = stage_roles(7, loose.pattern, sizes.map(size => cut(size, ease: 20)))
     show.cast(show.engage([[730], [730, 720], [740, 710], [740, 710], [730, 720], [700], [750]]))
     show.record_all()
     (dressed, stock) = (show.pieces(), show.shown_pieces(0).map(piece => piece.fit))
@@ -1508,8 +1513,8 @@ test "a cast that's fully dressed gets no work, however its garment comes to be 
 
     for (path, body) in [
       ("/cast", show.get("/cast").body),
-      ("/garments/1", design_json(coat(700), name: "coat")),
-      ("/garments/1", design_json(coat(700), stock)),
+      ("/garments/1", Design { ..loose, name: "coat" }.json()),
+      ("/garments/1", Design { ..loose, stock }.json()),
       ("/outfits/1", outfit_json(1, "Act 1", [1])),
     ] {
       expect show.put(path, body).status() == 204
@@ -1524,7 +1529,7 @@ test "a cast that's fully dressed gets no work, however its garment comes to be 
 test "a revival with the same tangled cast sews nothing, whether or not its source's was recorded" {
   is_recorded = each(false, true)
   with_server(() => {
-    show = stage_roles(7, coat(700))
+    show = stage_roles(7, loose.pattern)
     cast = show.engage([[750, 700], [720], [720], [720], [710], [730, 720], [750]])
     show.cast(cast)
     if is_recorded { show.record_all() }
@@ -1579,12 +1584,8 @@ test "after a change, keeping a piece that fits comes first again, though the ol
         show.measure(4, `{"waist":759,"chest":940}`)
         show.prod(:cast)
       }
-      :pattern =>
-        expect show.put("/garments/1", design_json(gown_for(710, 900), [sewn])).status() == 204
-      :stock => {
-        stock: List<Fit> = [sewn, gown_for(2000, 2000)]
-        expect show.put("/garments/1", design_json(pattern, stock)).status() == 204
-      }
+      :pattern => show.redesign(Design { ..tunic, pattern: gown_for(710, 900), stock: [sewn] })
+      :stock => show.redesign(Design { ..tunic, pattern, stock: [sewn, gown_for(2000, 2000)] })
       :together => {
         for role in ["2", "3"] { _ = show.add_outfit(show.add_role(role), "Act 2", [1]) }
         show.cast([("1", [1, 2, 3, 4]), ("2", [1]), ("3", [3])])
@@ -1607,12 +1608,10 @@ test "a plan that an earlier version gave to singers who are together isn't kept
   })
 }
 
+fn draw_fit(edit rng: Rng) -> Fit { gown_for(700 + 10 * rng.below(6), 900, ease: 20) }
+
 // A chorus has 6 to 12 roles in one scene, of one or two singers each. Their sizes are so close
 // that the search for a sharing often gives up.
-fn draw_fit(edit rng: Rng) -> Fit {
-  coat(700 + 10 * rng.below(6)) + [Sizing { ..coat(900)[0], measure: :chest }]
-}
-
 fn stage_chorus(edit rng: Rng) -> Show {
   roles = 6 + rng.below(7)
   stage_roles(roles, draw_fit(edit rng), List.filled_by(rng.below(roles), _ => draw_fit(edit rng)))
@@ -1650,11 +1649,16 @@ type Prod = cast | name | order_of_measures | outfit | solo_scene
 
 fn Show.prod(self, how: Prod) {
   ShownDesign { pattern, stock } = json.decode<ShownDesign>(@get("/garments/1").body)
-  reversed = design_json(pattern.reversed(), stock.map(fit => fit.reversed()))
+  reversed = Design {
+    ..tunic,
+    pattern: pattern.reversed(),
+    stock: stock.map(fit => fit.reversed()),
+  }
+
   reply = match how {
     :cast => @put("/cast", @get("/cast").body)
-    :name => @put("/garments/1", design_json(pattern, name: "coat"))
-    :order_of_measures => @put("/garments/1", reversed)
+    :name => @try_to_redesign(Design { ..tunic, name: "coat", pattern })
+    :order_of_measures => @try_to_redesign(reversed)
     :outfit => @put("/outfits/1", outfit_json(1, "Act 1", [1]))
     :solo_scene => @delete("/outfits/{@add_outfit(1, "Act 2", [1])}")
   }
@@ -1697,7 +1701,7 @@ fn Show.cast_twice(self, roles: Roles) {
 
 test "a cast that's sent again doesn't swap two singers' alterations" {
   with_server(() => {
-    show = stage_roles(3, tunic, [680, 700, 740].map(size => altered(size)))
+    show = stage_roles(3, cut(700), [680, 700, 740].map(size => altered(size)))
     show.cast(show.engage([[760], [700], [740]]))
     show.record(1, altered(760))
     show.cast_twice(show.engage([[720], [760], [760]]))
@@ -1773,7 +1777,7 @@ fn stage_misspelled(roles: [Str], waists: [Int]) -> Show {
   show = add_show(hire(:wardrobe))
   for waist in waists { _ = add_singer(show.staff, waist) }
   _ = add_fabric(show.staff, "wool")
-  garment = added(show.post("/garments", gown_json(800)))
+  garment = show.add_garment(tunic)
   for role in roles { _ = show.add_outfit(show.add_role(role), "Atc 1", [garment]) }
   show
 }
@@ -1890,7 +1894,7 @@ test "guards who share a tunic get one each when a rename puts them in one scene
 test "joining two scenes plans only the garments that would be on stage twice" {
   with_server(() => {
     show = stage_misspelled(["Guard 1"], [720, 725, 900])
-    cloak = added(show.post("/garments", garment_json("cloak").replace(json.encode(usual), "[]")))
+    cloak = show.add_garment(Design { name: "cloak", pattern: [] })
     _ = show.add_outfit(1, "Atc 1", [cloak])
     _ = show.add_outfit(show.add_role("Guard 2"), "Act 1", [1, cloak])
     show.cast([("Guard 1", [1, 2]), ("Guard 2", [3])])
@@ -1905,7 +1909,7 @@ test "joining two scenes plans only the garments that would be on stage twice" {
 
 test "a rename whose new plan would be over a quota renames no outfit" {
   with_server(() => {
-    guards = stage_guards([700, 705], [tunic] + List.filled(99, cut(2000)))
+    guards = stage_guards([700, 705], [cut(700)] + List.filled(99, cut(2000)))
     guards.move_second_to("Atc 1")
     guards.cast([1], [2])
     before = guards.show.everything()
@@ -1985,7 +1989,8 @@ fn hire_with_singers() -> TestClient {
 fn stage_with_double(staff: TestClient) -> Staged {
   show = add_show(staff)
   (tosca, double) = (show.add_role("Tosca"), show.add_role("Double"))
-  (gown, cloak) = (show.add_garment("gown", [(1, 800)]), show.add_garment("cloak", [(1, 300)]))
+  gown = show.add_garment(Design { name: "gown", fabrics: [(1, 800)] })
+  cloak = show.add_garment(Design { name: "cloak", fabrics: [(1, 300)] })
   _ = show.add_outfit(tosca, "Act 1", [gown])
   show.cast([("Tosca", [1]), ("Double", [2])])
   Staged { show, double, gown, cloak, outfit: show.add_outfit(double, "Act 1", [cloak]) }
@@ -2007,18 +2012,18 @@ fn Show.oldest_order(self) -> Int {
 // Any two of these touch the same garment or role, as far as they can.
 fn Staged.send(self, write: Write) -> Reply {
   cast: List<(Text, List<Int>)> = [("Tosca", [3]), ("Double", [1, 2])]
-  stock: List<Fit> = [skirt(880, 850, 910)]
+  restocked = Design { name: "gown", fabrics: [(1, 500)], stock: [skirt(880, 850, 910)] }
   match write {
     :rename => @show.put("", named("Aida"))
-    :record_sewn => @show.try_to_record(1, skirt(720, 660, 760), @gown)
+    :record_sewn => @show.try_to_record(1, altered(720), @gown)
     :add_order => @show.post("/orders", order_json(1, 500))
     :delete_order => @show.delete("/orders/{@show.oldest_order()}")
     :cast => @show.put("/cast", cast_json(cast))
     :add_outfit => @show.post("/outfits", outfit_json(@double, "Act 2", [@gown]))
     :replace_outfit => @show.put("/outfits/{@outfit}", outfit_json(@double, "Act 1", [@gown]))
     :rename_scene => @show.try_to_rename("Act 1", "Act 2")
-    :add_garment => @show.post("/garments", garment_json("coat"))
-    :replace_garment => @show.put("/garments/{@gown}", garment_json("gown", [(1, 500)], stock))
+    :add_garment => @show.post("/garments", Design { name: "coat" }.json())
+    :replace_garment => @show.try_to_redesign(restocked, @gown)
     :add_role => @show.post("/roles", named("Scarpia"))
     :rename_role => @show.put("/roles/{@double}", named("Cover"))
     :delete_outfit => @show.delete("/outfits/{@outfit}")
@@ -2126,10 +2131,10 @@ test "a singer who's deleted while they're being cast is either cast or gone" {
 
 test "a garment has up to 100 pieces, counting those that would be made" {
   with_server(() => {
-    Tosca { show, gown, .. } = stage_tosca(hire(:wardrobe))
-    path = "/garments/{gown}"
-    expect show.put(path, garment_json("gown", [], List.filled(100, usual))).status() == 204
-    expect show.put(path, garment_json("gown", [], List.filled(101, usual))).status() == 409
+    show = stage_tosca(hire(:wardrobe)).show
+    show.redesign(Design { ..tunic, stock: List.filled(100, cut(700)) })
+    too_many = Design { ..tunic, stock: List.filled(101, cut(700)) }
+    expect show.try_to_redesign(too_many).status() == 409
     refused = show.try_to_revive([("Tosca", [add_singer(show.staff, 900)])])
     expect refused.status() == 409 and refused.text_at("code") == "over_quota"
     expect refused.text_at("error") == "the quota of pieces_per_garment is 100"
@@ -2160,7 +2165,7 @@ test "each of the row rules refuses a bad write" {
     expect_broken("garment_has_its_singers", "delete from casting")
     expect_broken(
       "piece_fits_its_singers",
-      "update casting set measurements = jsonb_build_object('waist', 721)",
+      "update casting set measurements = jsonb_build_object('waist', 731)",
     )
     expect_broken(
       "revival_copies_each_garment_once",
@@ -2195,17 +2200,17 @@ fn set_up_house(name: Str) -> Customer {
   show = stage_tosca(staff).show
   ids = [720, 900].map(waist => add_singer(staff, waist, name))
   revival = show.revive([("Tosca", ids)])
-  (role, gown) = (revival.add_role("Scarpia"), revival.add_garment("coat"))
+  (role, gown) = (revival.add_role("Scarpia"), revival.add_garment(Design { name: "coat" }))
   outfit = revival.add_outfit(role, "Act 2", [gown])
   _ = revival.put("/outfits/{outfit}", outfit_json(role, "Act 1", [gown]))
-  _ = revival.put("/garments/{gown}", garment_json("coat", [], [usual, usual]))
+  revival.redesign(Design { name: "coat", stock: [cut(700), cut(700)] }, gown)
   expect revival.delete("/outfits/{revival.add_outfit(role, "Act 3", [gown])}").status() == 204
   spoletta = revival.add_role("Spoleta")
   expect revival.put("/roles/{spoletta}", named("Spoletta")).status() == 204
   expect revival.delete("/roles/{spoletta}").status() == 204
   expect revival.delete("/orders/{revival.order(800)}").status() == 204
 
-  revival.record(ids[1], skirt(900, 860, 960), revival.get("/garments").int_at("items.0.id"))
+  revival.record(ids[1], cut(900), revival.get("/garments").int_at("items.0.id"))
 
   // The search replays this once the set-up is done, so the scene has to be there again.
   revival.rename("Act 2", "Act 3")
