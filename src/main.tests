@@ -188,6 +188,9 @@ fn Show.post(self, rest: Str, body: Str) -> Reply { @staff.post(@path(rest), bod
 fn Show.put(self, rest: Str, body: Str) -> Reply { @staff.put(@path(rest), body) }
 fn Show.delete(self, rest: Str = "") -> Reply { @staff.delete(@path(rest)) }
 
+// The same production, as someone else works on it.
+fn Show.seen_by(self, client: TestClient) -> Show { Show { staff: client, id: @id } }
+
 fn Show.add_role(self, name: Str) -> Int { added(@post("/roles", named(name))) }
 
 test "the buyer can list productions, but not open or change one" {
@@ -239,6 +242,7 @@ data Design {
 }
 
 const tunic = Design { name: "tunic", fabrics: [(1, 800)] }
+const gown = Design { ..tunic, name: "gown", pattern: gown_for(700, 900) }
 
 data Length is json.Json { fabric_id: Int, length_cm: Int }
 
@@ -329,16 +333,17 @@ test "outfits link a role to garments, which several may share" {
   with_server(() => {
     show = add_show(hire(:wardrobe))
     tosca = show.add_role("Tosca")
-    gown = show.add_garment(Design { name: "gown" })
+    dress = show.add_garment(Design { name: "dress" })
     cloak = show.add_garment(Design { name: "cloak" })
     (first, second) =
-      (show.add_outfit(tosca, "Act 1", [gown]), show.add_outfit(tosca, "Act 2", [gown]))
-    expect show.put("/outfits/{second}", outfit_json(tosca, "Act 3", [cloak, gown])).status() == 204
+      (show.add_outfit(tosca, "Act 1", [dress]), show.add_outfit(tosca, "Act 2", [dress]))
+    expect show.put("/outfits/{second}", outfit_json(tosca, "Act 3", [cloak, dress])).status()
+      == 204
     expect show.delete("/outfits/{first}").status() == 204
     expect show.get("/outfits").json_at("items")
       == `[{"id":2,"role_id":1,"scene":"Act 3","garment_ids":[1,2]}]`
 
-    expect show.delete("/garments/{gown}").status() == 204
+    expect show.delete("/garments/{dress}").status() == 204
     expect show.get("/outfits").json_at("items.0.garment_ids") == "[{cloak}]"
   })
 }
@@ -358,9 +363,10 @@ test "an outfit can't reach into another production" {
 
 // ## Casts
 
-type Roles = [(Text, List<Int>)]
+// Each role's name, and its singers' ids.
+type Cast = List<(Text, List<Int>)>
 
-fn cast_json(roles: Roles) -> Text { json.object().put("cast", Map.of_pairs(roles)).finish() }
+fn cast_json(cast: Cast) -> Text { json.object().put("cast", Map.of_pairs(cast)).finish() }
 
 test "a cast has to fill every role, with singers who exist" {
   with_server(() => {
@@ -383,18 +389,42 @@ test "a cast has to fill every role, with singers who exist" {
 
 // ## Plans
 
-// Tosca wears one gown in two acts. It takes 8 m of silk.
-data Tosca { show: Show, role: Int, gown: Int, silk: Int }
+// Adds a production in which each role wears one garment in each scene, and a singer for each
+// waist, but casts nobody. In an empty house, the garment and its silk have the id 1, and the
+// singers, roles and outfits count from 1.
+fn stage(
+  waists: [Int] = [],
+  roles: List<Text> = ["Tosca"],
+  scenes: [Str] = ["Act 1"],
+  design: Design = tunic,
+  staff_name: Str = "ann",
+) -> Show {
+  show = add_show(hire(:wardrobe, staff_name))
+  for waist in waists { _ = add_singer(show.staff, waist) }
+  _ = add_fabric(show.staff, "silk")
+  garment = show.add_garment(design)
+  for name in roles {
+    role = show.add_role(name)
+    for scene in scenes { _ = show.add_outfit(role, scene, [garment]) }
+  }
 
-fn stage_tosca(staff: TestClient) -> Tosca {
-  (show, silk) = (add_show(staff), add_fabric(staff, "silk"))
-  (role, gown) =
-    (show.add_role("Tosca"), show.add_garment(Design { name: "gown", fabrics: [(silk, 800)] }))
-  for scene in ["Act 1", "Act 2"] { _ = show.add_outfit(role, scene, [gown]) }
-  Tosca { show, role, gown, silk }
+  show
 }
 
-fn Show.cast(self, roles: Roles) { expect @put("/cast", cast_json(roles)).status() == 204 }
+const two_acts: [Str] = ["Act 1", "Act 2"]
+const guards: List<Text> = ["Guard 1", "Guard 2"]
+
+fn as_guards(first: List<Int>, second: List<Int>) -> Cast {
+  [("Guard 1", first), ("Guard 2", second)]
+}
+
+fn Show.move_second_guard_to(self, scene: Str) {
+  expect @put("/outfits/2", outfit_json(2, scene, [1])).status() == 204
+}
+
+fn chorus(roles: Size) -> List<Text> { List.filled_by(roles, at => "Chorus {at + 1}") }
+
+fn Show.cast(self, cast: Cast) { expect @put("/cast", cast_json(cast)).status() == 204 }
 
 data ShownPiece is json.Json { work: Text, was_sewn: Bool, singer_ids: List<Int>, fit: Fit }
 
@@ -419,36 +449,33 @@ fn Show.works(self) -> List<Text> {
 
 test "casting plans each garment from its stock" {
   with_server(() => {
-    show = stage_tosca(hire(:wardrobe)).show
-    same = add_singer(show.staff, 700)
-    (near, far) = (add_singer(show.staff, 760), add_singer(show.staff, 761))
+    show = stage([700, 760, 761], scenes: two_acts)
     expect show.pieces() == ["spare 700 []"]
-    show.cast([("Tosca", [far])])
-    expect show.pieces() == ["spare 700 []", "remake 761 [{far}]"]
-    show.cast([("Tosca", [near])])
-    expect show.pieces() == ["alter 760 [{near}]"]
+    show.cast([("Tosca", [3])])
+    expect show.pieces() == ["spare 700 []", "remake 761 [3]"]
+    show.cast([("Tosca", [2])])
+    expect show.pieces() == ["alter 760 [2]"]
     expect show.get("/garments").json_at("items.0.pieces.0.alterations")
       == `[{"measure":"waist","from":700,"to":760}]`
-    show.cast([("Tosca", [same])])
-    expect show.pieces() == ["keep 700 [{same}]"]
+    show.cast([("Tosca", [1])])
+    expect show.pieces() == ["keep 700 [1]"]
   })
 }
 
 test "a garment that two roles wear is planned for the singers of both" {
   with_server(() => {
-    Tosca { show, gown, .. } = stage_tosca(hire(:wardrobe))
-    _ = show.add_outfit(show.add_role("Double"), "Act 3", [gown])
-    (maria, renata) = (add_singer(show.staff, 720), add_singer(show.staff, 730))
-    show.cast([("Tosca", [maria]), ("Double", [maria])])
-    expect show.pieces() == ["alter 720 [{maria}]"]
-    show.cast([("Tosca", [maria]), ("Double", [renata])])
-    expect show.pieces() == ["alter 720 [{maria}]", "remake 730 [{renata}]"]
+    show = stage([720, 730], scenes: two_acts)
+    _ = show.add_outfit(show.add_role("Double"), "Act 3", [1])
+    show.cast([("Tosca", [1]), ("Double", [1])])
+    expect show.pieces() == ["alter 720 [1]"]
+    show.cast([("Tosca", [1]), ("Double", [2])])
+    expect show.pieces() == ["alter 720 [1]", "remake 730 [2]"]
   })
 }
 
 test "a singer who hasn't been measured for a garment can't be cast" {
   with_server(() => {
-    show = stage_tosca(hire(:wardrobe)).show
+    show = stage(scenes: two_acts)
     id = added(show.staff.post("/singers", `{"name":"Maria","measurements":{"chest":900}}`))
     refused = show.put("/cast", cast_json([("Tosca", [id])]))
     expect refused.status() == 422
@@ -459,13 +486,11 @@ test "a singer who hasn't been measured for a garment can't be cast" {
 
 // ## Revivals
 
-fn Show.try_to_revive(self, roles: Roles) -> Reply {
-  @post("/revival", json.object().put("name", "Revival").put("cast", Map.of_pairs(roles)).finish())
+fn Show.try_to_revive(self, cast: Cast) -> Reply {
+  @post("/revival", json.object().put("name", "Revival").put("cast", Map.of_pairs(cast)).finish())
 }
 
-fn Show.revive(self, roles: Roles) -> Show {
-  Show { staff: @staff, id: added(@try_to_revive(roles)) }
-}
+fn Show.revive(self, cast: Cast) -> Show { Show { staff: @staff, id: added(@try_to_revive(cast)) } }
 
 fn Show.contents(self) -> List<Text> {
   ["/roles", "/outfits", "/garments", "/cast"].map(part => @get(part).body)
@@ -473,16 +498,15 @@ fn Show.contents(self) -> List<Text> {
 
 test "a garment worn in several scenes is copied and replaced once" {
   with_server(() => {
-    Tosca { show, role, gown, .. } = stage_tosca(hire(:wardrobe))
-    _ = show.add_outfit(role, "Act 3", [gown, show.add_garment(Design { name: "cloak" })])
+    show = stage([900], scenes: two_acts)
+    _ = show.add_outfit(1, "Act 3", [1, show.add_garment(Design { name: "cloak" })])
     before = show.contents()
-    maria = add_singer(show.staff, 900)
-    revival = show.revive([("Tosca", [maria])])
+    revival = show.revive([("Tosca", [1])])
 
     garments = revival.get("/garments")
-    expect garments.int_at("items.size") == 2 and garments.int_at("items.0.source_id") == gown
+    expect garments.int_at("items.size") == 2 and garments.int_at("items.0.source_id") == 1
     expect garments.json_at("items.0.fabrics") == `[{"fabric_id":1,"length_cm":800}]`
-    expect revival.pieces() == ["spare 700 []", "remake 900 [{maria}]"]
+    expect revival.pieces() == ["spare 700 []", "remake 900 [1]"]
     expect revival.get("/roles").json_at("items") == `[{"id":2,"name":"Tosca"}]`
     expect revival.get("/outfits").json_at("items")
       == `[{"id":4,"role_id":2,"scene":"Act 1","garment_ids":[3]},`
@@ -494,20 +518,18 @@ test "a garment worn in several scenes is copied and replaced once" {
 
 test "two singers of a role share a garment only if they need the same alteration" {
   with_server(() => {
-    show = stage_tosca(hire(:wardrobe)).show
-    ids = [720, 740, 720].map(waist => add_singer(show.staff, waist))
-    expect show.revive([("Tosca", ids)]).pieces() == ["alter 720 [1, 3]", "remake 740 [2]"]
+    show = stage([720, 740, 720], scenes: two_acts)
+    expect show.revive([("Tosca", [1, 2, 3])]).pieces() == ["alter 720 [1, 3]", "remake 740 [2]"]
   })
 }
 
 test "each revival starts from the pieces as the last one left them" {
   with_server(() => {
-    show = stage_tosca(hire(:wardrobe)).show
-    for waist in [760, 900, 761, 660] { _ = add_singer(show.staff, waist) }
+    show = stage([760, 900, 761, 660], scenes: two_acts)
     first = show.revive([("Tosca", [1, 2])])
     expect first.pieces() == ["alter 760 [1]", "remake 900 [2]"]
 
-    // The gown has been let out as far as it goes, and that hasn't moved its limit.
+    // The tunic has been let out as far as it goes, and that hasn't moved its limit.
     second = first.revive([("Tosca", [2, 3])])
     expect second.pieces() == ["spare 760 []", "keep 900 [2]", "remake 761 [3]"]
     expect second.revive([("Tosca", [4])]).pieces()
@@ -517,14 +539,14 @@ test "each revival starts from the pieces as the last one left them" {
 
 test "a revived production is fixed, until its revival is deleted" {
   with_server(() => {
-    Tosca { show, role, gown, .. } = stage_tosca(hire(:wardrobe))
-    cast: List<(Text, List<Int>)> = [("Tosca", [add_singer(show.staff, 720)])]
+    show = stage([720], scenes: two_acts)
+    cast: Cast = [("Tosca", [1])]
     revival = show.revive(cast)
     for refused in [
       show.try_to_revive(cast),
       show.put("/cast", cast_json(cast)),
-      show.post("/outfits", outfit_json(role, "Act 3", [])),
-      show.delete("/garments/{gown}"),
+      show.post("/outfits", outfit_json(1, "Act 3", [])),
+      show.delete("/garments/1"),
       show.delete(),
     ] {
       expect refused.status() == 409 and refused.text_at("code") == "revived"
@@ -537,7 +559,7 @@ test "a revived production is fixed, until its revival is deleted" {
 
 test "a revival that's refused leaves nothing behind" {
   with_server(() => {
-    show = stage_tosca(hire(:wardrobe)).show
+    show = stage(scenes: two_acts)
     expect show.try_to_revive([("Tosca", [99])]).status() == 422
     expect show.staff.get("/productions").int_at("items.size") == 1
     expect test_db.rows("select id from garment").size == 1
@@ -546,9 +568,8 @@ test "a revival that's refused leaves nothing behind" {
 
 test "of two revivals at once, only one gets the garments" {
   with_server(() => {
-    show = stage_tosca(hire(:wardrobe)).show
-    ids = [720, 740].map(waist => add_singer(show.staff, waist))
-    statuses = tasks.map_index(2, i => show.try_to_revive([("Tosca", [ids[i]])]).status())
+    show = stage([720, 740], scenes: two_acts)
+    statuses = tasks.map_index(2, i => show.try_to_revive([("Tosca", [i + 1])]).status())
     expect statuses.sorted() == [201, 409]
   })
 }
@@ -556,11 +577,10 @@ test "of two revivals at once, only one gets the garments" {
 test "whatever fails, a revival that's sent again is made once and in full" {
   set_time_limit(5m)
   with_server(() => {
-    tosca = stage_tosca(hire(:wardrobe)).show
-    maria = add_singer(tosca.staff, 900)
-    show = Show { staff: tosca.staff.with_header("idempotency-key", "k"), id: tosca.id }
-    _ = simulate(() => show.try_to_revive([("Tosca", [maria])]))
-    expect show.revive([("Tosca", [maria])]).pieces() == ["spare 700 []", "remake 900 [{maria}]"]
+    tosca = stage([900], scenes: two_acts)
+    show = tosca.seen_by(tosca.staff.with_header("idempotency-key", "k"))
+    _ = simulate(() => show.try_to_revive([("Tosca", [1])]))
+    expect show.revive([("Tosca", [1])]).pieces() == ["spare 700 []", "remake 900 [1]"]
     expect show.staff.get("/productions").int_at("items.size") == 2
   })
 }
@@ -569,24 +589,22 @@ test "whatever fails, a revival that's sent again is made once and in full" {
 
 test "the buyer gets the fabric for every new piece, and for nothing else" {
   with_server(() => {
-    (staff, buyer) = (hire(:wardrobe), hire(:buyer, "bo"))
-    Tosca { show, role, silk, .. } = stage_tosca(staff)
-    (wool, lace) = (add_fabric(staff, "wool", "Leeds"), add_fabric(staff, "lace", "Calais"))
-    cloak = show.add_garment(Design { name: "cloak", fabrics: [(silk, 150), (wool, 400)] })
+    (show, buyer) = (stage([800, 800, 900, 750], scenes: two_acts), hire(:buyer, "bo"))
+    (wool, lace) = (add_fabric(buyer, "wool", "Leeds"), add_fabric(buyer, "lace", "Calais"))
+    cloak = show.add_garment(Design { name: "cloak", fabrics: [(1, 150), (wool, 400)] })
     coat = show.add_garment(Design { name: "coat", fabrics: [(lace, 90)] })
-    _ = show.add_outfit(role, "Act 3", [cloak])
+    _ = show.add_outfit(1, "Act 3", [cloak])
     _ = show.add_outfit(show.add_role("Scarpia"), "Act 2", [coat])
     _ = show.add_garment(Design { name: "unworn", fabrics: [(lace, 500)] })
     expect buyer.get(show.path("/purchases")).body
       == `{"to_sew":[],"fabrics":[],"uncast_roles":2,"is_out_of_date":false}`
 
-    // The first two share a new gown and a new cloak, the third has her own, and the coat is
+    // The first two share a new tunic and a new cloak, the third has her own, and the coat is
     // altered.
-    for waist in [800, 800, 900, 750] { _ = add_singer(staff, waist) }
     list = buyer.get(show.revive([("Tosca", [1, 2, 3]), ("Scarpia", [4])]).path("/purchases"))
     expect list.int_at("uncast_roles") == 0
     expect list.json_at("to_sew")
-      == `[{"garment_id":5,"garment":"gown","pieces":2},{"garment_id":6,"garment":"cloak","pieces":2}]`
+      == `[{"garment_id":5,"garment":"tunic","pieces":2},{"garment_id":6,"garment":"cloak","pieces":2}]`
     expect list.json_at("fabrics")
       == `[{"fabric_id":1,"fabric":"silk","length_cm":1900,"used_cm":0,"ordered_cm":0,"to_order_cm":1900,`
         + `"supplier":{"id":1,"name":"Lyon","contact":"by post"}},`
@@ -603,11 +621,11 @@ fn remeasure(staff: TestClient, first_waist: Int, second_waist: Int) -> Reply {
 }
 
 // two_worlds can't make up these requests by itself.
-fn try_to_edit(buyer: TestClient, show: Show, cast: Roles) {
+fn try_to_edit(buyer: TestClient, show: Show, cast: Cast) {
   role = show.get("/roles").int_at("items.0.id")
   garment = show.get("/garments").int_at("items.0.id")
   outfit = show.get("/outfits").int_at("items.0.id")
-  as_buyer = Show { staff: buyer, id: show.id }
+  as_buyer = show.seen_by(buyer)
   for refused in [
     buyer.delete("/singers/1"),
     as_buyer.put("", named("Aida")),
@@ -630,19 +648,17 @@ fn try_to_edit(buyer: TestClient, show: Show, cast: Roles) {
 test "nothing that the buyer is sent depends on a singer's size, beyond what's to be sewn" {
   set_time_limit(5m)
   two_worlds.run(with_server, worlds => {
-    (staff, buyer) = (hire(:wardrobe), hire(:buyer, "bo"))
-    show = stage_tosca(staff).show
-    ids = [700, 700].map(waist => add_singer(staff, waist))
+    (show, buyer) = (stage([700, 700], scenes: two_acts), hire(:buyer, "bo"))
 
-    // The gown is kept for the first singer or altered, and either way it's remade for the second.
+    // The tunic is kept for the first singer or altered, and either way it's remade for the second.
     _ = worlds.secretly_either(
-      owner: staff,
+      owner: show.staff,
       outsiders: [buyer],
-      () => remeasure(staff, 700, 811),
-      () => remeasure(staff, 755, 1234),
+      () => remeasure(show.staff, 700, 811),
+      () => remeasure(show.staff, 755, 1234),
     )
 
-    cast: List<(Text, List<Int>)> = [("Tosca", ids)]
+    cast: Cast = [("Tosca", [1, 2])]
     try_to_edit(buyer, show.revive(cast), cast)
   })
 }
@@ -689,16 +705,14 @@ fn Show.resize(self, sizes: Sizes) -> Reply {
 test "what the buyer is sent doesn't depend on patterns, stock, alterations or who is too large" {
   set_time_limit(10m)
   two_worlds.run(with_server, worlds => {
-    (staff, buyer) = (hire(:wardrobe), hire(:buyer, "bo"))
-    Tosca { show, role, .. } = stage_tosca(staff)
+    (show, buyer) = (stage([700, 700, 700, 700], scenes: two_acts), hire(:buyer, "bo"))
     cloak = show.add_garment(Design { name: "cloak" })
     coat = show.add_garment(Design { name: "coat" })
-    _ = show.add_outfit(role, "Act 3", [cloak])
+    _ = show.add_outfit(1, "Act 3", [cloak])
     _ = show.add_outfit(show.add_role("Scarpia"), "Act 2", [cloak, coat])
-    for _ in 0..4 { _ = add_singer(staff, 700) }
 
     _ = worlds.secretly_either(
-      owner: staff,
+      owner: show.staff,
       outsiders: [buyer],
       () => show.resize(Sizes {
         measures: [:waist, :chest],
@@ -734,16 +748,15 @@ test "what the buyer is sent doesn't depend on patterns, stock, alterations or w
 
 test "the plan follows each change to a cast production" {
   with_server(() => {
-    Tosca { show, role, gown, .. } = stage_tosca(hire(:wardrobe))
+    show = stage([720, 900], scenes: two_acts)
     double = show.add_role("Double")
-    for waist in [720, 900] { _ = add_singer(show.staff, waist) }
     show.cast([("Tosca", [1]), ("Double", [2])])
-    outfit = show.add_outfit(double, "Act 3", [gown])
+    outfit = show.add_outfit(double, "Act 3", [1])
     expect show.pieces() == ["alter 720 [1]", "remake 900 [2]"]
     expect show.put("/outfits/{outfit}", outfit_json(double, "Act 3", [])).status() == 204
     expect show.pieces() == ["alter 720 [1]"]
-    expect show.put("/outfits/{outfit}", outfit_json(double, "Act 3", [gown])).status() == 204
-    expect show.delete("/roles/{role}").status() == 204
+    expect show.put("/outfits/{outfit}", outfit_json(double, "Act 3", [1])).status() == 204
+    expect show.delete("/roles/1").status() == 204
     expect show.pieces() == ["spare 700 []", "remake 900 [2]"]
 
     show.redesign(Design { ..tunic, stock: [cut(700), skirt(880, 850, 910)] })
@@ -755,44 +768,38 @@ test "the plan follows each change to a cast production" {
 
 test "new measurements count only once the singer is cast again" {
   with_server(() => {
-    Tosca { show, role, gown, .. } = stage_tosca(hire(:wardrobe))
-    maria = add_singer(show.staff, 720)
-    show.cast([("Tosca", [maria])])
-    expect show.staff.put("/singers/{maria}", singer_json("Maria", 740)).status() == 204
-    _ = show.add_outfit(role, "Act 3", [gown])
+    show = stage([720], scenes: two_acts)
+    show.cast([("Tosca", [1])])
+    expect show.staff.put("/singers/1", singer_json("Maria", 740)).status() == 204
+    _ = show.add_outfit(1, "Act 3", [1])
     expect show.pieces() == ["alter 720 [1]"]
-    show.cast([("Tosca", [maria])])
+    show.cast([("Tosca", [1])])
     expect show.pieces() == ["alter 740 [1]"]
   })
 }
 
 test "an outfit that's added while the cast changes is planned for the new cast" {
   with_server(() => {
-    Tosca { show, role, .. } = stage_tosca(hire(:wardrobe))
-    (cloak, maria) = (show.add_garment(Design { name: "cloak" }), add_singer(show.staff, 900))
+    show = stage([900], scenes: two_acts)
+    cloak = show.add_garment(Design { name: "cloak" })
     simulate(only: [], () => {
       _ = tasks.map_index(2, i => {
-        if i == 0 {
-          show.cast([("Tosca", [maria])])
-        } else {
-          _ = show.add_outfit(role, "Act 3", [cloak])
-        }
+        if i == 0 { show.cast([("Tosca", [1])]) } else { _ = show.add_outfit(1, "Act 3", [cloak]) }
       })
     })
 
-    expect show.pieces(1) == ["spare 700 []", "remake 900 [{maria}]"]
+    expect show.pieces(1) == ["spare 700 []", "remake 900 [1]"]
   })
 }
 
 test "an outfit that's added during a revival is either copied or refused" {
   with_server(() => {
-    Tosca { show, role, gown, .. } = stage_tosca(hire(:wardrobe))
-    maria = add_singer(show.staff, 900)
+    show = stage([900], scenes: two_acts)
     replies = simulate(only: [], () => tasks.map_index(2, i => {
       if i == 0 {
-        show.try_to_revive([("Tosca", [maria])])
+        show.try_to_revive([("Tosca", [1])])
       } else {
-        show.post("/outfits", outfit_json(role, "Act 3", [gown]))
+        show.post("/outfits", outfit_json(1, "Act 3", [1]))
       }
     }))
 
@@ -805,115 +812,77 @@ test "an outfit that's added during a revival is either copied or refused" {
 
 // ## Singers on stage together
 
-// Both guards wear the tunic in Act 1. It takes 8 m of wool.
-data Guards { show: Show, buyer: TestClient, second_role: Int, second_outfit: Int, tunic: Int }
-
-// Adds a singer for each waist, but casts nobody.
-fn stage_guards(waists: [Int], stock: List<Fit> = [cut(700)]) -> Guards {
-  show = add_show(hire(:wardrobe))
-  for waist in waists { _ = add_singer(show.staff, waist) }
-  _ = add_fabric(show.staff, "wool")
-  id = show.add_garment(Design { ..tunic, stock })
-  _ = show.add_outfit(show.add_role("Guard 1"), "Act 1", [id])
-  second_role = show.add_role("Guard 2")
-  second_outfit = show.add_outfit(second_role, "Act 1", [id])
-  Guards { show, buyer: hire(:buyer, "bo"), second_role, second_outfit, tunic: id }
-}
-
-fn Guards.cast(self, first: List<Int>, second: List<Int>) {
-  @show.cast([("Guard 1", first), ("Guard 2", second)])
-}
-
-fn Guards.move_second_to(self, scene: Str) {
-  outfit = outfit_json(@second_role, scene, [@tunic])
-  expect @show.put("/outfits/{@second_outfit}", outfit).status() == 204
-}
-
-// Returns the length of each fabric on the buyer's list.
-fn Show.to_buy(self, buyer: TestClient) -> List<Int> {
-  list = buyer.get(@path("/purchases"))
-  List.filled_by(list.int_at("fabrics.size"), at => list.int_at("fabrics.{at}.length_cm"))
-}
-
-fn Guards.to_buy(self) -> List<Int> { @show.to_buy(@buyer) }
-
 test "two guards in one scene get a tunic each" {
   with_server(() => {
-    guards = stage_guards([700, 705])
-    guards.cast([1], [2])
-    expect guards.show.pieces() == ["keep 700 [1]", "remake 705 [2]"]
-    expect guards.show.get("/garments").json_at("items.0.pieces.1.fit")
+    show = stage([700, 705], guards)
+    show.cast(as_guards([1], [2]))
+    expect show.pieces() == ["keep 700 [1]", "remake 705 [2]"]
+    expect show.get("/garments").json_at("items.0.pieces.1.fit")
       == json.encode(skirt(705, 665, 765, ease: 10))
-    expect guards.to_buy() == [800]
+    expect show.figures() == "800 0 0 800"
 
-    guards.move_second_to("act 1")
-    expect guards.show.pieces() == ["keep 700 [1, 2]"] and guards.to_buy() == []
-    guards.move_second_to("Act 1")
-    expect guards.show.pieces() == ["keep 700 [1]", "remake 705 [2]"] and guards.to_buy() == [800]
+    show.move_second_guard_to("act 1")
+    expect show.pieces() == ["keep 700 [1, 2]"] and show.figures() == ""
+    show.move_second_guard_to("Act 1")
+    expect show.pieces() == ["keep 700 [1]", "remake 705 [2]"] and show.figures() == "800 0 0 800"
   })
 }
 
 test "a guard who loses a tunic has another altered" {
   with_server(() => {
-    guards = stage_guards([700, 705], [cut(700), skirt(740, 700, 800, ease: 10)])
-    guards.cast([1], [2])
-    expect guards.show.pieces() == ["keep 700 [1]", "alter 705 [2]"] and guards.to_buy() == []
-    expect guards.show.get("/garments").json_at("items.0.pieces.1.alterations")
+    design = Design { ..tunic, stock: [cut(700), skirt(740, 700, 800, ease: 10)] }
+    show = stage([700, 705], guards, design: design)
+    show.cast(as_guards([1], [2]))
+    expect show.pieces() == ["keep 700 [1]", "alter 705 [2]"] and show.figures() == ""
+    expect show.get("/garments").json_at("items.0.pieces.1.alterations")
       == `[{"measure":"waist","from":740,"to":705}]`
   })
 }
 
 test "a guard who fits two tunics leaves one to a guard who fits only that" {
   with_server(() => {
-    guards = stage_guards([708, 700], [cut(700), skirt(715, 675, 775, ease: 10)])
-    guards.cast([1], [2])
-    expect guards.show.pieces() == ["keep 700 [2]", "keep 715 [1]"] and guards.to_buy() == []
+    design = Design { ..tunic, stock: [cut(700), skirt(715, 675, 775, ease: 10)] }
+    show = stage([708, 700], guards, design: design)
+    show.cast(as_guards([1], [2]))
+    expect show.pieces() == ["keep 700 [2]", "keep 715 [1]"] and show.figures() == ""
   })
 }
 
 test "each member of a chorus gets a cloak, and keeps it in a revival" {
   with_server(() => {
-    (show, buyer) = (add_show(hire(:wardrobe)), hire(:buyer, "bo"))
-    wool = add_fabric(show.staff, "wool")
-    cloak = show.add_garment(Design { name: "cloak", pattern: [], fabrics: [(wool, 300)] })
-    var cast = List<(Text, List<Int>)>()
-    for number in 1..=24 {
-      _ = show.add_outfit(show.add_role("Chorus {number}"), "Act 3", [cloak])
-      cast.push(("Chorus {number}", [add_singer(show.staff, 700)]))
-    }
-
+    cloak = Design { name: "cloak", pattern: [], fabrics: [(1, 300)] }
+    show = stage(roles: chorus(24), design: cloak)
+    cast = show.engage(List.filled_by(24, _ => [700]))
     show.cast(cast)
     expect show.works() == ["keep [1]"] + List.filled_by(23, at => "remake [{at + 2}]")
-    expect show.to_buy(buyer) == [6900]
+    expect show.figures() == "6900 0 0 6900"
 
     revival = show.revive(cast)
     expect revival.works() == List.filled_by(24, at => "keep [{at + 1}]")
-    expect revival.to_buy(buyer) == []
+    expect revival.figures() == ""
   })
 }
 
 test "singers of one role still share, unless they're also cast opposite each other" {
   with_server(() => {
-    guards = stage_guards([700, 700, 700, 700])
-    guards.cast([1, 2], [3, 4])
-    expect guards.show.pieces() == ["keep 700 [1, 2]", "remake 700 [3, 4]"]
-    guards.cast([1], [1])
-    expect guards.show.pieces() == ["keep 700 [1]"]
-    guards.cast([1, 2], [1, 2])
-    expect guards.show.pieces() == ["keep 700 [1]", "remake 700 [2]"]
+    show = stage([700, 700, 700, 700], guards)
+    show.cast(as_guards([1, 2], [3, 4]))
+    expect show.pieces() == ["keep 700 [1, 2]", "remake 700 [3, 4]"]
+    show.cast(as_guards([1], [1]))
+    expect show.pieces() == ["keep 700 [1]"]
+    show.cast(as_guards([1, 2], [1, 2]))
+    expect show.pieces() == ["keep 700 [1]", "remake 700 [2]"]
   })
 }
 
 test "singers who never meet share a piece, though each meets a third" {
   with_server(() => {
-    guards = stage_guards([700, 700, 700])
-    show = guards.show
-    for role in [guards.second_role, show.add_role("Guard 3")] {
-      _ = show.add_outfit(role, "Act 2", [guards.tunic])
-    }
+    show = stage([700, 700, 700], guards)
+    for role in [2, show.add_role("Guard 3")] { _ = show.add_outfit(role, "Act 2", [1]) }
 
     show.cast([("Guard 1", [1]), ("Guard 2", [2]), ("Guard 3", [3])])
-    expect show.pieces() == ["keep 700 [1, 3]", "remake 700 [2]"] and guards.to_buy() == [800]
+    expect show.pieces() == ["keep 700 [1, 3]", "remake 700 [2]"]
+      and show.figures() == "800 0 0 800"
   })
 }
 
@@ -930,33 +899,29 @@ fn Show.warnings(self, buyer: TestClient) -> Text {
   "{@get("/cast").json_at("remeasured")} {is_out_of_date}"
 }
 
-fn Guards.warnings(self) -> Text { @show.warnings(@buyer) }
-
 test "a corrected singer is listed once, until the cast is sent back" {
   with_server(() => {
-    guards = stage_guards([700])
-    show = guards.show
-    guards.cast([1], [1])
+    (show, buyer) = (stage([700], guards), hire(:buyer, "bo"))
+    show.cast(as_guards([1], [1]))
     show.measure(1, `{"waist":900}`)
-    expect guards.warnings() == "[1] true"
-    expect show.pieces() == ["keep 700 [1]"] and guards.to_buy() == []
+    expect show.warnings(buyer) == "[1] true"
+    expect show.pieces() == ["keep 700 [1]"] and show.figures() == ""
 
-    list = guards.buyer.get(show.path("/purchases")).body
+    list = buyer.get(show.path("/purchases")).body
     show.measure(1, `{"waist":701}`)
-    expect guards.buyer.get(show.path("/purchases")).body == list
+    expect buyer.get(show.path("/purchases")).body == list
 
     show.measure(1, `{"waist":900}`)
     expect show.put("/cast", show.get("/cast").body).status() == 204
-    expect guards.warnings() == "[] false"
-    expect show.pieces() == ["spare 700 []", "remake 900 [1]"] and guards.to_buy() == [800]
+    expect show.warnings(buyer) == "[] false"
+    expect show.pieces() == ["spare 700 []", "remake 900 [1]"] and show.figures() == "800 0 0 800"
   })
 }
 
 test "a singer is remeasured only while a measurement that was kept differs, or is gone" {
   with_server(() => {
-    guards = stage_guards([700, 700])
-    show = guards.show
-    guards.cast([1], [1])
+    (show, buyer) = (stage([700, 700], guards), hire(:buyer, "bo"))
+    show.cast(as_guards([1], [1]))
     for (id, measurements, warnings) in [
       (1, `{"waist":700}`, "[] false"),
       (1, `{"hips":950,"waist":700}`, "[] false"),
@@ -967,63 +932,61 @@ test "a singer is remeasured only while a measurement that was kept differs, or 
       (1, "\{}", "[1] true"),
     ] {
       show.measure(id, measurements, name: "Renata")
-      expect guards.warnings() == warnings
+      expect show.warnings(buyer) == warnings
     }
   })
 }
 
 test "a revived production still lists its remeasured singers, and its revival doesn't" {
   with_server(() => {
-    guards = stage_guards([700, 700, 700])
-    show = guards.show
-    guards.cast([3], [2, 1])
+    (show, buyer) = (stage([700, 700, 700], guards), hire(:buyer, "bo"))
+    show.cast(as_guards([3], [2, 1]))
     for id in [3, 1] { show.measure(id, `{"waist":740}`) }
-    revival = show.revive([("Guard 1", [3]), ("Guard 2", [1])])
-    expect guards.warnings() == "[1,3] true" and revival.warnings(guards.buyer) == "[] false"
+    revival = show.revive(as_guards([3], [1]))
+    expect show.warnings(buyer) == "[1,3] true" and revival.warnings(buyer) == "[] false"
   })
 }
 
 test "the buyer can't tell who was remeasured, or by how much" {
   set_time_limit(5m)
   two_worlds.run(with_server, worlds => {
-    guards = stage_guards([700, 700])
-    guards.cast([1, 2], [1])
+    (show, buyer) = (stage([700, 700], guards), hire(:buyer, "bo"))
+    show.cast(as_guards([1, 2], [1]))
     _ = worlds.secretly_either(
-      owner: guards.show.staff,
-      outsiders: [guards.buyer],
-      () => remeasure(guards.show.staff, 900, 700),
-      () => remeasure(guards.show.staff, 700, 701),
+      owner: show.staff,
+      outsiders: [buyer],
+      () => remeasure(show.staff, 900, 700),
+      () => remeasure(show.staff, 700, 701),
     )
 
-    expect guards.buyer.get(guards.show.path("/purchases")).json_at("is_out_of_date") == "true"
-    try_to_edit(guards.buyer, guards.show, [("Guard 1", [1]), ("Guard 2", [2])])
+    expect buyer.get(show.path("/purchases")).json_at("is_out_of_date") == "true"
+    try_to_edit(buyer, show, as_guards([1], [2]))
   })
 }
 
 test "a cast's remeasured field is ignored whatever it holds, and no other field is" {
   with_server(() => {
-    guards = stage_guards([700])
+    (show, buyer) = (stage([700], guards), hire(:buyer, "bo"))
     start = `{"cast":{"Guard 1":[1],"Guard 2":[1]},`
     for value in ["[1,99]", "null", `"anyone"`] {
-      expect guards.show.put("/cast", start + `"remeasured":` + value + "}").status() == 204
-      expect guards.warnings() == "[] false"
+      expect show.put("/cast", start + `"remeasured":` + value + "}").status() == 204
+      expect show.warnings(buyer) == "[] false"
     }
 
-    expect guards.show.put("/cast", start + `"measured":[]}`).status() == 400
+    expect show.put("/cast", start + `"measured":[]}`).status() == 400
   })
 }
 
 test "a correction that's saved while the cast is being sent is either planned for or listed" {
   with_server(() => {
-    guards = stage_guards([700])
-    show = guards.show
+    (show, buyer) = (stage([700], guards), hire(:buyer, "bo"))
     simulate(only: [], () => {
       _ = tasks.map_index(2, i => {
-        if i == 0 { guards.cast([1], [1]) } else { show.measure(1, `{"waist":740}`) }
+        if i == 0 { show.cast(as_guards([1], [1])) } else { show.measure(1, `{"waist":740}`) }
       })
     })
 
-    expect (show.pieces().join(", "), guards.warnings()) is ("keep 700 [1]", "[1] true")
+    expect (show.pieces().join(", "), show.warnings(buyer)) is ("keep 700 [1]", "[1] true")
       | ("alter 740 [1]", "[] false")
   })
 }
@@ -1040,15 +1003,15 @@ fn Show.order(self, length_cm: Int, fabric_id: Int = 1) -> Int {
 
 test "any job keeps a production's orders, which stop it from being deleted" {
   with_server(() => {
-    Tosca { show, silk, .. } = stage_tosca(hire(:wardrobe))
-    buying = Show { staff: hire(each(Job.all), "bo"), id: show.id }
+    show = stage(scenes: two_acts)
+    buying = show.seen_by(hire(each(Job.all), "bo"))
     for length_cm in [0, -1, 1_000_000_001] {
-      expect buying.post("/orders", order_json(silk, length_cm)).status() == 400
+      expect buying.post("/orders", order_json(1, length_cm)).status() == 400
     }
 
     expect buying.post("/orders", order_json(99, 600)).status() == 422
-    expect buying.staff.post("/productions/99/orders", order_json(silk, 600)).status() == 404
-    expect anonymous().post(show.path("/orders"), order_json(silk, 600)).status() == 401
+    expect buying.staff.post("/productions/99/orders", order_json(1, 600)).status() == 404
+    expect anonymous().post(show.path("/orders"), order_json(1, 600)).status() == 401
 
     ids = [1_000_000_000, 1].map(length_cm => buying.order(length_cm))
     expect buying.get("/orders").json_at("items")
@@ -1079,8 +1042,9 @@ fn Show.figures(self) -> Text {
 test "the buyer is asked for what isn't yet ordered, and shown an order that nothing needs" {
   with_server(() => {
     wool = add_fabric(admin(), "wool")
-    Tosca { show, silk, .. } = stage_tosca(hire(:wardrobe))
-    show.cast([("Tosca", [add_singer(show.staff, 820)])])
+    silk = 2
+    show = stage([820], scenes: two_acts, design: Design { ..tunic, fabrics: [(silk, 800)] })
+    show.cast([("Tosca", [1])])
     _ = add_show(show.staff, "Aida").order(50, silk)
     expect show.figures() == "800 0 0 800"
     _ = show.order(600, silk)
@@ -1095,9 +1059,9 @@ test "the buyer is asked for what isn't yet ordered, and shown an order that not
 
 test "a revival starts with no orders, and its source's can still be changed" {
   with_server(() => {
-    show = stage_tosca(hire(:wardrobe)).show
+    show = stage([700], scenes: two_acts)
     first = show.order(600)
-    revival = show.revive([("Tosca", [add_singer(show.staff, 700)])])
+    revival = show.revive([("Tosca", [1])])
     _ = show.order(400)
     expect show.delete("/orders/{first}").status() == 204
     expect show.get("/orders").json_at("items") == `[{"id":2,"fabric_id":1,"length_cm":400}]`
@@ -1109,16 +1073,15 @@ test "a revival starts with no orders, and its source's can still be changed" {
 
 test "the workroom's list has just the pieces to alter or remake, a page at a time" {
   with_server(() => {
-    show = stage_tosca(hire(:wardrobe)).show
+    show = stage([700, 820, 740], scenes: two_acts)
     _ = show.add_garment(Design { name: "unworn" })
     cloak = show.add_garment(Design { name: "cloak" })
     _ = show.add_outfit(show.add_role("Scarpia"), "Act 2", [cloak])
-    for waist in [700, 820, 740] { _ = add_singer(show.staff, waist) }
     show.cast([("Tosca", [1, 2]), ("Scarpia", [3])])
 
     (first, garments) = (show.get("/work?limit=1"), show.get("/garments"))
     expect first.json_at("items")
-      == `[{"id":1,"name":"gown","pieces":[` + garments.json_at("items.0.pieces.1") + "]}]"
+      == `[{"id":1,"name":"tunic","pieces":[` + garments.json_at("items.0.pieces.1") + "]}]"
     expect show.get("/work?after={first.text_at("next")}").json_at("items")
       == `[{"id":3,"name":"cloak","pieces":` + garments.json_at("items.2.pieces") + "}]"
     expect hire(:buyer, "bo").get(show.path("/work")).status() == 403
@@ -1126,17 +1089,6 @@ test "the workroom's list has just the pieces to alter or remake, a page at a ti
     show.cast([("Tosca", [1]), ("Scarpia", [1])])
     expect show.get("/work").json_at("items") == "[]"
   })
-}
-
-// Tosca wears garment 1 in Act 1. This adds a singer for each waist, and casts the first.
-fn stage_gown(waists: [Int]) -> Show {
-  show = add_show(hire(:wardrobe))
-  for waist in waists { _ = add_singer(show.staff, waist) }
-  _ = add_fabric(show.staff, "silk")
-  gown = show.add_garment(tunic)
-  _ = show.add_outfit(show.add_role("Tosca"), "Act 1", [gown])
-  show.cast([("Tosca", [1])])
-  show
 }
 
 fn Show.try_to_record(self, singer_id: Int, fit: Fit, garment: Int = 1) -> Reply {
@@ -1154,11 +1106,12 @@ fn Show.everything(self) -> List<Text> {
 
 test "a remake that's recorded joins the stock, and its fabric is used once" {
   with_server(() => {
-    show = stage_gown([820])
+    show = stage([820])
+    show.cast([("Tosca", [1])])
     work = show.get("/work")
     expect work.int_at("items.size") == 1 and work.int_at("items.0.pieces.size") == 1
     expect work.int_at("items.0.pieces.0.number") == 2 and show.figures() == "800 0 0 800"
-    _ = Show { staff: hire(:buyer, "bo"), id: show.id }.order(800)
+    _ = show.seen_by(hire(:buyer, "bo")).order(800)
     expect show.figures() == "800 0 800 0"
 
     show.record(1, cut(820))
@@ -1176,7 +1129,8 @@ test "a remake that's recorded joins the stock, and its fabric is used once" {
 
 test "a piece that the plan doesn't have can't be recorded, and nor can a buyer record one" {
   with_server(() => {
-    show = stage_gown([820, 830])
+    show = stage([820, 830])
+    show.cast([("Tosca", [1])])
     show.measure(1, `{"waist":830}`)
     show.cast([("Tosca", [1])])
     before = show.everything()
@@ -1185,7 +1139,7 @@ test "a piece that the plan doesn't have can't be recorded, and nor can a buyer 
       expect refused.status() == 409 and refused.text_at("code") == "plan_changed"
     }
 
-    buying = Show { staff: hire(:buyer, "bo"), id: show.id }
+    buying = show.seen_by(hire(:buyer, "bo"))
     expect buying.try_to_record(1, cut(830)).status() == 403 and buying.get("/work").status() == 403
     expect show.try_to_record(1, cut(830), garment: 99).status() == 404
     expect add_show(show.staff, "Aida").try_to_record(1, cut(830)).status() == 404
@@ -1198,7 +1152,8 @@ test "a piece that the plan doesn't have can't be recorded, and nor can a buyer 
 
 test "sewing can be recorded once a production is revived, and that leaves the revival alone" {
   with_server(() => {
-    show = stage_gown([820, 740])
+    show = stage([820, 740])
+    show.cast([("Tosca", [1])])
     revival = show.revive([("Tosca", [1])])
     expect revival.pieces() == ["spare 700 []", "keep 820 [1]"] and revival.figures() == ""
 
@@ -1217,7 +1172,7 @@ test "sewing can be recorded once a production is revived, and that leaves the r
 
 test "a piece that's recorded twice at once, beside another, uses its fabric once" {
   with_server(() => {
-    show = stage_gown([820, 900, 1000])
+    show = stage([820, 900, 1000])
     show.cast([("Tosca", [1, 2, 3])])
     simulate(only: [], () => {
       _ = tasks.map_index(3, i => if i == 0 {
@@ -1235,7 +1190,8 @@ test "a piece that's recorded twice at once, beside another, uses its fabric onc
 test "whatever fails, recording leaves the amount to order alone, and can be sent again" {
   set_time_limit(5m)
   with_server(() => {
-    show = stage_gown([820])
+    show = stage([820])
+    show.cast([("Tosca", [1])])
     _ = simulate(() => show.try_to_record(1, cut(820)))
     expect show.figures() is "800 0 0 800" | "0 800 0 800"
     show.record(1, cut(820))
@@ -1253,7 +1209,8 @@ fn Show.cast_and_record(self, waist: Int) -> Reply {
 test "the buyer can't tell what size was sewn, or whether anything was altered" {
   set_time_limit(5m)
   two_worlds.run(with_server, worlds => {
-    (show, buyer) = (stage_gown([700]), hire(:buyer, "bo"))
+    (show, buyer) = (stage([700]), hire(:buyer, "bo"))
+    show.cast([("Tosca", [1])])
     _ = show.order(500)
     _ = worlds.secretly_either(
       owner: show.staff,
@@ -1269,21 +1226,12 @@ test "the buyer can't tell what size was sewn, or whether anything was altered" 
 
 // ## Recording an alteration by its number
 
-// Roles "1", "2" and so on wear garment 1 in one scene. It takes 8 m of wool.
-fn stage_roles(count: Int, pattern: Fit, stock: List<Fit>? = none) -> Show {
-  show = add_show(hire(:wardrobe))
-  _ = add_fabric(show.staff, "wool")
-  garment = show.add_garment(Design { ..tunic, pattern, stock })
-  for role in 1..=count {
-    _ = show.add_outfit(show.add_role("{role}"), "Act 1", [garment])
-  }
-
-  show
-}
-
 // Adds singers with these waists, role by role, and returns their cast.
-fn Show.engage(self, waists: [List<Int>]) -> List<(Text, List<Int>)> {
-  List.filled_by(waists.size, at => ("{at + 1}", waists[at].map(size => add_singer(@staff, size))))
+fn Show.engage(self, waists: [List<Int>]) -> Cast {
+  List.filled_by(
+    waists.size,
+    at => ("Chorus {at + 1}", waists[at].map(size => add_singer(@staff, size))),
+  )
 }
 
 fn Show.try_to_record_number(self, singer_id: Int, fit: Fit, number: Int) -> Reply {
@@ -1293,10 +1241,10 @@ fn Show.try_to_record_number(self, singer_id: Int, fit: Fit, number: Int) -> Rep
 
 test "an alteration isn't recorded against a piece that its singer has been given since" {
   with_server(() => {
-    show = stage_roles(1, cut(700), [altered(700), altered(750)])
-    show.cast(show.engage([[720]]))
+    show = stage([720, 700], design: Design { ..tunic, stock: [altered(700), altered(750)] })
+    show.cast([("Tosca", [1])])
     expect show.pieces() == ["alter 720 [1]", "spare 750 []"]
-    show.cast([("1", [1, add_singer(show.staff, 700)])])
+    show.cast([("Tosca", [1, 2])])
     expect show.pieces() == ["keep 700 [2]", "alter 720 [1]"]
 
     before = show.everything()
@@ -1317,8 +1265,8 @@ test "an alteration isn't recorded against a piece that its singer has been give
 
 test "a remake can't be recorded as an alteration, and no piece has a number below 1" {
   with_server(() => {
-    show = stage_roles(1, cut(700))
-    show.cast(show.engage([[900]]))
+    show = stage([900])
+    show.cast([("Tosca", [1])])
     before = show.everything()
     for number in [1, 2, 101, Int.max_value()] {
       refused = show.try_to_record_number(1, cut(900), number)
@@ -1340,8 +1288,8 @@ test "a remake can't be recorded as an alteration, and no piece has a number bel
 
 test "a pattern isn't changed without a word about the pieces in stock" {
   with_server(() => {
-    show = stage_roles(1, cut(700))
-    show.cast(show.engage([[750]]))
+    show = stage([750])
+    show.cast([("Tosca", [1])])
     (before, tighter) = (show.everything(), skirt(700, 660, 720, ease: 10))
     for pattern in [tighter, altered(710), cut(700, ease: 20), gown_for(700, 900)] {
       refused = show.try_to_redesign(Design { ..tunic, pattern })
@@ -1360,23 +1308,23 @@ test "a pattern isn't changed without a word about the pieces in stock" {
 
 test "a pattern needs no stock if there's none, or if its measures are only in another order" {
   with_server(() => {
-    show = stage_roles(1, cut(700), [])
-    show.cast(show.engage([[750]]))
+    show = stage([750], design: Design { ..tunic, stock: [] })
+    show.cast([("Tosca", [1])])
     show.redesign(Design { ..tunic, pattern: skirt(700, 660, 720, ease: 10) })
     expect show.shown_pieces(0).map(piece => piece.fit) == [skirt(750, 710, 770, ease: 10)]
 
-    pattern = gown_for(700, 900)
-    gown = show.add_garment(Design { ..tunic, pattern })
-    show.redesign(Design { ..tunic, pattern: pattern.reversed() }, gown)
-    expect show.get("/garments/{gown}").json_at("pattern") == json.encode(pattern.reversed())
+    id = show.add_garment(gown)
+    show.redesign(Design { ..gown, pattern: gown.pattern.reversed() }, id)
+    expect show.get("/garments/{id}").json_at("pattern") == json.encode(gown.pattern.reversed())
   })
 }
 
 // ## Plans that start from what's been sewn
 
-// The first singer has a waist of 820. Her gown has been ordered and sewn.
-fn stage_sewn_gown(others: [Int] = []) -> Show {
-  show = stage_gown([820] + others)
+// The first singer has a waist of 820. Her tunic has been ordered and sewn.
+fn stage_sewn_tunic(others: [Int] = []) -> Show {
+  show = stage([820] + others)
+  show.cast([("Tosca", [1])])
   _ = show.order(800)
   show.record(1, cut(820))
   show
@@ -1384,7 +1332,7 @@ fn stage_sewn_gown(others: [Int] = []) -> Show {
 
 test "a sewn gown is let out for the next singer, within the limits that it was cut with" {
   with_server(() => {
-    show = stage_sewn_gown([840, 890])
+    show = stage_sewn_tunic([840, 890])
     show.cast([("Tosca", [2])])
     expect show.pieces() == ["spare 700 []", "alter 840 [2] sewn"]
     expect show.get("/work").json_at("items.0.pieces.0.alterations")
@@ -1406,7 +1354,7 @@ test "a sewn gown is let out for the next singer, within the limits that it was 
 test "recording changes no other work, and the next plan shares a piece unless each holds her own" {
   are_both_recorded = each(false, true)
   with_server(() => {
-    show = stage_gown([720, 725])
+    show = stage([720, 725])
     show.cast([("Tosca", [1, 2])])
     expect show.pieces() == ["alter 720 [1]", "remake 725 [2]"]
     show.record(1, altered(720))
@@ -1425,20 +1373,20 @@ test "recording changes no other work, and the next plan shares a piece unless e
 
 test "a new piece goes ahead of the other remakes, and stays with its singer" {
   with_server(() => {
-    guards = stage_guards([705, 700], stock: [])
-    show = guards.show
-    guards.cast([1], [2])
+    design = Design { ..tunic, stock: [] }
+    show = stage([705, 700], guards, design: design)
+    show.cast(as_guards([1], [2]))
     show.record(2, cut(700))
     expect show.pieces() == ["keep 700 [2] sewn", "remake 705 [1]"]
     expect show.figures() == "800 800 0 1600"
 
     before = show.everything()
-    guards.cast([1], [2])
+    show.cast(as_guards([1], [2]))
     expect show.everything() == before
 
     // Nor does her hold end with a PUT, whether it leaves out the stock or gives the same.
-    for design in [tunic, Design { ..tunic, stock: [cut(700)] }] {
-      show.redesign(design)
+    for same in [tunic, Design { ..tunic, stock: [cut(700)] }] {
+      show.redesign(same)
       expect show.everything() == before
     }
   })
@@ -1446,15 +1394,15 @@ test "a new piece goes ahead of the other remakes, and stays with its singer" {
 
 test "a shared piece is sewn for both singers, and the lower id keeps it once they're together" {
   with_server(() => {
-    guards = stage_guards([700, 700], stock: [])
-    show = guards.show
-    guards.move_second_to("Act 2")
-    guards.cast([1], [2])
+    design = Design { ..tunic, stock: [] }
+    show = stage([700, 700], guards, design: design)
+    show.move_second_guard_to("Act 2")
+    show.cast(as_guards([1], [2]))
     expect show.pieces() == ["remake 700 [1, 2]"]
     show.record(2, cut(700))
     expect show.pieces() == ["keep 700 [1, 2] sewn"] and show.figures() == "0 800 0 800"
 
-    guards.move_second_to("Act 1")
+    show.move_second_guard_to("Act 1")
     expect show.pieces() == ["keep 700 [1] sewn", "remake 700 [2]"]
     expect show.figures() == "800 800 0 1600"
   })
@@ -1462,7 +1410,7 @@ test "a shared piece is sewn for both singers, and the lower id keeps it once th
 
 test "a sewn piece is forgotten only with its stock, and its fabric never is" {
   with_server(() => {
-    show = stage_sewn_gown()
+    show = stage_sewn_tunic()
     show.redesign(Design { ..tunic, fabrics: [(1, 900)] })
     expect show.pieces() == ["spare 700 []", "keep 820 [1] sewn"]
     expect show.figures() == "0 800 800 0"
@@ -1478,7 +1426,7 @@ test "a sewn piece is forgotten only with its stock, and its fabric never is" {
 
 test "a remake that's recorded by mistake keeps its fabric, until that's entered as an order" {
   with_server(() => {
-    show = stage_sewn_gown()
+    show = stage_sewn_tunic()
     show.redesign(Design { ..tunic, stock: [cut(700)] })
     expect show.figures() == "800 800 800 800"
     _ = show.order(800)
@@ -1488,7 +1436,7 @@ test "a remake that's recorded by mistake keeps its fabric, until that's entered
 
 test "a sewn piece that's moved in the stock is no longer sewn" {
   with_server(() => {
-    show = stage_sewn_gown()
+    show = stage_sewn_tunic()
     show.redesign(Design { ..tunic, stock: [cut(820), cut(700)] })
     expect show.pieces() == ["keep 820 [1]", "spare 700 []"]
   })
@@ -1504,8 +1452,8 @@ fn Show.record_all(self) {
 
 test "a cast that's fully dressed gets no work, however its garment comes to be planned again" {
   with_server(() => {
-    sizes = [730, 720, 750, 750, 750, 750, 720]
-    show = stage_roles(7, loose.pattern, sizes.map(size => cut(size, ease: 20)))
+    first_stock = [730, 720, 750, 750, 750, 750, 720].map(size => cut(size, ease: 20))
+    show = stage(roles: chorus(7), design: Design { ..loose, stock: first_stock })
     show.cast(show.engage([[730], [730, 720], [740, 710], [740, 710], [730, 720], [700], [750]]))
     show.record_all()
     (dressed, stock) = (show.pieces(), show.shown_pieces(0).map(piece => piece.fit))
@@ -1529,7 +1477,7 @@ test "a cast that's fully dressed gets no work, however its garment comes to be 
 test "a revival with the same tangled cast sews nothing, whether or not its source's was recorded" {
   is_recorded = each(false, true)
   with_server(() => {
-    show = stage_roles(7, loose.pattern)
+    show = stage(roles: chorus(7), design: loose)
     cast = show.engage([[750, 700], [720], [720], [720], [710], [730, 720], [750]])
     show.cast(cast)
     if is_recorded { show.record_all() }
@@ -1539,8 +1487,8 @@ test "a revival with the same tangled cast sews nothing, whether or not its sour
 }
 
 // Adds singers with these waists and chests, and returns a cast in which they all share role 1.
-fn Show.engage_for_gown(self, bodies: [(Int, Int)]) -> List<(Text, List<Int>)> {
-  [("1", bodies.map(((waist, chest)) => add_body(@staff, waist, chest)))]
+fn Show.engage_for_gown(self, bodies: [(Int, Int)]) -> Cast {
+  [("Tosca", bodies.map(((waist, chest)) => add_body(@staff, waist, chest)))]
 }
 
 fn change_rows(statement: sql.Statement) {
@@ -1552,7 +1500,7 @@ fn change_rows(statement: sql.Statement) {
 // The second singer fits the first's gown once it's let out. The last two only share a remake if
 // it's cut for her, so a new plan would make two.
 fn stage_shared_remake() -> Show {
-  show = stage_roles(1, gown_for(700, 900))
+  show = stage(design: gown)
   show.cast(show.engage_for_gown([(760, 960), (750, 950), (740, 960), (760, 940)]))
   show.record(1, show.shown_pieces(0)[0].fit)
   expect show.pieces() == ["keep 760 [1] sewn", "remake 750 [2, 3, 4]"]
@@ -1578,17 +1526,17 @@ test "after a change, keeping a piece that fits comes first again, though the ol
   change = each(SmallChange.all)
   with_server(() => {
     show = stage_shared_remake()
-    (pattern, sewn) = (gown_for(700, 900), show.shown_pieces(0)[0].fit)
+    sewn = show.shown_pieces(0)[0].fit
     match change {
       :measurement => {
         show.measure(4, `{"waist":759,"chest":940}`)
         show.prod(:cast)
       }
-      :pattern => show.redesign(Design { ..tunic, pattern: gown_for(710, 900), stock: [sewn] })
-      :stock => show.redesign(Design { ..tunic, pattern, stock: [sewn, gown_for(2000, 2000)] })
+      :pattern => show.redesign(Design { ..gown, pattern: gown_for(710, 900), stock: [sewn] })
+      :stock => show.redesign(Design { ..gown, stock: [sewn, gown_for(2000, 2000)] })
       :together => {
-        for role in ["2", "3"] { _ = show.add_outfit(show.add_role(role), "Act 2", [1]) }
-        show.cast([("1", [1, 2, 3, 4]), ("2", [1]), ("3", [3])])
+        for role in guards { _ = show.add_outfit(show.add_role(role), "Act 2", [1]) }
+        show.cast([("Tosca", [1, 2, 3, 4])] + as_guards([1], [3]))
       }
     }
 
@@ -1598,13 +1546,13 @@ test "after a change, keeping a piece that fits comes first again, though the ol
 
 test "a plan that an earlier version gave to singers who are together isn't kept" {
   with_server(() => {
-    guards = stage_guards([700, 705])
-    guards.move_second_to("Act 2")
-    guards.cast([1], [2])
+    show = stage([700, 705], guards)
+    show.move_second_guard_to("Act 2")
+    show.cast(as_guards([1], [2]))
     change_rows("update piece set planned_for = null")
     change_rows("update outfit set scene = 'Act 1'")
-    guards.cast([1], [2])
-    expect guards.show.pieces() == ["keep 700 [1]", "remake 705 [2]"]
+    show.cast(as_guards([1], [2]))
+    expect show.pieces() == ["keep 700 [1]", "remake 705 [2]"]
   })
 }
 
@@ -1614,13 +1562,15 @@ fn draw_fit(edit rng: Rng) -> Fit { gown_for(700 + 10 * rng.below(6), 900, ease:
 // that the search for a sharing often gives up.
 fn stage_chorus(edit rng: Rng) -> Show {
   roles = 6 + rng.below(7)
-  stage_roles(roles, draw_fit(edit rng), List.filled_by(rng.below(roles), _ => draw_fit(edit rng)))
+  pattern = draw_fit(edit rng)
+  stock = List.filled_by(rng.below(roles), _ => draw_fit(edit rng))
+  stage(roles: chorus(roles), design: Design { ..gown, pattern, stock })
 }
 
-fn Show.engage_chorus(self, edit rng: Rng) -> List<(Text, List<Int>)> {
+fn Show.engage_chorus(self, edit rng: Rng) -> Cast {
   List.filled_by(@get("/roles").int_at("items.size"), at => {
     bodies = List.filled_by(1 + rng.below(2), _ => (700 + 10 * rng.below(6), 900))
-    ("{at + 1}", bodies.map(((waist, chest)) => add_body(@staff, waist, chest)))
+    ("Chorus {at + 1}", bodies.map(((waist, chest)) => add_body(@staff, waist, chest)))
   })
 }
 
@@ -1692,16 +1642,17 @@ test "however tangled a chorus is, planning it again adds no remake, and revivin
 
 // ## Sending a cast twice
 
-fn Show.cast_twice(self, roles: Roles) {
-  @cast(roles)
+fn Show.cast_twice(self, cast: Cast) {
+  @cast(cast)
   once = @everything()
-  @cast(roles)
+  @cast(cast)
   expect @everything() == once
 }
 
 test "a cast that's sent again doesn't swap two singers' alterations" {
   with_server(() => {
-    show = stage_roles(3, cut(700), [680, 700, 740].map(size => altered(size)))
+    stock = [680, 700, 740].map(size => altered(size))
+    show = stage(roles: chorus(3), design: Design { ..tunic, stock })
     show.cast(show.engage([[760], [700], [740]]))
     show.record(1, altered(760))
     show.cast_twice(show.engage([[720], [760], [760]]))
@@ -1710,7 +1661,7 @@ test "a cast that's sent again doesn't swap two singers' alterations" {
 
 test "a cast that's sent again doesn't change what the buyer is asked for" {
   with_server(() => {
-    show = stage_roles(1, gown_for(700, 900))
+    show = stage(design: gown)
     show.cast(show.engage_for_gown([(770, 950)]))
     show.record(1, gown_for(770, 950))
     show.cast_twice(show.engage_for_gown([(750, 950), (720, 900), (750, 945), (770, 950)]))
@@ -1745,7 +1696,7 @@ test "whatever has been sewn, a chorus's plan stays as it is until something hap
 test "a piece that several singers could have altered goes to the first of them" {
   is_revival = each(false, true)
   with_server(() => {
-    var show = stage_roles(1, gown_for(700, 900), [gown_for(700, 900), gown_for(770, 950)])
+    var show = stage(design: Design { ..gown, stock: [gown_for(700, 900), gown_for(770, 950)] })
     cast = show.engage_for_gown([(750, 940), (720, 900), (725, 900), (750, 960), (770, 950)])
     if is_revival { show = show.revive(cast) } else { show.cast(cast) }
     expect show.pieces() == ["alter 750 [1]", "keep 770 [5]", "remake 720 [2, 3]", "remake 750 [4]"]
@@ -1771,21 +1722,10 @@ fn Show.scenes(self) -> List<Text> {
 // Returns all that's shown of the production, as it would be with only the spelling changed.
 fn Show.respelled(self) -> List<Text> { @everything().map(body => body.replace("Atc 1", "Act 1")) }
 
-// Each of the roles wears garment 1 in "Atc 1". This adds a singer for each waist, but casts
-// nobody.
-fn stage_misspelled(roles: [Str], waists: [Int]) -> Show {
-  show = add_show(hire(:wardrobe))
-  for waist in waists { _ = add_singer(show.staff, waist) }
-  _ = add_fabric(show.staff, "wool")
-  garment = show.add_garment(tunic)
-  for role in roles { _ = show.add_outfit(show.add_role(role), "Atc 1", [garment]) }
-  show
-}
-
 test "a scene is renamed in all of its outfits, and nothing else changes" {
   with_server(() => {
-    show = stage_misspelled(["Guard 1", "Guard 2"], [700, 705])
-    show.cast([("Guard 1", [1]), ("Guard 2", [2])])
+    show = stage([700, 705], guards, ["Atc 1"])
+    show.cast(as_guards([1], [2]))
     wanted = show.respelled()
     show.rename("Atc 1", "Act 1")
     expect show.scenes() == ["Act 1", "Act 1"] and show.everything() == wanted
@@ -1798,7 +1738,7 @@ test "a scene is renamed in all of its outfits, and nothing else changes" {
 
 test "renaming a scene leaves other scenes and other productions alone" {
   with_server(() => {
-    show = stage_misspelled(["Guard"], [])
+    show = stage(scenes: ["Atc 1"])
     for scene in ["Atc 1", "atc 1", "Act 2"] { _ = show.add_outfit(1, scene, []) }
     other = add_show(show.staff, "Aida")
     _ = other.add_outfit(other.add_role("Aida"), "Atc 1", [])
@@ -1811,9 +1751,9 @@ test "renaming a scene leaves other scenes and other productions alone" {
 test "renaming a scene keeps a remake that a new plan would save" {
   is_name_in_use = each(false, true)
   with_server(() => {
-    show = stage_misspelled(["Guard"], [720, 725])
+    show = stage([720, 725], scenes: ["Atc 1"])
     if is_name_in_use { _ = show.add_outfit(1, "Act 1", [1]) }
-    show.cast([("Guard", [1, 2])])
+    show.cast([("Tosca", [1, 2])])
     show.record(1, altered(720))
     wanted = show.respelled()
     show.rename("Atc 1", "Act 1")
@@ -1826,8 +1766,8 @@ test "renaming a scene keeps a remake that a new plan would save" {
 
 test "a singer who's remeasured still is once her scene is renamed" {
   with_server(() => {
-    show = stage_misspelled(["Guard"], [700])
-    show.cast([("Guard", [1])])
+    show = stage([700], scenes: ["Atc 1"])
+    show.cast([("Tosca", [1])])
     show.measure(1, `{"waist":900}`)
     show.rename("Atc 1", "Act 1")
     expect show.pieces() == ["keep 700 [1]"] and show.warnings(hire(:buyer, "bo")) == "[1] true"
@@ -1836,7 +1776,8 @@ test "a singer who's remeasured still is once her scene is renamed" {
 
 test "a rename that's refused, or is to the same name, changes nothing" {
   with_server(() => {
-    show = stage_gown([820])
+    show = stage([820])
+    show.cast([("Tosca", [1])])
     before = show.everything()
     show.rename("Act 1", "Act 1")
     for unknown in ["Act 9", "Act 1 ", "Act %"] {
@@ -1853,7 +1794,7 @@ test "a rename that's refused, or is to the same name, changes nothing" {
       expect show.post("/scenes/rename", body).status() == 400
     }
 
-    buying = Show { staff: hire(:buyer, "bo"), id: show.id }
+    buying = show.seen_by(hire(:buyer, "bo"))
     expect buying.try_to_rename("Act 1", "Act 2").status() == 403
     expect Show { staff: show.staff, id: 99 }.try_to_rename("Act 1", "Act 2").status() == 404
     expect show.everything() == before
@@ -1865,8 +1806,8 @@ test "a rename that's refused, or is to the same name, changes nothing" {
 
 test "a scene can be renamed in a revival, but not in its source" {
   with_server(() => {
-    show = stage_misspelled(["Guard"], [700])
-    revival = show.revive([("Guard", [1])])
+    show = stage([700], scenes: ["Atc 1"])
+    revival = show.revive([("Tosca", [1])])
     before = show.everything()
     refused = show.try_to_rename("Atc 1", "Act 1")
     expect refused.status() == 409 and refused.text_at("code") == "revived"
@@ -1878,26 +1819,25 @@ test "a scene can be renamed in a revival, but not in its source" {
 
 test "guards who share a tunic get one each when a rename puts them in one scene" {
   with_server(() => {
-    guards = stage_guards([700, 705])
-    show = guards.show
-    guards.move_second_to("Atc 1")
-    guards.cast([1], [2])
+    (show, buyer) = (stage([700, 705], guards), hire(:buyer, "bo"))
+    show.move_second_guard_to("Atc 1")
+    show.cast(as_guards([1], [2]))
     show.measure(2, `{"waist":900}`)
     expect show.pieces() == ["keep 700 [1, 2]"]
     show.rename("Atc 1", "Act 1")
     expect show.scenes() == ["Act 1", "Act 1"]
-    expect show.pieces() == ["keep 700 [1]", "remake 705 [2]"] and guards.to_buy() == [800]
-    expect guards.warnings() == "[2] true"
+    expect show.pieces() == ["keep 700 [1]", "remake 705 [2]"] and show.figures() == "800 0 0 800"
+    expect show.warnings(buyer) == "[2] true"
   })
 }
 
 test "joining two scenes plans only the garments that would be on stage twice" {
   with_server(() => {
-    show = stage_misspelled(["Guard 1"], [720, 725, 900])
+    show = stage([720, 725, 900], ["Guard 1"], ["Atc 1"])
     cloak = show.add_garment(Design { name: "cloak", pattern: [] })
     _ = show.add_outfit(1, "Atc 1", [cloak])
     _ = show.add_outfit(show.add_role("Guard 2"), "Act 1", [1, cloak])
-    show.cast([("Guard 1", [1, 2]), ("Guard 2", [3])])
+    show.cast(as_guards([1, 2], [3]))
     show.record(1, altered(720))
 
     // The third singer comes to be together with the others in both, but only shares the cloak.
@@ -1909,38 +1849,38 @@ test "joining two scenes plans only the garments that would be on stage twice" {
 
 test "a rename whose new plan would be over a quota renames no outfit" {
   with_server(() => {
-    guards = stage_guards([700, 705], [cut(700)] + List.filled(99, cut(2000)))
-    guards.move_second_to("Atc 1")
-    guards.cast([1], [2])
-    before = guards.show.everything()
-    refused = guards.show.try_to_rename("Atc 1", "Act 1")
+    design = Design { ..tunic, stock: [cut(700)] + List.filled(99, cut(2000)) }
+    show = stage([700, 705], guards, design: design)
+    show.move_second_guard_to("Atc 1")
+    show.cast(as_guards([1], [2]))
+    before = show.everything()
+    refused = show.try_to_rename("Atc 1", "Act 1")
     expect refused.status() == 409 and refused.text_at("code") == "over_quota"
-    expect guards.show.everything() == before
+    expect show.everything() == before
   })
 }
 
 test "guards who are cast while a rename puts them in one scene get a tunic each" {
   with_server(() => {
-    guards = stage_guards([700, 705])
-    guards.move_second_to("Atc 1")
+    show = stage([700, 705], guards)
+    show.move_second_guard_to("Atc 1")
     simulate(only: [], () => {
       _ = tasks.map_index(2, i => {
-        if i == 0 { guards.cast([1], [2]) } else { guards.show.rename("Atc 1", "Act 1") }
+        if i == 0 { show.cast(as_guards([1], [2])) } else { show.rename("Atc 1", "Act 1") }
       })
     })
 
-    expect guards.show.pieces() == ["keep 700 [1]", "remake 705 [2]"]
+    expect show.pieces() == ["keep 700 [1]", "remake 705 [2]"]
   })
 }
 
 test "whatever fails, a scene is renamed with its new plan, or not at all" {
   set_time_limit(5m)
   with_server(() => {
-    guards = stage_guards([700, 705])
-    show = guards.show
-    guards.move_second_to("Atc 1")
-    _ = show.add_outfit(guards.second_role, "Atc 1", [])
-    guards.cast([1], [2])
+    show = stage([700, 705], guards)
+    show.move_second_guard_to("Atc 1")
+    _ = show.add_outfit(2, "Atc 1", [])
+    show.cast(as_guards([1], [2]))
     reply = simulate(() => show.try_to_rename("Atc 1", "Act 1"))
 
     is_renamed = reply.end is :status(204) or show.scenes() != ["Act 1", "Atc 1", "Atc 1"]
@@ -1976,8 +1916,8 @@ type Write =
   | revive
   | delete
 
-// A cast production, in which Tosca wears a gown and her double wears a cloak.
-data Staged { show: Show, double: Int, gown: Int, cloak: Int, outfit: Int }
+// A cast production, in which Tosca wears a tunic and her double wears a cloak.
+data Staged { show: Show, double: Int, tunic: Int, cloak: Int, outfit: Int }
 
 fn hire_with_singers() -> TestClient {
   staff = hire(:wardrobe)
@@ -1989,11 +1929,12 @@ fn hire_with_singers() -> TestClient {
 fn stage_with_double(staff: TestClient) -> Staged {
   show = add_show(staff)
   (tosca, double) = (show.add_role("Tosca"), show.add_role("Double"))
-  gown = show.add_garment(Design { name: "gown", fabrics: [(1, 800)] })
+  first = show.add_garment(tunic)
   cloak = show.add_garment(Design { name: "cloak", fabrics: [(1, 300)] })
-  _ = show.add_outfit(tosca, "Act 1", [gown])
+  _ = show.add_outfit(tosca, "Act 1", [first])
   show.cast([("Tosca", [1]), ("Double", [2])])
-  Staged { show, double, gown, cloak, outfit: show.add_outfit(double, "Act 1", [cloak]) }
+  outfit = show.add_outfit(double, "Act 1", [cloak])
+  Staged { show, double, tunic: first, cloak, outfit }
 }
 
 // An order would stop the production from being deleted, so it only has one if a write needs it.
@@ -2011,23 +1952,23 @@ fn Show.oldest_order(self) -> Int {
 
 // Any two of these touch the same garment or role, as far as they can.
 fn Staged.send(self, write: Write) -> Reply {
-  cast: List<(Text, List<Int>)> = [("Tosca", [3]), ("Double", [1, 2])]
-  restocked = Design { name: "gown", fabrics: [(1, 500)], stock: [skirt(880, 850, 910)] }
+  cast: Cast = [("Tosca", [3]), ("Double", [1, 2])]
+  restocked = Design { ..tunic, fabrics: [(1, 500)], stock: [skirt(880, 850, 910)] }
   match write {
     :rename => @show.put("", named("Aida"))
-    :record_sewn => @show.try_to_record(1, altered(720), @gown)
+    :record_sewn => @show.try_to_record(1, altered(720), @tunic)
     :add_order => @show.post("/orders", order_json(1, 500))
     :delete_order => @show.delete("/orders/{@show.oldest_order()}")
     :cast => @show.put("/cast", cast_json(cast))
-    :add_outfit => @show.post("/outfits", outfit_json(@double, "Act 2", [@gown]))
-    :replace_outfit => @show.put("/outfits/{@outfit}", outfit_json(@double, "Act 1", [@gown]))
+    :add_outfit => @show.post("/outfits", outfit_json(@double, "Act 2", [@tunic]))
+    :replace_outfit => @show.put("/outfits/{@outfit}", outfit_json(@double, "Act 1", [@tunic]))
     :rename_scene => @show.try_to_rename("Act 1", "Act 2")
     :add_garment => @show.post("/garments", Design { name: "coat" }.json())
-    :replace_garment => @show.try_to_redesign(restocked, @gown)
+    :replace_garment => @show.try_to_redesign(restocked, @tunic)
     :add_role => @show.post("/roles", named("Scarpia"))
     :rename_role => @show.put("/roles/{@double}", named("Cover"))
     :delete_outfit => @show.delete("/outfits/{@outfit}")
-    :delete_garment => @show.delete("/garments/{@gown}")
+    :delete_garment => @show.delete("/garments/{@tunic}")
     :delete_role => @show.delete("/roles/{@double}")
     :revive => @show.try_to_revive(cast)
     :delete => @show.delete()
@@ -2112,13 +2053,12 @@ test "two writes to one production end as if one had come after the other" {
 
 test "a singer who's deleted while they're being cast is either cast or gone" {
   with_server(() => {
-    show = stage_tosca(hire(:wardrobe)).show
-    maria = add_singer(show.staff, 900)
+    show = stage([900], scenes: two_acts)
     replies = simulate(only: [], () => tasks.map_index(2, i => {
       if i == 0 {
-        show.put("/cast", cast_json([("Tosca", [maria])]))
+        show.put("/cast", cast_json([("Tosca", [1])]))
       } else {
-        show.staff.delete("/singers/{maria}")
+        show.staff.delete("/singers/1")
       }
     }))
 
@@ -2131,11 +2071,11 @@ test "a singer who's deleted while they're being cast is either cast or gone" {
 
 test "a garment has up to 100 pieces, counting those that would be made" {
   with_server(() => {
-    show = stage_tosca(hire(:wardrobe)).show
+    show = stage([900], scenes: two_acts)
     show.redesign(Design { ..tunic, stock: List.filled(100, cut(700)) })
     too_many = Design { ..tunic, stock: List.filled(101, cut(700)) }
     expect show.try_to_redesign(too_many).status() == 409
-    refused = show.try_to_revive([("Tosca", [add_singer(show.staff, 900)])])
+    refused = show.try_to_revive([("Tosca", [1])])
     expect refused.status() == 409 and refused.text_at("code") == "over_quota"
     expect refused.text_at("error") == "the quota of pieces_per_garment is 100"
   })
@@ -2160,8 +2100,8 @@ fn expect_broken(rule: Str, statement: sql.Statement) {
 
 test "each of the row rules refuses a bad write" {
   with_row_rules(() => {
-    show = stage_tosca(hire(:wardrobe)).show
-    _ = show.revive([("Tosca", [add_singer(show.staff, 720)])])
+    show = stage([720], scenes: two_acts)
+    _ = show.revive([("Tosca", [1])])
     expect_broken("garment_has_its_singers", "delete from casting")
     expect_broken(
       "piece_fits_its_singers",
@@ -2181,9 +2121,9 @@ test "each of the row rules refuses a bad write" {
 
 test "the row rules refuse a change of scene that puts one piece on two singers" {
   with_row_rules(() => {
-    guards = stage_guards([700, 705])
-    guards.move_second_to("Act 2")
-    guards.cast([1], [2])
+    show = stage([700, 705], guards)
+    show.move_second_guard_to("Act 2")
+    show.cast(as_guards([1], [2]))
     expect_broken("piece_is_in_one_place", "update outfit set scene = 'Act 1'")
   })
 }
@@ -2196,15 +2136,14 @@ test "a chain of revivals and edits agrees with a plain model" (story: Story) {
 }
 
 fn set_up_house(name: Str) -> Customer {
-  staff = hire(:wardrobe, name)
-  show = stage_tosca(staff).show
-  ids = [720, 900].map(waist => add_singer(staff, waist, name))
+  show = stage(scenes: two_acts, staff_name: name)
+  ids = [720, 900].map(waist => add_singer(show.staff, waist, name))
   revival = show.revive([("Tosca", ids)])
-  (role, gown) = (revival.add_role("Scarpia"), revival.add_garment(Design { name: "coat" }))
-  outfit = revival.add_outfit(role, "Act 2", [gown])
-  _ = revival.put("/outfits/{outfit}", outfit_json(role, "Act 1", [gown]))
-  revival.redesign(Design { name: "coat", stock: [cut(700), cut(700)] }, gown)
-  expect revival.delete("/outfits/{revival.add_outfit(role, "Act 3", [gown])}").status() == 204
+  (role, coat) = (revival.add_role("Scarpia"), revival.add_garment(Design { name: "coat" }))
+  outfit = revival.add_outfit(role, "Act 2", [coat])
+  _ = revival.put("/outfits/{outfit}", outfit_json(role, "Act 1", [coat]))
+  revival.redesign(Design { name: "coat", stock: [cut(700), cut(700)] }, coat)
+  expect revival.delete("/outfits/{revival.add_outfit(role, "Act 3", [coat])}").status() == 204
   spoletta = revival.add_role("Spoleta")
   expect revival.put("/roles/{spoletta}", named("Spoletta")).status() == 204
   expect revival.delete("/roles/{spoletta}").status() == 204
@@ -2214,11 +2153,11 @@ fn set_up_house(name: Str) -> Customer {
 
   // The search replays this once the set-up is done, so the scene has to be there again.
   revival.rename("Act 2", "Act 3")
-  _ = revival.add_outfit(role, "Act 2", [gown])
+  _ = revival.add_outfit(role, "Act 2", [coat])
 
   // It replays this too, so it has to name every role.
   revival.cast([("Tosca", [ids[1]]), ("Scarpia", ids)])
-  Customer { people: [staff, hire(:buyer, "{name}'s buyer")] }
+  Customer { people: [show.staff, hire(:buyer, "{name}'s buyer")] }
 }
 
 // Each search takes minutes, so all 128 seeds would take far too long.
