@@ -11,8 +11,8 @@ import server/row
 import server/scenarios { Reply, TestClient, anonymous, as_user }
 import server/test_db
 import server/two_worlds
-import ./fits { Fit, Measure, Measurements, Sizing }
-import ./helpers { skirt }
+import ./fits { Fit, Measure, Measurements, Millimetres, Sizing }
+import ./helpers { skirt, waist }
 import ./row_rules
 import ./stories { Story }
 
@@ -141,19 +141,27 @@ test "a supplier's details can be changed" {
 
 // ## Singers
 
-fn singer_json(name: Str, waist: Int) -> Text {
-  json.object().put("name", name).object("measurements", json.object().put("waist", waist)).finish()
+fn waist_and_chest(waist: Millimetres, chest: Millimetres) -> Measurements {
+  Map.of_pairs([(:waist, waist), (:chest, chest)])
 }
 
-fn add_singer(staff: TestClient, waist: Int, name: Str = "Maria") -> Int {
-  added(staff.post("/singers", singer_json(name, waist)))
+fn singer_json(measurements: Measurements, name: Str = "Maria") -> Text {
+  json.object().put("name", name).put("measurements", measurements).finish()
+}
+
+fn add_singer(staff: TestClient, measurements: Measurements, name: Str = "Maria") -> Int {
+  added(staff.post("/singers", singer_json(measurements, name)))
+}
+
+fn measure(staff: TestClient, id: Int, measurements: Measurements, name: Str = "Maria") {
+  expect staff.put("/singers/{id}", singer_json(measurements, name)).status() == 204
 }
 
 test "wardrobe staff measure singers, and the buyer can't look" {
   with_server(() => {
     (staff, buyer) = (hire(:wardrobe), hire(:buyer, "bo"))
-    maria = add_singer(staff, 700)
-    expect staff.put("/singers/{maria}", singer_json("Maria", 710)).status() == 204
+    maria = add_singer(staff, waist(700))
+    measure(staff, maria, waist(710))
     expect staff.get("/singers/{maria}").json_at("measurements") == `{"waist":710}`
     expect staff.get("/singers").int_at("items.0.measurements.waist") == 710
     expect buyer.get("/singers").status() == 403 and buyer.get("/singers/{maria}").status() == 403
@@ -372,7 +380,7 @@ test "a cast has to fill every role, with singers who exist" {
   with_server(() => {
     show = add_show(hire(:wardrobe))
     _ = (show.add_role("Tosca"), show.add_role("Scarpia"))
-    (maria, tito) = (add_singer(show.staff, 700), add_singer(show.staff, 900))
+    (maria, tito) = (add_singer(show.staff, waist(700)), add_singer(show.staff, waist(900)))
     expect show.get("/cast").json_at("cast") == `{"Tosca":[],"Scarpia":[]}`
     whole = cast_json([("Tosca", [maria]), ("Scarpia", [tito, maria])])
     expect show.put("/cast", whole).status() == 204
@@ -400,7 +408,7 @@ fn stage(
   staff_name: Str = "ann",
 ) -> Show {
   show = add_show(hire(:wardrobe, staff_name))
-  for waist in waists { _ = add_singer(show.staff, waist) }
+  for size in waists { _ = add_singer(show.staff, waist(size)) }
   _ = add_fabric(show.staff, "silk")
   garment = show.add_garment(design)
   for name in roles {
@@ -476,7 +484,7 @@ test "a garment that two roles wear is planned for the singers of both" {
 test "a singer who hasn't been measured for a garment can't be cast" {
   with_server(() => {
     show = stage(scenes: two_acts)
-    id = added(show.staff.post("/singers", `{"name":"Maria","measurements":{"chest":900}}`))
+    id = add_singer(show.staff, Map.of_pairs([(:chest, 900)]))
     refused = show.put("/cast", cast_json([("Tosca", [id])]))
     expect refused.status() == 422
     expect refused.text_at("error") == "singer {id} was cast with no waist measurement"
@@ -616,8 +624,9 @@ test "the buyer gets the fabric for every new piece, and for nothing else" {
 }
 
 fn remeasure(staff: TestClient, first_waist: Int, second_waist: Int) -> Reply {
-  _ = staff.put("/singers/1", singer_json("Maria", first_waist))
-  staff.put("/singers/2", singer_json("Maria", second_waist))
+  measure(staff, 1, waist(first_waist))
+  measure(staff, 2, waist(second_waist))
+  staff.get("/singers")
 }
 
 // two_worlds can't make up these requests by itself.
@@ -688,10 +697,7 @@ fn Show.resize(self, sizes: Sizes) -> Reply {
   large[sizes.measures[0]] += 400
   var bodies = [sizes.body(sizes.alteration), large, sizes.body(800), sizes.body(1200)]
   bodies.swap(0, sizes.in_stock_singer - 1)
-  for at, body in bodies {
-    singer = json.object().put("name", "Maria").put("measurements", body).finish()
-    expect @staff.put("/singers/{at + 1}", singer).status() == 204
-  }
+  for at, body in bodies { measure(@staff, at + 1, body) }
 
   stock = List.filled(sizes.spares, sizes.fit(2000)) + [sizes.fit(0)]
   for id in 1..=3 {
@@ -770,7 +776,7 @@ test "new measurements count only once the singer is cast again" {
   with_server(() => {
     show = stage([720], scenes: two_acts)
     show.cast([("Tosca", [1])])
-    expect show.staff.put("/singers/1", singer_json("Maria", 740)).status() == 204
+    measure(show.staff, 1, waist(740))
     _ = show.add_outfit(1, "Act 3", [1])
     expect show.pieces() == ["alter 720 [1]"]
     show.cast([("Tosca", [1])])
@@ -852,7 +858,7 @@ test "each member of a chorus gets a cloak, and keeps it in a revival" {
   with_server(() => {
     cloak = Design { name: "cloak", pattern: [], fabrics: [(1, 300)] }
     show = stage(roles: chorus(24), design: cloak)
-    cast = show.engage(List.filled_by(24, _ => [700]))
+    cast = show.engage(List.filled_by(24, _ => [waist(700)]))
     show.cast(cast)
     expect show.works() == ["keep [1]"] + List.filled_by(23, at => "remake [{at + 2}]")
     expect show.figures() == "6900 0 0 6900"
@@ -888,11 +894,6 @@ test "singers who never meet share a piece, though each meets a third" {
 
 // ## Plans that are out of date
 
-fn Show.measure(self, id: Int, measurements: Str, name: Str = "Maria") {
-  body = `{"name":"` + name + `","measurements":` + measurements + "}"
-  expect @staff.put("/singers/{id}", body).status() == 204
-}
-
 // Returns who the wardrobe is told has been remeasured, and what the buyer is told.
 fn Show.warnings(self, buyer: TestClient) -> Text {
   is_out_of_date = buyer.get(@path("/purchases")).json_at("is_out_of_date")
@@ -903,15 +904,15 @@ test "a corrected singer is listed once, until the cast is sent back" {
   with_server(() => {
     (show, buyer) = (stage([700], guards), hire(:buyer, "bo"))
     show.cast(as_guards([1], [1]))
-    show.measure(1, `{"waist":900}`)
+    measure(show.staff, 1, waist(900))
     expect show.warnings(buyer) == "[1] true"
     expect show.pieces() == ["keep 700 [1]"] and show.figures() == ""
 
     list = buyer.get(show.path("/purchases")).body
-    show.measure(1, `{"waist":701}`)
+    measure(show.staff, 1, waist(701))
     expect buyer.get(show.path("/purchases")).body == list
 
-    show.measure(1, `{"waist":900}`)
+    measure(show.staff, 1, waist(900))
     expect show.put("/cast", show.get("/cast").body).status() == 204
     expect show.warnings(buyer) == "[] false"
     expect show.pieces() == ["spare 700 []", "remake 900 [1]"] and show.figures() == "800 0 0 800"
@@ -922,16 +923,18 @@ test "a singer is remeasured only while a measurement that was kept differs, or 
   with_server(() => {
     (show, buyer) = (stage([700, 700], guards), hire(:buyer, "bo"))
     show.cast(as_guards([1], [1]))
-    for (id, measurements, warnings) in [
-      (1, `{"waist":700}`, "[] false"),
-      (1, `{"hips":950,"waist":700}`, "[] false"),
-      (1, `{"waist":900}`, "[1] true"),
-      (1, `{"waist":700}`, "[] false"),
-      (2, `{"waist":900}`, "[] false"),
-      (1, `{"hips":700}`, "[1] true"),
-      (1, "\{}", "[1] true"),
-    ] {
-      show.measure(id, measurements, name: "Renata")
+    corrections: List<(Int, Measurements, Text)> = [
+      (1, waist(700), "[] false"),
+      (1, Map.of_pairs([(:hips, 950), (:waist, 700)]), "[] false"),
+      (1, waist(900), "[1] true"),
+      (1, waist(700), "[] false"),
+      (2, waist(900), "[] false"),
+      (1, Map.of_pairs([(:hips, 700)]), "[1] true"),
+      (1, Measurements(), "[1] true"),
+    ]
+
+    for (id, measurements, warnings) in corrections {
+      measure(show.staff, id, measurements, name: "Renata")
       expect show.warnings(buyer) == warnings
     }
   })
@@ -941,7 +944,7 @@ test "a revived production still lists its remeasured singers, and its revival d
   with_server(() => {
     (show, buyer) = (stage([700, 700, 700], guards), hire(:buyer, "bo"))
     show.cast(as_guards([3], [2, 1]))
-    for id in [3, 1] { show.measure(id, `{"waist":740}`) }
+    for id in [3, 1] { measure(show.staff, id, waist(740)) }
     revival = show.revive(as_guards([3], [1]))
     expect show.warnings(buyer) == "[1,3] true" and revival.warnings(buyer) == "[] false"
   })
@@ -982,7 +985,7 @@ test "a correction that's saved while the cast is being sent is either planned f
     (show, buyer) = (stage([700], guards), hire(:buyer, "bo"))
     simulate(only: [], () => {
       _ = tasks.map_index(2, i => {
-        if i == 0 { show.cast(as_guards([1], [1])) } else { show.measure(1, `{"waist":740}`) }
+        if i == 0 { show.cast(as_guards([1], [1])) } else { measure(show.staff, 1, waist(740)) }
       })
     })
 
@@ -1091,8 +1094,15 @@ test "the workroom's list has just the pieces to alter or remake, a page at a ti
   })
 }
 
-fn Show.try_to_record(self, singer_id: Int, fit: Fit, garment: Int = 1) -> Reply {
-  body = json.object().put("singer_id", singer_id).put("fit", fit)
+fn Show.try_to_record(
+  self,
+  singer_id: Int,
+  fit: Fit,
+  garment: Int = 1,
+  number: Int? = none,
+) -> Reply {
+  var body = json.object().put("singer_id", singer_id).put("fit", fit)
+  if number is some(altered_number) { body = body.put("altered_number", altered_number) }
   @post("/garments/{garment}/sewn", body.finish())
 }
 
@@ -1131,7 +1141,7 @@ test "a piece that the plan doesn't have can't be recorded, and nor can a buyer 
   with_server(() => {
     show = stage([820, 830])
     show.cast([("Tosca", [1])])
-    show.measure(1, `{"waist":830}`)
+    measure(show.staff, 1, waist(830))
     show.cast([("Tosca", [1])])
     before = show.everything()
     for (singer, fit) in [(1, cut(820)), (2, cut(830)), (99, cut(830)), (1, cut(700)), (1, Fit())] {
@@ -1200,10 +1210,10 @@ test "whatever fails, recording leaves the amount to order alone, and can be sen
   })
 }
 
-fn Show.cast_and_record(self, waist: Int) -> Reply {
-  @measure(1, "\{\"waist\":{waist}}")
+fn Show.cast_and_record(self, size: Int) -> Reply {
+  measure(@staff, 1, waist(size))
   @cast([("Tosca", [1])])
-  @try_to_record(1, if waist > 760 { cut(waist) } else { altered(waist) })
+  @try_to_record(1, if size > 760 { cut(size) } else { altered(size) })
 }
 
 test "the buyer can't tell what size was sewn, or whether anything was altered" {
@@ -1226,17 +1236,21 @@ test "the buyer can't tell what size was sewn, or whether anything was altered" 
 
 // ## Recording an alteration by its number
 
-// Adds singers with these waists, role by role, and returns their cast.
-fn Show.engage(self, waists: [List<Int>]) -> Cast {
-  List.filled_by(
-    waists.size,
-    at => ("Chorus {at + 1}", waists[at].map(size => add_singer(@staff, size))),
-  )
+// Adds these singers, role by role, and returns their cast.
+fn Show.engage(self, singers: [List<Measurements>]) -> Cast {
+  roles = @get("/roles")
+  List.filled_by(singers.size, at => {
+    (roles.text_at("items.{at}.name"), singers[at].map(body => add_singer(@staff, body)))
+  })
 }
 
-fn Show.try_to_record_number(self, singer_id: Int, fit: Fit, number: Int) -> Reply {
-  body = json.object().put("singer_id", singer_id).put("fit", fit).put("altered_number", number)
-  @post("/garments/1/sewn", body.finish())
+fn by_waist(roles: [List<Int>]) -> List<List<Measurements>> {
+  roles.map(sizes => sizes.map(size => waist(size)))
+}
+
+// The singers of one role, each with a waist and a chest.
+fn by_waist_and_chest(sizes: [(Int, Int)]) -> List<List<Measurements>> {
+  [sizes.map(((waist, chest)) => waist_and_chest(waist, chest))]
 }
 
 test "an alteration isn't recorded against a piece that its singer has been given since" {
@@ -1248,17 +1262,17 @@ test "an alteration isn't recorded against a piece that its singer has been give
     expect show.pieces() == ["keep 700 [2]", "alter 720 [1]"]
 
     before = show.everything()
-    refused = show.try_to_record_number(1, altered(720), 1)
+    refused = show.try_to_record(1, altered(720), number: 1)
     expect refused.status() == 409 and refused.text_at("code") == "plan_changed"
     expect show.everything() == before
 
     show.redesign(Design { ..tunic, stock: [altered(720), altered(750)] })
     expect show.pieces() == ["keep 720 [1]", "alter 700 [2]"]
-    expect show.try_to_record_number(2, altered(700), 2).status() == 204
+    expect show.try_to_record(2, altered(700), number: 2).status() == 204
     expect show.pieces() == ["keep 720 [1]", "keep 700 [2] sewn"]
 
     after = show.everything()
-    expect show.try_to_record_number(2, altered(700), 2).status() == 204
+    expect show.try_to_record(2, altered(700), number: 2).status() == 204
     expect show.everything() == after
   })
 }
@@ -1269,12 +1283,12 @@ test "a remake can't be recorded as an alteration, and no piece has a number bel
     show.cast([("Tosca", [1])])
     before = show.everything()
     for number in [1, 2, 101, Int.max_value()] {
-      refused = show.try_to_record_number(1, cut(900), number)
+      refused = show.try_to_record(1, cut(900), number: number)
       expect refused.status() == 409 and refused.text_at("code") == "plan_changed"
     }
 
     for number in [0, -1] {
-      expect show.try_to_record_number(1, cut(900), number).status() == 400
+      expect show.try_to_record(1, cut(900), number: number).status() == 400
     }
 
     expect show.everything() == before
@@ -1454,7 +1468,15 @@ test "a cast that's fully dressed gets no work, however its garment comes to be 
   with_server(() => {
     first_stock = [730, 720, 750, 750, 750, 750, 720].map(size => cut(size, ease: 20))
     show = stage(roles: chorus(7), design: Design { ..loose, stock: first_stock })
-    show.cast(show.engage([[730], [730, 720], [740, 710], [740, 710], [730, 720], [700], [750]]))
+    show.cast(show.engage(by_waist([
+      [730],
+      [730, 720],
+      [740, 710],
+      [740, 710],
+      [730, 720],
+      [700],
+      [750],
+    ])))
     show.record_all()
     (dressed, stock) = (show.pieces(), show.shown_pieces(0).map(piece => piece.fit))
     expect show.get("/work").json_at("items") == "[]" and show.figures() == "0 1600 0 1600"
@@ -1478,17 +1500,12 @@ test "a revival with the same tangled cast sews nothing, whether or not its sour
   is_recorded = each(false, true)
   with_server(() => {
     show = stage(roles: chorus(7), design: loose)
-    cast = show.engage([[750, 700], [720], [720], [720], [710], [730, 720], [750]])
+    cast = show.engage(by_waist([[750, 700], [720], [720], [720], [710], [730, 720], [750]]))
     show.cast(cast)
     if is_recorded { show.record_all() }
     revival = show.revive(cast)
     expect revival.get("/work").json_at("items") == "[]" and revival.figures() == ""
   })
-}
-
-// Adds singers with these waists and chests, and returns a cast in which they all share role 1.
-fn Show.engage_for_gown(self, bodies: [(Int, Int)]) -> Cast {
-  [("Tosca", bodies.map(((waist, chest)) => add_body(@staff, waist, chest)))]
 }
 
 fn change_rows(statement: sql.Statement) {
@@ -1501,7 +1518,7 @@ fn change_rows(statement: sql.Statement) {
 // it's cut for her, so a new plan would make two.
 fn stage_shared_remake() -> Show {
   show = stage(design: gown)
-  show.cast(show.engage_for_gown([(760, 960), (750, 950), (740, 960), (760, 940)]))
+  show.cast(show.engage(by_waist_and_chest([(760, 960), (750, 950), (740, 960), (760, 940)])))
   show.record(1, show.shown_pieces(0)[0].fit)
   expect show.pieces() == ["keep 760 [1] sewn", "remake 750 [2, 3, 4]"]
   show
@@ -1513,7 +1530,7 @@ test "a singer isn't moved to a sewn piece that she fits, if that would add a re
     show = stage_shared_remake()
     if is_from_earlier_version { change_rows("update piece set planned_for = null") }
 
-    show.measure(4, `{"waist":760,"chest":940,"height":1700}`)
+    measure(show.staff, 4, Map.of_pairs([(:waist, 760), (:chest, 940), (:height, 1700)]))
     show.prod(how)
     expect show.pieces() == ["keep 760 [1] sewn", "remake 750 [2, 3, 4]"]
     expect show.figures() == "800 0 0 800"
@@ -1529,7 +1546,7 @@ test "after a change, keeping a piece that fits comes first again, though the ol
     sewn = show.shown_pieces(0)[0].fit
     match change {
       :measurement => {
-        show.measure(4, `{"waist":759,"chest":940}`)
+        measure(show.staff, 4, waist_and_chest(759, 940))
         show.prod(:cast)
       }
       :pattern => show.redesign(Design { ..gown, pattern: gown_for(710, 900), stock: [sewn] })
@@ -1558,8 +1575,8 @@ test "a plan that an earlier version gave to singers who are together isn't kept
 
 fn draw_fit(edit rng: Rng) -> Fit { gown_for(700 + 10 * rng.below(6), 900, ease: 20) }
 
-// A chorus has 6 to 12 roles in one scene, of one or two singers each. Their sizes are so close
-// that the search for a sharing often gives up.
+// A chorus has 6 to 12 roles in one scene. Its pieces and its singers are so close in size that the
+// search for a sharing often gives up.
 fn stage_chorus(edit rng: Rng) -> Show {
   roles = 6 + rng.below(7)
   pattern = draw_fit(edit rng)
@@ -1567,21 +1584,11 @@ fn stage_chorus(edit rng: Rng) -> Show {
   stage(roles: chorus(roles), design: Design { ..gown, pattern, stock })
 }
 
-fn Show.engage_chorus(self, edit rng: Rng) -> Cast {
-  List.filled_by(@get("/roles").int_at("items.size"), at => {
-    bodies = List.filled_by(1 + rng.below(2), _ => (700 + 10 * rng.below(6), 900))
-    ("Chorus {at + 1}", bodies.map(((waist, chest)) => add_body(@staff, waist, chest)))
-  })
-}
-
-fn add_body(staff: TestClient, waist: Int, chest: Int) -> Int {
-  measurements = json.object().put("waist", waist).put("chest", chest)
-  added(
-    staff.post(
-      "/singers",
-      json.object().put("name", "Maria").object("measurements", measurements).finish(),
-    )
-  )
+// Each role gets one or two new singers.
+fn Show.draw_cast(self, edit rng: Rng) -> Cast {
+  @engage(List.filled_by(@get("/roles").int_at("items.size"), _ => {
+    List.filled_by(1 + rng.below(2), _ => waist_and_chest(700 + 10 * rng.below(6), 900))
+  }))
 }
 
 fn Show.record_some(self, edit rng: Rng) {
@@ -1626,7 +1633,7 @@ test "however tangled a chorus is, planning it again adds no remake, and revivin
   with_row_rules(() => {
     var rng = random.new(seed)
     show = stage_chorus(edit rng)
-    cast = show.engage_chorus(edit rng)
+    cast = show.draw_cast(edit rng)
     show.cast(cast)
     for how in prods {
       show.record_some(edit rng)
@@ -1653,18 +1660,23 @@ test "a cast that's sent again doesn't swap two singers' alterations" {
   with_server(() => {
     stock = [680, 700, 740].map(size => altered(size))
     show = stage(roles: chorus(3), design: Design { ..tunic, stock })
-    show.cast(show.engage([[760], [700], [740]]))
+    show.cast(show.engage(by_waist([[760], [700], [740]])))
     show.record(1, altered(760))
-    show.cast_twice(show.engage([[720], [760], [760]]))
+    show.cast_twice(show.engage(by_waist([[720], [760], [760]])))
   })
 }
 
 test "a cast that's sent again doesn't change what the buyer is asked for" {
   with_server(() => {
     show = stage(design: gown)
-    show.cast(show.engage_for_gown([(770, 950)]))
+    show.cast(show.engage(by_waist_and_chest([(770, 950)])))
     show.record(1, gown_for(770, 950))
-    show.cast_twice(show.engage_for_gown([(750, 950), (720, 900), (750, 945), (770, 950)]))
+    show.cast_twice(show.engage(by_waist_and_chest([
+      (750, 950),
+      (720, 900),
+      (750, 945),
+      (770, 950),
+    ])))
     expect show.pieces()
       == ["alter 750 [2]", "keep 770 [5] sewn", "remake 720 [3]", "remake 750 [4]"]
     expect show.figures() == "1600 800 0 2400"
@@ -1680,7 +1692,7 @@ test "whatever has been sewn, a chorus's plan stays as it is until something hap
     var rng = random.new(seed)
     show = stage_chorus(edit rng)
     for how in prods {
-      cast = show.engage_chorus(edit rng)
+      cast = show.draw_cast(edit rng)
       show.cast_twice(cast)
       show.record_some(edit rng)
       show.cast_twice(cast)
@@ -1697,7 +1709,8 @@ test "a piece that several singers could have altered goes to the first of them"
   is_revival = each(false, true)
   with_server(() => {
     var show = stage(design: Design { ..gown, stock: [gown_for(700, 900), gown_for(770, 950)] })
-    cast = show.engage_for_gown([(750, 940), (720, 900), (725, 900), (750, 960), (770, 950)])
+    cast =
+      show.engage(by_waist_and_chest([(750, 940), (720, 900), (725, 900), (750, 960), (770, 950)]))
     if is_revival { show = show.revive(cast) } else { show.cast(cast) }
     expect show.pieces() == ["alter 750 [1]", "keep 770 [5]", "remake 720 [2, 3]", "remake 750 [4]"]
     expect show.shown_pieces(0)[2..].map(piece => piece.fit)
@@ -1768,7 +1781,7 @@ test "a singer who's remeasured still is once her scene is renamed" {
   with_server(() => {
     show = stage([700], scenes: ["Atc 1"])
     show.cast([("Tosca", [1])])
-    show.measure(1, `{"waist":900}`)
+    measure(show.staff, 1, waist(900))
     show.rename("Atc 1", "Act 1")
     expect show.pieces() == ["keep 700 [1]"] and show.warnings(hire(:buyer, "bo")) == "[1] true"
   })
@@ -1822,7 +1835,7 @@ test "guards who share a tunic get one each when a rename puts them in one scene
     (show, buyer) = (stage([700, 705], guards), hire(:buyer, "bo"))
     show.move_second_guard_to("Atc 1")
     show.cast(as_guards([1], [2]))
-    show.measure(2, `{"waist":900}`)
+    measure(show.staff, 2, waist(900))
     expect show.pieces() == ["keep 700 [1, 2]"]
     show.rename("Atc 1", "Act 1")
     expect show.scenes() == ["Act 1", "Act 1"]
@@ -1921,7 +1934,7 @@ data Staged { show: Show, double: Int, tunic: Int, cloak: Int, outfit: Int }
 
 fn hire_with_singers() -> TestClient {
   staff = hire(:wardrobe)
-  for waist in [720, 900, 1000] { _ = add_singer(staff, waist) }
+  for size in [720, 900, 1000] { _ = add_singer(staff, waist(size)) }
   _ = add_fabric(staff, "silk")
   staff
 }
@@ -2088,11 +2101,9 @@ fn with_row_rules(scene: fn()) {
 }
 
 fn expect_broken(rule: Str, statement: sql.Statement) {
-  with db.Pool = db.new_pool(), db.Db = test_db.of_scene() {
-    db.transaction(tx => tx.execute(statement)) catch e {
-      expect "{e}".contains(rule)
-      return
-    }
+  change_rows(statement) catch e {
+    expect "{e}".contains(rule)
+    return
   }
 
   panic("the write was allowed")
@@ -2137,7 +2148,7 @@ test "a chain of revivals and edits agrees with a plain model" (story: Story) {
 
 fn set_up_house(name: Str) -> Customer {
   show = stage(scenes: two_acts, staff_name: name)
-  ids = [720, 900].map(waist => add_singer(show.staff, waist, name))
+  ids = [720, 900].map(size => add_singer(show.staff, waist(size), name))
   revival = show.revive([("Tosca", ids)])
   (role, coat) = (revival.add_role("Scarpia"), revival.add_garment(Design { name: "coat" }))
   outfit = revival.add_outfit(role, "Act 2", [coat])
