@@ -13,37 +13,21 @@ import server/test_db
 import server/two_worlds
 import ./fits { Fit, Measure, Measurements, Millimetres, Sizing }
 import ./helpers { skirt, waist }
-import ./row_rules
+import ./staging {
+  Cast, Design, Show, add_fabric, add_show, add_singer, add_supplier, added, admin, admin_token,
+  altered, as_guards, by_waist, by_waist_and_chest, cast_json, change_rows, chorus, cut,
+  fabric_json, gown, gown_for, guards, hire, measure, named, order_json, outfit_json, singer_json,
+  stage, tunic, two_acts, waist_and_chest, with_row_rules, with_server, with_token,
+}
 import ./stories { Story }
 
 with scenarios
-
-const admin_token: Str = "the admin's token for tests"
 
 // The test database accepts any client, so its password is empty.
 with Keys, KeyChecks =
   FakeKeys.with_keys([("DATABASE_URL", "".bytes), ("ADMIN_TOKEN", admin_token.bytes)])
 
-fn with_server(scene: fn()) { test_db.run(main, database.Migrations.steps, scene) }
-
-// Returns the id of what a request added.
-fn added(reply: Reply) -> Int {
-  expect reply.status() == 201
-  reply.int_at("id")
-}
-
 // ## Accounts
-
-fn with_token(name: Str, token: Str) -> TestClient {
-  as_user(name).with_header("authorization", "Bearer {token}")
-}
-
-fn admin() -> TestClient { with_token("admin", admin_token) }
-
-fn hire(job: Job, name: Str = "ann") -> TestClient {
-  id = added(admin().post("/accounts", json.object().put("name", name).put("job", job).finish()))
-  with_token(name, admin().post("/accounts/{id}/token", "").text_at("token"))
-}
 
 test "only the admin manages accounts" {
   with_server(() => {
@@ -106,16 +90,6 @@ test "a token works until a change to it is acknowledged, and never after" (
 
 // ## Fabrics and suppliers
 
-fn add_supplier(client: TestClient, name: Str) -> Int {
-  added(
-    client.post("/suppliers", json.object().put("name", name).put("contact", "by post").finish())
-  )
-}
-
-fn fabric_json(name: Str, supplier_id: Int) -> Text {
-  json.object().put("name", name).put("supplier_id", supplier_id).finish()
-}
-
 test "a fabric can move to another supplier, but not to one that doesn't exist" {
   with_server(() => {
     buyer = hire(:buyer)
@@ -141,22 +115,6 @@ test "a supplier's details can be changed" {
 
 // ## Singers
 
-fn waist_and_chest(waist: Millimetres, chest: Millimetres) -> Measurements {
-  Map.of_pairs([(:waist, waist), (:chest, chest)])
-}
-
-fn singer_json(measurements: Measurements, name: Str = "Maria") -> Text {
-  json.object().put("name", name).put("measurements", measurements).finish()
-}
-
-fn add_singer(staff: TestClient, measurements: Measurements, name: Str = "Maria") -> Int {
-  added(staff.post("/singers", singer_json(measurements, name)))
-}
-
-fn measure(staff: TestClient, id: Int, measurements: Measurements, name: Str = "Maria") {
-  expect staff.put("/singers/{id}", singer_json(measurements, name)).status() == 204
-}
-
 test "wardrobe staff measure singers, and the buyer can't look" {
   with_server(() => {
     (staff, buyer) = (hire(:wardrobe), hire(:buyer, "bo"))
@@ -180,26 +138,6 @@ test "measurements have to be known, given once and in range" {
 }
 
 // ## Productions and roles
-
-// A production, as one of the wardrobe staff works on it.
-data Show { staff: TestClient, id: Int }
-
-fn named(name: Str) -> Text { json.object().put("name", name).finish() }
-
-fn add_show(staff: TestClient, name: Str = "Tosca") -> Show {
-  Show { staff, id: added(staff.post("/productions", named(name))) }
-}
-
-fn Show.path(self, rest: Str = "") -> Text { "/productions/{@id}{rest}" }
-fn Show.get(self, rest: Str) -> Reply { @staff.get(@path(rest)) }
-fn Show.post(self, rest: Str, body: Str) -> Reply { @staff.post(@path(rest), body) }
-fn Show.put(self, rest: Str, body: Str) -> Reply { @staff.put(@path(rest), body) }
-fn Show.delete(self, rest: Str = "") -> Reply { @staff.delete(@path(rest)) }
-
-// The same production, as someone else works on it.
-fn Show.seen_by(self, client: TestClient) -> Show { Show { staff: client, id: @id } }
-
-fn Show.add_role(self, name: Str) -> Int { added(@post("/roles", named(name))) }
 
 test "the buyer can list productions, but not open or change one" {
   with_server(() => {
@@ -229,51 +167,6 @@ test "a role belongs to one production, where its name is its own" {
 }
 
 // ## Garments
-
-// The usual pattern, cut for this waist. It can be taken in by 40, and let out by 60.
-fn cut(size: Int, ease: Int = 10) -> Fit { skirt(size, size - 40, size + 60, ease) }
-
-// A piece that was cut for 700, and has been altered for this waist.
-fn altered(size: Int) -> Fit { skirt(size, 660, 760, ease: 10) }
-
-// The usual pattern, with a chest too.
-fn gown_for(waist: Int, chest: Int, ease: Int = 10) -> Fit {
-  cut(waist, ease) + [Sizing { ..cut(chest, ease)[0], measure: :chest }]
-}
-
-// A garment, as staff send it. `fabrics` has each one's id and length.
-data Design {
-  name: Text,
-  pattern: Fit = cut(700),
-  fabrics: List<(Int, Int)> = [],
-  stock: List<Fit>? = none,
-}
-
-const tunic = Design { name: "tunic", fabrics: [(1, 800)] }
-const gown = Design { ..tunic, name: "gown", pattern: gown_for(700, 900) }
-
-data Length is json.Json { fabric_id: Int, length_cm: Int }
-
-fn Design.json(self) -> Text {
-  lengths = @fabrics.map(((fabric_id, length_cm)) => Length { fabric_id, length_cm })
-  var body = json.object().put("name", @name).put("pattern", @pattern).put("fabrics", lengths)
-  if @stock is some(stock) { body = body.put("stock", stock) }
-  body.finish()
-}
-
-fn Show.add_garment(self, design: Design) -> Int { added(@post("/garments", design.json())) }
-
-fn Show.try_to_redesign(self, design: Design, garment: Int = 1) -> Reply {
-  @put("/garments/{garment}", design.json())
-}
-
-fn Show.redesign(self, design: Design, garment: Int = 1) {
-  expect @try_to_redesign(design, garment).status() == 204
-}
-
-fn add_fabric(client: TestClient, name: Str, supplier: Str = "Lyon") -> Int {
-  added(client.post("/fabrics", fabric_json(name, add_supplier(client, supplier))))
-}
 
 test "a garment keeps its fabrics and stock, until they're replaced" {
   with_server(() => {
@@ -329,14 +222,6 @@ test "a garment that makes no sense is refused" {
 
 // ## Outfits
 
-fn outfit_json(role_id: Int, scene: Str, garment_ids: List<Int>) -> Text {
-  json.object().put("role_id", role_id).put("scene", scene).put("garment_ids", garment_ids).finish()
-}
-
-fn Show.add_outfit(self, role_id: Int, scene: Str, garment_ids: List<Int>) -> Int {
-  added(@post("/outfits", outfit_json(role_id, scene, garment_ids)))
-}
-
 test "outfits link a role to garments, which several may share" {
   with_server(() => {
     show = add_show(hire(:wardrobe))
@@ -371,11 +256,6 @@ test "an outfit can't reach into another production" {
 
 // ## Casts
 
-// Each role's name, and its singers' ids.
-type Cast = List<(Text, List<Int>)>
-
-fn cast_json(cast: Cast) -> Text { json.object().put("cast", Map.of_pairs(cast)).finish() }
-
 test "a cast has to fill every role, with singers who exist" {
   with_server(() => {
     show = add_show(hire(:wardrobe))
@@ -396,59 +276,6 @@ test "a cast has to fill every role, with singers who exist" {
 }
 
 // ## Plans
-
-// Adds a production in which each role wears one garment in each scene, and a singer for each
-// waist, but casts nobody. In an empty house, the garment and its silk have the id 1, and the
-// singers, roles and outfits count from 1.
-fn stage(
-  waists: [Int] = [],
-  roles: List<Text> = ["Tosca"],
-  scenes: [Str] = ["Act 1"],
-  design: Design = tunic,
-  staff_name: Str = "ann",
-) -> Show {
-  show = add_show(hire(:wardrobe, staff_name))
-  for size in waists { _ = add_singer(show.staff, waist(size)) }
-  _ = add_fabric(show.staff, "silk")
-  garment = show.add_garment(design)
-  for name in roles {
-    role = show.add_role(name)
-    for scene in scenes { _ = show.add_outfit(role, scene, [garment]) }
-  }
-
-  show
-}
-
-const two_acts: [Str] = ["Act 1", "Act 2"]
-const guards: List<Text> = ["Guard 1", "Guard 2"]
-
-fn as_guards(first: List<Int>, second: List<Int>) -> Cast {
-  [("Guard 1", first), ("Guard 2", second)]
-}
-
-fn Show.move_second_guard_to(self, scene: Str) {
-  expect @put("/outfits/2", outfit_json(2, scene, [1])).status() == 204
-}
-
-fn chorus(roles: Size) -> List<Text> { List.filled_by(roles, at => "Chorus {at + 1}") }
-
-fn Show.cast(self, cast: Cast) { expect @put("/cast", cast_json(cast)).status() == 204 }
-
-data ShownPiece is json.Json { work: Text, was_sewn: Bool, singer_ids: List<Int>, fit: Fit }
-
-fn Show.shown_pieces(self, position: Int) -> List<ShownPiece> {
-  json.decode<List<ShownPiece>>(@get("/garments").json_at("items.{position}.pieces"))
-}
-
-// Returns a line for each piece of a garment, with its work, its final waist, its singers and
-// whether it was sewn.
-fn Show.pieces(self, position: Int = 0) -> List<Text> {
-  @shown_pieces(position).map(piece => {
-    waist = piece.fit.first_where(sizing => sizing.measure == :waist) else panic("it has a waist")
-    line = "{piece.work} {waist.size} {piece.singer_ids}"
-    if piece.was_sewn { "{line} sewn" } else { line }
-  })
-}
 
 // The same, for a first garment that has no measures.
 fn Show.works(self) -> List<Text> {
@@ -493,16 +320,6 @@ test "a singer who hasn't been measured for a garment can't be cast" {
 }
 
 // ## Revivals
-
-fn Show.try_to_revive(self, cast: Cast) -> Reply {
-  @post("/revival", json.object().put("name", "Revival").put("cast", Map.of_pairs(cast)).finish())
-}
-
-fn Show.revive(self, cast: Cast) -> Show { Show { staff: @staff, id: added(@try_to_revive(cast)) } }
-
-fn Show.contents(self) -> List<Text> {
-  ["/roles", "/outfits", "/garments", "/cast"].map(part => @get(part).body)
-}
 
 test "a garment worn in several scenes is copied and replaced once" {
   with_server(() => {
@@ -894,12 +711,6 @@ test "singers who never meet share a piece, though each meets a third" {
 
 // ## Plans that are out of date
 
-// Returns who the wardrobe is told has been remeasured, and what the buyer is told.
-fn Show.warnings(self, buyer: TestClient) -> Text {
-  is_out_of_date = buyer.get(@path("/purchases")).json_at("is_out_of_date")
-  "{@get("/cast").json_at("remeasured")} {is_out_of_date}"
-}
-
 test "a corrected singer is listed once, until the cast is sent back" {
   with_server(() => {
     (show, buyer) = (stage([700], guards), hire(:buyer, "bo"))
@@ -996,14 +807,6 @@ test "a correction that's saved while the cast is being sent is either planned f
 
 // ## Orders
 
-fn order_json(fabric_id: Int, length_cm: Int) -> Text {
-  json.object().put("fabric_id", fabric_id).put("length_cm", length_cm).finish()
-}
-
-fn Show.order(self, length_cm: Int, fabric_id: Int = 1) -> Int {
-  added(@post("/orders", order_json(fabric_id, length_cm)))
-}
-
 test "any job keeps a production's orders, which stop it from being deleted" {
   with_server(() => {
     show = stage(scenes: two_acts)
@@ -1031,15 +834,6 @@ test "any job keeps a production's orders, which stop it from being deleted" {
 
     expect show.delete().status() == 204
   })
-}
-
-data Line is json.Json { length_cm: Int, used_cm: Int, ordered_cm: Int, to_order_cm: Int }
-
-// Returns the figures of each fabric on the buyer's list.
-fn Show.figures(self) -> Text {
-  json.decode<List<Line>>(@get("/purchases").json_at("fabrics"))
-    .map(line => "{line.length_cm} {line.used_cm} {line.ordered_cm} {line.to_order_cm}")
-    .join(", ")
 }
 
 test "the buyer is asked for what isn't yet ordered, and shown an order that nothing needs" {
@@ -1092,26 +886,6 @@ test "the workroom's list has just the pieces to alter or remake, a page at a ti
     show.cast([("Tosca", [1]), ("Scarpia", [1])])
     expect show.get("/work").json_at("items") == "[]"
   })
-}
-
-fn Show.try_to_record(
-  self,
-  singer_id: Int,
-  fit: Fit,
-  garment: Int = 1,
-  number: Int? = none,
-) -> Reply {
-  var body = json.object().put("singer_id", singer_id).put("fit", fit)
-  if number is some(altered_number) { body = body.put("altered_number", altered_number) }
-  @post("/garments/{garment}/sewn", body.finish())
-}
-
-fn Show.record(self, singer_id: Int, fit: Fit, garment: Int = 1) {
-  expect @try_to_record(singer_id, fit, garment).status() == 204
-}
-
-fn Show.everything(self) -> List<Text> {
-  @contents() + ["/work", "/purchases", "/orders"].map(part => @get(part).body)
 }
 
 test "a remake that's recorded joins the stock, and its fabric is used once" {
@@ -1235,23 +1009,6 @@ test "the buyer can't tell what size was sewn, or whether anything was altered" 
 }
 
 // ## Recording an alteration by its number
-
-// Adds these singers, role by role, and returns their cast.
-fn Show.engage(self, singers: [List<Measurements>]) -> Cast {
-  roles = @get("/roles")
-  List.filled_by(singers.size, at => {
-    (roles.text_at("items.{at}.name"), singers[at].map(body => add_singer(@staff, body)))
-  })
-}
-
-fn by_waist(roles: [List<Int>]) -> List<List<Measurements>> {
-  roles.map(sizes => sizes.map(size => waist(size)))
-}
-
-// The singers of one role, each with a waist and a chest.
-fn by_waist_and_chest(sizes: [(Int, Int)]) -> List<List<Measurements>> {
-  [sizes.map(((waist, chest)) => waist_and_chest(waist, chest))]
-}
 
 test "an alteration isn't recorded against a piece that its singer has been given since" {
   with_server(() => {
@@ -1508,12 +1265,6 @@ test "a revival with the same tangled cast sews nothing, whether or not its sour
   })
 }
 
-fn change_rows(statement: sql.Statement) {
-  with db.Pool = db.new_pool(), db.Db = test_db.of_scene() {
-    db.transaction(tx => tx.execute(statement))
-  }
-}
-
 // The second singer fits the first's gown once it's let out. The last two only share a remake if
 // it's cut for her, so a new plan would make two.
 fn stage_shared_remake() -> Show {
@@ -1721,17 +1472,6 @@ test "a piece that several singers could have altered goes to the first of them"
 
 // ## Renaming a scene
 
-fn Show.try_to_rename(self, from: Str, to: Str) -> Reply {
-  @post("/scenes/rename", json.object().put("from", from).put("to", to).finish())
-}
-
-fn Show.rename(self, from: Str, to: Str) { expect @try_to_rename(from, to).status() == 204 }
-
-fn Show.scenes(self) -> List<Text> {
-  outfits = @get("/outfits")
-  List.filled_by(outfits.int_at("items.size"), at => outfits.text_at("items.{at}.scene"))
-}
-
 // Returns all that's shown of the production, as it would be with only the spelling changed.
 fn Show.respelled(self) -> List<Text> { @everything().map(body => body.replace("Atc 1", "Act 1")) }
 
@@ -1930,7 +1670,7 @@ type Write =
   | delete
 
 // A cast production, in which Tosca wears a tunic and her double wears a cloak.
-data Staged { show: Show, double: Int, tunic: Int, cloak: Int, outfit: Int }
+data Staged { show: Show, double: Int, tunic_id: Int, outfit: Int }
 
 fn hire_with_singers() -> TestClient {
   staff = hire(:wardrobe)
@@ -1947,7 +1687,7 @@ fn stage_with_double(staff: TestClient) -> Staged {
   _ = show.add_outfit(tosca, "Act 1", [first])
   show.cast([("Tosca", [1]), ("Double", [2])])
   outfit = show.add_outfit(double, "Act 1", [cloak])
-  Staged { show, double, tunic: first, cloak, outfit }
+  Staged { show, double, tunic_id: first, outfit }
 }
 
 // An order would stop the production from being deleted, so it only has one if a write needs it.
@@ -1969,19 +1709,19 @@ fn Staged.send(self, write: Write) -> Reply {
   restocked = Design { ..tunic, fabrics: [(1, 500)], stock: [skirt(880, 850, 910)] }
   match write {
     :rename => @show.put("", named("Aida"))
-    :record_sewn => @show.try_to_record(1, altered(720), @tunic)
+    :record_sewn => @show.try_to_record(1, altered(720), @tunic_id)
     :add_order => @show.post("/orders", order_json(1, 500))
     :delete_order => @show.delete("/orders/{@show.oldest_order()}")
     :cast => @show.put("/cast", cast_json(cast))
-    :add_outfit => @show.post("/outfits", outfit_json(@double, "Act 2", [@tunic]))
-    :replace_outfit => @show.put("/outfits/{@outfit}", outfit_json(@double, "Act 1", [@tunic]))
+    :add_outfit => @show.post("/outfits", outfit_json(@double, "Act 2", [@tunic_id]))
+    :replace_outfit => @show.put("/outfits/{@outfit}", outfit_json(@double, "Act 1", [@tunic_id]))
     :rename_scene => @show.try_to_rename("Act 1", "Act 2")
     :add_garment => @show.post("/garments", Design { name: "coat" }.json())
-    :replace_garment => @show.try_to_redesign(restocked, @tunic)
+    :replace_garment => @show.try_to_redesign(restocked, @tunic_id)
     :add_role => @show.post("/roles", named("Scarpia"))
     :rename_role => @show.put("/roles/{@double}", named("Cover"))
     :delete_outfit => @show.delete("/outfits/{@outfit}")
-    :delete_garment => @show.delete("/garments/{@tunic}")
+    :delete_garment => @show.delete("/garments/{@tunic_id}")
     :delete_role => @show.delete("/roles/{@double}")
     :revive => @show.try_to_revive(cast)
     :delete => @show.delete()
@@ -2095,10 +1835,6 @@ test "a garment has up to 100 pieces, counting those that would be made" {
 }
 
 // ## Rules about the stored rows
-
-fn with_row_rules(scene: fn()) {
-  test_db.run(main, database.Migrations.steps + row_rules.steps, scene)
-}
 
 fn expect_broken(rule: Str, statement: sql.Statement) {
   change_rows(statement) catch e {
