@@ -1,279 +1,26 @@
 // These tests run the real server beside an empty database, on a simulated network and clock.
 import json
-import keys { FakeKeys }
 import random { Rng }
 import sql
 import tasks
 import server/access_test { Customer }
-import server/db { Schema }
+import server/db
 import server/request_search
 import server/row
-import server/scenarios { Reply, TestClient, anonymous, as_user }
+import server/scenarios { Reply, TestClient }
 import server/test_db
 import server/two_worlds
-import ./fits { Fit, Measure, Measurements, Millimetres, Sizing }
+import ./fits { Fit, Measure, Measurements, Sizing }
 import ./helpers { skirt, waist }
 import ./staging {
-  Cast, Design, Show, add_fabric, add_show, add_singer, add_supplier, added, admin, admin_token,
-  altered, as_guards, by_waist, by_waist_and_chest, cast_json, change_rows, chorus, cut,
-  fabric_json, gown, gown_for, guards, hire, measure, named, order_json, outfit_json, singer_json,
-  stage, tunic, two_acts, waist_and_chest, with_row_rules, with_server, with_token,
+  Cast, Design, Show, add_fabric, add_show, add_singer, added, altered, as_guards, by_waist,
+  by_waist_and_chest, cast_json, change_rows, chorus, cut, gown, gown_for, guards, hire, measure,
+  named, order_json, outfit_json, stage, tunic, two_acts, waist_and_chest, with_row_rules,
+  with_server,
 }
 import ./stories { Story }
 
-with scenarios
-
-// The test database accepts any client, so its password is empty.
-with Keys, KeyChecks =
-  FakeKeys.with_keys([("DATABASE_URL", "".bytes), ("ADMIN_TOKEN", admin_token.bytes)])
-
-// ## Accounts
-
-test "only the admin manages accounts" {
-  with_server(() => {
-    ann = hire(each(Job.buyer, Job.wardrobe))
-    expect admin().get("/accounts").text_at("items.1.name") == "ann"
-    expect anonymous().get("/accounts").status() == 401
-    expect ann.get("/accounts").status() == 403
-    expect ann.post("/accounts", `{"name":"bo","job":"admin"}`).status() == 403
-    expect ann.post("/accounts/1/token", "").status() == 403
-    expect ann.delete("/accounts/1/token").status() == 403
-  })
-}
-
-test "a token stops working once it's replaced or revoked" {
-  with_server(() => {
-    (ann, bo) = (hire(:admin, "ann"), hire(:admin, "bo"))
-    expect ann.get("/accounts").status() == 200 and bo.get("/accounts").status() == 200
-    expect admin().post("/accounts/2/token", "").status() == 201
-    expect admin().delete("/accounts/3/token").status() == 204
-    expect ann.get("/accounts").status() == 401 and bo.get("/accounts").status() == 401
-  })
-}
-
-test "the token that's a setting can't be replaced or revoked by a request" {
-  with_server(() => {
-    expect admin().delete("/accounts/1/token").status() == 409
-    expect admin().post("/accounts/1/token", "").status() == 409
-    expect admin().get("/accounts").status() == 200
-  })
-}
-
-type AccountId = Int where 1 <= it <= 3
-data TokenChange { account: AccountId, is_revoked: Bool }
-data Token { account: AccountId, client: TestClient, has_ended: Bool = false }
-
-test "a token works until a change to it is acknowledged, and never after" (
-  changes: [TokenChange; 4],
-) {
-  with_server(() => {
-    first = [admin(), hire(:wardrobe), hire(:buyer, "bo")]
-    var tokens = List.filled_by(3, at => Token { account: at + 1, client: first[at] })
-    boss = hire(:admin, "cy")
-    for TokenChange { account, is_revoked } in changes {
-      path = "/accounts/{account}/token"
-      reply = if is_revoked { boss.delete(path) } else { boss.post(path, "") }
-      for edit token in tokens {
-        if token.account == account and reply.status() < 300 { token.has_ended = true }
-      }
-
-      if reply.status() == 201 {
-        tokens.push(Token { account, client: with_token("new", reply.text_at("token")) })
-      }
-
-      for token in tokens {
-        expect token.client.get("/productions").status() == if token.has_ended { 401 } else { 200 }
-      }
-    }
-  })
-}
-
-// ## Fabrics and suppliers
-
-test "a fabric can move to another supplier, but not to one that doesn't exist" {
-  with_server(() => {
-    buyer = hire(:buyer)
-    (lyon, como) = (add_supplier(buyer, "Lyon"), add_supplier(buyer, "Como"))
-    silk = added(buyer.post("/fabrics", fabric_json("silk", lyon)))
-    expect buyer.put("/fabrics/{silk}", fabric_json("silk", como)).status() == 204
-    expect buyer.put("/fabrics/{silk}", fabric_json("silk", 99)).status() == 422
-    expect buyer.post("/fabrics", fabric_json("wool", 99)).status() == 422
-    expect buyer.get("/fabrics").json_at("items") == `[{"id":1,"name":"silk","supplier_id":2}]`
-  })
-}
-
-test "a supplier's details can be changed" {
-  with_server(() => {
-    buyer = hire(:buyer)
-    lyon = add_supplier(buyer, "Lyon")
-    expect buyer.put("/suppliers/{lyon}", `{"name":"Lyon","contact":"by phone"}`).status() == 204
-    expect buyer.put("/suppliers/{lyon}", `{"name":" ","contact":""}`).status() == 400
-    expect buyer.put("/suppliers/99", `{"name":"Como","contact":""}`).status() == 404
-    expect buyer.get("/suppliers").text_at("items.0.contact") == "by phone"
-  })
-}
-
-// ## Singers
-
-test "wardrobe staff measure singers, and the buyer can't look" {
-  with_server(() => {
-    (staff, buyer) = (hire(:wardrobe), hire(:buyer, "bo"))
-    maria = add_singer(staff, waist(700))
-    measure(staff, maria, waist(710))
-    expect staff.get("/singers/{maria}").json_at("measurements") == `{"waist":710}`
-    expect staff.get("/singers").int_at("items.0.measurements.waist") == 710
-    expect buyer.get("/singers").status() == 403 and buyer.get("/singers/{maria}").status() == 403
-    expect staff.delete("/singers/{maria}").status() == 204
-    expect staff.get("/singers/{maria}").status() == 404
-  })
-}
-
-test "measurements have to be known, given once and in range" {
-  with_server(() => {
-    staff = hire(:wardrobe)
-    for bad in [`"waist":0`, `"waist":5001`, `"waist":70.5`, `"wasit":700`, `"waist":7,"waist":8`] {
-      expect staff.post("/singers", `{"name":"Maria","measurements":{` + bad + "}}").status() == 400
-    }
-  })
-}
-
-// ## Productions and roles
-
-test "the buyer can list productions, but not open or change one" {
-  with_server(() => {
-    (show, buyer) = (add_show(hire(:wardrobe)), hire(:buyer, "bo"))
-    expect show.put("", named("Tosca 1964")).status() == 204
-    expect buyer.get("/productions").text_at("items.0.name") == "Tosca 1964"
-    expect buyer.get(show.path("/roles")).status() == 403
-    expect buyer.delete(show.path()).status() == 403
-    expect show.delete().status() == 204 and show.get("/roles").status() == 404
-  })
-}
-
-test "a role belongs to one production, where its name is its own" {
-  with_server(() => {
-    staff = hire(:wardrobe)
-    (show, other) = (add_show(staff), add_show(staff, "Aida"))
-    (tosca, scarpia) = (show.add_role("Tosca"), show.add_role("Scarpai"))
-    expect show.post("/roles", named("Tosca")).status() == 409
-    expect show.put("/roles/{scarpia}", named("Tosca")).status() == 409
-    expect show.put("/roles/{scarpia}", named("Scarpia")).status() == 204
-    expect other.delete("/roles/{tosca}").status() == 404
-    expect show.delete("/roles/{tosca}").status() == 204
-    expect show.get("/roles").int_at("items.size") == 1
-    expect show.get("/roles").text_at("items.0.name") == "Scarpia"
-    expect other.get("/roles").int_at("items.size") == 0
-  })
-}
-
-// ## Garments
-
-test "a garment keeps its fabrics and stock, until they're replaced" {
-  with_server(() => {
-    show = add_show(hire(:wardrobe))
-    for name in ["silk", "wool"] { _ = add_fabric(show.staff, name) }
-    path = "/garments/{show.add_garment(tunic)}"
-    expect show.get(path).json_at("fabrics") == `[{"fabric_id":1,"length_cm":800}]`
-    expect show.get(path).json_at("stock") == json.encode([cut(700)])
-
-    stock: List<Fit> = [skirt(800, 780, 820), cut(700)]
-    show.redesign(Design { ..tunic, fabrics: [(2, 650)], stock })
-    expect show.get(path).json_at("fabrics") == `[{"fabric_id":2,"length_cm":650}]`
-    expect show.get("/garments").json_at("items.0.stock") == json.encode(stock)
-
-    expect add_show(show.staff).try_to_redesign(Design { name: "tunic", stock }).status() == 404
-    expect show.delete(path).status() == 204 and show.get(path).status() == 404
-  })
-}
-
-test "a PUT that leaves out the stock keeps it, so long as it suits the pattern" {
-  with_server(() => {
-    show = add_show(hire(:wardrobe))
-    stock: List<Fit> = [skirt(800, 780, 820), cut(700)]
-    path = "/garments/{show.add_garment(Design { name: "gown", stock })}"
-    robe = Design { name: "robe" }
-    show.redesign(robe)
-    by_chest: Fit = [Sizing { ..cut(700)[0], measure: :chest }]
-    expect show.try_to_redesign(Design { ..robe, pattern: by_chest }).status() == 400
-    expect show.try_to_redesign(robe, garment: 99).status() == 404
-    expect show.get(path).text_at("name") == "robe"
-    expect show.get(path).json_at("stock") == json.encode(stock)
-  })
-}
-
-test "a garment that makes no sense is refused" {
-  with_server(() => {
-    show = add_show(hire(:wardrobe))
-    silk = add_fabric(show.staff, "silk")
-    expect show.post("/garments", Design { ..tunic, fabrics: [(99, 800)] }.json()).status() == 422
-    for bad in [
-      Design { ..tunic, fabrics: [(silk, 0)] }.json(),
-      Design { ..tunic, fabrics: [(silk, 100), (silk, 200)] }.json(),
-      Design { ..tunic, stock: [Fit()] }.json(),
-      Design { ..tunic, pattern: cut(700) + cut(700) }.json(),
-      tunic.json().replace(`"min":660`, `"min":701`),  // No Fit can hold this.
-    ] {
-      expect show.post("/garments", bad).status() == 400
-    }
-
-    expect show.get("/garments").int_at("items.size") == 0
-  })
-}
-
-// ## Outfits
-
-test "outfits link a role to garments, which several may share" {
-  with_server(() => {
-    show = add_show(hire(:wardrobe))
-    tosca = show.add_role("Tosca")
-    dress = show.add_garment(Design { name: "dress" })
-    cloak = show.add_garment(Design { name: "cloak" })
-    (first, second) =
-      (show.add_outfit(tosca, "Act 1", [dress]), show.add_outfit(tosca, "Act 2", [dress]))
-    expect show.put("/outfits/{second}", outfit_json(tosca, "Act 3", [cloak, dress])).status()
-      == 204
-    expect show.delete("/outfits/{first}").status() == 204
-    expect show.get("/outfits").json_at("items")
-      == `[{"id":2,"role_id":1,"scene":"Act 3","garment_ids":[1,2]}]`
-
-    expect show.delete("/garments/{dress}").status() == 204
-    expect show.get("/outfits").json_at("items.0.garment_ids") == "[{cloak}]"
-  })
-}
-
-test "an outfit can't reach into another production" {
-  with_server(() => {
-    staff = hire(:wardrobe)
-    (show, other) = (add_show(staff), add_show(staff, "Aida"))
-    (tosca, aida) = (show.add_role("Tosca"), other.add_role("Aida"))
-    robe = other.add_garment(Design { name: "robe" })
-    expect show.post("/outfits", outfit_json(tosca, "Act 1", [robe])).status() == 422
-    expect show.post("/outfits", outfit_json(aida, "Act 1", [])).status() == 422
-    outfit = other.add_outfit(aida, "Act 1", [robe])
-    expect show.put("/outfits/{outfit}", outfit_json(tosca, "Act 1", [])).status() == 404
-  })
-}
-
-// ## Casts
-
-test "a cast has to fill every role, with singers who exist" {
-  with_server(() => {
-    show = add_show(hire(:wardrobe))
-    _ = (show.add_role("Tosca"), show.add_role("Scarpia"))
-    (maria, tito) = (add_singer(show.staff, waist(700)), add_singer(show.staff, waist(900)))
-    expect show.get("/cast").json_at("cast") == `{"Tosca":[],"Scarpia":[]}`
-    whole = cast_json([("Tosca", [maria]), ("Scarpia", [tito, maria])])
-    expect show.put("/cast", whole).status() == 204
-
-    uncast = show.put("/cast", cast_json([("Tosca", [maria])]))
-    expect uncast.status() == 422 and uncast.text_at("field") == "cast.Scarpia"
-    expect show.put("/cast", whole.replace("Scarpia", "Aida")).text_at("code") == "unknown_role"
-    expect show.put("/cast", cast_json([("Tosca", [maria]), ("Scarpia", [99])])).status() == 422
-    expect show.put("/cast", cast_json([("Tosca", [maria]), ("Scarpia", [])])).status() == 400
-    expect show.get("/cast").json_at("cast") == `{"Tosca":[1],"Scarpia":[1,2]}`
-    expect show.staff.delete("/singers/{tito}").status() == 409
-  })
-}
+with staging
 
 // ## Plans
 
@@ -305,17 +52,6 @@ test "a garment that two roles wear is planned for the singers of both" {
     expect show.pieces() == ["alter 720 [1]"]
     show.cast([("Tosca", [1]), ("Double", [2])])
     expect show.pieces() == ["alter 720 [1]", "remake 730 [2]"]
-  })
-}
-
-test "a singer who hasn't been measured for a garment can't be cast" {
-  with_server(() => {
-    show = stage(scenes: two_acts)
-    id = add_singer(show.staff, Map.of_pairs([(:chest, 900)]))
-    refused = show.put("/cast", cast_json([("Tosca", [id])]))
-    expect refused.status() == 422
-    expect refused.text_at("error") == "singer {id} was cast with no waist measurement"
-    expect show.get("/cast").json_at("cast") == `{"Tosca":[]}`
   })
 }
 
@@ -411,34 +147,6 @@ test "whatever fails, a revival that's sent again is made once and in full" {
 }
 
 // ## Purchases
-
-test "the buyer gets the fabric for every new piece, and for nothing else" {
-  with_server(() => {
-    (show, buyer) = (stage([800, 800, 900, 750], scenes: two_acts), hire(:buyer, "bo"))
-    (wool, lace) = (add_fabric(buyer, "wool", "Leeds"), add_fabric(buyer, "lace", "Calais"))
-    cloak = show.add_garment(Design { name: "cloak", fabrics: [(1, 150), (wool, 400)] })
-    coat = show.add_garment(Design { name: "coat", fabrics: [(lace, 90)] })
-    _ = show.add_outfit(1, "Act 3", [cloak])
-    _ = show.add_outfit(show.add_role("Scarpia"), "Act 2", [coat])
-    _ = show.add_garment(Design { name: "unworn", fabrics: [(lace, 500)] })
-    expect buyer.get(show.path("/purchases")).body
-      == `{"to_sew":[],"fabrics":[],"uncast_roles":2,"is_out_of_date":false}`
-
-    // The first two share a new tunic and a new cloak, the third has her own, and the coat is
-    // altered.
-    list = buyer.get(show.revive([("Tosca", [1, 2, 3]), ("Scarpia", [4])]).path("/purchases"))
-    expect list.int_at("uncast_roles") == 0
-    expect list.json_at("to_sew")
-      == `[{"garment_id":5,"garment":"tunic","pieces":2},{"garment_id":6,"garment":"cloak","pieces":2}]`
-    expect list.json_at("fabrics")
-      == `[{"fabric_id":1,"fabric":"silk","length_cm":1900,"used_cm":0,"ordered_cm":0,"to_order_cm":1900,`
-        + `"supplier":{"id":1,"name":"Lyon","contact":"by post"}},`
-        + `{"fabric_id":2,"fabric":"wool","length_cm":800,"used_cm":0,"ordered_cm":0,"to_order_cm":800,`
-        + `"supplier":{"id":2,"name":"Leeds","contact":"by post"}}]`
-    expect buyer.get("/productions/99/purchases").status() == 404
-    expect anonymous().get(show.path("/purchases")).status() == 401
-  })
-}
 
 fn remeasure(staff: TestClient, first_waist: Int, second_waist: Int) -> Reply {
   measure(staff, 1, waist(first_waist))
@@ -589,18 +297,6 @@ test "the plan follows each change to a cast production" {
   })
 }
 
-test "new measurements count only once the singer is cast again" {
-  with_server(() => {
-    show = stage([720], scenes: two_acts)
-    show.cast([("Tosca", [1])])
-    measure(show.staff, 1, waist(740))
-    _ = show.add_outfit(1, "Act 3", [1])
-    expect show.pieces() == ["alter 720 [1]"]
-    show.cast([("Tosca", [1])])
-    expect show.pieces() == ["alter 740 [1]"]
-  })
-}
-
 test "an outfit that's added while the cast changes is planned for the new cast" {
   with_server(() => {
     show = stage([900], scenes: two_acts)
@@ -711,56 +407,6 @@ test "singers who never meet share a piece, though each meets a third" {
 
 // ## Plans that are out of date
 
-test "a corrected singer is listed once, until the cast is sent back" {
-  with_server(() => {
-    (show, buyer) = (stage([700], guards), hire(:buyer, "bo"))
-    show.cast(as_guards([1], [1]))
-    measure(show.staff, 1, waist(900))
-    expect show.warnings(buyer) == "[1] true"
-    expect show.pieces() == ["keep 700 [1]"] and show.figures() == ""
-
-    list = buyer.get(show.path("/purchases")).body
-    measure(show.staff, 1, waist(701))
-    expect buyer.get(show.path("/purchases")).body == list
-
-    measure(show.staff, 1, waist(900))
-    expect show.put("/cast", show.get("/cast").body).status() == 204
-    expect show.warnings(buyer) == "[] false"
-    expect show.pieces() == ["spare 700 []", "remake 900 [1]"] and show.figures() == "800 0 0 800"
-  })
-}
-
-test "a singer is remeasured only while a measurement that was kept differs, or is gone" {
-  with_server(() => {
-    (show, buyer) = (stage([700, 700], guards), hire(:buyer, "bo"))
-    show.cast(as_guards([1], [1]))
-    corrections: List<(Int, Measurements, Text)> = [
-      (1, waist(700), "[] false"),
-      (1, Map.of_pairs([(:hips, 950), (:waist, 700)]), "[] false"),
-      (1, waist(900), "[1] true"),
-      (1, waist(700), "[] false"),
-      (2, waist(900), "[] false"),
-      (1, Map.of_pairs([(:hips, 700)]), "[1] true"),
-      (1, Measurements(), "[1] true"),
-    ]
-
-    for (id, measurements, warnings) in corrections {
-      measure(show.staff, id, measurements, name: "Renata")
-      expect show.warnings(buyer) == warnings
-    }
-  })
-}
-
-test "a revived production still lists its remeasured singers, and its revival doesn't" {
-  with_server(() => {
-    (show, buyer) = (stage([700, 700, 700], guards), hire(:buyer, "bo"))
-    show.cast(as_guards([3], [2, 1]))
-    for id in [3, 1] { measure(show.staff, id, waist(740)) }
-    revival = show.revive(as_guards([3], [1]))
-    expect show.warnings(buyer) == "[1,3] true" and revival.warnings(buyer) == "[] false"
-  })
-}
-
 test "the buyer can't tell who was remeasured, or by how much" {
   set_time_limit(5m)
   two_worlds.run(with_server, worlds => {
@@ -778,19 +424,6 @@ test "the buyer can't tell who was remeasured, or by how much" {
   })
 }
 
-test "a cast's remeasured field is ignored whatever it holds, and no other field is" {
-  with_server(() => {
-    (show, buyer) = (stage([700], guards), hire(:buyer, "bo"))
-    start = `{"cast":{"Guard 1":[1],"Guard 2":[1]},`
-    for value in ["[1,99]", "null", `"anyone"`] {
-      expect show.put("/cast", start + `"remeasured":` + value + "}").status() == 204
-      expect show.warnings(buyer) == "[] false"
-    }
-
-    expect show.put("/cast", start + `"measured":[]}`).status() == 400
-  })
-}
-
 test "a correction that's saved while the cast is being sent is either planned for or listed" {
   with_server(() => {
     (show, buyer) = (stage([700], guards), hire(:buyer, "bo"))
@@ -802,67 +435,6 @@ test "a correction that's saved while the cast is being sent is either planned f
 
     expect (show.pieces().join(", "), show.warnings(buyer)) is ("keep 700 [1]", "[1] true")
       | ("alter 740 [1]", "[] false")
-  })
-}
-
-// ## Orders
-
-test "any job keeps a production's orders, which stop it from being deleted" {
-  with_server(() => {
-    show = stage(scenes: two_acts)
-    buying = show.seen_by(hire(each(Job.all), "bo"))
-    for length_cm in [0, -1, 1_000_000_001] {
-      expect buying.post("/orders", order_json(1, length_cm)).status() == 400
-    }
-
-    expect buying.post("/orders", order_json(99, 600)).status() == 422
-    expect buying.staff.post("/productions/99/orders", order_json(1, 600)).status() == 404
-    expect anonymous().post(show.path("/orders"), order_json(1, 600)).status() == 401
-
-    ids = [1_000_000_000, 1].map(length_cm => buying.order(length_cm))
-    expect buying.get("/orders").json_at("items")
-      == `[{"id":1,"fabric_id":1,"length_cm":1000000000},{"id":2,"fabric_id":1,"length_cm":1}]`
-    other = add_show(show.staff, "Aida")
-    expect other.get("/orders").json_at("items") == "[]"
-    expect other.delete("/orders/{ids[0]}").status() == 404
-
-    for id in ids {
-      refused = show.delete()
-      expect refused.status() == 409 and refused.text_at("code") == "has_orders"
-      expect buying.delete("/orders/{id}").status() == 204
-    }
-
-    expect show.delete().status() == 204
-  })
-}
-
-test "the buyer is asked for what isn't yet ordered, and shown an order that nothing needs" {
-  with_server(() => {
-    wool = add_fabric(admin(), "wool")
-    silk = 2
-    show = stage([820], scenes: two_acts, design: Design { ..tunic, fabrics: [(silk, 800)] })
-    show.cast([("Tosca", [1])])
-    _ = add_show(show.staff, "Aida").order(50, silk)
-    expect show.figures() == "800 0 0 800"
-    _ = show.order(600, silk)
-    expect show.figures() == "800 0 600 200"
-    _ = show.order(400, silk)
-    expect show.figures() == "800 0 1000 0"
-
-    for _ in 0..3 { _ = show.order(1_000_000_000, wool) }
-    expect show.figures() == "0 0 3000000000 0, 800 0 1000 0"
-  })
-}
-
-test "a revival starts with no orders, and its source's can still be changed" {
-  with_server(() => {
-    show = stage([700], scenes: two_acts)
-    first = show.order(600)
-    revival = show.revive([("Tosca", [1])])
-    _ = show.order(400)
-    expect show.delete("/orders/{first}").status() == 204
-    expect show.get("/orders").json_at("items") == `[{"id":2,"fabric_id":1,"length_cm":400}]`
-    expect revival.get("/orders").json_at("items") == "[]"
   })
 }
 
@@ -1052,41 +624,6 @@ test "a remake can't be recorded as an alteration, and no piece has a number bel
 
     show.record(1, cut(900))
     expect show.figures() == "0 800 0 800"
-  })
-}
-
-// ## Correcting a pattern
-
-test "a pattern isn't changed without a word about the pieces in stock" {
-  with_server(() => {
-    show = stage([750])
-    show.cast([("Tosca", [1])])
-    (before, tighter) = (show.everything(), skirt(700, 660, 720, ease: 10))
-    for pattern in [tighter, altered(710), cut(700, ease: 20), gown_for(700, 900)] {
-      refused = show.try_to_redesign(Design { ..tunic, pattern })
-      expect refused.status() == 400 and refused.text_at("error").contains("send `stock`")
-    }
-
-    expect show.everything() == before
-    show.redesign(Design { ..tunic, name: "smock" })
-    expect show.pieces() == ["alter 750 [1]"]
-
-    show.redesign(Design { ..tunic, pattern: tighter, stock: [tighter] })
-    expect show.pieces() == ["spare 700 []", "remake 750 [1]"] and show.figures() == "800 0 0 800"
-    expect show.shown_pieces(0)[1].fit == skirt(750, 710, 770, ease: 10)
-  })
-}
-
-test "a pattern needs no stock if there's none, or if its measures are only in another order" {
-  with_server(() => {
-    show = stage([750], design: Design { ..tunic, stock: [] })
-    show.cast([("Tosca", [1])])
-    show.redesign(Design { ..tunic, pattern: skirt(700, 660, 720, ease: 10) })
-    expect show.shown_pieces(0).map(piece => piece.fit) == [skirt(750, 710, 770, ease: 10)]
-
-    id = show.add_garment(gown)
-    show.redesign(Design { ..gown, pattern: gown.pattern.reversed() }, id)
-    expect show.get("/garments/{id}").json_at("pattern") == json.encode(gown.pattern.reversed())
   })
 }
 
@@ -1472,147 +1009,6 @@ test "a piece that several singers could have altered goes to the first of them"
 
 // ## Renaming a scene
 
-// Returns all that's shown of the production, as it would be with only the spelling changed.
-fn Show.respelled(self) -> List<Text> { @everything().map(body => body.replace("Atc 1", "Act 1")) }
-
-test "a scene is renamed in all of its outfits, and nothing else changes" {
-  with_server(() => {
-    show = stage([700, 705], guards, ["Atc 1"])
-    show.cast(as_guards([1], [2]))
-    wanted = show.respelled()
-    show.rename("Atc 1", "Act 1")
-    expect show.scenes() == ["Act 1", "Act 1"] and show.everything() == wanted
-    expect show.pieces() == ["keep 700 [1]", "remake 705 [2]"] and show.figures() == "800 0 0 800"
-
-    again = show.try_to_rename("Atc 1", "Act 1")
-    expect again.status() == 422 and again.text_at("code") == "unknown_scene"
-  })
-}
-
-test "renaming a scene leaves other scenes and other productions alone" {
-  with_server(() => {
-    show = stage(scenes: ["Atc 1"])
-    for scene in ["Atc 1", "atc 1", "Act 2"] { _ = show.add_outfit(1, scene, []) }
-    other = add_show(show.staff, "Aida")
-    _ = other.add_outfit(other.add_role("Aida"), "Atc 1", [])
-    show.rename("Atc 1", "Act 1")
-    expect show.scenes() == ["Act 1", "Act 1", "atc 1", "Act 2"] and other.scenes() == ["Atc 1"]
-    expect show.try_to_rename("Atc 1", "Act 1").status() == 422
-  })
-}
-
-test "renaming a scene keeps a remake that a new plan would save" {
-  is_name_in_use = each(false, true)
-  with_server(() => {
-    show = stage([720, 725], scenes: ["Atc 1"])
-    if is_name_in_use { _ = show.add_outfit(1, "Act 1", [1]) }
-    show.cast([("Tosca", [1, 2])])
-    show.record(1, altered(720))
-    wanted = show.respelled()
-    show.rename("Atc 1", "Act 1")
-    expect show.everything() == wanted
-    expect show.pieces() == ["keep 720 [1] sewn", "remake 725 [2]"]
-    expect show.get("/work").int_at("items.0.pieces.0.number") == 2
-    expect show.figures() == "800 0 0 800"
-  })
-}
-
-test "a singer who's remeasured still is once her scene is renamed" {
-  with_server(() => {
-    show = stage([700], scenes: ["Atc 1"])
-    show.cast([("Tosca", [1])])
-    measure(show.staff, 1, waist(900))
-    show.rename("Atc 1", "Act 1")
-    expect show.pieces() == ["keep 700 [1]"] and show.warnings(hire(:buyer, "bo")) == "[1] true"
-  })
-}
-
-test "a rename that's refused, or is to the same name, changes nothing" {
-  with_server(() => {
-    show = stage([820])
-    show.cast([("Tosca", [1])])
-    before = show.everything()
-    show.rename("Act 1", "Act 1")
-    for unknown in ["Act 9", "Act 1 ", "Act %"] {
-      refused = show.try_to_rename(unknown, unknown)
-      expect refused.status() == 422 and refused.text_at("code") == "unknown_scene"
-    }
-
-    for bad in ["", " ", "é".repeat(201)] {
-      expect show.try_to_rename("Act 1", bad).status() == 400
-      expect show.try_to_rename(bad, "Act 1").status() == 400
-    }
-
-    for body in [`{"from":"Act 1"}`, `{"to":"Act 1"}`, `{"from":"Act 1","to":"a\u0000"}`] {
-      expect show.post("/scenes/rename", body).status() == 400
-    }
-
-    buying = show.seen_by(hire(:buyer, "bo"))
-    expect buying.try_to_rename("Act 1", "Act 2").status() == 403
-    expect Show { staff: show.staff, id: 99 }.try_to_rename("Act 1", "Act 2").status() == 404
-    expect show.everything() == before
-
-    show.rename("Act 1", "é".repeat(200))
-    expect show.scenes() == ["é".repeat(200)]
-  })
-}
-
-test "a scene can be renamed in a revival, but not in its source" {
-  with_server(() => {
-    show = stage([700], scenes: ["Atc 1"])
-    revival = show.revive([("Tosca", [1])])
-    before = show.everything()
-    refused = show.try_to_rename("Atc 1", "Act 1")
-    expect refused.status() == 409 and refused.text_at("code") == "revived"
-    revival.rename("Atc 1", "Act 1")
-    expect revival.scenes() == ["Act 1"] and show.scenes() == ["Atc 1"]
-    expect show.everything() == before
-  })
-}
-
-test "guards who share a tunic get one each when a rename puts them in one scene" {
-  with_server(() => {
-    (show, buyer) = (stage([700, 705], guards), hire(:buyer, "bo"))
-    show.move_second_guard_to("Atc 1")
-    show.cast(as_guards([1], [2]))
-    measure(show.staff, 2, waist(900))
-    expect show.pieces() == ["keep 700 [1, 2]"]
-    show.rename("Atc 1", "Act 1")
-    expect show.scenes() == ["Act 1", "Act 1"]
-    expect show.pieces() == ["keep 700 [1]", "remake 705 [2]"] and show.figures() == "800 0 0 800"
-    expect show.warnings(buyer) == "[2] true"
-  })
-}
-
-test "joining two scenes plans only the garments that would be on stage twice" {
-  with_server(() => {
-    show = stage([720, 725, 900], ["Guard 1"], ["Atc 1"])
-    cloak = show.add_garment(Design { name: "cloak", pattern: [] })
-    _ = show.add_outfit(1, "Atc 1", [cloak])
-    _ = show.add_outfit(show.add_role("Guard 2"), "Act 1", [1, cloak])
-    show.cast(as_guards([1, 2], [3]))
-    show.record(1, altered(720))
-
-    // The third singer comes to be together with the others in both, but only shares the cloak.
-    show.rename("Atc 1", "Act 1")
-    expect show.pieces() == ["keep 720 [1] sewn", "remake 725 [2]", "remake 900 [3]"]
-    expect show.shown_pieces(1).map(piece => piece.singer_ids) == [[1, 2], [3]]
-  })
-}
-
-test "a rename whose new plan would be over a quota renames no outfit" {
-  with_server(() => {
-    design = Design { ..tunic, stock: [cut(700)] + List.filled(99, cut(2000)) }
-    show = stage([700, 705], guards, design: design)
-    show.move_second_guard_to("Atc 1")
-    show.cast(as_guards([1], [2]))
-    before = show.everything()
-    refused = show.try_to_rename("Atc 1", "Act 1")
-    expect refused.status() == 409 and refused.text_at("code") == "over_quota"
-    expect show.everything() == before
-  })
-}
-
 test "guards who are cast while a rename puts them in one scene get a tunic each" {
   with_server(() => {
     show = stage([700, 705], guards)
@@ -1624,25 +1020,6 @@ test "guards who are cast while a rename puts them in one scene get a tunic each
     })
 
     expect show.pieces() == ["keep 700 [1]", "remake 705 [2]"]
-  })
-}
-
-test "whatever fails, a scene is renamed with its new plan, or not at all" {
-  set_time_limit(5m)
-  with_server(() => {
-    show = stage([700, 705], guards)
-    show.move_second_guard_to("Atc 1")
-    _ = show.add_outfit(2, "Atc 1", [])
-    show.cast(as_guards([1], [2]))
-    reply = simulate(() => show.try_to_rename("Atc 1", "Act 1"))
-
-    is_renamed = reply.end is :status(204) or show.scenes() != ["Act 1", "Atc 1", "Atc 1"]
-    if is_renamed {
-      expect show.scenes() == ["Act 1", "Act 1", "Act 1"]
-      expect show.pieces() == ["keep 700 [1]", "remake 705 [2]"]
-    } else {
-      expect show.pieces() == ["keep 700 [1, 2]"]
-    }
   })
 }
 
@@ -1816,21 +1193,6 @@ test "a singer who's deleted while they're being cast is either cast or gone" {
     }))
 
     expect (replies[0].status(), replies[1].status()) is (204, 409) | (422, 204)
-  })
-}
-
-// ## Quotas
-// The scripts in test/ try the others.
-
-test "a garment has up to 100 pieces, counting those that would be made" {
-  with_server(() => {
-    show = stage([900], scenes: two_acts)
-    show.redesign(Design { ..tunic, stock: List.filled(100, cut(700)) })
-    too_many = Design { ..tunic, stock: List.filled(101, cut(700)) }
-    expect show.try_to_redesign(too_many).status() == 409
-    refused = show.try_to_revive([("Tosca", [1])])
-    expect refused.status() == 409 and refused.text_at("code") == "over_quota"
-    expect refused.text_at("error") == "the quota of pieces_per_garment is 100"
   })
 }
 

@@ -14,8 +14,6 @@ import ./row_rules
 
 // ## The server
 
-pub const admin_token: Str = "the admin's token for tests"
-
 pub fn with_server(scene: fn()) { test_db.run(main.main, database.Migrations.steps, scene) }
 
 pub fn with_row_rules(scene: fn()) {
