@@ -61,6 +61,7 @@ test "a garment that makes no sense is refused" {
   })
 }
 
+// The scripts in test/ try the other quotas.
 test "a garment has up to 100 pieces, counting those that would be made" {
   with_server(() => {
     show = stage([900], scenes: two_acts)

@@ -2,8 +2,12 @@
 // adds these to the migrations gets a 500 from any request that would commit a row that breaks one.
 //
 // The real database doesn't have them, because they make the largest revivals far slower.
+import sql
 import server/db
 import server/db_rules
+import ./staging { as_guards, change_rows, guards, stage, two_acts, with_row_rules }
+
+with staging
 
 pub const steps: List<db.Step> = [
   // A garment's pieces name just the singers who wear it, each once.
@@ -101,3 +105,44 @@ pub const steps: List<db.Step> = [
     "not exists (select from production where source_id = old.production_id)",
   ),
 ]
+
+// ## Tests of the rules themselves
+
+fn expect_broken(rule: Str, statement: sql.Statement) {
+  change_rows(statement) catch e {
+    expect "{e}".contains(rule)
+    return
+  }
+
+  panic("the write was allowed")
+}
+
+test "each of the row rules refuses a bad write" {
+  with_row_rules(() => {
+    show = stage([720], scenes: two_acts)
+    _ = show.revive([("Tosca", [1])])
+    expect_broken("garment_has_its_singers", "delete from casting")
+    expect_broken(
+      "piece_fits_its_singers",
+      "update casting set measurements = jsonb_build_object('waist', 731)",
+    )
+    expect_broken(
+      "revival_copies_each_garment_once",
+      "insert into production (name, source_id) values ('Empty', 2)",
+    )
+    expect_broken("revived_loses_no_piece", "delete from piece where production_id = 1")
+    expect_broken(
+      "revived_gains_no_piece",
+      "insert into piece values (1, 1, 2, 'spare', '[]', '[]')",
+    )
+  })
+}
+
+test "the row rules refuse a change of scene that puts one piece on two singers" {
+  with_row_rules(() => {
+    show = stage([700, 705], guards)
+    show.move_second_guard_to("Act 2")
+    show.cast(as_guards([1], [2]))
+    expect_broken("piece_is_in_one_place", "update outfit set scene = 'Act 1'")
+  })
+}
