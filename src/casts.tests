@@ -2,7 +2,8 @@
 import ./fits { Measurements }
 import ./helpers { waist }
 import ./staging {
-  add_show, add_singer, as_guards, cast_json, guards, hire, measure, stage, two_acts, with_server,
+  add_show, add_singer, as_guards, cast_json, cut, guards, hire, measure, stage, two_acts,
+  with_server,
 }
 
 with staging
@@ -67,6 +68,22 @@ test "a corrected singer is listed once, until the cast is sent back" {
     expect show.put("/cast", show.get("/cast").body).status() == 204
     expect show.warnings(buyer) == "[] false"
     expect show.pieces() == ["spare 700 []", "remake 900 [1]"] and show.figures() == "800 0 0 800"
+  })
+}
+
+test "the workroom's list stays as it was for a remeasured singer, and can still be recorded" {
+  with_server(() => {
+    (show, buyer) = (stage([900]), hire(:buyer, "bo"))
+    show.cast([("Tosca", [1])])
+    work = show.get("/work").body
+    measure(show.staff, 1, waist(700))
+    expect show.get("/work").body == work
+    show.record(1, cut(900))
+    expect show.warnings(buyer) == "[1] true"
+
+    show.cast([("Tosca", [1])])
+    expect show.pieces() == ["keep 700 [1]", "spare 900 [] sewn"]
+    expect show.figures() == "0 800 0 800"
   })
 }
 

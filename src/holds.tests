@@ -92,6 +92,19 @@ test "a shared piece is sewn for both singers, and the lower id keeps it once th
   })
 }
 
+test "a hold that has ended doesn't come back with its singer" {
+  with_server(() => {
+    show = stage([705, 700, 900], guards, design: Design { ..tunic, stock: [] })
+    show.cast(as_guards([1], [2]))
+    show.record(2, cut(700))
+    show.cast(as_guards([1], [3]))
+    expect show.pieces() == ["keep 700 [1] sewn", "remake 900 [3]"]
+    show.cast(as_guards([1], [2]))
+    expect show.pieces() == ["keep 700 [1] sewn", "remake 700 [2]"]
+    expect show.figures() == "800 800 0 1600"
+  })
+}
+
 // ## Replacing the stock
 
 test "a sewn piece is forgotten only with its stock, and its fabric never is" {

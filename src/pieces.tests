@@ -68,6 +68,25 @@ test "a piece that several singers could have altered goes to the first of them"
   })
 }
 
+test "a piece in stock can cost more fabric than having none" {
+  with_server(() => {
+    show = stage([760, 770, 750], design: Design { ..tunic, stock: [] })
+    show.cast([("Tosca", [1, 2, 3])])
+    expect show.pieces() == ["remake 760 [1, 2, 3]"] and show.figures() == "800 0 0 800"
+    show.redesign(Design { ..tunic, stock: [cut(700)] })
+    expect show.pieces() == ["alter 760 [1]", "remake 770 [2]", "remake 750 [3]"]
+    expect show.figures() == "1600 0 0 1600"
+  })
+}
+
+test "the piece that's altered needn't be the closest in size" {
+  with_server(() => {
+    show = stage([745], design: Design { ..tunic, stock: [cut(700), cut(760)] })
+    show.cast([("Tosca", [1])])
+    expect show.pieces() == ["alter 745 [1]", "spare 760 []"]
+  })
+}
+
 // ## Singers on stage together
 
 test "two guards in one scene get a tunic each" {

@@ -1,6 +1,8 @@
 // The buyer's list.
 import server/scenarios { anonymous }
-import ./staging { Design, add_fabric, add_show, admin, hire, stage, tunic, two_acts, with_server }
+import ./staging {
+  Design, add_fabric, add_show, admin, cut, hire, stage, tunic, two_acts, with_server,
+}
 
 with staging
 
@@ -29,6 +31,21 @@ test "the buyer gets the fabric for every new piece, and for nothing else" {
         + `"supplier":{"id":2,"name":"Leeds","contact":"by post"}}]`
     expect buyer.get("/productions/99/purchases").status() == 404
     expect anonymous().get(show.path("/purchases")).status() == 401
+  })
+}
+
+test "a remake of a garment with no fabrics gives the buyer nothing to order" {
+  with_server(() => {
+    show = stage([900], design: Design { ..tunic, fabrics: [] })
+    buying = show.seen_by(hire(:buyer, "bo"))
+    show.cast([("Tosca", [1])])
+    list = buying.get("/purchases")
+    expect list.json_at("to_sew") == `[{"garment_id":1,"garment":"tunic","pieces":1}]`
+    expect list.json_at("fabrics") == "[]"
+
+    show.record(1, cut(900))
+    emptied = buying.get("/purchases")
+    expect emptied.json_at("to_sew") == "[]" and emptied.json_at("fabrics") == "[]"
   })
 }
 

@@ -1,6 +1,7 @@
 // Planning a garment again when nothing has changed.
 import json
 import random { Rng }
+import server/test_db
 import ./fits { Fit }
 import ./staging {
   Cast, Design, Show, altered, as_guards, by_waist, by_waist_and_chest, change_rows, chorus, cut,
@@ -32,6 +33,16 @@ fn Show.prod(self, how: Prod) {
   }
 
   expect reply.status() == 204
+}
+
+// If this changed, every plan in an existing database would count as changed, and be made again.
+test "a plan's fingerprint is the one that earlier versions saved" {
+  with_server(() => {
+    show = stage(roles: guards, design: gown)
+    singers = by_waist_and_chest([(760, 960), (700, 900)]) + by_waist_and_chest([(750, 950)])
+    show.cast(show.engage(singers))
+    expect test_db.rows("select distinct planned_for from piece") == [["7844320135359348358"]]
+  })
 }
 
 // ## A cast that is fully dressed

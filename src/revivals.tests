@@ -1,6 +1,6 @@
 // Copying a production for a new cast.
 import server/test_db
-import ./staging { Design, cast_json, outfit_json, stage, two_acts, with_server }
+import ./staging { Design, cast_json, cut, outfit_json, stage, tunic, two_acts, with_server }
 
 with staging
 
@@ -62,6 +62,19 @@ test "a revived production is fixed, until its revival is deleted" {
 
     expect revival.delete().status() == 204
     expect show.revive(cast).pieces() == ["alter 720 [1]"]
+  })
+}
+
+test "a remake that's recorded in a revived production can't be taken out of its stock" {
+  with_server(() => {
+    show = stage([900])
+    show.cast([("Tosca", [1])])
+    _ = show.revive([("Tosca", [1])])
+    show.record(1, cut(900))
+    before = show.everything()
+    refused = show.try_to_redesign(Design { ..tunic, stock: [cut(700)] })
+    expect refused.status() == 409 and refused.text_at("code") == "revived"
+    expect show.everything() == before and show.figures() == "0 800 0 800"
   })
 }
 

@@ -135,6 +135,23 @@ test "an alteration isn't recorded against a piece that its singer has been give
   })
 }
 
+test "a null number counts as none, and a wrong one is refused even once the piece is kept" {
+  with_server(() => {
+    show = stage([720])
+    show.cast([("Tosca", [1])])
+    body = `{"singer_id":1,"altered_number":null,"fit":` + json.encode(altered(720)) + "}"
+    expect show.post("/garments/1/sewn", body).status() == 204
+    expect show.pieces() == ["keep 720 [1] sewn"]
+
+    before = show.everything()
+    refused = show.try_to_record(1, altered(720), number: 2)
+    expect refused.status() == 409 and refused.text_at("code") == "plan_changed"
+    expect show.everything() == before
+    expect show.try_to_record(1, altered(720), number: 1).status() == 204
+    expect show.everything() == before
+  })
+}
+
 test "a remake can't be recorded as an alteration, and no piece has a number below 1" {
   with_server(() => {
     show = stage([900])
