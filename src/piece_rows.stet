@@ -4,6 +4,7 @@
 import error
 import json { AsText }
 import sql { Row }
+import ./demands { Demand, Singers }
 import ./fits { Fit, Measurements, Sizing, fits_as_it_is, is_alteration, is_cut_for, within_limits }
 import ./pairs { Pairs }
 import ./plans { Plan, Work }
@@ -22,9 +23,6 @@ pub data StoredPiece is Row {
 }
 
 pub data Garment is Row { production_id: Int, id: Int, pattern: AsText<Fit> }
-
-// Each singer's measurements, by their id.
-pub type Singers = Map<Int, Measurements>
 
 pub fn stock_among(pieces: [StoredPiece]) -> List<Stocked> {
   claim result.size == pieces.count(piece => piece.stock_fit is not none)
@@ -166,9 +164,10 @@ spec fn is_spare_if_unworn(row: StoredPiece) -> Bool {
 }
 
 // A new piece is cut to the pattern for one of its singers.
-spec fn is_cut_if_new(row: StoredPiece, pattern: [Sizing], singers: Singers) -> Bool {
+spec fn is_cut_if_new(row: StoredPiece, demand: Demand) -> Bool {
   row.stock_fit is not none or any id in row.singer_ids {
-    singers.get(id) is some(singer) and is_cut_for(pattern, row.fit.value, singer)
+    demand.singers.get(id) is some(singer)
+      and is_cut_for(demand.garment.pattern.value, row.fit.value, singer)
   }
 }
 
@@ -201,10 +200,11 @@ spec fn has_no_other_piece(
   }
 }
 
-spec fn makes_only_what_is_needed(rows: [StoredPiece], singers: Singers, together: Pairs) -> Bool {
+spec fn makes_only_what_is_needed(rows: [StoredPiece], demand: Demand) -> Bool {
   every at, row in rows {
     row.stock_fit is not none or every id in row.singer_ids {
-      singers.get(id) is some(singer) and has_no_other_piece(rows, at, id, singer, together)
+      demand.singers.get(id) is some(singer)
+        and has_no_other_piece(rows, at, id, singer, demand.together)
     }
   }
 }
@@ -216,78 +216,53 @@ spec fn holds(stock: [Stocked], id: Int, at: Int) -> Bool {
 
 // A singer who holds a piece, and still fits it as it is, keeps it. They only lose it to another of
 // its holders, who has a lower id and is together with them.
-spec fn honours_holds(
-  rows: [StoredPiece],
-  stock: [Stocked],
-  singer_ids: [Int],
-  singers: Singers,
-  together: Pairs,
-) -> Bool {
-  every id in singer_ids, at, piece in stock {
+spec fn honours_holds(rows: [StoredPiece], stock: [Stocked], demand: Demand) -> Bool {
+  every id in demand.singer_ids, at, piece in stock {
     if holds(stock, id, at)
-        and singers.get(id) is some(singer)
+        and demand.singers.get(id) is some(singer)
         and fits_as_it_is(piece.fit, singer) {
       rows[at].singer_ids.has(id) or any other in rows[at].singer_ids {
-        other < id and piece.holder_ids.has(other) and together.has(id, other)
+        other < id and piece.holder_ids.has(other) and demand.together.has(id, other)
       }
     }
   }
 }
 
 // These hold of a plan for as long as it's kept.
-pub spec fn is_sound(
-  rows: [StoredPiece],
-  garment: Garment,
-  stock: [Stocked],
-  singer_ids: [Int],
-  singers: Singers,
-  together: Pairs,
-) -> Bool {
-  carries_over(rows, garment, stock)
-    and gives_one_piece_each(rows, singer_ids)
-    and keeps_apart(rows, together)
-    and (every row in rows { fits_its_singers(row, singers) and is_spare_if_unworn(row) })
-    and (every row in rows { is_cut_if_new(row, garment.pattern.value, singers) })
-    and overlooks_no_spare(rows, singers)
-    and honours_holds(rows, stock, singer_ids, singers, together)
+pub spec fn is_sound(rows: [StoredPiece], stock: [Stocked], demand: Demand) -> Bool {
+  carries_over(rows, demand.garment, stock)
+    and gives_one_piece_each(rows, demand.singer_ids)
+    and keeps_apart(rows, demand.together)
+    and (every row in rows {
+      fits_its_singers(row, demand.singers) and is_spare_if_unworn(row)
+    })
+    and (every row in rows { is_cut_if_new(row, demand) })
+    and overlooks_no_spare(rows, demand.singers)
+    and honours_holds(rows, stock, demand)
 }
 
 // A new plan misses no sharing either, though recording its sewing may open some.
-pub spec fn is_plan(
-  rows: [StoredPiece],
-  garment: Garment,
-  stock: [Stocked],
-  singer_ids: [Int],
-  singers: Singers,
-  together: Pairs,
-) -> Bool {
-  is_sound(rows, garment, stock, singer_ids, singers, together)
-    and makes_only_what_is_needed(rows, singers, together)
+pub spec fn is_plan(rows: [StoredPiece], stock: [Stocked], demand: Demand) -> Bool {
+  is_sound(rows, stock, demand) and makes_only_what_is_needed(rows, demand)
 }
 
 // ## Checking a stored plan
 
-pub fn still_serves(
-  rows: [StoredPiece],
-  garment: Garment,
-  singer_ids: [Int],
-  singers: Singers,
-  together: Pairs,
-) -> Bool {
-  claim result == is_sound(rows, garment, stock_among(rows), singer_ids, singers, together)
+pub fn still_serves(rows: [StoredPiece], demand: Demand) -> Bool {
+  claim result == is_sound(rows, stock_among(rows), demand)
 
   // A plan that's just been made always passes.
   claim every stock: List<Stocked> {
-    if is_sound(rows, garment, stock, singer_ids, singers, together) { result }
+    if is_sound(rows, stock, demand) { result }
   }
 
-  is_in_order(rows, garment)
-    and lists_each_once(rows, singer_ids)
+  is_in_order(rows, demand.garment)
+    and lists_each_once(rows, demand.singer_ids)
     and not rows.any(
-      row => row.singer_ids.any(a => row.singer_ids.any(b => a != b and together.has(a, b)))
+      row => row.singer_ids.any(a => row.singer_ids.any(b => a != b and demand.together.has(a, b)))
     )
-    and rows.all(row => row.suits(garment.pattern.value, singers))
-    and not wastes_a_spare(rows, singers)
+    and rows.all(row => row.suits(demand))
+    and not wastes_a_spare(rows, demand.singers)
 }
 
 // They're the garment's own, and are numbered from 1, with the stock first.
@@ -325,11 +300,11 @@ fn lists_each_once(rows: [StoredPiece], singer_ids: [Int]) -> Bool {
     and rows.all(row => row.singer_ids.all(id => singer_ids.has(id)))
 }
 
-fn StoredPiece.suits(self, pattern: Fit, singers: Singers) -> Bool {
+fn StoredPiece.suits(self, demand: Demand) -> Bool {
   claim result
-    == (fits_its_singers(self, singers)
+    == (fits_its_singers(self, demand.singers)
       and is_spare_if_unworn(self)
-      and is_cut_if_new(self, pattern, singers))
+      and is_cut_if_new(self, demand))
 
   if @singer_ids.is_empty() {
     return @work == :spare and @stock_fit is some(before) and before.value == @fit.value
@@ -346,10 +321,14 @@ fn StoredPiece.suits(self, pattern: Fit, singers: Singers) -> Bool {
 
   @work == work
     and @singer_ids.all(
-      id => singers.get(id) is some(singer) and fits.altered_for(before.value, singer) == @fit.value
+      id => demand.singers.get(id) is some(singer)
+        and fits.altered_for(before.value, singer) == @fit.value
     )
     and (@stock_fit is not none
-      or @singer_ids.any(id => singers.get(id) is some(singer) and @is_cut(pattern, singer)))
+      or @singer_ids.any(
+        id => demand.singers.get(id) is some(singer)
+          and @is_cut(demand.garment.pattern.value, singer)
+      ))
 }
 
 fn StoredPiece.is_cut(self, pattern: Fit, singer: Measurements) -> Bool {
@@ -373,24 +352,14 @@ fn wastes_a_spare(rows: [StoredPiece], singers: Singers) -> Bool {
 
 // ## Planning
 
-pub fn plan(
-  garment: Garment,
-  stock: [Stocked],
-  singer_ids: [Int],
-  singers: Singers,
-  together: Pairs,
-) -> List<StoredPiece> {
-  proved require every b in 0..singer_ids.size, a in 0..b { singer_ids[a] < singer_ids[b] }
-  claim if succeeds {
-    is_plan(result, garment, stock, singer_ids, singers, together)
-  }
+pub fn plan(stock: [Stocked], demand: Demand) -> List<StoredPiece> {
+  proved require demand.is_in_id_order()
+  claim if succeeds { is_plan(result, stock, demand) }
 
-  // It only fails for a measurement that hasn't been taken.
-  claim succeeds or any id in singer_ids, sizing in garment.pattern.value {
-    singers.get(id) is some(singer) and not singer.has(sizing.measure)
-  }
+  claim succeeds or demand.lacks_a_measurement()
 
-  wearing = singer_ids.map(id => singers.get(id) else panic("a wearer is in the cast"))
+  Demand { garment, singer_ids, singers, together } = demand
+  wearing = singer_ids.map(id => copy demand.singer(id))
   positions = together.by_position(singer_ids)
   keeping = singer_ids.map(id => held_by(stock, id))
   planned = plans.plan(
@@ -409,15 +378,15 @@ pub fn plan(
   prove gives_one_piece_each(rows, singer_ids)
   prove every row in rows { fits_its_singers(row, singers) }
   prove every row in rows { is_spare_if_unworn(row) }
-  prove every row in rows { is_cut_if_new(row, garment.pattern.value, singers) }
+  prove every row in rows { is_cut_if_new(row, demand) }
   prove every who, id in singer_ids, at, row in rows {
     if plans.is_taken(planned.worn, positions, who, at) {
       any wearer in row.singer_ids { together.has(id, wearer) }
     }
   }
 
-  prove makes_only_what_is_needed(rows, singers, together)
-  prove honours_holds(rows, stock, singer_ids, singers, together)
+  prove makes_only_what_is_needed(rows, demand)
+  prove honours_holds(rows, stock, demand)
 
   // Without these two steps, the proof takes a long search.
   prove overlooks_no_spare(rows, singers)

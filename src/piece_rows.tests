@@ -11,7 +11,8 @@ fn stock_after(stock: [Stocked], waists: [fits.Millimetres]) -> List<Stocked> {
     for b in 1..a { together.add(a, b) }
   }
 
-  stock_among(plan(gown, stock, ids, Map.of(ids, id => (id, waist(waists[id - 1]))), together))
+  singers = Map.of(ids, id => (id, waist(waists[id - 1])))
+  stock_among(plan(stock, Demand { garment: gown, singer_ids: ids, singers, together }))
 }
 
 test "a piece stays sewn whatever work it's given, and is held only by those who keep it" {

@@ -2,6 +2,7 @@
 // wears it. replans.stet decides that, and this module feeds it and saves its answers.
 import server/db { Tx }
 import ./access { Editing, Viewing }
+import ./demands { Demand }
 import ./piece_rows { Garment, StoredPiece, carries_over, stock_among }
 import ./quotas { Quota }
 import ./replans
@@ -149,14 +150,12 @@ pub fn replan(production: Editing, edit tx: Tx, garment_ids: [Int]) {
 // The rows are a plan for the garment, from the stock that it had, for just those who wear it.
 spec fn is_plan_for(rows: [StoredPiece], cast: Wearers, batch: Batch, id: Int) -> Bool {
   batch.garments.get(id) is some(garment)
-    and replans.is_replan(
-      rows,
-      batch.pieces.get(id) else [],
+    and replans.is_replan(rows, batch.pieces.get(id) else [], Demand {
       garment,
-      cast.of_garment(batch.links, id),
-      cast.measurements,
-      cast.together_in(batch.links, id),
-    )
+      singer_ids: cast.of_garment(batch.links, id),
+      singers: cast.measurements,
+      together: cast.together_in(batch.links, id),
+    })
 }
 
 // Returns how many pieces the garment now has.
@@ -183,7 +182,7 @@ fn replan_garment(production: Editing, edit tx: Tx, cast: Wearers, batch: Batch,
   singer_ids = cast.of_garment(batch.links, id)
   Quota.singers_per_garment.check(singer_ids.size)
   together = cast.together_in(batch.links, id)
-  rows = replans.plan(stored, garment, singer_ids, cast.measurements, together)
+  rows = replans.plan(stored, Demand { garment, singer_ids, singers: cast.measurements, together })
   Quota.pieces_per_garment.check(rows.size)
   if rows == stored { return rows.size }
 

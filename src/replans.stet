@@ -6,23 +6,25 @@
 // plan is also checked before it's kept.
 import json { Json }
 import xxh
+import ./demands { Demand }
 import ./fits { Fit, Millimetres }
-import ./pairs { Pairs }
-import ./piece_rows { Garment, Singers, StoredPiece, is_plan, is_sound, remakes, stock_among }
+import ./piece_rows { StoredPiece, is_plan, is_sound, remakes, stock_among }
 import ./stocks { Stocked }
 
 // All that a plan depends on, apart from the stock.
 data Basis is Json { pattern: Fit, wearers: List<Wearer> }
 data Wearer { id: Int, sizes: List<Millimetres?>, together_with: List<Int> }
 
-fn fingerprint(garment: Garment, singer_ids: [Int], singers: Singers, together: Pairs) -> Int {
-  pattern = garment.pattern.value.sorted_by(sizing => sizing.measure.name)
-  wearers = singer_ids.map(id => {
-    singer = singers.get(id) else panic("a wearer is in the cast")
+fn fingerprint(demand: Demand) -> Int {
+  pattern = demand.garment.pattern.value.sorted_by(sizing => sizing.measure.name)
+  wearers = demand.singer_ids.map(id => {
+    singer = demand.singer(id)
     Wearer {
       id,
       sizes: pattern.map(sizing => singer.get(sizing.measure)),
-      together_with: singer_ids.filter(other => other < id and together.has(id, other)),
+      together_with: demand.singer_ids.filter(
+        other => other < id and demand.together.has(id, other)
+      ),
     }
   })
 
@@ -37,18 +39,10 @@ spec fn has_no_work(rows: [StoredPiece]) -> Bool {
 }
 
 // The rows were last planned for this pattern and these singers, as far as they show.
-pub spec fn is_unchanged(
-  stored: [StoredPiece],
-  garment: Garment,
-  singer_ids: [Int],
-  singers: Singers,
-  together: Pairs,
-) -> Bool {
-  is_sound(stored, garment, stock_among(stored), singer_ids, singers, together)
-    and every row in stored {
-      row.planned_for is none
-        or row.planned_for == fingerprint(garment, singer_ids, singers, together)
-    }
+pub spec fn is_unchanged(stored: [StoredPiece], demand: Demand) -> Bool {
+  is_sound(stored, stock_among(stored), demand) and every row in stored {
+    row.planned_for is none or row.planned_for == fingerprint(demand)
+  }
 }
 
 spec fn has_same_pieces(a: [StoredPiece], b: [StoredPiece]) -> Bool {
@@ -57,86 +51,50 @@ spec fn has_same_pieces(a: [StoredPiece], b: [StoredPiece]) -> Bool {
 }
 
 // The rows are a new plan, or else the stored one, which is only kept if nothing has changed.
-pub spec fn is_replan(
-  rows: [StoredPiece],
-  stored: [StoredPiece],
-  garment: Garment,
-  singer_ids: [Int],
-  singers: Singers,
-  together: Pairs,
-) -> Bool {
-  is_sound(rows, garment, stock_among(stored), singer_ids, singers, together)
-    and (every row in rows {
-      row.planned_for == fingerprint(garment, singer_ids, singers, together)
-    })
-    and if is_unchanged(stored, garment, singer_ids, singers, together) {
+pub spec fn is_replan(rows: [StoredPiece], stored: [StoredPiece], demand: Demand) -> Bool {
+  is_sound(rows, stock_among(stored), demand)
+    and (every row in rows { row.planned_for == fingerprint(demand) })
+    and if is_unchanged(stored, demand) {
       remakes(rows) <= remakes(stored)
         and (has_no_work(rows) or not has_no_work(stored))
-        and (has_same_pieces(rows, stored)
-          or is_plan(rows, garment, stock_among(stored), singer_ids, singers, together))
+        and (has_same_pieces(rows, stored) or is_plan(rows, stock_among(stored), demand))
     } else {
-      is_plan(rows, garment, stock_among(stored), singer_ids, singers, together)
+      is_plan(rows, stock_among(stored), demand)
     }
 }
 
 // ## Planning
 
-pub fn plan(
-  stored: [StoredPiece],
-  garment: Garment,
-  singer_ids: [Int],
-  singers: Singers,
-  together: Pairs,
-) -> List<StoredPiece> {
-  proved require every b in 0..singer_ids.size, a in 0..b { singer_ids[a] < singer_ids[b] }
-  claim if succeeds {
-    is_replan(result, stored, garment, singer_ids, singers, together)
-  }
+pub fn plan(stored: [StoredPiece], demand: Demand) -> List<StoredPiece> {
+  proved require demand.is_in_id_order()
+  claim if succeeds { is_replan(result, stored, demand) }
 
-  // It only fails for a measurement that hasn't been taken.
-  claim succeeds or any id in singer_ids, sizing in garment.pattern.value {
-    singers.get(id) is some(singer) and not singer.has(sizing.measure)
-  }
+  claim succeeds or demand.lacks_a_measurement()
 
   // Even a plan that's no worse would differ for no reason, since the stored one has made new
   // holds.
-  basis = fingerprint(garment, singer_ids, singers, together)
-  if stored.all(row => row.planned_for == basis)
-      and piece_rows.still_serves(stored, garment, singer_ids, singers, together) {
+  basis = fingerprint(demand)
+  if stored.all(row => row.planned_for == basis) and piece_rows.still_serves(stored, demand) {
     return stored
   }
 
-  new = piece_rows.plan(garment, stock_among(stored), singer_ids, singers, together)
+  new = piece_rows.plan(stock_among(stored), demand)
   stands = adds_work(new, stored)
     and stored.all(row => row.planned_for is none or row.planned_for == basis)
-    and piece_rows.still_serves(stored, garment, singer_ids, singers, together)
+    and piece_rows.still_serves(stored, demand)
   chosen = if stands { stored } else { new }
   rows = marked(chosen, basis)
-  proof only_the_pieces_count(
-    rows,
-    chosen,
-    garment,
-    stock_among(stored),
-    singer_ids,
-    singers,
-    together,
-  )
+  proof only_the_pieces_count(rows, chosen, stock_among(stored), demand)
   rows
 }
 
 // With nothing in between, planning a garment again leaves every row as the first plan did.
-pub fn twice_is_once(
-  stored: [StoredPiece],
-  garment: Garment,
-  singer_ids: [Int],
-  singers: Singers,
-  together: Pairs,
-) -> Bool {
-  proved require every b in 0..singer_ids.size, a in 0..b { singer_ids[a] < singer_ids[b] }
+pub fn twice_is_once(stored: [StoredPiece], demand: Demand) -> Bool {
+  proved require demand.is_in_id_order()
   claim succeeds and result
 
-  once = plan(stored, garment, singer_ids, singers, together) catch _ { return true }
-  plan(once, garment, singer_ids, singers, together) == once
+  once = plan(stored, demand) catch _ { return true }
+  plan(once, demand) == once
 }
 
 fn adds_work(new: [StoredPiece], stored: [StoredPiece]) -> Bool {
@@ -150,21 +108,14 @@ fn adds_work(new: [StoredPiece], stored: [StoredPiece]) -> Bool {
 proof fn only_the_pieces_count(
   a: [StoredPiece],
   b: [StoredPiece],
-  garment: Garment,
   stock: [Stocked],
-  singer_ids: [Int],
-  singers: Singers,
-  together: Pairs,
+  demand: Demand,
 ) {
   require has_same_pieces(a, b)
   claim remakes(a) == remakes(b) and has_no_work(a) == has_no_work(b)
-  claim if is_sound(b, garment, stock, singer_ids, singers, together) {
-    is_sound(a, garment, stock, singer_ids, singers, together)
-  }
+  claim if is_sound(b, stock, demand) { is_sound(a, stock, demand) }
 
-  claim if is_plan(b, garment, stock, singer_ids, singers, together) {
-    is_plan(a, garment, stock, singer_ids, singers, together)
-  }
+  claim if is_plan(b, stock, demand) { is_plan(a, stock, demand) }
 }
 
 pub fn marked(rows: [StoredPiece], basis: Int) -> List<StoredPiece> {

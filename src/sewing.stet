@@ -6,10 +6,10 @@ import server/db { Page, Tx }
 import server/http
 import server/verbs { Verbs }
 import ./access { Recording, Viewing }
+import ./demands { Demand }
 import ./fits { Fit }
 import ./garments { GarmentPaging, Piece }
-import ./pairs { Pairs }
-import ./piece_rows { Garment, Singers, StoredPiece, remakes, stock_among }
+import ./piece_rows { StoredPiece, remakes, stock_among }
 import ./pieces
 import ./replans
 
@@ -176,14 +176,11 @@ pub proof fn recording_is_no_change(
   after: [StoredPiece],
   from: Int,
   to: Int,
-  garment: Garment,
-  singer_ids: [Int],
-  singers: Singers,
-  together: Pairs,
+  demand: Demand,
 ) {
   require is_recorded(before, after, from, to), not before[from].singer_ids.is_empty()
-  require replans.is_unchanged(before, garment, singer_ids, singers, together)
-  claim replans.is_unchanged(after, garment, singer_ids, singers, together)
+  require replans.is_unchanged(before, demand)
+  claim replans.is_unchanged(after, demand)
 
   // The stock still comes first.
   spec had = stock_among(before).size
@@ -192,7 +189,7 @@ pub proof fn recording_is_no_change(
   prove to == min(from, had)
   prove every at, row in after { (row.stock_fit is not none) == (at < has) }
   piece_rows.stock_comes_first(after, has)
-  prove piece_rows.carries_over(after, garment, stock_among(after))
+  prove piece_rows.carries_over(after, demand.garment, stock_among(after))
 
   // The rows have the same singers, in another order.
   prove every at, row in after {
@@ -205,9 +202,9 @@ pub proof fn recording_is_no_change(
       == after[if at == from { to } else if to <= at < from { at + 1 } else { at }].singer_ids
   }
 
-  prove piece_rows.gives_one_piece_each(after, singer_ids)
-  prove piece_rows.fits_its_singers(after[to], singers)
-  prove every row in after { piece_rows.fits_its_singers(row, singers) }
+  prove piece_rows.gives_one_piece_each(after, demand.singer_ids)
+  prove piece_rows.fits_its_singers(after[to], demand.singers)
+  prove every row in after { piece_rows.fits_its_singers(row, demand.singers) }
 }
 
 // The rows are changed where they are, since a revived production may neither gain nor lose one.
