@@ -1,4 +1,7 @@
+import ./demands { Demand }
 import ./helpers { skirt, waist }
+import ./new_plans
+import ./pairs { Pairs }
 
 const gown = Garment { production_id: 1, id: 1, pattern: AsText(skirt(700, 660, 760)) }
 const larger: Fit = skirt(820, 780, 880)
@@ -12,7 +15,12 @@ fn stock_after(stock: [Stocked], waists: [fits.Millimetres]) -> List<Stocked> {
   }
 
   singers = Map.of(ids, id => (id, waist(waists[id - 1])))
-  stock_among(plan(stock, Demand { garment: gown, singer_ids: ids, singers, together }))
+  stock_among(new_plans.from_stock(stock, Demand {
+    garment: gown,
+    singer_ids: ids,
+    singers,
+    together,
+  }))
 }
 
 test "a piece stays sewn whatever work it's given, and is held only by those who keep it" {

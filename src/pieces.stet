@@ -4,9 +4,11 @@ import server/db { Tx }
 import ./access { Editing, Viewing }
 import ./demands { Demand }
 import ./piece_rows { Garment, StoredPiece, carries_over, stock_among }
+import ./plan_rules
 import ./quotas { Quota }
 import ./replans
 import ./stocks { Stocked }
+import ./stored_plans
 import ./wearers { Link, Wearers }
 
 // Returns each garment's pieces, in order. A garment that has none is left out.
@@ -259,9 +261,8 @@ pub fn clashing(production: Viewing, edit tx: Tx, garment_ids: [Int]) -> List<In
 
 fn has_clash(cast: Wearers, batch: Batch, id: Int) -> Bool {
   claim result
-    != piece_rows.keeps_apart(batch.pieces.get(id) else [], cast.together_in(batch.links, id))
+    != plan_rules.keeps_apart(batch.pieces.get(id) else [], cast.together_in(batch.links, id))
 
-  together = cast.together_in(batch.links, id)
   stored = batch.pieces.get(id) else []
-  stored.any(row => row.singer_ids.any(a => row.singer_ids.any(b => together.has(a, b))))
+  stored_plans.has_clash(stored, cast.together_in(batch.links, id))
 }

@@ -8,8 +8,11 @@ import json { Json }
 import xxh
 import ./demands { Demand }
 import ./fits { Fit, Millimetres }
-import ./piece_rows { StoredPiece, is_plan, is_sound, remakes, stock_among }
+import ./new_plans
+import ./piece_rows { StoredPiece, stock_among }
+import ./plan_rules { is_plan, is_sound, remakes }
 import ./stocks { Stocked }
+import ./stored_plans
 
 // All that a plan depends on, apart from the stock.
 data Basis is Json { pattern: Fit, wearers: List<Wearer> }
@@ -68,20 +71,19 @@ pub spec fn is_replan(rows: [StoredPiece], stored: [StoredPiece], demand: Demand
 pub fn plan(stored: [StoredPiece], demand: Demand) -> List<StoredPiece> {
   proved require demand.is_in_id_order()
   claim if succeeds { is_replan(result, stored, demand) }
-
   claim succeeds or demand.lacks_a_measurement()
 
   // Even a plan that's no worse would differ for no reason, since the stored one has made new
   // holds.
   basis = fingerprint(demand)
-  if stored.all(row => row.planned_for == basis) and piece_rows.still_serves(stored, demand) {
+  if stored.all(row => row.planned_for == basis) and stored_plans.still_serves(stored, demand) {
     return stored
   }
 
-  new = piece_rows.plan(stock_among(stored), demand)
+  new = new_plans.from_stock(stock_among(stored), demand)
   stands = adds_work(new, stored)
     and stored.all(row => row.planned_for is none or row.planned_for == basis)
-    and piece_rows.still_serves(stored, demand)
+    and stored_plans.still_serves(stored, demand)
   chosen = if stands { stored } else { new }
   rows = marked(chosen, basis)
   proof only_the_pieces_count(rows, chosen, stock_among(stored), demand)

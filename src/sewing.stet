@@ -9,8 +9,9 @@ import ./access { Recording, Viewing }
 import ./demands { Demand }
 import ./fits { Fit }
 import ./garments { GarmentPaging, Piece }
-import ./piece_rows { StoredPiece, remakes, stock_among }
+import ./piece_rows { StoredPiece, stock_among }
 import ./pieces
+import ./plan_rules { remakes }
 import ./replans
 
 pub fn add_routes(edit router: http.Router<Text>) {
@@ -202,9 +203,9 @@ pub proof fn recording_is_no_change(
       == after[if at == from { to } else if to <= at < from { at + 1 } else { at }].singer_ids
   }
 
-  prove piece_rows.gives_one_piece_each(after, demand.singer_ids)
-  prove piece_rows.fits_its_singers(after[to], demand.singers)
-  prove every row in after { piece_rows.fits_its_singers(row, demand.singers) }
+  prove plan_rules.gives_one_piece_each(after, demand.singer_ids)
+  prove plan_rules.fits_its_singers(after[to], demand.singers)
+  prove every row in after { plan_rules.fits_its_singers(row, demand.singers) }
 }
 
 // The rows are changed where they are, since a revived production may neither gain nor lose one.
