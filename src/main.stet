@@ -98,12 +98,12 @@ claim never uses revivals.copy_garments except [revivals.revive]
 // sewing.
 claim never uses Editing.pieces except [
   pieces.replace_pieces,
-  pieces.mark_pieces,
+  pieces.save_fingerprint,
   revivals.copy_parts,
 ]
 
 claim never uses pieces.replace_pieces except [pieces.replan_garment, pieces.save_stock]
-claim never uses pieces.mark_pieces except [pieces.replan_garment]
+claim never uses pieces.save_fingerprint except [pieces.replan_garment]
 claim never uses pieces.replan_garment except [pieces.replan]
 claim never uses pieces.save_stock except [pieces.restock]
 claim never uses revivals.copy_parts except [revivals.copy_garments]

@@ -20,7 +20,7 @@ pub fn from_stock(stock: [Stocked], demand: Demand) -> List<StoredPiece> {
   wearing = singer_ids.map(id => copy demand.singer(id))
   positions = together.by_position(singer_ids)
   keeping = singer_ids.map(id => held_by(stock, id))
-  planned = plans.plan(
+  planned = plans.share_out(
     garment.pattern.value,
     stocks.fits_of(stock),
     wearing,
@@ -77,7 +77,7 @@ fn to_rows(
       fit: AsText(piece.after else piece.before),
       singer_ids: worn_by(planned, singer_ids, at),
       was_sewn: at < stock.size and stock[at].was_sewn,
-      planned_for: none,
+      fingerprint: none,
     })
   }
 

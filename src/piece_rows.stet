@@ -6,7 +6,7 @@ import ./fits { Fit, Sizing }
 import ./plans { Work }
 import ./stocks { Stocked }
 
-pub data StoredPiece is Row {
+pub data StoredPiece {
   production_id: Int,
   garment_id: Int,
   number: Int,
@@ -15,8 +15,10 @@ pub data StoredPiece is Row {
   fit: AsText<Fit>,         // once the sewing is done
   singer_ids: List<Int>,
   was_sewn: Bool,     // Some sewing on it has been recorded in this production.
-  planned_for: Int?,  // a fingerprint of what it was planned for, which replans.stet explains
+  fingerprint: Int?,  // of what it was planned for, as replans.stet explains
 }
+
+pub StoredPiece is Row { fingerprint as "planned_for" }
 
 pub data Garment is Row { production_id: Int, id: Int, pattern: AsText<Fit> }
 
@@ -94,7 +96,7 @@ pub fn unplanned(garment: Garment, stock: [Stocked]) -> List<StoredPiece> {
     fit: AsText(stock[at].fit),
     singer_ids: stock[at].holder_ids,
     was_sewn: stock[at].was_sewn,
-    planned_for: none,
+    fingerprint: none,
   })
 }
 

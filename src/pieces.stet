@@ -1,5 +1,10 @@
 // The physical pieces of each garment, as they're stored: what has to be done to each, and who
-// wears it. replans.stet decides that, and this module feeds it and saves its answers.
+// wears it. Planning a garment takes four steps, each of which calls the next:
+//
+// - `replan`, here, loads its rows and its singers, and saves the answer.
+// - `replans.keep_or_replace` chooses between the stored plan and a new one.
+// - `new_plans.from_stock` makes the new one, as rows.
+// - `plans.share_out` decides who has which piece.
 import server/db { Tx }
 import ./access { Editing, Viewing }
 import ./demands { Demand }
@@ -167,15 +172,20 @@ fn replan_garment(production: Editing, edit tx: Tx, cast: Wearers, batch: Batch,
     saved_in.id == production.id and garment_id == id and is_plan_for(rows, cast, batch, id)
   }
 
-  claim before mark_pieces(saved_in, _, garment_id, basis) {
+  claim before save_fingerprint(saved_in, _, garment_id, fingerprint) {
     saved_in.id == production.id
       and garment_id == id
-      and is_plan_for(replans.marked(batch.pieces.get(id) else [], basis), cast, batch, id)
+      and is_plan_for(
+        replans.with_fingerprint(batch.pieces.get(id) else [], fingerprint),
+        cast,
+        batch,
+        id,
+      )
   }
 
   claim if succeeds {
     replace_pieces returned _
-      or mark_pieces returned _
+      or save_fingerprint returned _
       or is_plan_for(batch.pieces.get(id) else [], cast, batch, id)
   }
 
@@ -184,12 +194,19 @@ fn replan_garment(production: Editing, edit tx: Tx, cast: Wearers, batch: Batch,
   singer_ids = cast.of_garment(batch.links, id)
   Quota.singers_per_garment.check(singer_ids.size)
   together = cast.together_in(batch.links, id)
-  rows = replans.plan(stored, Demand { garment, singer_ids, singers: cast.measurements, together })
+  rows = replans.keep_or_replace(stored, Demand {
+    garment,
+    singer_ids,
+    singers: cast.measurements,
+    together,
+  })
+
   Quota.pieces_per_garment.check(rows.size)
   if rows == stored { return rows.size }
 
-  if rows.first()?.planned_for is some(basis) and rows == replans.marked(stored, basis) {
-    mark_pieces(production, edit tx, id, basis)
+  if rows.first()?.fingerprint is some(fingerprint)
+      and rows == replans.with_fingerprint(stored, fingerprint) {
+    save_fingerprint(production, edit tx, id, fingerprint)
   } else {
     replace_pieces(production, edit tx, id, rows)
   }
@@ -198,9 +215,9 @@ fn replan_garment(production: Editing, edit tx: Tx, cast: Wearers, batch: Batch,
 }
 
 // This is several times quicker than writing their fits again.
-fn mark_pieces(production: Editing, edit tx: Tx, garment_id: Int, basis: Int) {
+fn save_fingerprint(production: Editing, edit tx: Tx, garment_id: Int, fingerprint: Int) {
   tx.execute(
-    "update {production.pieces()} set planned_for = {basis} where garment_id = {garment_id}"
+    "update {production.pieces()} set planned_for = {fingerprint} where garment_id = {garment_id}"
   )
 }
 

@@ -124,7 +124,7 @@ fn taken_from(worn: [Size?], together: Pairs, who: Size) -> List<Size> {
 
 // `together` has the positions of singers who wear the garment at the same time. `keeping` has the
 // position of the sewn piece that each was keeping, if any.
-pub fn plan(
+pub fn share_out(
   pattern: [Sizing],
   stock: [Fit],
   singers: [Measurements],

@@ -5,7 +5,7 @@ const usual: Fit = skirt(700, 660, 760)
 
 // Nothing has been sewn yet, so nobody holds a piece.
 fn first_plan(pattern: [Sizing], stock: [Fit], singers: [Measurements], together: Pairs) -> Plan {
-  plan(pattern, stock, singers, together, List.filled(singers.size, none))
+  share_out(pattern, stock, singers, together, List.filled(singers.size, none))
 }
 
 fn plan_for(stock: [Fit], waists: [fits.Millimetres]) -> Plan {
@@ -387,7 +387,7 @@ const tunic: Fit = skirt(700, 660, 760, ease: 10)
 // Each singer has a waist, and may be keeping a piece.
 fn replan(stock: [Fit], singers: [(fits.Millimetres, Size?)], together: [(Int, Int)] = []) -> Plan {
   bodies = singers.map(singer => waist(singer.0))
-  plan(usual, stock, bodies, pairs_of(together), singers.map(singer => singer.1))
+  share_out(usual, stock, bodies, pairs_of(together), singers.map(singer => singer.1))
 }
 
 test "a holder keeps a piece ahead of an earlier singer, who has another altered" {
@@ -432,7 +432,13 @@ fn recast(stock: [SmallPiece], bodies: [SmallBody], drawn: [Hold?]) -> Recast {
 
 fn Recast.planned(self, count: Size, stock: [SmallPiece], together: Pairs) -> Plan {
   bodies = @cast.map(body => body.measurements())
-  plan(small_pattern.fit(count), stock.map(piece => piece.fit(count)), bodies, together, @keeping)
+  share_out(
+    small_pattern.fit(count),
+    stock.map(piece => piece.fit(count)),
+    bodies,
+    together,
+    @keeping,
+  )
 }
 
 // Returns a turn for each singer whose hold stands.

@@ -77,7 +77,7 @@ spec fn is_recorded(before: [StoredPiece], after: [StoredPiece], from: Int, to: 
       work: :keep,
       stock_fit: before[from].fit,
       was_sewn: true,
-      planned_for: none,
+      fingerprint: none,
     })
     and every at, row in after {
       at == to or is_same_piece(row, before[if to < at <= from { at - 1 } else { at }])
@@ -164,7 +164,7 @@ fn after_sewing(stored: [StoredPiece], at: Size) -> List<StoredPiece> {
     work: :keep,
     stock_fit: piece.fit,
     was_sewn: true,
-    planned_for: none,
+    fingerprint: none,
   })
 
   List.filled_by(rows.size, position => StoredPiece { ..rows[position], number: position + 1 })
@@ -216,7 +216,7 @@ fn save_pieces(production: Recording, edit tx: Tx, before: [StoredPiece], after:
       update {production.pieces()}
       set work = {row.work}, stock_fit = {row.stock_fit}, fit = {row.fit},
         singer_ids = {row.singer_ids}::int8[], was_sewn = {row.was_sewn},
-        planned_for = {row.planned_for}
+        planned_for = {row.fingerprint}
       where garment_id = {row.garment_id} and number = {row.number}
       """)
   }

@@ -2,8 +2,8 @@
 // each step, staff and the buyer have to be shown just what the model has.
 //
 // The model works out each garment's pieces from nothing, every time, until some sewing on it is
-// recorded, or a rename leaves it with other pieces than that would give. It shares only plans.plan
-// with the server, which has proofs and tests of its own.
+// recorded, or a rename leaves it with other pieces than that would give. It shares only
+// plans.share_out with the server, which has proofs and tests of its own.
 import json { Json }
 import server/scenarios { Reply, TestClient }
 import ./fits { Fit, Measurements, Millimetres, Sizing }
@@ -171,7 +171,7 @@ fn Production.plan(self, garment: Garment, before: [Piece]) -> List<Piece> {
 
   bodies = ids.map(id => @measurements[id - 1])
   keeping = ids.map(id => sewn_piece_kept_by(before, id))
-  plan = plans.plan(garment.pattern, garment.stock, bodies, together, keeping)
+  plan = plans.share_out(garment.pattern, garment.stock, bodies, together, keeping)
   List.filled_by(plan.pieces.size, at => Piece {
     work: plan.pieces[at].work(),
     was_sewn: at < before.size and before[at].was_sewn,
