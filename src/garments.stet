@@ -10,7 +10,7 @@ import server/verbs { Verbs }
 import ./access { Editing, Viewing }
 import ./api { Added, Name }
 import ./fits { Fit, Measure }
-import ./piece_rows { StoredPiece }
+import ./piece_rows { StoredPiece, stock_among }
 import ./pieces
 import ./plans { Work }
 import ./quotas { Quota }
@@ -50,13 +50,13 @@ spec fn is_restocked(
   given: List<Fit>?,
 ) -> Bool {
   after Editing.garments returned _ {
-    any pieces.restock(production, _, garment, stock, _) returned _ {
+    any pieces.restock(production, _, id, rows) returned _ {
       production.id == production_id
-        and garment.id == garment_id
+        and id == garment_id
         and if given is some(fits) {
-          stocks.is_replaced(before, fits, stock)
+          stocks.is_replaced(before, fits, stock_among(rows))
         } else {
-          stock == before
+          stock_among(rows) == before
         }
     }
   }
@@ -73,7 +73,11 @@ fn add_garment(production: Editing, edit tx: Tx, new: NewGarment) -> Created<Add
     values ({production.id}, {new.name}, {AsText(new.pattern)}) returning id
     """))
   Quota.garments_per_production.check_rows(edit tx, production.viewing().garments())
-  save_parts(production, edit tx, id, new, stocks.replaced([], new.stock else [new.pattern]), [])
+  stock = new.stock else [new.pattern]
+  check_measures(new.pattern, stock)
+  save_lengths(production, edit tx, id, new.fabrics)
+  rows = piece_rows.first_stocked(new.saved_as(production, id), stock)
+  pieces.restock(production, edit tx, id, rows)
   Created(Added { id })
 }
 
@@ -83,7 +87,7 @@ fn replace_garment(production: Editing, edit tx: Tx, id: Int, new: NewGarment) {
     any pieces.of_garment(from, _, garment_id) returned stored {
       from.id == production.id
         and garment_id == id
-        and is_restocked(production.id, id, piece_rows.stock_among(stored), new.stock)
+        and is_restocked(production.id, id, stock_among(stored), new.stock)
     }
   }
 
@@ -93,25 +97,27 @@ fn replace_garment(production: Editing, edit tx: Tx, id: Int, new: NewGarment) {
   }
 
   claim if succeeds and new.stock is none {
-    (any pieces.of_garment returned stored { piece_rows.stock_among(stored).is_empty() })
+    (any pieces.of_garment returned stored { stock_among(stored).is_empty() })
       or any pattern_of returned was { fits.is_same(was, new.pattern) }
   }
 
   stored = pieces.of_garment(production.viewing(), edit tx, id)
-  before = piece_rows.stock_among(stored)
-  if new.stock is none and not before.is_empty() {
+  stock = new.stock else stocks.fits_of(stock_among(stored))
+  if new.stock is none and not stock.is_empty() {
     error.check(
       fits.is_same(pattern_of(production.viewing(), edit tx, id), new.pattern),
       "the pattern has changed, so send `stock` to say what its pieces measure",
     )
   }
 
-  stock = if new.stock is some(given) { stocks.replaced(before, given) } else { before }
   _ = error.found(tx.execute_one<Int>("""
     update {production.garments()} set name = {new.name}, pattern = {AsText(new.pattern)}
     where id = {id} returning id
     """))
-  save_parts(production, edit tx, id, new, stock, stored)
+  check_measures(new.pattern, stock)
+  save_lengths(production, edit tx, id, new.fabrics)
+  rows = piece_rows.restocked(stored, new.saved_as(production, id), stock)
+  pieces.restock(production, edit tx, id, rows)
 }
 
 fn pattern_of(production: Viewing, edit tx: Tx, id: Int) -> Fit {
@@ -122,17 +128,12 @@ fn delete_garment(production: Editing, edit tx: Tx, id: Int) {
   tx.must_change("delete from {production.garments()} where id = {id}")
 }
 
-fn save_parts(
-  production: Editing,
-  edit tx: Tx,
-  id: Int,
-  new: NewGarment,
-  stock: [Stocked],
-  stored: [StoredPiece],
-) {
-  check_measures(new.pattern, stock)
+fn NewGarment.saved_as(self, production: Editing, id: Int) -> piece_rows.Garment {
+  piece_rows.Garment { production_id: production.id, id, pattern: AsText(@pattern) }
+}
 
-  fabric_ids = new.fabrics.map(length => length.fabric_id)
+fn save_lengths(production: Editing, edit tx: Tx, id: Int, lengths: [Length]) {
+  fabric_ids = lengths.map(length => length.fabric_id)
   error.check(Set.of(fabric_ids).size == fabric_ids.size, "a fabric is listed twice")
   fabrics = access.fabrics(production.staff.by)
   api.check_found(
@@ -142,19 +143,17 @@ fn save_parts(
   )
 
   rows =
-    new.fabrics.map(length => StoredLength { production_id: production.id, garment_id: id, length })
+    lengths.map(length => StoredLength { production_id: production.id, garment_id: id, length })
   tx.execute("delete from {production.lengths()} where garment_id = {id}")
   _ = tx.insert_all(production.lengths(), rows)
-  garment = piece_rows.Garment { production_id: production.id, id, pattern: AsText(new.pattern) }
-  pieces.restock(production, edit tx, garment, stock, stored)
 }
 
 // A piece that left out one of the pattern's measures would be reused without a look at that.
-fn check_measures(pattern: Fit, stock: [Stocked]) {
+fn check_measures(pattern: Fit, stock: [Fit]) {
   measures = sorted_measures(pattern)
   error.check(Set.of(measures).size == measures.size, "the pattern lists a measure twice")
   error.check(
-    stock.all(piece => sorted_measures(piece.fit) == measures),
+    stock.all(fit => sorted_measures(fit) == measures),
     "each piece in stock needs the same measures as the pattern",
   )
 }
@@ -218,7 +217,7 @@ fn with_parts(production: Viewing, edit tx: Tx, garments: [StoredGarment]) -> Li
       name: garment.name,
       pattern: garment.pattern.value,
       fabrics: (lengths.get(garment.id) else []).map(stored => stored.length),
-      stock: stocks.fits_of(piece_rows.stock_among(own_pieces)),
+      stock: stocks.fits_of(stock_among(own_pieces)),
       pieces: own_pieces.map(piece => describe(piece)),
     }
   })

@@ -22,6 +22,8 @@ pub StoredPiece is Row { fingerprint as "planned_for" }
 
 pub data Garment is Row { production_id: Int, id: Int, pattern: AsText<Fit> }
 
+// ## From rows to stock
+
 pub fn stock_among(pieces: [StoredPiece]) -> List<Stocked> {
   claim result.size == pieces.count(piece => piece.stock_fit is not none)
   claim every piece in pieces {
@@ -57,21 +59,45 @@ fn StoredPiece.stocked(self) -> Stocked? {
   }
 }
 
-// Returns rows for a stock that's about to be planned. If that's the stock that the garment had,
-// they keep their plan, and only the order of their measures follows the new lists.
-pub fn restocked(stored: [StoredPiece], garment: Garment, stock: [Stocked]) -> List<StoredPiece> {
-  claim stock_among(result) == stock or result == unplanned(garment, stock)
+// ## From stock to rows
 
-  relisted = List.filled_by(stored.size, at => {
-    order = if at < stock.size { stock[at].fit } else { garment.pattern.value }
-    StoredPiece {
-      ..stored[at],
-      stock_fit: stored[at].stock_fit.map(fit => in_order_of(order, fit.value)),
-      fit: in_order_of(order, stored[at].fit.value),
+// Returns the rows of a garment that's just been added, which has these pieces.
+pub fn first_stocked(garment: Garment, given: [Fit]) -> List<StoredPiece> {
+  claim stocks.is_replaced([], given, stock_among(result))
+
+  unplanned(garment, given.map(fit => Stocked { fit }))
+}
+
+// Returns a garment's rows once its stock has been replaced with these pieces. If they're the ones
+// that it had, the rows keep their plan, since sending the same stock again isn't a change.
+pub fn restocked(stored: [StoredPiece], garment: Garment, given: [Fit]) -> List<StoredPiece> {
+  claim stocks.is_replaced(stock_among(stored), given, stock_among(result))
+
+  if has_stock(stored, given) {
+    relisted(stored, garment, given)
+  } else {
+    unplanned(garment, stocks.replaced(stock_among(stored), given))
+  }
+}
+
+// The rows' stock is just these pieces, in this order, though each may list its measures otherwise.
+fn has_stock(rows: [StoredPiece], given: [Fit]) -> Bool {
+  given.size <= rows.size and every at, row in rows {
+    if at < given.size {
+      row.stock_fit is some(fit) and fits.is_same(fit.value, given[at])
+    } else {
+      row.stock_fit is none
     }
-  })
+  }
+}
 
-  if stock_among(relisted) == stock { relisted } else { unplanned(garment, stock) }
+// Lists each row's measures in the order in which they've just been given.
+fn relisted(stored: [StoredPiece], garment: Garment, given: [Fit]) -> List<StoredPiece> {
+  List.filled_by(stored.size, at => StoredPiece {
+    ..stored[at],
+    stock_fit: given.get(at).map(fit => AsText(copy fit)),
+    fit: in_order_of(given.get(at) else garment.pattern.value, stored[at].fit.value),
+  })
 }
 
 // Any measures that `order` doesn't have come last.
@@ -80,8 +106,8 @@ fn in_order_of(order: [Sizing], fit: [Sizing]) -> AsText<Fit> {
   AsText(fit.sorted_by(sizing => measures.find(sizing.measure) else measures.size))
 }
 
-// Only the stock's holders wear anything.
-pub fn unplanned(garment: Garment, stock: [Stocked]) -> List<StoredPiece> {
+// Returns a row for each piece in stock, which only its holders wear.
+fn unplanned(garment: Garment, stock: [Stocked]) -> List<StoredPiece> {
   claim result.size == stock.size and carries_over(result, garment, stock)
   claim every at, row in result {
     row.singer_ids == stock[at].holder_ids and (row.work == :keep or row.singer_ids.is_empty())

@@ -8,11 +8,10 @@
 import server/db { Tx }
 import ./access { Editing, Viewing }
 import ./demands { Demand }
-import ./piece_rows { Garment, StoredPiece, carries_over, stock_among }
+import ./piece_rows { Garment, StoredPiece }
 import ./plan_rules
 import ./quotas { Quota }
 import ./replans
-import ./stocks { Stocked }
 import ./stored_plans
 import ./wearers { Link, Wearers }
 
@@ -28,46 +27,32 @@ pub fn of_garment(production: Viewing, edit tx: Tx, id: Int) -> List<StoredPiece
   tx.all<StoredPiece>("select * from {production.pieces()} where garment_id = {id} order by number")
 }
 
-// Replaces a garment's stored pieces with those that the house has, and plans it again.
-pub fn restock(
-  production: Editing,
-  edit tx: Tx,
-  garment: Garment,
-  stock: [Stocked],
-  stored: [StoredPiece],
-) {
-  claim before save_stock(saved_in, _, of, saved, was) {
-    saved_in.id == production.id and of == garment and saved == stock and was == stored
+// Replaces a garment's rows with these, which hold its stock, and plans it again. Saving them only
+// to load them again costs a few statements. But it leaves `replan` as the one way to plan a
+// garment, with its claims and its quotas, and that starts from the stored rows.
+pub fn restock(production: Editing, edit tx: Tx, garment_id: Int, rows: [StoredPiece]) {
+  claim before save_stock(saved_in, _, id, saved) {
+    saved_in.id == production.id and id == garment_id and saved == rows
   }
 
   claim if succeeds {
     save_stock returned _
-      and after save_stock returned _ { is_replanned(production.id, [garment.id]) }
+      and after save_stock returned _ { is_replanned(production.id, [garment_id]) }
   }
 
-  save_stock(production, edit tx, garment, stock, stored)
-  replan(production, edit tx, [garment.id])
+  save_stock(production, edit tx, garment_id, rows)
+  replan(production, edit tx, [garment_id])
 }
 
-fn save_stock(
-  production: Editing,
-  edit tx: Tx,
-  garment: Garment,
-  stock: [Stocked],
-  stored: [StoredPiece],
-) {
-  claim before replace_pieces(saved_in, _, id, rows) {
-    saved_in.id == production.id
-      and id == garment.id
-      and rows == piece_rows.restocked(stored, garment, stock)
-      and (stock_among(rows) == stock
-        or (rows.size == stock.size and carries_over(rows, garment, stock)))
+fn save_stock(production: Editing, edit tx: Tx, garment_id: Int, rows: [StoredPiece]) {
+  claim before replace_pieces(saved_in, _, id, saved) {
+    saved_in.id == production.id and id == garment_id and saved == rows
   }
 
   claim if succeeds { replace_pieces returned _ }
 
-  Quota.pieces_per_garment.check(stock.size)
-  replace_pieces(production, edit tx, garment.id, piece_rows.restocked(stored, garment, stock))
+  Quota.pieces_per_garment.check(rows.count(row => row.stock_fit is not none))
+  replace_pieces(production, edit tx, garment_id, rows)
 }
 
 // ## Planning
