@@ -7,6 +7,10 @@ pub fn skirt(size: Millimetres, min: Millimetres, max: Millimetres, ease: Ease =
 
 pub fn waist(size: Millimetres) -> Measurements { Map.of_pairs([(:waist, size)]) }
 
+pub fn waist_and_chest(waist: Millimetres, chest: Millimetres) -> Measurements {
+  Map.of_pairs([(:waist, waist), (:chest, chest)])
+}
+
 // ## Drawn singers and pieces
 // With so few sizes, singers often tie and pieces often overlap. Each piece lists its measures in
 // an order of its own.

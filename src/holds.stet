@@ -1,7 +1,7 @@
 // A singer who's keeping a piece that was sewn for this production has a hold on it, so that a
 // later plan doesn't hand it to someone else, or have it altered.
 import ./fits { Fit, Measurements, fits_as_it_is }
-import ./matching { Needs, Worn }
+import ./needs { Needs, Worn }
 import ./pairs { Pairs }
 
 // Each singer who still fits the piece that they hold wears it, unless an earlier holder does, and

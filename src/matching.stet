@@ -1,16 +1,7 @@
-// Chooses which singer should have which piece from stock. Taking the first that will do can use up
-// the only piece that a later singer could wear, and cost the house a new one.
-//
-// It's quick, but it can settle a tie wrongly, so turns.stet takes over if anyone goes without.
-// These are only proposals. plans.stet checks each, so a slip here can't put anyone in the wrong
-// garment.
+// The first of the two searches that proposals.stet describes. It puts singers who could share a
+// piece into groups, and matches as many groups to pieces as it can.
 import ./fits { Fit }
-
-// How each piece in stock is needed, or none for one that can't be had.
-pub type Needs = List<Fit?>
-
-// The position of each singer's piece, or none if they have none.
-pub type Worn = List<Size?>
+import ./needs { Needs, Worn, unaltered }
 
 // Singers who will share a piece. They can only have one that they all need the same way.
 data Group { singers: List<Size>, needs: Needs, needs_no_alteration: Bool }
@@ -64,11 +55,6 @@ fn group_of_one(stock: [Fit], who: Size, open: Needs) -> Group {
 fn needs_of(stock: [Fit], open: Needs) -> Needs {
   kept = unaltered(stock, open)
   if kept.any(fit => fit is not none) { kept } else { open }
-}
-
-// Leaves only the pieces that are needed just as they are.
-pub fn unaltered(stock: [Fit], needs: Needs) -> Needs {
-  Needs.filled_by(stock.size, at => if needs[at] == stock[at] { needs[at] } else { none })
 }
 
 fn Group.can_share_with(self, other: Group) -> Bool {

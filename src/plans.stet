@@ -7,9 +7,8 @@ import ./fits {
   within_limits,
 }
 import ./holds
-import ./matching
 import ./pairs { Pairs }
-import ./turns
+import ./proposals
 
 pub data Piece {
   is_new: Bool,
@@ -196,14 +195,7 @@ pub fn share_out(
 
   held = holds.standing(keeping, stock, singers, together)
   options = holds.options(held, stock, singers, together)
-  usual = matching.propose(stock, options)
-  if together.is_empty() {
-    // If the stock dresses everyone, there's no tie to settle.
-    first = complete(pattern, stock, singers, together, held, usual)
-    if first.pieces.size == stock.size { return first }
-  }
-
-  proposed = turns.propose(stock, options, together, usual)
+  proposed = proposals.propose(stock, options, together)
   complete(pattern, stock, singers, together, held, proposed)
 }
 

@@ -1,5 +1,5 @@
 import random
-import ./helpers { Allowance, SmallBody, SmallPiece, skirt, waist }
+import ./helpers { Allowance, SmallBody, SmallPiece, skirt, waist, waist_and_chest }
 
 const usual: Fit = skirt(700, 660, 760)
 
@@ -70,6 +70,19 @@ test "singers who could share a piece take spare ones, if a third can wear no ot
     skirt(715, 695, 735, ease: 10),
   ]
   expect plan_for(stock, [692, 708, 750]).works() == [:alter, :keep, :keep]
+}
+
+// Taking turns would dress everyone too, but in other pieces.
+test "singers whom matching leaves out take the first pieces that are open to them" {
+  stock = [
+    (skirt(701, 701, 703), skirt(700, 697, 701, ease: 1)),
+    (skirt(702, 702, 703), skirt(700, 699, 701)),
+    (skirt(702, 701, 703), skirt(703, 701, 703)),
+    (skirt(702, 701, 703), skirt(701, 701, 704)),
+  ].map(((lower, upper)) => lower + [Sizing { ..upper[0], measure: :chest }])
+  sizes = [(703, 700), (703, 701), (701, 703), (701, 701)]
+  singers = sizes.map(((waist, chest)) => waist_and_chest(waist, chest))
+  expect first_plan(stock[0], stock, singers, Pairs()).worn == [1, 3, 2, 0]
 }
 
 test "the search for a better sharing ends, however many there are to try" {

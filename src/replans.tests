@@ -3,10 +3,10 @@ import json
 import random { Rng }
 import server/test_db
 import ./fits { Fit }
+import ./helpers { waist_and_chest }
 import ./staging {
   Cast, Design, Show, altered, as_guards, by_waist, by_waist_and_chest, change_rows, chorus, cut,
-  gown, gown_for, guards, measure, outfit_json, stage, tunic, waist_and_chest, with_row_rules,
-  with_server,
+  gown, gown_for, guards, measure, outfit_json, stage, tunic, with_row_rules, with_server,
 }
 
 with staging

@@ -8,7 +8,7 @@ import server/test_db
 import ./access { Job }
 import ./database
 import ./fits { Fit, Measurements, Millimetres, Sizing }
-import ./helpers { skirt, waist }
+import ./helpers { skirt, waist, waist_and_chest }
 import ./main
 import ./row_rules
 
@@ -64,10 +64,6 @@ pub fn add_fabric(client: TestClient, name: Str, supplier: Str = "Lyon") -> Int 
 }
 
 // ## Singers
-
-pub fn waist_and_chest(waist: Millimetres, chest: Millimetres) -> Measurements {
-  Map.of_pairs([(:waist, waist), (:chest, chest)])
-}
 
 pub fn singer_json(measurements: Measurements, name: Str = "Maria") -> Text {
   json.object().put("name", name).put("measurements", measurements).finish()

@@ -1,10 +1,9 @@
-// Shares out the stock of a garment whose singers compete for it. Those who fit a piece as it is
-// take a turn at keeping one, and then all who are left take a turn at having one altered. On a
-// turn, earlier singers may be moved to other pieces, but none loses what their own turn won.
-//
-// Like those of matching.stet, these are only proposals, which plans.stet checks.
+// The second of the two searches that proposals.stet describes, for singers who are together or who
+// compete for the stock. Those who fit a piece as it is take a turn at keeping one, and then all
+// who are left take a turn at having one altered. On a turn, earlier singers may be moved to other
+// pieces, but none loses what their own turn won.
 import ./fits { Fit }
-import ./matching { Needs, Worn }
+import ./needs { Needs, Worn, unaltered }
 import ./pairs { Pairs }
 
 // A full search can take exponential time. Once a garment's search has had to undo this many moves,
@@ -14,7 +13,7 @@ const undos_per_garment = 300
 
 type Search {
   together: read Pairs,
-  usual: [Size?],
+  matched: [Size?],
   needs: List<Needs>,
   worn: Worn,
   is_settled: List<Bool>,        // for each singer, whether this turn has placed them
@@ -22,12 +21,12 @@ type Search {
   undos_left: Size = undos_per_garment,
 }
 
-// `usual` has matching.stet's proposals, which are followed where nothing is in the way.
-pub fn propose(stock: [Fit], take options: List<Needs>, together: Pairs, usual: [Size?]) -> Worn {
+// `matched` has matching.stet's proposals, which are followed where nothing is in the way.
+pub fn propose(stock: [Fit], take options: List<Needs>, together: Pairs, matched: [Size?]) -> Worn {
   var search = Search {
     together,
-    usual,
-    needs: options.map(needs => matching.unaltered(stock, needs)),
+    matched,
+    needs: options.map(needs => unaltered(stock, needs)),
     worn: List.filled(options.size, none),
     is_settled: List.filled(options.size, false),
   }
@@ -84,6 +83,6 @@ fn Search.moves(self, who: Size) -> List<Move> {
   }
 
   moves.retain(move => @needs[who][move.piece] is not none)
-  moves.sort_by(move => (move.displaced.size, move.is_spare, @usual[who] != move.piece))
+  moves.sort_by(move => (move.displaced.size, move.is_spare, @matched[who] != move.piece))
   moves
 }
