@@ -328,23 +328,38 @@ fn can_all_win(stock: [SmallPiece], together: Pairs, taken: [Turn], given: List<
   false
 }
 
+// Returns each singer's work, once they've all taken their turns. The holders have won theirs
+// already, and `held` has their pieces.
+fn work_by_turns(
+  count: Size,
+  stock: [SmallPiece],
+  cast: [SmallBody],
+  together: Pairs,
+  holders: [Turn] = [],
+  held: List<Int> = [],
+) -> List<Work> {
+  var won = copy holders, works = List.filled(cast.size, Work.remake)
+  for holder in holders { works[holder.who] = :keep }
+  for must_keep in [true, false] {
+    for who, body in cast {
+      turn = Turn { who, body: body.sizes(count), must_keep }
+      if works[who] != :remake or not can_all_win(stock, together, won + [turn], held) { continue }
+      won.push(turn)
+      works[who] = if must_keep { :keep } else { :alter }
+    }
+  }
+
+  works
+}
+
+fn Plan.work_by_singer(self) -> List<Work> {
+  @worn.filter_map(at => at).map(at => @pieces[at].work())
+}
+
 fn expect_turns(stock: [SmallPiece], cast: [SmallBody], together: Pairs) {
   for count in 1..=3 {
-    var won = List<Turn>(), expected = List.filled(cast.size, Work.remake)
-    for must_keep in [true, false] {
-      for who, body in cast {
-        turn = Turn { who, body: body.sizes(count), must_keep }
-        if expected[who] != :remake or not can_all_win(stock, together, won + [turn], []) {
-          continue
-        }
-
-        won.push(turn)
-        expected[who] = if must_keep { :keep } else { :alter }
-      }
-    }
-
     planned = small_plan(count, stock, cast, together: together)
-    expect planned.worn.filter_map(at => at).map(at => planned.pieces[at].work()) == expected
+    expect planned.work_by_singer() == work_by_turns(count, stock, cast, together)
   }
 }
 
@@ -398,32 +413,36 @@ test "a revival with the same singers has nothing to sew, whoever is together" (
 const tunic: Fit = skirt(700, 660, 760, ease: 10)
 
 // Each singer has a waist, and may be keeping a piece.
-fn replan(stock: [Fit], singers: [(fits.Millimetres, Size?)], together: [(Int, Int)] = []) -> Plan {
+fn plan_with_holds(
+  stock: [Fit],
+  singers: [(fits.Millimetres, Size?)],
+  together: [(Int, Int)] = [],
+) -> Plan {
   bodies = singers.map(singer => waist(singer.0))
   share_out(usual, stock, bodies, pairs_of(together), singers.map(singer => singer.1))
 }
 
 test "a holder keeps a piece ahead of an earlier singer, who has another altered" {
-  expect replan([tunic], [(700, none), (705, 0)], [(0, 1)]).worn == [1, 0]
-  expect replan([tunic, skirt(740, 700, 800)], [(700, none), (705, 0)], [(0, 1)]).works()
+  expect plan_with_holds([tunic], [(700, none), (705, 0)], [(0, 1)]).worn == [1, 0]
+  expect plan_with_holds([tunic, skirt(740, 700, 800)], [(700, none), (705, 0)], [(0, 1)]).works()
     == [:keep, :alter]
 }
 
 test "a holder isn't moved, either to share a piece or to save a remake" {
-  expect replan([tunic, tunic], [(700, 1), (700, 0)]).worn == [1, 0]
-  expect replan([tunic, skirt(700, 690, 710)], [(700, 0), (750, none)]).works()
+  expect plan_with_holds([tunic, tunic], [(700, 1), (700, 0)]).worn == [1, 0]
+  expect plan_with_holds([tunic, skirt(700, 690, 710)], [(700, 0), (750, none)]).works()
     == [:keep, :spare, :remake]
 }
 
 test "a piece that's held can be shared, and one that no longer fits is ordinary stock" {
-  expect replan([tunic], [(705, none), (700, 0)]).worn == [0, 0]
-  expect replan([tunic], [(720, 0)]).works() == [:alter]
-  expect replan([tunic], [(720, 0), (700, none)]).worn == [1, 0]
+  expect plan_with_holds([tunic], [(705, none), (700, 0)]).worn == [0, 0]
+  expect plan_with_holds([tunic], [(720, 0)]).works() == [:alter]
+  expect plan_with_holds([tunic], [(720, 0), (700, none)]).worn == [1, 0]
 }
 
 test "of holders who are together the first keeps the piece, and the loser takes it from nobody" {
-  expect replan([tunic], [(700, 0); 3], [(0, 1), (1, 2)]).worn == [0, 1, 0]
-  expect replan([tunic], [(900, 0), (700, 0)], [(0, 1)]).worn == [1, 0]
+  expect plan_with_holds([tunic], [(700, 0); 3], [(0, 1), (1, 2)]).worn == [0, 1, 0]
+  expect plan_with_holds([tunic], [(900, 0), (700, 0)], [(0, 1)]).worn == [1, 0]
 }
 
 // A singer may hold any piece, and is the size that it was cut for unless they're remeasured.
@@ -476,25 +495,12 @@ test "holders come first, and the others take their turns at what's left" (
   singers = recast(stock, bodies, drawn)
   together = each(together_among(bodies.size, meetings), Pairs())
   for count in 1..=3 {
-    var won = singers.holders(count, stock, together)
-    var expected = List.filled(bodies.size, Work.remake)
-    for holder in won { expected[holder.who] = :keep }
-    given = won.map(holder => Int(singers.keeping[holder.who] else panic("it's a holder")))
-    for must_keep in [true, false] {
-      for who, body in singers.cast {
-        turn = Turn { who, body: body.sizes(count), must_keep }
-        if expected[who] != :remake or not can_all_win(stock, together, won + [turn], given) {
-          continue
-        }
-
-        won.push(turn)
-        expected[who] = if must_keep { :keep } else { :alter }
-      }
-    }
-
+    holders = singers.holders(count, stock, together)
+    held = holders.map(holder => Int(singers.keeping[holder.who] else panic("it's a holder")))
     planned = singers.planned(count, stock, together)
-    expect planned.worn.filter_map(at => at).map(at => planned.pieces[at].work()) == expected
-    for at, place in given { expect planned.worn[won[at].who] == place }
+    expect planned.work_by_singer()
+      == work_by_turns(count, stock, singers.cast, together, holders, held)
+    for at, holder in holders { expect planned.worn[holder.who] == held[at] }
   }
 }
 

@@ -93,8 +93,8 @@ data Production {
   outfits: List<Outfit> = [],
   orders: List<Length> = [],
   used: List<Length> = [],
-  // the pieces of each garment that can't be worked out from nothing
-  recorded: Map<Text, List<Piece>> = Map(),
+  // the pieces of each garment that can't be worked out from nothing, after sewing or a rename
+  remembered: Map<Text, List<Piece>> = Map(),
   last_planned: Map<Text, Basis> = Map(),
   sewn_since: List<Text> = [],  // the garments with sewing that was recorded after their last plan
 }
@@ -151,7 +151,7 @@ fn Production.are_together(self, a: Int, b: Int, garment: Garment) -> Bool {
 }
 
 fn Production.pieces(self, garment: Garment) -> List<Piece> {
-  @recorded.get(garment.name) else @plan(garment, [])
+  @remembered.get(garment.name) else @plan(garment, [])
 }
 
 fn sewn_piece_kept_by(pieces: [Piece], id: Int) -> Size? {
@@ -213,13 +213,13 @@ fn Production.replan(edit self, names: [Text]) {
     is_untouched = not @sewn_since.has(garment.name)
     @last_planned[garment.name] = @basis(garment)
     @sewn_since.retain(name => name != garment.name)
-    before = @recorded.get(garment.name) else continue
+    before = @remembered.get(garment.name) else continue
     new = @plan(garment, before)
     had_work = count_of(before, :remake) + count_of(before, :alter) > 0
     is_worse = count_of(new, :remake) > count_of(before, :remake)
       or (count_of(new, :alter) > 0 and not had_work)
     stays = is_unchanged and (is_untouched or is_worse)
-    @recorded[garment.name] = if stays { garment.relisted(before) } else { new }
+    @remembered[garment.name] = if stays { garment.relisted(before) } else { new }
   }
 }
 
@@ -228,7 +228,7 @@ fn in_order(fit: Fit) -> Fit { fit.sorted_by(sizing => sizing.measure.name) }
 fn Production.replace_garment(edit self, at: Size, new: Garment) {
   was = replace(edit @garments[at], new)
   for place, fit in was.stock {
-    edit pieces = @recorded.get(new.name) else break
+    edit pieces = @remembered.get(new.name) else break
     if new.stock.get(place).map(given => in_order(given)) != in_order(fit) {
       pieces[place].was_sewn = false
     }
@@ -258,7 +258,7 @@ fn Production.record(edit self, at: Size, id: Int, altered_number: Number?) -> B
     @used.extend(@garments[at].fabrics)
   }
 
-  @recorded[@garments[at].name] = after
+  @remembered[@garments[at].name] = after
   @sewn_since.push(@garments[at].name)
   if edit @last_planned.get(@garments[at].name) is some(basis) {
     basis.stock = @garments[at].stock.map(fit => in_order(fit))
@@ -278,7 +278,7 @@ fn Production.rename_scene(edit self, from: Str, to: Str) {
     if before[at].any(piece => @is_needed_twice(piece, garment)) {
       @replan([garment.name])
     } else if @pieces(garment) != before[at] {
-      @recorded[garment.name] = before[at]
+      @remembered[garment.name] = before[at]
     }
   }
 }
@@ -313,7 +313,7 @@ fn Production.revived(self) -> Production {
     }),
     orders: [],
     used: [],
-    recorded: Map(),
+    remembered: Map(),
     last_planned: Map(),
   }
 }

@@ -6,6 +6,7 @@ import json
 import os
 import random
 import subprocess
+import sys
 import threading
 import time
 
@@ -67,6 +68,54 @@ def add_singers(count):
         measurements = dict.fromkeys(MEASURES, 900) | {"foot": rng.randint(200, 300)}
         singers[add("/singers", name="singer", measurements=measurements)] = measurements
     return singers
+
+
+def revive_crowd(ids, roles, garments, stock, lengths, scenes_of):
+    """Deals the singers into roles that all wear every garment, and revives that production.
+
+    `scenes_of` gives the names of a role's scenes from its name. Returns the revival and its cast.
+    """
+    cast = {f"role {number}": ids[number::roles] for number in range(roles)}
+    show = f"/productions/{add('/productions', name='crowd')}"
+    design = {"name": "cloak", "pattern": stock[0], "fabrics": lengths[:1], "stock": stock}
+    garment_ids = [add(f"{show}/garments", **design) for _ in range(garments)]
+    for name in cast:
+        role = add(f"{show}/roles", name=name)
+        for scene in scenes_of(name):
+            for start in range(0, garments, 50):
+                worn = garment_ids[start:][:50]
+                add(f"{show}/outfits", role_id=role, scene=scene, garment_ids=worn)
+    return f"/productions/{add(f'{show}/revival', name='revival', cast=cast)}", cast
+
+
+class Chorus:
+    """A revival with 50 singers of one size, whom only being together keeps from sharing.
+
+    They wear 200 garments of 30 pieces, in a role each. With --full, which takes over a minute,
+    five roles of ten wear 2,000 garments in each of ten scenes.
+    """
+
+    def __init__(self, lengths, scene_name):
+        """`scene_name` names a scene from a role's name and the scene's number."""
+        self.is_full = "--full" in sys.argv
+        self.garments, stock, roles, scenes = (2000, 4, 5, 10) if self.is_full else (200, 30, 50, 1)
+        self.remakes = roles - stock
+        self.body = dict.fromkeys(MEASURES, 900) | {"foot": 250}
+        self.ids = [add("/singers", name="singer", measurements=self.body) for _ in range(50)]
+
+        def scenes_of(role):
+            return [scene_name(role, number) for number in range(scenes)]
+
+        pieces = [fit(250, 10)] * stock
+        self.path, self.cast = revive_crowd(
+            self.ids, roles, self.garments, pieces, lengths, scenes_of
+        )
+
+    def check_plan(self):
+        """Checks that every role has a piece of its own, and that no more are made than that."""
+        assert check_plan(self.path, dict.fromkeys(self.ids, self.body)) == self.garments
+        to_sew = call("GET", f"{self.path}/purchases")["to_sew"]
+        assert [garment["pieces"] for garment in to_sew] == [self.remakes] * self.garments
 
 
 @contextlib.contextmanager

@@ -3,23 +3,13 @@
 
 Then it revives them again with the same cast, and nothing may be sewn.
 """
-from harness import add, call, check_plan, check_sewing, fit, items, run
+from harness import add, call, check_plan, check_sewing, fit, items, revive_crowd, run
 
 
 def rivals(singers, lengths):
     ids = list(singers)[:50]
-    cast = {f"role {number}": ids[number::5] for number in range(5)}
-
-    show = f"/productions/{add('/productions', name='rivals')}"
     stock = [fit(301 + number, 200) for number in range(30)]
-    garment = {"name": "coat", "pattern": stock[0], "fabrics": lengths[:1], "stock": stock}
-    garments = [add(f"{show}/garments", **garment) for _ in range(200)]
-    for name in cast:
-        role = add(f"{show}/roles", name=name)
-        for start in range(0, 200, 50):
-            add(f"{show}/outfits", role_id=role, scene=name, garment_ids=garments[start:][:50])
-
-    revival = f"/productions/{add(f'{show}/revival', name='revival', cast=cast)}"
+    revival, cast = revive_crowd(ids, 5, 200, stock, lengths, lambda role: [role])
     assert check_plan(revival, singers) == 200
 
     # Anyone could have any piece altered, so the stock goes to the first 30 sizes.
