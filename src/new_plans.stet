@@ -66,9 +66,9 @@ fn to_rows(
 ) -> List<StoredPiece> {
   proved require planned.worn.size == singer_ids.size
 
-  var rows = List<StoredPiece>()
-  for at, piece in planned.pieces {
-    rows.push(StoredPiece {
+  List.filled_by(planned.pieces.size, at => {
+    piece = planned.pieces[at]
+    StoredPiece {
       production_id: garment.production_id,
       garment_id: garment.id,
       number: at + 1,
@@ -78,10 +78,8 @@ fn to_rows(
       singer_ids: worn_by(planned, singer_ids, at),
       was_sewn: at < stock.size and stock[at].was_sewn,
       fingerprint: none,
-    })
-  }
-
-  rows
+    }
+  })
 }
 
 fn worn_by(planned: Plan, singer_ids: [Int], at: Size) -> List<Int> {

@@ -73,11 +73,8 @@ pub fn first_stocked(garment: Garment, given: [Fit]) -> List<StoredPiece> {
 pub fn restocked(stored: [StoredPiece], garment: Garment, given: [Fit]) -> List<StoredPiece> {
   claim stocks.is_replaced(stock_among(stored), given, stock_among(result))
 
-  if has_stock(stored, given) {
-    relisted(stored, garment, given)
-  } else {
-    unplanned(garment, stocks.replaced(stock_among(stored), given))
-  }
+  if has_stock(stored, given) { return relisted(stored, garment, given) }
+  unplanned(garment, stocks.replaced(stock_among(stored), given))
 }
 
 // The rows' stock is just these pieces, in this order, though each may list its measures otherwise.
@@ -93,11 +90,18 @@ fn has_stock(rows: [StoredPiece], given: [Fit]) -> Bool {
 
 // Lists each row's measures in the order in which they've just been given.
 fn relisted(stored: [StoredPiece], garment: Garment, given: [Fit]) -> List<StoredPiece> {
-  List.filled_by(stored.size, at => StoredPiece {
+  proved require has_stock(stored, given)
+  claim stocks.is_replaced(stock_among(stored), given, stock_among(result))
+
+  rows = List.filled_by(stored.size, at => StoredPiece {
     ..stored[at],
     stock_fit: given.get(at).map(fit => AsText(copy fit)),
     fit: in_order_of(given.get(at) else garment.pattern.value, stored[at].fit.value),
   })
+
+  proof stock_comes_first(stored, given.size)
+  proof stock_comes_first(rows, given.size)
+  rows
 }
 
 // Any measures that `order` doesn't have come last.

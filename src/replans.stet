@@ -117,9 +117,9 @@ pub fn with_fingerprint(rows: [StoredPiece], fingerprint: Int) -> List<StoredPie
 
 // ## Proofs
 
-// Nothing calls this. It's here for its claim, and is public so that it isn't taken for unused
-// code: with nothing in between, planning a garment again leaves every row as the first plan did.
-pub fn twice_is_once(stored: [StoredPiece], demand: Demand) -> Bool {
+// Nothing calls this. It's here for its claim: with nothing in between, planning a garment again
+// leaves every row as the first plan did.
+fn twice_is_once(stored: [StoredPiece], demand: Demand) -> Bool {
   proved require demand.is_in_id_order()
   claim succeeds and result
 
