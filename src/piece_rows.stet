@@ -93,15 +93,12 @@ fn relisted(stored: [StoredPiece], garment: Garment, given: [Fit]) -> List<Store
   proved require has_stock(stored, given)
   claim stocks.is_replaced(stock_among(stored), given, stock_among(result))
 
-  rows = List.filled_by(stored.size, at => StoredPiece {
+  proof stock_comes_first(stored, given.size)
+  List.filled_by(stored.size, at => StoredPiece {
     ..stored[at],
     stock_fit: given.get(at).map(fit => AsText(copy fit)),
     fit: in_order_of(given.get(at) else garment.pattern.value, stored[at].fit.value),
   })
-
-  proof stock_comes_first(stored, given.size)
-  proof stock_comes_first(rows, given.size)
-  rows
 }
 
 // Any measures that `order` doesn't have come last.
