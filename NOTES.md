@@ -28,11 +28,10 @@ These are the rules that neither SPEC.md nor README.md gives. README.md defines 
 - **Holds.** A singer holds a sewn piece that they're keeping even if it was sewn for someone else, and even where moving them would save a remake. Others can share it if they fit it as it is. A holder who loses it takes it from nobody else, and a hold that has ended doesn't come back by itself. A sewn piece that nobody holds is ordinary stock.
 - **Unchanged garments.** Only the pattern's measures count as a change. Once sewing has been recorded, the stored plan stays if a new one would add work, whatever the rules on competing for the stock say. A plan that an earlier version saved counts as unchanged, with sewing since, if it still suits just the garment's singers. So does a revival's source's, as it is once its sewing is done.
 - **The same fit.** Two fits, or two patterns, are the same whatever order they list their measures in.
-- **Recording.** An altered piece keeps its place in the stock, and a new one joins the end. Recording a piece that's already `keep` changes nothing, not even `was_sewn`, but a wrong `altered_number` still gets `plan_changed`, as does a singer who doesn't exist. A null number counts as none.
+- **Recording.** An altered piece keeps its place in the stock. A new one joins the end, and the other remakes follow it in their order. Recording a piece that's already `keep` changes nothing, not even `was_sewn`, but a wrong `altered_number` still gets `plan_changed`, as does a singer who doesn't exist. A null number counts as none.
 - **Fabric.** A replacement takes the lengths that staff gave for the garment, whatever its singer's size. Recording it adds those that the garment has at that moment to `used_cm`, for good. An alteration takes none.
 - **Measurements.** A cast keeps its singers' measurements as they were, and only sending it again takes up new ones. A singer is `remeasured` if any that it kept now has another value, or has been removed, whether or not a garment uses it. One that's been added since doesn't count. A production that's been revived goes on listing them.
 - **Roles.** Their names are unique within a production. One that's added after casting has no singers until the cast is sent again, and the buyer's list counts it in `uncast_roles`.
-- **Revivals.** A revival inherits every piece, spare ones too. Its source can be changed, deleted or revived again once the revival is deleted. Sewing and orders in the source don't change the revival.
+- **Revivals.** A source can be changed, deleted or revived again once its revival is deleted. Sewing and orders in the source don't change the revival.
 - **Deleting.** A singer can't be deleted while any production's cast has them. Used fabric alone doesn't stop a production from being deleted.
-- **Changes at the same time.** Changes to one production take turns, so one that's sent during its revival waits, and is then refused, unless it's sewing or an order. Many that wait at once can hold up other productions.
-- **Sizes.** An `ease` is 0 unless staff set it. Names have up to 200 characters. A production has up to 500 roles, 2,000 outfits, 2,000 garments and 10,000 pieces. A garment has up to 100 pieces, 50 singers and 50 fabrics, of up to 1 km each. An outfit has up to 50 garments, and a role up to 10 singers.
+- **Changes at the same time.** Changes to one production take turns, so one that's sent during its revival waits, and is then refused, unless it's sewing or an order.

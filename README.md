@@ -1,33 +1,18 @@
 # Recasting an opera wardrobe
 
-An HTTP service on Postgres that copies a production for a new cast. It decides which garments are kept, altered or remade, and tells the buyer what fabric that takes, without showing anyone's measurements. It keeps track of what's been sewn and ordered. SPEC.md is the brief, and NOTES.md has the rules.
+When an opera house revives a production with new singers, some costumes still fit, some can be altered and the rest have to be made again. This program works out which are which. It tells the workroom what to sew, and tells the buyer what fabric to order without showing anyone's measurements. It's an HTTP service that keeps its data in Postgres.
 
-A *garment* is a design, such as Tosca's gown. A *piece* is one physical instance of it. Each piece of a cast production is marked `keep`, `alter`, `remake`, or `spare` if nobody wears it. Singers who wear a garment in the same scene, in different roles, are *together*, and never share a piece of it.
-
-The workroom **records each piece as it's sewn**, by sending back one of its singers and its `fit` from GET `/p/work`. For an alteration, send its `number` too, as `altered_number`. Once the garment has been planned again, a recording without that can mark the wrong piece, and so can a late repeat without an `Idempotency-Key`.
-
-A recorded piece joins the stock that later plans start from, and those who keep it *hold* it, ahead of anyone else. To correct a mistake, PUT the garment with the right `stock`. That doesn't give its fabric back, since the program can't tell a piece that was never sewn from one that was spoiled. If the fabric is still on the shelf, enter it as an order, like any from the house's own store.
-
-A saved plan isn't worked out again when sewing is recorded, so it may have a remake that a new plan would save. It stays as it is until it's next planned, and **sending the cast again** plans every garment. GET `/p/cast`, and PUT the reply back as it is. Do that:
-
-- When the cast lists singers as `remeasured`, which the buyer sees as `is_out_of_date`.
-- Once for each production that was planned by a version that didn't look at scenes. Its plan may still give one piece to singers who are together, and nothing warns of that.
-
-A garment is **unchanged** if its pattern, stock, singers, their measurements and who's together are as when it was last planned, apart from recorded sewing. Planning it again may save work, but never adds a remake, and gives it no work if it had none. With no sewing in between, it changes nothing, so a cast is safe to send twice. In a revival, such a garment has no work at all.
-
-**Renaming a scene** leaves the pieces, their work and the buyer's list as they were, with one exception. If the new name is in use, the two scenes become one, and singers who share a piece may come to be together. Just those garments are planned again, so look at `/p/work` afterwards. If that would go over a quota, nothing is renamed.
-
-A new plan may not use the fewest pieces possible. The stock is given out by who fits and then by id, and not by what saves the most, and the search for room in it can give up on a tangled cast. So even a small change to a chorus with two singers in each role can cost a piece that isn't needed.
+SPEC.md is the brief, and NOTES.md has the rules that must always hold and the finer points.
 
 ## Running it
 
-`stet build` writes the server to tmp/main. It creates its tables when it starts, and listens on 127.0.0.1:8080 unless HOST or PORT say otherwise.
+You need Stet, Postgres 14 or later, and curl 7.82 or later for the example. This starts the server on 127.0.0.1:8080, with a database of its own, and waits until it answers:
 
     export ADMIN_TOKEN=$(openssl rand -hex 16)
-    export DATABASE_URL=postgres://user:password@localhost/wardrobe   # Postgres 14 or later
-    tmp/main &
+    stet run &
+    until curl -s 127.0.0.1:8080/healthz; do sleep 1; done
 
-On an empty database, this stages a production, revives it with two Toscas, and asks what to buy:
+The main job is to revive a production. Starting from an empty database, these commands enter a Tosca who wears one gown in two acts. They then revive it with two singers who share the role, and ask what has to be sewn and bought.
 
     api() { curl -s "127.0.0.1:8080$1" -H "Authorization: Bearer $ADMIN_TOKEN" ${2:+--json "$2"}; echo; }
     api /suppliers '{"name": "Lyon Silks", "contact": "orders@example.com"}'
@@ -43,14 +28,59 @@ On an empty database, this stages a production, revives it with two Toscas, and 
     api /productions/1/revival '{"name": "Tosca 2027", "cast": {"Tosca": [1, 2]}}'
     api /productions/2/garments    # The gown is let out for Maria, and remade for Renata.
     api /productions/2/purchases   # 800 cm of red silk, from Lyon Silks
+
+The gown was cut for a waist of 700 mm, and can be let out as far as 760. So it's altered for Maria, whose waist is 740, and a new one is made for Renata, whose waist is 820. The buyer then records the order, and the workroom records Renata's gown once it's sewn:
+
     api /productions/2/orders '{"fabric_id": 1, "length_cm": 800}'
     api /productions/2/garments/2/sewn '{"singer_id": 2,
       "fit": [{"measure": "waist", "size": 820, "min": 780, "max": 880, "ease": 10}]}'
     api /productions/2/work        # Only Maria's alteration is left.
 
+To run it for real, use `stet build`, which writes the server to tmp/main. Start that with ADMIN_TOKEN set, and with DATABASE_URL set to your database, as in `postgres://user:password@localhost/wardrobe`. It creates its tables when it starts. HOST and PORT change where it listens.
+
+## Using it
+
+`/p` stands for `/productions/:id`, here and below.
+
+### Garments and pieces
+
+A *garment* is a design, such as Tosca's gown, and a *piece* is one physical instance of it. The pieces that the house has are the garment's *stock*. An *outfit* lists the garments that a role wears in one scene.
+
+A garment's *plan* gives each of its singers one piece, for all of their scenes and roles. It marks each piece `keep`, `alter`, `remake`, or `spare` if nobody wears it. A remake can be taken in and let out as much as its pattern can. Where singers compete for a piece, one who fits it as it is comes first, and then the one with the lower id.
+
+Singers who wear a garment in the same scene, in different roles, are *together*, and never share a piece of it. So each member of a chorus needs a role, though they can all list one garment. Scenes are the same only if their names are exactly equal. If a cloak is handed over within a scene, give the scene's halves different names.
+
+### Casting and reviving
+
+A cast has to fill every role. Changing a production's cast, outfits, roles or garments plans the garments that it affects again, from their stock.
+
+A revival is a copy of a production, with a new cast. Its stock is all of its source's pieces, at the sizes that they have once the source's sewing is done. It starts with no sewing or orders recorded. A production can only be revived once, and is then fixed, apart from its sewing and orders. To recast it again, revive the latest revival, or delete that and start again.
+
+If a singer's measurements are corrected after casting, the cast lists them as `remeasured`, and the buyer sees only that the list `is_out_of_date`. To use the new measurements, **send the cast again**: GET `/p/cast`, and PUT the reply back as it is. That plans every garment.
+
+A garment is *unchanged* if its pattern, stock, singers, their measurements and who's together are as when it was last planned, apart from recorded sewing. Planning it again may save work, but never adds a remake, and gives it no work if it had none. With no sewing in between, it changes nothing, so a cast is safe to send twice. In a revival, such a garment has no work at all.
+
+### Recording the sewing
+
+The workroom finds its work at GET `/p/work`. To record a piece as sewn, it sends back one of the piece's singers and its `fit`. For an alteration, it sends the piece's `number` too, as `altered_number`.
+
+The piece then becomes `keep` for all of its singers, and joins the stock that later plans start from. It's marked `was_sewn`, whatever work it's later given in that production. No other piece changes until the garment is next planned.
+
+A singer who's keeping a sewn piece *holds* it. They go on keeping it, ahead of anyone else, for as long as they wear the garment and fit it as it is. If two holders come to be together, the one with the lower id keeps it.
+
+To correct a mistaken recording, PUT the garment with the right `stock`. A piece stays sewn, and held, just when its place in the stock and its fit are the same.
+
+### Buying fabric
+
+GET `/p/purchases` lists each fabric that's needed, used or ordered, with its supplier. `length_cm` is for the pieces still to be made, and `used_cm` for those recorded as sewn. `to_order_cm` is their sum less `ordered_cm`, and never below 0. Fabric from the house's own store counts only once it's entered as an order.
+
+### Renaming a scene
+
+Renaming a scene leaves the pieces, their work, the buyer's list and who's `remeasured` as they were, with one exception. If the new name is in use, the two scenes become one, and singers who share a piece may come to be together. Just those garments are planned again, so look at `/p/work` afterwards. If that would go over a quota, nothing is renamed.
+
 ## Routes
 
-Each request needs a bearer token. An account's `job` is `buyer`, `wardrobe` or `admin`, and each may do all that those before it may. `/p` stands for `/productions/:id`.
+Each request needs a bearer token. An account's `job` is `buyer`, `wardrobe` or `admin`, and each may do all that those before it may.
 
 | Route | Least job | Body, or reply |
 |-|-|-|
@@ -73,11 +103,39 @@ Each request needs a bearer token. An account's `job` is `buyer`, `wardrobe` or 
 | POST `/p/revival` | wardrobe | `name`, `cast` |
 
 - Measurements and sizes are whole millimetres, from 1 to 5000. The measures are `height`, `head`, `neck`, `shoulders`, `chest`, `underbust`, `waist`, `hips`, `nape_to_waist`, `sleeve`, `upper_arm`, `wrist`, `hand`, `waist_to_floor`, `inseam`, `outseam`, `thigh`, `calf`, `ankle` and `foot`.
-- A `pattern` lists the measures that matter for a garment. It's sewn for a body of `size`, can be altered for any from `min` to `max`, and needs no work within `ease` of its size.
+- A `pattern` lists the measures that matter for a garment. It's sewn for a body of `size`, can be altered for any from `min` to `max`, and needs no work within `ease` of its size. The ease is 0 if it's left out.
 - `stock` lists the pieces that the house has, each written like the pattern. A POST that leaves it out gets one piece, cut to the pattern. A PUT that leaves it out keeps the stock as it is, and gets 400 if it changes the pattern, unless nothing is in stock.
-- Each of the buyer's `fabrics` has `length_cm` for the pieces still to be made, `used_cm` for those recorded as sewn, `ordered_cm`, and `to_order_cm` for what the orders don't cover.
 - A list has `items`, and a `next` to send as `?after=`. A POST that adds something replies with the new `id`, and is safe to repeat with an `Idempotency-Key` header.
 - A malformed body gets 400, as does a list of singers, garments or fabrics that's too long, or a role with an empty one. An unknown id in a body, a role that a cast leaves out or a missing measurement gets 422. A change over a quota gets 409, as does one to a production that's been revived, unless it's sewing or an order. So does deleting a production that has a sewn piece (`has_sewing`) or an order (`has_orders`).
+
+## Limits
+
+**Plans**
+
+- A new plan may not use the fewest pieces possible. The stock is given out by who fits and then by id, and not by what saves the most, and the search for room in it can give up on a tangled cast. So even a small change to a chorus with two singers in each role can cost a piece that isn't needed.
+- Even where nobody is together, a piece in stock can cost more fabric than having none. Singers of 760, 770 and 750 could share one remake, but if a piece can be altered for the first, the others get a remake each. The piece that's altered needn't be the closest in size, either.
+- A plan isn't worked out again when sewing is recorded, so it may have a remake that a new plan would save. Send the cast again to find out.
+- A production that was planned by a version that didn't look at scenes may still give one piece to singers who are together, and nothing warns of that. Send its cast again, once.
+- A revival counts on its source's pieces even if they were never sewn.
+
+**Sewing and fabric**
+
+- `/p/work` doesn't say when it's out of date, and any edit that plans a garment again can change it without notice.
+- Sewing that the plan has overtaken can't be recorded.
+- Once a garment has been planned again, an alteration that's recorded without its number can mark the wrong piece, and so can a late repeat without an `Idempotency-Key`.
+- A mistaken recording can't be corrected while the production has a revival.
+- Correcting one doesn't give its fabric back, since the program can't tell a piece that was never sewn from one that was spoiled. If the fabric is still on the shelf, enter it as an order.
+- A remake of a garment with no fabrics gives the buyer nothing to order.
+
+**Working at the same time**
+
+- A PUT replaces what's there, without asking whether it has changed since you read it. One with an old `stock` forgets sewing that was recorded since, and one with an old cast undoes a colleague's recasting.
+- Many writes that wait for one long revival can hold up other productions.
+
+**Size**
+
+- A production has up to 500 roles, 2,000 outfits, 2,000 garments and 10,000 pieces. A garment has up to 100 pieces, 50 singers and 50 fabrics, of up to 1 km each. An outfit has up to 50 garments, and a role up to 10 singers. Names have up to 200 characters.
+- At those quotas, a revival takes up to about 15 s, and a rename that has to plan every garment about 10 s.
 
 ## What's proved, and what's tested
 
@@ -85,7 +143,7 @@ A proof sees which statements are sent and with what, but not what Postgres does
 
 ### Proved
 
-**The pieces that are saved when a garment is planned** (src/fits.stet, holds.stet, plans.stet, piece_rows.stet, replans.stet and wearers.stet), for any stock and any singers:
+**The pieces that are saved when a garment is planned** (src/plan_rules.stet, and the claims in fits.stet, holds.stet, plans.stet, new_plans.stet, stored_plans.stet, replans.stet and wearers.stet), for any stock and any singers:
 
 - A piece is reused for a singer only if every measurement lies within that piece's own limits, which may differ from the pattern's. An alteration never moves them. That a piece in stock has limits for all of the pattern's measures is only tested.
 - Singers who share a piece need every measure of it at the same size. One who's within the ease needs no change.
@@ -132,4 +190,4 @@ Unique keys refuse a second revival of a production, and a second copy of a garm
 - That reviving with the same singers sews nothing, and that an unchanged garment takes a new plan that saves work. Drawn choruses are planned again by a cast, a garment and an outfit, between recordings, and then revived.
 - That the stock is shared out well, after honouring holds and keeping the pieces that fit. Small plans are compared with exhaustive searches. If nobody is together or holds a piece, and there's no ease, as few pieces are remade as can be. With ease or holds, no new piece could be saved by moving its singers and others who hold nothing about the stock. Together or not, a singer goes without a piece from stock only for one who holds it, fits it as it is, or has a lower id, and one who fits a piece keeps it in preference to an alteration, if it can be had. That search can give up, but not for a chorus whose singers are all together.
 
-The scripts in test/ and slow/ run the built server on productions at their quotas, where a revival takes up to about 15 s, and a rename that has to plan every garment about 10 s.
+The scripts in test/ and slow/ run the built server on productions at their quotas.
