@@ -68,6 +68,11 @@ fn add_garment(production: Editing, edit tx: Tx, new: NewGarment) -> Created<Add
     is_restocked(production.id, result.value.id, [], new.stock else [new.pattern])
   }
 
+  // The rows that are saved are this garment's.
+  claim before pieces.restock(_, _, garment_id, rows) {
+    every row in rows { row.garment_id == garment_id }
+  }
+
   id = row.required(tx.execute_one<Int>("""
     insert into {production.garments()} (production_id, name, pattern)
     values ({production.id}, {new.name}, {AsText(new.pattern)}) returning id
@@ -89,6 +94,11 @@ fn replace_garment(production: Editing, edit tx: Tx, id: Int, new: NewGarment) {
         and garment_id == id
         and is_restocked(production.id, id, stock_among(stored), new.stock)
     }
+  }
+
+  // The rows that are saved were made for this garment.
+  claim before pieces.restock(_, _, _, rows) {
+    any piece_rows.restocked(_, garment, _) returned made { garment.id == id and made == rows }
   }
 
   // Pieces are never left as they are under another pattern, which may be a correction to them too.
